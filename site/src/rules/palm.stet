@@ -1,0 +1,206 @@
+// The life of one palm. The three rules of the brief are kept here, and since a Palm's fields can
+// only be written in this file, nothing elsewhere can break them.
+import ./nature { Nature, Variety, Week }
+
+pub const years_to_flower = 7
+
+// An offshoot has grown on its parent already, so it flowers sooner than a seedling.
+pub const offshoot_head_start = 3
+pub const offshoot_limit = 3
+pub const first_offshoot_age = 8
+pub const last_offshoot_age = 14
+pub const end_of_youth = 16
+pub const old_age = 35
+pub const lifespan = 42
+pub const deadly_thirst = 3
+
+pub data Day { year: Int, week: Week }
+
+// Other files can't build this, so all pollen has been gathered from a male in bloom.
+pub type Pollen { pub readonly father: Variety, pub readonly gathered: Day }
+  claim @father.nature.sex == :male
+  claim is_in_season(@father.nature, @gathered.week)
+
+// A bloom is `pollinated` once pollen has been carried to it, and `spent` once a male's is
+// gathered.
+pub type Bloom = resting | flowering(year: Int) | spent | pollinated(pollen: Pollen, dusted: Day)
+
+pub type Palm {
+  // This is private, and only `known` gives it out.
+  variety: Variety,
+  pub readonly is_known: Bool,
+  pub readonly age: Int,
+  // The watered years that it still needs before it can flower.
+  pub readonly years_to_go: Int,
+  pub readonly times_flowered: Int = 0,
+  pub readonly is_watered: Bool = true,
+  pub readonly thirst: Int = 0,
+  pub readonly offshoots: Int = 0,
+  pub readonly offshoots_borne: Int = 0,
+  pub readonly bloom: Bloom = :resting,
+}
+  claim 0 <= @offshoots <= @offshoots_borne <= offshoot_limit
+  claim if @offshoots > 0 { @is_known and @age < end_of_youth }
+  claim if @times_flowered != 0 or @bloom is not :resting { @is_known }
+  // Only a female is pollinated, and only by pollen of the same spring that was gathered by then.
+  claim if @bloom is :pollinated(pollen, dusted) {
+    @variety.nature.sex == :female
+      and pollen.gathered.year == dusted.year
+      and pollen.gathered.week <= dusted.week
+      and is_in_season(@variety.nature, dusted.week)
+  }
+
+pub fn is_in_season(nature: Nature, week: Week) -> Bool {
+  nature.timing.opens <= week <= nature.timing.closes
+}
+
+// What the palm really is. Claims can speak of this, but the page can't call it.
+pub spec fn Palm.true_variety(self) -> Variety { @variety }
+
+pub fn Palm.seedling(variety: Variety) -> Palm {
+  claim result.true_variety() == variety and result.known() is none
+  claim result.years_to_go == 7
+
+  Palm { variety, is_known: false, age: 0, years_to_go: years_to_flower }
+}
+
+pub fn Palm.number(self) -> Int { @variety.number }
+
+pub fn Palm.known(self) -> Variety? {
+  if @is_known { @variety } else { none }
+}
+
+pub fn Palm.is_young(self) -> Bool { @age < end_of_youth }
+pub fn Palm.is_old(self) -> Bool { @age >= old_age }
+pub fn Palm.is_grown(self) -> Bool { @times_flowered > 0 }
+pub fn Palm.is_dead(self) -> Bool { @age >= lifespan or @thirst >= deadly_thirst }
+
+// Whether it has an offshoot now, or would sprout one in time if it were watered every year.
+pub fn Palm.can_be_copied(self) -> Bool {
+  @offshoots > 0 or (@offshoots_borne < offshoot_limit and @age + @years_to_go < last_offshoot_age)
+}
+
+// A grown female needs a second share to fill her fruit, unless she's hardy.
+pub fn Palm.water_need(self) -> Int {
+  if @is_grown() and @variety.nature.sex == :female and not @variety.nature.is_hardy {
+    2
+  } else {
+    1
+  }
+}
+
+pub fn Palm.set_watered(edit self, is_watered: Bool) { @is_watered = is_watered }
+
+pub fn Palm.cut_offshoot(edit self) -> Palm? {
+  claim (result is none) == (old @offshoots == 0)
+  claim if result is some(child) {
+    child.known() == some(@true_variety())
+      and identical(self, Palm { ..old self, offshoots: old @offshoots - 1 })
+  } else {
+    identical(self, old self)
+  }
+
+  if @offshoots == 0 { return none }
+  @offshoots -= 1
+  Palm {
+    variety: @variety,
+    is_known: true,
+    age: offshoot_head_start,
+    years_to_go: years_to_flower - offshoot_head_start,
+  }
+}
+
+pub fn Palm.will_flower(self) -> Bool { @is_watered and @years_to_go == 0 }
+
+pub fn Palm.begin_spring(edit self, year: Int) {
+  claim @is_known == (old @is_known or old @will_flower())
+
+  if not @will_flower() { return }
+  @is_known = true
+  @times_flowered += 1
+  @bloom = :flowering(year)
+}
+
+// Whether the bloom is open on this day, and nobody has climbed to it yet.
+pub fn Palm.is_open(self, today: Day) -> Bool {
+  @bloom == :flowering(today.year) and is_in_season(@variety.nature, today.week)
+}
+
+pub fn Palm.gather(edit self, today: Day) -> Pollen? {
+  claim (result is not none) == (old @is_open(today) and @true_variety().nature.sex == :male)
+  claim if result is some(pollen) {
+    pollen.father == @true_variety() and pollen.gathered == today
+  }
+
+  if not @is_open(today) or @variety.nature.sex != :male { return none }
+  @bloom = :spent
+  Pollen { father: @variety, gathered: today }
+}
+
+// Returns false, and changes nothing, if the pollen can't take.
+pub fn Palm.dust(edit self, pollen: Pollen, today: Day) -> Bool {
+  spec is_fresh = pollen.gathered.year == today.year and pollen.gathered.week <= today.week
+  claim result == (is_fresh and old @is_open(today) and @true_variety().nature.sex == :female)
+  claim if result { @bloom == :pollinated(pollen, today) } else { identical(self, old self) }
+
+  if not @is_open(today) or @variety.nature.sex != :female { return false }
+  if pollen.gathered.year != today.year or pollen.gathered.week > today.week { return false }
+  @bloom = :pollinated(pollen, today)
+  true
+}
+
+// The baskets that the palm has set this year. A first crop is half of a full one, as is an old
+// palm's.
+pub fn Palm.crop(self) -> Int {
+  claim (result > 0) == (@bloom is :pollinated(_, _))
+  claim if result > 0 and @bloom is :pollinated(pollen, _) {
+    pollen.gathered.week <= @true_variety().nature.timing.closes
+  }
+
+  if @bloom is not :pollinated(_, _) { return 0 }
+  bounty = @variety.nature.bounty
+  if @times_flowered == 1 or @is_old() { (bounty + 1) / 2 } else { bounty }
+}
+
+// A dry year is lost to the palm: it neither grows up nor sprouts, though it still gets older.
+pub fn Palm.end_year(edit self) {
+  claim @is_known == old @is_known and @bloom == :resting and @age == old @age + 1
+  claim if @offshoots > old @offshoots { @is_young() and @offshoots_borne > old @offshoots_borne }
+  claim @years_to_go >= old @years_to_go - 1
+
+  if @will_sprout() {
+    @offshoots += 1
+    @offshoots_borne += 1
+  }
+
+  @age += 1
+  @bloom = :resting
+  if @age >= end_of_youth { @offshoots = 0 }
+  if @is_watered {
+    @thirst = max(0, @thirst - 1)
+    @years_to_go = max(0, @years_to_go - 1)
+  } else {
+    @thirst += 1
+  }
+}
+
+// An offshoot sprouts every other year, as the palm comes to an even age.
+fn Palm.will_sprout(self) -> Bool {
+  next_age = @age + 1
+  is_due = first_offshoot_age <= next_age <= last_offshoot_age and next_age % 2 == 0
+  is_due and @is_watered and @is_grown() and @offshoots_borne < offshoot_limit
+}
+
+// Whether two palms are the same in all but their nature.
+pub spec fn look_alike(a: Palm, b: Palm) -> Bool {
+  a.number() == b.number() and identical(b, Palm { ..a, variety: b.variety })
+}
+
+// Nothing that can be asked of a seedling gives its nature away.
+pub proof fn seedlings_keep_their_secret(a: Palm, b: Palm, today: Day) {
+  require look_alike(a, b) and not a.is_known
+  claim a.known() is none and b.known() is none
+  claim a.water_need() == b.water_need() and a.crop() == b.crop()
+  claim a.is_open(today) == b.is_open(today) and a.will_flower() == b.will_flower()
+  claim a.can_be_copied() == b.can_be_copied() and a.is_dead() == b.is_dead()
+}
