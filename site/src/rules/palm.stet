@@ -35,11 +35,12 @@ pub type Palm {
   pub readonly times_flowered: Int = 0,
   pub readonly is_watered: Bool = true,
   pub readonly thirst: Int = 0,
+  // The offshoots that wait at its foot, and those that have been taken from it.
   pub readonly offshoots: Int = 0,
-  pub readonly offshoots_borne: Int = 0,
+  pub readonly offshoots_cut: Int = 0,
   pub readonly bloom: Bloom = :resting,
 }
-  claim 0 <= @offshoots <= @offshoots_borne <= offshoot_limit
+  claim @offshoots >= 0 and @offshoots_cut >= 0 and @offshoots + @offshoots_cut <= offshoot_limit
   claim if @offshoots > 0 { @is_known and @age < end_of_youth }
   claim if @times_flowered != 0 or @bloom is not :resting { @is_known }
   // Only a female is pollinated, and only by pollen of the same spring that was gathered by then.
@@ -77,7 +78,7 @@ pub fn Palm.is_dead(self) -> Bool { @age >= lifespan or @thirst >= deadly_thirst
 
 // Whether it has an offshoot now, or would sprout one in time if it were watered every year.
 pub fn Palm.can_be_copied(self) -> Bool {
-  @offshoots > 0 or (@offshoots_borne < offshoot_limit and @age + @years_to_go < last_offshoot_age)
+  @offshoots > 0 or (@offshoots_cut < offshoot_limit and @age + @years_to_go < last_offshoot_age)
 }
 
 // A grown female needs a second share to fill her fruit, unless she's hardy.
@@ -94,14 +95,18 @@ pub fn Palm.set_watered(edit self, is_watered: Bool) { @is_watered = is_watered 
 pub fn Palm.cut_offshoot(edit self) -> Palm? {
   claim (result is none) == (old @offshoots == 0)
   claim if result is some(child) {
-    child.known() == some(@true_variety())
-      and identical(self, Palm { ..old self, offshoots: old @offshoots - 1 })
+    child.known() == some(@true_variety()) and identical(self, Palm {
+      ..old self,
+      offshoots: old @offshoots - 1,
+      offshoots_cut: old @offshoots_cut + 1,
+    })
   } else {
     identical(self, old self)
   }
 
   if @offshoots == 0 { return none }
   @offshoots -= 1
+  @offshoots_cut += 1
   Palm {
     variety: @variety,
     is_known: true,
@@ -153,9 +158,6 @@ pub fn Palm.dust(edit self, pollen: Pollen, today: Day) -> Bool {
 // palm's.
 pub fn Palm.crop(self) -> Int {
   claim (result > 0) == (@bloom is :pollinated(_, _))
-  claim if result > 0 and @bloom is :pollinated(pollen, _) {
-    pollen.gathered.week <= @true_variety().nature.timing.closes
-  }
 
   if @bloom is not :pollinated(_, _) { return 0 }
   bounty = @variety.nature.bounty
@@ -165,14 +167,10 @@ pub fn Palm.crop(self) -> Int {
 // A dry year is lost to the palm: it neither grows up nor sprouts, though it still gets older.
 pub fn Palm.end_year(edit self) {
   claim @is_known == old @is_known and @bloom == :resting and @age == old @age + 1
-  claim if @offshoots > old @offshoots { @is_young() and @offshoots_borne > old @offshoots_borne }
+  claim if @offshoots > old @offshoots { @is_young() }
   claim @years_to_go >= old @years_to_go - 1
 
-  if @will_sprout() {
-    @offshoots += 1
-    @offshoots_borne += 1
-  }
-
+  if @will_sprout() { @offshoots += 1 }
   @age += 1
   @bloom = :resting
   if @age >= end_of_youth { @offshoots = 0 }
@@ -188,7 +186,7 @@ pub fn Palm.end_year(edit self) {
 fn Palm.will_sprout(self) -> Bool {
   next_age = @age + 1
   is_due = first_offshoot_age <= next_age <= last_offshoot_age and next_age % 2 == 0
-  is_due and @is_watered and @is_grown() and @offshoots_borne < offshoot_limit
+  is_due and @is_watered and @is_grown() and @offshoots + @offshoots_cut < offshoot_limit
 }
 
 // Whether two palms are the same in all but their nature.

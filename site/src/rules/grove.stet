@@ -1,0 +1,111 @@
+// The garden's fourteen plots, and the work that's done on the palms in them.
+import ./nature { Nature, Variety }
+import ./palm { Day, Palm, Pollen }
+
+pub const plot_count = 14
+
+pub type Plot = Int where 0 <= it < plot_count
+
+pub type GroveRefusal = plot_taken | plot_empty | no_offshoot | not_open
+
+pub type Grove { pub readonly plots: List<Palm?>, pub readonly seedlings_sown: Int }
+  claim @plots.size == plot_count
+  claim every plot in @plots {
+    if plot is some(palm) { palm.number() <= @seedlings_sown }
+  }
+  // All the palms of a variety have the same sex, and are alike in every other way too.
+  claim every a in @plots {
+    every b in @plots {
+      if a is some(one) and b is some(other) and one.number() == other.number() {
+        one.true_variety() == other.true_variety()
+      }
+    }
+  }
+
+pub fn Grove.new() -> Grove {
+  Grove { plots: List<Palm?>.filled(plot_count, none), seedlings_sown: 0 }
+}
+
+// Each palm, with the plot that it stands in.
+pub fn Grove.palms(self) -> List<(Plot, Palm)> {
+  var palms = List<(Plot, Palm)>()
+  for plot in 0..plot_count {
+    if @plots[plot] is some(palm) { palms.push((plot, palm)) }
+  }
+
+  palms
+}
+
+pub fn Grove.count(self, is_wanted: fn(Palm) -> Bool) -> Int {
+  @plots.count(plot => plot is some(palm) and is_wanted(palm))
+}
+
+pub fn Grove.water_need(self) -> Int {
+  @plots.sum(plot => if plot is some(palm) and palm.is_watered { palm.water_need() } else { 0 })
+}
+
+pub fn Grove.sow(edit self, plot: Plot, nature: Nature) {
+  claim succeeds == (old @plots[plot] is none)
+  claim if succeeds {
+    @plots[plot] is some(palm) and palm.true_variety().nature == nature and palm.known() is none
+  }
+
+  if @plots[plot] is not none { fail GroveRefusal.plot_taken }
+  @plots[plot] = Palm.seedling(Variety { number: @seedlings_sown + 1, nature })
+  @seedlings_sown += 1
+}
+
+pub fn Grove.transplant(edit self, from: Plot, to: Plot) {
+  claim succeeds
+    == (old @plots[to] is none and old @plots[from] is some(parent) and parent.offshoots > 0)
+  claim if succeeds {
+    old @plots[from] is some(parent)
+      and @plots[to] is some(child)
+      and child.true_variety() == parent.true_variety()
+      and @plots[from]?.offshoots == parent.offshoots - 1
+  }
+
+  if @plots[to] is not none { fail GroveRefusal.plot_taken }
+  @plots[to] = @cut_offshoot(from)
+}
+
+pub fn Grove.cut_offshoot(edit self, plot: Plot) -> Palm {
+  edit parent = @plots[plot] else fail GroveRefusal.plot_empty
+  parent.cut_offshoot() else fail GroveRefusal.no_offshoot
+}
+
+pub fn Grove.fell(edit self, plot: Plot) {
+  if @plots[plot] is none { fail GroveRefusal.plot_empty }
+  @plots[plot] = none
+}
+
+pub fn Grove.set_watered(edit self, plot: Plot, is_watered: Bool) {
+  edit palm = @plots[plot] else fail GroveRefusal.plot_empty
+  palm.set_watered(is_watered)
+}
+
+pub fn Grove.begin_spring(edit self, year: Int) {
+  for plot in 0..plot_count {
+    if edit @plots[plot] is some(palm) { palm.begin_spring(year) }
+  }
+}
+
+pub fn Grove.gather(edit self, plot: Plot, today: Day) -> Pollen {
+  edit palm = @plots[plot] else fail GroveRefusal.plot_empty
+  palm.gather(today) else fail GroveRefusal.not_open
+}
+
+pub fn Grove.dust(edit self, plot: Plot, pollen: Pollen, today: Day) {
+  edit palm = @plots[plot] else fail GroveRefusal.plot_empty
+  if not palm.dust(pollen, today) { fail GroveRefusal.not_open }
+}
+
+// Every palm gets a year older, and those that have died are cleared away.
+pub fn Grove.end_year(edit self) {
+  for plot in 0..plot_count {
+    if edit @plots[plot] is some(palm) {
+      palm.end_year()
+      if palm.is_dead() { @plots[plot] = none }
+    }
+  }
+}
