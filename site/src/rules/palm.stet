@@ -40,6 +40,7 @@ pub type Palm {
   pub readonly offshoots_cut: Int = 0,
   pub readonly bloom: Bloom = :resting,
 }
+  claim 0 <= @years_to_go <= years_to_flower
   claim @offshoots >= 0 and @offshoots_cut >= 0 and @offshoots + @offshoots_cut <= offshoot_limit
   claim if @offshoots > 0 { @is_known and @age < end_of_youth }
   claim if @times_flowered != 0 or @bloom is not :resting { @is_known }
@@ -78,7 +79,7 @@ pub fn Palm.is_dead(self) -> Bool { @age >= lifespan or @thirst >= deadly_thirst
 
 // Whether it has an offshoot now, or would sprout one in time if it were watered every year.
 pub fn Palm.can_be_copied(self) -> Bool {
-  @offshoots > 0 or (@offshoots_cut < offshoot_limit and @age + @years_to_go < last_offshoot_age)
+  @offshoots > 0 or (@offshoots_cut < offshoot_limit and @age < last_offshoot_age - @years_to_go)
 }
 
 // A grown female needs a second share to fill her fruit, unless she's hardy.

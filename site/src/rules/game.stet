@@ -1,0 +1,195 @@
+// A whole game, and the moves that carry it from one season to the next.
+import random
+import ./calendar { Year, is_drought, is_gardener_old, last_year }
+import ./grove { Grove, Plot, plot_count }
+import ./harvest { Picking, pick }
+import ./inheritance { inherited_grove }
+import ./nature { Week, bloom_weeks }
+import ./palm { Day, Palm, Pollen }
+import ./seeds { Cross, Seed }
+import ./works { Work, Works }
+
+const first_flow = 9
+const palms_to_save_a_share = 4
+const seed_life = 7
+
+pub type Season = winter | spring | autumn | ended
+
+// One male's pollen, of which each female takes a pinch.
+pub data Pouch { pollen: Pollen, pinches: Int }
+
+pub data SavedStones { cross: Cross, year: Int }
+
+pub type Move =
+  | sow(plot: Plot, seed: Seed)
+  | transplant(from: Plot, to: Plot)
+  | fell(plot: Plot)
+  | water(plot: Plot, is_watered: Bool)
+  | build(work: Work)
+  | begin_spring
+  | gather(plot: Plot)
+  | dust(plot: Plot, pouch: Int)
+  | end_week
+  | end_year
+
+pub type Refusal =
+  | wrong_season
+  | too_little_water
+  | too_little_silver
+  | no_such_seed
+  | no_climbs_left
+  | no_pollen
+  | already_built
+
+pub type Game {
+  // All chance comes from this, so taking a move back and making it again changes nothing.
+  seed: Int,
+  pub readonly grove: Grove,
+  pub readonly year: Year = 1,
+  pub readonly season: Season = :winter,
+  pub readonly week: Week = 1,
+  pub readonly climbs_made: Int = 0,
+  pub readonly pouches: List<Pouch> = [],
+  pub readonly pickings: List<Picking> = [],
+  pub readonly stones: List<SavedStones> = [],
+  pub readonly works: Works = Works {},
+  pub readonly silver: Int = 0,
+  // What each year's harvest sold for.
+  pub readonly earnings: List<Int> = [],
+}
+  claim @silver >= 0
+
+pub fn Game.new(seed: Int) -> Game { Game { seed, grove: inherited_grove(seed) } }
+
+pub fn Game.today(self) -> Day { Day { year: @year, week: @week } }
+
+pub fn Game.is_drought(self, year: Int) -> Bool { is_drought(@seed, year) }
+
+// Grown palms shade the channels, so less water is lost to the sun.
+pub fn Game.shade_saving(self) -> Int {
+  @grove.count(palm => palm.is_grown()) / palms_to_save_a_share
+}
+
+pub fn Game.usual_flow(self) -> Int { first_flow + @works.channels + @shade_saving() }
+
+// The shares of water that the spring gives this year.
+pub fn Game.flow(self) -> Int {
+  if @is_drought(@year) { @usual_flow() * 2 / 3 } else { @usual_flow() }
+}
+
+pub fn Game.climbs_a_week(self) -> Int {
+  (if is_gardener_old(@year) { 2 } else { 3 }) + @works.ladders
+}
+
+pub fn Game.climbs_left(self) -> Int { @climbs_a_week() - @climbs_made }
+
+// The stones that can be sown now, with the newest first.
+pub fn Game.seeds(self) -> List<Seed> {
+  @stones.reversed().map(stones => Seed.bred(stones.cross)) + [Seed.wild, Seed.caravan]
+}
+
+table season_for(move: Move) -> Season {
+  :gather(_) or :dust(_, _) or :end_week => :spring
+  :end_year                              => :autumn
+  else                                   => :winter
+}
+
+// Whether a palm, if it's still standing, is what it was, and remembers the offshoots that it gave.
+spec fn stays_true(before: Palm?, after: Palm?) -> Bool {
+  if before is some(was) and after is some(now) {
+    now.true_variety() == was.true_variety() and now.offshoots_cut >= was.offshoots_cut
+  }
+}
+
+pub fn Game.play(edit self, move: Move) {
+  claim every plot in 0..plot_count { stays_true(old @grove.plots[plot], @grove.plots[plot]) }
+  claim if fails { identical(self, old self) }
+
+  // Spring never begins with more water promised than there is.
+  claim if old @season == :winter and @season != :winter { old @grove.water_need() <= old @flow() }
+
+  if @season != season_for(move) { fail Refusal.wrong_season }
+  match move {
+    :sow(plot, seed) => @sow(plot, seed)
+    :transplant(from, to) => @grove.transplant(from, to)
+    :fell(plot) => @grove.fell(plot)
+    :water(plot, is_watered) => @grove.set_watered(plot, is_watered)
+    :build(work) => @build(work)
+    :begin_spring => @begin_spring()
+    :gather(plot) => @gather(plot)
+    :dust(plot, pouch) => @dust(plot, pouch)
+    :end_week => @end_week()
+    :end_year => @end_year()
+  }
+}
+
+fn Game.sow(edit self, plot: Plot, seed: Seed) {
+  if not @seeds().has(seed) { fail Refusal.no_such_seed }
+  if @silver < seed.price() { fail Refusal.too_little_silver }
+  var luck = random.stream(@seed, @grove.seedlings_sown + 1)
+  @grove.sow(plot, seed.sprout(edit luck))
+  @silver -= seed.price()
+}
+
+fn Game.build(edit self, work: Work) {
+  price = @works.price(work) else fail Refusal.already_built
+  if @silver < price { fail Refusal.too_little_silver }
+  @silver -= price
+  @works.add(work)
+}
+
+fn Game.begin_spring(edit self) {
+  if @grove.water_need() > @flow() { fail Refusal.too_little_water }
+  @grove.begin_spring(@year)
+  @season = :spring
+}
+
+fn Game.gather(edit self, plot: Plot) {
+  if @climbs_left() <= 0 { fail Refusal.no_climbs_left }
+  pollen = @grove.gather(plot, @today())
+  @pouches.push(Pouch { pollen, pinches: pollen.father.nature.bounty })
+  @climbs_made += 1
+}
+
+fn Game.dust(edit self, plot: Plot, index: Int) {
+  if @climbs_left() <= 0 { fail Refusal.no_climbs_left }
+  pouch = @pouches.get(index) else fail Refusal.no_pollen
+  if pouch.pinches <= 0 { fail Refusal.no_pollen }
+  @grove.dust(plot, pouch.pollen, @today())
+  @pouches[index].pinches -= 1
+  @climbs_made += 1
+}
+
+fn Game.end_week(edit self) {
+  @climbs_made = 0
+  if @week < bloom_weeks { @week += 1 } else { @harvest() }
+}
+
+fn Game.harvest(edit self) {
+  @pickings = pick(@grove)
+  income = @pickings.sum(picking => picking.silver())
+  @silver += income
+  @earnings.push(income)
+  for picking in @pickings {
+    @stones.retain(stones => stones.cross != picking.cross)
+    @stones.push(SavedStones { cross: picking.cross, year: @year })
+  }
+
+  @pouches.clear()
+  @season = :autumn
+}
+
+fn Game.end_year(edit self) {
+  if @year == last_year {
+    @season = :ended
+    return
+  }
+
+  @grove.end_year()
+  @year += 1
+  @week = 1
+  @season = :winter
+  @pickings.clear()
+  year = @year
+  @stones.retain(stones => year - stones.year <= seed_life)
+}

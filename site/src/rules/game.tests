@@ -1,0 +1,92 @@
+import ./grove { GroveRefusal }
+
+// These are the plots of the palms that Noura inherits.
+const honey: Plot = 6
+const watchman: Plot = 3
+const red_finger: Plot = 7
+
+fn after(moves: [Move], seed: Int = 1) -> Game {
+  var game = Game(seed)
+  for move in moves { game.play(move) }
+  game
+}
+
+// Gives pollen to both of the old females, which earns 4 baskets at 6 and 4 at 3.
+fn tend_for_a_year(edit game: Game) {
+  for move in [Move.begin_spring, :end_week, :gather(watchman), :dust(honey, 0), :end_week] {
+    game.play(move)
+  }
+
+  for move in [Move.dust(red_finger, 0), :end_week, :end_week, :end_year] { game.play(move) }
+}
+
+test "a tended year earns silver, and leaves stones to sow" {
+  var game = Game(1)
+  expect game.seeds() == [Seed.wild, Seed.caravan]
+  tend_for_a_year(edit game)
+  expect (game.year, game.silver, game.earnings) == (2, 36, [36])
+  expect game.stones.map(it => (it.cross.mother.number, it.cross.father.number)) == [(1, 2), (3, 2)]
+}
+
+test "a spring with no climbing sets no fruit" {
+  game = after([:begin_spring, :end_week, :end_week, :end_week, :end_week])
+  expect game.season == :autumn and game.pickings.is_empty() and game.silver == 0
+}
+
+test "pollen can't be carried before a bloom opens, after it closes, or twice" {
+  var game = after([:begin_spring])
+  expect game.play(:gather(watchman)) fails GroveRefusal.not_open
+  game.play(:end_week)
+  expect game.play(:dust(honey, 0)) fails Refusal.no_pollen
+  game.play(:gather(watchman))
+  expect game.play(:gather(watchman)) fails GroveRefusal.not_open
+  expect game.play(:dust(red_finger, 0)) fails GroveRefusal.not_open
+  game.play(:end_week)
+  game.play(:end_week)
+  expect game.play(:dust(honey, 0)) fails GroveRefusal.not_open
+  game.play(:dust(red_finger, 0))
+  expect game.play(:dust(red_finger, 0)) fails GroveRefusal.not_open
+}
+
+test "climbs and pinches run out" {
+  var game = after([:begin_spring, :end_week, :gather(watchman)])
+  expect game.climbs_left() == 2 and game.pouches[0].pinches == 4
+  var tired = Game { ..game, climbs_made: 3 }
+  expect tired.play(:dust(honey, 0)) fails Refusal.no_climbs_left
+  game.pouches[0].pinches = 0
+  expect game.play(:dust(honey, 0)) fails Refusal.no_pollen
+}
+
+test "spring waits until the water goes round" {
+  var game = after([:sow(0, :wild), :sow(2, :wild), :sow(4, :wild)])
+  expect (game.grove.water_need(), game.flow()) == (10, 9)
+  expect game.play(:begin_spring) fails Refusal.too_little_water
+  game.play(:water(4, false))
+  game.play(:begin_spring)
+  expect game.play(:water(4, true)) fails Refusal.wrong_season
+}
+
+test "silver buys water and foreign stones" {
+  var game = Game(1)
+  expect game.play(:build(:channel)) fails Refusal.too_little_silver
+  expect game.play(:sow(0, :caravan)) fails Refusal.too_little_silver
+  tend_for_a_year(edit game)
+  tend_for_a_year(edit game)
+  game.play(:build(:channel))
+  game.play(:sow(0, :caravan))
+  expect (game.silver, game.flow()) == (72 - 30 - 25, 10)
+}
+
+test "stones keep for seven winters" {
+  var game = Game(1)
+  tend_for_a_year(edit game)
+  seed = game.seeds()[0]
+  game.year = 7
+  for is_kept in [true, false] {
+    game.season = :autumn
+    game.play(:end_year)
+    expect game.seeds().has(seed) == is_kept
+  }
+
+  expect game.play(:sow(0, seed)) fails Refusal.no_such_seed
+}

@@ -1,0 +1,46 @@
+// What the autumn brings in.
+import ./grove { Grove, Plot, plot_count }
+import ./nature { Sweetness }
+import ./seeds { Cross }
+
+// One palm's crop.
+pub data Picking { plot: Plot, cross: Cross, baskets: Size }
+
+// The silver that a basket sells for.
+pub table basket_price(sweetness: Sweetness) -> Size {
+  1    => 1
+  2    => 2
+  3    => 3
+  4    => 4
+  5    => 6
+  6    => 8
+  else => 11
+}
+
+pub fn Picking.silver(self) -> Int { @baskets * basket_price(@cross.mother.nature.sweetness) }
+
+pub fn pick(grove: Grove) -> List<Picking> {
+  // Every basket comes from a female that was given pollen gathered before her bloom closed.
+  claim every picking in result {
+    grove.plots[picking.plot] is some(palm)
+      and palm.bloom is :pollinated(pollen, _)
+      and picking.cross == Cross { mother: palm.true_variety(), father: pollen.father }
+      and picking.cross.mother.nature.sex == :female
+      and picking.cross.father.nature.sex == :male
+      and pollen.gathered.week <= picking.cross.mother.nature.timing.closes
+  }
+
+  var pickings = List<Picking>()
+  for plot in 0..plot_count {
+    palm = grove.plots[plot] else continue
+    :pollinated(pollen, _) = palm.bloom else continue
+    mother = palm.known() else panic("a palm that has flowered is known")
+    pickings.push(Picking {
+      plot,
+      cross: Cross { mother, father: pollen.father },
+      baskets: palm.crop(),
+    })
+  }
+
+  pickings
+}
