@@ -1,9 +1,11 @@
 // A whole game, and the moves that carry it from one season to the next.
 import random
+import ./book { Book }
 import ./calendar { Year, is_drought, is_gardener_old, last_year }
+import ./chronicle { Event, Happening, year_end_events }
 import ./grove { Grove, Plot, plot_count }
 import ./harvest { Picking, pick }
-import ./inheritance { inherited_grove }
+import ./inheritance { inherited_book, inherited_grove }
 import ./nature { Week, bloom_weeks }
 import ./palm { Day, Palm, Pollen }
 import ./seeds { Cross, Seed }
@@ -31,6 +33,7 @@ pub type Move =
   | dust(plot: Plot, pouch: Int)
   | end_week
   | end_year
+  | name(variety: Int, name: Text)
 
 pub type Refusal =
   | wrong_season
@@ -45,6 +48,8 @@ pub type Game {
   // All chance comes from this, so taking a move back and making it again changes nothing.
   seed: Int,
   pub readonly grove: Grove,
+  pub readonly book: Book,
+  pub readonly chronicle: List<Happening> = [],
   pub readonly year: Year = 1,
   pub readonly season: Season = :winter,
   pub readonly week: Week = 1,
@@ -59,7 +64,9 @@ pub type Game {
 }
   claim @silver >= 0
 
-pub fn Game.new(seed: Int) -> Game { Game { seed, grove: inherited_grove(seed) } }
+pub fn Game.new(seed: Int) -> Game {
+  Game { seed, grove: inherited_grove(seed), book: inherited_book(seed) }
+}
 
 pub fn Game.today(self) -> Day { Day { year: @year, week: @week } }
 
@@ -88,10 +95,16 @@ pub fn Game.seeds(self) -> List<Seed> {
   @stones.reversed().map(stones => Seed.bred(stones.cross)) + [Seed.wild, Seed.caravan]
 }
 
-table season_for(move: Move) -> Season {
-  :gather(_) or :dust(_, _) or :end_week => :spring
-  :end_year                              => :autumn
-  else                                   => :winter
+// Whether any palm of this variety is alive.
+pub fn Game.has_survivor(self, variety: Int) -> Bool {
+  @grove.count(palm => palm.number() == variety) > 0
+}
+
+table is_in_season(move: Move, season: Season) -> Bool {
+  :name(_, _)                            | _ => season != :ended
+  :gather(_) or :dust(_, _) or :end_week | _ => season == :spring
+  :end_year                              | _ => season == :autumn
+  _                                      | _ => season == :winter
 }
 
 // Whether a palm, if it's still standing, is what it was, and remembers the offshoots that it gave.
@@ -108,11 +121,11 @@ pub fn Game.play(edit self, move: Move) {
   // Spring never begins with more water promised than there is.
   claim if old @season == :winter and @season != :winter { old @grove.water_need() <= old @flow() }
 
-  if @season != season_for(move) { fail Refusal.wrong_season }
+  if not is_in_season(move, @season) { fail Refusal.wrong_season }
   match move {
     :sow(plot, seed) => @sow(plot, seed)
     :transplant(from, to) => @grove.transplant(from, to)
-    :fell(plot) => @grove.fell(plot)
+    :fell(plot) => @fell(plot)
     :water(plot, is_watered) => @grove.set_watered(plot, is_watered)
     :build(work) => @build(work)
     :begin_spring => @begin_spring()
@@ -120,6 +133,7 @@ pub fn Game.play(edit self, move: Move) {
     :dust(plot, pouch) => @dust(plot, pouch)
     :end_week => @end_week()
     :end_year => @end_year()
+    :name(variety, name) => @book.name(variety, name)
   }
 }
 
@@ -128,7 +142,24 @@ fn Game.sow(edit self, plot: Plot, seed: Seed) {
   if @silver < seed.price() { fail Refusal.too_little_silver }
   var luck = random.stream(@seed, @grove.seedlings_sown + 1)
   @grove.sow(plot, seed.sprout(edit luck))
+  @book.record_sowing(seed, @year)
   @silver -= seed.price()
+}
+
+fn Game.fell(edit self, plot: Plot) {
+  variety = @grove.fell(plot).number()
+  @record(:felled(variety))
+  @mourn(variety)
+}
+
+fn Game.record(edit self, event: Event) { @chronicle.push(Happening { year: @year, event }) }
+
+// Records the loss of a named variety, if its last palm has just gone.
+fn Game.mourn(edit self, variety: Int) {
+  is_recorded = @chronicle.any(it => it.event == :lost(variety))
+  if @book.is_named(variety) and not @has_survivor(variety) and not is_recorded {
+    @record(:lost(variety))
+  }
 }
 
 fn Game.build(edit self, work: Work) {
@@ -142,6 +173,12 @@ fn Game.begin_spring(edit self) {
   if @grove.water_need() > @flow() { fail Refusal.too_little_water }
   @grove.begin_spring(@year)
   @season = :spring
+  for (_, palm) in @grove.palms() {
+    if palm.known() is some(variety) and @book.entry(variety.number).variety is none {
+      @book.record_flowering(variety)
+      @record(:flowered(variety.number))
+    }
+  }
 }
 
 fn Game.gather(edit self, plot: Plot) {
@@ -185,8 +222,11 @@ fn Game.end_year(edit self) {
     return
   }
 
+  before = copy @grove
   @grove.end_year()
   @year += 1
+  for event in year_end_events(before, @grove) { @record(event) }
+  for (_, palm) in before.palms() { @mourn(palm.number()) }
   @week = 1
   @season = :winter
   @pickings.clear()

@@ -1,3 +1,4 @@
+import ./book { NameRefusal }
 import ./grove { GroveRefusal }
 
 // These are the plots of the palms that Noura inherits.
@@ -89,4 +90,58 @@ test "stones keep for seven winters" {
   }
 
   expect game.play(:sow(0, seed)) fails Refusal.no_such_seed
+}
+
+fn idle_until(edit game: Game, year: Int) {
+  while game.year < year {
+    for (plot, _) in game.grove.palms() {
+      if game.grove.water_need() > game.flow() { game.play(:water(plot, false)) }
+    }
+
+    for move in [Move.begin_spring, :end_week, :end_week, :end_week, :end_week, :end_year] {
+      game.play(move)
+    }
+  }
+}
+
+fn years_of(game: Game, event: Event) -> List<Int> {
+  game.chronicle.filter(it => it.event == event).map(it => it.year)
+}
+
+test "the book learns of a seedling in the spring that it flowers" {
+  var game = after([:sow(0, :wild)])
+  idle_until(edit game, 3)
+  expect game.book.entry(4).variety is none
+  expect game.play(:name(4, "Hope")) fails NameRefusal.not_flowered
+  game.play(:begin_spring)
+  expect game.book.entry(4).variety?.nature.sex == :female and years_of(game, :flowered(4)) == [3]
+  expect game.book.title(4) == "No. 4" and game.book.entry(6).seed == some(Seed.wild)
+  game.play(:name(4, "  Hope "))
+  expect game.book.title(4) == "Hope"
+}
+
+test "a name can't be blank, long or another's" {
+  var game = Game(1)
+  expect game.play(:name(1, " ")) fails NameRefusal.blank
+  expect game.play(:name(1, "é".repeat(17))) fails NameRefusal.too_long
+  expect game.play(:name(1, "red FINGER ")) fails NameRefusal.taken
+  expect game.play(:name(99, "Nobody")) fails NameRefusal.not_flowered
+  game.play(:name(1, "OLD HONEY"))
+  game.play(:name(1, "é".repeat(16)))
+}
+
+test "a variety is lost with its last palm, and not before" {
+  var game = after([:transplant(red_finger, 0), :fell(red_finger)])
+  expect years_of(game, :lost(3)).is_empty()
+  game.play(:fell(0))
+  game.play(:fell(1))
+  expect years_of(game, :lost(3)) == [1] and years_of(game, :lost(4)).is_empty()
+  idle_until(edit game, 13)
+  expect years_of(game, :fell_of_age(1)) == [12] and years_of(game, :lost(1)) == [12]
+}
+
+test "two palms that die together lose their variety once" {
+  var game = after([:transplant(red_finger, 0), :water(0, false), :water(red_finger, false)])
+  idle_until(edit game, 5)
+  expect years_of(game, :died_of_thirst(3)) == [4, 4] and years_of(game, :lost(3)) == [4]
 }

@@ -74,9 +74,8 @@ pub fn Grove.cut_offshoot(edit self, plot: Plot) -> Palm {
   parent.cut_offshoot() else fail GroveRefusal.no_offshoot
 }
 
-pub fn Grove.fell(edit self, plot: Plot) {
-  if @plots[plot] is none { fail GroveRefusal.plot_empty }
-  @plots[plot] = none
+pub fn Grove.fell(edit self, plot: Plot) -> ignorable Palm {
+  @plots[plot].take() else fail GroveRefusal.plot_empty
 }
 
 pub fn Grove.set_watered(edit self, plot: Plot, is_watered: Bool) {

@@ -75,6 +75,7 @@ pub fn Palm.known(self) -> Variety? {
 pub fn Palm.is_young(self) -> Bool { @age < end_of_youth }
 pub fn Palm.is_old(self) -> Bool { @age >= old_age }
 pub fn Palm.is_grown(self) -> Bool { @times_flowered > 0 }
+pub fn Palm.is_dying_of_age(self) -> Bool { @age >= lifespan - 1 }
 pub fn Palm.is_dead(self) -> Bool { @age >= lifespan or @thirst >= deadly_thirst }
 
 // Whether it has an offshoot now, or would sprout one in time if it were watered every year.
