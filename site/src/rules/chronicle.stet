@@ -1,5 +1,6 @@
 // What happened in the garden, year by year.
 import ./grove { Grove }
+import ./valley { Village }
 
 // Each Int is the number of a variety.
 pub type Event =
@@ -9,6 +10,7 @@ pub type Event =
   | died_of_thirst(Int)
   | felled(Int)
   | lost(Int)
+  | gave(Int, Village)
 
 pub data Happening { year: Int, event: Event }
 

@@ -9,6 +9,7 @@ import ./inheritance { inherited_book, inherited_grove }
 import ./nature { Week, bloom_weeks }
 import ./palm { Day, Palm, Pollen }
 import ./seeds { Cross, Seed }
+import ./valley { Gift, Village }
 import ./works { Work, Works }
 
 const first_flow = 9
@@ -27,6 +28,7 @@ pub type Move =
   | transplant(from: Plot, to: Plot)
   | fell(plot: Plot)
   | water(plot: Plot, is_watered: Bool)
+  | give(plot: Plot, village: Village)
   | build(work: Work)
   | begin_spring
   | gather(plot: Plot)
@@ -43,6 +45,7 @@ pub type Refusal =
   | no_climbs_left
   | no_pollen
   | already_built
+  | not_wanted
 
 pub type Game {
   // All chance comes from this, so taking a move back and making it again changes nothing.
@@ -57,6 +60,7 @@ pub type Game {
   pub readonly pouches: List<Pouch> = [],
   pub readonly pickings: List<Picking> = [],
   pub readonly stones: List<SavedStones> = [],
+  pub readonly gifts: List<Gift> = [],
   pub readonly works: Works = Works {},
   pub readonly silver: Int = 0,
   // What each year's harvest sold for.
@@ -95,9 +99,25 @@ pub fn Game.seeds(self) -> List<Seed> {
   @stones.reversed().map(stones => Seed.bred(stones.cross)) + [Seed.wild, Seed.caravan]
 }
 
-// Whether any palm of this variety is alive.
+// Whether any palm of this variety is alive, here or down the valley.
 pub fn Game.has_survivor(self, variety: Int) -> Bool {
   @grove.count(palm => palm.number() == variety) > 0
+    or @gifts.any(gift => gift.variety.number == variety)
+}
+
+pub fn Game.gift_to(self, village: Village) -> Gift? {
+  @gifts.first_where(gift => gift.village == village)
+}
+
+// Whether the village would take an offshoot from this plot now. It wants one that has a name.
+pub fn Game.can_give(self, plot: Plot, village: Village) -> Bool {
+  palm = @grove.plots[plot] else return false
+  variety = palm.known() else return false
+  is_asking = @year >= village.asks_from and @gift_to(village) is none
+  is_asking
+    and palm.offshoots > 0
+    and village.wants(variety.nature)
+    and @book.is_named(variety.number)
 }
 
 table is_in_season(move: Move, season: Season) -> Bool {
@@ -127,6 +147,7 @@ pub fn Game.play(edit self, move: Move) {
     :transplant(from, to) => @grove.transplant(from, to)
     :fell(plot) => @fell(plot)
     :water(plot, is_watered) => @grove.set_watered(plot, is_watered)
+    :give(plot, village) => @give(plot, village)
     :build(work) => @build(work)
     :begin_spring => @begin_spring()
     :gather(plot) => @gather(plot)
@@ -160,6 +181,21 @@ fn Game.mourn(edit self, variety: Int) {
   if @book.is_named(variety) and not @has_survivor(variety) and not is_recorded {
     @record(:lost(variety))
   }
+}
+
+fn Game.give(edit self, plot: Plot, village: Village) {
+  // The village gets the very variety that it was shown, and the parent has one offshoot fewer.
+  claim if succeeds {
+    old @grove.plots[plot] is some(parent)
+      and @gifts == old @gifts + [Gift { village, variety: parent.true_variety(), year: @year }]
+      and @grove.plots[plot]?.offshoots_cut == parent.offshoots_cut + 1
+  }
+
+  if not @can_give(plot, village) { fail Refusal.not_wanted }
+  variety = @grove.cut_offshoot(plot).known() else panic("an offshoot is always known")
+  @gifts.push(Gift { village, variety, year: @year })
+  @silver += village.reward
+  @record(:gave(variety.number, village))
 }
 
 fn Game.build(edit self, work: Work) {

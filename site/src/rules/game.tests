@@ -1,5 +1,6 @@
 import ./book { NameRefusal }
 import ./grove { GroveRefusal }
+import ./playing { idle_until }
 
 // These are the plots of the palms that Noura inherits.
 const honey: Plot = 6
@@ -90,18 +91,6 @@ test "stones keep for seven winters" {
   }
 
   expect game.play(:sow(0, seed)) fails Refusal.no_such_seed
-}
-
-fn idle_until(edit game: Game, year: Int) {
-  while game.year < year {
-    for (plot, _) in game.grove.palms() {
-      if game.grove.water_need() > game.flow() { game.play(:water(plot, false)) }
-    }
-
-    for move in [Move.begin_spring, :end_week, :end_week, :end_week, :end_week, :end_year] {
-      game.play(move)
-    }
-  }
 }
 
 fn years_of(game: Game, event: Event) -> List<Int> {

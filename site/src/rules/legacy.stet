@@ -1,0 +1,58 @@
+// What has become of each variety, and the renown that the family has earned.
+import ./game { Game }
+import ./nature { Variety }
+
+pub const silver_per_point = 100
+
+// A `fading` variety has palms still, but none that will ever give another offshoot.
+pub type Fate = thriving | spreading | fading | lost
+
+pub data Standing { variety: Variety, in_garden: Int, in_valley: Int, fate: Fate, shade: Int }
+
+pub fn standing(game: Game, variety: Variety) -> Standing {
+  palms = game.grove.palms().map(it => it.1).filter(palm => palm.number() == variety.number)
+  in_valley =
+    game.gifts.filter(gift => gift.variety == variety).sum(gift => gift.palms_in(game.year))
+  shading = palms.count(palm => palm.is_grown()) + in_valley
+  Standing {
+    variety,
+    in_garden: palms.size,
+    in_valley,
+    fate: fate(in_valley > 0, palms.any(palm => palm.can_be_copied()), palms.size > 0),
+    shade: if game.book.is_named(variety.number) { shading * variety.nature.sweetness } else { 0 },
+  }
+}
+
+table fate(is_in_valley: Bool, can_be_copied: Bool, is_in_garden: Bool) -> Fate {
+  true | _    | _    => :spreading
+  _    | true | _    => :thriving
+  _    | _    | true => :fading
+  _    | _    | _    => :lost
+}
+
+// Every variety that has been given a name, from the oldest.
+pub fn standings(game: Game) -> List<Standing> {
+  named = game.book.entries.filter(entry => entry.name is not none)
+  named.filter_map(entry => entry.variety).map(variety => standing(game, variety))
+}
+
+pub data Renown { shade: Int, harvests: Int }
+
+pub fn Renown.total(self) -> Int { @shade + @harvests }
+
+pub fn renown(game: Game) -> Renown {
+  Renown {
+    shade: standings(game).sum(it => it.shade),
+    harvests: game.earnings.sum() / silver_per_point,
+  }
+}
+
+pub table Rank | from: Int | title: Str {
+  dust         | 0         | "A name in the sand"
+  garden       | 50        | "A garden that fed its family"
+  valley       | 120       | "The pride of the valley"
+  caravans     | 200       | "A stop that no caravan misses"
+  songs        | 280       | "An oasis that they sing about"
+}
+
+pub fn rank_for(renown: Int) -> Rank { Rank.all.last_where(rank => rank.from <= renown) else :dust }

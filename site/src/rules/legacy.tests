@@ -1,0 +1,48 @@
+import ./game { Refusal }
+import ./playing { idle_until }
+
+fn fates(game: Game) -> List<Fate> { standings(game).map(it => it.fate) }
+
+test "Old Honey is fading from the start, and the rest can be copied" {
+  game = Game(1)
+  expect fates(game) == [Fate.fading, :thriving, :thriving]
+  expect renown(game) == Renown { shade: 5 + 2 + 3, harvests: 0 }
+}
+
+test "an offshoot casts no shade until it flowers, and a nameless palm never counts" {
+  var game = Game(1)
+  game.play(:transplant(7, 0))
+  game.play(:fell(12))
+  idle_until(edit game, 5)
+  expect renown(game).shade == 10
+  game.play(:begin_spring)
+  expect renown(game).shade == 13
+}
+
+test "a village takes one offshoot, of the kind that it asked for" {
+  var game = Game(1)
+  expect game.play(:give(7, :two_wells)) fails Refusal.not_wanted
+  idle_until(edit game, 2)
+  expect game.play(:give(3, :two_wells)) fails Refusal.not_wanted
+  expect game.play(:give(6, :two_wells)) fails Refusal.not_wanted
+  game.play(:give(7, :two_wells))
+  expect game.silver == 30 and game.grove.plots[7]?.offshoots == 1
+  expect game.play(:give(7, :two_wells)) fails Refusal.not_wanted
+}
+
+test "a variety that was given away outlives the garden's palms, and spreads" {
+  var game = Game(1)
+  idle_until(edit game, 2)
+  game.play(:give(7, :two_wells))
+  game.play(:fell(7))
+  idle_until(edit game, 15)
+  expect standings(game)[2].in_valley == 2
+  idle_until(edit game, 16)
+  expect fates(game) == [Fate.lost, :fading, :spreading]
+  expect standings(game).map(it => it.shade) == [0, 2, 9]
+  expect not game.chronicle.any(it => it.event == :lost(3))
+}
+
+test "a rank begins at its threshold" {
+  expect [0, 49, 50, 999].map(rank_for) == [Rank.dust, :dust, :garden, :songs]
+}

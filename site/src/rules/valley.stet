@@ -1,0 +1,30 @@
+// The seven villages down the valley, each of which hopes for an offshoot.
+import ./nature { Nature, Variety }
+
+pub table Village | title: Str       | asks_from: Int | reward: Size | wish: Str {
+  two_wells       | "Two Wells"      | 2              | 30           | "any palm that fruits"
+  salt_gate       | "Salt Gate"      | 9              | 60           | "a male"
+  tamarisk        | "Tamarisk"       | 16             | 100          | "a female of sweetness 4 or more"
+  kiln_hill       | "Kiln Hill"      | 24             | 160          | "a hardy female"
+  long_market     | "Long Market"    | 31             | 220          | "a female that fills 5 baskets or more"
+  pilgrims_rest   | "Pilgrims’ Rest" | 39             | 300          | "a female of sweetness 6 or more"
+  seven_domes     | "Seven Domes"    | 47             | 400          | "a female of sweetness 7"
+}
+
+pub fn Village.wants(self, nature: Nature) -> Bool {
+  is_female = nature.sex == :female
+  match self {
+    :two_wells => is_female
+    :salt_gate => not is_female
+    :tamarisk => is_female and nature.sweetness >= 4
+    :kiln_hill => is_female and nature.is_hardy
+    :long_market => is_female and nature.bounty >= 5
+    :pilgrims_rest => is_female and nature.sweetness >= 6
+    :seven_domes => is_female and nature.sweetness == 7
+  }
+}
+
+pub data Gift { village: Village, variety: Variety, year: Int }
+
+// The village copies its palm in turn, and has one more every seven years.
+pub fn Gift.palms_in(self, year: Int) -> Int { 1 + (year - @year) / 7 }
