@@ -49,10 +49,10 @@ pub fn renown(game: Game) -> Renown {
 
 pub table Rank | from: Int | title: Str {
   dust         | 0         | "A name in the sand"
-  garden       | 50        | "A garden that fed its family"
-  valley       | 120       | "The pride of the valley"
-  caravans     | 200       | "A stop that no caravan misses"
-  songs        | 280       | "An oasis that they sing about"
+  garden       | 80        | "A garden that fed its family"
+  valley       | 170       | "The pride of the valley"
+  caravans     | 260       | "A stop that no caravan misses"
+  songs        | 350       | "An oasis that they sing about"
 }
 
 pub fn rank_for(renown: Int) -> Rank { Rank.all.last_where(rank => rank.from <= renown) else :dust }

@@ -44,5 +44,5 @@ test "a variety that was given away outlives the garden's palms, and spreads" {
 }
 
 test "a rank begins at its threshold" {
-  expect [0, 49, 50, 999].map(rank_for) == [Rank.dust, :dust, :garden, :songs]
+  expect [0, 79, 80, 999].map(rank_for) == [Rank.dust, :dust, :garden, :songs]
 }
