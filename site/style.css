@@ -24,3 +24,84 @@ body { background: var(--sand); color: var(--ink); }
 .hue-red { --fruit: #c4352b; }
 .hue-plum { --fruit: #7d2f5c; }
 .hue-black { --fruit: #33202b; }
+
+/* The picture is as large as the window's height allows, with the panel beside it. */
+main {
+  display: grid;
+  grid-template: "top top" auto "stage panel" auto "records panel" 1fr / minmax(0, max(48rem, (100dvh - 7rem) * 1.35)) 23.5rem;
+  gap: 0.9rem 1.1rem;
+  justify-content: center;
+  align-items: start;
+  min-height: 100dvh;
+  padding: 0.8rem 1.1rem 2rem;
+  background: var(--sand);
+  color: var(--ink);
+}
+
+.stage {
+  grid-area: stage;
+  position: relative;
+  container-type: inline-size;
+  overflow: clip;
+  border-radius: 14px;
+  box-shadow: 0 2px 10px rgb(80 50 10 / 0.2);
+}
+
+.panel { grid-area: panel; display: grid; gap: 0.8rem; grid-template-columns: minmax(0, 1fr); }
+
+@media (width < 900px) {
+  main { grid-template: "top" "stage" "panel" "records" 1fr / minmax(0, 1fr); padding-inline: 0.5rem; }
+}
+
+/* A leaf is one card of paper. */
+.leaf {
+  display: grid;
+  grid-template-columns: minmax(0, 1fr);
+  gap: 0.6rem;
+  padding: 0.9rem 1rem;
+  border: 1px solid var(--edge);
+  border-radius: 14px;
+  background: var(--paper);
+  outline: none;
+}
+
+.leaf > header { display: flex; align-items: center; gap: 0.6rem; }
+.leaf .end { margin-inline-start: auto; }
+:is(h2, h3) { font-family: var(--font-heading); }
+.leaf :is(h2, h3, p, hgroup) { margin: 0; }
+.leaf h2 { font-size: 1.3rem; color: inherit; }
+.leaf h3 { display: flex; justify-content: space-between; align-items: baseline; font-size: 1.02rem; color: inherit; }
+.leaf h3 small { font: 0.8rem var(--font-sans); letter-spacing: 0; color: var(--faint-ink); }
+.leaf .row { --gap: 0.5rem; }
+.hint, .leaf hgroup p { margin: 0; font-size: 0.85rem; color: var(--faint-ink); }
+.alarm, .alarm :is(dt, dd) { color: var(--rust); font-weight: 600; }
+
+.facts { display: grid; grid-template-columns: auto 1fr; gap: 0.2rem 0.9rem; margin: 0; font-size: 0.92rem; }
+.facts > div { display: contents; }
+.facts dt { color: var(--faint-ink); font-weight: 400; }
+.facts dd { margin: 0; }
+
+.choices { display: grid; gap: 0.3rem; margin: 0; padding: 0; list-style: none; }
+.choices:empty { display: none; }
+.choices li { margin: 0; }
+
+.choice {
+  --emblem-size: 1.8rem;
+  display: flex;
+  align-items: center;
+  gap: 0.6rem;
+  width: 100%;
+  padding: 0.35rem 0.6rem;
+  border: 1px solid var(--edge);
+  border-radius: 9px;
+  background: #fff;
+  line-height: 1.25;
+  text-align: start;
+}
+
+button.choice:hover:enabled { border-color: var(--honey); background: #fff5df; }
+.choice:disabled { background: none; opacity: 0.6; }
+.choice > span { display: grid; flex: 1; }
+.choice b { font-size: 0.92rem; font-weight: 600; }
+.choice small { font-size: 0.8rem; color: var(--faint-ink); }
+.choice .aside { white-space: nowrap; }

@@ -42,7 +42,7 @@ pub view Yard() {
   <House/>
   <g class="tufts">
     for i in 0..46 {
-      <path d="M{i * 419 % 990} {296 + i * i * 37 % 378}l-3 -5m3 5v-7m0 7l3 -5"/>
+      <path d="M{i * 419 % 990} {296 + i * i * 37 % 438}l-3 -5m3 5v-7m0 7l3 -5"/>
     }
   </g>
 }
@@ -61,7 +61,7 @@ view House() {
 pub view Spring(flow: Int) {
   live fullness = 0.5 + F64(flow) / 44.0
 
-  <g transform="translate(72 440)">
+  <g transform="translate(72 471)">
     <ellipse class="bank" rx="68" ry="33"/>
     <g class="pool" style.scale="{@fullness}">
       <ellipse class="water" rx="62" ry="28"/>

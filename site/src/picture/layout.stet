@@ -3,7 +3,7 @@ import ../rules/grove { Plot }
 import ../rules/palm { Palm }
 
 pub const width = 1000.0
-pub const height = 680.0
+pub const height = 740.0
 
 // A place on the ground. What's further away is drawn smaller.
 pub data Spot { x: F64, y: F64, scale: F64 }
@@ -13,9 +13,9 @@ pub fn Spot.transform(self) -> Text { "translate({@x} {@y}) scale({@scale})" }
 // The rows are staggered, so that each crown shows between the trunks behind it.
 pub fn spot_of(plot: Plot) -> Spot {
   match plot {
-    0..=4 => Spot { x: 170.0 + 176.0 * F64(plot), y: 340.0, scale: 0.84 }
-    5..=8 => Spot { x: 254.0 + 182.0 * F64(plot - 5), y: 470.0, scale: 0.93 }
-    else => Spot { x: 152.0 + 189.0 * F64(plot - 9), y: 612.0, scale: 1.0 }
+    0..=4 => Spot { x: 170.0 + 176.0 * F64(plot), y: 336.0, scale: 0.84 }
+    5..=8 => Spot { x: 254.0 + 182.0 * F64(plot - 5), y: 502.0, scale: 0.93 }
+    else => Spot { x: 152.0 + 189.0 * F64(plot - 9), y: 682.0, scale: 1.0 }
   }
 }
 

@@ -7,7 +7,7 @@ import ./layout { height, spot_of, trunk_height, width }
 import ./palms { PalmPicture }
 
 const golden_angle = 2.4
-const channels = "M84 424Q50 312 130 312H890M128 442H816M84 466Q60 580 130 580H924"
+const channels = "M84 454Q50 309 130 309H890M128 473H816M80 496Q50 650 130 650H924"
 
 pub view Oasis(game: Game, selected: Plot?, on.select: Plot) {
   <svg

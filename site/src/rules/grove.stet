@@ -36,6 +36,10 @@ pub fn Grove.palms(self) -> List<(Plot, Palm)> {
   palms
 }
 
+pub fn Grove.first_empty_plot(self) -> Plot? {
+  Plot.of(try @plots.find_where(plot => plot is none))
+}
+
 pub fn Grove.count(self, is_wanted: fn(Palm) -> Bool) -> Int {
   @plots.count(plot => plot is some(palm) and is_wanted(palm))
 }

@@ -1,0 +1,71 @@
+// What can be planted in an empty plot.
+import ../rules/grove { Plot }
+import ../rules/nature { Nature }
+import ../rules/palm { offshoot_head_start, years_to_flower }
+import ../session
+import ../traits { Emblem }
+import ../words
+
+pub view Planting(plot: Plot) {
+  live game = session.game
+  live parents = @game.grove.palms().filter(it => it.1.offshoots > 0)
+
+  <h3>
+    "Copy a palm" <small>"A sure thing, in {years_to_flower - offshoot_head_start} years"</small>
+  </h3>
+  if @parents.is_empty() {
+    <p class="hint">"No palm has an offshoot just now. Only young ones bear them."</p>
+  }
+  <ul class="choices offshoots">
+    for (from, parent) in @parents key from {
+      variety = parent.known() else continue
+      <Choice
+        label="Plant an offshoot from plot {from + 1}"
+        title={@game.book.title(variety.number)}
+        detail={words.summary(variety.nature)}
+        aside="{parent.offshoots} left"
+        nature={variety.nature}
+        on.choose={session.play(:transplant(from, plot))}
+      />
+    }
+  </ul>
+  <h3>"Sow a stone" <small>"A gamble, in {years_to_flower} years"</small></h3>
+  <ul class="choices stones">
+    for i, seed in @game.seeds() key i {
+      title = words.seed_title(@game.book, seed)
+      <Choice
+        label="Sow {title}"
+        title={title}
+        detail={words.seed_promise(seed)}
+        aside={if seed.price() > 0 { "{seed.price()} silver" } else { "" }}
+        is_disabled={seed.price() > @game.silver}
+        on.choose={session.play(:sow(plot, seed))}
+      />
+    }
+  </ul>
+  <p class="hint">"Half of all stones turn out male. Each harvest leaves stones of its own."</p>
+}
+
+view Choice(
+  label: Str,
+  title: Str,
+  detail: Str,
+  aside: Str,
+  nature: Nature? = none,
+  is_disabled: Bool = false,
+  on.choose,
+) {
+  <li>
+    <button
+      class="plain choice"
+      aria-label={label}
+      aria-description={detail}
+      disabled={is_disabled}
+      on.click={on.choose()}
+    >
+      <Emblem nature={nature}/>
+      <span><b>{title}</b><small>{detail}</small></span>
+      <small class="aside">{aside}</small>
+    </button>
+  </li>
+}

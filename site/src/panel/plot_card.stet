@@ -1,0 +1,85 @@
+// The card for the plot that's selected.
+import icons { Icon }
+import ../rules/grove { Plot }
+import ../rules/palm { Palm, deadly_thirst }
+import ../session
+import ../traits { Emblem, Traits }
+import ../words
+import ./planting { Planting }
+
+pub view PlotCard(plot: Plot) {
+  live palm = session.game.grove.plots[plot]
+
+  <section id="plot-card" class="leaf" aria-label="Plot {plot + 1}" tabindex="-1">
+    <header>
+      if @palm is some(palm) {
+        <Emblem nature={palm.known()?.nature}/>
+        <hgroup>
+          <h2>{words.palm_title(session.game.book, palm)}</h2>
+          <p>"{sex_words(palm)} · {words.origin(session.game.book, palm.number())}"</p>
+        </hgroup>
+      } else {
+        <h2>"An empty plot"</h2>
+      }
+      <button class="ghost icon end" aria-label="Close the card" on.click={session.select(none)}>
+        <Icon name={icons.x}/>
+      </button>
+    </header>
+    if @palm is some(palm) {
+      <Facts palm={palm}/>
+      if session.game.season == :winter { <Care plot={plot} palm={palm}/> }
+    } else if session.game.season == :winter {
+      <Planting plot={plot}/>
+    } else {
+      <p class="hint">"Planting is done in winter."</p>
+    }
+  </section>
+}
+
+fn sex_words(palm: Palm) -> Str {
+  variety = palm.known() else return "Sex unknown"
+  if variety.nature.sex == :female { "Female" } else { "Male" }
+}
+
+view Facts(palm: Palm) {
+  <dl class="facts">
+    if palm.known() is some(variety) { <Traits nature={variety.nature}/> }
+    <div><dt>"Age"</dt><dd>{words.age_words(palm)}</dd></div>
+    if palm.is_grown() {
+      <div><dt>"Offshoots"</dt><dd>{words.offshoot_outlook(palm)}</dd></div>
+    } else {
+      <div><dt>"Growing"</dt><dd>{words.flowering_outlook(palm)}</dd></div>
+    }
+    if palm.thirst > 0 {
+      <div class="alarm">
+        <dt>"Thirst"</dt><dd>"{palm.thirst}, and it dies at {deadly_thirst}"</dd>
+      </div>
+    }
+  </dl>
+}
+
+view Care(plot: Plot, palm: Palm) {
+  live free_plot = session.game.grove.first_empty_plot()
+
+  <label>
+    <input
+      type="checkbox"
+      role="switch"
+      checked={palm.is_watered}
+      on.change={session.play(:water(plot, checked))}
+    />
+    "Give it {palm.water_need().with_noun("share", "shares")} of water"
+  </label>
+  <div class="row">
+    if palm.offshoots > 0 {
+      <button
+        disabled={@free_plot is none}
+        on.click={if @free_plot is some(to) { session.play(:transplant(plot, to)) }}
+      >
+        <Icon name={icons.sprout}/>
+        if @free_plot is none { "No plot for an offshoot" } else { "Plant an offshoot" }
+      </button>
+    }
+    <button on.click={session.play(:fell(plot))}><Icon name={icons.axe}/>"Fell"</button>
+  </div>
+}

@@ -1,0 +1,48 @@
+// Winter's work: sharing out the water, and spending silver.
+import icons { Icon }
+import ../rules/works { Work }
+import ../session
+
+pub view WaterGauge() {
+  live need = session.game.grove.water_need()
+  live flow = session.game.flow()
+
+  <div class="gauge" aria-hidden="true">
+    for share in 0..max(@need, @flow) {
+      <span class.used={share < @need} class.short={share >= @flow}>
+        <Icon name={icons.droplet}/>
+      </span>
+    }
+  </div>
+  <p id="water" role="status" class.alarm={@need > @flow}>
+    "{@need} of {@flow} shares of water in use."
+    if @need > @flow { " Leave some palms dry, or fell one." }
+  </p>
+}
+
+table offer(work: Work) -> (Str, Str) {
+  :channel => ("Deepen the spring", "One more share of water, for good")
+  :ladder  => ("Build a ladder", "One more climb in each week of spring")
+}
+
+pub view Improvements() {
+  <ul class="choices works">
+    for work in Work.all {
+      price = session.game.works.price(work) else continue
+      (title, detail) = offer(work)
+      <li>
+        <button
+          class="plain choice"
+          aria-label={title}
+          aria-description="{detail}. {price} silver"
+          disabled={price > session.game.silver}
+          on.click={session.play(:build(work))}
+        >
+          <Icon name={if work == :channel { icons.shovel } else { icons.waves_ladder }}/>
+          <span><b>{title}</b><small>{detail}</small></span>
+          <small class="aside">"{price} silver"</small>
+        </button>
+      </li>
+    }
+  </ul>
+}

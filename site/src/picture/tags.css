@@ -1,0 +1,56 @@
+.pin { position: absolute; width: 0; height: 0; display: grid; place-content: start center; }
+
+.plant {
+  display: grid;
+  place-items: center;
+  width: 7cqw;
+  height: 4.4cqw;
+  translate: 0 -50%;
+  border-radius: 50%;
+  color: #6d4a22;
+}
+
+.tag {
+  display: flex;
+  width: max-content;
+  margin-top: 1.5cqw;
+  border-radius: 7px;
+  background: rgb(255 250 240 / 0.94);
+  box-shadow: 0 1px 3px rgb(60 35 10 / 0.35);
+  font-size: clamp(11px, 1.35cqw, 14px);
+  line-height: 1.2;
+  white-space: nowrap;
+}
+
+.tag.selected { outline: 2px solid var(--ink); }
+.name { display: grid; grid-template-columns: auto auto; gap: 2px 0.4em; align-content: center; padding: 0.25em 0.55em; min-height: 24px; }
+.title { max-width: 9.5cqw; overflow: hidden; text-overflow: ellipsis; }
+.female { color: var(--rust); }
+.male { color: #7a5c00; }
+
+.growth { grid-column: 1 / -1; display: flex; gap: 1px; }
+.growth i { flex: 1; height: 3px; background: #e2d0ae; }
+.growth .done { background: #4f9a3c; }
+
+.sluice {
+  display: flex;
+  align-items: center;
+  justify-content: center;
+  gap: 0;
+  width: auto;
+  min-width: 26px;
+  padding: 0 0.3em;
+  border-radius: 0 7px 7px 0;
+  background: #f3d9b8;
+  color: var(--rust);
+}
+
+.sluice[aria-pressed="true"] { background: var(--blue); color: #fff; }
+.sluice :global(svg) { width: 1em; height: 1em; }
+.sluice[aria-pressed="true"] :global(svg) { fill: currentColor; }
+
+/* A small picture has no room for names, and water is set from the palm's card. */
+@media (width < 700px), (900px <= width < 1080px) {
+  .title, .sluice { display: none; }
+  .name { grid-template-columns: auto; min-width: 2.6em; min-height: 0; text-align: center; }
+}

@@ -1,0 +1,76 @@
+// The buttons that lie over the picture, under each plot.
+import icons { Icon }
+import ../rules/grove { Plot, plot_count }
+import ../rules/palm { Palm, years_to_flower }
+import ../session
+import ../words
+import ./layout { Spot, height, spot_of, width }
+
+// Places its children at a spot in the picture, whatever size that's drawn at.
+pub view Pin(spot: Spot, children: view()) {
+  <div class="pin" style.left="{spot.x / width * 100.0}%" style.top="{spot.y / height * 100.0}%">
+    children()
+  </div>
+}
+
+pub view Tags() {
+  for plot in 0..plot_count {
+    <Pin spot={spot_of(plot)}>
+      if session.game.grove.plots[plot] is some(palm) {
+        <PalmTag plot={plot} palm={palm}/>
+      } else if session.game.season == :winter {
+        <button
+          class="plain plant"
+          aria-label="Plant plot {plot + 1}"
+          aria-pressed={session.selected == plot}
+          on.click={session.select(plot)}
+        >
+          <Icon name={icons.plus}/>
+        </button>
+      }
+    </Pin>
+  }
+}
+
+view PalmTag(plot: Plot, palm: Palm) {
+  live title = words.palm_title(session.game.book, palm)
+
+  <div class="tag" class.selected={session.selected == plot} data-tag={plot + 1}>
+    <button
+      class="plain name"
+      aria-label="{@title}, plot {plot + 1}"
+      aria-pressed={session.selected == plot}
+      on.click={session.select(plot)}
+    >
+      <span class="title">{@title}</span>
+      if palm.known() is some(variety) {
+        <b class={variety.nature.sex.name}>
+          "{words.sex_sign(variety.nature.sex)}{variety.nature.sweetness}"
+        </b>
+      } else {
+        <b>"?"</b>
+      }
+      if not palm.is_grown() {
+        <span class="growth">
+          for year in 0..years_to_flower {
+            <i class.done={year < years_to_flower - palm.years_to_go}></i>
+          }
+        </span>
+      }
+    </button>
+    if session.game.season == :winter {
+      <button
+        class="plain sluice"
+        aria-label="Water plot {plot + 1}"
+        aria-pressed={palm.is_watered}
+        on.click={session.play(:water(plot, not palm.is_watered))}
+      >
+        if palm.is_watered {
+          for _ in 0..palm.water_need() { <Icon name={icons.droplet}/> }
+        } else {
+          <Icon name={icons.droplet_off}/>
+        }
+      </button>
+    }
+  </div>
+}

@@ -1,0 +1,69 @@
+// How the page speaks of palms and stones.
+import ./rules/book { Book }
+import ./rules/nature { Nature, Sex, Timing }
+import ./rules/palm { Palm, end_of_youth, lifespan }
+import ./rules/seeds { Seed }
+
+pub table sex_sign(sex: Sex) -> Str {
+  :female => "♀"
+  :male   => "♂"
+}
+
+pub table timing_word(timing: Timing) -> Str {
+  :early  => "Early"
+  :middle => "Mid-spring"
+  :late   => "Late"
+}
+
+pub fn bounty_words(nature: Nature) -> Text {
+  if nature.sex == :female { "{nature.bounty} baskets" } else { "{nature.bounty} pinches" }
+}
+
+pub fn summary(nature: Nature) -> Text {
+  hardy = if nature.is_hardy { ", hardy" } else { "" }
+  "{sex_sign(nature.sex)} sweetness {nature.sweetness}, {bounty_words(nature)}, {timing_word(nature.timing).lower_ascii()}{hardy}"
+}
+
+pub fn palm_title(book: Book, palm: Palm) -> Text {
+  if palm.is_known { book.title(palm.number()) } else { "Seedling {palm.number()}" }
+}
+
+pub fn seed_title(book: Book, seed: Seed) -> Text {
+  match seed {
+    :wild => "Wild stone"
+    :caravan => "Caravan stone"
+    :bred(cross) => "{book.title(cross.mother.number)} × {book.title(cross.father.number)}"
+  }
+}
+
+pub fn origin(book: Book, number: Int) -> Text {
+  if book.entry(number).seed is some(seed) { seed_title(book, seed) } else { "Inherited" }
+}
+
+pub fn seed_promise(seed: Seed) -> Text {
+  (least, most) = seed.sweetness_range()
+  "Sweetness {least} to {most}" + (if seed.may_be_hardy() { ", may be hardy" } else { "" })
+}
+
+pub fn flowering_outlook(palm: Palm) -> Text {
+  if palm.years_to_go > 0 {
+    return "Flowers after {palm.years_to_go.with_noun("more watered year", "more watered years")}"
+  }
+
+  if palm.is_watered { "Flowers this spring" } else { "Flowers once it has water" }
+}
+
+pub fn offshoot_outlook(palm: Palm) -> Text {
+  if palm.offshoots > 0 {
+    winters = end_of_youth - palm.age
+    deadline = if winters == 1 { "this is the last winter" } else { "{winters} winters left" }
+    return "{palm.offshoots} ready, {deadline}"
+  }
+
+  if palm.can_be_copied() { "None just now, more to come" } else { "None, and no more will come" }
+}
+
+pub fn age_words(palm: Palm) -> Text {
+  age = palm.age.with_noun("year", "years")
+  if palm.is_old() { "{age}, failing, falls at {lifespan}" } else { age }
+}
