@@ -1,16 +1,23 @@
 // Seven Years to a Date: three gardeners raise an oasis of date palms.
 import widgets/toasts
+import ./masthead { Masthead }
 import ./panel/panel { Panel }
 import ./picture/oasis { Oasis }
-import ./picture/tags { Tags }
+import ./picture/tags { ClimbButtons, Tags }
 import ./session
 
 view Page() {
   <main class="light">
-    <h1>"Seven Years to a Date"</h1>
+    <Masthead/>
     <div class="stage">
-      <Oasis game={session.game} selected={session.selected} on.select={session.select(value)}/>
+      <Oasis
+        game={session.game}
+        selected={session.selected}
+        climbing={session.climbing}
+        on.select={session.select(value)}
+      />
       <Tags/>
+      <ClimbButtons/>
     </div>
     <Panel/>
     <toasts.ToastList/>

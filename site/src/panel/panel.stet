@@ -1,18 +1,45 @@
 // The column beside the picture, where the season's work is done.
+import icons { Icon }
+import ../rules/game { Season }
 import ../session
+import ./autumn { HarvestTotal, Pickings }
 import ./plot_card { PlotCard }
+import ./spring { Blooms, Climbs }
 import ./winter { Improvements, WaterGauge }
 
 pub view Panel() {
   <aside class="panel">
-    <section class="leaf">
-      <h2>"Winter"</h2>
-      <WaterGauge/>
-    </section>
-    if session.selected is some(plot) {
-      <PlotCard key={plot} plot={plot}/>
-    } else {
-      <section class="leaf"><Improvements/></section>
+    <SeasonCard/>
+    if session.selected is some(plot) { <PlotCard key={plot} plot={plot}/> }
+    match session.game.season {
+      :winter => if session.selected is none { <section class="leaf"><Improvements/></section> }
+      :spring => <Blooms/>
+      :autumn => <Pickings/>
+      :ended => {}
     }
   </aside>
+}
+
+table heading(season: Season) -> Str {
+  :winter => "Winter planting"
+  :spring => "Spring bloom"
+  :autumn => "Autumn harvest"
+  :ended  => "The last evening"
+}
+
+view SeasonCard() {
+  <section class="leaf">
+    <h2>{heading(session.game.season)}</h2>
+    match session.game.season {
+      :winter => <WaterGauge/>
+      :spring => <Climbs/>
+      :autumn => <HarvestTotal/>
+      :ended => return
+    }
+    <div class="row">
+      <button class="primary" disabled={not session.can_go_on} on.click={session.go_on()}>
+        {session.next_step}<Icon name={icons.arrow_right}/>
+      </button>
+    </div>
+  </section>
 }

@@ -2,6 +2,7 @@
 import ../rules/game { Game }
 import ../rules/grove { Plot, plot_count }
 import ../rules/palm { Palm }
+import ./gardener { GardenerFigure }
 import ./landscape { Desert, Sky, Spring, Yard }
 import ./layout { height, spot_of, trunk_height, width }
 import ./palms { PalmPicture }
@@ -9,7 +10,7 @@ import ./palms { PalmPicture }
 const golden_angle = 2.4
 const channels = "M84 454Q50 309 130 309H890M128 473H816M80 496Q50 650 130 650H924"
 
-pub view Oasis(game: Game, selected: Plot?, on.select: Plot) {
+pub view Oasis(game: Game, selected: Plot?, climbing: Plot?, on.select: Plot) {
   <svg
     class="oasis {game.season.name}"
     class.drought={game.is_drought(game.year)}
@@ -34,6 +35,7 @@ pub view Oasis(game: Game, selected: Plot?, on.select: Plot) {
     for plot in 0..plot_count {
       <g
         class="plot"
+        role="presentation"
         data-plot={plot + 1}
         transform={spot_of(plot).transform()}
         on.click={on.select(plot)}
@@ -47,6 +49,7 @@ pub view Oasis(game: Game, selected: Plot?, on.select: Plot) {
         }
       </g>
     }
+    <GardenerFigure game={game} climbing={climbing}/>
   </svg>
 }
 

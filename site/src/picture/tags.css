@@ -1,4 +1,11 @@
-.pin { position: absolute; width: 0; height: 0; display: grid; place-content: start center; }
+.pin {
+  position: absolute;
+  width: 0;
+  height: 0;
+  display: grid;
+  grid-template: max-content / max-content;
+  place-content: start center;
+}
 
 .plant {
   display: grid;
@@ -48,6 +55,31 @@
 .sluice[aria-pressed="true"] { background: var(--blue); color: #fff; }
 .sluice :global(svg) { width: 1em; height: 1em; }
 .sluice[aria-pressed="true"] :global(svg) { fill: currentColor; }
+
+/* It sits low on the crown, clear of the row of tags behind and of the flowers. */
+.climb {
+  width: max-content;
+  margin-top: 1.9cqw;
+  padding: 0.3em 0.9em;
+  border: 2px solid #fff;
+  border-radius: 2em;
+  background: #b8432a;
+  box-shadow: 0 2px 6px rgb(40 20 0 / 0.45);
+  color: #fff;
+  font-size: clamp(11px, 1.5cqw, 15px);
+  font-weight: 700;
+  z-index: 1;
+}
+
+.climb.gather { background: #ffd84d; color: var(--ink); }
+.climb:hover:enabled { scale: 1.1; }
+.climb:disabled { background: #ece2d0; color: var(--faint-ink); opacity: 1; box-shadow: none; }
+
+@media (prefers-reduced-motion: no-preference) {
+  .closing:enabled { animation: beckon 1.2s ease-out infinite; }
+}
+
+@keyframes beckon { from { outline: 0 solid #fff; } to { outline: 9px solid transparent; } }
 
 /* A small picture has no room for names, and water is set from the palm's card. */
 @media (width < 700px), (900px <= width < 1080px) {

@@ -1,10 +1,10 @@
-// The buttons that lie over the picture, under each plot.
+// The buttons that lie over the picture, under each plot and on each open bloom.
 import icons { Icon }
 import ../rules/grove { Plot, plot_count }
 import ../rules/palm { Palm, years_to_flower }
 import ../session
 import ../words
-import ./layout { Spot, height, spot_of, width }
+import ./layout { Spot, crown_of, height, spot_of, width }
 
 // Places its children at a spot in the picture, whatever size that's drawn at.
 pub view Pin(spot: Spot, children: view()) {
@@ -28,6 +28,30 @@ pub view Tags() {
           <Icon name={icons.plus}/>
         </button>
       }
+    </Pin>
+  }
+}
+
+pub view ClimbButtons() {
+  live game = session.game
+
+  if @game.season != :spring { return }
+  for (plot, palm, nature) in @game.grove.in_bloom() key plot {
+    if not palm.is_open(@game.today()) { continue }
+    is_male = nature.sex == :male
+    <Pin spot={crown_of(plot, palm)}>
+      <button
+        class="plain climb"
+        class.gather={is_male}
+        class.closing={@game.week == nature.timing.closes}
+        aria-label={if is_male { "Gather from plot {plot + 1}" } else { "Dust plot {plot + 1}" }}
+        disabled={@game.climbs_left() == 0 or (not is_male and session.pouch is none)}
+        on.click={session.play(
+          if is_male { :gather(plot) } else { :dust(plot, session.pouch else return) }
+        )}
+      >
+        if is_male { "Gather" } else { "Dust" }
+      </button>
     </Pin>
   }
 }

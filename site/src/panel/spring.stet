@@ -1,0 +1,89 @@
+// Spring's work: carrying pollen from the males to the females, a week at a time.
+import ../rules/grove { Plot }
+import ../rules/nature { Nature, bloom_weeks }
+import ../rules/palm { Palm }
+import ../session
+import ../words
+
+pub view Climbs() {
+  <p id="climbs" role="status">
+    "Week {session.game.week} of {bloom_weeks}, with "
+    <b>{session.game.climbs_left().with_noun("climb", "climbs")}</b>
+    " left."
+  </p>
+}
+
+pub view Blooms() {
+  live blooms = session.game.grove.in_bloom()
+
+  <section class="leaf" aria-label="Blooms">
+    <h3>
+      "Pollen in hand" if session.game.pouches.size > 1 { <small>"Choose the father"</small> }
+    </h3>
+    <Pouches/>
+    <h3>"In bloom" <small>"Weeks 1 to {bloom_weeks}"</small></h3>
+    if @blooms.is_empty() { <p class="hint">"Nothing flowers this spring."</p> }
+    <ul class="blooms">
+      for (plot, palm, nature) in @blooms key plot {
+        <BloomRow plot={plot} palm={palm} nature={nature}/>
+      }
+    </ul>
+  </section>
+}
+
+view Pouches() {
+  if session.game.pouches.is_empty() {
+    <p class="hint">
+      "None yet. Gather from a male while he’s open, and dust each female before she closes."
+    </p>
+  }
+  <div class="pouches">
+    for i, pouch in session.game.pouches key i {
+      father = pouch.pollen.father
+      <button
+        class="small"
+        aria-pressed={session.pouch == i}
+        disabled={pouch.pinches == 0}
+        on.click={session.choose_pouch(i)}
+      >
+        "{session.game.book.title(father.number)} ♂{father.nature.sweetness} · {pouch.pinches.with_noun("pinch", "pinches")}"
+      </button>
+    }
+  </div>
+}
+
+view BloomRow(plot: Plot, palm: Palm, nature: Nature) {
+  live week = session.game.week
+
+  <li class={nature.sex.name} class.done={palm.bloom is not :flowering(_)}>
+    <span class="who">
+      <b>"{words.sex_sign(nature.sex)}{nature.sweetness} "</b>
+      {session.game.book.title(palm.number())}
+    </span>
+    <span
+      class="weeks"
+      role="img"
+      aria-label="Weeks {nature.timing.opens} and {nature.timing.closes}"
+    >
+      for each_week in 1..=bloom_weeks {
+        <i
+          class.open={nature.timing.opens <= each_week <= nature.timing.closes}
+          class.now={each_week == @week}
+        ></i>
+      }
+    </span>
+    <small class.alarm={palm.bloom is :flowering(_) and @week == nature.timing.closes}>
+      {state_of(palm, nature, @week)}
+    </small>
+  </li>
+}
+
+fn state_of(palm: Palm, nature: Nature, week: Int) -> Str {
+  match palm.bloom {
+    :spent => "Gathered"
+    :pollinated(_, _) => "Set"
+    _ if week < nature.timing.opens => "Not yet"
+    _ if week < nature.timing.closes => "Open"
+    _ => if week == nature.timing.closes { "Closing" } else { "Missed" }
+  }
+}

@@ -1,0 +1,65 @@
+import test_tabs { css, open_tab }
+import ../gestures { click_each, tend_by_hand, text }
+
+with test_tabs
+
+test "pollen is carried by hand, while the blooms are open" {
+  tab = open_tab("/")
+  tab.click("Begin spring")
+  expect tab.texts(css(".blooms .who")) == ["♂2 The Watchman", "♀5 Old Honey", "♀3 Red Finger"]
+  expect text(tab, ".blooms small") == "Not yet | Not yet | Not yet"
+  expect tab.count(css(".climb")) == 0 and tab.count(css(".flowers.sheathed")) == 3
+  tab.click("Next week")
+  expect tab.is_disabled("Dust plot 7") and not tab.is_visible("Dust plot 8")
+  tab.click("Gather from plot 4")
+  expect text(tab, ".pouches button") == "The Watchman ♂2 · 4 pinches"
+  tab.click("Dust plot 7")
+  expect text(tab, "#climbs") == "Week 2 of 4, with 1 climb left."
+  expect text(tab, ".pouches button") == "The Watchman ♂2 · 3 pinches"
+  expect text(tab, ".blooms small") == "Gathered | Set | Not yet"
+  expect tab.count(css("[data-plot='7'] .flowers.set")) == 1
+}
+
+test "a bloom that closes before the pollen comes bears nothing" {
+  tab = open_tab("/")
+  click_each(tab, ["Begin spring", "Next week", "Next week", "Gather from plot 4"])
+  expect text(tab, ".blooms small") == "Gathered | Closing | Open"
+  tab.click("Next week")
+  expect text(tab, ".blooms small") == "Gathered | Missed | Closing"
+  expect not tab.is_visible("Dust plot 7")
+  click_each(tab, ["Dust plot 8", "Harvest"])
+  expect text(tab, "#harvest") == "4 baskets sold for 12 silver."
+  expect tab.count(css(".bunch")) == 4 and tab.count(css("[data-plot='8'] .bunch.hue-red")) == 4
+}
+
+test "a harvest pays for water, and leaves stones to sow" {
+  tab = open_tab("/")
+  tend_by_hand(tab)
+  expect text(tab, ".pickings .aside") == "4 × 6 = 24 silver | 4 × 3 = 12 silver"
+  expect text(tab, "#silver") == "36 silver"
+  click_each(tab, ["On to winter", "Deepen the spring", "Plant plot 1"])
+  expect text(tab, "#year") == "Year 2 of 63, in Noura’s care"
+    and text(tab, "#silver") == "6 silver"
+  expect text(tab, "#water") == "7 of 10 shares of water in use."
+  expect tab.texts(css(".stones span small"))[..2] == ["Sweetness 1 to 5", "Sweetness 1 to 6"]
+  tab.click("Sow Old Honey × The Watchman")
+  expect tab.is_visible("Sex unknown · Old Honey × The Watchman")
+}
+
+test "a dry palm doesn't flower, and wilts" {
+  tab = open_tab("/")
+  click_each(tab, ["Water plot 4", "Begin spring"])
+  expect tab.texts(css(".blooms .who")) == ["♀5 Old Honey", "♀3 Red Finger"]
+  click_each(tab, ["Next week", "Next week", "Next week", "Harvest"])
+  expect text(tab, "#harvest") == "No pollen was carried, so no fruit set."
+  click_each(tab, ["On to winter", "The Watchman, plot 4"])
+  expect tab.is_visible("1, and it dies at 3") and tab.count(css(".palm.thirsty")) == 1
+}
+
+test "spring can't begin with too little water" {
+  tab = open_tab("/")
+  for plot in [1, 3, 5] { click_each(tab, ["Plant plot {plot}", "Sow Wild stone"]) }
+  expect tab.is_disabled("Begin spring")
+  tab.click("Give it 1 share of water")
+  expect not tab.is_disabled("Begin spring")
+}
