@@ -1,5 +1,7 @@
 // Seven Years to a Date: three gardeners raise an oasis of date palms.
+import widgets/dialog
 import widgets/toasts
+import widgets/tooltips
 import ./masthead { Masthead }
 import ./panel/panel { Panel }
 import ./picture/oasis { Oasis }
@@ -20,6 +22,8 @@ view Page() {
       <ClimbButtons/>
     </div>
     <Panel/>
+    <dialog.ConfirmDialog/>
     <toasts.ToastList/>
+    <tooltips.Tooltips/>
   </main>
 }

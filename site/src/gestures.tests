@@ -1,5 +1,15 @@
 // What a player does, for the page's tests.
-import test_tabs { BrowserTab, css }
+import json
+import test_tabs { BrowserTab, css, open_tab }
+import ./rules/game { Game }
+
+// Opens the page on a game that's under way.
+pub fn open_game(game: Game) -> BrowserTab {
+  tab = open_tab("/")
+  tab.store(:local, "oasis", json.encode(game))
+  tab.reload()
+  tab
+}
 
 pub fn text(tab: BrowserTab, selector: Str) -> Text { tab.texts(css(selector)).join(" | ") }
 

@@ -16,3 +16,5 @@ i { flex: 1; height: 7px; border-radius: 2px; background: #e2d0ae; }
 
 .figure { display: flex; align-items: center; gap: 0.3rem; color: var(--faint-ink); }
 .figure b { color: var(--ink); font-size: 1.2rem; font-variant-numeric: tabular-nums; }
+
+nav { display: flex; margin-inline-start: auto; }

@@ -1,5 +1,6 @@
 // The top of the page: whose garden it is, how far the years have run, and what's been earned.
 import icons { Icon }
+import widgets/dialog
 import ./rules/calendar { Gardener, gardener_in, last_year }
 import ./rules/legacy { renown }
 import ./session
@@ -30,5 +31,29 @@ pub view Masthead() {
     <p id="renown" class="figure">
       <Icon name={icons.tree_palm}/><b>{renown(session.game).total()}</b>" renown"
     </p>
+    <nav aria-label="Game">
+      <button
+        class="ghost icon"
+        aria-label="New garden"
+        data-tip="New garden"
+        on.click={ask_to_start_over()}
+      >
+        <Icon name={icons.rotate_ccw}/>
+      </button>
+    </nav>
   </header>
+}
+
+action ask_to_start_over() {
+  skip if running
+
+  detail = "This one will be gone, with all its varieties."
+  if await dialog.confirm(
+    "Begin a new garden?",
+    detail,
+    accept: "Begin again",
+    is_destructive: true,
+  ) {
+    session.start_over()
+  }
 }

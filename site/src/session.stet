@@ -1,4 +1,6 @@
 // The game that's being played, and the only ways in which the page can change it.
+import storage
+import extra/undo
 import widgets/toasts
 import ./rules/calendar { last_year }
 import ./rules/game { Game, Move }
@@ -6,7 +8,14 @@ import ./rules/grove { Plot }
 import ./rules/nature { bloom_weeks }
 import ./rules/rounds { best_pouch }
 
-pub var game = Game(Random.below(1_000_000_000))
+// This is the game until there's one that has been saved.
+var first_game = fresh_game()
+live saved = storage.slot("oasis", @first_game, on.outside_change: forget_the_moment())
+var history = undo.History<Game>.new()
+
+pub live game = @saved.value
+pub live can_undo = @history.can_undo()
+
 pub var selected: Plot? = none
 
 // The palm that the gardener is up.
@@ -33,27 +42,56 @@ pub live next_step: Text = match @game.season {
   :autumn | :ended => if @game.year < last_year { "On to winter" } else { "Look back" }
 }
 
+fn fresh_game() -> Game { Game(Random.below(1_000_000_000)) }
+
 pub fn select(plot: Plot?) { @selected = plot }
 pub fn choose_pouch(index: Int) { @chosen_pouch = index }
 
 // The page offers only the moves that are allowed, so one is refused only if the garden has changed
 // since it was drawn.
 pub fn play(move: Move) {
-  season = @game.season
-  @game.play(move) catch _ {
+  before = copy @game
+  @saved.change(it => it.play(move)) catch _ {
     toasts.show("That can’t be done now.", kind: :warning)
     return
   }
 
+  // What's been learned can't be unlearned, so there's no going back past a first flowering or a
+  // new year's forecast.
+  if @game.year != before.year or @game.newcomers() != before.newcomers() {
+    @history.clear()
+  } else {
+    @history.record(before)
+  }
+
+  if @game.season != before.season { put_tools_away() }
   @climbing = match move {
     :gather(plot) | :dust(plot, _) => plot
     else => none
   }
+}
 
-  if @game.season != season {
-    @selected = none
-    @chosen_pouch = none
-  }
+pub fn take_back() {
+  var earlier = copy @game
+  if @history.undo(edit earlier) { @saved.set(earlier) }
+  @climbing = none
+}
+
+pub fn start_over() {
+  @saved.set(fresh_game())
+  forget_the_moment()
+}
+
+fn put_tools_away() {
+  @selected = none
+  @chosen_pouch = none
+  @climbing = none
+}
+
+// The game has been replaced by another, to which nothing that's held here applies.
+fn forget_the_moment() {
+  @history.clear()
+  put_tools_away()
 }
 
 pub fn go_on() {

@@ -29,7 +29,16 @@ table heading(season: Season) -> Str {
 
 view SeasonCard() {
   <section class="leaf">
-    <h2>{heading(session.game.season)}</h2>
+    <header>
+      <h2>{heading(session.game.season)}</h2>
+      <button
+        class="ghost small end"
+        disabled={not session.can_undo}
+        on.click={session.take_back()}
+      >
+        <Icon name={icons.undo_2}/>"Undo"
+      </button>
+    </header>
     match session.game.season {
       :winter => <WaterGauge/>
       :spring => <Climbs/>

@@ -1,4 +1,5 @@
 // The family's book of varieties, which has a page for every stone that was ever sown.
+import json { Json }
 import unicode
 import ./nature { Variety }
 import ./seeds { Seed }
@@ -20,6 +21,8 @@ pub data Entry {
 pub fn Entry.title(self) -> Text { @name else "No. {@number}" }
 
 pub type Book { pub readonly entries: List<Entry> }
+
+pub Book is Json
 
 pub fn Book.new() -> Book { Book { entries: [] } }
 

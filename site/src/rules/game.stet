@@ -1,4 +1,5 @@
 // A whole game, and the moves that carry it from one season to the next.
+import json { Json }
 import random
 import ./book { Book }
 import ./calendar { Year, is_drought, is_gardener_old, last_year }
@@ -68,6 +69,8 @@ pub type Game {
 }
   claim @silver >= 0
 
+pub Game is Json
+
 pub fn Game.new(seed: Int) -> Game {
   Game { seed, grove: inherited_grove(seed), book: inherited_book(seed) }
 }
@@ -97,6 +100,16 @@ pub fn Game.climbs_left(self) -> Int { @climbs_a_week() - @climbs_made }
 // The stones that can be sown now, with the newest first.
 pub fn Game.seeds(self) -> List<Seed> {
   @stones.reversed().map(stones => Seed.bred(stones.cross)) + [Seed.wild, Seed.caravan]
+}
+
+// The varieties that flowered for the first time this year.
+pub fn Game.newcomers(self) -> List<Int> {
+  @news().filter_map(event => if event is :flowered(variety) { variety } else { none })
+}
+
+pub fn Game.news(self) -> List<Event> {
+  year = @year
+  @chronicle.filter(it => it.year == year).map(it => it.event)
 }
 
 // Whether any palm of this variety is alive, here or down the valley.

@@ -1,4 +1,5 @@
 // The garden's fourteen plots, and the work that's done on the palms in them.
+import json { Json }
 import ./nature { Nature, Variety }
 import ./palm { Day, Palm, Pollen }
 
@@ -14,6 +15,7 @@ pub type Grove { pub readonly plots: List<Palm?>, pub readonly seedlings_sown: I
     if plot is some(palm) { palm.number() <= @seedlings_sown }
   }
   // All the palms of a variety have the same sex, and are alike in every other way too.
+  // allow(slow-guard): The first claim limits the plots to fourteen.
   claim every a in @plots {
     every b in @plots {
       if a is some(one) and b is some(other) and one.number() == other.number() {
@@ -21,6 +23,8 @@ pub type Grove { pub readonly plots: List<Palm?>, pub readonly seedlings_sown: I
       }
     }
   }
+
+pub Grove is Json
 
 pub fn Grove.new() -> Grove {
   Grove { plots: List<Palm?>.filled(plot_count, none), seedlings_sown: 0 }

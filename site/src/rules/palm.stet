@@ -1,5 +1,6 @@
 // The life of one palm. The three rules of the brief are kept here, and since a Palm's fields can
 // only be written in this file, nothing elsewhere can break them.
+import json { Json }
 import ./nature { Nature, Variety, Week }
 
 pub const years_to_flower = 7
@@ -26,7 +27,7 @@ pub type Pollen { pub readonly father: Variety, pub readonly gathered: Day }
 pub type Bloom = resting | flowering(year: Int) | spent | pollinated(pollen: Pollen, dusted: Day)
 
 pub type Palm {
-  // This is private, and only `known` gives it out.
+  // This is private. Apart from the saved game, only `known` gives it out.
   variety: Variety,
   pub readonly is_known: Bool,
   pub readonly age: Int,
@@ -51,6 +52,9 @@ pub type Palm {
       and pollen.gathered.week <= dusted.week
       and is_in_season(@variety.nature, dusted.week)
   }
+
+pub Palm is Json
+pub Pollen is Json
 
 pub fn is_in_season(nature: Nature, week: Week) -> Bool {
   nature.timing.opens <= week <= nature.timing.closes

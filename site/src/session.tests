@@ -1,0 +1,80 @@
+import json
+import test_tabs { css, open_tab, wait }
+import ./gestures { click_each, open_game, tend_by_hand, text }
+import ./rules/playing { idle_until, play_well_until }
+
+with test_tabs
+
+test "a reload carries on from the middle of a week" {
+  tab = open_tab("/")
+  click_each(tab, ["Begin spring", "Next week", "Gather from plot 4"])
+  tab.reload()
+  tab.click("Dust plot 7")
+  expect text(tab, "#climbs") == "Week 2 of 4, with 1 climb left."
+}
+
+test "every year of a game reads back as it was saved" {
+  var garden = Game(3)
+  for year in 2..=64 {
+    play_well_until(edit garden, year)
+    expect json.try_decode<Game>(json.encode(garden)) == garden
+  }
+}
+
+test "a save that breaks the rules isn't loaded" {
+  tab = open_tab("/")
+  tend_by_hand(tab)
+  stored = tab.stored(:local, "oasis") else panic("nothing was saved")
+  expect stored.contains(`"offshoots":3`)
+  tab.store(:local, "oasis", stored.replace(`"offshoots":3`, `"offshoots":9`))
+  tab.reload()
+  expect text(tab, "#silver") == "0 silver" and tab.is_visible("Begin spring")
+}
+
+test "Undo takes back a felling, and a week that was skipped by mistake" {
+  tab = open_tab("/")
+  expect tab.is_disabled("Undo")
+  click_each(tab, ["Old Honey, plot 7", "Fell", "Undo", "Begin spring"])
+  tab.double_click("Next week")
+  tab.click("Undo")
+  expect text(tab, "#climbs") == "Week 2 of 4, with 3 climbs left."
+    and tab.is_visible("Dust plot 7")
+}
+
+test "Undo stops at a new year, and at a seedling's first flowering" {
+  tab = open_tab("/")
+  tend_by_hand(tab)
+  expect not tab.is_disabled("Undo")
+  tab.click("On to winter")
+  expect tab.is_disabled("Undo")
+  var garden = Game(1)
+  idle_until(edit garden, 3)
+  later = open_game(garden)
+  click_each(later, ["Water plot 13", "Begin spring"])
+  expect later.is_disabled("Undo")
+}
+
+test "two tabs tend one garden, and neither undoes the other's work" {
+  (one, other) = (open_tab("/"), open_tab("/"))
+  click_each(one, ["Plant plot 1", "Sow Wild stone"])
+  wait(1s)
+  click_each(other, ["Plant plot 3", "Sow Wild stone"])
+  wait(1s)
+  expect one.count(css(".palm")) == 7 and one.is_disabled("Undo")
+}
+
+test "the game goes on when it can't be saved" {
+  tab = open_tab("/")
+  tab.set_storage_full(true)
+  tend_by_hand(tab)
+  expect text(tab, "#silver") == "36 silver"
+}
+
+test "a new garden is begun only after asking" {
+  tab = open_tab("/")
+  tend_by_hand(tab)
+  click_each(tab, ["New garden", "Cancel"])
+  expect text(tab, "#silver") == "36 silver"
+  click_each(tab, ["New garden", "Begin again"])
+  expect text(tab, "#silver") == "0 silver" and tab.is_disabled("Undo")
+}
