@@ -105,3 +105,10 @@ button.choice:hover:enabled { border-color: var(--honey); background: #fff5df; }
 .choice b { font-size: 0.92rem; font-weight: 600; }
 .choice small { font-size: 0.8rem; color: var(--faint-ink); }
 .choice .aside { white-space: nowrap; }
+
+/* A dialog that tells a piece of the story. */
+dialog.story[open] { display: grid; gap: 0.9rem; width: min(28rem, 100vw - 1rem); background: var(--paper); color: var(--ink); }
+.story > *, .story :is(h2, p) { margin: 0; }
+.story hgroup { text-align: center; }
+.story h2 { font-size: 1.5rem; color: inherit; }
+.story footer { display: flex; flex-wrap: wrap; justify-content: center; gap: 0.5rem; }

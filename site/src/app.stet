@@ -2,6 +2,7 @@
 import widgets/dialog
 import widgets/toasts
 import widgets/tooltips
+import ./dialogs/naming { Naming }
 import ./masthead { Masthead }
 import ./panel/panel { Panel }
 import ./picture/oasis { Oasis }
@@ -22,6 +23,7 @@ view Page() {
       <ClimbButtons/>
     </div>
     <Panel/>
+    if session.naming is some(variety) { <Naming key={variety.number} variety={variety}/> }
     <dialog.ConfirmDialog/>
     <toasts.ToastList/>
     <tooltips.Tooltips/>

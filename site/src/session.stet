@@ -21,6 +21,15 @@ pub var selected: Plot? = none
 // The palm that the gardener is up.
 pub var climbing: Plot? = none
 
+// The varieties that are waiting to be shown and named.
+var to_name: List<Int> = []
+
+pub live naming = if @to_name.first() is some(number) {
+  @game.book.entries.get(number - 1)?.variety
+} else {
+  none
+}
+
 var chosen_pouch: Int? = none
 
 // The pollen that the next female will get. It's the player's choice for as long as that lasts.
@@ -45,6 +54,8 @@ pub live next_step: Text = match @game.season {
 fn fresh_game() -> Game { Game(Random.below(1_000_000_000)) }
 
 pub fn select(plot: Plot?) { @selected = plot }
+pub fn begin_naming(variety: Int) { @to_name = [variety] }
+pub fn finish_naming(variety: Int) { @to_name.retain(other => other != variety) }
 pub fn choose_pouch(index: Int) { @chosen_pouch = index }
 
 // The page offers only the moves that are allowed, so one is refused only if the garden has changed
@@ -64,6 +75,7 @@ pub fn play(move: Move) {
     @history.record(before)
   }
 
+  if move == :begin_spring { @to_name = @game.newcomers() }
   if @game.season != before.season { put_tools_away() }
   @climbing = match move {
     :gather(plot) | :dust(plot, _) => plot
@@ -91,6 +103,7 @@ fn put_tools_away() {
 // The game has been replaced by another, to which nothing that's held here applies.
 fn forget_the_moment() {
   @history.clear()
+  @to_name.clear()
   put_tools_away()
 }
 

@@ -27,7 +27,15 @@ pub view PlotCard(plot: Plot) {
     </header>
     if @palm is some(palm) {
       <Facts palm={palm}/>
-      if session.game.season == :winter { <Care plot={plot} palm={palm}/> }
+      if session.game.season == :winter { <Sluice plot={plot} palm={palm}/> }
+      <div class="row">
+        if session.game.season == :winter { <Care plot={plot} palm={palm}/> }
+        if palm.is_known and session.game.season != :ended {
+          <button on.click={session.begin_naming(palm.number())}>
+            if session.game.book.is_named(palm.number()) { "Rename" } else { "Name it" }
+          </button>
+        }
+      </div>
     } else if session.game.season == :winter {
       <Planting plot={plot}/>
     } else {
@@ -58,9 +66,7 @@ view Facts(palm: Palm) {
   </dl>
 }
 
-view Care(plot: Plot, palm: Palm) {
-  live free_plot = session.game.grove.first_empty_plot()
-
+view Sluice(plot: Plot, palm: Palm) {
   <label>
     <input
       type="checkbox"
@@ -70,16 +76,19 @@ view Care(plot: Plot, palm: Palm) {
     />
     "Give it {palm.water_need().with_noun("share", "shares")} of water"
   </label>
-  <div class="row">
-    if palm.offshoots > 0 {
-      <button
-        disabled={@free_plot is none}
-        on.click={if @free_plot is some(to) { session.play(:transplant(plot, to)) }}
-      >
-        <Icon name={icons.sprout}/>
-        if @free_plot is none { "No plot for an offshoot" } else { "Plant an offshoot" }
-      </button>
-    }
-    <button on.click={session.play(:fell(plot))}><Icon name={icons.axe}/>"Fell"</button>
-  </div>
+}
+
+view Care(plot: Plot, palm: Palm) {
+  live free_plot = session.game.grove.first_empty_plot()
+
+  if palm.offshoots > 0 {
+    <button
+      disabled={@free_plot is none}
+      on.click={session.play(:transplant(plot, @free_plot else return))}
+    >
+      <Icon name={icons.sprout}/>
+      if @free_plot is none { "No plot is free" } else { "Plant an offshoot" }
+    </button>
+  }
+  <button on.click={session.play(:fell(plot))}><Icon name={icons.axe}/>"Fell"</button>
 }
