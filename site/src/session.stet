@@ -6,7 +6,7 @@ import ./rules/calendar { last_year }
 import ./rules/game { Game, Move }
 import ./rules/grove { Plot }
 import ./rules/nature { bloom_weeks }
-import ./rules/rounds { best_pouch }
+import ./rules/rounds { best_pouch, next_in_round }
 
 // This is the game until there's one that has been saved.
 var first_game = fresh_game()
@@ -84,6 +84,7 @@ pub fn play(move: Move) {
 }
 
 pub fn take_back() {
+  pass_year.stop()
   var earlier = copy @game
   if @history.undo(edit earlier) { @saved.set(earlier) }
   @climbing = none
@@ -102,6 +103,7 @@ fn put_tools_away() {
 
 // The game has been replaced by another, to which nothing that's held here applies.
 fn forget_the_moment() {
+  pass_year.stop()
   @history.clear()
   @to_name.clear()
   put_tools_away()
@@ -114,4 +116,27 @@ pub fn go_on() {
     :autumn => play(:end_year)
     :ended => {}
   }
+}
+
+// The player carries the first spring's pollen, and may then leave it to the gardener.
+pub live is_pass_offered = @game.year > 1
+
+// Plays the year out at a pace that can be watched. It stops early for a first flowering.
+pub action pass_year() {
+  skip if running
+
+  year = @game.year
+  while @game.year == year and @can_go_on and @naming is none {
+    if @game.season == :spring { play(next_in_round(@game)) } else { go_on() }
+    if @game.year == year { await sleep(pause()) }
+  }
+}
+
+fn pause() -> Duration {
+  if @game.season == :autumn { return 1100ms }
+  if @climbing is none { 120ms } else { 220ms }
+}
+
+pub fn pass_or_stop() {
+  if pass_year.running { pass_year.stop() } else { pass_year() }
 }

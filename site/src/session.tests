@@ -1,5 +1,5 @@
 import json
-import test_tabs { css, open_tab, wait }
+import test_tabs { BrowserTab, css, open_tab, wait }
 import ./gestures { click_each, open_game, tend_by_hand, text }
 import ./rules/playing { idle_until, play_well_until }
 
@@ -77,4 +77,45 @@ test "a new garden is begun only after asking" {
   expect text(tab, "#silver") == "36 silver"
   click_each(tab, ["New garden", "Begin again"])
   expect text(tab, "#silver") == "0 silver" and tab.is_disabled("Undo")
+}
+
+fn in_winter(year: Int) -> BrowserTab {
+  var garden = Game(1)
+  idle_until(edit garden, year)
+  open_game(garden)
+}
+
+test "from the second year, the gardener can be left to pass exactly one" {
+  expect not in_winter(1).is_visible("Pass the year")
+  tab = in_winter(2)
+  tab.click("Pass the year")
+  wait(1m)
+  expect text(tab, "#year") == "Year 3 of 63, in Noura’s care"
+    and text(tab, "#silver") == "36 silver"
+  expect tab.is_visible("Begin spring")
+}
+
+test "a passing year stops for a first flowering" {
+  tab = in_winter(3)
+  tab.click("Pass the year")
+  wait(1m)
+  tab.click("Give the name")
+  wait(1m)
+  expect text(tab, "#climbs") == "Week 1 of 4, with 3 climbs left."
+}
+
+test "a passing year can be stopped, undone, hurried or abandoned" {
+  for (labels, year, heading) in [
+    ("Stop", 2, "Spring bloom"),
+    ("Undo", 2, "Winter planting"),
+    ("Next week,Next week,Next week,Harvest,On to winter", 3, "Winter planting"),
+    ("New garden,Begin again", 1, "Winter planting"),
+  ] {
+    tab = in_winter(2)
+    tab.click("Pass the year")
+    for label in labels.split(',') { tab.click(label) }
+    wait(1m)
+    expect text(tab, "#year").starts_with("Year {year} ") and tab.is_visible(heading)
+    tab.close()
+  }
 }

@@ -49,6 +49,16 @@ view SeasonCard() {
       <button class="primary" disabled={not session.can_go_on} on.click={session.go_on()}>
         {session.next_step}<Icon name={icons.arrow_right}/>
       </button>
+      if session.is_pass_offered {
+        <button
+          disabled={not session.can_go_on}
+          data-tip="The gardener makes the usual pollen round"
+          on.click={session.pass_or_stop()}
+        >
+          <Icon name={if session.pass_year.running { icons.pause } else { icons.fast_forward }}/>
+          if session.pass_year.running { "Stop" } else { "Pass the year" }
+        </button>
+      }
     </div>
   </section>
 }
