@@ -3,6 +3,7 @@ import icons { Icon }
 import ../rules/game { Season }
 import ../session
 import ./autumn { HarvestTotal, Pickings }
+import ./notes { Notes }
 import ./plot_card { PlotCard }
 import ./spring { Blooms, Climbs }
 import ./winter { Improvements, WaterGauge }
@@ -12,7 +13,10 @@ pub view Panel() {
     <SeasonCard/>
     if session.selected is some(plot) { <PlotCard key={plot} plot={plot}/> }
     match session.game.season {
-      :winter => if session.selected is none { <section class="leaf"><Improvements/></section> }
+      :winter => {
+        <Notes/>
+        <Improvements/>
+      }
       :spring => <Blooms/>
       :autumn => <Pickings/>
       :ended => {}

@@ -79,6 +79,8 @@ pub fn Game.today(self) -> Day { Day { year: @year, week: @week } }
 
 pub fn Game.is_drought(self, year: Int) -> Bool { is_drought(@seed, year) }
 
+pub fn Game.is_drought_coming(self) -> Bool { @year < last_year and @is_drought(@year + 1) }
+
 // Grown palms shade the channels, so less water is lost to the sun.
 pub fn Game.shade_saving(self) -> Int {
   @grove.count(palm => palm.is_grown()) / palms_to_save_a_share

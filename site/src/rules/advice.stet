@@ -1,0 +1,80 @@
+// What a gardener would point out in winter. It goes only by what the player can see.
+import ./game { Game }
+import ./grove { Plot }
+import ./nature { Nature, Sex }
+import ./palm { Palm, deadly_thirst, end_of_youth }
+import ./valley { Village }
+
+pub type Advice =
+  | drought
+  | will_die_of_thirst(Plot)
+  | no_male
+  | closes_too_early(Plot)
+  | last_offshoots(Plot)
+  | could_be_watered(Plot)
+  | males_are_failing
+  | drought_next_year
+  | could_give(Plot, Village)
+  | room_to_plant
+
+// Whether something is lost unless the player acts this winter.
+pub fn Advice.is_urgent(self) -> Bool {
+  self is :drought | :will_die_of_thirst(_) | :no_male | :closes_too_early(_) | :last_offshoots(_)
+}
+
+// The urgent advice comes first.
+pub fn advise(game: Game) -> List<Advice> {
+  var advice = about_water(game) + about_pollen(game) + about_offshoots(game)
+  has_spare_water = game.grove.water_need() < game.flow()
+  if has_spare_water and game.grove.first_empty_plot() is not none { advice.push(:room_to_plant) }
+  advice.sorted_by(it => not it.is_urgent())
+}
+
+fn about_water(game: Game) -> List<Advice> {
+  var advice = List<Advice>()
+  if game.is_drought(game.year) { advice.push(:drought) }
+  if game.is_drought_coming() { advice.push(:drought_next_year) }
+  spare = game.flow() - game.grove.water_need()
+  for (plot, palm) in game.grove.palms().filter(it => not it.1.is_watered) {
+    if palm.thirst + 1 >= deadly_thirst {
+      advice.push(:will_die_of_thirst(plot))
+    } else if palm.water_need() <= spare {
+      advice.push(:could_be_watered(plot))
+    }
+  }
+
+  advice
+}
+
+fn known(game: Game, sex: Sex) -> List<(Plot, Palm, Nature)> {
+  palms = game.grove.palms().filter_map(((plot, palm)) => (plot, palm, (try palm.known()).nature))
+  palms.filter(it => it.2.sex == sex)
+}
+
+fn about_pollen(game: Game) -> List<Advice> {
+  males = known(game, :male)
+  females = known(game, :female).filter(it => it.1.will_flower())
+  first_pollen = males.filter(it => it.1.will_flower()).map(it => it.2.timing.opens).min() else {
+    return if females.is_empty() { [] } else { [:no_male] }
+  }
+
+  var advice =
+    females.filter(it => it.2.timing.closes < first_pollen).map(it => Advice.closes_too_early(it.0))
+  if males.all(it => it.1.is_old()) { advice.push(:males_are_failing) }
+  advice
+}
+
+fn about_offshoots(game: Game) -> List<Advice> {
+  var advice = List<Advice>()
+  palms = game.grove.palms()
+  for (plot, palm) in palms {
+    if palm.offshoots > 0 and palm.age == end_of_youth - 1 { advice.push(:last_offshoots(plot)) }
+  }
+
+  for village in Village.all {
+    (plot, _) = palms.first_where(it => game.can_give(it.0, village)) else continue
+    advice.push(:could_give(plot, village))
+  }
+
+  advice
+}

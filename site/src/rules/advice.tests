@@ -1,0 +1,49 @@
+import ./playing { idle_until, make_rounds }
+
+test "at the start there's only room to plant" { expect advise(Game(1)) == [Advice.room_to_plant] }
+
+test "a male left dry is missed at once" {
+  var game = Game(1)
+  game.play(:water(3, false))
+  expect advise(game) == [Advice.no_male, :could_be_watered(3), :room_to_plant]
+}
+
+test "the last winter for offshoots, and for a thirsty palm, are both pointed out" {
+  var game = Game(1)
+  game.play(:water(6, false))
+  idle_until(edit game, 3)
+  expect advise(game) == [
+    Advice.will_die_of_thirst(6), :last_offshoots(3), :could_give(7, :two_wells), :room_to_plant,
+  ]
+  idle_until(edit game, 4)
+  expect game.grove.plots[6] is none and game.grove.plots[3]?.offshoots == 0
+}
+
+test "a drought is forecast the year before" (seed: Int) {
+  var game = Game(seed), was_forecast = false
+  for year in 1..=63 {
+    idle_until(edit game, year)
+    expect advise(game).has(:drought) == was_forecast
+    expect game.flow() == if was_forecast { game.usual_flow() * 2 / 3 } else { game.usual_flow() }
+    was_forecast = advise(game).has(:drought_next_year)
+  }
+
+  expect not was_forecast
+}
+
+test "a female that's said to close too early can't be given fruit, and any other can" {
+  var warnings = 0
+  for seed in 0..40 {
+    var game = Game(seed)
+    game.play(:fell(3))
+    idle_until(edit game, 6)
+    if game.grove.water_need() > game.flow() or advise(game).has(:no_male) { continue }
+    is_warned = advise(game).has(:closes_too_early(1))
+    game.play(:begin_spring)
+    make_rounds(edit game)
+    expect game.pickings.any(it => it.plot == 1) == not is_warned
+    if is_warned { warnings += 1 }
+  }
+
+  expect warnings > 0
+}

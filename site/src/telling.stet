@@ -1,0 +1,46 @@
+// The sentences in which the page gives news and advice.
+import ./rules/advice { Advice }
+import ./rules/book { Book }
+import ./rules/chronicle { Event }
+import ./rules/game { Game }
+import ./rules/grove { Plot }
+import ./words
+
+pub fn tell_event(book: Book, event: Event) -> Text {
+  match event {
+    :flowered(number) =>
+      "{book.title(number)} flowered for the first time{discovery(book, number)}."
+    :sprouted(number) => "{book.title(number)} sprouted an offshoot."
+    :fell_of_age(number) => "An old palm of {book.title(number)} fell."
+    :died_of_thirst(number) => "A palm of {book.title(number)} died of thirst."
+    :felled(number) => "A palm of {book.title(number)} was felled."
+    :lost(number) => "{book.title(number)} is lost for good."
+    :gave(number, village) => "An offshoot of {book.title(number)} went to {village.title}."
+  }
+}
+
+fn discovery(book: Book, number: Int) -> Text {
+  nature = (book.entry(number).variety else return "").nature
+  ", a {nature.sex.name} of sweetness {nature.sweetness}"
+}
+
+pub fn tell_advice(game: Game, advice: Advice) -> Text {
+  match advice {
+    :drought =>
+      "Drought! The spring gives {game.flow()} shares, and not its usual {game.usual_flow()}."
+    :drought_next_year => "The old signs say that next year will bring drought."
+    :will_die_of_thirst(plot) => "{title_at(game, plot)} will die if it’s left dry again."
+    :could_be_watered(plot) => "{title_at(game, plot)} is dry, and there’s water to spare."
+    :no_male => "No known male will flower this spring. Without pollen, there are no dates."
+    :closes_too_early(plot) => "{title_at(game, plot)} will close before any known male opens."
+    :males_are_failing => "Every known male is old. A new one takes years to raise."
+    :last_offshoots(plot) =>
+      "This is the last winter to take offshoots from {title_at(game, plot)}."
+    :could_give(plot, village) => "{village.title} would give {village.reward} silver for an offshoot of {title_at(game, plot)}."
+    :room_to_plant => "There’s water to spare. Choose an empty plot, and plant it."
+  }
+}
+
+fn title_at(game: Game, plot: Plot) -> Text {
+  if game.grove.plots[plot] is some(palm) { words.palm_title(game.book, palm) } else { "" }
+}
