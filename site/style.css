@@ -18,6 +18,10 @@
 
 body { background: var(--sand); color: var(--ink); }
 
+.noura { --gardener: #2c4f9e; }
+.idris { --gardener: #b5362a; }
+.salma { --gardener: #7d3a8c; }
+
 /* The colors of ripe dates. */
 .hue-gold { --fruit: #f2b62e; }
 .hue-amber { --fruit: #d9772a; }
@@ -48,6 +52,8 @@ main {
 }
 
 .panel { grid-area: panel; display: grid; gap: 0.8rem; grid-template-columns: minmax(0, 1fr); }
+
+.records { grid-area: records; }
 
 @media (width < 900px) {
   main { grid-template: "top" "stage" "panel" "records" 1fr / minmax(0, 1fr); padding-inline: 0.5rem; }

@@ -7,6 +7,7 @@ import ./masthead { Masthead }
 import ./panel/panel { Panel }
 import ./picture/oasis { Oasis }
 import ./picture/tags { ClimbButtons, Tags }
+import ./records/records { Records }
 import ./session
 
 view Page() {
@@ -23,6 +24,7 @@ view Page() {
       <ClimbButtons/>
     </div>
     <Panel/>
+    <Records/>
     if session.naming is some(variety) { <Naming key={variety.number} variety={variety}/> }
     <dialog.ConfirmDialog/>
     <toasts.ToastList/>

@@ -7,12 +7,9 @@ hgroup, p { margin: 0; }
 .lifetimes > div { flex: 1; }
 .lifetimes div div { display: flex; gap: 1px; align-items: center; height: 14px; }
 .current { color: var(--ink); font-weight: 700; }
-.noura { --color: #2c4f9e; }
-.idris { --color: #b5362a; }
-.salma { --color: #a52f63; }
 i { flex: 1; height: 7px; border-radius: 2px; background: #e2d0ae; }
-.past { background: var(--color); opacity: 0.55; }
-.now { height: 14px; background: var(--color); }
+.past { background: var(--gardener); opacity: 0.55; }
+.now { height: 14px; background: var(--gardener); }
 
 .figure { display: flex; align-items: center; gap: 0.3rem; color: var(--faint-ink); }
 .figure b { color: var(--ink); font-size: 1.2rem; font-variant-numeric: tabular-nums; }

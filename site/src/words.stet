@@ -19,10 +19,12 @@ pub fn bounty_words(nature: Nature) -> Text {
   if nature.sex == :female { "{nature.bounty} baskets" } else { "{nature.bounty} pinches" }
 }
 
-pub fn summary(nature: Nature) -> Text {
+pub fn kind(nature: Nature) -> Text {
   hardy = if nature.is_hardy { ", hardy" } else { "" }
-  "{sex_sign(nature.sex)} sweetness {nature.sweetness}, {bounty_words(nature)}, {timing_word(nature.timing).lower_ascii()}{hardy}"
+  "{sex_sign(nature.sex)} {bounty_words(nature)}, {timing_word(nature.timing).lower_ascii()}{hardy}"
 }
+
+pub fn summary(nature: Nature) -> Text { "Sweetness {nature.sweetness} · {kind(nature)}" }
 
 pub fn palm_title(book: Book, palm: Palm) -> Text {
   if palm.is_known { book.title(palm.number()) } else { "Seedling {palm.number()}" }

@@ -4,7 +4,7 @@ li { margin: 0; }
 
 .advice li { display: flex; gap: 0.5rem; }
 .advice :global(svg) { flex: none; margin-top: 0.12rem; color: var(--honey); }
-.advice button { text-align: start; font: inherit; color: inherit; }
+.advice button { text-align: start; white-space: normal; flex: 1; font: inherit; color: inherit; }
 .advice button:hover { text-decoration: underline; }
 .urgent, .urgent :global(svg) { color: var(--rust); }
 

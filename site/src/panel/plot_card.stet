@@ -2,6 +2,7 @@
 import icons { Icon }
 import ../rules/grove { Plot }
 import ../rules/palm { Palm, deadly_thirst }
+import ../rules/valley { Village }
 import ../session
 import ../traits { Emblem, Traits }
 import ../words
@@ -88,6 +89,11 @@ view Care(plot: Plot, palm: Palm) {
     >
       <Icon name={icons.sprout}/>
       if @free_plot is none { "No plot is free" } else { "Plant an offshoot" }
+    </button>
+  }
+  for village in Village.all.filter(it => session.game.can_give(plot, it)) {
+    <button on.click={session.play(:give(plot, village))}>
+      <Icon name={icons.gift}/>"Give one to {village.title}"
     </button>
   }
   <button on.click={session.play(:fell(plot))}><Icon name={icons.axe}/>"Fell"</button>

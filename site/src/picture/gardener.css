@@ -1,9 +1,7 @@
-.gardener { pointer-events: none; stroke-linecap: round; }
-.noura { --robe: #2c4f9e; --scarf: #f3e7cf; }
-.idris { --robe: #f7f1e3; --scarf: #b5362a; }
-.salma { --robe: #a52f63; --scarf: #f5c542; }
+.gardener { --scarf: #f7eedb; pointer-events: none; stroke-linecap: round; }
+.salma { --scarf: #f5c542; }
 
-.robe { fill: var(--robe); stroke: rgb(40 20 0 / 0.35); }
+.robe { fill: var(--gardener); stroke: rgb(40 20 0 / 0.35); }
 .scarf { fill: var(--scarf); }
 .sash { stroke: var(--scarf); stroke-width: 2.5; }
 .face { fill: #a56a3e; }

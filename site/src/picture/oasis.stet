@@ -6,6 +6,7 @@ import ./gardener { GardenerFigure }
 import ./landscape { Desert, Sky, Spring, Yard }
 import ./layout { height, spot_of, trunk_height, width }
 import ./palms { PalmPicture }
+import ./villages { Villages }
 
 const golden_angle = 2.4
 const channels = "M84 454Q50 309 130 309H890M128 473H816M80 496Q50 650 130 650H924"
@@ -26,6 +27,7 @@ pub view Oasis(game: Game, selected: Plot?, climbing: Plot?, on.select: Plot) {
     </defs>
     <Sky/>
     <Desert/>
+    <Villages game={game}/>
     <Yard/>
     for (plot, palm) in game.grove.palms() key plot { <Shade plot={plot} palm={palm}/> }
     <path class="ditch" d={channels}/>

@@ -24,14 +24,14 @@
   border-radius: 7px;
   background: rgb(255 250 240 / 0.94);
   box-shadow: 0 1px 3px rgb(60 35 10 / 0.35);
-  font-size: clamp(11px, 1.35cqw, 14px);
+  font-size: clamp(11px, 1.28cqw, 14px);
   line-height: 1.2;
   white-space: nowrap;
 }
 
 .tag.selected { outline: 2px solid var(--ink); }
-.name { display: grid; grid-template-columns: auto auto; gap: 2px 0.4em; align-content: center; padding: 0.25em 0.55em; min-height: 24px; }
-.title { max-width: 9.5cqw; overflow: hidden; text-overflow: ellipsis; }
+.name { display: grid; grid-template-columns: auto auto; gap: 2px 0.25em; align-content: center; padding: 0.25em 0.45em; min-height: 24px; }
+.title { max-width: 8.8cqw; overflow: hidden; text-overflow: ellipsis; }
 .female { color: var(--rust); }
 .male { color: #7a5c00; }
 

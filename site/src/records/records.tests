@@ -1,0 +1,55 @@
+import test_tabs { css, open_tab }
+import ../gestures { click_each, open_game, tend_by_hand, text }
+import ../rules/game { Game }
+import ../rules/playing { idle_until }
+
+with test_tabs
+
+test "the table says what has become of each named variety" {
+  var game = Game(1)
+  idle_until(edit game, 2)
+  game.play(:give(7, :two_wells))
+  idle_until(edit game, 16)
+  tab = open_game(game)
+  expect text(tab, ".variety b") == "Red Finger | The Watchman | Old Honey"
+  expect text(tab, ".fate") == "Safe in the valley | No offshoots left | Lost"
+  expect [4, 5, 6].map(n => text(tab, "tbody td:nth-child({n})"))
+    == ["1 | 1 | 0", "3 | 0 | 0", "12 | 2 | 0"]
+  expect text(tab, "#renown") == "14 renown"
+  expect tab.count(css(".village")) == 3
+    and tab.count(css("[data-village=two_wells] .far-palm")) == 3
+}
+
+test "a village is given an offshoot in winter, once it has asked" {
+  tab = open_tab("/")
+  tab.click("The valley")
+  expect tab.is_visible("From year 2, hopes for any palm that fruits, and offers 30 silver")
+  tend_by_hand(tab)
+  expect tab.count(css(".villages button")) == 0
+  click_each(tab, ["On to winter", "Give Red Finger to Two Wells"])
+  expect tab.is_visible("Has 1 palm of Red Finger, given in year 2")
+  expect text(tab, "#silver") == "66 silver" and tab.count(css("[data-plot='8'] .offshoot")) == 1
+  expect tab.count(css(".villages button")) == 0
+}
+
+test "a gift can be made from the palm's card too" {
+  tab = open_tab("/")
+  tend_by_hand(tab)
+  click_each(tab, ["On to winter", "Red Finger, plot 8", "Give one to Two Wells"])
+  expect text(tab, "#renown") == "13 renown" and not tab.is_visible("Give one to Two Wells")
+}
+
+test "the chronicle charts the harvests, and lists events from the latest" {
+  tab = open_tab("/")
+  tab.click("Chronicle")
+  expect tab.is_visible("Nothing has happened yet. Palms take their time.")
+  tend_by_hand(tab)
+  click_each(tab, ["On to winter", "Old Honey, plot 7", "Fell", "Begin spring", "Next week"])
+  click_each(tab, ["Next week", "Gather from plot 4", "Dust plot 8", "Next week", "Harvest"])
+  expect text(tab, "figcaption")
+    .starts_with("Harvests have sold for 48 silver in all, and 36 in the best year.")
+  expect [1, 2].map(n => tab.attribute(css(".bar:nth-of-type({n})"), "height") else "")
+    == ["90", "30"]
+  expect text(tab, ".happenings span")
+    == "Old Honey is lost for good. | A palm of Old Honey was felled."
+}
