@@ -2,6 +2,7 @@
 import widgets/dialog
 import widgets/toasts
 import widgets/tooltips
+import ./dialogs/handover { Handover }
 import ./dialogs/naming { Naming }
 import ./masthead { Masthead }
 import ./panel/panel { Panel }
@@ -26,6 +27,7 @@ view Page() {
     <Panel/>
     <Records/>
     if session.naming is some(variety) { <Naming key={variety.number} variety={variety}/> }
+    if session.leaving is some(gardener) { <Handover leaving={gardener}/> }
     <dialog.ConfirmDialog/>
     <toasts.ToastList/>
     <tooltips.Tooltips/>

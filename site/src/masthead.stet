@@ -1,6 +1,5 @@
 // The top of the page: whose garden it is, how far the years have run, and what's been earned.
 import icons { Icon }
-import widgets/dialog
 import ./rules/calendar { Gardener, gardener_in, last_year }
 import ./rules/legacy { renown }
 import ./session
@@ -36,24 +35,10 @@ pub view Masthead() {
         class="ghost icon"
         aria-label="New garden"
         data-tip="New garden"
-        on.click={ask_to_start_over()}
+        on.click={session.ask_to_start_over()}
       >
         <Icon name={icons.rotate_ccw}/>
       </button>
     </nav>
   </header>
-}
-
-action ask_to_start_over() {
-  skip if running
-
-  detail = "This one will be gone, with all its varieties."
-  if await dialog.confirm(
-    "Begin a new garden?",
-    detail,
-    accept: "Begin again",
-    is_destructive: true,
-  ) {
-    session.start_over()
-  }
 }

@@ -1,8 +1,9 @@
 // The game that's being played, and the only ways in which the page can change it.
 import storage
 import extra/undo
+import widgets/dialog
 import widgets/toasts
-import ./rules/calendar { last_year }
+import ./rules/calendar { Gardener, gardener_in, last_year }
 import ./rules/game { Game, Move }
 import ./rules/grove { Plot }
 import ./rules/nature { bloom_weeks }
@@ -30,6 +31,9 @@ pub live naming = if @to_name.first() is some(number) {
   none
 }
 
+// The gardener whose years have just ended, until the player has said goodbye.
+pub var leaving: Gardener? = none
+
 var chosen_pouch: Int? = none
 
 // The pollen that the next female will get. It's the player's choice for as long as that lasts.
@@ -56,6 +60,7 @@ fn fresh_game() -> Game { Game(Random.below(1_000_000_000)) }
 pub fn select(plot: Plot?) { @selected = plot }
 pub fn begin_naming(variety: Int) { @to_name = [variety] }
 pub fn finish_naming(variety: Int) { @to_name.retain(other => other != variety) }
+pub fn finish_handover() { @leaving = none }
 pub fn choose_pouch(index: Int) { @chosen_pouch = index }
 
 // The page offers only the moves that are allowed, so one is refused only if the garden has changed
@@ -75,6 +80,7 @@ pub fn play(move: Move) {
     @history.record(before)
   }
 
+  if gardener_in(@game.year) != gardener_in(before.year) { @leaving = gardener_in(before.year) }
   if move == :begin_spring { @to_name = @game.newcomers() }
   if @game.season != before.season { put_tools_away() }
   @climbing = match move {
@@ -90,7 +96,21 @@ pub fn take_back() {
   @climbing = none
 }
 
-pub fn start_over() {
+pub action ask_to_start_over() {
+  skip if running
+
+  detail = "This one will be gone, with all its varieties."
+  if await dialog.confirm(
+    "Begin a new garden?",
+    detail,
+    accept: "Begin again",
+    is_destructive: true,
+  ) {
+    start_over()
+  }
+}
+
+fn start_over() {
   @saved.set(fresh_game())
   forget_the_moment()
 }
@@ -106,6 +126,7 @@ fn forget_the_moment() {
   pass_year.stop()
   @history.clear()
   @to_name.clear()
+  @leaving = none
   put_tools_away()
 }
 

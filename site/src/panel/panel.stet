@@ -3,6 +3,7 @@ import icons { Icon }
 import ../rules/game { Season }
 import ../session
 import ./autumn { HarvestTotal, Pickings }
+import ./ending { Lifetimes, Verdict }
 import ./notes { Notes }
 import ./plot_card { PlotCard }
 import ./spring { Blooms, Climbs }
@@ -19,7 +20,7 @@ pub view Panel() {
       }
       :spring => <Blooms/>
       :autumn => <Pickings/>
-      :ended => {}
+      :ended => <Lifetimes/>
     }
   </aside>
 }
@@ -47,22 +48,26 @@ view SeasonCard() {
       :winter => <WaterGauge/>
       :spring => <Climbs/>
       :autumn => <HarvestTotal/>
-      :ended => return
+      :ended => <Verdict/>
     }
-    <div class="row">
-      <button class="primary" disabled={not session.can_go_on} on.click={session.go_on()}>
-        {session.next_step}<Icon name={icons.arrow_right}/>
-      </button>
-      if session.is_pass_offered {
-        <button
-          disabled={not session.can_go_on}
-          data-tip="The gardener makes the usual pollen round"
-          on.click={session.pass_or_stop()}
-        >
-          <Icon name={if session.pass_year.running { icons.pause } else { icons.fast_forward }}/>
-          if session.pass_year.running { "Stop" } else { "Pass the year" }
-        </button>
-      }
-    </div>
+    if session.game.season != :ended { <NextButtons/> }
   </section>
+}
+
+view NextButtons() {
+  <div class="row">
+    <button class="primary" disabled={not session.can_go_on} on.click={session.go_on()}>
+      {session.next_step}<Icon name={icons.arrow_right}/>
+    </button>
+    if session.is_pass_offered {
+      <button
+        disabled={not session.can_go_on}
+        data-tip="The gardener makes the usual pollen round"
+        on.click={session.pass_or_stop()}
+      >
+        <Icon name={if session.pass_year.running { icons.pause } else { icons.fast_forward }}/>
+        if session.pass_year.running { "Stop" } else { "Pass the year" }
+      </button>
+    }
+  </div>
 }

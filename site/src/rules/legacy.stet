@@ -1,4 +1,5 @@
 // What has become of each variety, and the renown that the family has earned.
+import ./calendar { Gardener }
 import ./game { Game }
 import ./nature { Variety }
 
@@ -44,6 +45,25 @@ pub fn renown(game: Game) -> Renown {
   Renown {
     shade: standings(game).sum(it => it.shade),
     harvests: game.earnings.sum() / silver_per_point,
+  }
+}
+
+// What one gardener did. `finest` is the sweetest female that first flowered in those years.
+pub data Lifework { stones_sown: Int, gifts: Int, earnings: Int, finest: Variety? }
+
+pub fn lifework(game: Game, gardener: Gardener) -> Lifework {
+  (first, last) = (gardener.first_year(), gardener.last_year())
+  found = game.chronicle.filter(it => first <= it.year <= last).filter_map(it => {
+    :flowered(number) = it.event else return none
+    game.book.entry(number).variety
+  })
+
+  harvests = game.earnings.size
+  Lifework {
+    stones_sown: game.book.entries.count(entry => first <= entry.sown <= last),
+    gifts: game.gifts.count(gift => first <= gift.year <= last),
+    earnings: game.earnings[min(first - 1, harvests)..min(last, harvests)].sum(),
+    finest: found.filter(it => it.nature.sex == :female).max_by(it => it.nature.sweetness),
   }
 }
 

@@ -1,5 +1,5 @@
 import ./game { Refusal }
-import ./playing { idle_until }
+import ./playing { idle_until, play_well_until }
 
 fn fates(game: Game) -> List<Fate> { standings(game).map(it => it.fate) }
 
@@ -45,4 +45,14 @@ test "a variety that was given away outlives the garden's palms, and spreads" {
 
 test "a rank begins at its threshold" {
   expect [0, 79, 80, 999].map(rank_for) == [Rank.dust, :dust, :garden, :songs]
+}
+
+test "the three lifetimes add up to the whole game" {
+  var game = Game(2)
+  play_well_until(edit game, 64)
+  works = Gardener.all.map(gardener => lifework(game, gardener))
+  expect works.sum(it => it.earnings) == game.earnings.sum()
+  expect works.sum(it => it.gifts) == game.gifts.size
+  expect works.sum(it => it.stones_sown) == game.grove.seedlings_sown - 5
+  expect renown(game).harvests == game.earnings.sum() / 100
 }

@@ -1,0 +1,48 @@
+import test_tabs { css, wait }
+import ../gestures { click_each, open_game, text }
+import ../rules/game { Game }
+import ../rules/playing { idle_until, make_rounds }
+
+with test_tabs
+
+// One harvest of 36 silver, one stone sown and one gift, and then neglect.
+fn brief_effort(until: Int) -> Game {
+  var game = Game(1)
+  game.play(:sow(0, :wild))
+  game.play(:fell(0))
+  game.play(:begin_spring)
+  make_rounds(edit game)
+  game.play(:end_year)
+  game.play(:give(7, :two_wells))
+  idle_until(edit game, until)
+  game
+}
+
+test "the garden changes hands after twenty-one years" {
+  tab = open_game(brief_effort(21))
+  click_each(tab, ["Begin spring"])
+  expect text(tab, "#climbs") == "Week 1 of 4, with 2 climbs left."
+  click_each(tab, ["Next week", "Next week", "Next week", "Harvest", "On to winter"])
+  expect text(tab, "dialog h2") == "Noura lays down the rope"
+  expect text(tab, ".lifework b") == "Noura found No. 4, of sweetness 4"
+  expect text(tab, ".lifework small")
+    == "Sowed 1 stone, gave away 1 offshoot, and harvested 36 silver"
+  click_each(tab, ["Carry on as Idris", "Begin spring"])
+  expect text(tab, "#year") == "Year 22 of 63, in Idris’s care"
+  expect text(tab, "#climbs") == "Week 1 of 4, with 3 climbs left."
+}
+
+test "the last year ends with a verdict, and nothing more can be done" {
+  tab = open_game(brief_effort(63))
+  tab.click("Pass the year")
+  wait(1m)
+
+  // Two Wells has 9 palms of sweetness 3, and the garden is empty.
+  expect text(tab, "#verdict dd") == "27 | 0 | 27 | 1 living, 2 lost"
+  expect text(tab, ".rank") == "A name in the sand"
+  expect tab.texts(css(".lifework b"))[1..]
+    == ["Idris found no new date", "Salma found no new date"]
+  expect not tab.is_visible("Pass the year") and not tab.is_visible("Plant plot 1")
+  click_each(tab, ["Begin a new garden", "Begin again"])
+  expect text(tab, "#year") == "Year 1 of 63, in Noura’s care" and tab.is_visible("Plant plot 1")
+}
