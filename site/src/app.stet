@@ -1,8 +1,11 @@
 // Seven Years to a Date: three gardeners raise an oasis of date palms.
 import widgets/dialog
+import widgets/shortcuts
 import widgets/toasts
 import widgets/tooltips
+import ./commands
 import ./dialogs/handover { Handover }
+import ./dialogs/help { Help }
 import ./dialogs/naming { Naming }
 import ./masthead { Masthead }
 import ./panel/panel { Panel }
@@ -12,7 +15,14 @@ import ./records/records { Records }
 import ./session
 
 view Page() {
-  <main class="light">
+  var listener = shortcuts.Listener()
+
+  <main
+    class="light"
+    on.keydown={
+      if @listener.press(event, commands.commands) is some(chosen) { commands.run(chosen) }
+    }
+  >
     <Masthead/>
     <div class="stage">
       <Oasis
@@ -28,6 +38,7 @@ view Page() {
     <Records/>
     if session.naming is some(variety) { <Naming key={variety.number} variety={variety}/> }
     if session.leaving is some(gardener) { <Handover leaving={gardener}/> }
+    if commands.is_help_open { <Help/> }
     <dialog.ConfirmDialog/>
     <toasts.ToastList/>
     <tooltips.Tooltips/>

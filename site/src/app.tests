@@ -1,4 +1,7 @@
-import test_tabs { css, open_tab }
+import test_tabs { css, open_tab, wait }
+import ./gestures { open_game, text }
+import ./rules/game { Game }
+import ./rules/playing { play_well_until }
 
 with test_tabs
 
@@ -55,4 +58,51 @@ test "a felled palm leaves a plot to plant" {
   tab.click("Fell")
   expect tab.is_visible("The Watchman, plot 1") and tab.is_visible("An empty plot")
   expect tab.count(css(".palm")) == 5
+}
+
+test "the rules can be read from the welcome, or by a key" {
+  tab = open_tab("/")
+  tab.click("Read the rules")
+  expect tab.has_text(css("dialog"), "a basket fetches 1, 2, 3, 4, 6, 8, 11 silver")
+  tab.click("Back to the garden")
+  tab.press("?")
+  tab.press("n")
+  expect tab.is_visible("Back to the garden") and tab.is_visible("Winter planting")
+}
+
+test "the keys do what their buttons would, and no more" {
+  tab = open_tab("/")
+  tab.press("p")
+  wait(1m)
+  expect tab.is_visible("Winter planting") and text(tab, "#silver") == "0 silver"
+  tab.click("Old Honey, plot 7")
+  expect tab.is_focused(css("#plot-card"))
+  tab.press("escape")
+  expect tab.count(css("#plot-card")) == 0
+  for key in ["n", "n", "n", "ctrl+z"] { tab.press(key) }
+  expect text(tab, "#climbs") == "Week 2 of 4, with 3 climbs left."
+}
+
+fn ripe_garden() -> Game {
+  var game = Game(4)
+  play_well_until(edit game, 40)
+  game
+}
+
+test "a full garden fits a phone" {
+  tab = open_game(ripe_garden())
+  tab.resize(360, 740)
+  for label in ["The valley", "Chronicle", "Varieties", "Begin spring"] {
+    tab.click(label)
+    expect not tab.overflows_horizontally(css("html"))
+  }
+}
+
+test "no run of clicks breaks the page" {
+  set_time_limit(3m)
+  for game in [Game(1), ripe_garden()] {
+    tab = open_game(game)
+    expect tab.run_random_steps(80) succeeds
+    tab.close()
+  }
 }

@@ -1,5 +1,6 @@
 // The top of the page: whose garden it is, how far the years have run, and what's been earned.
 import icons { Icon }
+import ./commands
 import ./rules/calendar { Gardener, gardener_in, last_year }
 import ./rules/legacy { renown }
 import ./session
@@ -31,6 +32,14 @@ pub view Masthead() {
       <Icon name={icons.tree_palm}/><b>{renown(session.game).total()}</b>" renown"
     </p>
     <nav aria-label="Game">
+      <button
+        class="ghost icon"
+        aria-label="How to play"
+        data-tip="How to play"
+        on.click={commands.set_help_open(true)}
+      >
+        <Icon name={icons.circle_question_mark}/>
+      </button>
       <button
         class="ghost icon"
         aria-label="New garden"

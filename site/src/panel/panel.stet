@@ -1,5 +1,6 @@
 // The column beside the picture, where the season's work is done.
 import icons { Icon }
+import ../dialogs/help { Welcome }
 import ../rules/game { Season }
 import ../session
 import ./autumn { HarvestTotal, Pickings }
@@ -15,6 +16,7 @@ pub view Panel() {
     if session.selected is some(plot) { <PlotCard key={plot} plot={plot}/> }
     match session.game.season {
       :winter => {
+        if session.game.year == 1 and session.selected is none { <Welcome/> }
         <Notes/>
         <Improvements/>
       }

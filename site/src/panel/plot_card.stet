@@ -11,7 +11,7 @@ import ./planting { Planting }
 pub view PlotCard(plot: Plot) {
   live palm = session.game.grove.plots[plot]
 
-  <section id="plot-card" class="leaf" aria-label="Plot {plot + 1}" tabindex="-1">
+  <section id="plot-card" class="leaf" aria-label="Plot {plot + 1}" tabindex="-1" autofocus>
     <header>
       if @palm is some(palm) {
         <Emblem nature={palm.known()?.nature}/>

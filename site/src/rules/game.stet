@@ -14,7 +14,7 @@ import ./valley { Gift, Village }
 import ./works { Work, Works }
 
 const first_flow = 9
-const palms_to_save_a_share = 4
+pub const palms_to_save_a_share = 4
 const seed_life = 7
 
 pub type Season = winter | spring | autumn | ended
@@ -99,9 +99,11 @@ pub fn Game.climbs_a_week(self) -> Int {
 
 pub fn Game.climbs_left(self) -> Int { @climbs_a_week() - @climbs_made }
 
-// The stones that can be sown now, with the newest first.
+// The stones that can be sown now. The garden's own come first, from the most promising.
 pub fn Game.seeds(self) -> List<Seed> {
-  @stones.reversed().map(stones => Seed.bred(stones.cross)) + [Seed.wild, Seed.caravan]
+  crosses = @stones.map(stones => stones.cross)
+  ranked = crosses.sorted_by(it => -(it.mother.nature.sweetness + it.father.nature.sweetness))
+  ranked.map(cross => Seed.bred(cross)) + [Seed.wild, Seed.caravan]
 }
 
 // The varieties that flowered for the first time this year.

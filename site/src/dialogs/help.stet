@@ -1,0 +1,68 @@
+// The rules, in a few words for the first winter and in full for whoever asks.
+import widgets/dialog
+import widgets/shortcuts
+import ../commands
+import ../rules/game { palms_to_save_a_share }
+import ../rules/harvest { basket_price }
+import ../rules/legacy { silver_per_point }
+import ../rules/nature { top_sweetness }
+import ../rules/palm {
+  deadly_thirst, end_of_youth, first_offshoot_age, lifespan, offshoot_limit, old_age,
+}
+
+pub view Welcome() {
+  <section class="leaf welcome" aria-label="Welcome">
+    <h3>"One small spring, three lifetimes"</h3>
+    <p>
+      "Old Honey bears the best dates in the valley, but she’s too old to copy. Only her stones can outlive her, and a stone keeps its secret for "
+      <b>"seven years"</b>
+      ". It may be a marvel, a dud, or a male."
+    </p>
+    <p>
+      "Plant in winter, carry pollen in spring, and leave behind varieties that are worth a name."
+    </p>
+    <div class="row">
+      <button class="small" on.click={commands.set_help_open(true)}>"Read the rules"</button>
+    </div>
+  </section>
+}
+
+pub view Help() {
+  live prices = List.filled_by(top_sweetness, i => "{basket_price(i + 1)}").join(", ")
+
+  <dialog.Dialog
+    class="story help"
+    aria-label="How to play"
+    on.close={commands.set_help_open(false)}
+  >
+    <h2 tabindex="-1" autofocus>"How to play"</h2>
+    <div class="topics">
+      <Topic title="Stones are a gamble">
+        "A seedling’s nature is fixed when it’s sown, and hidden until it flowers, after seven watered years. Half are male. It takes after both parents, so sweet fathers matter too."
+      </Topic>
+      <Topic title="Offshoots are sure">
+        "An offshoot is its parent over again, and flowers in four years. A palm sprouts {offshoot_limit} at most, every other year from age {first_offshoot_age}, and they wither at {end_of_youth}. Its crop halves at {old_age}, and it falls at {lifespan}."
+      </Topic>
+      <Topic title="Water is short">
+        "A palm drinks one share, and a grown female two, unless she’s hardy. A dry palm doesn’t grow or flower, and gains a point of thirst. It dies at {deadly_thirst}, and a watered year takes one off. Every {palms_to_save_a_share} grown palms shade the channels enough to save a share."
+      </Topic>
+      <Topic title="Pollen goes by hand">
+        "A bloom is open for two weeks. Gather from an open male, and dust each female before she closes. Each takes a climb, and an old gardener has fewer. Pollen doesn’t keep past the spring."
+      </Topic>
+      <Topic title="Sweetness sells">
+        "From sweetness 1 to {top_sweetness}, a basket fetches {@prices} silver. A first crop is half of a full one. Silver deepens the spring, builds ladders and buys stones from the caravan."
+      </Topic>
+      <Topic title="Shade is remembered">
+        "Each grown palm of a named variety, here or in a village, adds its sweetness to your renown for as long as it stands. Every {silver_per_point} silver harvested adds one more."
+      </Topic>
+    </div>
+    <div class="wide-only"><shortcuts.Sheet commands={commands.commands}/></div>
+    <footer>
+      <button class="primary" on.click={commands.set_help_open(false)}>"Back to the garden"</button>
+    </footer>
+  </dialog.Dialog>
+}
+
+view Topic(title: Str, children: view()) {
+  <section><h3>{title}</h3><p>children()</p></section>
+}
