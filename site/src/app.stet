@@ -17,12 +17,13 @@ import ./session
 view Page() {
   var listener = shortcuts.Listener()
 
-  <main
-    class="light"
-    on.keydown={
-      if @listener.press(event, commands.commands) is some(chosen) { commands.run(chosen) }
-    }
-  >
+  // A key that's held down would run through the years with nobody tending the garden.
+  fn hear(key: KeyEvent) {
+    if key.repeat { return }
+    if @listener.press(key, commands.commands) is some(chosen) { commands.run(chosen) }
+  }
+
+  <main class="light" on.keydown={hear(event)}>
     <Masthead/>
     <div class="stage">
       <Oasis

@@ -1,5 +1,5 @@
 import json
-import test_tabs { BrowserTab, css, open_tab, wait }
+import test_tabs { BrowserTab, becomes_true, css, open_tab, wait }
 import ./gestures { click_each, open_game, tend_by_hand, text }
 import ./rules/playing { idle_until, play_well_until }
 
@@ -118,4 +118,13 @@ test "a passing year can be stopped, undone, hurried or abandoned" {
     expect text(tab, "#year").starts_with("Year {year} ") and tab.is_visible(heading)
     tab.close()
   }
+}
+
+test "a double click neither skips a winter nor stops the year that it began" {
+  tab = open_tab("/")
+  tend_by_hand(tab)
+  tab.double_click("On to winter")
+  expect tab.is_visible("Winter planting")
+  tab.double_click("Pass the year")
+  expect becomes_true(1m, () => text(tab, "#year") == "Year 3 of 63, in Noura’s care")
 }

@@ -8,7 +8,7 @@ import ../traits { Emblem }
 pub view Handover(leaving: Gardener) {
   live heir = Gardener.all[Int(leaving) + 1]
 
-  <dialog.Dialog
+  <dialog.AlertDialog
     class="story"
     aria-label="The garden changes hands"
     on.close={session.finish_handover()}
@@ -25,7 +25,7 @@ pub view Handover(leaving: Gardener) {
         "Carry on as {@heir.title}"
       </button>
     </footer>
-  </dialog.Dialog>
+  </dialog.AlertDialog>
 }
 
 pub view Lifework(gardener: Gardener) {

@@ -58,18 +58,23 @@ view SeasonCard() {
 
 view NextButtons() {
   <div class="row">
-    <button class="primary" disabled={not session.can_go_on} on.click={session.go_on()}>
+    <button class="primary" disabled={not session.can_go_on} on.click={go_on(event)}>
       {session.next_step}<Icon name={icons.arrow_right}/>
     </button>
     if session.is_pass_offered {
       <button
         disabled={not session.can_go_on}
         data-tip="The gardener makes the usual pollen round"
-        on.click={session.pass_or_stop()}
+        on.click={if event.click_count <= 1 { session.pass_or_stop() }}
       >
         <Icon name={if session.pass_year.running { icons.pause } else { icons.fast_forward }}/>
         if session.pass_year.running { "Stop" } else { "Pass the year" }
       </button>
     }
   </div>
+}
+
+// The second half of a double click mustn't skip a winter, since that can't always be undone.
+fn go_on(click: PointerEvent) {
+  if click.click_count <= 1 or session.game.season != :winter { session.go_on() }
 }
