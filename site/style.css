@@ -88,6 +88,8 @@ main {
 .facts dd { margin: 0; }
 
 .choices { display: grid; gap: 0.3rem; margin: 0; padding: 0; list-style: none; }
+/* An old garden has many crosses. The list is cut partway through a row, to show that it scrolls. */
+.choices.stones { max-height: 17.6rem; overflow-y: auto; }
 .choices:empty { display: none; }
 .choices li { margin: 0; }
 

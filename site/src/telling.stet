@@ -4,7 +4,6 @@ import ./rules/book { Book }
 import ./rules/chronicle { Event }
 import ./rules/game { Game }
 import ./rules/grove { Plot }
-import ./words
 
 pub fn tell_event(book: Book, event: Event) -> Text {
   match event {
@@ -12,11 +11,16 @@ pub fn tell_event(book: Book, event: Event) -> Text {
       "{book.title(number)} flowered for the first time{discovery(book, number)}."
     :sprouted(number) => "{book.title(number)} sprouted an offshoot."
     :fell_of_age(number) => "An old palm of {book.title(number)} fell."
-    :died_of_thirst(number) => "A palm of {book.title(number)} died of thirst."
-    :felled(number) => "A palm of {book.title(number)} was felled."
+    :died_of_thirst(number) => "{one_palm(book, number)} died of thirst."
+    :felled(number) => "{one_palm(book, number)} was felled."
     :lost(number) => "{book.title(number)} is lost for good."
     :gave(number, village) => "An offshoot of {book.title(number)} went to {village.title}."
   }
+}
+
+fn one_palm(book: Book, number: Int) -> Text {
+  entry = book.entry(number)
+  if entry.variety is none { entry.title() } else { "A palm of {entry.title()}" }
 }
 
 fn discovery(book: Book, number: Int) -> Text {
@@ -42,5 +46,5 @@ pub fn tell_advice(game: Game, advice: Advice) -> Text {
 }
 
 fn title_at(game: Game, plot: Plot) -> Text {
-  if game.grove.plots[plot] is some(palm) { words.palm_title(game.book, palm) } else { "" }
+  if game.grove.plots[plot] is some(palm) { game.book.title(palm.number()) } else { "" }
 }

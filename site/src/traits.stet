@@ -40,7 +40,7 @@ pub view Traits(nature: Nature) {
 
   <div>
     <dt>
-      if @is_female { "Sweetness" } else { "Sires sweetness" }
+      if @is_female { "Sweetness" } else { "His sweetness" }
     </dt>
     <dd><Sweetness level={nature.sweetness}/>" {nature.sweetness}"</dd>
   </div>

@@ -26,10 +26,6 @@ pub fn kind(nature: Nature) -> Text {
 
 pub fn summary(nature: Nature) -> Text { "Sweetness {nature.sweetness} · {kind(nature)}" }
 
-pub fn palm_title(book: Book, palm: Palm) -> Text {
-  if palm.is_known { book.title(palm.number()) } else { "Seedling {palm.number()}" }
-}
-
 pub fn seed_title(book: Book, seed: Seed) -> Text {
   match seed {
     :wild => "Wild stone"
@@ -44,7 +40,13 @@ pub fn origin(book: Book, number: Int) -> Text {
 
 pub fn seed_promise(seed: Seed) -> Text {
   (least, most) = seed.sweetness_range()
-  "Sweetness {least} to {most}" + (if seed.may_be_hardy() { ", may be hardy" } else { "" })
+  parents = if seed is :bred(cross) {
+    "♀{cross.mother.nature.sweetness} × ♂{cross.father.nature.sweetness} · "
+  } else {
+    ""
+  }
+
+  "{parents}Sweetness {least} to {most}" + (if seed.may_be_hardy() { ", may be hardy" } else { "" })
 }
 
 pub fn flowering_outlook(palm: Palm) -> Text {

@@ -36,7 +36,7 @@ pub view Lifework(gardener: Gardener) {
     <span>
       <b>
         if @work.finest is some(finest) {
-          "{gardener.title} found {session.game.book.title(finest.number)}, of sweetness {finest.nature.sweetness}"
+          "{gardener.title} found {session.game.book.title(finest.number)} ♀{finest.nature.sweetness}"
         } else {
           "{gardener.title} found no new date"
         }

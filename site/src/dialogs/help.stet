@@ -19,7 +19,7 @@ pub view Welcome() {
       ". It may be a marvel, a dud, or a male."
     </p>
     <p>
-      "Plant in winter, carry pollen in spring, and leave behind varieties that are worth a name."
+      "Plant in winter, carry pollen in spring, and leave behind varieties that are worth a name. The number on each tag is its sweetness, out of {top_sweetness}."
     </p>
     <div class="row">
       <button class="small" on.click={commands.set_help_open(true)}>"Read the rules"</button>

@@ -24,7 +24,7 @@ test "the garden changes hands after twenty-one years" {
   expect text(tab, "#climbs") == "Week 1 of 4, with 2 climbs left."
   click_each(tab, ["Next week", "Next week", "Next week", "Harvest", "On to winter"])
   expect text(tab, "dialog h2") == "Noura lays down the rope"
-  expect text(tab, ".lifework b") == "Noura found No. 4, of sweetness 4"
+  expect text(tab, ".lifework b") == "Noura found No. 4 ♀4"
   expect text(tab, ".lifework small")
     == "Sowed 1 stone, gave away 1 offshoot, and harvested 36 silver"
   click_each(tab, ["Carry on as Idris", "Begin spring"])

@@ -16,7 +16,7 @@ pub view PlotCard(plot: Plot) {
       if @palm is some(palm) {
         <Emblem nature={palm.known()?.nature}/>
         <hgroup>
-          <h2>{words.palm_title(session.game.book, palm)}</h2>
+          <h2>{session.game.book.title(palm.number())}</h2>
           <p>"{sex_words(palm)} · {words.origin(session.game.book, palm.number())}"</p>
         </hgroup>
       } else {

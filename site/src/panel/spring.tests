@@ -41,7 +41,8 @@ test "a harvest pays for water, and leaves stones to sow" {
   expect text(tab, "#year") == "Year 2 of 63, in Noura’s care"
     and text(tab, "#silver") == "6 silver"
   expect text(tab, "#water") == "7 of 10 shares of water in use."
-  expect tab.texts(css(".stones span small"))[..2] == ["Sweetness 1 to 6", "Sweetness 1 to 5"]
+  expect tab.texts(css(".stones span small"))[..2]
+    == ["♀5 × ♂2 · Sweetness 1 to 6", "♀3 × ♂2 · Sweetness 1 to 5"]
   tab.click("Sow Old Honey × The Watchman")
   expect tab.is_visible("Sex unknown · Old Honey × The Watchman")
 }

@@ -38,6 +38,7 @@
 .glints { stroke: #e5fbff; stroke-width: 1.5; stroke-dasharray: 7 43; opacity: 0.8; }
 
 .plot { cursor: pointer; }
+.ended :is(.plot, .ditch, .undergrowth) { filter: brightness(0.72) saturate(0.85); }
 .inlet { stroke: #b98f5e; stroke-width: 4.5; transition: stroke 0.4s; }
 .bed { fill: #cfa872; stroke: #b08552; stroke-width: 3.5; transition: fill 0.4s; }
 .wet .inlet { stroke: var(--water); }

@@ -67,7 +67,7 @@ view Basin(is_wet: Bool, is_selected: Bool) {
 view Shade(plot: Plot, palm: Palm) {
   live reach = 20.0 + trunk_height(palm) * 0.8
 
-  <g transform={spot_of(plot).transform()}>
+  <g class="undergrowth" transform={spot_of(plot).transform()}>
     if palm.is_grown() and palm.thirst == 0 {
       <ellipse fill="url(#green)" cy="4" rx={@reach * 1.3} ry={@reach * 0.56}/>
       for i in 0..min(palm.times_flowered * 2, 22) {

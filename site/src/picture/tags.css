@@ -31,7 +31,7 @@
 
 .tag.selected { outline: 2px solid var(--ink); }
 .name { display: grid; grid-template-columns: auto auto; gap: 2px 0.25em; align-content: center; padding: 0.25em 0.45em; min-height: 24px; }
-.title { max-width: 8.8cqw; overflow: hidden; text-overflow: ellipsis; }
+.title { max-width: 9.4cqw; white-space: nowrap; overflow: hidden; text-overflow: ellipsis; }
 .female { color: var(--rust); }
 .male { color: #7a5c00; }
 
@@ -84,5 +84,6 @@
 /* A small picture has no room for names, and water is set from the palm's card. */
 @media (width < 700px), (900px <= width < 1080px) {
   .title, .sluice { display: none; }
-  .name { grid-template-columns: auto; min-width: 2.6em; min-height: 0; text-align: center; }
+  .tag { margin-top: 0.6cqw; }
+  .name { grid-template-columns: minmax(2em, auto); gap: 0; min-height: 0; padding: 0.15em 0.3em; text-align: center; }
 }

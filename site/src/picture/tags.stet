@@ -57,7 +57,7 @@ pub view ClimbButtons() {
 }
 
 view PalmTag(plot: Plot, palm: Palm) {
-  live title = words.palm_title(session.game.book, palm)
+  live title = session.game.book.title(palm.number())
 
   <div class="tag" class.selected={session.selected == plot} data-tag={plot + 1}>
     <button

@@ -45,7 +45,7 @@ pub view Varieties() {
   live columns = [
     column("name", "Variety"),
     column("sweetness", "Sweetness", width: 104),
-    column("fate", "Fate", width: 150),
+    column("fate", "Fate", width: 176),
     column("in_garden", "Garden", width: 80, numeric: true),
     column("in_valley", "Valley", width: 80, numeric: true),
     column("shade", "Shade", width: 80, numeric: true),

@@ -18,7 +18,9 @@ pub data Entry {
   name: Text? = none,
 }
 
-pub fn Entry.title(self) -> Text { @name else "No. {@number}" }
+pub fn Entry.title(self) -> Text {
+  @name else (if @variety is none { "Seedling {@number}" } else { "No. {@number}" })
+}
 
 pub type Book { pub readonly entries: List<Entry> }
 
