@@ -16,7 +16,7 @@ pub view Valley() {
 view VillageRow(village: Village) {
   live game = session.game
   live gift = @game.gift_to(village)
-  live donor = @game.grove.palms().first_where(it => @game.can_give(it.0, village))
+  live donor = @game.best_donor(village)
 
   <li class="choice" class.later={@game.year < village.asks_from}>
     if @gift is some(gift) {
@@ -40,7 +40,7 @@ view VillageRow(village: Village) {
           " for {village.wish}, and offers {village.reward} silver"
         </small>
       </span>
-      if @game.season == :winter and @donor is some((plot, palm)) {
+      if @game.season == :winter and @donor is some(plot) and @game.grove.plots[plot] is some(palm) {
         <button
           class="small"
           aria-label="Give {@game.book.title(palm.number())} to {village.title}"

@@ -15,6 +15,7 @@ pub type Advice =
   | males_are_failing
   | drought_next_year
   | could_give(Plot, Village)
+  | begins_to_ask(Village)
   | room_to_plant
 
 // Whether something is lost unless the player acts this winter.
@@ -66,14 +67,16 @@ fn about_pollen(game: Game) -> List<Advice> {
 
 fn about_offshoots(game: Game) -> List<Advice> {
   var advice = List<Advice>()
-  palms = game.grove.palms()
-  for (plot, palm) in palms {
+  for (plot, palm) in game.grove.palms() {
     if palm.offshoots > 0 and palm.age == end_of_youth - 1 { advice.push(:last_offshoots(plot)) }
   }
 
   for village in Village.all {
-    (plot, _) = palms.first_where(it => game.can_give(it.0, village)) else continue
-    advice.push(:could_give(plot, village))
+    if game.best_donor(village) is some(plot) {
+      advice.push(:could_give(plot, village))
+    } else if game.year == village.asks_from and game.gift_to(village) is none {
+      advice.push(:begins_to_ask(village))
+    }
   }
 
   advice

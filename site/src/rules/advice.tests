@@ -47,3 +47,15 @@ test "a female that's said to close too early can't be given fruit, and any othe
 
   expect warnings > 0
 }
+
+test "a village is announced as it begins to ask, and is offered the sweetest that it wants" {
+  var game = Game(1)
+  idle_until(edit game, 4)
+  expect advise(game).has(:could_give(7, :two_wells))
+  game.play(:name(4, "Sweeter"))
+  expect advise(game).has(:could_give(1, :two_wells))
+  for year in [15, 16, 17] {
+    idle_until(edit game, year)
+    expect advise(game).has(:begins_to_ask(:tamarisk)) == (year == 16)
+  }
+}

@@ -137,6 +137,13 @@ pub fn Game.can_give(self, plot: Plot, village: Village) -> Bool {
     and @book.is_named(variety.number)
 }
 
+// The plot of the sweetest palm that the village would take an offshoot from.
+pub fn Game.best_donor(self, village: Village) -> Plot? {
+  donors = @grove.palms().filter(it => @can_give(it.0, village))
+  (plot, _) = try donors.max_by(it => it.1.known()?.nature.sweetness else 1)
+  plot
+}
+
 table is_in_season(move: Move, season: Season) -> Bool {
   :name(_, _)                            | _ => season != :ended
   :gather(_) or :dust(_, _) or :end_week | _ => season == :spring
