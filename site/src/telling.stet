@@ -41,7 +41,8 @@ pub fn tell_advice(game: Game, advice: Advice) -> Text {
     :last_offshoots(plot) =>
       "This is the last winter to take offshoots from {title_at(game, plot)}."
     :could_give(plot, village) => "{village.title} would give {village.reward} silver for an offshoot of {title_at(game, plot)}."
-    :begins_to_ask(village) => "Word comes from {village.title}, which hopes for an offshoot of {village.wish}."
+    :begins_to_ask(village) =>
+      "Word comes from {village.title}, which hopes for an offshoot of {village.wish}."
     :room_to_plant => "There’s water to spare. Choose an empty plot, and plant it."
   }
 }

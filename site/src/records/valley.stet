@@ -40,7 +40,9 @@ view VillageRow(village: Village) {
           " for {village.wish}, and offers {village.reward} silver"
         </small>
       </span>
-      if @game.season == :winter and @donor is some(plot) and @game.grove.plots[plot] is some(palm) {
+      if @game.season == :winter
+          and @donor is some(plot)
+          and @game.grove.plots[plot] is some(palm) {
         <button
           class="small"
           aria-label="Give {@game.book.title(palm.number())} to {village.title}"

@@ -151,15 +151,51 @@ table is_in_season(move: Move, season: Season) -> Bool {
   _                                      | _ => season == :winter
 }
 
-// Whether a palm, if it's still standing, is what it was, and remembers the offshoots that it gave.
+// Whether a palm, if it's still standing, is what it was and remembers the offshoots that it gave.
+// If it was hidden, it has shown itself only by flowering, with all its waiting done.
 spec fn stays_true(before: Palm?, after: Palm?) -> Bool {
   if before is some(was) and after is some(now) {
-    now.true_variety() == was.true_variety() and now.offshoots_cut >= was.offshoots_cut
+    now.true_variety() == was.true_variety()
+      and now.offshoots_cut >= was.offshoots_cut
+      and now.years_to_go >= was.years_to_go - (now.age - was.age)
+      and (now.is_known == was.is_known or (was.years_to_go == 0 and now.bloom is :flowering(_)))
+  }
+}
+
+// Whether a palm that has just been planted is a hidden seedling of a new variety, or else a copy
+// of a young palm that has one offshoot fewer to give.
+spec fn is_fairly_planted(palm: Palm, before: Grove, after: Grove) -> Bool {
+  if not palm.is_known {
+    return palm.years_to_go == 7 and palm.number() > before.seedlings_sown
+  }
+
+  any plot in 0..plot_count {
+    before.plots[plot] is some(parent)
+      and parent.is_young()
+      and parent.true_variety() == palm.true_variety()
+      and after.plots[plot]?.offshoots_cut == parent.offshoots_cut + 1
   }
 }
 
 pub fn Game.play(edit self, move: Move) {
   claim every plot in 0..plot_count { stays_true(old @grove.plots[plot], @grove.plots[plot]) }
+  claim every plot in 0..plot_count {
+    if old @grove.plots[plot] is none and @grove.plots[plot] is some(palm) {
+      is_fairly_planted(palm, old @grove, @grove)
+    }
+  }
+
+  // A bloom that takes pollen takes it today, and no bloom lasts into the next year.
+  claim every plot in 0..plot_count {
+    if @grove.plots[plot]?.bloom is some(:pollinated(_, day)) {
+      old @grove.plots[plot]?.bloom == @grove.plots[plot]?.bloom or day == old @today()
+    }
+  }
+
+  claim if @year != old @year {
+    every plot in @grove.plots { (plot?.bloom else :resting) == :resting }
+  }
+
   claim if fails { identical(self, old self) }
 
   // Spring never begins with more water promised than there is.
@@ -263,6 +299,8 @@ fn Game.end_week(edit self) {
 }
 
 fn Game.harvest(edit self) {
+  claim @pickings == pick(@grove)
+
   @pickings = pick(@grove)
   income = @pickings.sum(picking => picking.silver())
   @silver += income

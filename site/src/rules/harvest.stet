@@ -30,6 +30,13 @@ pub fn pick(grove: Grove) -> List<Picking> {
       and pollen.gathered.week <= picking.cross.mother.nature.timing.closes
   }
 
+  // And no crop is left on the palm.
+  claim every plot in 0..plot_count {
+    if grove.plots[plot] is some(palm) and palm.crop() > 0 {
+      any picking in result { picking.plot == plot and picking.baskets == palm.crop() }
+    }
+  }
+
   var pickings = List<Picking>()
   for plot in 0..plot_count {
     palm = grove.plots[plot] else continue
