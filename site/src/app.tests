@@ -1,7 +1,8 @@
 import test_tabs { css, open_tab, wait }
 import ./gestures { open_game, text }
 import ./rules/game { Game }
-import ./rules/playing { play_well_until }
+import ./rules/nature { Sex }
+import ./rules/playing { idle_until, play_well_until }
 
 with test_tabs
 
@@ -105,4 +106,35 @@ test "no run of clicks breaks the page" {
     expect tab.run_random_steps(80) succeeds
     tab.close()
   }
+}
+
+// All that the page says and draws of the seedling in plot 1.
+fn seedling_as_shown(game: Game) -> List<Text> {
+  tab = open_game(game)
+  tab.click("Seedling 6, plot 1")
+  drawing =
+    [".trunk", ".front"].map(part => tab.attribute(css("[data-plot='1'] {part}"), "d") else "")
+  shown = drawing + [
+    text(tab, "#plot-card"),
+    text(tab, "[data-tag='1']"),
+    "{tab.count(css("[data-plot='1'] *, #plot-card *"))}",
+  ]
+  tab.close()
+  shown
+}
+
+test "seedlings that prove different look the same until they flower" {
+  var looks = Set<List<Text>>(), sexes = Set<Sex>()
+  for seed in 0..6 {
+    var game = Game(seed)
+    game.play(:fell(6))
+    game.play(:fell(7))
+    game.play(:sow(0, :wild))
+    idle_until(edit game, 8)
+    looks.add(seedling_as_shown(game))
+    game.play(:begin_spring)
+    sexes.add(game.book.entry(6).variety?.nature.sex else panic("it hasn't flowered"))
+  }
+
+  expect looks.size == 1 and sexes.size == 2
 }

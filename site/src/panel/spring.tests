@@ -1,5 +1,7 @@
-import test_tabs { css, open_tab }
-import ../gestures { click_each, tend_by_hand, text }
+import test_tabs { css, open_tab, wait }
+import ../gestures { click_each, open_game, tend_by_hand, text }
+import ../rules/game { Game }
+import ../rules/playing { idle_until }
 
 with test_tabs
 
@@ -63,4 +65,47 @@ test "spring can't begin with too little water" {
   expect tab.is_disabled("Begin spring")
   tab.click("Give it 1 share of water")
   expect not tab.is_disabled("Begin spring")
+}
+
+// By year 6 of this game there's a second male, No. 5, who is early and sweeter than The Watchman.
+fn with_two_males() -> Game {
+  var game = Game(1)
+  idle_until(edit game, 6)
+  game
+}
+
+test "the player chooses the father, and otherwise it's the sweetest" {
+  tab = open_game(with_two_males())
+  click_each(tab, ["Begin spring", "Gather from plot 13", "Dust plot 2", "Next week"])
+  tab.click("Gather from plot 4")
+  expect text(tab, ".pouches [aria-pressed=true]") == "No. 5 ♂4 · 3 pinches"
+  click_each(tab, ["The Watchman ♂2 · 4 pinches", "Dust plot 7", "Next week"])
+  click_each(tab, ["No. 5 ♂4 · 3 pinches", "Dust plot 8", "Next week", "Harvest"])
+  expect text(tab, ".pickings span small") == "by No. 5 | by The Watchman | by No. 5"
+
+  // Old Honey is 36, so her crop is halved.
+  expect text(tab, ".pickings .aside")
+    == "4 × 4 = 16 silver | 2 × 6 = 12 silver | 4 × 3 = 12 silver"
+}
+
+test "a week's climbs run out, and the next week brings more" {
+  tab = open_game(with_two_males())
+  click_each(tab, ["Begin spring", "Next week", "Gather from plot 13", "Gather from plot 4"])
+  tab.click("Dust plot 2")
+  expect text(tab, "#climbs") == "Week 2 of 4, with 0 climbs left."
+    and tab.is_disabled("Dust plot 7")
+  tab.click("Next week")
+  expect not tab.is_disabled("Dust plot 7")
+}
+
+test "shade saves water, and a ladder adds a climb" {
+  tab = open_game(with_two_males())
+  expect text(tab, "#water") == "8 of 10 shares of water in use."
+  for _ in 0..3 {
+    tab.click("Pass the year")
+    wait(1m)
+  }
+
+  click_each(tab, ["Build a ladder", "Old Honey, plot 7", "Fell", "Begin spring"])
+  expect text(tab, "#climbs") == "Week 1 of 4, with 4 climbs left."
 }
