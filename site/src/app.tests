@@ -10,6 +10,7 @@ test "the inherited garden is drawn, with the offshoots that its palms have" {
   tab = open_tab("/")
   expect tab.count(css(".palm")) == 5 and tab.count(css(".basin.wet")) == 5
   expect ["7", "4", "8"].map(plot => tab.count(css("[data-plot='{plot}'] .offshoot"))) == [0, 3, 1]
+  expect ["2", "13"].map(plot => tab.count(css("[data-tag='{plot}'] .done"))) == [5, 3]
 }
 
 test "a palm's card tells what it is, and a seedling's tells nothing" {

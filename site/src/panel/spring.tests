@@ -109,3 +109,15 @@ test "shade saves water, and a ladder adds a climb" {
   click_each(tab, ["Build a ladder", "Old Honey, plot 7", "Fell", "Begin spring"])
   expect text(tab, "#climbs") == "Week 1 of 4, with 4 climbs left."
 }
+
+test "the chart of blooms marks each palm's weeks, and this one" {
+  tab = open_tab("/")
+  click_each(tab, ["Begin spring", "Next week", "Next week"])
+  count_by_week = [1, 2, 3, 4].map(
+    n => (
+      tab.count(css(".weeks .open:nth-child({n})")),
+      tab.count(css(".weeks .now:nth-child({n})")),
+    )
+  )
+  expect count_by_week == [(0, 0), (2, 0), (3, 3), (1, 0)]
+}

@@ -1,7 +1,7 @@
 import test_tabs { css, open_tab }
 import ../gestures { click_each, open_game, tend_by_hand, text }
 import ../rules/game { Game }
-import ../rules/playing { idle_until }
+import ../rules/playing { idle_until, make_rounds }
 
 with test_tabs
 
@@ -52,4 +52,19 @@ test "the chronicle charts the harvests, and lists events from the latest" {
     == ["90", "30"]
   expect text(tab, ".happenings span")
     == "Old Honey is lost for good. | A palm of Old Honey was felled."
+}
+
+test "the pale bar is the year that was announced as a drought" {
+  var game = Game(1)
+  game.play(:begin_spring)
+  make_rounds(edit game)
+  game.play(:end_year)
+  while not game.is_drought(game.year) { idle_until(edit game, game.year + 1) }
+  tab = open_game(game)
+  expect tab.is_visible("Drought! The spring gives 6 shares, and not its usual 10.")
+  dry_year = game.year
+  idle_until(edit game, 15)
+  later = open_game(game)
+  later.click("Chronicle")
+  expect later.attribute(css(".bar.drought"), "data-tip") == "Year {dry_year}: 0 silver"
 }

@@ -59,3 +59,11 @@ test "a village is announced as it begins to ask, and is offered the sweetest th
     expect advise(game).has(:begins_to_ask(:tamarisk)) == (year == 16)
   }
 }
+
+test "males are said to be failing only when none is in his prime" {
+  var game = Game(1)
+  idle_until(edit game, 23)
+  expect game.grove.plots[3]?.age == 35 and not advise(game).has(:males_are_failing)
+  game.play(:fell(12))
+  expect advise(game).has(:males_are_failing)
+}

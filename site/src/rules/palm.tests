@@ -119,3 +119,21 @@ test "a first crop and an old palm's are halved" {
 
   expect crops == [3, 5, 5, 3]
 }
+
+test "a watered year takes off only one point of thirst" {
+  var palm = seedling(:male), thirsts = List<Int>()
+  for is_watered in [false, false, true, false, false] {
+    palm.set_watered(is_watered)
+    live(edit palm, 1)
+    thirsts.push(palm.thirst)
+  }
+
+  expect thirsts == [1, 2, 1, 2, 3]
+}
+
+test "a hardy female fruits on one share" {
+  var palm = in_bloom(:female, :late)
+  expect palm.water_need() == 2
+  palm.variety.nature.is_hardy = true
+  expect palm.water_need() == 1
+}

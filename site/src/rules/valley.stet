@@ -28,3 +28,17 @@ pub data Gift { village: Village, variety: Variety, year: Int }
 
 // The village copies its palm in turn, and has one more every seven years.
 pub fn Gift.palms_in(self, year: Int) -> Int { 1 + (year - @year) / 7 }
+
+test "each village wants just what its wish says" {
+  plain = Nature { sex: :female, sweetness: 3, bounty: 4, timing: :late, hue: :red }
+  for (nature, expected) in [
+    (plain, "two_wells"),
+    (Nature { ..plain, sweetness: 4, bounty: 5 }, "two_wells tamarisk long_market"),
+    (Nature { ..plain, sweetness: 5, is_hardy: true }, "two_wells tamarisk kiln_hill"),
+    (Nature { ..plain, sweetness: 6 }, "two_wells tamarisk pilgrims_rest"),
+    (Nature { ..plain, sweetness: 7 }, "two_wells tamarisk pilgrims_rest seven_domes"),
+    (Nature { ..plain, sex: :male, sweetness: 7, bounty: 6, is_hardy: true }, "salt_gate"),
+  ] {
+    expect Village.all.filter(it => it.wants(nature)).map(it => it.name).join(" ") == expected
+  }
+}
