@@ -55,6 +55,11 @@ main {
 
 .records { grid-area: records; }
 
+/* The table of varieties needs more room than the picture has here. */
+@media (width < 1240px) {
+  main { grid-template-areas: "top top" "stage panel" "records records"; }
+}
+
 @media (width < 900px) {
   main { grid-template: "top" "stage" "panel" "records" 1fr / minmax(0, 1fr); padding-inline: 0.5rem; }
 }

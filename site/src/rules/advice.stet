@@ -26,7 +26,8 @@ pub fn Advice.is_urgent(self) -> Bool {
 // The urgent advice comes first.
 pub fn advise(game: Game) -> List<Advice> {
   var advice = about_water(game) + about_pollen(game) + about_offshoots(game)
-  has_spare_water = game.grove.water_need() < game.flow()
+  has_spare_water =
+    game.grove.water_need() < game.flow() and game.grove.count(palm => not palm.is_watered) == 0
   if has_spare_water and game.grove.first_empty_plot() is not none { advice.push(:room_to_plant) }
   advice.sorted_by(it => not it.is_urgent())
 }

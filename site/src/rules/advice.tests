@@ -5,16 +5,15 @@ test "at the start there's only room to plant" { expect advise(Game(1)) == [Advi
 test "a male left dry is missed at once" {
   var game = Game(1)
   game.play(:water(3, false))
-  expect advise(game) == [Advice.no_male, :could_be_watered(3), :room_to_plant]
+  expect advise(game) == [Advice.no_male, :could_be_watered(3)]
 }
 
 test "the last winter for offshoots, and for a thirsty palm, are both pointed out" {
   var game = Game(1)
   game.play(:water(6, false))
   idle_until(edit game, 3)
-  expect advise(game) == [
-    Advice.will_die_of_thirst(6), :last_offshoots(3), :could_give(7, :two_wells), :room_to_plant,
-  ]
+  expect advise(game)
+    == [Advice.will_die_of_thirst(6), :last_offshoots(3), :could_give(7, :two_wells)]
   idle_until(edit game, 4)
   expect game.grove.plots[6] is none and game.grove.plots[3]?.offshoots == 0
 }
