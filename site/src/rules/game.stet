@@ -153,11 +153,12 @@ table is_in_season(move: Move, season: Season) -> Bool {
 
 // Whether a palm, if it's still standing, is what it was and remembers the offshoots that it gave.
 // If it was hidden, it has shown itself only by flowering, with all its waiting done.
-spec fn stays_true(before: Palm?, after: Palm?) -> Bool {
+spec fn stays_true(before: Palm?, after: Palm?, years_passed: Int) -> Bool {
   if before is some(was) and after is some(now) {
     now.true_variety() == was.true_variety()
       and now.offshoots_cut >= was.offshoots_cut
-      and now.years_to_go >= was.years_to_go - (now.age - was.age)
+      and now.age == was.age + years_passed
+      and now.years_to_go >= was.years_to_go - years_passed
       and (now.is_known == was.is_known or (was.years_to_go == 0 and now.bloom is :flowering(_)))
   }
 }
@@ -178,7 +179,10 @@ spec fn is_fairly_planted(palm: Palm, before: Grove, after: Grove) -> Bool {
 }
 
 pub fn Game.play(edit self, move: Move) {
-  claim every plot in 0..plot_count { stays_true(old @grove.plots[plot], @grove.plots[plot]) }
+  claim every plot in 0..plot_count {
+    stays_true(old @grove.plots[plot], @grove.plots[plot], @year - old @year)
+  }
+
   claim every plot in 0..plot_count {
     if old @grove.plots[plot] is none and @grove.plots[plot] is some(palm) {
       is_fairly_planted(palm, old @grove, @grove)
@@ -278,6 +282,8 @@ fn Game.begin_spring(edit self) {
 }
 
 fn Game.gather(edit self, plot: Plot) {
+  claim if succeeds { @pouches.last()?.pollen.gathered == @today() }
+
   if @climbs_left() <= 0 { fail Refusal.no_climbs_left }
   pollen = @grove.gather(plot, @today())
   @pouches.push(Pouch { pollen, pinches: pollen.father.nature.bounty })
