@@ -85,6 +85,31 @@ test "the keys do what their buttons would, and no more" {
   expect text(tab, "#climbs") == "Week 2 of 4, with 3 climbs left."
 }
 
+test "a held key acts once, until it's pressed again" {
+  tab = open_tab("/")
+  tab.key_down("n")
+  for _ in 0..8 { tab.key_repeat("n") }
+  tab.key_up("n")
+  expect text(tab, "#climbs") == "Week 1 of 4, with 3 climbs left."
+  tab.press("n")
+  expect text(tab, "#climbs") == "Week 2 of 4, with 3 climbs left."
+}
+
+test "a held P passes one year, and neither stops it nor begins the next" {
+  var game = Game(1)
+  idle_until(edit game, 4)
+  tab = open_game(game)
+  tab.key_down("p")
+  for _ in 0..41 {
+    tab.key_repeat("p")
+    wait(250ms)
+  }
+
+  tab.key_up("p")
+  wait(1m)
+  expect text(tab, "#year").starts_with("Year 5 ") and tab.is_visible("Winter planting")
+}
+
 fn ripe_garden() -> Game {
   var game = Game(4)
   play_well_until(edit game, 40)
