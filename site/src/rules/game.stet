@@ -7,6 +7,8 @@ import ./chronicle { Event, Happening, year_end_events }
 import ./grove { Grove, Plot, plot_count }
 import ./harvest { Picking, pick }
 import ./inheritance { inherited_book, inherited_grove }
+import ./laws/offshoots
+import ./laws/secrecy
 import ./nature { Week, bloom_weeks }
 import ./palm { Day, Palm, Pollen }
 import ./seeds { Cross, Seed }
@@ -68,6 +70,12 @@ pub type Game {
   pub readonly earnings: List<Int> = [],
 }
   claim @silver >= 0
+  // These hold for `play`, and for any other way to change a game that's added later.
+  claim every pub method { offshoots.palms_stay_true(old self, self) }
+  claim every pub method { offshoots.plantings_are_fair(old self, self) }
+  claim every pub method { offshoots.gifts_are_fair(old self, self) }
+  claim every pub method { offshoots.one_palm_is_added_at_most(old self, self) }
+  claim every pub method { secrecy.seedlings_wait(old self, self) }
 
 pub Game is Json
 
@@ -151,44 +159,7 @@ table is_in_season(move: Move, season: Season) -> Bool {
   _                                      | _ => season == :winter
 }
 
-// Whether a palm, if it's still standing, is what it was and remembers the offshoots that it gave.
-// If it was hidden, it has shown itself only by flowering, with all its waiting done.
-spec fn stays_true(before: Palm?, after: Palm?, years_passed: Int) -> Bool {
-  if before is some(was) and after is some(now) {
-    now.true_variety() == was.true_variety()
-      and now.offshoots_cut >= was.offshoots_cut
-      and now.age == was.age + years_passed
-      and now.years_to_go >= was.years_to_go - years_passed
-      and (now.is_known == was.is_known or (was.years_to_go == 0 and now.bloom is :flowering(_)))
-  }
-}
-
-// Whether a palm that has just been planted is a hidden seedling of a new variety, or else a copy
-// of a young palm that has one offshoot fewer to give.
-spec fn is_fairly_planted(palm: Palm, before: Grove, after: Grove) -> Bool {
-  if not palm.is_known {
-    return palm.years_to_go == 7 and palm.number() > before.seedlings_sown
-  }
-
-  any plot in 0..plot_count {
-    before.plots[plot] is some(parent)
-      and parent.is_young()
-      and parent.true_variety() == palm.true_variety()
-      and after.plots[plot]?.offshoots_cut == parent.offshoots_cut + 1
-  }
-}
-
 pub fn Game.play(edit self, move: Move) {
-  claim every plot in 0..plot_count {
-    stays_true(old @grove.plots[plot], @grove.plots[plot], @year - old @year)
-  }
-
-  claim every plot in 0..plot_count {
-    if old @grove.plots[plot] is none and @grove.plots[plot] is some(palm) {
-      is_fairly_planted(palm, old @grove, @grove)
-    }
-  }
-
   // A bloom that takes pollen takes it today, and no bloom lasts into the next year.
   claim every plot in 0..plot_count {
     if @grove.plots[plot]?.bloom is some(:pollinated(_, day)) {
