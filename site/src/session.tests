@@ -31,6 +31,18 @@ test "a save that breaks the rules isn't loaded" {
   expect text(tab, "#silver") == "0 silver" and tab.is_visible("Begin spring")
 }
 
+test "a save whose book has no pages gives way to a new garden, and is set aside" {
+  tab = open_tab("/")
+  tend_by_hand(tab)
+  var save = json.parse(tab.stored(:local, "oasis") else panic("nothing was saved")).tree()
+  expect save.put_at(["book", "entries"], :list([]))
+  tab.store(:local, "oasis", save.json())
+  tab.reload()
+  expect text(tab, "#silver") == "0 silver" and tab.count(css(".tag")) == 5
+  tab.click("Begin spring")
+  expect tab.stored(:local, "oasis.unread") == save.json()
+}
+
 test "Undo takes back a felling, and a week that was skipped by mistake" {
   tab = open_tab("/")
   expect tab.is_disabled("Undo")

@@ -1,7 +1,9 @@
 // The family's book of varieties, which has a page for every stone that was ever sown.
 import json { Json }
 import unicode
+import ./grove { Grove }
 import ./nature { Variety }
+import ./palm { Palm }
 import ./seeds { Seed }
 
 pub const longest_name = 16
@@ -23,6 +25,14 @@ pub fn Entry.title(self) -> Text {
 }
 
 pub type Book { pub readonly entries: List<Entry> }
+  claim every index, entry in @entries {
+    entry.number == index + 1
+      and if entry.variety is some(variety) {
+        variety.number == entry.number
+      } else {
+        entry.name is none
+      }
+  }
 
 pub Book is Json
 
@@ -38,6 +48,39 @@ pub fn Book.record_sowing(edit self, seed: Seed?, year: Int) {
 
 pub fn Book.record_flowering(edit self, variety: Variety) {
   @entries[variety.number - 1].variety = variety
+}
+
+// Copies in each variety that has shown itself since the last time, and returns their numbers.
+pub fn Book.record_first_flowerings(edit self, grove: Grove) -> List<Int> {
+  claim has_learned(old @entries, @entries, grove.plots)
+  claim every number in result { @entries.get(number - 1)?.variety is not none }
+
+  var newcomers = List<Int>()
+  for done, plot in grove.plots {
+    invariant has_learned(old @entries, @entries, grove.plots[..done])
+    invariant every number in newcomers { @entries.get(number - 1)?.variety is not none }
+
+    if plot?.known() is some(variety) and @entry(variety.number).variety is none {
+      @record_flowering(variety)
+      newcomers.push(variety.number)
+    }
+  }
+
+  newcomers
+}
+
+// Whether the pages of the known palms in these plots have been filled in, and nothing else has.
+pub spec fn has_learned(before: [Entry], after: [Entry], plots: [Palm?]) -> Bool {
+  after.size == before.size
+    and every plot in plots {
+      if plot?.known() is some(variety) { after.get(variety.number - 1)?.variety is not none }
+    }
+    and every index, now in after {
+      now == before[index]
+        or (before[index].variety is none
+          and now == Entry { ..before[index], variety: now.variety }
+          and any plot in plots { plot?.known() == now.variety })
+    }
 }
 
 // Why this variety can't have this name, or none if it can.

@@ -8,6 +8,8 @@ import ./grove { Grove, Plot, plot_count }
 import ./harvest { Picking, pick }
 import ./inheritance { inherited_book, inherited_grove }
 import ./laws/offshoots
+import ./laws/records
+import ./laws/seasons
 import ./laws/secrecy
 import ./nature { Week, bloom_weeks }
 import ./palm { Day, Palm, Pollen }
@@ -70,17 +72,21 @@ pub type Game {
   pub readonly earnings: List<Int> = [],
 }
   claim @silver >= 0
+  claim records.book_fits_grove(@book, @grove)
   // These hold for `play`, and for any other way to change a game that's added later.
   claim every pub method { offshoots.palms_stay_true(old self, self) }
   claim every pub method { offshoots.plantings_are_fair(old self, self) }
   claim every pub method { offshoots.gifts_are_fair(old self, self) }
   claim every pub method { offshoots.one_palm_is_added_at_most(old self, self) }
+  claim every pub method { records.book_is_kept(old self, self) }
   claim every pub method { secrecy.seedlings_wait(old self, self) }
 
 pub Game is Json
 
 pub fn Game.new(seed: Int) -> Game {
-  Game { seed, grove: inherited_grove(seed), book: inherited_book(seed) }
+  grove = inherited_grove(seed)
+  book = inherited_book(seed, grove)
+  Game { seed, grove, book }
 }
 
 pub fn Game.today(self) -> Day { Day { year: @year, week: @week } }
@@ -241,15 +247,13 @@ fn Game.build(edit self, work: Work) {
 }
 
 fn Game.begin_spring(edit self) {
+  claim succeeds == (old @grove.water_need() <= old @flow())
+  claim if fails { identical(self, old self) } else { seasons.spring_began(old self, self) }
+
   if @grove.water_need() > @flow() { fail Refusal.too_little_water }
   @grove.begin_spring(@year)
   @season = :spring
-  for (_, palm) in @grove.palms() {
-    if palm.known() is some(variety) and @book.entry(variety.number).variety is none {
-      @book.record_flowering(variety)
-      @record(:flowered(variety.number))
-    }
-  }
+  for variety in @book.record_first_flowerings(@grove) { @record(:flowered(variety)) }
 }
 
 fn Game.gather(edit self, plot: Plot) {
@@ -292,6 +296,8 @@ fn Game.harvest(edit self) {
 }
 
 fn Game.end_year(edit self) {
+  claim seasons.year_ended(old self, self)
+
   if @year == last_year {
     @season = :ended
     return

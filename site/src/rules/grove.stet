@@ -1,7 +1,7 @@
 // The garden's fourteen plots, and the work that's done on the palms in them.
 import json { Json }
 import ./nature { Nature, Variety }
-import ./palm { Day, Palm, Pollen }
+import ./palm { Day, Palm, Pollen, has_aged, has_met_spring }
 
 pub const plot_count = 14
 
@@ -10,16 +10,17 @@ pub type Plot = Int where 0 <= it < plot_count
 pub type GroveRefusal = plot_taken | plot_empty | no_offshoot | not_open
 
 pub type Grove { pub readonly plots: List<Palm?>, pub readonly seedlings_sown: Int }
-  claim @plots.size == plot_count
+  claim @plots.size == plot_count and @seedlings_sown >= 0
   claim every plot in @plots {
-    if plot is some(palm) { palm.number() <= @seedlings_sown }
+    if plot is some(palm) { 1 <= palm.number() <= @seedlings_sown }
   }
-  // All the palms of a variety have the same sex, and are alike in every other way too.
+  // All the palms of a variety have the same sex, and are alike in every other way too. A hidden
+  // seedling is the only one of its kind.
   // allow(slow-guard): The first claim limits the plots to fourteen.
-  claim every a in @plots {
-    every b in @plots {
-      if a is some(one) and b is some(other) and one.number() == other.number() {
-        one.true_variety() == other.true_variety()
+  claim every i, a in @plots {
+    every j, b in @plots {
+      if i != j and a is some(one) and b is some(other) and one.number() == other.number() {
+        one.true_variety() == other.true_variety() and one.is_known
       }
     }
   }
@@ -99,7 +100,13 @@ pub fn Grove.set_watered(edit self, plot: Plot, is_watered: Bool) {
 }
 
 pub fn Grove.begin_spring(edit self, year: Int) {
+  claim @seedlings_sown == old @seedlings_sown
+  claim every plot in 0..plot_count { has_met_spring(old @plots[plot], @plots[plot], year) }
+
   for plot in 0..plot_count {
+    invariant every done in 0..plot { has_met_spring(old @plots[done], @plots[done], year) }
+    invariant every later in plot..plot_count { @plots[later] == old @plots[later] }
+
     if edit @plots[plot] is some(palm) { palm.begin_spring(year) }
   }
 }
@@ -116,7 +123,13 @@ pub fn Grove.dust(edit self, plot: Plot, pollen: Pollen, today: Day) {
 
 // Every palm gets a year older, and those that have died are cleared away.
 pub fn Grove.end_year(edit self) {
+  claim @seedlings_sown == old @seedlings_sown
+  claim every plot in 0..plot_count { has_aged(old @plots[plot], @plots[plot]) }
+
   for plot in 0..plot_count {
+    invariant every done in 0..plot { has_aged(old @plots[done], @plots[done]) }
+    invariant every later in plot..plot_count { @plots[later] == old @plots[later] }
+
     if edit @plots[plot] is some(palm) {
       palm.end_year()
       if palm.is_dead() { @plots[plot] = none }

@@ -2,7 +2,8 @@
 import random
 import ./book { Book }
 import ./grove { Grove, Plot }
-import ./nature { Nature, Sex, Variety }
+import ./laws/records
+import ./nature { Nature, Sex }
 import ./seeds { Seed }
 
 const old_honey = Nature { sex: :female, sweetness: 5, bounty: 4, timing: :middle, hue: :gold }
@@ -40,12 +41,22 @@ pub fn inherited_grove(seed: Int) -> Grove {
   grove
 }
 
-pub fn inherited_book(seed: Int) -> Book {
+pub fn inherited_book(seed: Int, grove: Grove) -> Book {
+  claim records.book_fits_grove(result, grove)
+
   var book = Book()
-  for index, palm in heirlooms(seed) {
-    book.record_sowing(none, 1 - palm.age)
+  palms = heirlooms(seed)
+  for index in 0..grove.seedlings_sown {
+    invariant book.entries.size == index and every entry in book.entries { entry.variety is none }
+
+    book.record_sowing(none, 1 - palms[index].age)
+  }
+
+  _ = book.record_first_flowerings(grove)
+  for index, palm in palms {
+    invariant records.book_fits_grove(book, grove)
+
     name = palm.name else continue
-    book.record_flowering(Variety { number: index + 1, nature: palm.nature })
     book.name(index + 1, name) catch _ { panic("an heirloom's name is refused") }
   }
 

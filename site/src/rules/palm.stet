@@ -132,6 +132,22 @@ pub fn Palm.begin_spring(edit self, year: Int) {
   @bloom = :flowering(year)
 }
 
+// Spring brings a palm into flower just when it's watered and has done its waiting.
+pub spec fn has_met_spring(before: Palm?, after: Palm?, year: Int) -> Bool {
+  if before is some(was) and was.is_watered and was.years_to_go == 0 {
+    after is some(now)
+      and now.times_flowered == was.times_flowered + 1
+      and now == Palm {
+        ..was,
+        is_known: true,
+        times_flowered: now.times_flowered,
+        bloom: :flowering(year),
+      }
+  } else {
+    after == before
+  }
+}
+
 // Whether the bloom is open on this day, and nobody has climbed to it yet.
 pub fn Palm.is_open(self, today: Day) -> Bool {
   @bloom == :flowering(today.year) and is_in_season(@variety.nature, today.week)
@@ -186,6 +202,29 @@ pub fn Palm.end_year(edit self) {
   } else {
     @thirst += 1
   }
+}
+
+// What a year does to a plot. Nothing here depends on the palm's nature.
+pub spec fn has_aged(before: Palm?, after: Palm?) -> Bool {
+  was = before else return after is none
+  thirst = if was.is_watered { max(0, was.thirst - 1) } else { was.thirst + 1 }
+  age = was.age + 1
+  now = after else return age >= 42 or thirst >= 3
+  sprouts = (age == 8 or age == 10 or age == 12 or age == 14)
+    and was.is_watered
+    and was.times_flowered > 0
+    and was.offshoots + was.offshoots_cut < 3
+  now.variety == was.variety
+    and now.is_known == was.is_known
+    and now.age == age < 42
+    and now.thirst == thirst < 3
+    and now.years_to_go == max(0, was.years_to_go - (if was.is_watered { 1 } else { 0 }))
+    and now.times_flowered == was.times_flowered
+    and now.is_watered == was.is_watered
+    and now.offshoots
+      == (if age >= 16 { 0 } else if sprouts { was.offshoots + 1 } else { was.offshoots })
+    and now.offshoots_cut == was.offshoots_cut
+    and now.bloom == :resting
 }
 
 // An offshoot sprouts every other year, as the palm comes to an even age.
