@@ -73,12 +73,16 @@ pub type Game {
 }
   claim @silver >= 0
   claim records.book_fits_grove(@book, @grove)
+  // allow(slow-guard): A gift is compared with the earlier ones, and an eighth would be refused.
+  claim records.gifts_fit(@gifts, @book, @year)
+  claim every happening in @chronicle { records.event_fits(happening.event, @book) }
   // These hold for `play`, and for any other way to change a game that's added later.
   claim every pub method { offshoots.palms_stay_true(old self, self) }
   claim every pub method { offshoots.plantings_are_fair(old self, self) }
   claim every pub method { offshoots.gifts_are_fair(old self, self) }
   claim every pub method { offshoots.one_palm_is_added_at_most(old self, self) }
   claim every pub method { records.book_is_kept(old self, self) }
+  claim every pub method { records.chronicle_is_kept(old self, self) }
   claim every pub method { secrecy.seedlings_wait(old self, self) }
 
 pub Game is Json
@@ -214,7 +218,11 @@ fn Game.fell(edit self, plot: Plot) {
   @mourn(variety)
 }
 
-fn Game.record(edit self, event: Event) { @chronicle.push(Happening { year: @year, event }) }
+fn Game.record(edit self, event: Event) {
+  proved require records.event_fits(event, @book)
+
+  @chronicle.push(Happening { year: @year, event })
+}
 
 // Records the loss of a named variety, if its last palm has just gone.
 fn Game.mourn(edit self, variety: Int) {

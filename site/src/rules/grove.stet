@@ -33,6 +33,8 @@ pub fn Grove.new() -> Grove {
 
 // Each palm, with the plot that it stands in.
 pub fn Grove.palms(self) -> List<(Plot, Palm)> {
+  claim every it in result { @plots[it.0] == it.1 }
+
   var palms = List<(Plot, Palm)>()
   for plot in 0..plot_count {
     if @plots[plot] is some(palm) { palms.push((plot, palm)) }

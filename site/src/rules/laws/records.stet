@@ -1,14 +1,42 @@
 // The book, the chronicle and the other records agree with the garden. A Game always keeps these,
 // and a save is tested against them as it's read.
 import ../book { Book }
-import ../chronicle { Happening }
+import ../calendar { Year }
+import ../chronicle { Event }
 import ../game { Game }
 import ../grove { Grove, plot_count }
+import ../nature { Variety }
+import ../valley { Gift }
 
 // Every palm has its page, which holds its variety once that's known, and nothing until then.
 pub spec fn book_fits_grove(book: Book, grove: Grove) -> Bool {
   book.entries.size == grove.seedlings_sown and every plot in grove.plots {
     if plot is some(palm) { book.entries[palm.number() - 1].variety == palm.known() }
+  }
+}
+
+// Whether this very variety has flowered, and been written in the book.
+pub spec fn is_in_book(variety: Variety, book: Book) -> Bool {
+  1 <= variety.number <= book.entries.size and book.entries[variety.number - 1].variety == variety
+}
+
+// A village has one gift at most, which it had asked for.
+pub spec fn gifts_fit(gifts: [Gift], book: Book, year: Year) -> Bool {
+  every index, gift in gifts {
+    is_in_book(gift.variety, book)
+      and gift.village.wants(gift.variety.nature)
+      and gift.village.asks_from <= gift.year <= year
+      and every earlier in 0..index { gifts[earlier].village != gift.village }
+  }
+}
+
+// Each event is about a stone that was sown, and no flowering is told before it has happened.
+pub spec fn event_fits(event: Event, book: Book) -> Bool {
+  match event {
+    :flowered(number) | :gave(number, _) | :lost(number) | :sprouted(number) =>
+      1 <= number <= book.entries.size and book.entries[number - 1].variety is not none
+    :fell_of_age(number) | :died_of_thirst(number) | :felled(number) =>
+      1 <= number <= book.entries.size
   }
 }
 
@@ -24,6 +52,17 @@ pub spec fn book_is_kept(before: Game, after: Game) -> Bool {
           }))
     } else {
       now.variety is none and now.sown == before.year
+    }
+  }
+}
+
+// The chronicle only grows, and each new line bears this year's date.
+pub spec fn chronicle_is_kept(before: Game, after: Game) -> Bool {
+  after.chronicle.size >= before.chronicle.size and every index, happening in after.chronicle {
+    if index < before.chronicle.size {
+      happening == before.chronicle[index]
+    } else {
+      happening.year == after.year
     }
   }
 }

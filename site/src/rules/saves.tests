@@ -1,0 +1,63 @@
+// A save is read only if its parts agree with each other.
+import json { Tree }
+import ./game { Game, Move }
+import ./playing { make_rounds }
+
+// The second spring, with a gift made, a stone of the garden's own sown, and Old Honey dusted.
+fn spring_game() -> Game {
+  var game = Game(1)
+  game.play(:begin_spring)
+  make_rounds(edit game)
+  game.play(:end_year)
+  game.play(:give(7, :two_wells))
+  game.play(:sow(0, game.seeds()[0]))
+  for move in [Move.begin_spring, :end_week, :gather(3), :dust(6, 0)] { game.play(move) }
+  game
+}
+
+fn replace_at(edit tree: Tree, path: [Str], value: Str) {
+  step = path.first() else {
+    tree = Tree.read_json(value) else panic("that isn't JSON")
+    return
+  }
+
+  if edit tree is :list(items) {
+    replace_at(edit items[step.to_int() else panic("a list needs a position")], path[1..], value)
+  } else {
+    var part = tree.get(step) else Tree.null
+    replace_at(edit part, path[1..], value)
+    if not tree.put(step, part) { panic("the save has no such part") }
+  }
+}
+
+// Reads a save back, once the value at a path such as "gifts.0.year" has been replaced.
+fn read_with(game: Game, path: Str, value: Str) -> Game? {
+  var save = json.parse(json.encode(game)).tree()
+  replace_at(edit save, path.split('.').list(), value)
+  json.try_decode<Game>(save.json())
+}
+
+const honey =
+  `{"number":1,"nature":{"sex":"female","sweetness":5,"bounty":4,"timing":"middle","hue":"gold"}}`
+
+test "a save is refused if its records disagree with its garden" {
+  game = spring_game()
+  expect read_with(game, "book.entries.0.variety", honey) == game
+  for (path, value) in [
+    ("book.entries", "[]"),
+    ("book.entries.0.number", "2"),
+    ("book.entries.0.variety", "null"),
+    ("book.entries.0.variety.nature.sweetness", "7"),
+    ("book.entries.5.variety", honey.replace(`"number":1`, `"number":6`)),
+    ("book.entries.5.name", `"Too Soon"`),
+    ("grove.seedlings_sown", "7"),
+    ("grove.plots.0.variety.number", "0"),
+    ("gifts.0.variety.nature.sweetness", "7"),
+    ("gifts.0.village", `"salt_gate"`),
+    ("gifts.0.year", "3"),
+    ("chronicle.0.event", `{"felled":7}`),
+    ("chronicle.0.event", `{"flowered":6}`),
+  ] {
+    expect (path, read_with(game, path, value) is none) == (path, true)
+  }
+}
