@@ -7,6 +7,7 @@ import ./chronicle { Event, Happening, year_end_events }
 import ./grove { Grove, Plot, plot_count }
 import ./harvest { Picking, pick }
 import ./inheritance { inherited_book, inherited_grove }
+import ./laws/fruit
 import ./laws/offshoots
 import ./laws/records
 import ./laws/seasons
@@ -76,6 +77,15 @@ pub type Game {
   // allow(slow-guard): A gift is compared with the earlier ones, and an eighth would be refused.
   claim records.gifts_fit(@gifts, @book, @year)
   claim every happening in @chronicle { records.event_fits(happening.event, @book) }
+  claim seasons.date_fits(@year, @season, @week)
+  claim every pouch in @pouches {
+    fruit.pouch_fits(pouch, @book, @season, Day { year: @year, week: @week })
+  }
+  claim every plot in @grove.plots {
+    if plot is some(palm) {
+      fruit.bloom_fits(palm, @book, @season, Day { year: @year, week: @week })
+    }
+  }
   // These hold for `play`, and for any other way to change a game that's added later.
   claim every pub method { offshoots.palms_stay_true(old self, self) }
   claim every pub method { offshoots.plantings_are_fair(old self, self) }
@@ -83,6 +93,10 @@ pub type Game {
   claim every pub method { offshoots.one_palm_is_added_at_most(old self, self) }
   claim every pub method { records.book_is_kept(old self, self) }
   claim every pub method { records.chronicle_is_kept(old self, self) }
+  claim every pub method { seasons.time_runs_forward(old self, self) }
+  claim every pub method { fruit.pollen_is_gathered(old self, self) }
+  claim every pub method { fruit.pollen_is_carried(old self, self) }
+  claim every pub method { fruit.climbs_are_final(old self, self) }
   claim every pub method { secrecy.seedlings_wait(old self, self) }
 
 pub Game is Json
@@ -170,17 +184,6 @@ table is_in_season(move: Move, season: Season) -> Bool {
 }
 
 pub fn Game.play(edit self, move: Move) {
-  // A bloom that takes pollen takes it today, and no bloom lasts into the next year.
-  claim every plot in 0..plot_count {
-    if @grove.plots[plot]?.bloom is some(:pollinated(_, day)) {
-      old @grove.plots[plot]?.bloom == @grove.plots[plot]?.bloom or day == old @today()
-    }
-  }
-
-  claim if @year != old @year {
-    every plot in @grove.plots { (plot?.bloom else :resting) == :resting }
-  }
-
   claim if fails { identical(self, old self) }
 
   // Spring never begins with more water promised than there is.
@@ -255,6 +258,7 @@ fn Game.build(edit self, work: Work) {
 }
 
 fn Game.begin_spring(edit self) {
+  proved require @season == :winter
   claim succeeds == (old @grove.water_need() <= old @flow())
   claim if fails { identical(self, old self) } else { seasons.spring_began(old self, self) }
 
@@ -265,6 +269,7 @@ fn Game.begin_spring(edit self) {
 }
 
 fn Game.gather(edit self, plot: Plot) {
+  proved require @season == :spring
   claim if succeeds { @pouches.last()?.pollen.gathered == @today() }
 
   if @climbs_left() <= 0 { fail Refusal.no_climbs_left }
@@ -274,6 +279,8 @@ fn Game.gather(edit self, plot: Plot) {
 }
 
 fn Game.dust(edit self, plot: Plot, index: Int) {
+  proved require @season == :spring
+
   if @climbs_left() <= 0 { fail Refusal.no_climbs_left }
   pouch = @pouches.get(index) else fail Refusal.no_pollen
   if pouch.pinches <= 0 { fail Refusal.no_pollen }
@@ -283,11 +290,14 @@ fn Game.dust(edit self, plot: Plot, index: Int) {
 }
 
 fn Game.end_week(edit self) {
+  proved require @season == :spring
+
   @climbs_made = 0
   if @week < bloom_weeks { @week += 1 } else { @harvest() }
 }
 
 fn Game.harvest(edit self) {
+  proved require @season == :spring and @week == bloom_weeks
   claim @pickings == pick(@grove)
 
   @pickings = pick(@grove)
@@ -304,6 +314,7 @@ fn Game.harvest(edit self) {
 }
 
 fn Game.end_year(edit self) {
+  proved require @season == :autumn
   claim seasons.year_ended(old self, self)
 
   if @year == last_year {

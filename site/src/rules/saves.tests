@@ -37,13 +37,19 @@ fn read_with(game: Game, path: Str, value: Str) -> Game? {
   json.try_decode<Game>(save.json())
 }
 
+fn expect_refused(game: Game, changes: [(Str, Str)]) {
+  for (path, value) in changes {
+    expect (path, read_with(game, path, value) is none) == (path, true)
+  }
+}
+
 const honey =
   `{"number":1,"nature":{"sex":"female","sweetness":5,"bounty":4,"timing":"middle","hue":"gold"}}`
 
 test "a save is refused if its records disagree with its garden" {
   game = spring_game()
   expect read_with(game, "book.entries.0.variety", honey) == game
-  for (path, value) in [
+  expect_refused(game, [
     ("book.entries", "[]"),
     ("book.entries.0.number", "2"),
     ("book.entries.0.variety", "null"),
@@ -57,7 +63,21 @@ test "a save is refused if its records disagree with its garden" {
     ("gifts.0.year", "3"),
     ("chronicle.0.event", `{"felled":7}`),
     ("chronicle.0.event", `{"flowered":6}`),
-  ] {
-    expect (path, read_with(game, path, value) is none) == (path, true)
-  }
+  ])
+}
+
+test "a save is refused if its pollen is stale, or comes from nowhere" {
+  game = spring_game()
+  expect read_with(game, "pouches.0.pinches", "0") is not none
+  expect_refused(game, [
+    ("pouches.0.pollen.gathered.year", "1"),
+    ("pouches.0.pollen.gathered.week", "3"),
+    ("pouches.0.pollen.father.nature.sweetness", "7"),
+    ("pouches.0.pinches", "5"),
+    ("grove.plots.7.bloom", `{"flowering":1}`),
+    ("grove.plots.6.bloom.pollinated.0.father.number", "9"),
+    ("week", "1"),
+    ("season", `"winter"`),
+    ("season", `"ended"`),
+  ])
 }

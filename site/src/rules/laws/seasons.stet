@@ -1,13 +1,40 @@
 // What the turn of a season does.
 import ../book { has_learned }
-import ../game { Game }
+import ../calendar { Year }
+import ../game { Game, Season }
 import ../grove { plot_count }
+import ../nature { Week }
 import ../palm { has_aged, has_met_spring }
 import ./records
+
+// The calendar stands still or takes its next step, so a bloom that has closed never opens again.
+pub spec fn time_runs_forward(before: Game, after: Game) -> Bool {
+  now = (after.year, after.season, after.week)
+  now == (before.year, before.season, before.week) or match before.season {
+    :winter => now == (before.year, Season.spring, 1)
+    :spring if before.week < 4 =>
+      after.year == before.year and after.season == :spring and after.week == before.week + 1
+    :spring => now == (before.year, Season.autumn, 4)
+    :autumn if before.year < 63 =>
+      after.year == before.year + 1 and after.season == :winter and after.week == 1
+    :autumn => now == (63, Season.ended, 4)
+    :ended => false
+  }
+}
+
+pub spec fn date_fits(year: Year, season: Season, week: Week) -> Bool {
+  match season {
+    :winter => week == 1
+    :spring => true
+    :autumn => week == 4
+    :ended => week == 4 and year == 63
+  }
+}
 
 pub spec fn spring_began(before: Game, after: Game) -> Bool {
   after.season == :spring
     and after.year == before.year
+    and after.week == 1
     and after.gifts == before.gifts
     and records.chronicle_is_kept(before, after)
     and has_learned(before.book.entries, after.book.entries, after.grove.plots)

@@ -1,0 +1,88 @@
+// Fruit sets only from pollen that was gathered, and carried by hand, before the bloom closed.
+import ../book { Book }
+import ../game { Game, Pouch, Season }
+import ../grove { plot_count }
+import ../nature { Nature, Sex }
+import ../palm { Day, Palm, Pollen }
+import ./records
+
+// The weeks are written out, so that a slip in the table of timings would be noticed.
+pub spec fn blooms_in(nature: Nature, week: Int) -> Bool {
+  match nature.timing {
+    :early => week == 1 or week == 2
+    :middle => week == 2 or week == 3
+    :late => week == 3 or week == 4
+  }
+}
+
+// Whether a plot has a palm of this sex whose bloom is open today, and hasn't been climbed to.
+pub spec fn awaits_climb(plot: Palm?, sex: Sex, today: Day) -> Bool {
+  plot is some(palm)
+    and palm.true_variety().nature.sex == sex
+    and palm.bloom == :flowering(today.year)
+    and blooms_in(palm.true_variety().nature, today.week)
+}
+
+spec fn is_fresh(pollen: Pollen, book: Book, today: Day) -> Bool {
+  records.is_in_book(pollen.father, book)
+    and pollen.gathered.year == today.year
+    and pollen.gathered.week <= today.week
+}
+
+// Pollen is held only in the spring in which it was gathered.
+pub spec fn pouch_fits(pouch: Pouch, book: Book, season: Season, today: Day) -> Bool {
+  season == :spring
+    and is_fresh(pouch.pollen, book, today)
+    and 0 <= pouch.pinches <= pouch.pollen.father.nature.bounty
+}
+
+// There's no bloom in winter, and none from another year.
+pub spec fn bloom_fits(palm: Palm, book: Book, season: Season, today: Day) -> Bool {
+  match palm.bloom {
+    :resting => true
+    :spent => season != :winter
+    :flowering(year) => season != :winter and year == today.year
+    :pollinated(pollen, dusted) =>
+      season != :winter and dusted.week <= today.week and is_fresh(pollen, book, today)
+  }
+}
+
+// New pollen is today's, from a male who was open and is now spent. A pouch is never refilled.
+pub spec fn pollen_is_gathered(before: Game, after: Game) -> Bool {
+  after.pouches.size <= before.pouches.size + 1 and every index, now in after.pouches {
+    if before.pouches.get(index) is some(was) {
+      now.pollen == was.pollen and now.pinches <= was.pinches
+    } else {
+      now.pollen.gathered == before.today() and any plot in 0..plot_count {
+        awaits_climb(before.grove.plots[plot], :male, before.today())
+          and before.grove.plots[plot]?.known() == now.pollen.father
+          and after.grove.plots[plot]?.bloom == :spent
+      }
+    }
+  }
+}
+
+// A bloom takes pollen only today, in spring, while it's open, and from a pouch that loses a pinch.
+pub spec fn pollen_is_carried(before: Game, after: Game) -> Bool {
+  every plot in 0..plot_count {
+    if after.grove.plots[plot]?.bloom is some(:pollinated(pollen, day))
+        and before.grove.plots[plot]?.bloom != after.grove.plots[plot]?.bloom {
+      day == before.today()
+        and before.season == :spring
+        and awaits_climb(before.grove.plots[plot], :female, day)
+        and any index, pouch in before.pouches {
+          pouch.pollen == pollen and after.pouches.get(index)?.pinches == pouch.pinches - 1
+        }
+    }
+  }
+}
+
+// A bloom that has been climbed to stays as it is for the rest of the year.
+pub spec fn climbs_are_final(before: Game, after: Game) -> Bool {
+  every plot in 0..plot_count {
+    if after.year == before.year
+        and before.grove.plots[plot]?.bloom is some(:spent | :pollinated(_, _)) {
+      after.grove.plots[plot] == before.grove.plots[plot]
+    }
+  }
+}
