@@ -86,6 +86,11 @@ pub type Game {
       fruit.bloom_fits(palm, @book, @season, Day { year: @year, week: @week })
     }
   }
+  claim @pickings == if @season is :autumn | :ended { pick(@grove) } else { [] }
+  claim every stones in @stones {
+    records.is_true_cross(stones.cross, @book) and 1 <= stones.year <= @year
+  }
+  claim records.pedigrees_fit(@book)
   // These hold for `play`, and for any other way to change a game that's added later.
   claim every pub method { offshoots.palms_stay_true(old self, self) }
   claim every pub method { offshoots.plantings_are_fair(old self, self) }
@@ -97,6 +102,8 @@ pub type Game {
   claim every pub method { fruit.pollen_is_gathered(old self, self) }
   claim every pub method { fruit.pollen_is_carried(old self, self) }
   claim every pub method { fruit.climbs_are_final(old self, self) }
+  claim every pub method { fruit.silver_is_earned(old self, self) }
+  claim every pub method { fruit.stones_are_picked(old self, self) }
   claim every pub method { secrecy.seedlings_wait(old self, self) }
 
 pub Game is Json
@@ -207,6 +214,8 @@ pub fn Game.play(edit self, move: Move) {
 }
 
 fn Game.sow(edit self, plot: Plot, seed: Seed) {
+  proved require @season == :winter
+
   if not @seeds().has(seed) { fail Refusal.no_such_seed }
   if @silver < seed.price() { fail Refusal.too_little_silver }
   var luck = random.stream(@seed, @grove.seedlings_sown + 1)
@@ -216,6 +225,8 @@ fn Game.sow(edit self, plot: Plot, seed: Seed) {
 }
 
 fn Game.fell(edit self, plot: Plot) {
+  proved require @season == :winter
+
   variety = @grove.fell(plot).number()
   @record(:felled(variety))
   @mourn(variety)
@@ -236,6 +247,8 @@ fn Game.mourn(edit self, variety: Int) {
 }
 
 fn Game.give(edit self, plot: Plot, village: Village) {
+  proved require @season == :winter
+
   // The village gets the very variety that it was shown, and the parent has one offshoot fewer.
   claim if succeeds {
     old @grove.plots[plot] is some(parent)
@@ -325,11 +338,11 @@ fn Game.end_year(edit self) {
   before = copy @grove
   @grove.end_year()
   @year += 1
-  for event in year_end_events(before, @grove) { @record(event) }
-  for (_, palm) in before.palms() { @mourn(palm.number()) }
   @week = 1
   @season = :winter
   @pickings.clear()
   year = @year
   @stones.retain(stones => year - stones.year <= seed_life)
+  for event in year_end_events(before, @grove) { @record(event) }
+  for (_, palm) in before.palms() { @mourn(palm.number()) }
 }

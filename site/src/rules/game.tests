@@ -83,10 +83,8 @@ test "stones keep for seven winters" {
   var game = Game(1)
   tend_for_a_year(edit game)
   seed = game.seeds()[0]
-  game.year = 7
-  for is_kept in [true, false] {
-    game.season = :autumn
-    game.play(:end_year)
+  for (year, is_kept) in [(8, true), (9, false)] {
+    idle_until(edit game, year)
     expect game.seeds().has(seed) == is_kept
   }
 

@@ -30,6 +30,11 @@ pub fn pick(grove: Grove) -> List<Picking> {
       and pollen.gathered.week <= picking.cross.mother.nature.timing.closes
   }
 
+  // No palm is picked twice.
+  claim every later, picking in result {
+    every earlier in 0..later { result[earlier].plot < picking.plot }
+  }
+
   // And no crop is left on the palm.
   claim every plot in 0..plot_count {
     if grove.plots[plot] is some(palm) and palm.crop() > 0 {

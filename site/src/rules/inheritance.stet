@@ -42,19 +42,20 @@ pub fn inherited_grove(seed: Int) -> Grove {
 }
 
 pub fn inherited_book(seed: Int, grove: Grove) -> Book {
-  claim records.book_fits_grove(result, grove)
+  claim records.book_fits_grove(result, grove) and records.pedigrees_fit(result)
 
   var book = Book()
   palms = heirlooms(seed)
   for index in 0..grove.seedlings_sown {
-    invariant book.entries.size == index and every entry in book.entries { entry.variety is none }
+    invariant book.entries.size == index
+      and every entry in book.entries { entry.variety is none and entry.seed is none }
 
     book.record_sowing(none, 1 - palms[index].age)
   }
 
   _ = book.record_first_flowerings(grove)
   for index, palm in palms {
-    invariant records.book_fits_grove(book, grove)
+    invariant records.book_fits_grove(book, grove) and records.pedigrees_fit(book)
 
     name = palm.name else continue
     book.name(index + 1, name) catch _ { panic("an heirloom's name is refused") }

@@ -81,3 +81,23 @@ test "a save is refused if its pollen is stale, or comes from nowhere" {
     ("season", `"ended"`),
   ])
 }
+
+fn autumn_game() -> Game {
+  var game = spring_game()
+  make_rounds(edit game)
+  game
+}
+
+test "a save is refused if its fruit or its stones never grew" {
+  game = autumn_game()
+  expect read_with(game, "pickings.0.baskets", "4") == game
+  expect_refused(game, [
+    ("pickings", "[]"),
+    ("pickings.0.baskets", "5"),
+    ("grove.plots.6.bloom", `{"flowering":2}`),
+    ("stones.0.cross.father", honey),
+    ("stones.0.cross.mother.nature.sweetness", "7"),
+    ("stones.0.year", "3"),
+    ("book.entries.5.seed.bred.mother.number", "9"),
+  ])
+}

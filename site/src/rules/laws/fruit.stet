@@ -86,3 +86,25 @@ pub spec fn climbs_are_final(before: Game, after: Game) -> Bool {
     }
   }
 }
+
+// The harvest is sold once, as spring ends. Nothing else brings silver but a village's reward.
+pub spec fn silver_is_earned(before: Game, after: Game) -> Bool {
+  if before.season == :spring and after.season != :spring {
+    income = after.pickings.sum(picking => picking.silver())
+    return after.grove == before.grove
+      and after.silver == before.silver + income
+      and after.earnings == before.earnings + [income]
+  }
+
+  reward = if after.gifts.get(before.gifts.size) is some(gift) { gift.village.reward } else { 0 }
+  after.earnings == before.earnings and after.silver <= before.silver + reward
+}
+
+// New stones come only from the fruit that has just been picked.
+pub spec fn stones_are_picked(before: Game, after: Game) -> Bool {
+  every stones in after.stones {
+    before.stones.has(stones)
+      or (stones.year == after.year
+        and any picking in after.pickings { picking.cross == stones.cross })
+  }
+}

@@ -6,6 +6,7 @@ import ../chronicle { Event }
 import ../game { Game }
 import ../grove { Grove, plot_count }
 import ../nature { Variety }
+import ../seeds { Cross }
 import ../valley { Gift }
 
 // Every palm has its page, which holds its variety once that's known, and nothing until then.
@@ -18,6 +19,19 @@ pub spec fn book_fits_grove(book: Book, grove: Grove) -> Bool {
 // Whether this very variety has flowered, and been written in the book.
 pub spec fn is_in_book(variety: Variety, book: Book) -> Bool {
   1 <= variety.number <= book.entries.size and book.entries[variety.number - 1].variety == variety
+}
+
+pub spec fn is_true_cross(cross: Cross, book: Book) -> Bool {
+  is_in_book(cross.mother, book)
+    and is_in_book(cross.father, book)
+    and cross.mother.nature.sex == :female
+    and cross.father.nature.sex == :male
+}
+
+pub spec fn pedigrees_fit(book: Book) -> Bool {
+  every entry in book.entries {
+    if entry.seed is some(:bred(cross)) { is_true_cross(cross, book) }
+  }
 }
 
 // A village has one gift at most, which it had asked for.

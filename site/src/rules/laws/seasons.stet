@@ -36,6 +36,9 @@ pub spec fn spring_began(before: Game, after: Game) -> Bool {
     and after.year == before.year
     and after.week == 1
     and after.gifts == before.gifts
+    and after.silver == before.silver
+    and after.earnings == before.earnings
+    and after.stones == before.stones
     and records.chronicle_is_kept(before, after)
     and has_learned(before.book.entries, after.book.entries, after.grove.plots)
     and every plot in 0..plot_count {
@@ -46,6 +49,9 @@ pub spec fn spring_began(before: Game, after: Game) -> Bool {
 pub spec fn year_ended(before: Game, after: Game) -> Bool {
   after.gifts == before.gifts
     and after.book == before.book
+    and after.silver == before.silver
+    and after.earnings == before.earnings
+    and every stones in after.stones { before.stones.has(stones) }
     and records.chronicle_is_kept(before, after)
     and if before.year == 63 {
       after.season == :ended and after.year == 63 and after.grove == before.grove
