@@ -2,6 +2,7 @@ import json
 import test_tabs { BrowserTab, becomes_true, css, open_tab, wait }
 import ./gestures { click_each, open_game, tend_by_hand, text }
 import ./rules/playing { idle_until, play_well_until }
+import ./rules/saves { autumn_game, damaged_but_read, spring_game, winter_game }
 
 with test_tabs
 
@@ -41,6 +42,24 @@ test "a save whose book has no pages gives way to a new garden, and is set aside
   expect text(tab, "#silver") == "0 silver" and tab.count(css(".tag")) == 5
   tab.click("Begin spring")
   expect tab.stored(:local, "oasis.unread") == save.json()
+}
+
+test "whatever is changed in a save, it's refused or the page can show it" {
+  set_time_limit(3m)
+  tabs = ["Varieties", "The valley", "Chronicle"].map(record => {
+    tab = open_tab("/")
+    tab.click(record)
+    tab
+  })
+
+  for game in [winter_game(), spring_game(), autumn_game()].flat_map(damaged_but_read) {
+    tabs[0].store(:local, "oasis", json.encode(game))
+    wait(1s)
+    for tab in tabs {
+      expect text(tab, "#silver") == "{game.silver} silver"
+      expect tab.count(css(".tag")) == game.grove.palms().size
+    }
+  }
 }
 
 test "Undo takes back a felling, and a week that was skipped by mistake" {

@@ -47,11 +47,14 @@ pub fn Book.record_sowing(edit self, seed: Seed?, year: Int) {
 }
 
 pub fn Book.record_flowering(edit self, variety: Variety) {
+  require 1 <= variety.number <= @entries.size
+
   @entries[variety.number - 1].variety = variety
 }
 
 // Copies in each variety that has shown itself since the last time, and returns their numbers.
 pub fn Book.record_first_flowerings(edit self, grove: Grove) -> List<Int> {
+  require @entries.size == grove.seedlings_sown
   claim has_learned(old @entries, @entries, grove.plots)
   claim every number in result { @entries.get(number - 1)?.variety is not none }
 
@@ -85,7 +88,7 @@ pub spec fn has_learned(before: [Entry], after: [Entry], plots: [Palm?]) -> Bool
 
 // Why this variety can't have this name, or none if it can.
 pub fn Book.check_name(self, number: Int, name: Str) -> NameRefusal? {
-  if @entries.get(number - 1)?.variety is none { return :not_flowered }
+  if number < 1 or @entries.get(number - 1)?.variety is none { return :not_flowered }
   trimmed = unicode.trim(name)
   if trimmed.is_empty() { return :blank }
   if trimmed.char_count() > longest_name { return :too_long }

@@ -72,7 +72,10 @@ pub type Game {
   // What each year's harvest sold for.
   pub readonly earnings: List<Int> = [],
 }
-  claim @silver >= 0
+  claim fruit.earnings_fit(@earnings, @year, @season)
+  claim 0 <= @silver <= @earnings.sum() + @gifts.sum(gift => gift.village.reward)
+  claim 0 <= @works.channels <= 10 and 0 <= @works.ladders <= 2
+  claim 0 <= @climbs_made <= 3 + @works.ladders and if @season != :spring { @climbs_made == 0 }
   claim records.book_fits_grove(@book, @grove)
   // allow(slow-guard): A gift is compared with the earlier ones, and an eighth would be refused.
   claim records.gifts_fit(@gifts, @book, @year)
@@ -191,6 +194,7 @@ table is_in_season(move: Move, season: Season) -> Bool {
 }
 
 pub fn Game.play(edit self, move: Move) {
+  claim never panics
   claim if fails { identical(self, old self) }
 
   // Spring never begins with more water promised than there is.
@@ -259,6 +263,8 @@ fn Game.give(edit self, plot: Plot, village: Village) {
   if not @can_give(plot, village) { fail Refusal.not_wanted }
   variety = @grove.cut_offshoot(plot).known() else panic("an offshoot is always known")
   @gifts.push(Gift { village, variety, year: @year })
+  prove @earnings.sum() <= 63 * 924
+  prove (old @gifts).sum(gift => gift.village.reward) <= 400 * (old @gifts).size
   @silver += village.reward
   @record(:gave(variety.number, village))
 }
@@ -310,11 +316,16 @@ fn Game.end_week(edit self) {
 }
 
 fn Game.harvest(edit self) {
-  proved require @season == :spring and @week == bloom_weeks
+  proved require @season == :spring and @week == bloom_weeks and @climbs_made == 0
   claim @pickings == pick(@grove)
+  claim never panics
 
   @pickings = pick(@grove)
+  prove @earnings.sum() <= 63 * 924
+  prove @gifts.sum(gift => gift.village.reward) <= 400 * @gifts.size
+  prove every picking in @pickings { 0 <= picking.silver() <= 66 }
   income = @pickings.sum(picking => picking.silver())
+  prove 0 <= income <= 924
   @silver += income
   @earnings.push(income)
   for picking in @pickings {

@@ -113,6 +113,7 @@ test "a name can't be blank, long or another's" {
   expect game.play(:name(1, "é".repeat(17))) fails NameRefusal.too_long
   expect game.play(:name(1, "red FINGER ")) fails NameRefusal.taken
   expect game.play(:name(99, "Nobody")) fails NameRefusal.not_flowered
+  expect game.play(:name(Int.min_value(), "Nobody")) fails NameRefusal.not_flowered
   game.play(:name(1, "OLD HONEY"))
   game.play(:name(1, "é".repeat(16)))
 }

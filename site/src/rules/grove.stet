@@ -14,6 +14,9 @@ pub type Grove { pub readonly plots: List<Palm?>, pub readonly seedlings_sown: I
   claim every plot in @plots {
     if plot is some(palm) { 1 <= palm.number() <= @seedlings_sown }
   }
+  claim every plot in @plots {
+    if plot is some(palm) { not palm.is_dead() }
+  }
   // All the palms of a variety have the same sex, and are alike in every other way too. A hidden
   // seedling is the only one of its kind.
   // allow(slow-guard): The first claim limits the plots to fourteen.

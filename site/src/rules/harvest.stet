@@ -30,6 +30,8 @@ pub fn pick(grove: Grove) -> List<Picking> {
       and pollen.gathered.week <= picking.cross.mother.nature.timing.closes
   }
 
+  claim result.size <= plot_count and every picking in result { picking.baskets <= 6 }
+
   // No palm is picked twice.
   claim every later, picking in result {
     every earlier in 0..later { result[earlier].plot < picking.plot }

@@ -26,11 +26,23 @@ fn heirlooms(seed: Int) -> List<Heirloom> {
   ]
 }
 
+pub spec fn is_resting(grove: Grove) -> Bool {
+  every plot in grove.plots {
+    if plot is some(palm) { palm.bloom == :resting and palm.times_flowered <= palm.age }
+  }
+}
+
 pub fn inherited_grove(seed: Int) -> Grove {
+  claim is_resting(result)
+
   var grove = Grove()
   palms = heirlooms(seed)
   for years_ago in reverse 1..=palms[0].age {
+    invariant is_resting(grove)
+
     for palm in palms.filter(palm => palm.age == years_ago) {
+      invariant is_resting(grove)
+
       grove.sow(palm.plot, palm.nature) catch _ { panic("two heirlooms share a plot") }
     }
 

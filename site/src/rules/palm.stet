@@ -42,9 +42,12 @@ pub type Palm {
   pub readonly bloom: Bloom = :resting,
 }
   claim 0 <= @years_to_go <= years_to_flower
+  claim @age >= 0 and @thirst >= 0 and @times_flowered >= 0
+  // No palm flowers before it's seven.
+  claim @age + @years_to_go >= 7 and if @times_flowered > 0 { @years_to_go == 0 }
   claim @offshoots >= 0 and @offshoots_cut >= 0 and @offshoots + @offshoots_cut <= offshoot_limit
   claim if @offshoots > 0 { @is_known and @age < end_of_youth }
-  claim if @times_flowered != 0 or @bloom is not :resting { @is_known }
+  claim if @times_flowered != 0 or @bloom is not :resting { @is_known and @times_flowered > 0 }
   // Only a female is pollinated, and only by pollen of the same spring that was gathered by then.
   claim if @bloom is :pollinated(pollen, dusted) {
     @variety.nature.sex == :female

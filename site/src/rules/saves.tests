@@ -3,14 +3,20 @@ import json { Tree }
 import ./game { Game, Move }
 import ./playing { make_rounds }
 
-// The second spring, with a gift made, a stone of the garden's own sown, and Old Honey dusted.
-fn spring_game() -> Game {
+// The second winter, with a gift made and a stone of the garden's own sown.
+pub fn winter_game() -> Game {
   var game = Game(1)
   game.play(:begin_spring)
   make_rounds(edit game)
   game.play(:end_year)
   game.play(:give(7, :two_wells))
   game.play(:sow(0, game.seeds()[0]))
+  game
+}
+
+// The spring after, with Old Honey dusted.
+pub fn spring_game() -> Game {
+  var game = winter_game()
   for move in [Move.begin_spring, :end_week, :gather(3), :dust(6, 0)] { game.play(move) }
   game
 }
@@ -82,7 +88,7 @@ test "a save is refused if its pollen is stale, or comes from nowhere" {
   ])
 }
 
-fn autumn_game() -> Game {
+pub fn autumn_game() -> Game {
   var game = spring_game()
   make_rounds(edit game)
   game
@@ -100,4 +106,41 @@ test "a save is refused if its fruit or its stones never grew" {
     ("stones.0.year", "3"),
     ("book.entries.5.seed.bred.mother.number", "9"),
   ])
+}
+
+test "a save is refused if one of its numbers is out of reach" {
+  game = spring_game()
+  expect read_with(game, "works", `{"channels":10,"ladders":2}`) is not none
+  expect_refused(game, [
+    ("works.channels", "11"),
+    ("works.ladders", "-1"),
+    ("climbs_made", "-1"),
+    ("silver", "67"),
+    ("earnings", "[36,0]"),
+    ("earnings.0", "925"),
+    ("grove.plots.6.age", "42"),
+    ("grove.plots.6.thirst", "3"),
+    ("grove.plots.6.times_flowered", "99"),
+    ("grove.plots.0.years_to_go", "6"),
+  ])
+}
+
+// The path of every value in a save, at any depth.
+fn paths_in(node: json.Node) -> List<Text> {
+  var parts = List<(Text, List<Text>)>()
+  if node.as_list() is some(items) {
+    for item in items { parts.push(("{parts.size}", paths_in(item))) }
+  } else if node.as_object() is some(members) {
+    for member in members { parts.push((member.name, paths_in(member.value))) }
+  }
+
+  parts.flat_map(((step, below)) => [step] + below.map(path => "{step}.{path}"))
+}
+
+// The games that are still read when any one value in the save is replaced by an odd one.
+pub fn damaged_but_read(game: Game) -> List<Game> {
+  odd_values = ["-1", "0", "99", "{Int.max_value()}", "{Int.min_value()}", "true", "[]", "null"]
+  paths = paths_in(json.parse(json.encode(game)).root())
+  games = paths.flat_map(path => odd_values.filter_map(value => read_with(game, path, value)))
+  games.filter(it => it != game)
 }

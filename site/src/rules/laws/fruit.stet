@@ -38,8 +38,8 @@ pub spec fn pouch_fits(pouch: Pouch, book: Book, season: Season, today: Day) -> 
 
 // There's no bloom in winter, and none from another year.
 pub spec fn bloom_fits(palm: Palm, book: Book, season: Season, today: Day) -> Bool {
-  match palm.bloom {
-    :resting => true
+  palm.times_flowered <= palm.age + 1 and match palm.bloom {
+    :resting => palm.times_flowered <= palm.age
     :spent => season != :winter
     :flowering(year) => season != :winter and year == today.year
     :pollinated(pollen, dusted) =>
@@ -85,6 +85,12 @@ pub spec fn climbs_are_final(before: Game, after: Game) -> Bool {
       after.grove.plots[plot] == before.grove.plots[plot]
     }
   }
+}
+
+// There's a figure for each harvest, and no garden can earn more than 14 × 6 baskets at 11 silver.
+pub spec fn earnings_fit(earnings: [Int], year: Int, season: Season) -> Bool {
+  earnings.size == (if season is :autumn | :ended { year } else { year - 1 })
+    and every income in earnings { 0 <= income <= 14 * 6 * 11 }
 }
 
 // The harvest is sold once, as spring ends. Nothing else brings silver but a village's reward.
