@@ -8,10 +8,12 @@ import ./grove { Grove, Plot, plot_count }
 import ./harvest { Picking, pick }
 import ./inheritance { inherited_book, inherited_grove }
 import ./laws/fruit
+import ./laws/moves
 import ./laws/offshoots
 import ./laws/records
 import ./laws/seasons
 import ./laws/secrecy
+import ./laws/water
 import ./nature { Week, bloom_weeks }
 import ./palm { Day, Palm, Pollen }
 import ./seeds { Cross, Seed }
@@ -107,6 +109,7 @@ pub type Game {
   claim every pub method { fruit.climbs_are_final(old self, self) }
   claim every pub method { fruit.silver_is_earned(old self, self) }
   claim every pub method { fruit.stones_are_picked(old self, self) }
+  claim every pub method { water.is_shared_fairly(old self, self) }
   claim every pub method { secrecy.seedlings_wait(old self, self) }
 
 pub Game is Json
@@ -132,6 +135,8 @@ pub fn Game.usual_flow(self) -> Int { first_flow + @works.channels + @shade_savi
 
 // The shares of water that the spring gives this year.
 pub fn Game.flow(self) -> Int {
+  claim result == water.shares_given(self)
+
   if @is_drought(@year) { @usual_flow() * 2 / 3 } else { @usual_flow() }
 }
 
@@ -195,10 +200,9 @@ table is_in_season(move: Move, season: Season) -> Bool {
 
 pub fn Game.play(edit self, move: Move) {
   claim never panics
-  claim if fails { identical(self, old self) }
-
-  // Spring never begins with more water promised than there is.
-  claim if old @season == :winter and @season != :winter { old @grove.water_need() <= old @flow() }
+  claim succeeds == moves.is_allowed(old self, move)
+  claim if fails { identical(self, old self) } else { moves.is_done(move, old self, self) }
+  claim moves.names_are_kept(move, old self, self)
 
   if not is_in_season(move, @season) { fail Refusal.wrong_season }
   match move {

@@ -1,5 +1,6 @@
 // The garden's fourteen plots, and the work that's done on the palms in them.
 import json { Json }
+import ./laws/water { shares_drunk }
 import ./nature { Nature, Variety }
 import ./palm { Day, Palm, Pollen, has_aged, has_met_spring }
 
@@ -62,6 +63,8 @@ pub fn Grove.count(self, is_wanted: fn(Palm) -> Bool) -> Int {
 }
 
 pub fn Grove.water_need(self) -> Int {
+  claim result == @plots.sum(shares_drunk)
+
   @plots.sum(plot => if plot is some(palm) and palm.is_watered { palm.water_need() } else { 0 })
 }
 

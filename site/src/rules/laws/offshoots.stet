@@ -11,6 +11,8 @@ pub spec fn palms_stay_true(before: Game, after: Game) -> Bool {
     if before.grove.plots[plot] is some(was) and after.grove.plots[plot] is some(now) {
       now.true_variety() == was.true_variety()
         and now.offshoots_cut >= was.offshoots_cut
+        and (after.year != before.year
+          or now.offshoots + now.offshoots_cut == was.offshoots + was.offshoots_cut)
         and now.age == was.age + after.year - before.year
     }
   }
