@@ -202,7 +202,7 @@ pub fn Game.play(edit self, move: Move) {
   claim never panics
   claim succeeds == moves.is_allowed(old self, move)
   claim if fails { identical(self, old self) } else { moves.is_done(move, old self, self) }
-  claim moves.names_are_kept(move, old self, self)
+  claim moves.leaves_the_rest(move, old self, self)
 
   if not is_in_season(move, @season) { fail Refusal.wrong_season }
   match move {
@@ -332,13 +332,27 @@ fn Game.harvest(edit self) {
   prove 0 <= income <= 924
   @silver += income
   @earnings.push(income)
-  for picking in @pickings {
-    @stones.retain(stones => stones.cross != picking.cross)
-    @stones.push(SavedStones { cross: picking.cross, year: @year })
-  }
-
+  @stones = with_stones_of(@pickings, @stones, @year)
   @pouches.clear()
   @season = :autumn
+}
+
+// A cross that's picked again has only its newest stones.
+pub fn with_stones_of(pickings: [Picking], kept: [SavedStones], year: Int) -> List<SavedStones> {
+  claim every stones in result {
+    kept.has(stones)
+      or (stones.year == year and any picking in pickings { picking.cross == stones.cross })
+  }
+
+  claim every picking in pickings { result.has(SavedStones { cross: picking.cross, year }) }
+
+  var store: List<SavedStones> = copy kept
+  for picking in pickings {
+    store.retain(stones => stones.cross != picking.cross)
+    store.push(SavedStones { cross: picking.cross, year })
+  }
+
+  store
 }
 
 fn Game.end_year(edit self) {

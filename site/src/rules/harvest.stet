@@ -1,6 +1,7 @@
 // What the autumn brings in.
 import ./grove { Grove, Plot, plot_count }
 import ./nature { Sweetness }
+import ./palm { Palm }
 import ./seeds { Cross }
 
 // One palm's crop.
@@ -19,6 +20,17 @@ pub table basket_price(sweetness: Sweetness) -> Size {
 
 pub fn Picking.silver(self) -> Int { @baskets * basket_price(@cross.mother.nature.sweetness) }
 
+// A first crop and an old palm's are half of a full one, rounded up.
+pub spec fn crop_at(plot: Int, plots: [Palm?]) -> [Picking] {
+  if not 0 <= plot < plot_count { return [] }
+  palm = plots.get(plot) else return []
+  some(mother) = palm else return []
+  :pollinated(pollen, _) = mother.bloom else return []
+  bounty = mother.true_variety().nature.bounty
+  baskets = if mother.times_flowered == 1 or mother.age >= 35 { (bounty + 1) / 2 } else { bounty }
+  [Picking { plot, cross: Cross { mother: mother.true_variety(), father: pollen.father }, baskets }]
+}
+
 pub fn pick(grove: Grove) -> List<Picking> {
   // Every basket comes from a female that was given pollen gathered before her bloom closed.
   claim every picking in result {
@@ -31,6 +43,8 @@ pub fn pick(grove: Grove) -> List<Picking> {
   }
 
   claim result.size <= plot_count and every picking in result { picking.baskets <= 6 }
+
+  claim result == range_list(0, plot_count).flat_map(plot => crop_at(plot, grove.plots))
 
   // No palm is picked twice.
   claim every later, picking in result {

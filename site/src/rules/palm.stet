@@ -237,6 +237,33 @@ fn Palm.will_sprout(self) -> Bool {
   is_due and @is_watered and @is_grown() and @offshoots + @offshoots_cut < offshoot_limit
 }
 
+pub spec fn Palm.is_just_sown(self) -> Bool {
+  self == Palm { variety: @variety, is_known: false, age: 0, years_to_go: 7 }
+}
+
+pub spec fn Palm.is_just_cut(self) -> Bool {
+  self == Palm { variety: @variety, is_known: true, age: 3, years_to_go: 4 }
+}
+
+pub spec fn is_cut(before: Palm?, after: Palm?) -> Bool {
+  before is some(was)
+    and was.offshoots > 0
+    and after == Palm { ..was, offshoots: was.offshoots - 1, offshoots_cut: was.offshoots_cut + 1 }
+}
+
+pub spec fn is_sluice_set(before: Palm?, after: Palm?, is_watered: Bool) -> Bool {
+  before is some(was) and after == Palm { ..was, is_watered }
+}
+
+pub spec fn is_climbed(before: Palm?, after: Palm?, bloom: Bloom) -> Bool {
+  after is some(now)
+    and now.bloom == bloom
+    and before is some(was)
+    and was.bloom is :flowering(year)
+    and now.times_flowered > 0
+    and was == Palm { ..now, bloom: :flowering(year) }
+}
+
 // Whether two palms are the same in all but their nature.
 pub spec fn look_alike(a: Palm, b: Palm) -> Bool {
   a.number() == b.number() and identical(b, Palm { ..a, variety: b.variety })

@@ -1,9 +1,10 @@
 // When each move is allowed, and what the player's own moves do. Without these, a game that refused
 // every move, or ignored it, would keep all the other laws.
+import unicode
 import ../book { Entry }
 import ../game { Game, Move, Pouch }
 import ../grove { Plot, plot_count }
-import ../palm { Palm }
+import ../palm { Palm, is_climbed, is_cut, is_sluice_set }
 import ../seeds { Seed }
 import ../valley { Gift, Village }
 import ./fruit { awaits_climb }
@@ -54,62 +55,93 @@ spec fn is_wanted(game: Game, plot: Plot, village: Village) -> Bool {
     and every gift in game.gifts { gift.village != village }
 }
 
-// What a move that succeeds has done to the garden. The turns of the seasons are in seasons.stet.
+// What a move that succeeds has done. The turns of the seasons are in seasons.stet.
 pub spec fn is_done(move: Move, before: Game, after: Game) -> Bool {
   (was, now) = (before.grove.plots, after.grove.plots)
+  has_climbed = after.climbs_made == before.climbs_made + 1
   match move {
-    :sow(plot, seed) => only_changes(was, now, [plot])
-      and now[plot] is some(palm)
-      and is_sown_from(palm, seed)
-      and after.book.entries
-        == before.book.entries + [Entry { number: palm.number(), seed, sown: before.year }]
-      and after.silver == before.silver - seed.price()
-      and after.chronicle == before.chronicle
-    :transplant(from, to) => only_changes(was, now, [from, to])
-      and now[to]?.known() == was[from]?.known()
-      and now[to] is not none
-    :fell(plot) => only_changes(was, now, [plot]) and now[plot] is none
-    :water(plot, is_watered) =>
-      only_changes(was, now, [plot]) and now[plot]?.is_watered == is_watered
-    :give(plot, village) => only_changes(was, now, [plot])
+    :sow(plot, seed) => now[plot] is some(palm) and is_sown(palm, seed, before, after)
+    :transplant(from, to) => is_cut(was[from], now[from])
+      and was[from]?.known() is some(variety)
+      and now[to] is some(child)
+      and child.is_just_cut()
+      and child.known() == variety
+    :fell(plot) => now[plot] is none
+    :water(plot, is_watered) => is_sluice_set(was[plot], now[plot], is_watered)
+    :give(plot, village) => is_cut(was[plot], now[plot])
       and was[plot]?.known() is some(variety)
       and after.gifts == before.gifts + [Gift { village, variety, year: before.year }]
       and after.silver == before.silver + village.reward
-    :gather(plot) => only_changes(was, now, [plot])
-      and now[plot]?.bloom == :spent
-      and after.pouches.size == before.pouches.size + 1
-      and after.climbs_made == before.climbs_made + 1
-    :dust(plot, pouch) => only_changes(was, now, [plot])
-      and now[plot]?.bloom == :pollinated(before.pouches[pouch].pollen, before.today())
-      and after.climbs_made == before.climbs_made + 1
-    :build(work) => now == was
-      and before.works.price(work) == before.silver - after.silver
+    :build(work) => before.works.price(work) == before.silver - after.silver
       and after.works.channels == before.works.channels + (if work == :channel { 1 } else { 0 })
       and after.works.ladders == before.works.ladders + (if work == :ladder { 1 } else { 0 })
-    :end_week => now == was
-      and after.climbs_made == 0
-      and (after.season, after.week) != (before.season, before.week)
-    :name(variety, _) => now == was and after.book.entries[variety - 1].name is not none
     :begin_spring => seasons.spring_began(before, after)
+    :gather(plot) => has_climbed
+      and is_climbed(was[plot], now[plot], :spent)
+      and after.pouches.last() is some(pouch)
+      and after.pouches == before.pouches + [pouch]
+      and was[plot]?.known() == pouch.pollen.father
+      and pouch.pollen.gathered == before.today()
+      and pouch.pinches == pouch.pollen.father.nature.bounty
+    :dust(plot, pouch) => has_climbed
+      and is_climbed(
+        was[plot],
+        now[plot],
+        :pollinated(before.pouches[pouch].pollen, before.today()),
+      )
+      and after.pouches.size == before.pouches.size
+      and every index, held in before.pouches {
+        after.pouches[index].pollen == held.pollen
+          and after.pouches[index].pinches == held.pinches - (if index == pouch { 1 } else { 0 })
+      }
+    :end_week => seasons.week_ended(before, after)
     :end_year => seasons.year_ended(before, after)
+    :name(variety, name) => after.book.entries.size == before.book.entries.size
+      and after.book.entries[variety - 1]
+        == Entry { ..before.book.entries[variety - 1], name: Text(unicode.trim(name)) }
   }
 }
 
-// A name changes only when the player changes it.
-pub spec fn names_are_kept(move: Move, before: Game, after: Game) -> Bool {
-  every index, was in before.book.entries {
-    (move is :name(variety, _) and variety == index + 1)
-      or after.book.entries.get(index)?.name == was.name
+// A move changes only the plots and the records that it's about.
+pub spec fn leaves_the_rest(move: Move, before: Game, after: Game) -> Bool {
+  every plot in 0..plot_count {
+    is_about(move, plot) or after.grove.plots[plot] == before.grove.plots[plot]
+  }
+    and every index, entry in before.book.entries {
+      move == :begin_spring
+        or (move is :name(variety, _) and variety == index + 1)
+        or after.book.entries.get(index) == entry
+    }
+    and (move is :sow(_, _) or after.book.entries.size == before.book.entries.size)
+    and (move is :give(_, _) or after.gifts == before.gifts)
+    and (move is :build(_) or after.works == before.works)
+    and (move is :sow(_, _) | :give(_, _) | :build(_) | :end_week or after.silver == before.silver)
+    and (move is :gather(_) | :dust(_, _) | :end_week
+      or (after.pouches == before.pouches and after.climbs_made == before.climbs_made))
+    and (move is :end_week | :end_year or after.stones == before.stones)
+    and (move is :begin_spring | :end_week | :end_year
+      or (after.season == before.season and after.today() == before.today()))
+}
+
+spec fn is_about(move: Move, plot: Plot) -> Bool {
+  match move {
+    :sow(it, _) | :fell(it) | :water(it, _) | :give(it, _) | :gather(it) | :dust(it, _) =>
+      it == plot
+    :transplant(from, to) => plot == from or plot == to
+    :begin_spring | :end_year => true
+    :build(_) | :end_week | :name(_, _) => false
   }
 }
 
-spec fn only_changes(was: [Palm?], now: [Palm?], changed: [Plot]) -> Bool {
-  every plot in 0..plot_count { changed.has(plot) or now[plot] == was[plot] }
-}
-
-spec fn is_sown_from(palm: Palm, seed: Seed) -> Bool {
+// The stone's nature is within what was promised, and nothing but the palm holds any of it.
+spec fn is_sown(palm: Palm, seed: Seed, before: Game, after: Game) -> Bool {
   nature = palm.true_variety().nature
-  not palm.is_known
+  palm.is_just_sown()
+    and palm.number() == after.book.entries.size
     and seed.sweetness_range().0 <= nature.sweetness <= seed.sweetness_range().1
-    and if nature.is_hardy { seed.may_be_hardy() }
+    and (not nature.is_hardy or seed.may_be_hardy())
+    and after.book.entries
+      == before.book.entries + [Entry { number: palm.number(), seed, sown: before.year }]
+    and after.silver == before.silver - seed.price()
+    and after.chronicle == before.chronicle
 }

@@ -1,7 +1,7 @@
 // What the turn of a season does.
 import ../book { has_learned }
 import ../calendar { Year }
-import ../game { Game, Season }
+import ../game { Game, Season, with_stones_of }
 import ../grove { plot_count }
 import ../nature { Week }
 import ../palm { has_aged, has_met_spring }
@@ -35,6 +35,7 @@ pub spec fn spring_began(before: Game, after: Game) -> Bool {
   after.season == :spring
     and after.year == before.year
     and after.week == 1
+    and after.works == before.works
     and after.gifts == before.gifts
     and after.silver == before.silver
     and after.earnings == before.earnings
@@ -46,12 +47,31 @@ pub spec fn spring_began(before: Game, after: Game) -> Bool {
     }
 }
 
+pub spec fn week_ended(before: Game, after: Game) -> Bool {
+  after.climbs_made == 0
+    and if before.week < 4 {
+      after.week == before.week + 1
+        and after.pouches == before.pouches
+        and after.stones == before.stones
+        and after.silver == before.silver
+    } else {
+      after.season == :autumn
+        and after.stones == with_stones_of(after.pickings, before.stones, before.year)
+    }
+}
+
 pub spec fn year_ended(before: Game, after: Game) -> Bool {
   after.gifts == before.gifts
     and after.book == before.book
+    and after.works == before.works
     and after.silver == before.silver
     and after.earnings == before.earnings
-    and every stones in after.stones { before.stones.has(stones) }
+    and after.stones
+      == (if before.year == 63 {
+        before.stones
+      } else {
+        before.stones.filter(it => it.year + 7 >= after.year)
+      })
     and records.chronicle_is_kept(before, after)
     and if before.year == 63 {
       after.season == :ended and after.year == 63 and after.grove == before.grove

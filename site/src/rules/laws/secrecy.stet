@@ -1,6 +1,9 @@
 // A seedling's nature is hidden until it flowers.
-import ../game { Game }
-import ../grove { plot_count }
+import ../game { Game, Move }
+import ../grove { Grove, plot_count }
+import ../harvest { pick }
+import ../palm { Palm, look_alike }
+import ./moves
 
 // A seedling shows itself only by flowering, with all its waiting done.
 pub spec fn seedlings_wait(before: Game, after: Game) -> Bool {
@@ -10,4 +13,69 @@ pub spec fn seedlings_wait(before: Game, after: Game) -> Bool {
         and (now.is_known == was.is_known or (was.years_to_go == 0 and now.bloom is :flowering(_)))
     }
   }
+}
+
+// Whether two games differ only in their luck, their hidden seedlings' natures and their
+// chronicles.
+pub spec fn games_look_alike(a: Game, b: Game) -> Bool {
+  groves_look_alike(a.grove, b.grove)
+    and a.book == b.book
+    and (a.year, a.season, a.week, a.climbs_made) == (b.year, b.season, b.week, b.climbs_made)
+    and a.pouches == b.pouches
+    and a.pickings == b.pickings
+    and a.stones == b.stones
+    and a.gifts == b.gifts
+    and a.works == b.works
+    and a.silver == b.silver
+    and a.earnings == b.earnings
+}
+
+spec fn groves_look_alike(a: Grove, b: Grove) -> Bool {
+  every plot in 0..plot_count { plots_look_alike(a.plots[plot], b.plots[plot]) }
+}
+
+spec fn plots_look_alike(one: Palm?, other: Palm?) -> Bool {
+  one == other or (one is some(a) and other is some(b) and not a.is_known and look_alike(a, b))
+}
+
+spec fn shows_a_seedling(game: Game, move: Move) -> Bool {
+  move == :begin_spring and any plot in game.grove.plots {
+    plot is some(palm) and not palm.is_known and palm.is_watered and palm.years_to_go == 0
+  }
+}
+
+// A refusal gives nothing away. Luck also picks the droughts, which the player is told of.
+pub proof fn no_refusal_tells(a: Game, b: Game, move: Move) {
+  require games_look_alike(a, b) and a.is_drought(a.year) == b.is_drought(b.year)
+  claim moves.is_allowed(a, move) == moves.is_allowed(b, move)
+}
+
+// Games that look alike still do after any move, and so after any number, until a seedling flowers.
+// Even then, those that stay hidden stay alike. Nothing calls this, as it's here to be proved.
+pub fn no_move_tells(edit a: Game, edit b: Game, move: Move) {
+  spec were_alike = games_look_alike(old a, old b)
+  claim if succeeds and were_alike and not shows_a_seedling(old a, move) { games_look_alike(a, b) }
+  claim if succeeds and were_alike {
+    every plot in 0..plot_count {
+      if a.grove.plots[plot]?.is_known == false {
+        plots_look_alike(a.grove.plots[plot], b.grove.plots[plot])
+      }
+    }
+  }
+
+  spec (was_a, was_b) = (a, b)
+  a.play(move)
+  b.play(move)
+  prove if games_look_alike(was_a, was_b) and not shows_a_seedling(was_a, move) {
+    groves_look_alike(a.grove, b.grove)
+  }
+
+  prove if groves_look_alike(a.grove, b.grove) { pick(a.grove) == pick(b.grove) } by {
+    harvests_are_alike(a.grove, b.grove)
+  }
+}
+
+proof fn harvests_are_alike(a: Grove, b: Grove) {
+  require groves_look_alike(a, b)
+  claim pick(a) == pick(b)
 }
