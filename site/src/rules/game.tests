@@ -1,5 +1,6 @@
 import ./book { NameRefusal }
-import ./grove { GroveRefusal }
+import ./grove { GroveRefusal, disguised_grove }
+import ./nature { Nature }
 import ./playing { idle_until }
 
 // These are the plots of the palms that Noura inherits.
@@ -132,4 +133,17 @@ test "two palms that die together lose their variety once" {
   var game = after([:transplant(red_finger, 0), :water(0, false), :water(red_finger, false)])
   idle_until(edit game, 5)
   expect years_of(game, :died_of_thirst(3)) == [4, 4] and years_of(game, :lost(3)) == [4]
+}
+
+// A game that the player can't tell from this one, in which every hidden seedling has this nature.
+pub fn disguised(game: Game, nature: Nature) -> Game {
+  Game { ..game, grove: disguised_grove(game.grove, nature) }
+}
+
+// The same game with other luck, which has brought the same droughts and forecasts so far.
+pub fn with_other_luck(game: Game) -> Game {
+  years = List.filled_by(game.year + 1, i => i + 1)
+  var seed = game.seed + 1
+  while years.any(year => is_drought(seed, year) != game.is_drought(year)) { seed += 1 }
+  Game { ..game, seed }
 }

@@ -1,3 +1,5 @@
+import ./palm { disguised_palm }
+
 const honey = Nature { sex: :female, sweetness: 4, bounty: 3, timing: :middle, hue: :gold }
 
 fn grown_grove(years: Int) -> Grove {
@@ -39,4 +41,8 @@ test "a female needs a second share only once she has flowered" {
 test "a palm falls in its forty-second winter" {
   expect grown_grove(41).palms().map(it => it.0) == [2, 5]
   expect grown_grove(42).palms().is_empty()
+}
+
+pub fn disguised_grove(grove: Grove, nature: Nature) -> Grove {
+  Grove { ..grove, plots: grove.plots.map(plot => plot.map(palm => disguised_palm(palm, nature))) }
 }

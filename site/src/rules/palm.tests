@@ -137,3 +137,8 @@ test "a hardy female fruits on one share" {
   palm.variety.nature.is_hardy = true
   expect palm.water_need() == 1
 }
+
+// The same palm, but of another nature if that's still hidden.
+pub fn disguised_palm(palm: Palm, nature: Nature) -> Palm {
+  if palm.is_known { palm } else { Palm { ..palm, variety: Variety { ..palm.variety, nature } } }
+}

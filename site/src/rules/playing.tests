@@ -1,4 +1,5 @@
 // Ways for tests to play the game.
+import random { Rng }
 import ./game { Game, Move }
 import ./grove { Plot, plot_count }
 import ./names { suggest_name }
@@ -21,6 +22,28 @@ pub fn idle_until(edit game: Game, year: Int) {
 
 pub fn make_rounds(edit game: Game) {
   while game.season == :spring { game.play(next_in_round(game)) }
+}
+
+// Any move at all, allowed or not, though most often one that suits the season.
+pub fn careless_move(game: Game, edit luck: Rng) -> Move {
+  plot: Plot = luck.below(plot_count)
+  other: Plot = luck.below(plot_count)
+  seeds = game.seeds()
+  if game.season == :spring and luck.below(2) == 0 { return next_in_round(game) }
+  match luck.below(20) {
+    0..=1 => :sow(plot, seeds[luck.below(seeds.size)])
+    2..=3 => :transplant(plot, other)
+    4 => if game.grove.water_need() > game.flow() { :fell(plot) } else { :build(:channel) }
+    5..=8 => :water(plot, game.grove.water_need() < game.flow())
+    9..=10 => :give(plot, Village.all[luck.below(Village.all.size)])
+    11 => :build(:ladder)
+    12 => :name(game.grove.plots[plot]?.number() else 0, "Palm {luck.below(30)}")
+    13 => :gather(plot)
+    14 => :dust(plot, luck.below(3))
+    15..=16 => :begin_spring
+    17 => :end_week
+    else => :end_year
+  }
 }
 
 // Plays as a fair player might: it names what's good, fells what isn't, copies its best palms,
