@@ -66,6 +66,7 @@ pub fn choose_pouch(index: Int) { @chosen_pouch = index }
 // The page offers only the moves that are allowed, so one is refused only if the garden has changed
 // since it was drawn.
 pub fn play(move: Move) {
+  catch_up()
   before = copy @game
   @saved.change(it => it.play(move)) catch _ {
     toasts.show("That can’t be done now.", kind: :warning)
@@ -89,7 +90,11 @@ pub fn play(move: Move) {
   }
 }
 
+// A tab that was frozen may have missed another's moves, which its Undo would then erase.
+fn catch_up() { @saved.read_again() }
+
 pub fn take_back() {
+  catch_up()
   pass_year.stop()
   var earlier = copy @game
   if @history.undo(edit earlier) { @saved.set(earlier) }

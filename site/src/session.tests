@@ -85,6 +85,84 @@ test "Undo stops at a new year, and at a seedling's first flowering" {
   expect later.is_disabled("Undo")
 }
 
+fn saved_game(tab: BrowserTab) -> Game {
+  json.decode<Game>(tab.stored(:local, "oasis") else panic("nothing was saved"))
+}
+
+test "Undo puts back just what was there, and the same moves then give the same seedling" {
+  var garden = Game(1)
+  idle_until(edit garden, 2)
+  tab = open_game(garden)
+  moves: List<[Str]> = [
+    ["Plant plot 1", "Sow Wild stone"],
+    ["The Watchman, plot 4", "Plant an offshoot"],
+    ["Red Finger, plot 8", "Give one to Two Wells"],
+    ["Deepen the spring"],
+    ["Begin spring"],
+    ["Next week"],
+    ["Gather from plot 4"],
+    ["Dust plot 7"],
+  ]
+  var games = [garden].list()
+  for labels in moves {
+    click_each(tab, labels)
+    games.push(saved_game(tab))
+  }
+
+  for game in games.reversed()[1..] {
+    tab.click("Undo")
+    expect saved_game(tab) == game
+  }
+
+  expect tab.is_disabled("Undo")
+  for labels in moves { click_each(tab, labels) }
+  expect saved_game(tab) == games.last()
+}
+
+test "no key takes back a flowering, whether or not the seedling is named" {
+  var garden = Game(1)
+  idle_until(edit garden, 3)
+  for answer in ["Give the name", "Leave it nameless"] {
+    tab = open_game(garden)
+    click_each(tab, ["Water plot 13", "Begin spring", answer, "Next week"])
+    for _ in 0..4 { tab.press("ctrl+z") }
+    expect text(tab, "#climbs") == "Week 1 of 4, with 3 climbs left."
+    expect tab.is_visible("No. 4, plot 2")
+    tab.close()
+  }
+}
+
+// Another tab makes a move, of which this one hasn't heard, as happens when it has been frozen.
+fn after_unheard(move: Move) -> BrowserTab {
+  var garden = Game(1)
+  tab = open_game(garden)
+  click_each(tab, ["Water plot 13", "Plant plot 3"])
+  garden = saved_game(tab)
+  garden.play(move)
+  tab.store(:local, "oasis", json.encode(garden), is_heard: false)
+  tab
+}
+
+test "two tabs that reach for the last offshoot get one palm between them" {
+  tab = after_unheard(:transplant(7, 0))
+  tab.click("Plant an offshoot from plot 8")
+  expect saved_game(tab).grove.count(palm => palm.number() == 3) == 2
+  expect tab.is_visible("That can’t be done now.") and tab.is_visible("Red Finger, plot 1")
+}
+
+test "a tab that moves before hearing of another's move takes back only its own" {
+  tab = after_unheard(:transplant(7, 0))
+  click_each(tab, ["Sow Wild stone", "Undo"])
+  plots = saved_game(tab).grove.plots
+  expect plots[0]?.number() == 3 and plots[2] is none and tab.is_disabled("Undo")
+}
+
+test "a tab that hasn't heard of another's move can't undo it" {
+  tab = after_unheard(:transplant(7, 0))
+  tab.click("Undo")
+  expect saved_game(tab).grove.plots[0]?.number() == 3 and tab.is_visible("Red Finger, plot 1")
+}
+
 test "two tabs tend one garden, and neither undoes the other's work" {
   (one, other) = (open_tab("/"), open_tab("/"))
   click_each(one, ["Plant plot 1", "Sow Wild stone"])
@@ -99,6 +177,15 @@ test "the game goes on when it can't be saved" {
   tab.set_storage_full(true)
   tend_by_hand(tab)
   expect text(tab, "#silver") == "36 silver"
+}
+
+test "when saving stops working, neither a move nor Undo falls back to the last save" {
+  tab = open_tab("/")
+  tab.click("Begin spring")
+  tab.set_storage_full(true)
+  click_each(tab, ["Next week", "Gather from plot 4", "Dust plot 7", "Undo"])
+  expect text(tab, "#climbs") == "Week 2 of 4, with 2 climbs left."
+  expect saved_game(tab).pouches.is_empty()
 }
 
 test "a new garden is begun only after asking" {
