@@ -25,6 +25,22 @@ test "a palm's card tells what it is, and a seedling's tells nothing" {
   expect tab.texts(css("#plot-card dd")) == ["5 years", "Flowers after 2 more watered years"]
 }
 
+test "a seedling that has done its waiting is said to flower only if it's watered" {
+  var game = Game(1)
+  idle_until(edit game, 3)
+  tab = open_game(game)
+  tab.click("Seedling 4, plot 2")
+  expect tab.is_visible("Flowers this spring")
+  tab.click("Water plot 2")
+  expect tab.is_visible("Flowers once it has water")
+}
+
+test "each stone is offered with the range that it keeps to" {
+  tab = open_tab("/")
+  tab.click("Plant plot 1")
+  expect text(tab, ".stones span small") == "Sweetness 1 to 4, may be hardy | Sweetness 2 to 6"
+}
+
 test "planting takes water, and a palm left dry gives it back" {
   tab = open_tab("/")
   expect tab.texts(css("#water")) == ["7 of 9 shares of water in use."]

@@ -65,6 +65,13 @@ const attributes = [
   "aria-description", "data-tip",
 ]
 
+const first_plot_parts: List<Text> = [
+  ":not(.undergrowth) + .undergrowth",
+  "[data-plot='1']",
+  "[data-tag='1']",
+  "#plot-card",
+]
+
 // The attributes of an element and of all that's inside it.
 fn markup(tab: BrowserTab, selector: Str) -> Text {
   var found = attributes.map(name => tab.attribute(css(selector), name) else "").join("|")
@@ -91,7 +98,7 @@ fn all_that_is_shown(tab: BrowserTab, game: Game) -> List<Text> {
   }
 
   tab.click("Seedling 6, plot 1")
-  shown + ["[data-plot='1']", "[data-tag='1']", "#plot-card"].map(part => markup(tab, part))
+  shown + first_plot_parts.map(part => markup(tab, part))
 }
 
 // A wild, a bred and a caravan seedling, and an inherited one. The wild one is left dry.

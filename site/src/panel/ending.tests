@@ -1,3 +1,4 @@
+import json
 import test_tabs { css, wait }
 import ../gestures { click_each, open_game, text }
 import ../rules/game { Game }
@@ -30,6 +31,16 @@ test "the garden changes hands after twenty-one years" {
   click_each(tab, ["Carry on as Idris", "Begin spring"])
   expect text(tab, "#year") == "Year 22 of 63, in Idris’s care"
   expect text(tab, "#climbs") == "Week 1 of 4, with 3 climbs left."
+}
+
+test "a farewell goes when another tab begins a new garden" {
+  tab = open_game(brief_effort(21))
+  tab.click("Pass the year")
+  wait(1m)
+  expect tab.is_visible("Carry on as Idris")
+  tab.store(:local, "oasis", json.encode(Game(2)))
+  wait(1s)
+  expect tab.count(css("dialog")) == 0
 }
 
 test "the last year ends with a verdict, and nothing more can be done" {

@@ -29,6 +29,8 @@ test "a bloom that closes before the pollen comes bears nothing" {
   tab.click("Next week")
   expect text(tab, ".blooms small") == "Gathered | Missed | Closing"
   expect not tab.is_visible("Dust plot 7")
+  expect tab.count(css("[data-plot='7'] .faded")) == 1
+    and tab.count(css("[data-plot='8'] .open")) == 1
   click_each(tab, ["Dust plot 8", "Harvest"])
   expect text(tab, "#harvest") == "4 baskets sold for 12 silver."
   expect tab.count(css(".bunch")) == 4 and tab.count(css("[data-plot='8'] .bunch.hue-red")) == 4

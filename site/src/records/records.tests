@@ -39,6 +39,17 @@ test "a gift can be made from the palm's card too" {
   expect text(tab, "#renown") == "13 renown" and not tab.is_visible("Give one to Two Wells")
 }
 
+test "a card gives its own palm's offshoot, even if a sweeter one would do" {
+  var game = Game(1)
+  idle_until(edit game, 4)
+  game.play(:name(4, "Sweeter"))
+  tab = open_game(game)
+  click_each(tab, ["The valley", "Red Finger, plot 8"])
+  expect tab.is_visible("Give Sweeter to Two Wells")
+  tab.click("Give one to Two Wells")
+  expect tab.is_visible("Has 1 palm of Red Finger, given in year 4")
+}
+
 test "the chronicle charts the harvests, and lists events from the latest" {
   tab = open_tab("/")
   tab.click("Chronicle")

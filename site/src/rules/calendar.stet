@@ -39,3 +39,9 @@ test "there are eight droughts, none early and no two together" (seed: Int) {
   expect droughts.size == 8 and droughts[0] > 7
   expect droughts.all(year => not droughts.has(year + 1))
 }
+
+test "a drought can come in any year of the seven but the first" {
+  seeds = List.filled_by(100, i => Int(i))
+  possible = List.filled_by(7, i => i + 8).filter(year => seeds.any(seed => is_drought(seed, year)))
+  expect possible == [9, 10, 11, 12, 13, 14]
+}

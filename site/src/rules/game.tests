@@ -1,6 +1,6 @@
 import ./book { NameRefusal }
 import ./grove { GroveRefusal, disguised_grove }
-import ./nature { Nature }
+import ./nature { Nature, Sex, Timing }
 import ./playing { idle_until }
 
 // These are the plots of the palms that Noura inherits.
@@ -133,6 +133,40 @@ test "two palms that die together lose their variety once" {
   var game = after([:transplant(red_finger, 0), :water(0, false), :water(red_finger, false)])
   idle_until(edit game, 5)
   expect years_of(game, :died_of_thirst(3)) == [4, 4] and years_of(game, :lost(3)) == [4]
+}
+
+test "a gift of one variety doesn't save another from being lost" {
+  var game = Game(1)
+  idle_until(edit game, 2)
+  for move in [Move.give(red_finger, :two_wells), :fell(red_finger), :fell(honey)] {
+    game.play(move)
+  }
+
+  expect years_of(game, :lost(1)) == [2] and years_of(game, :lost(3)).is_empty()
+}
+
+test "a cross that's picked again is offered once, and keeps from the later harvest" {
+  var game = Game(1)
+  for _ in 0..2 { tend_for_a_year(edit game) }
+  expect game.stones.map(it => (it.cross.mother.number, it.year)) == [(1, 2), (3, 2)]
+}
+
+test "the next stone is the same, wherever and whenever it's sown" (seed: Int, plot: Plot) {
+  var early = Game(seed), late = Game(seed)
+  early.play(:sow(0, :wild))
+  idle_until(edit late, 2)
+  if late.grove.plots[plot] is not none { late.play(:fell(plot)) }
+  late.play(:sow(plot, :wild))
+  expect json.encode(late.grove.plots[plot]) == json.encode(early.grove.plots[0])
+}
+
+test "every garden's third spring brings an early female" (seed: Int) {
+  var game = Game(seed)
+  idle_until(edit game, 3)
+  game.play(:begin_spring)
+  expect game.newcomers() == [4]
+  expect game.book.entry(4).variety is some(found)
+    and (found.nature.sex, found.nature.timing) == (Sex.female, Timing.early)
 }
 
 // A game that the player can't tell from this one, in which every hidden seedling has this nature.

@@ -45,6 +45,8 @@ test "a variety that was given away outlives the garden's palms, and spreads" {
 
 test "a rank begins at its threshold" {
   expect [0, 79, 80, 999].map(rank_for) == [Rank.dust, :dust, :garden, :songs]
+  expect [169, 170, 259, 260].map(rank_for) == [Rank.garden, :valley, :valley, :caravans]
+  expect [349, 350].map(rank_for) == [Rank.caravans, :songs]
 }
 
 test "the three lifetimes add up to the whole game" {
@@ -55,4 +57,11 @@ test "the three lifetimes add up to the whole game" {
   expect works.sum(it => it.gifts) == game.gifts.size
   expect works.sum(it => it.stones_sown) == game.grove.seedlings_sown - 5
   expect renown(game).harvests == game.earnings.sum() / 100
+}
+
+test "a gardener who raised only a male found no new date" {
+  var game = Game(1)
+  game.play(:fell(1))
+  idle_until(edit game, 6)
+  expect game.book.entry(5).variety?.nature.sex == :male and lifework(game, :noura).finest is none
 }

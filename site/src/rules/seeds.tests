@@ -33,3 +33,9 @@ test "hardiness comes from the wild, and not from the caravan" {
   expect 900 < sow_many(:wild).count(it => it.is_hardy) < 1100
   expect sow_many(:caravan).all(it => not it.is_hardy)
 }
+
+test "a father with more pollen gives seedlings that bear more" {
+  poor = sow_many(cross_of(caravan_stock, Nature { ..wild_stock, bounty: 2 }))
+  fine = sow_many(cross_of(caravan_stock, Nature { ..wild_stock, bounty: 6 }))
+  expect fine.sum(it => it.bounty) > poor.sum(it => it.bounty) + 3000
+}

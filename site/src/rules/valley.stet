@@ -42,3 +42,8 @@ test "each village wants just what its wish says" {
     expect Village.all.filter(it => it.wants(nature)).map(it => it.name).join(" ") == expected
   }
 }
+
+test "each village asks later than the last, and pays more" {
+  expect Village.all.map(it => it.asks_from) == [2, 9, 16, 24, 31, 39, 47]
+  expect Village.all.map(it => Int(it.reward)) == [30, 60, 100, 160, 220, 300, 400]
+}

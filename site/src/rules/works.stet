@@ -22,3 +22,17 @@ pub fn Works.add(edit self, work: Work) {
     :ladder => @ladders += 1
   }
 }
+
+test "each work costs more than the last, until there are no more to build" {
+  prices = Work.all.map(work => {
+    var works = Works {}, paid = List<Int>()
+    while works.price(work) is some(price) {
+      paid.push(price)
+      works.add(work)
+    }
+
+    paid
+  })
+
+  expect prices[0] == [30, 50, 80, 120, 170, 230, 300, 380, 470, 570] and prices[1] == [90, 320]
+}
