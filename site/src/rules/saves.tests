@@ -1,7 +1,8 @@
 // A save is read only if its parts agree with each other.
 import json { Tree }
+import random
 import ./game { Game, Move }
-import ./playing { make_rounds }
+import ./playing { careless_move, make_rounds, play_well_until }
 
 // The second winter, with a gift made and a stone of the garden's own sown.
 pub fn winter_game() -> Game {
@@ -123,6 +124,16 @@ test "a save is refused if one of its numbers is out of reach" {
     ("grove.plots.6.times_flowered", "99"),
     ("grove.plots.0.years_to_go", "6"),
   ])
+}
+
+test "a game that's played fairly is never refused, at any moment" (seed: Int) {
+  set_time_limit(2m)
+  var luck = random.new(seed), game = Game(seed)
+  play_well_until(edit game, 1 + luck.below(63))
+  for _ in 0..40 {
+    game.play(careless_move(game, edit luck)) catch _ { continue }
+    expect json.try_decode<Game>(json.encode(game)) == game
+  }
 }
 
 // The path of every value in a save, at any depth.
