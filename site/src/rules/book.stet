@@ -59,10 +59,7 @@ pub fn Book.record_first_flowerings(edit self, grove: Grove) -> List<Int> {
   claim every number in result { @entries.get(number - 1)?.variety is not none }
 
   var newcomers = List<Int>()
-  for done, plot in grove.plots {
-    invariant has_learned(old @entries, @entries, grove.plots[..done])
-    invariant every number in newcomers { @entries.get(number - 1)?.variety is not none }
-
+  for plot in grove.plots {
     if plot?.known() is some(variety) and @entry(variety.number).variety is none {
       @record_flowering(variety)
       newcomers.push(variety.number)

@@ -74,15 +74,13 @@ pub type Game {
   // What each year's harvest sold for.
   pub readonly earnings: List<Int> = [],
 }
-  claim fruit.earnings_fit(@earnings, @year, @season)
-  claim 0 <= @silver <= @earnings.sum() + @gifts.sum(gift => gift.village.reward)
-  claim 0 <= @works.channels <= 10 and 0 <= @works.ladders <= 2
-  claim 0 <= @climbs_made <= 3 + @works.ladders and if @season != :spring { @climbs_made == 0 }
+  // These are true of every game. A save is tested against them as it's read.
+  claim seasons.date_fits(@year, @season, @week)
   claim records.book_fits_grove(@book, @grove)
+  claim records.pedigrees_fit(@book)
+  claim every happening in @chronicle { records.event_fits(happening.event, @book) }
   // allow(slow-guard): A gift is compared with the earlier ones, and an eighth would be refused.
   claim records.gifts_fit(@gifts, @book, @year)
-  claim every happening in @chronicle { records.event_fits(happening.event, @book) }
-  claim seasons.date_fits(@year, @season, @week)
   claim every pouch in @pouches {
     fruit.pouch_fits(pouch, @book, @season, Day { year: @year, week: @week })
   }
@@ -95,12 +93,16 @@ pub type Game {
   claim every stones in @stones {
     records.is_true_cross(stones.cross, @book) and 1 <= stones.year <= @year
   }
-  claim records.pedigrees_fit(@book)
+  claim fruit.earnings_fit(@earnings, @year, @season)
+  claim 0 <= @silver <= @earnings.sum() + @gifts.sum(gift => gift.village.reward)
+  claim 0 <= @works.channels <= 10 and 0 <= @works.ladders <= 2
+  claim 0 <= @climbs_made <= 3 + @works.ladders and if @season != :spring { @climbs_made == 0 }
   // These hold for `play`, and for any other way to change a game that's added later.
   claim every pub method { offshoots.palms_stay_true(old self, self) }
   claim every pub method { offshoots.plantings_are_fair(old self, self) }
   claim every pub method { offshoots.gifts_are_fair(old self, self) }
   claim every pub method { offshoots.one_palm_is_added_at_most(old self, self) }
+  claim every pub method { secrecy.seedlings_wait(old self, self) }
   claim every pub method { records.book_is_kept(old self, self) }
   claim every pub method { records.chronicle_is_kept(old self, self) }
   claim every pub method { seasons.time_runs_forward(old self, self) }
@@ -110,7 +112,6 @@ pub type Game {
   claim every pub method { fruit.silver_is_earned(old self, self) }
   claim every pub method { fruit.stones_are_picked(old self, self) }
   claim every pub method { water.is_shared_fairly(old self, self) }
-  claim every pub method { secrecy.seedlings_wait(old self, self) }
 
 pub Game is Json
 
@@ -148,6 +149,15 @@ pub fn Game.climbs_left(self) -> Int { @climbs_a_week() - @climbs_made }
 
 // The stones that can be sown now. The garden's own come first, from the most promising.
 pub fn Game.seeds(self) -> List<Seed> {
+  claim every seed: Seed {
+    result.has(seed)
+      == if seed is :bred(cross) {
+        any stones in @stones { stones.cross == cross }
+      } else {
+        true
+      }
+  }
+
   crosses = @stones.map(stones => stones.cross)
   ranked = crosses.sorted_by(it => -(it.mother.nature.sweetness + it.father.nature.sweetness))
   ranked.map(cross => Seed.bred(cross)) + [Seed.wild, Seed.caravan]
@@ -175,6 +185,8 @@ pub fn Game.gift_to(self, village: Village) -> Gift? {
 
 // Whether the village would take an offshoot from this plot now. It wants one that has a name.
 pub fn Game.can_give(self, plot: Plot, village: Village) -> Bool {
+  claim result == moves.is_wanted(self, plot, village)
+
   palm = @grove.plots[plot] else return false
   variety = palm.known() else return false
   is_asking = @year >= village.asks_from and @gift_to(village) is none

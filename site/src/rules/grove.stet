@@ -112,9 +112,6 @@ pub fn Grove.begin_spring(edit self, year: Int) {
   claim every plot in 0..plot_count { has_met_spring(old @plots[plot], @plots[plot], year) }
 
   for plot in 0..plot_count {
-    invariant every done in 0..plot { has_met_spring(old @plots[done], @plots[done], year) }
-    invariant every later in plot..plot_count { @plots[later] == old @plots[later] }
-
     if edit @plots[plot] is some(palm) { palm.begin_spring(year) }
   }
 }
@@ -135,9 +132,6 @@ pub fn Grove.end_year(edit self) {
   claim every plot in 0..plot_count { has_aged(old @plots[plot], @plots[plot]) }
 
   for plot in 0..plot_count {
-    invariant every done in 0..plot { has_aged(old @plots[done], @plots[done]) }
-    invariant every later in plot..plot_count { @plots[later] == old @plots[later] }
-
     if edit @plots[plot] is some(palm) {
       palm.end_year()
       if palm.is_dead() { @plots[plot] = none }

@@ -42,10 +42,6 @@ pub fn pick(grove: Grove) -> List<Picking> {
       and pollen.gathered.week <= picking.cross.mother.nature.timing.closes
   }
 
-  claim result.size <= plot_count and every picking in result { picking.baskets <= 6 }
-
-  claim result == range_list(0, plot_count).flat_map(plot => crop_at(plot, grove.plots))
-
   // No palm is picked twice.
   claim every later, picking in result {
     every earlier in 0..later { result[earlier].plot < picking.plot }
@@ -57,6 +53,11 @@ pub fn pick(grove: Grove) -> List<Picking> {
       any picking in result { picking.plot == plot and picking.baskets == palm.crop() }
     }
   }
+
+  claim result == range_list(0, plot_count).flat_map(plot => crop_at(plot, grove.plots))
+
+  // This bounds what a harvest can earn.
+  claim result.size <= plot_count and every picking in result { picking.baskets <= 6 }
 
   var pickings = List<Picking>()
   for plot in 0..plot_count {

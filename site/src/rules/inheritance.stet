@@ -26,6 +26,7 @@ fn heirlooms(seed: Int) -> List<Heirloom> {
   ]
 }
 
+// Whether it's as a winter finds it, with no bloom, and no palm that has flowered twice in a year.
 pub spec fn is_resting(grove: Grove) -> Bool {
   every plot in grove.plots {
     if plot is some(palm) { palm.bloom == :resting and palm.times_flowered <= palm.age }
@@ -67,8 +68,6 @@ pub fn inherited_book(seed: Int, grove: Grove) -> Book {
 
   _ = book.record_first_flowerings(grove)
   for index, palm in palms {
-    invariant records.book_fits_grove(book, grove) and records.pedigrees_fit(book)
-
     name = palm.name else continue
     book.name(index + 1, name) catch _ { panic("an heirloom's name is refused") }
   }

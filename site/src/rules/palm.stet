@@ -237,6 +237,7 @@ fn Palm.will_sprout(self) -> Bool {
   is_due and @is_watered and @is_grown() and @offshoots + @offshoots_cut < offshoot_limit
 }
 
+// The laws can't build a Palm, so these say for them exactly what each move makes of one.
 pub spec fn Palm.is_just_sown(self) -> Bool {
   self == Palm { variety: @variety, is_known: false, age: 0, years_to_go: 7 }
 }

@@ -19,8 +19,7 @@ pub spec fn is_allowed(game: Game, move: Move) -> Bool {
     :sow(plot, seed) => is_winter and plots[plot] is none and has_stone(game, seed)
     :transplant(from, to) => is_winter and plots[to] is none and has_offshoot(plots[from])
     :fell(plot) | :water(plot, _) => is_winter and plots[plot] is not none
-    :give(plot, village) =>
-      is_winter and has_offshoot(plots[plot]) and is_wanted(game, plot, village)
+    :give(plot, village) => is_winter and is_wanted(game, plot, village)
     :build(work) => is_winter and game.works.price(work) is some(price) and price <= game.silver
     :begin_spring => is_winter and water.goes_round(game)
     :gather(plot) => can_climb and awaits_climb(plots[plot], :male, game.today())
@@ -33,11 +32,12 @@ pub spec fn is_allowed(game: Game, move: Move) -> Bool {
   }
 }
 
+// A gardener is old for the last seven of twenty-one years.
 spec fn climbs_a_week(game: Game) -> Int {
   (if (game.year - 1) % 21 < 14 { 3 } else { 2 }) + game.works.ladders
 }
 
-pub spec fn has_stone(game: Game, seed: Seed) -> Bool {
+spec fn has_stone(game: Game, seed: Seed) -> Bool {
   match seed {
     :wild => true
     :caravan => game.silver >= 25
@@ -47,8 +47,9 @@ pub spec fn has_stone(game: Game, seed: Seed) -> Bool {
 
 spec fn has_offshoot(plot: Palm?) -> Bool { plot is some(palm) and palm.offshoots > 0 }
 
-spec fn is_wanted(game: Game, plot: Plot, village: Village) -> Bool {
-  game.grove.plots[plot]?.known() is some(variety)
+pub spec fn is_wanted(game: Game, plot: Plot, village: Village) -> Bool {
+  has_offshoot(game.grove.plots[plot])
+    and game.grove.plots[plot]?.known() is some(variety)
     and village.wants(variety.nature)
     and game.book.entries[variety.number - 1].name is not none
     and game.year >= village.asks_from

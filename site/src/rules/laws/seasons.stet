@@ -22,6 +22,7 @@ pub spec fn time_runs_forward(before: Game, after: Game) -> Bool {
   }
 }
 
+// The week counts only in spring. It waits at 1 before that, and at 4 after.
 pub spec fn date_fits(year: Year, season: Season, week: Week) -> Bool {
   match season {
     :winter => week == 1

@@ -75,6 +75,7 @@ pub fn no_move_tells(edit a: Game, edit b: Game, move: Move) {
   }
 }
 
+// A hidden seedling bears nothing, so it makes no difference to what's picked.
 proof fn harvests_are_alike(a: Grove, b: Grove) {
   require groves_look_alike(a, b)
   claim pick(a) == pick(b)
