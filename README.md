@@ -21,18 +21,33 @@ Each grown palm of a named variety, in the garden or down the valley, adds its s
 
 ## The rules that it keeps
 
-These are proved, in site/src/rules, for every move that returns:
+### Proved
 
-- **An offshoot has its parent's sex and variety,** whether it's planted or given away. In the garden, all palms of one variety are alike in every trait.
-- **A palm gives three offshoots at most,** and has none from the age of 16. Every palm that's planted is either a new, hidden seedling or one of those offshoots.
-- **A seedling's nature is fixed at planting.** No move changes what a standing palm is.
-- **It stays hidden until it flowers,** which takes at least seven years. Until then, two seedlings that differ only in nature have the same need for water, bloom and crop, and neither gives out its variety.
-- **Fruit sets only from pollen gathered before that bloom closes.** The pollen comes from a male in bloom that same spring, and reaches the female while she's open. Such pollen always takes, and every crop that's set is picked.
-- A stone's sweetness is within the range that's worked out for it before sowing.
-- Spring never begins with more water in use than the spring gives, and silver never goes below zero. Working out those two amounts of water is only tested.
-- A refused move changes nothing.
+These hold for every move in every game, new or loaded. The laws are in site/src/rules/laws, and are claimed on `Game` and `Game.play`.
 
-The rest is only tested: that the page shows nothing of a seedling, and all else that it draws and says; that allowed moves are accepted; when offshoots sprout; climbs and pinches; prices, droughts, names, advice and renown; the gardener's own round; and saving and Undo. The tests play whole games too. That a held key doesn't repeat is neither proved nor tested.
+- **An offshoot has its parent's sex and variety,** whether it's planted or given away. All palms of one variety are alike in every trait, in the garden, the valley and the book. A gift never changes once it's made.
+- **A palm gives three offshoots at most,** and has none from the age of 16. Each cut makes one palm or one gift, and every other palm that's planted is a new, hidden seedling.
+- **A seedling's nature is fixed at planting.** No move changes what a standing palm is. A stone's sweetness is within the range that's worked out for it before sowing.
+- **It stays hidden until it flowers,** which takes seven watered years. Until then its page in the book has no variety and no name, and the chronicle can record only its felling or its death. Two games that differ only in their hidden seedlings allow the same moves, and go on having the same palms, book, gifts, pollen, harvests, stones and silver until one flowers. The seedlings that are still hidden stay alike even then.
+- **Fruit sets only from pollen gathered before that bloom closes.** The pollen is gathered from an open male in the garden that same spring, and a pinch of it reaches the female while she's open. Such pollen always takes, if there's a climb left. Every crop that's set is picked once, and nothing else is. The calendar never runs back.
+- Silver comes only from a harvest or a village's reward, and never goes below zero. The garden's own stones come only from its harvests.
+- Spring never begins with more water in use than the spring gives. Palms grow, thirst, sprout and die by the numbers in **How to play**.
+- A move is accepted just when the rules allow it, and then does what it says and touches no other plot. A refused move changes nothing, and no move panics.
+
+### Where the proofs stop
+
+- They say what a `Game` holds, and not what the page draws or says of it, or which move a button makes.
+- The proof about two games leaves out the chronicle, the advice, and the reason that's given for a refusal. It wouldn't notice a new method of `Palm` or `Game` that handed a nature to the page. The tests in secrets.tests compare two such games for all of those.
+- Undo, loading and beginning again replace the whole game. What they put there keeps the rules of a `Game`, but that it's the right one is only tested.
+- The laws take some things from the code as they are: which years are dry, which names are allowed, what each village asks and pays, the prices, and a stone's range. They suppose that the first two are worked out without a panic. All of these are only tested.
+
+### Checked as it runs
+
+A save is checked as it's read, against every claim on `Game` and on its parts. So its book, chronicle, gifts, pollen, harvest and stones must agree with its palms and its date, and its numbers must be in range. That doesn't show that it was reached by fair play.
+
+### Only tested
+
+All that the page draws and says; the garden that Noura inherits, apart from its keeping the rules; how a stone takes after its parents; that the chronicle misses nothing; advice and renown; the gardener's own round; the keys, including one that's held; and saving, Undo and a second tab. The tests play whole games, both careful and careless. They also change each value of three saves in turn, and show the page whichever are still read.
 
 ## Choices where the brief is silent
 
@@ -43,16 +58,19 @@ The rest is only tested: that the page shows nothing of a seedling, and all else
 - One year in each seven, after the first seven, is a drought that takes a third of the water. It's forecast a year ahead.
 - Stones from a harvest can be sown any number of times for seven winters. Wild stones are free, so a garden can always recover.
 - One of the two inherited seedlings is always an early female, so that the third spring brings a find.
-- Undo goes back as far as the start of the year or a first flowering, so it can't be used to look at a seedling. It's forgotten on a reload, or when another tab makes a move.
-- The saved game holds each seedling's nature, so someone who reads the browser's storage can look. A save that can't be read, or whose palms break the rules, gives way to a new garden.
+- Undo goes back as far as the start of the year or a first flowering, so it can't be used to look at a seedling. It's forgotten on a reload, or when another tab makes a move, even one that this tab had slept through.
+- The saved game holds each seedling's nature, so someone who reads the browser's storage can look. A save that can't be read, or whose parts disagree, gives way to a new garden. Its text is kept under `oasis.unread`.
 
 ## The code
 
 | In site/src | |
 |-|-|
 | rules/ | The game, with no vars or views. Begin with palm.stet, then grove.stet and game.stet |
+| rules/laws/ | What the game is proved to keep to. They have their own copies of its numbers, so a change of balance is made in both |
 | session.stet | The game in play, with saving, Undo and the passing of a year |
 | picture/ | The oasis in SVG, and the buttons that lie over it |
 | panel/, records/, dialogs/ | The season's work, the family's records, and the dialogs |
+
+Since saves are checked against the laws, a change to a number such as a reward can rule out old saves. `stet check` says when it would.
 
 It uses Stet's look, icons, dialogs, tabs, toasts, tooltips, shortcuts, data table and undo. It leaves out extra/tree_view, since a pedigree has two parents to each palm and a tree has one, and extra/zoomable, since the whole garden fits on a phone and taps there are for tending palms.
