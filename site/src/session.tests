@@ -163,6 +163,25 @@ test "a tab that hasn't heard of another's move can't undo it" {
   expect saved_game(tab).grove.plots[0]?.number() == 3 and tab.is_visible("Red Finger, plot 1")
 }
 
+test "a tab that shows a seedling doesn't fell the palm that has taken its place" {
+  var garden = Game(1)
+  tab = open_game(garden)
+  tab.click("Seedling 5, plot 13")
+  for move in [Move.fell(12), :transplant(7, 12)] { garden.play(move) }
+  tab.store(:local, "oasis", json.encode(garden), is_heard: false)
+  tab.click("Fell")
+  expect tab.is_visible("Red Finger, plot 13") and saved_game(tab) == garden
+}
+
+test "a tab that shows the first year doesn't throw away a garden of forty" {
+  var garden = Game(1)
+  tab = open_game(garden)
+  play_well_until(edit garden, 40)
+  tab.store(:local, "oasis", json.encode(garden), is_heard: false)
+  click_each(tab, ["New garden", "Begin again"])
+  expect text(tab, "#year").starts_with("Year 40 ") and saved_game(tab) == garden
+}
+
 test "two tabs tend one garden, and neither undoes the other's work" {
   (one, other) = (open_tab("/"), open_tab("/"))
   click_each(one, ["Plant plot 1", "Sow Wild stone"])
