@@ -182,6 +182,57 @@ test "a tab that shows the first year doesn't throw away a garden of forty" {
   expect text(tab, "#year").starts_with("Year 40 ") and saved_game(tab) == garden
 }
 
+// The label of every button that can be pressed now. The screen has each as
+// `[label: its text, on]`.
+fn buttons_of(tab: BrowserTab) -> List<Text> {
+  screen = tab.screen()
+  shown = screen.split('[').list()[1..].map(part => Text(part.cut(']').0))
+  enabled = shown.filter(it => not it.ends_with(", disabled"))
+  enabled.map(it => Text((it.strip_suffix(", on") else it[..]).cut(':').0))
+}
+
+// Hands the tab a garden, and goes from there to the controls that are to be tried.
+fn replay(tab: BrowserTab, garden: Game, labels: [Str]) {
+  tab.store(:local, "oasis", json.encode(garden))
+  wait(1s)
+  tab.click("The valley")
+  click_each(tab, labels)
+}
+
+test "no button or key of a tab that slept changes the garden that another has saved" {
+  set_time_limit(3m)
+  var winter = Game(1)
+  play_well_until(edit winter, 2)
+  moments: List<(Game, List<Str>)> = [
+    (winter, ["Water plot 13", "Red Finger, plot 8"]),
+    (winter, ["Plant plot 14"]),
+    (spring_game(), ["Next week"]),
+    (autumn_game(), []),
+  ]
+  tab = open_tab("/")
+  var culprits = List<Text>()
+  for (garden, labels) in moments {
+    replay(tab, garden, labels)
+
+    // This change leaves every move as possible as it was.
+    var newer = saved_game(tab)
+    newer.play(:name(1, "Sweet Honey"))
+    for control in buttons_of(tab) + ["n", "p", "ctrl+z"] {
+      replay(tab, garden, labels)
+      tab.store(:local, "oasis", json.encode(newer), is_heard: false)
+      if control is "n" | "p" | "ctrl+z" { tab.press(control) } else { tab.click(control) }
+      if control == "How to play" { tab.click("Back to the garden") }
+      if control == "New garden" { tab.click("Begin again") }
+      if control == "Rename" { click_each(tab, ["Suggest another name", "Give the name"]) }
+
+      wait(1s)
+      if saved_game(tab) != newer { culprits.push(control) }
+    }
+  }
+
+  expect culprits.join(", ") == ""
+}
+
 test "two tabs tend one garden, and neither undoes the other's work" {
   (one, other) = (open_tab("/"), open_tab("/"))
   click_each(one, ["Plant plot 1", "Sow Wild stone"])
