@@ -66,7 +66,7 @@ pub fn choose_pouch(index: Int) { @chosen_pouch = index }
 // The page offers only the moves that are allowed, so one is refused only if the garden has changed
 // since it was drawn.
 pub fn play(move: Move) {
-  catch_up()
+  if catch_up() { return }
   before = copy @game
   @saved.change(it => it.play(move)) catch _ {
     toasts.show("That can’t be done now.", kind: :warning)
@@ -90,11 +90,18 @@ pub fn play(move: Move) {
   }
 }
 
-// A tab that was frozen may have missed another's moves, which its Undo would then erase.
-fn catch_up() { @saved.read_again() }
+// A tab that was frozen may have missed another's moves. This returns true if it had, and whatever
+// the player asked for is then dropped, since it was meant for a garden that's no longer there.
+fn catch_up() -> Bool {
+  shown = copy @game
+  @saved.read_again()
+  if @game == shown { return false }
+  toasts.show("The garden has changed in another tab, so that wasn’t done.", kind: :warning)
+  true
+}
 
 pub fn take_back() {
-  catch_up()
+  if catch_up() { return }
   pass_year.stop()
   var earlier = copy @game
   if @history.undo(edit earlier) { @saved.set(earlier) }
@@ -116,6 +123,7 @@ pub action ask_to_start_over() {
 }
 
 fn start_over() {
+  if catch_up() { return }
   @saved.set(fresh_game())
   forget_the_moment()
 }

@@ -147,12 +147,15 @@ test "two tabs that reach for the last offshoot get one palm between them" {
   tab = after_unheard(:transplant(7, 0))
   tab.click("Plant an offshoot from plot 8")
   expect saved_game(tab).grove.count(palm => palm.number() == 3) == 2
-  expect tab.is_visible("That can’t be done now.") and tab.is_visible("Red Finger, plot 1")
+  expect tab.is_visible("The garden has changed in another tab, so that wasn’t done.")
+  expect tab.is_visible("Red Finger, plot 1")
 }
 
-test "a tab that moves before hearing of another's move takes back only its own" {
+test "a tab that has caught up with another's move can play on, and takes back only its own" {
   tab = after_unheard(:transplant(7, 0))
-  click_each(tab, ["Sow Wild stone", "Undo"])
+  click_each(tab, ["Sow Wild stone", "Plant plot 3", "Sow Wild stone"])
+  expect tab.is_visible("Seedling 6, plot 3")
+  tab.click("Undo")
   plots = saved_game(tab).grove.plots
   expect plots[0]?.number() == 3 and plots[2] is none and tab.is_disabled("Undo")
 }
@@ -194,7 +197,7 @@ fn buttons_of(tab: BrowserTab) -> List<Text> {
 // Hands the tab a garden, and goes from there to the controls that are to be tried.
 fn replay(tab: BrowserTab, garden: Game, labels: [Str]) {
   tab.store(:local, "oasis", json.encode(garden))
-  wait(1s)
+  wait(10s)  // The last toast goes.
   tab.click("The valley")
   click_each(tab, labels)
 }
