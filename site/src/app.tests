@@ -1,5 +1,5 @@
 import test_tabs { css, open_tab, wait }
-import ./gestures { open_game, text }
+import ./gestures { click_each, open_game, text }
 import ./rules/game { Game }
 import ./rules/nature { Sex }
 import ./rules/playing { idle_until, play_well_until }
@@ -23,6 +23,21 @@ test "a palm's card tells what it is, and a seedling's tells nothing" {
   tab.click("Seedling 4, plot 2")
   expect tab.is_visible("Sex unknown · Inherited")
   expect tab.texts(css("#plot-card dd")) == ["5 years", "Flowers after 2 more watered years"]
+}
+
+test "once winter is over, a card doesn't count it among those that are left" {
+  var game = Game(1)
+  idle_until(edit game, 2)
+  tab = open_game(game)
+  click_each(tab, ["Begin spring", "The Watchman, plot 4"])
+  expect tab.texts(css("#plot-card dd")).last() == "3 ready, next winter is the last"
+  idle_until(edit game, 3)
+  game.play(:begin_spring)
+  later = open_game(game)
+  later.click("The Watchman, plot 4")
+  expect later.texts(css("#plot-card dd")).last() == "3, but it’s too late to take any"
+  expect text(later, ".variety b") == "Old Honey | Red Finger | The Watchman"
+  expect text(later, ".fate") == "No offshoots left | Can be copied | No offshoots left"
 }
 
 test "a seedling that has done its waiting is said to flower only if it's watered" {
