@@ -1,5 +1,6 @@
 // How the page speaks of palms and stones.
 import ./rules/book { Book }
+import ./rules/game { Game }
 import ./rules/nature { Nature, Sex, Timing }
 import ./rules/palm { Palm, end_of_youth, lifespan }
 import ./rules/seeds { Seed }
@@ -57,14 +58,22 @@ pub fn flowering_outlook(palm: Palm) -> Text {
   if palm.is_watered { "Flowers this spring" } else { "Flowers once it has water" }
 }
 
-pub fn offshoot_outlook(palm: Palm) -> Text {
-  if palm.offshoots > 0 {
-    winters = end_of_youth - palm.age
-    deadline = if winters == 1 { "this is the last winter" } else { "{winters} winters left" }
-    return "{palm.offshoots} ready, {deadline}"
+pub fn offshoot_outlook(game: Game, palm: Palm) -> Text {
+  if palm.offshoots == 0 {
+    return if game.can_copy(palm) {
+      "None just now, more to come"
+    } else {
+      "None, and no more will come"
+    }
   }
 
-  if palm.can_be_copied() { "None just now, more to come" } else { "None, and no more will come" }
+  winters = game.at_next_cutting(palm).map(it => end_of_youth - it.age) else 0
+  match winters {
+    0 => "{palm.offshoots}, but it’s too late to take any"
+    1 if game.season == :winter => "{palm.offshoots} ready, this is the last winter"
+    1 => "{palm.offshoots} ready, next winter is the last"
+    else => "{palm.offshoots} ready, {winters} winters left"
+  }
 }
 
 pub fn age_words(palm: Palm) -> Text {

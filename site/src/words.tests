@@ -1,4 +1,3 @@
-import ./rules/game { Game }
 import ./rules/grove { Plot }
 import ./rules/legacy { Fate, standings }
 import ./rules/playing { make_rounds }
@@ -42,7 +41,7 @@ fn expect_true_outlook(game: Game) {
     (count, _) => "{count} ready, {winters} winters left"
   }
 
-  expect offshoot_outlook(palm) == expected
+  expect offshoot_outlook(game, palm) == expected
   expect standings(game)[2].fate == if winters > 0 { Fate.thriving } else { Fate.fading }
 }
 

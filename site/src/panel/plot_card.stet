@@ -55,7 +55,7 @@ view Facts(palm: Palm) {
     if palm.known() is some(variety) { <Traits nature={variety.nature}/> }
     <div><dt>"Age"</dt><dd>{words.age_words(palm)}</dd></div>
     if palm.is_grown() {
-      <div><dt>"Offshoots"</dt><dd>{words.offshoot_outlook(palm)}</dd></div>
+      <div><dt>"Offshoots"</dt><dd>{words.offshoot_outlook(session.game, palm)}</dd></div>
     } else {
       <div><dt>"Growing"</dt><dd>{words.flowering_outlook(palm)}</dd></div>
     }

@@ -15,7 +15,7 @@ import ./laws/seasons
 import ./laws/secrecy
 import ./laws/water
 import ./nature { Week, bloom_weeks }
-import ./palm { Day, Palm, Pollen }
+import ./palm { Day, Palm, Pollen, has_aged }
 import ./seeds { Cross, Seed }
 import ./valley { Gift, Village }
 import ./works { Work, Works }
@@ -177,6 +177,21 @@ pub fn Game.news(self) -> List<Event> {
 pub fn Game.has_survivor(self, variety: Int) -> Bool {
   @grove.count(palm => palm.number() == variety) > 0
     or @gifts.any(gift => gift.variety.number == variety)
+}
+
+// The palm as it'll be when an offshoot can next be taken, or none if it'll have died by then. Once
+// winter is over, nothing can change what the year does to it.
+pub fn Game.at_next_cutting(self, palm: Palm) -> Palm? {
+  claim if @season == :winter { result == palm } else { has_aged(palm, result) }
+
+  if @season == :winter { return palm }
+  var older = copy palm
+  older.end_year()
+  if older.is_dead() { none } else { older }
+}
+
+pub fn Game.can_copy(self, palm: Palm) -> Bool {
+  @at_next_cutting(palm)?.can_be_copied() else false
 }
 
 pub fn Game.gift_to(self, village: Village) -> Gift? {

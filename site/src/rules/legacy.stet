@@ -19,7 +19,7 @@ pub fn standing(game: Game, variety: Variety) -> Standing {
     variety,
     in_garden: palms.size,
     in_valley,
-    fate: fate(in_valley > 0, palms.any(palm => palm.can_be_copied()), palms.size > 0),
+    fate: fate(in_valley > 0, palms.any(palm => game.can_copy(palm)), palms.size > 0),
     shade: if game.book.is_named(variety.number) { shading * variety.nature.sweetness } else { 0 },
   }
 }

@@ -85,7 +85,8 @@ pub fn Palm.is_grown(self) -> Bool { @times_flowered > 0 }
 pub fn Palm.is_dying_of_age(self) -> Bool { @age >= lifespan - 1 }
 pub fn Palm.is_dead(self) -> Bool { @age >= lifespan or @thirst >= deadly_thirst }
 
-// Whether it has an offshoot now, or would sprout one in time if it were watered every year.
+// Whether it has an offshoot this winter, or would sprout one in time if it were watered every
+// year. In other seasons, ask `Game.can_copy`.
 pub fn Palm.can_be_copied(self) -> Bool {
   @offshoots > 0 or (@offshoots_cut < offshoot_limit and @age < last_offshoot_age - @years_to_go)
 }
