@@ -119,6 +119,14 @@ test "a name can't be blank, long or another's" {
   game.play(:name(1, "é".repeat(16)))
 }
 
+test "a name can't be the title that a seedling will get, or pass for another's" {
+  var game = Game(1)
+  for name in ["No. 4", "Seedling 6", "Old  Honey"] { expect game.play(:name(3, name)) fails _ }
+  game.play(:name(1, "Caf\u{e9}"))
+  expect game.play(:name(3, "Cafe\u{301}")) fails NameRefusal.taken
+  expect game.play(:name(3, "\u{200b}")) fails NameRefusal.blank
+}
+
 test "a variety is lost with its last palm, and not before" {
   var game = after([:transplant(red_finger, 0), :fell(red_finger)])
   expect years_of(game, :lost(3)).is_empty()
