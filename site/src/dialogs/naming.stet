@@ -76,6 +76,7 @@ fn hint(refusal: NameRefusal?) -> Text {
     some(:blank) => "Type a name, or roll for one."
     some(:too_long) => "A name has {longest_name} letters at most."
     some(:taken) => "Another variety has that name."
+    some(:reserved) => "That’s what another palm is called until it has a name."
     some(:not_flowered) => "It can’t be named until it flowers."
   }
 }

@@ -33,6 +33,7 @@ test "a name that can't be given says why" {
   for (name, reason) in [
     (" ", "Type a name, or roll for one."),
     ("old honey", "Another variety has that name."),
+    ("No. 9", "That’s what another palm is called until it has a name."),
     ("Seventeen letters", "A name has 16 letters at most."),
   ] {
     tab.type("Name", name)

@@ -8,7 +8,7 @@ import ./seeds { Seed }
 
 pub const longest_name = 16
 
-pub type NameRefusal = blank | too_long | taken | not_flowered
+pub type NameRefusal = blank | too_long | taken | reserved | not_flowered
 
 pub data Entry {
   number: Int,
@@ -21,8 +21,11 @@ pub data Entry {
 }
 
 pub fn Entry.title(self) -> Text {
-  @name else (if @variety is none { "Seedling {@number}" } else { "No. {@number}" })
+  @name else (if @variety is none { seedling_title(@number) } else { nameless_title(@number) })
 }
+
+fn seedling_title(number: Int) -> Text { "Seedling {number}" }
+fn nameless_title(number: Int) -> Text { "No. {number}" }
 
 pub type Book { pub readonly entries: List<Entry> }
   claim every index, entry in @entries {
@@ -86,12 +89,33 @@ pub spec fn has_learned(before: [Entry], after: [Entry], plots: [Palm?]) -> Bool
 // Why this variety can't have this name, or none if it can.
 pub fn Book.check_name(self, number: Int, name: Str) -> NameRefusal? {
   if number < 1 or @entries.get(number - 1)?.variety is none { return :not_flowered }
-  trimmed = unicode.trim(name)
-  if trimmed.is_empty() { return :blank }
-  if trimmed.char_count() > longest_name { return :too_long }
-  key = unicode.lower(trimmed)
-  is_taken = @entries.any(entry => entry.number != number and unicode.lower(entry.title()) == key)
+  key = as_read(name)
+  if key.is_empty() { return :blank }
+  if unicode.trim(name).char_count() > longest_name { return :too_long }
+  if reserved_for(key) is some(other) and other != number { return :reserved }
+  is_taken = @entries.any(entry => entry.number != number and as_read(entry.title()) == key)
   if is_taken { :taken } else { none }
+}
+
+// Two names read the same if they differ only in capitals, in the width of their spaces, in how
+// their accents were typed, or in characters that don't show.
+fn as_read(name: Str) -> Text {
+  var visible = ""
+  for c in name.chars {
+    if not unicode.is_default_ignorable(c) { visible.push_char(c) }
+  }
+
+  unicode.name_key(unicode.words(visible).join(" "))
+}
+
+// The number of the stone, sown or not, that goes by this title until it has a name.
+fn reserved_for(key: Str) -> Int? {
+  number = try (try key.cut_last(' ').1).to_int()
+  if key == as_read(seedling_title(number)) or key == as_read(nameless_title(number)) {
+    number
+  } else {
+    none
+  }
 }
 
 pub fn Book.name(edit self, number: Int, name: Str) {

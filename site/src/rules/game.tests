@@ -121,7 +121,11 @@ test "a name can't be blank, long or another's" {
 
 test "a name can't be the title that a seedling will get, or pass for another's" {
   var game = Game(1)
-  for name in ["No. 4", "Seedling 6", "Old  Honey"] { expect game.play(:name(3, name)) fails _ }
+  for name in ["No. 4", "Seedling 6"] {
+    expect game.play(:name(3, name)) fails NameRefusal.reserved
+  }
+
+  expect game.play(:name(3, "Old  Honey")) fails NameRefusal.taken
   game.play(:name(1, "Caf\u{e9}"))
   expect game.play(:name(3, "Cafe\u{301}")) fails NameRefusal.taken
   expect game.play(:name(3, "\u{200b}")) fails NameRefusal.blank
