@@ -44,6 +44,18 @@ test "a save whose book has no pages gives way to a new garden, and is set aside
   expect tab.stored(:local, "oasis.unread") == save.json()
 }
 
+test "the player is told that a save can't be read, until a move replaces it" {
+  tab = open_tab("/")
+  tend_by_hand(tab)
+  expect tab.count(css("#unread")) == 0
+  tab.store(:local, "oasis", (tab.stored(:local, "oasis") else "").first_bytes(500))
+  tab.reload()
+  expect text(tab, "#unread")
+    .starts_with("Your saved garden couldn’t be read, so this is a new one.")
+  tab.click("Begin spring")
+  expect tab.count(css("#unread")) == 0
+}
+
 test "whatever is changed in a save, it's refused or the page can show it" {
   set_time_limit(3m)
   tabs = ["Varieties", "The valley", "Chronicle"].map(record => {
