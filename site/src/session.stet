@@ -15,6 +15,7 @@ live saved = storage.slot("oasis", @first_game, on.outside_change: forget_the_mo
 var history = undo.History<Game>.new()
 
 pub live game = @saved.value
+pub live is_save_unreadable = @saved.is_unreadable
 pub live can_undo = @history.can_undo()
 
 pub var selected: Plot? = none

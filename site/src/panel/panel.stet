@@ -12,6 +12,11 @@ import ./winter { Improvements, WaterGauge }
 
 pub view Panel() {
   <aside class="panel">
+    if session.is_save_unreadable {
+      <p id="unread" class="alert warning" role="alert">
+        "Your saved garden couldn’t be read, so this is a new one. If you play on, a copy of the old save is kept in this browser."
+      </p>
+    }
     <SeasonCard/>
     if session.selected is some(plot) { <PlotCard key={plot} plot={plot}/> }
     match session.game.season {
