@@ -344,3 +344,10 @@ test "a double click neither skips a winter nor stops the year that it began" {
   tab.double_click("Pass the year")
   expect becomes_true(1m, () => text(tab, "#year") == "Year 3 of 63, in Noura’s care")
 }
+
+test "a double click on Harvest doesn't end the year" {
+  tab = open_tab("/")
+  click_each(tab, ["Begin spring", "Next week", "Next week", "Next week"])
+  tab.double_click("Harvest")
+  expect tab.is_visible("Autumn harvest") and not tab.is_disabled("Undo")
+}
