@@ -351,3 +351,17 @@ test "a double click on Harvest doesn't end the year" {
   tab.double_click("Harvest")
   expect tab.is_visible("Autumn harvest") and not tab.is_disabled("Undo")
 }
+
+test "whatever the second half of a double click does, Undo can take back" {
+  tab = in_winter(2)
+  while not tab.is_visible("Give the name") {
+    before = saved_game(tab)
+    tab.press("n")
+    once = saved_game(tab)
+    tab.store(:local, "oasis", json.encode(before))
+    wait(1s)
+    tab.double_click(css(".panel .primary"))
+    if saved_game(tab) != once { tab.press("ctrl+z") }
+    expect saved_game(tab) == once
+  }
+}
