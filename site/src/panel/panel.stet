@@ -79,7 +79,8 @@ view NextButtons() {
   </div>
 }
 
-// The second half of a double click mustn't skip a winter, since that can't always be undone.
+// Quick clicks may hurry through the weeks, but not through an autumn or a winter, since leaving
+// those can't always be undone.
 fn go_on(click: PointerEvent) {
-  if click.click_count <= 1 or session.game.season != :winter { session.go_on() }
+  if click.click_count <= 1 or session.game.season == :spring { session.go_on() }
 }
