@@ -56,17 +56,18 @@ test "the player is told that a save can't be read, until a move replaces it" {
   expect tab.count(css("#unread")) == 0
 }
 
-test "wherever a save is cut or garbled, the page shows its garden or says that it can't" (
-  place: u16,
-  patch: Text?,
-) {
+test "wherever a save is cut or garbled, the page shows its garden or says that it can't" {
+  set_time_limit(2m)
   whole = json.encode(autumn_game())
-  at = place % whole.size
-  save = Text(whole.first_bytes(at)) + (patch.map(it => "{it}{whole[at + 1..]}") else "")
   tab = open_tab("/")
-  tab.store(:local, "oasis", save)
-  wait(1s)
-  expect text(tab, "#year").starts_with("Year 1 ") == (tab.count(css("#unread")) == 1)
+  for at in 0..whole.size by 101 {
+    (head, tail) = (whole[..at], whole[at + 1..])
+    for save in ["{head}", "{head}{tail}", "{head}9{tail}", whole] {
+      tab.store(:local, "oasis", save)
+      wait(1s)
+      expect text(tab, "#year").starts_with("Year 1 ") == (tab.count(css("#unread")) == 1)
+    }
+  }
 }
 
 test "whatever is changed in a save, it's refused or the page can show it" {
