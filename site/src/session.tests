@@ -51,12 +51,12 @@ test "the player is told that a save can't be read, until a move replaces it" {
   tab.store(:local, "oasis", (tab.stored(:local, "oasis") else "").first_bytes(500))
   tab.reload()
   expect text(tab, "#unread")
-    .starts_with("Your saved garden couldn’t be read, so this is a new one.")
+    .starts_with("Your saved garden couldn’t be read, so another is shown.")
   tab.click("Begin spring")
   expect tab.count(css("#unread")) == 0
 }
 
-test "wherever a save is cut or garbled, the page shows its garden or says that it can't" {
+test "wherever a save is cut or garbled, the page says so just if it can't be read" {
   set_time_limit(2m)
   whole = json.encode(autumn_game())
   tab = open_tab("/")
@@ -65,7 +65,7 @@ test "wherever a save is cut or garbled, the page shows its garden or says that 
     for save in ["{head}", "{head}{tail}", "{head}9{tail}", whole] {
       tab.store(:local, "oasis", save)
       wait(1s)
-      expect text(tab, "#year").starts_with("Year 1 ") == (tab.count(css("#unread")) == 1)
+      expect tab.count(css("#unread")) == if json.try_decode<Game>(save) is none { 1 } else { 0 }
     }
   }
 }

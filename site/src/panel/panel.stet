@@ -14,7 +14,7 @@ pub view Panel() {
   <aside class="panel">
     if session.is_save_unreadable {
       <p id="unread" class="alert warning" role="alert">
-        "Your saved garden couldn’t be read, so this is a new one. If you play on, a copy of the old save is kept in this browser."
+        "Your saved garden couldn’t be read, so another is shown. If you play on, a copy of the old save is kept in this browser."
       </p>
     }
     <SeasonCard/>
