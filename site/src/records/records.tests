@@ -1,4 +1,4 @@
-import test_tabs { css, open_tab }
+import test_tabs { css, open_tab, role, wait }
 import ../gestures { click_each, open_game, tend_by_hand, text }
 import ../rules/game { Game }
 import ../rules/playing { idle_until, make_rounds }
@@ -78,4 +78,26 @@ test "the pale bar is the year that was announced as a drought" {
   later = open_game(game)
   later.click("Chronicle")
   expect later.attribute(css(".bar.drought"), "data-tip") == "Year {dry_year}: 0 silver"
+}
+
+test "the keyboard can read each year's harvest from the chart" {
+  var game = Game(1)
+  game.play(:begin_spring)
+  make_rounds(edit game)
+  game.play(:end_year)
+  idle_until(edit game, 4)
+  tab = open_game(game)
+  tab.click("Chronicle")
+  expect tab.count(css(".bar[tabindex='0']")) == 1
+  tab.focus(css(".bar[tabindex='0']"))
+  var tips = List<Text>()
+  for key in ["left", "right", "right", "right", "left", "left"] {
+    tab.press(key)
+    wait(1s)
+    tips.push(tab.attribute(css(":focus"), "data-tip") else "")
+  }
+
+  (first, second, third) = ("Year 1: 36 silver", "Year 2: 0 silver", "Year 3: 0 silver")
+  expect tips == [first, second, third, third, second, first]
+  expect tab.texts(role(:tooltip)) == [first]
 }
