@@ -156,6 +156,15 @@ test "a full garden fits a phone" {
   }
 }
 
+test "whatever has a tooltip can take the focus" {
+  tab = open_game(ripe_garden())
+  for label in ["The valley", "Chronicle", "Varieties", "Begin spring"] {
+    tab.click(label)
+    expect tab.count(css("[data-tip]")) > 0
+    expect tab.count(css("[data-tip]:not(button):not([tabindex])")) == 0
+  }
+}
+
 test "no run of clicks breaks the page" {
   set_time_limit(3m)
   for game in [Game(1), ripe_garden()] {
