@@ -27,6 +27,13 @@ pub view Chronicle() {
 
 view HarvestChart(game: Game) {
   live best = game.earnings.max() else 0
+  var chosen = 0
+  live focused = min(@chosen, game.earnings.size - 1)
+
+  // The chart is one stop for the Tab key, and the arrows go from year to year.
+  fn focus_bar(index: Int) {
+    if 0 <= index < game.earnings.size { Window.focus("harvest-{index}") }
+  }
 
   if @best == 0 { return }
   <figure>
@@ -35,19 +42,27 @@ view HarvestChart(game: Game) {
     </figcaption>
     <svg
       viewBox="0 0 {last_year * bar_width} {chart_height + 20}"
-      role="img"
+      role="group"
       aria-label="Silver from each year’s harvest"
     >
       for i, silver in game.earnings key i {
         height = silver * chart_height / @best
+        tip = "Year {i + 1}: {silver} silver"
         <rect
+          id="harvest-{i}"
           class="bar {gardener_in(i + 1).name}"
           class.drought={game.is_drought(i + 1)}
           x={i * bar_width + 1}
           y={chart_height - height}
           width={bar_width - 2}
           height={height}
-          data-tip="Year {i + 1}: {silver} silver"
+          role="img"
+          aria-label={tip}
+          data-tip={tip}
+          tabindex={if i == @focused { 0 } else { -1 }}
+          on.focus={@chosen = i}
+          on.keydown.left.prevent={focus_bar(i - 1)}
+          on.keydown.right.prevent={focus_bar(i + 1)}
         />
       }
       <path d="M0 {chart_height}h{last_year * bar_width}"/>
