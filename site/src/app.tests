@@ -97,6 +97,7 @@ test "the rules can be read from the welcome, or by a key" {
   tab = open_tab("/")
   tab.click("Read the rules")
   expect tab.has_text(css("dialog"), "a basket fetches 1, 2, 3, 4, 6, 8, 11 silver")
+  expect tab.has_text(css("dialog"), "In its first year in flower, a palm bears half a crop.")
   tab.click("Back to the garden")
   tab.press("?")
   tab.press("n")

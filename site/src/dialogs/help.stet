@@ -50,7 +50,7 @@ pub view Help() {
         "A bloom is open for two weeks. Gather from an open male, and dust each female before she closes. Each takes a climb, and an old gardener has fewer. Pollen doesn’t keep past the spring."
       </Topic>
       <Topic title="Sweetness sells">
-        "From sweetness 1 to {top_sweetness}, a basket fetches {@prices} silver. A first crop is half of a full one. Silver deepens the spring, builds ladders and buys stones from the caravan."
+        "From sweetness 1 to {top_sweetness}, a basket fetches {@prices} silver. In its first year in flower, a palm bears half a crop. Silver deepens the spring, builds ladders and buys stones from the caravan."
       </Topic>
       <Topic title="Shade is remembered">
         "Each grown palm of a named variety, here or in a village, adds its sweetness to your renown for as long as it stands. Every {silver_per_point} silver harvested adds one more."

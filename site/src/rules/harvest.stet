@@ -20,7 +20,7 @@ pub table basket_price(sweetness: Sweetness) -> Size {
 
 pub fn Picking.silver(self) -> Int { @baskets * basket_price(@cross.mother.nature.sweetness) }
 
-// A first crop and an old palm's are half of a full one, rounded up.
+// The crop of a first flowering and an old palm's are half of a full one, rounded up.
 pub spec fn crop_at(plot: Int, plots: [Palm?]) -> [Picking] {
   if not 0 <= plot < plot_count { return [] }
   palm = plots.get(plot) else return []
