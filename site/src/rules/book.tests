@@ -64,3 +64,11 @@ test "a name that reads differently is free, and is kept as it was typed" {
     expect book.title(3) == name
   }
 }
+
+// The proofs suppose that any text can be judged without a panic.
+test "whatever name is given, no other variety can then have it" (name: Text) {
+  var book = first_book()
+  if book.check_name(3, name) is not none { return }
+  book.name(3, name)
+  expect book.check_name(1, name) is some(:taken | :reserved)
+}

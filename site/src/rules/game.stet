@@ -98,6 +98,7 @@ pub type Game {
   claim 0 <= @works.channels <= 10 and 0 <= @works.ladders <= 2
   claim 0 <= @climbs_made <= 3 + @works.ladders and if @season != :spring { @climbs_made == 0 }
   // These hold for `play`, and for any other way to change a game that's added later.
+  claim every pub method { @seed == old @seed }  // So a forecast comes true.
   claim every pub method { offshoots.palms_stay_true(old self, self) }
   claim every pub method { offshoots.plantings_are_fair(old self, self) }
   claim every pub method { offshoots.gifts_are_fair(old self, self) }
