@@ -373,6 +373,9 @@ pub fn with_stones_of(pickings: [Picking], kept: [SavedStones], year: Int) -> Li
   }
 
   claim every picking in pickings { result.has(SavedStones { cross: picking.cross, year }) }
+  claim every stones in kept {
+    result.has(stones) or any picking in pickings { picking.cross == stones.cross }
+  }
 
   var store: List<SavedStones> = copy kept
   for picking in pickings {

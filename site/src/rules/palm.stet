@@ -180,8 +180,8 @@ pub fn Palm.dust(edit self, pollen: Pollen, today: Day) -> Bool {
   true
 }
 
-// The baskets that the palm has set this year. It bears half a crop in its first year in flower, and
-// when it's old.
+// The baskets that the palm has set this year. It bears half a crop in its first year in flower,
+// and when it's old.
 pub fn Palm.crop(self) -> Int {
   claim (result > 0) == (@bloom is :pollinated(_, _))
 

@@ -67,7 +67,7 @@ pub spec fn pollen_is_carried(before: Game, after: Game) -> Bool {
   every plot in 0..plot_count {
     if after.grove.plots[plot]?.bloom is some(:pollinated(pollen, day))
         and before.grove.plots[plot]?.bloom != after.grove.plots[plot]?.bloom {
-      day == before.today()
+      day == Day { year: before.year, week: before.week }
         and before.season == :spring
         and awaits_climb(before.grove.plots[plot], :female, day)
         and any index, pouch in before.pouches {
