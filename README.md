@@ -30,24 +30,24 @@ These hold for every move in every game, new or loaded. The laws are in site/src
 - **A seedling's nature is fixed at planting.** No move changes what a standing palm is. A stone's sweetness is within the range that's worked out for it before sowing.
 - **It stays hidden until it flowers,** which takes seven watered years. Until then its page in the book has no variety and no name, and the chronicle can record only its felling or its death. Two games that differ only in their hidden seedlings allow the same moves, and go on having the same palms, book, gifts, pollen, harvests, stones and silver until one flowers. The seedlings that are still hidden stay alike even then.
 - **Fruit sets only from pollen gathered before that bloom closes.** The pollen is gathered from an open male in the garden that same spring, and a pinch of it reaches the female while she's open. Such pollen always takes, if there's a climb left. Every crop that's set is picked once, and nothing else is. The calendar never runs back.
-- Silver comes only from a harvest or a village's reward, and never goes below zero. The garden's own stones come only from its harvests.
-- Spring never begins with more water in use than the spring gives. Palms grow, thirst, sprout and die by the numbers in **How to play**.
+- Silver comes only from a harvest or a village's reward, and never goes below zero. The garden's own stones come only from its harvests, and are kept for seven winters.
+- Spring never begins with more water in use than the spring gives. Palms grow, thirst, sprout and die by the numbers in **How to play**. No move changes the luck that picks the droughts.
 - A move is accepted just when the rules allow it, and then does what it says and touches no other plot. A refused move changes nothing, and no move panics.
 
 ### Where the proofs stop
 
 - They say what a `Game` holds, and not what the page draws or says of it, or which move a button makes.
-- The proof about two games leaves out the chronicle, the advice, and the reason that's given for a refusal. It wouldn't notice a new method of `Palm` or `Game` that handed a nature to the page. The tests in secrets.tests compare two such games for all of those.
+- The proof about two games leaves out the chronicle, the advice, and the reason that's given for a refusal. It wouldn't notice a new method of `Palm` or `Game` that handed a nature to the page. The tests in secrets.tests compare two such games for all of those. Of the picture they compare one seedling, by a list of attributes, so a leak through another attribute would get past them too.
 - Undo, loading and beginning again replace the whole game. What they put there keeps the rules of a `Game`, but that it's the right one is only tested.
 - The laws take some things from the code as they are: which years are dry, which names are allowed, what each village asks and pays, the prices, and a stone's range. They suppose that the first two are worked out without a panic. All of these are only tested.
 
 ### Checked as it runs
 
-A save is checked as it's read, against every claim on `Game` and on its parts. So its book, chronicle, gifts, pollen, harvest and stones must agree with its palms and its date, and its numbers must be in range. That doesn't show that it was reached by fair play.
+A save is checked as it's read, against every claim on `Game` and on its parts. So its book, gifts, pollen, harvest and stones must agree with its palms, its chronicle must be about stones that were sown, and its silver, works and climbs must be in range. Its names, and the dates in its book and chronicle, aren't checked. Nor is whether it was reached by fair play.
 
 ### Only tested
 
-All that the page draws and says; the garden that Noura inherits, apart from its keeping the rules; how a stone takes after its parents; that the chronicle misses nothing; advice and renown; the gardener's own round; the keys, including one that's held; and saving, Undo and a second tab. The tests play whole games, both careful and careless. They also change each value of three saves in turn, and show the page whichever are still read.
+All that the page draws and says; the garden that Noura inherits, apart from its keeping the rules; how a stone takes after its parents; that the chronicle misses nothing; advice, renown, and how long a palm can still be copied; the gardener's own round; the keys, including one that's held, and double clicks; and saving, Undo and a second tab. The tests play whole games, both careful and careless. They also change each value of three saves in turn, and show the page whichever are still read.
 
 ## Choices where the brief is silent
 
@@ -59,6 +59,7 @@ All that the page draws and says; the garden that Noura inherits, apart from its
 - Stones from a harvest can be sown any number of times for seven winters. Wild stones are free, so a garden can always recover.
 - One of the two inherited seedlings is always an early female, so that the third spring brings a find.
 - A name can't read the same as another variety's, whatever its capitals or spacing. Titles such as "Seedling 9" and "No. 9" are kept for the ninth stone, even before it's sown.
+- A gift casts shade from the day that it's given, and the valley's palms never die.
 - Undo goes back as far as the start of the year or a first flowering, so it can't be used to look at a seedling. It's forgotten on a reload, or when another tab makes a move.
 - A tab that has slept through another's moves drops the first thing that it's asked to do, says so, and shows the garden as it now is.
 - The saved game holds each seedling's nature, so someone who reads the browser's storage can look. A save that can't be read, or whose parts disagree, gives way to a new garden, and the page says so. Its text is kept under `oasis.unread`.
