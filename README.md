@@ -59,6 +59,9 @@ All that the page draws and says; the garden that Noura inherits, apart from its
 - Stones from a harvest can be sown any number of times for seven winters. Wild stones are free, so a garden can always recover.
 - One of the two inherited seedlings is always an early female, so that the third spring brings a find.
 - A name can't read the same as another variety's, whatever its capitals or spacing. Titles such as "Seedling 9" and "No. 9" are kept for the ninth stone, even before it's sown.
+- Every male is offered a real name, however many flower in a game.
+- Choosing a row of the In bloom list selects its palm in the picture, as its tag does.
+- The page is never given the nature of a seedling that hasn't flowered.
 - A gift casts shade from the day that it's given, and the valley's palms never die.
 - Undo goes back as far as the start of the year or a first flowering, so it can't be used to look at a seedling. It's forgotten on a reload, or when another tab makes a move.
 - A tab that has slept through another's moves drops the first thing that it's asked to do, says so, and shows the garden as it now is.
