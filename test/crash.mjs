@@ -2,6 +2,7 @@
 // Kills the browser two seconds after a move, and looks at what the page comes back with.
 import assert from "node:assert/strict";
 import { readFileSync } from "node:fs";
+import { describe, test } from "node:test";
 import { setTimeout as sleep } from "node:timers/promises";
 import { withBrowser } from "./support/chromium.mjs";
 
@@ -40,23 +41,68 @@ async function playYear(browser) {
   await browser.press("On to winter");
 }
 
-// Gives the browser that has been started in this one's place.
-async function expectToOutlastKill(browser, start) {
+// Gives the browser that has been started in this one's place. `onOpening` is run as its page loads.
+async function expectToOutlastKill(browser, start, onOpening = () => {}) {
   const left = await browser.run(garden);
   await sleep(2000);
   await browser.kill();
   const next = await start();
+  await next.send("Page.addScriptToEvaluateOnNewDocument", { source: `(${onOpening})()` });
   await next.openGame();
   await next.until(`(left) => (${garden})() === left`, left).catch(() => {});
+  await sleep(500); // It has to stay, too.
   assert.equal(await next.run(garden), left);
   return next;
 }
 
-await withBrowser(async (start) => {
-  const browser = await startInYear5(start);
-  for (let year = 5; year < 9; year++) await playYear(browser);
-  const left = await browser.run(garden);
-  assert.match(left, /Year 9 of/);
-  assert.doesNotMatch(left, /No\. \d|Seedling/);
-  await expectToOutlastKill(browser, start);
+function scene(title, steps) {
+  test(title, () => withBrowser(steps));
+}
+
+describe("a killed browser", { concurrency: 3 }, () => {
+  scene("keeps four years, and the names that were given in them", async (start) => {
+    const browser = await startInYear5(start);
+    for (let year = 5; year < 9; year++) await playYear(browser);
+    const left = await browser.run(garden);
+    assert.match(left, /Year 9 of/);
+    assert.doesNotMatch(left, /No\. \d|Seedling/);
+    await expectToOutlastKill(browser, start);
+  });
+
+  // The page saves in these three ways. Each is the last thing done before a kill of its own.
+  scene("keeps a move, an Undo and a new garden, one kill after another", async (start) => {
+    let browser = await startInYear5(start);
+    for (const labels of [
+      ["Water plot 1"],
+      ["Water plot 3", "Begin spring", "Undo"],
+      ["New garden", "Begin again"],
+    ]) {
+      const before = await browser.run(garden);
+      for (const label of labels) await browser.press(label);
+      await browser.until(`(before) => (${garden})() !== before`, before);
+      browser = await expectToOutlastKill(browser, start);
+    }
+  });
+
+  scene("keeps a first garden, with nothing saved before it", async (start) => {
+    const browser = await start();
+    await browser.openGame();
+    await playYear(browser);
+    await expectToOutlastKill(browser, start);
+  });
+
+  scene("isn't set back by a move that's made the instant that the page opens", async (start) => {
+    const browser = await startInYear5(start);
+    await playYear(browser);
+    await expectToOutlastKill(browser, start, () => {
+      const watcher = new MutationObserver(() => {
+        if (!document.querySelector("#year")) return;
+        watcher.disconnect();
+        if (document.querySelector("#year").textContent.startsWith("Year 5 ")) {
+          document.querySelector("aside .primary").click();
+        }
+      });
+      watcher.observe(document, { subtree: true, childList: true });
+    });
+  });
 });
