@@ -6,6 +6,7 @@ It's a web page of HTML and SVG, written in Stet. Stet's pages are experimental,
 
     stet run --watch    # serves it at http://127.0.0.1:8080 (needs Node 22.15 or later)
     stet test           # checks the code and runs its tests, some of them in Chromium
+    stet test --scripts # also runs those in test/, which drive Chromium from Node
     stet prove          # proves the rules below
     stet release        # writes the site to site/dist
 
@@ -47,7 +48,7 @@ A save is checked as it's read, against every claim on `Game` and on its parts. 
 
 ### Only tested
 
-All that the page draws and says; the garden that Noura inherits, apart from its keeping the rules; how a stone takes after its parents; that the chronicle misses nothing; advice, renown, and how long a palm can still be copied; the gardener's own round; the keys, including one that's held, and double clicks; and saving, Undo and a second tab. The tests play whole games, both careful and careless. They also change each value of three saves in turn, and show the page whichever are still read.
+All that the page draws and says; the garden that Noura inherits, apart from its keeping the rules; how a stone takes after its parents; that the chronicle misses nothing; advice, renown, and how long a palm can still be copied; the gardener's own round; the keys, including one that's held, and double clicks; and saving, an earlier release's save, Undo and a second tab. test/crash.mjs kills a real Chromium two seconds after each way of saving, and opens it again. A power cut hasn't been tried. The tests play whole games, both careful and careless. They also change each value of three saves in turn, and show the page whichever are still read.
 
 ## Choices where the brief is silent
 
@@ -65,7 +66,9 @@ All that the page draws and says; the garden that Noura inherits, apart from its
 - A gift casts shade from the day that it's given, and the valley's palms never die.
 - Undo goes back as far as the start of the year or a first flowering, so it can't be used to look at a seedling. It's forgotten on a reload, or when another tab makes a move.
 - A tab that has slept through another's moves drops the first thing that it's asked to do, says so, and shows the garden as it now is.
-- The saved game holds each seedling's nature, so someone who reads the browser's storage can look. A save that can't be read, or whose parts disagree, gives way to a new garden, and the page says so. Its text is kept under `oasis.unread`.
+- The saved game holds each seedling's nature, so someone who reads the browser's storage can look. A save that can't be read, or whose parts disagree, gives way to a new garden, and the page says so. At the next move, its text is kept under `oasis.unread`, in the same area of the browser's storage as the save was.
+- A killed browser keeps every move that was made two seconds or more before. The garden is saved as `oasis` in Stet's `:unsent` area, which is copied to IndexedDB. After a crash, the page may show an earlier state for an instant (about a tenth of a second, when it was measured) until that copy has been read, and a move made in that instant is dropped.
+- Earlier releases saved under `oasis` in plain local storage. Such a garden opens as it was left, and that key is removed once a newer save has been stored. A tab that still has the old page then needs a reload.
 
 ## The code
 

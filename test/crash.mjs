@@ -74,7 +74,7 @@ describe("a killed browser", { concurrency: 3 }, () => {
     let browser = await startInYear5(start);
     for (const labels of [
       ["Water plot 1"],
-      ["Water plot 3", "Begin spring", "Undo"],
+      ["Water plot 3", "Water plot 4", "Undo"],
       ["New garden", "Begin again"],
     ]) {
       const before = await browser.run(garden);

@@ -6,7 +6,7 @@ import ./rules/game { Game }
 // Opens the page on a game that's under way.
 pub fn open_game(game: Game) -> BrowserTab {
   tab = open_tab("/")
-  tab.store(:local, "oasis", json.encode(game))
+  tab.store(:unsent, "oasis", json.encode(game))
   tab.reload()
   tab
 }

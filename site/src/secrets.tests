@@ -84,7 +84,7 @@ fn markup(tab: BrowserTab, selector: Str) -> Text {
 
 // All the page's text, with each record and each seedling's card open, and how one is drawn.
 fn all_that_is_shown(tab: BrowserTab, game: Game) -> List<Text> {
-  tab.store(:local, "oasis", json.encode(game))
+  tab.store(:unsent, "oasis", json.encode(game))
   tab.reload()
   var shown = List<Text>()
   for record in ["The valley", "Chronicle", "Varieties"] {

@@ -11,11 +11,30 @@ import ./rules/rounds { best_pouch, next_in_round }
 
 // This is the game until there's one that has been saved.
 var first_game = fresh_game()
-live saved = storage.slot("oasis", @first_game, on.outside_change: forget_the_moment())
+
+// Earlier releases saved in `:local`, which a crash can set back. Such a garden is read from there
+// until it's played on. It isn't copied as the page opens, since a newer one may be on its way back
+// from a crash just then.
+live old_save = storage.slot(
+  "oasis",
+  @first_game,
+  on.outside_change: if not @has_new_save { forget_the_moment() },
+)
+
+live saved =
+  storage.slot("oasis", @old_save.value, area: :unsent, on.outside_change: forget_the_moment())
+
+live has_new_save: Bool = @saved.found is not none or @saved.is_unreadable
 var history = undo.History<Game>.new()
 
 pub live game = @saved.value
-pub live is_save_unreadable = @saved.is_unreadable
+
+pub live is_save_unreadable = if @has_new_save {
+  @saved.is_unreadable
+} else {
+  @old_save.is_unreadable
+}
+
 pub live can_undo = @history.can_undo()
 
 pub var selected: Plot? = none
@@ -58,6 +77,16 @@ pub live next_step: Text = match @game.season {
 
 fn fresh_game() -> Game { Game(Random.below(1_000_000_000)) }
 
+// The old save goes once a newer one is stored, so that it can never stand in for that.
+task retire_old_save {
+  run while @has_new_save and not @saved.has_failed
+  restart on @old_save.found, @old_save.is_unreadable
+
+  text = Storage.get(:local, "oasis") else return
+  if @old_save.is_unreadable and not Storage.set(:local, "oasis.unread", text) { return }
+  _ = Storage.set(:local, "oasis", none)
+}
+
 pub fn select(plot: Plot?) { @selected = plot }
 pub fn begin_naming(variety: Int) { @to_name = [variety] }
 pub fn finish_naming(variety: Int) { @to_name.retain(other => other != variety) }
@@ -96,6 +125,7 @@ pub fn play(move: Move) {
 fn catch_up() -> Bool {
   shown = copy @game
   @saved.read_again()
+  @old_save.read_again()
   if @game == shown { return false }
   toasts.show("The garden has changed in another tab, so that wasn’t done.", kind: :warning)
   true

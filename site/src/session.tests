@@ -25,9 +25,9 @@ test "every year of a game reads back as it was saved" {
 test "a save that breaks the rules isn't loaded" {
   tab = open_tab("/")
   tend_by_hand(tab)
-  stored = tab.stored(:local, "oasis") else panic("nothing was saved")
+  stored = tab.stored(:unsent, "oasis") else panic("nothing was saved")
   expect stored.contains(`"offshoots":3`)
-  tab.store(:local, "oasis", stored.replace(`"offshoots":3`, `"offshoots":9`))
+  tab.store(:unsent, "oasis", stored.replace(`"offshoots":3`, `"offshoots":9`))
   tab.reload()
   expect text(tab, "#silver") == "0 silver" and tab.is_visible("Begin spring")
 }
@@ -35,20 +35,20 @@ test "a save that breaks the rules isn't loaded" {
 test "a save whose book has no pages gives way to a new garden, and is set aside" {
   tab = open_tab("/")
   tend_by_hand(tab)
-  var save = json.parse(tab.stored(:local, "oasis") else panic("nothing was saved")).tree()
+  var save = json.parse(tab.stored(:unsent, "oasis") else panic("nothing was saved")).tree()
   expect save.put_at(["book", "entries"], :list([]))
-  tab.store(:local, "oasis", save.json())
+  tab.store(:unsent, "oasis", save.json())
   tab.reload()
   expect text(tab, "#silver") == "0 silver" and tab.count(css(".tag")) == 5
   tab.click("Begin spring")
-  expect tab.stored(:local, "oasis.unread") == save.json()
+  expect tab.stored(:unsent, "oasis.unread") == save.json()
 }
 
 test "the player is told that a save can't be read, until a move replaces it" {
   tab = open_tab("/")
   tend_by_hand(tab)
   expect tab.count(css("#unread")) == 0
-  tab.store(:local, "oasis", (tab.stored(:local, "oasis") else "").first_bytes(500))
+  tab.store(:unsent, "oasis", (tab.stored(:local, "oasis") else "").first_bytes(500))
   tab.reload()
   expect text(tab, "#unread")
     .starts_with("Your saved garden couldn’t be read, so another is shown.")
@@ -63,7 +63,7 @@ test "wherever a save is cut or garbled, the page says so just if it can't be re
   for at in 0..whole.size by 101 {
     (head, tail) = (whole[..at], whole[at + 1..])
     for save in ["{head}", "{head}{tail}", "{head}9{tail}", whole] {
-      tab.store(:local, "oasis", save)
+      tab.store(:unsent, "oasis", save)
       wait(1s)
       expect tab.count(css("#unread")) == if json.try_decode<Game>(save) is none { 1 } else { 0 }
     }
@@ -79,7 +79,7 @@ test "whatever is changed in a save, it's refused or the page can show it" {
   })
 
   for game in [winter_game(), spring_game(), autumn_game()].flat_map(damaged_but_read) {
-    tabs[0].store(:local, "oasis", json.encode(game))
+    tabs[0].store(:unsent, "oasis", json.encode(game))
     wait(1s)
     for tab in tabs {
       expect text(tab, "#silver") == "{game.silver} silver"
@@ -112,7 +112,7 @@ test "Undo stops at a new year, and at a seedling's first flowering" {
 }
 
 fn saved_game(tab: BrowserTab) -> Game {
-  json.decode<Game>(tab.stored(:local, "oasis") else panic("nothing was saved"))
+  json.decode<Game>(tab.stored(:unsent, "oasis") else panic("nothing was saved"))
 }
 
 test "Undo puts back just what was there, and the same moves then give the same seedling" {
@@ -165,7 +165,7 @@ fn after_unheard(move: Move) -> BrowserTab {
   click_each(tab, ["Water plot 13", "Plant plot 3"])
   garden = saved_game(tab)
   garden.play(move)
-  tab.store(:local, "oasis", json.encode(garden), is_heard: false)
+  tab.store(:unsent, "oasis", json.encode(garden), is_heard: false)
   tab
 }
 
@@ -197,7 +197,7 @@ test "a tab that shows a seedling doesn't fell the palm that has taken its place
   tab = open_game(garden)
   tab.click("Seedling 5, plot 13")
   for move in [Move.fell(12), :transplant(7, 12)] { garden.play(move) }
-  tab.store(:local, "oasis", json.encode(garden), is_heard: false)
+  tab.store(:unsent, "oasis", json.encode(garden), is_heard: false)
   tab.click("Fell")
   expect tab.is_visible("Red Finger, plot 13") and saved_game(tab) == garden
 }
@@ -206,7 +206,7 @@ test "a tab that shows the first year doesn't throw away a garden of forty" {
   var garden = Game(1)
   tab = open_game(garden)
   play_well_until(edit garden, 40)
-  tab.store(:local, "oasis", json.encode(garden), is_heard: false)
+  tab.store(:unsent, "oasis", json.encode(garden), is_heard: false)
   click_each(tab, ["New garden", "Begin again"])
   expect text(tab, "#year").starts_with("Year 40 ") and saved_game(tab) == garden
 }
@@ -222,7 +222,7 @@ fn buttons_of(tab: BrowserTab) -> List<Text> {
 
 // Hands the tab a garden, and goes from there to the controls that are to be tried.
 fn replay(tab: BrowserTab, garden: Game, labels: [Str]) {
-  tab.store(:local, "oasis", json.encode(garden))
+  tab.store(:unsent, "oasis", json.encode(garden))
   wait(10s)  // The last toast goes.
   tab.click("The valley")
   click_each(tab, labels)
@@ -248,7 +248,7 @@ test "no button or key of a tab that slept changes the garden that another has s
     newer.play(:name(1, "Sweet Honey"))
     for control in buttons_of(tab) + ["n", "p", "ctrl+z"] {
       replay(tab, garden, labels)
-      tab.store(:local, "oasis", json.encode(newer), is_heard: false)
+      tab.store(:unsent, "oasis", json.encode(newer), is_heard: false)
       if control is "n" | "p" | "ctrl+z" { tab.press(control) } else { tab.click(control) }
       if control == "How to play" { tab.click("Back to the garden") }
       if control == "New garden" { tab.click("Begin again") }
@@ -359,7 +359,7 @@ test "whatever the second half of a double click does, Undo can take back" {
     before = saved_game(tab)
     tab.press("n")
     once = saved_game(tab)
-    tab.store(:local, "oasis", json.encode(before))
+    tab.store(:unsent, "oasis", json.encode(before))
     wait(1s)
     tab.double_click(css(".panel .primary"))
     if saved_game(tab) != once { tab.press("ctrl+z") }

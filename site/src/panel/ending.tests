@@ -38,7 +38,7 @@ test "a farewell goes when another tab begins a new garden" {
   tab.click("Pass the year")
   wait(1m)
   expect tab.is_visible("Carry on as Idris")
-  tab.store(:local, "oasis", json.encode(Game(2)))
+  tab.store(:unsent, "oasis", json.encode(Game(2)))
   wait(1s)
   expect tab.count(css("dialog")) == 0
 }
