@@ -1,6 +1,7 @@
 import ./book { NameRefusal }
-import ./grove { GroveRefusal, disguised_grove }
-import ./nature { Nature, Sex, Timing }
+import ./grove { GroveRefusal, disguised_grove, grove_of }
+import ./nature { Nature, Sex, Timing, Variety }
+import ./palm { palm_aged }
 import ./playing { idle_until }
 
 // These are the plots of the palms that Noura inherits.
@@ -192,4 +193,19 @@ pub fn with_other_luck(game: Game) -> Game {
   var seed = game.seed + 1
   while years.any(year => is_drought(seed, year) != game.is_drought(year)) { seed += 1 }
   Game { ..game, seed }
+}
+
+pub data Planted { plot: Plot, age: Int, nature: Nature }
+
+// A first winter with just these palms, and all the water and ladders that can be built.
+pub fn garden_of(palms: [Planted]) -> Game {
+  var plots = List<Palm?>.filled(plot_count, none), book = Book()
+  for i, palm in palms {
+    plots[palm.plot] = palm_aged(Variety { number: i + 1, nature: palm.nature }, palm.age)
+    book.record_sowing(:wild, 1 - palm.age)
+  }
+
+  grove = grove_of(plots)
+  _ = book.record_first_flowerings(grove)
+  Game { seed: 1, grove, book, works: Works { channels: 10, ladders: 2 } }
 }

@@ -46,3 +46,8 @@ test "a palm falls in its forty-second winter" {
 pub fn disguised_grove(grove: Grove, nature: Nature) -> Grove {
   Grove { ..grove, plots: grove.plots.map(plot => plot.map(palm => disguised_palm(palm, nature))) }
 }
+
+// A grove of these palms, whose varieties are numbered from 1.
+pub fn grove_of(plots: [Palm?]) -> Grove {
+  Grove { plots: copy plots, seedlings_sown: plots.filter_map(it => it?.number()).max() else 0 }
+}

@@ -142,3 +142,10 @@ test "a hardy female fruits on one share" {
 pub fn disguised_palm(palm: Palm, nature: Nature) -> Palm {
   if palm.is_known { palm } else { Palm { ..palm, variety: Variety { ..palm.variety, nature } } }
 }
+
+// A palm that has been watered every winter since it was sown, as it is in the winter of that age.
+pub fn palm_aged(variety: Variety, age: Int) -> Palm {
+  var palm = Palm.seedling(variety)
+  live(edit palm, age)
+  palm
+}
