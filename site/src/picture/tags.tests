@@ -1,6 +1,9 @@
-import test_tabs { BoundingBox, BrowserTab, css }
+import json
+import random
+import test_tabs { BoundingBox, css, open_tab }
 import ../gestures { open_game, text }
 import ../rules/game { Game, Planted, garden_of }
+import ../rules/grove { plot_count }
 import ../rules/nature { Nature }
 
 with test_tabs
@@ -40,4 +43,85 @@ test "on a phone, two young males and a seedling in the bottom row can be read a
 
   marks = tab.bounding_boxes(css("[data-tag='10'] .growth i"))
   expect marks.size == 7 and marks.all(it => is_inside(it, tab.bounding_box(css(".stage"))))
+}
+
+const female = Nature { ..male, sex: :female }
+
+// Each plot has a palm with as long a name as can be given, if it has flowered.
+fn full_garden(nature: Nature, age_in: fn(Int) -> Int) -> Game {
+  palms = List.filled_by(plot_count, plot => Planted { plot, age: age_in(plot), nature })
+  var game = garden_of(palms)
+  for (_, palm) in copy game.grove.palms() {
+    if palm.is_known {
+      game.play(:name(palm.number(), "W".repeat(14) + palm.number().zero_pad(2)))
+    }
+  }
+
+  game
+}
+
+// The shortest palms and the tallest, each behind the other, and then ages that are drawn. Spring
+// has the widest buttons with males, and winter the widest tags with females, who have two drops.
+fn crowded_gardens() -> List<Game> {
+  var luck = random.new(1), ages = List<List<Int>>()
+  for (outer, middle) in [(2, 2), (7, 7), (41, 41), (2, 41), (41, 2), (7, 41), (41, 7)] {
+    ages.push(List.filled_by(plot_count, plot => if 5 <= plot <= 8 { middle } else { outer }))
+  }
+
+  for _ in 0..5 { ages.push(List.filled_by(plot_count, _ => luck.below(42))) }
+  ages.flat_map(it => [
+    full_garden(female, plot => it[plot]),
+    in_week_two(full_garden(male, plot => it[plot])),
+  ])
+}
+
+// These are on both sides of each width at which the layout changes.
+const windows = [
+  (360, 740), (390, 800), (520, 800), (699, 800), (700, 800), (899, 600), (900, 600), (1079, 600),
+  (1080, 600), (1280, 600), (1280, 800), (1920, 1080),
+]
+
+test "from 360 pixels up, no tag or button is cut off or lies on another, in any garden" {
+  set_time_limit(3m)
+  tab = open_tab("/")
+  tab.set_reduced_motion(true)  // Swaying palms only slow the test.
+  var faults = Set<Text>()
+  for game in crowded_gardens() {
+    tab.store(:unsent, "oasis", json.encode(game))
+    tab.reload()
+    for (across, down) in windows {
+      tab.resize(across, down)
+      stage = tab.bounding_box(css(".stage"))
+      boxes = tab.bounding_boxes(css(".tag, .climb"))
+      expect boxes.size == plot_count + game.grove.count(palm => palm.is_open(game.today()))
+      for i, box in boxes {
+        if not is_inside(box, stage) { faults.add("cut off in {game.season.name} at {across}") }
+        if boxes[..i].any(it => it.overlaps(box)) {
+          faults.add("covered in {game.season.name} at {across}")
+        }
+      }
+    }
+  }
+
+  expect faults.keys().sorted() == []
+}
+
+test "on the narrowest phone, every tag, Gather and Dust takes its own tap" {
+  set_time_limit(2m)
+  age = each(8, 41)
+  var palms = List.filled_by(plot_count, plot => Planted { plot, age, nature: male })
+  for plot in 0..plot_count by 2 { palms[plot].nature = female }
+  var game = in_week_two(garden_of(palms))
+  game.play(:gather(1))
+  tab = open_game(game)
+  tab.resize(360, 740)
+  for plot in 1..=plot_count {
+    tab.tap("No. {plot}, plot {plot}")
+    expect tab.attribute(css("#plot-card"), "aria-label") == "Plot {plot}"
+    if plot == 2 { continue }
+    label = if plot % 2 == 0 { "Gather from plot {plot}" } else { "Dust plot {plot}" }
+    tab.tap(label)
+    expect not tab.is_visible(label) and text(tab, "#climbs") == "Week 2 of 4, with 3 climbs left."
+    tab.press("ctrl+z")
+  }
 }
