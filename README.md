@@ -63,6 +63,7 @@ All that the page draws and says; the garden that Noura inherits, apart from its
 - Every male is offered a real name, however many flower in a game.
 - Choosing a row of the In bloom list selects its palm in the picture, as its tag does.
 - The page is never given the nature of a seedling that hasn't flowered.
+- From 360 pixels up, no tag, Gather or Dust is cut off or lies on another. A small picture's tags leave out the names, and a name that's wider than its plot ends in "…". The palm's card has it in full.
 - A gift casts shade from the day that it's given, and the valley's palms never die.
 - Undo goes back as far as the start of the year or a first flowering, so it can't be used to look at a seedling. It's forgotten on a reload, or when another tab makes a move.
 - A tab that has slept through another's moves drops the first thing that it's asked to do, says so, and shows the garden as it now is.

@@ -32,7 +32,7 @@ body { background: var(--sand); color: var(--ink); }
 /* The picture is as large as the window's height allows, with the panel beside it. */
 main {
   display: grid;
-  grid-template: "top top" auto "stage panel" auto "records panel" 1fr / minmax(0, max(48rem, (100dvh - 7rem) * 1.35)) 23.5rem;
+  grid-template: "top top" auto "stage panel" auto "records panel" 1fr / minmax(0, max(48rem, (100dvh - 7rem) * 1.32)) 23.5rem;
   gap: 0.9rem 1.1rem;
   justify-content: center;
   align-items: start;

@@ -3,7 +3,7 @@ import ../rules/grove { Plot }
 import ../rules/palm { Palm }
 
 pub const width = 1000.0
-pub const height = 740.0
+pub const height = 756.0
 
 // A place on the ground. What's further away is drawn smaller.
 pub data Spot { x: F64, y: F64, scale: F64 }

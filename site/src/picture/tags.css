@@ -17,9 +17,11 @@
   color: #6d4a22;
 }
 
+/* Plots are 17.6cqw apart at the closest. */
 .tag {
   display: flex;
   width: max-content;
+  max-width: 17cqw;
   margin-top: 1.5cqw;
   border-radius: 7px;
   background: rgb(255 250 240 / 0.94);
@@ -30,8 +32,8 @@
 }
 
 .tag.selected { outline: 2px solid var(--ink); }
-.name { display: grid; grid-template-columns: auto auto; gap: 2px 0.25em; align-content: center; padding: 0.25em 0.45em; min-height: 24px; }
-.title { max-width: 9.4cqw; white-space: nowrap; overflow: hidden; text-overflow: ellipsis; }
+.name { display: grid; grid-template-columns: minmax(0, auto) auto; flex: 1; min-width: 0; gap: 2px 0.25em; align-content: center; padding: 0.25em 0.45em; min-height: 24px; }
+.title { white-space: nowrap; overflow: hidden; text-overflow: ellipsis; }
 .female { color: var(--rust); }
 .male { color: #7a5c00; }
 
@@ -43,6 +45,7 @@
   display: flex;
   align-items: center;
   justify-content: center;
+  flex: none;
   gap: 0;
   width: auto;
   min-width: 26px;
@@ -56,10 +59,12 @@
 .sluice :global(svg) { width: 1em; height: 1em; }
 .sluice[aria-pressed="true"] :global(svg) { fill: currentColor; }
 
-/* It sits low on the crown, clear of the row of tags behind and of the flowers. */
+/* It sits low on the crown, clear of the row of tags behind and of the flowers. On a short palm it
+   stands on the ground instead, since the palm's own tag is below that. */
 .climb {
+  --drop: 1.9cqw;
   width: max-content;
-  margin-top: 1.9cqw;
+  translate: 0 min(var(--drop), var(--trunk) - 100%);
   padding: 0.3em 0.9em;
   border: 2px solid #fff;
   border-radius: 2em;
@@ -86,4 +91,5 @@
   .title, .sluice { display: none; }
   .tag { margin-top: 0.6cqw; }
   .name { grid-template-columns: minmax(2em, auto); gap: 0; min-height: 0; padding: 0.15em 0.3em; text-align: center; }
+  .climb { --drop: 3cqw; padding-inline: 0.4em; }
 }

@@ -39,9 +39,11 @@ pub view ClimbButtons() {
   for (plot, palm, nature) in @game.grove.in_bloom() key plot {
     if not palm.is_open(@game.today()) { continue }
     is_male = nature.sex == :male
-    <Pin spot={crown_of(plot, palm)}>
+    crown = crown_of(plot, palm)
+    <Pin spot={crown}>
       <button
         class="plain climb"
+        style.--trunk="{(spot_of(plot).y - crown.y) / width * 100.0}cqw"
         class.gather={is_male}
         class.closing={@game.week == nature.timing.closes}
         aria-label={if is_male { "Gather from plot {plot + 1}" } else { "Dust plot {plot + 1}" }}

@@ -1,6 +1,6 @@
 import json
 import random
-import test_tabs { BoundingBox, css, open_tab }
+import test_tabs { BoundingBox, css, open_blank_tab }
 import ../gestures { open_game, text }
 import ../rules/game { Game, Planted, garden_of }
 import ../rules/grove { plot_count }
@@ -31,9 +31,9 @@ test "on a phone, two young males and a seedling in the bottom row can be read a
     Planted { plot: 9, age: 2, nature: male },
   ])))
   tab.resize(each(360, 390), 800)
-  buttons = tab.bounding_boxes(css(".climb"))
   for (plot, title, traits) in [(13, "No. 1", "♂3"), (14, "No. 2", "♂6")] {
     tag = tab.bounding_box(css("[data-tag='{plot}']"))
+    buttons = tab.bounding_boxes(css(".climb"))
     expect text(tab, "[data-tag='{plot}'] b") == traits and not buttons.any(it => it.overlaps(tag))
     tab.tap("{title}, plot {plot}")
     expect text(tab, "#plot-card h2") == title
@@ -82,9 +82,10 @@ const windows = [
 ]
 
 test "from 360 pixels up, no tag or button is cut off or lies on another, in any garden" {
-  set_time_limit(3m)
-  tab = open_tab("/")
-  tab.set_reduced_motion(true)  // Swaying palms only slow the test.
+  set_time_limit(5m)
+  tab = open_blank_tab()
+  tab.add_touch_screen()  // Buttons are at their largest with one.
+  tab.visit("/")
   var faults = Set<Text>()
   for game in crowded_gardens() {
     tab.store(:unsent, "oasis", json.encode(game))
@@ -92,8 +93,8 @@ test "from 360 pixels up, no tag or button is cut off or lies on another, in any
     for (across, down) in windows {
       tab.resize(across, down)
       stage = tab.bounding_box(css(".stage"))
-      boxes = tab.bounding_boxes(css(".tag, .climb"))
-      expect boxes.size == plot_count + game.grove.count(palm => palm.is_open(game.today()))
+      boxes = tab.bounding_boxes(css(".stage button"))
+      expect boxes.size >= plot_count + game.grove.count(palm => palm.is_open(game.today()))
       for i, box in boxes {
         if not is_inside(box, stage) { faults.add("cut off in {game.season.name} at {across}") }
         if boxes[..i].any(it => it.overlaps(box)) {
