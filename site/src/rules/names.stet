@@ -5,6 +5,19 @@ import ./nature { Hue, Nature, Variety }
 const male_names: List<Text> = [
   "The Sentinel", "Dustbeard", "The Uncle", "Tall Yusuf", "The Herald", "Lamplighter",
   "The Piper", "Longshadow", "The Drover", "Wind’s Friend", "The Miller", "Goldbeard",
+  "The Ferryman", "Sandpiper", "The Weaver", "Noonshade", "The Envoy", "Stargazer",
+  "The Potter", "Well Keeper", "The Elder", "Dunewalker", "The Minstrel", "Dawn Caller",
+  "The Tinker", "Saltbeard", "The Pilgrim", "Crow’s Perch", "The Shepherd", "Rainmaker",
+  "The Suitor", "Gatekeeper", "The Falconer", "Broadback", "The Scribe", "Moth’s Lantern",
+]
+
+// These pair up to make more like Tall Yusuf, so that no game runs out.
+const manners: List<Text> = [
+  "Old", "Quiet", "Proud", "Dusty", "Lanky", "Patient", "Honest", "Sleepy", "Stubborn", "Merry",
+]
+
+const men: List<Text> = [
+  "Hamid", "Omar", "Tariq", "Musa", "Bashir", "Karim", "Nabil", "Faris", "Jamil", "Harun",
 ]
 
 const endings: List<Text> = [
@@ -20,7 +33,10 @@ table beginnings(hue: Hue) -> (Str, Str) {
 }
 
 fn candidates(variety: Variety) -> List<Text> {
-  if variety.nature.sex == :male { return male_names }
+  if variety.nature.sex == :male {
+    return male_names + men.flat_map(man => manners.map(manner => "{manner} {man}"))
+  }
+
   (one, other) = beginnings(variety.nature.hue)
   endings.flat_map(ending => ["{one} {ending}", "{other} {ending}"])
 }
@@ -39,5 +55,21 @@ test "a suggested name is always free" (nature: Nature) {
     book.record_sowing(:wild, 1)
     book.record_flowering(variety)
     book.name(number, suggest_name(book, variety))
+  }
+}
+
+// No game has more males than this, since each holds one of 14 plots for seven years of the 63.
+test "every male of a game is offered a real name of his own" {
+  var book = Book(), names = Set<Text>()
+  nature = Nature { sex: :male, sweetness: 3, bounty: 4, timing: :middle, hue: :red }
+  for number in 1..=14 * 63 / 7 {
+    variety = Variety { number, nature }
+    book.record_sowing(:wild, 1)
+    book.record_flowering(variety)
+    name = suggest_name(book, variety)
+    expect name.char_count() <= 16 and not name.bytes.any(it => it.is_digit())
+    expect not names.has(name)
+    names.add(name)
+    book.name(number, name)
   }
 }
