@@ -2,8 +2,22 @@
 .pouches:empty { display: none; }
 .pouches [aria-pressed="true"] { border-color: #b98a00; background: #ffe58a; color: var(--ink); }
 
-.blooms { display: grid; gap: 0.3rem; margin: 0; padding: 0; list-style: none; font-size: 0.92rem; }
-.blooms li { display: grid; grid-template-columns: 1fr 6rem 3.8rem; gap: 0.6rem; align-items: center; margin: 0; }
+.blooms { display: grid; margin: 0 -0.4rem; padding: 0; list-style: none; font-size: 0.92rem; }
+.blooms li { margin: 0; }
+
+.blooms button {
+  display: grid;
+  grid-template-columns: 1fr 6rem 3.8rem;
+  gap: 0.6rem;
+  align-items: center;
+  width: 100%;
+  padding: 0.2rem 0.4rem;
+  border-radius: 7px;
+  text-align: start;
+}
+
+.blooms button:hover { background: #fff5df; }
+.blooms [aria-pressed="true"] { box-shadow: inset 0 0 0 2px var(--ink); }
 .who { overflow: hidden; text-overflow: ellipsis; white-space: nowrap; }
 .blooms small { text-align: end; }
 

@@ -56,25 +56,28 @@ view BloomRow(plot: Plot, palm: Palm, nature: Nature) {
   live week = session.game.week
 
   <li class={nature.sex.name} class.done={palm.bloom is not :flowering(_)}>
-    <span class="who">
-      <b>"{words.sex_sign(nature.sex)}{nature.sweetness} "</b>
-      {session.game.book.title(palm.number())}
-    </span>
-    <span
-      class="weeks"
-      role="img"
-      aria-label="Weeks {nature.timing.opens} and {nature.timing.closes}"
-    >
-      for each_week in 1..=bloom_weeks {
-        <i
-          class.open={nature.timing.opens <= each_week <= nature.timing.closes}
-          class.now={each_week == @week}
-        ></i>
-      }
-    </span>
-    <small class.alarm={palm.bloom is :flowering(_) and @week == nature.timing.closes}>
-      {state_of(palm, nature, @week)}
-    </small>
+    <button class="plain" aria-pressed={session.selected == plot} on.click={session.select(plot)}>
+      <span class="who">
+        <b>"{words.sex_sign(nature.sex)}{nature.sweetness} "</b>
+        {session.game.book.title(palm.number())}
+      </span>
+      <span
+        class="weeks"
+        role="img"
+        aria-label="Weeks {nature.timing.opens} and {nature.timing.closes}"
+      >
+        for each_week in 1..=bloom_weeks {
+          <i
+            class.open={nature.timing.opens <= each_week <= nature.timing.closes}
+            class.now={each_week == @week}
+          ></i>
+        }
+      </span>
+      <small class.alarm={palm.bloom is :flowering(_) and @week == nature.timing.closes}>
+        {state_of(palm, nature, @week)}
+      </small>
+      <span class="sr-only">", in plot {plot + 1}"</span>
+    </button>
   </li>
 }
 

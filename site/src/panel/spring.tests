@@ -123,3 +123,40 @@ test "the chart of blooms marks each palm's weeks, and this one" {
   )
   expect count_by_week == [(0, 0), (2, 0), (3, 3), (1, 0)]
 }
+
+// A spring in which the only palms are Red Finger's three offshoots, in plots 1, 7 and 11.
+fn with_three_copies() -> Game {
+  var game = Game(1)
+  for plot in [1, 3, 6, 12] { game.play(:fell(plot)) }
+  game.play(:transplant(7, 0))
+  idle_until(edit game, 2)
+  game.play(:transplant(7, 6))
+  idle_until(edit game, 4)
+  game.play(:transplant(7, 10))
+  game.play(:fell(7))
+  idle_until(edit game, 8)
+  game.play(:begin_spring)
+  game
+}
+
+test "a row of the blooms selects its own palm, by mouse, tap or key, and takes no climb" {
+  way = each("click", "tap", "enter", "space")
+  tab = open_game(with_three_copies())
+  expect text(tab, ".blooms .who") == "♀3 Red Finger | ♀3 Red Finger | ♀3 Red Finger"
+  for i, plot in [1, 7, 11] {
+    row = css(".blooms li:nth-child({i + 1}) button")
+    match way {
+      "click" => tab.click(row)
+      "tap" => tab.tap(row)
+      else => tab.press_in(row, way)
+    }
+
+    expect tab.attribute(css(".tag.selected"), "data-tag") == "{plot}"
+    expect tab.count(css("[data-plot='{plot}'] .basin.selected")) == 1
+    expect tab.attribute(css("#plot-card"), "aria-label") == "Plot {plot}"
+    expect tab.attribute(row, "aria-pressed") == "true"
+    expect tab.count(css(".blooms [aria-pressed=true]")) == 1
+  }
+
+  expect text(tab, "#climbs") == "Week 1 of 4, with 3 climbs left." and tab.is_disabled("Undo")
+}
