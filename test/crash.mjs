@@ -17,8 +17,7 @@ function garden() {
 // Starts a browser whose disk has the garden of year 5, as the first release of the page saved it.
 async function startInYear5(start) {
   const first = await start();
-  await first.visit("/blank");
-  await first.run((save) => localStorage.setItem("oasis", save), year5);
+  await first.replaceStorage({ oasis: year5 });
   await first.quit();
   const browser = await start();
   await browser.openGame();

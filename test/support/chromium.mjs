@@ -99,6 +99,13 @@ class Browser {
     await this.until(() => !window.isLeaving && document.readyState === "complete");
   }
 
+  // Leaves the site with nothing stored but these texts, in its local storage.
+  async replaceStorage(texts) {
+    await this.visit("/blank");
+    await this.send("Storage.clearDataForOrigin", { origin: this.#origin, storageTypes: "all" });
+    await this.run((texts) => void Object.assign(localStorage, texts), texts);
+  }
+
   async openGame() {
     await this.visit("/");
     await this.until(() => document.querySelector("#year") !== null);
