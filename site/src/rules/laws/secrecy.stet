@@ -1,8 +1,10 @@
 // A seedling's nature is hidden until it flowers.
 import ../game { Game, Move }
-import ../grove { Grove, plot_count }
+import ../grove { Grove, Plot, plot_count }
 import ../harvest { pick }
 import ../palm { Palm, look_alike }
+import ../seen { see, see_plot }
+import ../valley { Village }
 import ./moves
 
 // A seedling shows itself only by flowering, with all its waiting done.
@@ -42,6 +44,35 @@ spec fn shows_a_seedling(game: Game, move: Move) -> Bool {
   move == :begin_spring and any plot in game.grove.plots {
     plot is some(palm) and not palm.is_known and palm.is_watered and palm.years_to_go == 0
   }
+}
+
+// The page is given the very same thing, whatever the hidden seedlings are. Of a game's luck, it's
+// told only the droughts so far and next year's.
+pub proof fn nothing_seen_tells(a: Game, b: Game) {
+  require games_look_alike(a, b) and a.chronicle == b.chronicle
+  require every year in 1..=a.year + 1 { a.is_drought(year) == b.is_drought(year) }
+  claim see(a) == see(b)
+
+  prove every plot in 0..plot_count { see_plot(a, plot) == see_plot(b, plot) } by {
+    plots_are_seen_alike(a, b, plot)
+  }
+
+  prove see(a).plots == see(b).plots
+  prove a.grove.water_need() == b.grove.water_need()
+  prove a.usual_flow() == b.usual_flow()
+  prove a.flow() == b.flow()
+  prove a.seeds() == b.seeds()
+  prove see(a).droughts == see(b).droughts
+}
+
+proof fn plots_are_seen_alike(a: Game, b: Game, plot: Plot) {
+  require games_look_alike(a, b)
+  claim see_plot(a, plot) == see_plot(b, plot)
+
+  prove every village in Village.all { a.can_give(plot, village) == b.can_give(plot, village) }
+  prove see_plot(a, plot)?.wanted_by == see_plot(b, plot)?.wanted_by
+  prove see_plot(a, plot)?.can_be_copied == see_plot(b, plot)?.can_be_copied
+  prove see_plot(a, plot)?.winters_of_youth == see_plot(b, plot)?.winters_of_youth
 }
 
 // A refusal gives nothing away. Luck also picks the droughts, which the player is told of.

@@ -1,0 +1,107 @@
+// A game as the player sees it, which is all that the page is given. It holds neither a hidden
+// nature nor the luck that picks them, and laws/secrecy.stet proves that it doesn't depend on
+// those.
+import ./book { Book }
+import ./calendar { Year, last_year }
+import ./chronicle { Event, Happening }
+import ./game { Game, Pouch, Season }
+import ./grove { Plot, plot_count }
+import ./harvest { Picking }
+import ./nature { Nature, Variety, Week }
+import ./palm { Bloom, end_of_youth }
+import ./seeds { Seed }
+import ./valley { Gift, Village }
+import ./works { Works }
+
+pub data SeenPalm {
+  number: Int,
+  // This is none for a seedling that hasn't flowered.
+  variety: Variety?,
+  age: Int,
+  years_to_go: Int,
+  times_flowered: Int,
+  is_grown: Bool,
+  is_old: Bool,
+  is_watered: Bool,
+  water_need: Int,
+  thirst: Int,
+  will_flower: Bool,
+  bloom: Bloom,
+  is_open: Bool,
+  crop: Int,
+  offshoots: Int,
+  can_be_copied: Bool,
+  // The winters that are left in which an offshoot could be taken.
+  winters_of_youth: Int,
+  // The villages that would take one now.
+  wanted_by: List<Village>,
+}
+
+pub data SeenGame {
+  plots: List<SeenPalm?>,
+  book: Book,
+  chronicle: List<Happening>,
+  year: Year,
+  season: Season,
+  week: Week,
+  climbs_left: Int,
+  pouches: List<Pouch>,
+  pickings: List<Picking>,
+  seeds: List<Seed>,
+  gifts: List<Gift>,
+  works: Works,
+  silver: Int,
+  earnings: List<Int>,
+  water_need: Int,
+  flow: Int,
+  usual_flow: Int,
+  // Whether each year is dry, from the first as far as next year's forecast.
+  droughts: List<Bool>,
+}
+
+pub fn see(game: Game) -> SeenGame {
+  SeenGame {
+    plots: List.filled_by(plot_count, plot => see_plot(game, plot)),
+    book: game.book,
+    chronicle: game.chronicle,
+    year: game.year,
+    season: game.season,
+    week: game.week,
+    climbs_left: game.climbs_left(),
+    pouches: game.pouches,
+    pickings: game.pickings,
+    seeds: game.seeds(),
+    gifts: game.gifts,
+    works: game.works,
+    silver: game.silver,
+    earnings: game.earnings,
+    water_need: game.grove.water_need(),
+    flow: game.flow(),
+    usual_flow: game.usual_flow(),
+    droughts: List.filled_by(min(game.year + 1, last_year), i => game.is_drought(i + 1)),
+  }
+}
+
+pub fn see_plot(game: Game, plot: Plot) -> SeenPalm? {
+  palm = try game.grove.plots[plot]
+  SeenPalm {
+    number: palm.number(),
+    variety: palm.known(),
+    age: palm.age,
+    years_to_go: palm.years_to_go,
+    times_flowered: palm.times_flowered,
+    is_grown: palm.is_grown(),
+    is_old: palm.is_old(),
+    is_watered: palm.is_watered,
+    water_need: palm.water_need(),
+    thirst: palm.thirst,
+    will_flower: palm.will_flower(),
+    bloom: palm.bloom,
+    is_open: palm.is_open(game.today()),
+    crop: palm.crop(),
+    offshoots: palm.offshoots,
+    can_be_copied: game.can_copy(palm),
+    winters_of_youth: game.at_next_cutting(palm).map(it => max(0, end_of_youth - it.age)) else 0,
+    wanted_by: Village.all.filter(village => game.can_give(plot, village)),
+  }
+}
