@@ -10,6 +10,7 @@ import ./rules/legacy { lifework, standings }
 import ./rules/nature { Nature }
 import ./rules/playing { careless_move, idle_until, make_rounds, play_well_until }
 import ./rules/rounds { has_climb_to_make, next_in_round }
+import ./rules/seen { see }
 import ./rules/valley { Village }
 import ./telling { tell_advice, tell_event }
 
@@ -26,13 +27,14 @@ const dud = Nature {
 }
 
 fn all_that_is_told(game: Game) -> List<Text> {
+  seen = see(game)
   [
     json.encode(disguised(game, dud)),
-    advise(game).map(advice => tell_advice(game, advice)).join(" "),
-    game.news().map(event => tell_event(game.book, event)).join(" "),
-    "{standings(game)} {Gardener.all.map(gardener => lifework(game, gardener))}",
-    "{Village.all.map(village => game.best_donor(village))} {game.seeds()}",
-    "{game.grove.water_need()} {game.flow()} {next_in_round(game)} {has_climb_to_make(game)}",
+    advise(seen).map(advice => tell_advice(seen, advice)).join(" "),
+    seen.news().map(event => tell_event(game.book, event)).join(" "),
+    "{standings(seen)} {Gardener.all.map(gardener => lifework(seen, gardener))}",
+    "{Village.all.map(village => seen.best_donor(village))} {game.seeds()}",
+    "{game.grove.water_need()} {game.flow()} {next_in_round(seen)} {has_climb_to_make(seen)}",
   ]
 }
 

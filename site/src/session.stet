@@ -8,6 +8,7 @@ import ./rules/game { Game, Move }
 import ./rules/grove { Plot }
 import ./rules/nature { bloom_weeks }
 import ./rules/rounds { best_pouch, next_in_round }
+import ./rules/seen { see }
 
 // This is the game until there's one that has been saved.
 var first_game = fresh_game()
@@ -27,7 +28,7 @@ live saved =
 live has_new_save: Bool = @saved.found is not none or @saved.is_unreadable
 var history = undo.History<Game>.new()
 
-pub live game = @saved.value
+pub live game = see(@saved.value)
 
 pub live is_save_unreadable = if @has_new_save {
   @saved.is_unreadable
@@ -64,7 +65,7 @@ pub live pouch = if @chosen_pouch is some(i) and (@game.pouches.get(i)?.pinches 
 }
 
 pub live can_go_on = match @game.season {
-  :winter => @game.grove.water_need() <= @game.flow()
+  :winter => @game.water_need <= @game.flow
   :spring | :autumn => true
   :ended => false
 }
@@ -97,7 +98,7 @@ pub fn choose_pouch(index: Int) { @chosen_pouch = index }
 // since it was drawn.
 pub fn play(move: Move) {
   if catch_up() { return }
-  before = copy @game
+  (earlier, before) = (copy @saved.value, copy @game)
   @saved.change(it => it.play(move)) catch _ {
     toasts.show("That can’t be done now.", kind: :warning)
     return
@@ -108,7 +109,7 @@ pub fn play(move: Move) {
   if @game.year != before.year or @game.newcomers() != before.newcomers() {
     @history.clear()
   } else {
-    @history.record(before)
+    @history.record(earlier)
   }
 
   if gardener_in(@game.year) != gardener_in(before.year) { @leaving = gardener_in(before.year) }
@@ -123,10 +124,10 @@ pub fn play(move: Move) {
 // A tab that was frozen may have missed another's moves. This returns true if it had, and whatever
 // the player asked for is then dropped, since it was meant for a garden that's no longer there.
 fn catch_up() -> Bool {
-  shown = copy @game
+  shown = copy @saved.value
   @saved.read_again()
   @old_save.read_again()
-  if @game == shown { return false }
+  if @saved.value == shown { return false }
   toasts.show("The garden has changed in another tab, so that wasn’t done.", kind: :warning)
   true
 }
@@ -134,7 +135,7 @@ fn catch_up() -> Bool {
 pub fn take_back() {
   if catch_up() { return }
   pass_year.stop()
-  var earlier = copy @game
+  var earlier = copy @saved.value
   if @history.undo(edit earlier) { @saved.set(earlier) }
   @climbing = none
 }

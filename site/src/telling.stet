@@ -2,8 +2,8 @@
 import ./rules/advice { Advice }
 import ./rules/book { Book }
 import ./rules/chronicle { Event }
-import ./rules/game { Game }
 import ./rules/grove { Plot }
+import ./rules/seen { SeenGame }
 
 pub fn tell_event(book: Book, event: Event) -> Text {
   match event {
@@ -28,10 +28,9 @@ fn discovery(book: Book, number: Int) -> Text {
   ", a {nature.sex.name} of sweetness {nature.sweetness}"
 }
 
-pub fn tell_advice(game: Game, advice: Advice) -> Text {
+pub fn tell_advice(game: SeenGame, advice: Advice) -> Text {
   match advice {
-    :drought =>
-      "Drought! The spring gives {game.flow()} shares, and not its usual {game.usual_flow()}."
+    :drought => "Drought! The spring gives {game.flow} shares, and not its usual {game.usual_flow}."
     :drought_next_year => "The old signs say that next year will bring drought."
     :will_die_of_thirst(plot) => "{title_at(game, plot)} will die if it’s left dry again."
     :could_be_watered(plot) => "{title_at(game, plot)} is dry, and there’s water to spare."
@@ -47,6 +46,6 @@ pub fn tell_advice(game: Game, advice: Advice) -> Text {
   }
 }
 
-fn title_at(game: Game, plot: Plot) -> Text {
-  if game.grove.plots[plot] is some(palm) { game.book.title(palm.number()) } else { "" }
+fn title_at(game: SeenGame, plot: Plot) -> Text {
+  if game.plots[plot] is some(palm) { game.book.title(palm.number) } else { "" }
 }

@@ -1,9 +1,10 @@
 // How the page speaks of palms and stones.
 import ./rules/book { Book }
-import ./rules/game { Game }
+import ./rules/game { Season }
 import ./rules/nature { Nature, Sex, Timing }
-import ./rules/palm { Palm, end_of_youth, lifespan }
+import ./rules/palm { lifespan }
 import ./rules/seeds { Seed }
+import ./rules/seen { SeenPalm }
 
 pub table sex_sign(sex: Sex) -> Str {
   :female => "♀"
@@ -50,7 +51,7 @@ pub fn seed_promise(seed: Seed) -> Text {
   "{parents}Sweetness {least} to {most}" + (if seed.may_be_hardy() { ", may be hardy" } else { "" })
 }
 
-pub fn flowering_outlook(palm: Palm) -> Text {
+pub fn flowering_outlook(palm: SeenPalm) -> Text {
   if palm.years_to_go > 0 {
     return "Flowers after {palm.years_to_go.with_noun("more watered year", "more watered years")}"
   }
@@ -58,25 +59,24 @@ pub fn flowering_outlook(palm: Palm) -> Text {
   if palm.is_watered { "Flowers this spring" } else { "Flowers once it has water" }
 }
 
-pub fn offshoot_outlook(game: Game, palm: Palm) -> Text {
+pub fn offshoot_outlook(palm: SeenPalm, season: Season) -> Text {
   if palm.offshoots == 0 {
-    return if game.can_copy(palm) {
+    return if palm.can_be_copied {
       "None just now, more to come"
     } else {
       "None, and no more will come"
     }
   }
 
-  winters = game.at_next_cutting(palm).map(it => end_of_youth - it.age) else 0
-  match winters {
+  match palm.winters_of_youth {
     0 => "{palm.offshoots}, but it’s too late to take any"
-    1 if game.season == :winter => "{palm.offshoots} ready, this is the last winter"
+    1 if season == :winter => "{palm.offshoots} ready, this is the last winter"
     1 => "{palm.offshoots} ready, next winter is the last"
-    else => "{palm.offshoots} ready, {winters} winters left"
+    winters => "{palm.offshoots} ready, {winters} winters left"
   }
 }
 
-pub fn age_words(palm: Palm) -> Text {
+pub fn age_words(palm: SeenPalm) -> Text {
   age = palm.age.with_noun("year", "years")
-  if palm.is_old() { "{age}, failing, falls at {lifespan}" } else { age }
+  if palm.is_old { "{age}, failing, falls at {lifespan}" } else { age }
 }

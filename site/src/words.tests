@@ -1,6 +1,8 @@
+import ./rules/game { Game }
 import ./rules/grove { Plot }
 import ./rules/legacy { Fate, standings }
 import ./rules/playing { make_rounds }
+import ./rules/seen { see }
 
 const red_finger: Plot = 7
 
@@ -30,7 +32,7 @@ fn winters_with_a_cut(take game: Game) -> Int {
 }
 
 fn expect_true_outlook(game: Game) {
-  palm = game.grove.plots[red_finger] else return
+  palm = see(game).plots[red_finger] else return
   winters = winters_with_a_cut(game)
   expected: Text = match (palm.offshoots, winters) {
     (0, 0) => "None, and no more will come"
@@ -41,8 +43,8 @@ fn expect_true_outlook(game: Game) {
     (count, _) => "{count} ready, {winters} winters left"
   }
 
-  expect offshoot_outlook(game, palm) == expected
-  expect standings(game)[2].fate == if winters > 0 { Fate.thriving } else { Fate.fading }
+  expect offshoot_outlook(palm, game.season) == expected
+  expect standings(see(game))[2].fate == if winters > 0 { Fate.thriving } else { Fate.fading }
 }
 
 test "what's said of a palm's offshoots comes true, in any season and after any care" (

@@ -8,7 +8,7 @@ import ../words
 
 pub view Planting(plot: Plot) {
   live game = session.game
-  live parents = @game.grove.palms().filter(it => it.1.offshoots > 0)
+  live parents = @game.palms().filter(it => it.1.offshoots > 0)
 
   <h3>
     "Copy a palm" <small>"A sure thing, in {years_to_flower - offshoot_head_start} years"</small>
@@ -18,7 +18,7 @@ pub view Planting(plot: Plot) {
   }
   <ul class="choices offshoots">
     for (from, parent) in @parents key from {
-      variety = parent.known() else continue
+      variety = parent.variety else continue
       <Choice
         label="Plant an offshoot from plot {from + 1}"
         title={@game.book.title(variety.number)}
@@ -31,7 +31,7 @@ pub view Planting(plot: Plot) {
   </ul>
   <h3>"Sow a stone" <small>"A gamble, in {years_to_flower} years"</small></h3>
   <ul class="choices stones">
-    for i, seed in @game.seeds() key i {
+    for i, seed in @game.seeds key i {
       title = words.seed_title(@game.book, seed)
       <Choice
         label="Sow {title}"

@@ -1,23 +1,23 @@
 // The card for the plot that's selected.
 import icons { Icon }
 import ../rules/grove { Plot }
-import ../rules/palm { Palm, deadly_thirst }
-import ../rules/valley { Village }
+import ../rules/palm { deadly_thirst }
+import ../rules/seen { SeenPalm }
 import ../session
 import ../traits { Emblem, Traits }
 import ../words
 import ./planting { Planting }
 
 pub view PlotCard(plot: Plot) {
-  live palm = session.game.grove.plots[plot]
+  live palm = session.game.plots[plot]
 
   <section id="plot-card" class="leaf" aria-label="Plot {plot + 1}" tabindex="-1" autofocus>
     <header>
       if @palm is some(palm) {
-        <Emblem nature={palm.known()?.nature}/>
+        <Emblem nature={palm.variety?.nature}/>
         <hgroup>
-          <h2>{session.game.book.title(palm.number())}</h2>
-          <p>"{sex_words(palm)} · {words.origin(session.game.book, palm.number())}"</p>
+          <h2>{session.game.book.title(palm.number)}</h2>
+          <p>"{sex_words(palm)} · {words.origin(session.game.book, palm.number)}"</p>
         </hgroup>
       } else {
         <h2>"An empty plot"</h2>
@@ -31,9 +31,9 @@ pub view PlotCard(plot: Plot) {
       if session.game.season == :winter { <Sluice plot={plot} palm={palm}/> }
       <div class="row">
         if session.game.season == :winter { <Care plot={plot} palm={palm}/> }
-        if palm.is_known and session.game.season != :ended {
-          <button on.click={session.begin_naming(palm.number())}>
-            if session.game.book.is_named(palm.number()) { "Rename" } else { "Name it" }
+        if palm.variety is not none and session.game.season != :ended {
+          <button on.click={session.begin_naming(palm.number)}>
+            if session.game.book.is_named(palm.number) { "Rename" } else { "Name it" }
           </button>
         }
       </div>
@@ -45,17 +45,17 @@ pub view PlotCard(plot: Plot) {
   </section>
 }
 
-fn sex_words(palm: Palm) -> Str {
-  variety = palm.known() else return "Sex unknown"
+fn sex_words(palm: SeenPalm) -> Str {
+  variety = palm.variety else return "Sex unknown"
   if variety.nature.sex == :female { "Female" } else { "Male" }
 }
 
-view Facts(palm: Palm) {
+view Facts(palm: SeenPalm) {
   <dl class="facts">
-    if palm.known() is some(variety) { <Traits nature={variety.nature}/> }
+    if palm.variety is some(variety) { <Traits nature={variety.nature}/> }
     <div><dt>"Age"</dt><dd>{words.age_words(palm)}</dd></div>
-    if palm.is_grown() {
-      <div><dt>"Offshoots"</dt><dd>{words.offshoot_outlook(session.game, palm)}</dd></div>
+    if palm.is_grown {
+      <div><dt>"Offshoots"</dt><dd>{words.offshoot_outlook(palm, session.game.season)}</dd></div>
     } else {
       <div><dt>"Growing"</dt><dd>{words.flowering_outlook(palm)}</dd></div>
     }
@@ -67,7 +67,7 @@ view Facts(palm: Palm) {
   </dl>
 }
 
-view Sluice(plot: Plot, palm: Palm) {
+view Sluice(plot: Plot, palm: SeenPalm) {
   <label>
     <input
       type="checkbox"
@@ -75,12 +75,12 @@ view Sluice(plot: Plot, palm: Palm) {
       checked={palm.is_watered}
       on.change={session.play(:water(plot, checked))}
     />
-    "Give it {palm.water_need().with_noun("share", "shares")} of water"
+    "Give it {palm.water_need.with_noun("share", "shares")} of water"
   </label>
 }
 
-view Care(plot: Plot, palm: Palm) {
-  live free_plot = session.game.grove.first_empty_plot()
+view Care(plot: Plot, palm: SeenPalm) {
+  live free_plot = session.game.first_empty_plot()
 
   if palm.offshoots > 0 {
     <button
@@ -91,7 +91,7 @@ view Care(plot: Plot, palm: Palm) {
       if @free_plot is none { "No plot is free" } else { "Plant an offshoot" }
     </button>
   }
-  for village in Village.all.filter(it => session.game.can_give(plot, it)) {
+  for village in palm.wanted_by {
     <button on.click={session.play(:give(plot, village))}>
       <Icon name={icons.gift}/>"Give one to {village.title}"
     </button>

@@ -1,20 +1,20 @@
 // Spring's work: carrying pollen from the males to the females, a week at a time.
 import ../rules/grove { Plot }
 import ../rules/nature { Nature, bloom_weeks }
-import ../rules/palm { Palm }
+import ../rules/seen { SeenPalm }
 import ../session
 import ../words
 
 pub view Climbs() {
   <p id="climbs" role="status">
     "Week {session.game.week} of {bloom_weeks}, with "
-    <b>{session.game.climbs_left().with_noun("climb", "climbs")}</b>
+    <b>{session.game.climbs_left.with_noun("climb", "climbs")}</b>
     " left."
   </p>
 }
 
 pub view Blooms() {
-  live blooms = session.game.grove.in_bloom()
+  live blooms = session.game.in_bloom()
 
   <section class="leaf" aria-label="Blooms">
     <h3>
@@ -52,14 +52,14 @@ view Pouches() {
   </div>
 }
 
-view BloomRow(plot: Plot, palm: Palm, nature: Nature) {
+view BloomRow(plot: Plot, palm: SeenPalm, nature: Nature) {
   live week = session.game.week
 
   <li class={nature.sex.name} class.done={palm.bloom is not :flowering(_)}>
     <button class="plain" aria-pressed={session.selected == plot} on.click={session.select(plot)}>
       <span class="who">
         <b>"{words.sex_sign(nature.sex)}{nature.sweetness} "</b>
-        {session.game.book.title(palm.number())}
+        {session.game.book.title(palm.number)}
       </span>
       <span
         class="weeks"
@@ -81,7 +81,7 @@ view BloomRow(plot: Plot, palm: Palm, nature: Nature) {
   </li>
 }
 
-fn state_of(palm: Palm, nature: Nature, week: Int) -> Str {
+fn state_of(palm: SeenPalm, nature: Nature, week: Int) -> Str {
   match palm.bloom {
     :spent => "Gathered"
     :pollinated(_, _) => "Set"

@@ -4,8 +4,8 @@ import ../rules/works { Work }
 import ../session
 
 pub view WaterGauge() {
-  live need = session.game.grove.water_need()
-  live flow = session.game.flow()
+  live need = session.game.water_need
+  live flow = session.game.flow
 
   <div class="gauge" aria-hidden="true">
     for share in 0..max(@need, @flow) {

@@ -1,18 +1,18 @@
 // The gardener, who waits by the spring or clings to the palm that was last climbed.
 import ../rules/calendar { gardener_in, is_gardener_old }
-import ../rules/game { Game }
 import ../rules/grove { Plot }
+import ../rules/seen { SeenGame }
 import ./layout { Spot, crown_of, spot_of }
 
 const poolside = Spot { x: 168.0, y: 452.0, scale: 1.0 }
 
-fn perch(game: Game, climbing: Plot?) -> Spot? {
+fn perch(game: SeenGame, climbing: Plot?) -> Spot? {
   plot = try climbing
-  crown = crown_of(plot, try game.grove.plots[plot])
+  crown = crown_of(plot, try game.plots[plot])
   Spot { ..crown, x: crown.x - 13.0, y: min(crown.y + 58.0, spot_of(plot).y) }
 }
 
-pub view GardenerFigure(game: Game, climbing: Plot?) {
+pub view GardenerFigure(game: SeenGame, climbing: Plot?) {
   live place = perch(game, climbing) else poolside
 
   <g

@@ -1,6 +1,6 @@
 // Where things stand in the picture of the oasis.
 import ../rules/grove { Plot }
-import ../rules/palm { Palm }
+import ../rules/seen { SeenPalm }
 
 pub const width = 1000.0
 pub const height = 756.0
@@ -20,18 +20,17 @@ pub fn spot_of(plot: Plot) -> Spot {
 }
 
 // A palm makes leaves for its first years, and only then a trunk, which slows as it rises.
-pub fn trunk_height(palm: Palm) -> F64 {
+pub fn trunk_height(palm: SeenPalm) -> F64 {
   years = F64(max(0, palm.age - 3))
   4.0 + 165.0 * years / (years + 11.0)
 }
 
-pub fn crown_scale(palm: Palm) -> F64 { min(1.0, 0.34 + 0.075 * F64(palm.age)) }
+pub fn crown_scale(palm: SeenPalm) -> F64 { min(1.0, 0.34 + 0.075 * F64(palm.age)) }
 
-// How far the crown stands to one side of the foot. It's set by the plot, and not by the palm's
-// nature, which a seedling mustn't give away.
-pub fn lean(plot: Plot, palm: Palm) -> F64 { F64(plot * 5 % 7 - 3) * trunk_height(palm) / 34.0 }
+// How far the crown stands to one side of the foot.
+pub fn lean(plot: Plot, palm: SeenPalm) -> F64 { F64(plot * 5 % 7 - 3) * trunk_height(palm) / 34.0 }
 
-pub fn crown_of(plot: Plot, palm: Palm) -> Spot {
+pub fn crown_of(plot: Plot, palm: SeenPalm) -> Spot {
   foot = spot_of(plot)
   Spot {
     x: foot.x + lean(plot, palm) * foot.scale,

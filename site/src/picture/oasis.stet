@@ -1,7 +1,6 @@
 // The picture of the whole oasis.
-import ../rules/game { Game }
 import ../rules/grove { Plot, plot_count }
-import ../rules/palm { Palm }
+import ../rules/seen { SeenGame, SeenPalm }
 import ./gardener { GardenerFigure }
 import ./landscape { Desert, Sky, Spring, Yard }
 import ./layout { height, spot_of, trunk_height, width }
@@ -11,13 +10,13 @@ import ./villages { Villages }
 const golden_angle = 2.4
 const channels = "M84 454Q50 309 130 309H890M128 473H816M80 496Q50 650 130 650H924"
 
-pub view Oasis(game: Game, selected: Plot?, climbing: Plot?, on.select: Plot) {
+pub view Oasis(game: SeenGame, selected: Plot?, climbing: Plot?, on.select: Plot) {
   <svg
     class="oasis {game.season.name}"
     class.drought={game.is_drought(game.year)}
     viewBox="0 0 {width} {height}"
     role="img"
-    aria-label="The oasis, with {game.grove.palms().size.with_noun("palm", "palms")}"
+    aria-label="The oasis, with {game.palms().size.with_noun("palm", "palms")}"
   >
     <defs>
       <radialGradient id="green">
@@ -29,11 +28,11 @@ pub view Oasis(game: Game, selected: Plot?, climbing: Plot?, on.select: Plot) {
     <Desert/>
     <Villages game={game}/>
     <Yard/>
-    for (plot, palm) in game.grove.palms() key plot { <Shade plot={plot} palm={palm}/> }
+    for (plot, palm) in game.palms() key plot { <Shade plot={plot} palm={palm}/> }
     <path class="ditch" d={channels}/>
     <path class="stream" d={channels}/>
     <path class="glints" d={channels}/>
-    <Spring flow={game.flow()}/>
+    <Spring flow={game.flow}/>
     for plot in 0..plot_count {
       <g
         class="plot"
@@ -42,11 +41,8 @@ pub view Oasis(game: Game, selected: Plot?, climbing: Plot?, on.select: Plot) {
         transform={spot_of(plot).transform()}
         on.click={on.select(plot)}
       >
-        <Basin
-          is_wet={game.grove.plots[plot]?.is_watered else false}
-          is_selected={selected == plot}
-        />
-        if game.grove.plots[plot] is some(palm) {
+        <Basin is_wet={game.plots[plot]?.is_watered else false} is_selected={selected == plot}/>
+        if game.plots[plot] is some(palm) {
           <PalmPicture plot={plot} palm={palm} season={game.season} week={game.week}/>
         }
       </g>
@@ -64,11 +60,11 @@ view Basin(is_wet: Bool, is_selected: Bool) {
 }
 
 // Barley, and in time flowers, come up in the shade of a grown palm.
-view Shade(plot: Plot, palm: Palm) {
+view Shade(plot: Plot, palm: SeenPalm) {
   live reach = 20.0 + trunk_height(palm) * 0.8
 
   <g class="undergrowth" transform={spot_of(plot).transform()}>
-    if palm.is_grown() and palm.thirst == 0 {
+    if palm.is_grown and palm.thirst == 0 {
       <ellipse fill="url(#green)" cy="4" rx={@reach * 1.3} ry={@reach * 0.56}/>
       for i in 0..min(palm.times_flowered * 2, 22) {
         angle = F64(i) * golden_angle + F64(plot)

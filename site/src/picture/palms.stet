@@ -2,11 +2,11 @@
 import ../rules/game { Season }
 import ../rules/grove { Plot }
 import ../rules/nature { Nature, Week }
-import ../rules/palm { Palm }
+import ../rules/seen { SeenPalm }
 import ./layout { crown_scale, lean, trunk_height }
 import ./shapes { Crown }
 
-pub view PalmPicture(plot: Plot, palm: Palm, season: Season, week: Week) {
+pub view PalmPicture(plot: Plot, palm: SeenPalm, season: Season, week: Week) {
   live height = trunk_height(palm)
   live top = lean(plot, palm)
 
@@ -14,7 +14,7 @@ pub view PalmPicture(plot: Plot, palm: Palm, season: Season, week: Week) {
     class="palm"
     class.thirsty={palm.thirst == 1}
     class.parched={palm.thirst > 1}
-    class.old={palm.is_old()}
+    class.old={palm.is_old}
   >
     <path class="trunk" d={shapes.trunk(@height, @top)}/>
     <path class="bark" d={shapes.bark(@height, @top)}/>
@@ -22,11 +22,11 @@ pub view PalmPicture(plot: Plot, palm: Palm, season: Season, week: Week) {
       <g class="sway" style.animation-delay="{-plot * 730}ms">
         if palm.age > 18 { <path class="dead" d={shapes.dead_fronds}/> }
         <Fronds crown={crown_for(palm)}/>
-        if palm.known() is some(variety) {
+        if palm.variety is some(variety) {
           if season == :spring {
             <Flowers palm={palm} nature={variety.nature} week={week}/>
           } else {
-            <Bunches count={palm.crop()} nature={variety.nature}/>
+            <Bunches count={palm.crop} nature={variety.nature}/>
           }
         }
       </g>
@@ -43,7 +43,7 @@ const offshoot_places: List<Text> = [
   "translate(0 7) scale(0.36)",
 ]
 
-fn crown_for(palm: Palm) -> Crown {
+fn crown_for(palm: SeenPalm) -> Crown {
   if palm.thirst > 0 { return shapes.wilted_crown }
   if palm.age < 6 { shapes.young_crown } else { shapes.full_crown }
 }
@@ -56,7 +56,7 @@ pub view Fronds(crown: Crown) {
 
 type Stage = sheathed | open | set | faded
 
-fn stage_of(palm: Palm, nature: Nature, week: Week) -> Stage? {
+fn stage_of(palm: SeenPalm, nature: Nature, week: Week) -> Stage? {
   match palm.bloom {
     :resting => none
     :spent => :faded
@@ -66,7 +66,7 @@ fn stage_of(palm: Palm, nature: Nature, week: Week) -> Stage? {
   }
 }
 
-view Flowers(palm: Palm, nature: Nature, week: Week) {
+view Flowers(palm: SeenPalm, nature: Nature, week: Week) {
   stage = stage_of(palm, nature, week) else return
 
   <g class="flowers {stage.name} {nature.sex.name}">

@@ -1,7 +1,8 @@
 // The buttons that lie over the picture, under each plot and on each open bloom.
 import icons { Icon }
 import ../rules/grove { Plot, plot_count }
-import ../rules/palm { Palm, years_to_flower }
+import ../rules/palm { years_to_flower }
+import ../rules/seen { SeenPalm }
 import ../session
 import ../words
 import ./layout { Spot, crown_of, height, spot_of, width }
@@ -16,7 +17,7 @@ pub view Pin(spot: Spot, children: view()) {
 pub view Tags() {
   for plot in 0..plot_count {
     <Pin spot={spot_of(plot)}>
-      if session.game.grove.plots[plot] is some(palm) {
+      if session.game.plots[plot] is some(palm) {
         <PalmTag plot={plot} palm={palm}/>
       } else if session.game.season == :winter {
         <button
@@ -36,8 +37,8 @@ pub view ClimbButtons() {
   live game = session.game
 
   if @game.season != :spring { return }
-  for (plot, palm, nature) in @game.grove.in_bloom() key plot {
-    if not palm.is_open(@game.today()) { continue }
+  for (plot, palm, nature) in @game.in_bloom() key plot {
+    if not palm.is_open { continue }
     is_male = nature.sex == :male
     crown = crown_of(plot, palm)
     <Pin spot={crown}>
@@ -47,7 +48,7 @@ pub view ClimbButtons() {
         class.gather={is_male}
         class.closing={@game.week == nature.timing.closes}
         aria-label={if is_male { "Gather from plot {plot + 1}" } else { "Dust plot {plot + 1}" }}
-        disabled={@game.climbs_left() == 0 or (not is_male and session.pouch is none)}
+        disabled={@game.climbs_left == 0 or (not is_male and session.pouch is none)}
         on.click={session.play(
           if is_male { :gather(plot) } else { :dust(plot, session.pouch else return) }
         )}
@@ -58,8 +59,8 @@ pub view ClimbButtons() {
   }
 }
 
-view PalmTag(plot: Plot, palm: Palm) {
-  live title = session.game.book.title(palm.number())
+view PalmTag(plot: Plot, palm: SeenPalm) {
+  live title = session.game.book.title(palm.number)
 
   <div class="tag" class.selected={session.selected == plot} data-tag={plot + 1}>
     <button
@@ -69,14 +70,14 @@ view PalmTag(plot: Plot, palm: Palm) {
       on.click={session.select(plot)}
     >
       <span class="title">{@title}</span>
-      if palm.known() is some(variety) {
+      if palm.variety is some(variety) {
         <b class={variety.nature.sex.name}>
           "{words.sex_sign(variety.nature.sex)}{variety.nature.sweetness}"
         </b>
       } else {
         <b>"?"</b>
       }
-      if not palm.is_grown() {
+      if not palm.is_grown {
         <span class="growth">
           for year in 0..years_to_flower {
             <i class.done={year < years_to_flower - palm.years_to_go}></i>
@@ -92,7 +93,7 @@ view PalmTag(plot: Plot, palm: Palm) {
         on.click={session.play(:water(plot, not palm.is_watered))}
       >
         if palm.is_watered {
-          for _ in 0..palm.water_need() { <Icon name={icons.droplet}/> }
+          for _ in 0..palm.water_need { <Icon name={icons.droplet}/> }
         } else {
           <Icon name={icons.droplet_off}/>
         }

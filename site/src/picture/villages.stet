@@ -1,10 +1,10 @@
 // The villages on the horizon, where the family's gifts grow.
-import ../rules/game { Game }
+import ../rules/seen { SeenGame }
 import ../rules/valley { Village }
 
 const palm_places = [-19, 20, -28, 29, 3, -37, 38, -9, 12]
 
-pub view Villages(game: Game) {
+pub view Villages(game: SeenGame) {
   for village in Village.all {
     if game.year < village.asks_from { continue }
     palms = game.gift_to(village).map(gift => gift.palms_in(game.year)) else 0

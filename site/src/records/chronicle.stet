@@ -1,6 +1,6 @@
 // The garden's history: a chart of its harvests, and its events from the latest back.
 import ../rules/calendar { Gardener, gardener_in, last_year }
-import ../rules/game { Game }
+import ../rules/seen { SeenGame }
 import ../session
 import ../telling { tell_event }
 
@@ -25,7 +25,7 @@ pub view Chronicle() {
   </ol>
 }
 
-view HarvestChart(game: Game) {
+view HarvestChart(game: SeenGame) {
   live best = game.earnings.max() else 0
   var chosen = 0
   live focused = min(@chosen, game.earnings.size - 1)

@@ -40,15 +40,13 @@ view VillageRow(village: Village) {
           " for {village.wish}, and offers {village.reward} silver"
         </small>
       </span>
-      if @game.season == :winter
-          and @donor is some(plot)
-          and @game.grove.plots[plot] is some(palm) {
+      if @game.season == :winter and @donor is some(plot) and @game.plots[plot] is some(palm) {
         <button
           class="small"
-          aria-label="Give {@game.book.title(palm.number())} to {village.title}"
+          aria-label="Give {@game.book.title(palm.number)} to {village.title}"
           on.click={session.play(:give(plot, village))}
         >
-          "Give {@game.book.title(palm.number())}"
+          "Give {@game.book.title(palm.number)}"
         </button>
       }
     }

@@ -1,8 +1,8 @@
 // The table of named varieties, and what has become of each.
 import fields
 import extra/data_table { column }
-import ../rules/game { Game }
 import ../rules/legacy { Fate, Standing, silver_per_point, standings }
+import ../rules/seen { SeenGame }
 import ../session
 import ../traits { Emblem, Sweetness }
 import ../words
@@ -19,7 +19,7 @@ data Line {
 
 Line is fields.Fields
 
-fn line_for(game: Game, standing: Standing) -> Line {
+fn line_for(game: SeenGame, standing: Standing) -> Line {
   Standing { variety, in_garden, in_valley, fate, shade } = standing
   name = game.book.title(variety.number)
   Line {

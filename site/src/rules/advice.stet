@@ -1,8 +1,8 @@
 // What a gardener would point out in winter. It goes only by what the player can see.
-import ./game { Game }
 import ./grove { Plot }
 import ./nature { Nature, Sex }
-import ./palm { Palm, deadly_thirst, end_of_youth }
+import ./palm { deadly_thirst, end_of_youth }
+import ./seen { SeenGame, SeenPalm }
 import ./valley { Village }
 
 pub type Advice =
@@ -24,23 +24,22 @@ pub fn Advice.is_urgent(self) -> Bool {
 }
 
 // The urgent advice comes first.
-pub fn advise(game: Game) -> List<Advice> {
+pub fn advise(game: SeenGame) -> List<Advice> {
   var advice = about_water(game) + about_pollen(game) + about_offshoots(game)
-  has_spare_water =
-    game.grove.water_need() < game.flow() and game.grove.count(palm => not palm.is_watered) == 0
-  if has_spare_water and game.grove.first_empty_plot() is not none { advice.push(:room_to_plant) }
+  has_spare_water = game.water_need < game.flow and game.palms().all(it => it.1.is_watered)
+  if has_spare_water and game.first_empty_plot() is not none { advice.push(:room_to_plant) }
   advice.sorted_by(it => not it.is_urgent())
 }
 
-fn about_water(game: Game) -> List<Advice> {
+fn about_water(game: SeenGame) -> List<Advice> {
   var advice = List<Advice>()
   if game.is_drought(game.year) { advice.push(:drought) }
   if game.is_drought_coming() { advice.push(:drought_next_year) }
-  spare = game.flow() - game.grove.water_need()
-  for (plot, palm) in game.grove.palms().filter(it => not it.1.is_watered) {
+  spare = game.flow - game.water_need
+  for (plot, palm) in game.palms().filter(it => not it.1.is_watered) {
     if palm.thirst + 1 >= deadly_thirst {
       advice.push(:will_die_of_thirst(plot))
-    } else if palm.water_need() <= spare {
+    } else if palm.water_need <= spare {
       advice.push(:could_be_watered(plot))
     }
   }
@@ -48,27 +47,27 @@ fn about_water(game: Game) -> List<Advice> {
   advice
 }
 
-fn known(game: Game, sex: Sex) -> List<(Plot, Palm, Nature)> {
-  palms = game.grove.palms().filter_map(((plot, palm)) => (plot, palm, (try palm.known()).nature))
+fn known(game: SeenGame, sex: Sex) -> List<(Plot, SeenPalm, Nature)> {
+  palms = game.palms().filter_map(((plot, palm)) => (plot, palm, (try palm.variety).nature))
   palms.filter(it => it.2.sex == sex)
 }
 
-fn about_pollen(game: Game) -> List<Advice> {
+fn about_pollen(game: SeenGame) -> List<Advice> {
   males = known(game, :male)
-  females = known(game, :female).filter(it => it.1.will_flower())
-  first_pollen = males.filter(it => it.1.will_flower()).map(it => it.2.timing.opens).min() else {
+  females = known(game, :female).filter(it => it.1.will_flower)
+  first_pollen = males.filter(it => it.1.will_flower).map(it => it.2.timing.opens).min() else {
     return if females.is_empty() { [] } else { [:no_male] }
   }
 
   var advice =
     females.filter(it => it.2.timing.closes < first_pollen).map(it => Advice.closes_too_early(it.0))
-  if males.all(it => it.1.is_old()) { advice.push(:males_are_failing) }
+  if males.all(it => it.1.is_old) { advice.push(:males_are_failing) }
   advice
 }
 
-fn about_offshoots(game: Game) -> List<Advice> {
+fn about_offshoots(game: SeenGame) -> List<Advice> {
   var advice = List<Advice>()
-  for (plot, palm) in game.grove.palms() {
+  for (plot, palm) in game.palms() {
     if palm.offshoots > 0 and palm.age == end_of_youth - 1 { advice.push(:last_offshoots(plot)) }
   }
 

@@ -1,18 +1,22 @@
 import ./playing { idle_until, make_rounds }
+import ./seen { see }
+import ./game { Game }
 
-test "at the start there's only room to plant" { expect advise(Game(1)) == [Advice.room_to_plant] }
+test "at the start there's only room to plant" {
+  expect advise(see(Game(1))) == [Advice.room_to_plant]
+}
 
 test "a male left dry is missed at once" {
   var game = Game(1)
   game.play(:water(3, false))
-  expect advise(game) == [Advice.no_male, :could_be_watered(3)]
+  expect advise(see(game)) == [Advice.no_male, :could_be_watered(3)]
 }
 
 test "the last winter for offshoots, and for a thirsty palm, are both pointed out" {
   var game = Game(1)
   game.play(:water(6, false))
   idle_until(edit game, 3)
-  expect advise(game)
+  expect advise(see(game))
     == [Advice.will_die_of_thirst(6), :last_offshoots(3), :could_give(7, :two_wells)]
   idle_until(edit game, 4)
   expect game.grove.plots[6] is none and game.grove.plots[3]?.offshoots == 0
@@ -22,9 +26,9 @@ test "a drought is forecast the year before" (seed: Int) {
   var game = Game(seed), was_forecast = false
   for year in 1..=63 {
     idle_until(edit game, year)
-    expect advise(game).has(:drought) == was_forecast
+    expect advise(see(game)).has(:drought) == was_forecast
     expect game.flow() == if was_forecast { game.usual_flow() * 2 / 3 } else { game.usual_flow() }
-    was_forecast = advise(game).has(:drought_next_year)
+    was_forecast = advise(see(game)).has(:drought_next_year)
   }
 
   expect not was_forecast
@@ -36,8 +40,8 @@ test "a female that's said to close too early can't be given fruit, and any othe
     var game = Game(seed)
     game.play(:fell(3))
     idle_until(edit game, 6)
-    if game.grove.water_need() > game.flow() or advise(game).has(:no_male) { continue }
-    is_warned = advise(game).has(:closes_too_early(1))
+    if game.grove.water_need() > game.flow() or advise(see(game)).has(:no_male) { continue }
+    is_warned = advise(see(game)).has(:closes_too_early(1))
     game.play(:begin_spring)
     make_rounds(edit game)
     expect game.pickings.any(it => it.plot == 1) == not is_warned
@@ -50,19 +54,19 @@ test "a female that's said to close too early can't be given fruit, and any othe
 test "a village is announced as it begins to ask, and is offered the sweetest that it wants" {
   var game = Game(1)
   idle_until(edit game, 4)
-  expect advise(game).has(:could_give(7, :two_wells))
+  expect advise(see(game)).has(:could_give(7, :two_wells))
   game.play(:name(4, "Sweeter"))
-  expect advise(game).has(:could_give(1, :two_wells))
+  expect advise(see(game)).has(:could_give(1, :two_wells))
   for year in [15, 16, 17] {
     idle_until(edit game, year)
-    expect advise(game).has(:begins_to_ask(:tamarisk)) == (year == 16)
+    expect advise(see(game)).has(:begins_to_ask(:tamarisk)) == (year == 16)
   }
 }
 
 test "males are said to be failing only when none is in his prime" {
   var game = Game(1)
   idle_until(edit game, 23)
-  expect game.grove.plots[3]?.age == 35 and not advise(game).has(:males_are_failing)
+  expect game.grove.plots[3]?.age == 35 and not advise(see(game)).has(:males_are_failing)
   game.play(:fell(12))
-  expect advise(game).has(:males_are_failing)
+  expect advise(see(game)).has(:males_are_failing)
 }

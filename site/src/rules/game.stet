@@ -126,8 +126,6 @@ pub fn Game.today(self) -> Day { Day { year: @year, week: @week } }
 
 pub fn Game.is_drought(self, year: Int) -> Bool { is_drought(@seed, year) }
 
-pub fn Game.is_drought_coming(self) -> Bool { @year < last_year and @is_drought(@year + 1) }
-
 // Grown palms shade the channels, so less water is lost to the sun.
 pub fn Game.shade_saving(self) -> Int {
   @grove.count(palm => palm.is_grown()) / palms_to_save_a_share
@@ -164,16 +162,6 @@ pub fn Game.seeds(self) -> List<Seed> {
   ranked.map(cross => Seed.bred(cross)) + [Seed.wild, Seed.caravan]
 }
 
-// The varieties that flowered for the first time this year.
-pub fn Game.newcomers(self) -> List<Int> {
-  @news().filter_map(event => if event is :flowered(variety) { variety } else { none })
-}
-
-pub fn Game.news(self) -> List<Event> {
-  year = @year
-  @chronicle.filter(it => it.year == year).map(it => it.event)
-}
-
 // Whether any palm of this variety is alive, here or down the valley.
 pub fn Game.has_survivor(self, variety: Int) -> Bool {
   @grove.count(palm => palm.number() == variety) > 0
@@ -195,28 +183,17 @@ pub fn Game.can_copy(self, palm: Palm) -> Bool {
   @at_next_cutting(palm)?.can_be_copied() else false
 }
 
-pub fn Game.gift_to(self, village: Village) -> Gift? {
-  @gifts.first_where(gift => gift.village == village)
-}
-
 // Whether the village would take an offshoot from this plot now. It wants one that has a name.
 pub fn Game.can_give(self, plot: Plot, village: Village) -> Bool {
   claim result == moves.is_wanted(self, plot, village)
 
   palm = @grove.plots[plot] else return false
   variety = palm.known() else return false
-  is_asking = @year >= village.asks_from and @gift_to(village) is none
+  is_asking = @year >= village.asks_from and @gifts.all(gift => gift.village != village)
   is_asking
     and palm.offshoots > 0
     and village.wants(variety.nature)
     and @book.is_named(variety.number)
-}
-
-// The plot of the sweetest palm that the village would take an offshoot from.
-pub fn Game.best_donor(self, village: Village) -> Plot? {
-  donors = @grove.palms().filter(it => @can_give(it.0, village))
-  (plot, _) = try donors.max_by(it => it.1.known()?.nature.sweetness else 1)
-  plot
 }
 
 table is_in_season(move: Move, season: Season) -> Bool {

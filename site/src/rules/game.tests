@@ -3,6 +3,7 @@ import ./grove { GroveRefusal, disguised_grove, grove_of }
 import ./nature { Nature, Sex, Timing, Variety }
 import ./palm { palm_aged }
 import ./playing { idle_until }
+import ./seen { see }
 
 // These are the plots of the palms that Noura inherits.
 const honey: Plot = 6
@@ -177,7 +178,7 @@ test "every garden's third spring brings an early female" (seed: Int) {
   var game = Game(seed)
   idle_until(edit game, 3)
   game.play(:begin_spring)
-  expect game.newcomers() == [4]
+  expect see(game).newcomers() == [4]
   expect game.book.entry(4).variety is some(found)
     and (found.nature.sex, found.nature.timing) == (Sex.female, Timing.early)
 }

@@ -47,17 +47,6 @@ pub fn Grove.palms(self) -> List<(Plot, Palm)> {
   palms
 }
 
-// The palms that flower this year, with the males first, and then in the order that they open.
-pub fn Grove.in_bloom(self) -> List<(Plot, Palm, Nature)> {
-  flowering = @palms().filter(it => it.1.bloom != :resting)
-  blooms = flowering.filter_map(((plot, palm)) => (plot, palm, (try palm.known()).nature))
-  blooms.sorted_by(it => (it.2.sex == :female, it.2.timing.opens))
-}
-
-pub fn Grove.first_empty_plot(self) -> Plot? {
-  Plot.of(try @plots.find_where(plot => plot is none))
-}
-
 pub fn Grove.count(self, is_wanted: fn(Palm) -> Bool) -> Int {
   @plots.count(plot => plot is some(palm) and is_wanted(palm))
 }

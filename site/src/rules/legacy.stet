@@ -1,7 +1,7 @@
 // What has become of each variety, and the renown that the family has earned.
 import ./calendar { Gardener }
-import ./game { Game }
 import ./nature { Variety }
+import ./seen { SeenGame }
 
 pub const silver_per_point = 100
 
@@ -10,16 +10,16 @@ pub type Fate = thriving | spreading | fading | lost
 
 pub data Standing { variety: Variety, in_garden: Int, in_valley: Int, fate: Fate, shade: Int }
 
-pub fn standing(game: Game, variety: Variety) -> Standing {
-  palms = game.grove.palms().map(it => it.1).filter(palm => palm.number() == variety.number)
+pub fn standing(game: SeenGame, variety: Variety) -> Standing {
+  palms = game.palms().map(it => it.1).filter(palm => palm.number == variety.number)
   in_valley =
     game.gifts.filter(gift => gift.variety == variety).sum(gift => gift.palms_in(game.year))
-  shading = palms.count(palm => palm.is_grown()) + in_valley
+  shading = palms.count(palm => palm.is_grown) + in_valley
   Standing {
     variety,
     in_garden: palms.size,
     in_valley,
-    fate: fate(in_valley > 0, palms.any(palm => game.can_copy(palm)), palms.size > 0),
+    fate: fate(in_valley > 0, palms.any(palm => palm.can_be_copied), palms.size > 0),
     shade: if game.book.is_named(variety.number) { shading * variety.nature.sweetness } else { 0 },
   }
 }
@@ -32,7 +32,7 @@ table fate(is_in_valley: Bool, can_be_copied: Bool, is_in_garden: Bool) -> Fate 
 }
 
 // Every variety that has been given a name, from the oldest.
-pub fn standings(game: Game) -> List<Standing> {
+pub fn standings(game: SeenGame) -> List<Standing> {
   named = game.book.entries.filter(entry => entry.name is not none)
   named.filter_map(entry => entry.variety).map(variety => standing(game, variety))
 }
@@ -41,7 +41,7 @@ pub data Renown { shade: Int, harvests: Int }
 
 pub fn Renown.total(self) -> Int { @shade + @harvests }
 
-pub fn renown(game: Game) -> Renown {
+pub fn renown(game: SeenGame) -> Renown {
   Renown {
     shade: standings(game).sum(it => it.shade),
     harvests: game.earnings.sum() / silver_per_point,
@@ -51,7 +51,7 @@ pub fn renown(game: Game) -> Renown {
 // What one gardener did. `finest` is the sweetest female that first flowered in those years.
 pub data Lifework { stones_sown: Int, gifts: Int, earnings: Int, finest: Variety? }
 
-pub fn lifework(game: Game, gardener: Gardener) -> Lifework {
+pub fn lifework(game: SeenGame, gardener: Gardener) -> Lifework {
   (first, last) = (gardener.first_year(), gardener.last_year())
   found = game.chronicle.filter(it => first <= it.year <= last).filter_map(it => {
     :flowered(number) = it.event else return none

@@ -1,12 +1,13 @@
-import ./game { Refusal }
+import ./game { Game, Refusal }
 import ./playing { idle_until, play_well_until }
+import ./seen { see }
 
-fn fates(game: Game) -> List<Fate> { standings(game).map(it => it.fate) }
+fn fates(game: Game) -> List<Fate> { standings(see(game)).map(it => it.fate) }
 
 test "Old Honey is fading from the start, and the rest can be copied" {
   game = Game(1)
   expect fates(game) == [Fate.fading, :thriving, :thriving]
-  expect renown(game) == Renown { shade: 5 + 2 + 3, harvests: 0 }
+  expect renown(see(game)) == Renown { shade: 5 + 2 + 3, harvests: 0 }
 }
 
 test "an offshoot casts no shade until it flowers, and a nameless palm never counts" {
@@ -14,9 +15,9 @@ test "an offshoot casts no shade until it flowers, and a nameless palm never cou
   game.play(:transplant(7, 0))
   game.play(:fell(12))
   idle_until(edit game, 5)
-  expect renown(game).shade == 10
+  expect renown(see(game)).shade == 10
   game.play(:begin_spring)
-  expect renown(game).shade == 13
+  expect renown(see(game)).shade == 13
 }
 
 test "a village takes one offshoot, of the kind that it asked for" {
@@ -36,10 +37,10 @@ test "a variety that was given away outlives the garden's palms, and spreads" {
   game.play(:give(7, :two_wells))
   game.play(:fell(7))
   idle_until(edit game, 15)
-  expect standings(game)[2].in_valley == 2
+  expect standings(see(game))[2].in_valley == 2
   idle_until(edit game, 16)
   expect fates(game) == [Fate.lost, :fading, :spreading]
-  expect standings(game).map(it => it.shade) == [0, 2, 9]
+  expect standings(see(game)).map(it => it.shade) == [0, 2, 9]
   expect not game.chronicle.any(it => it.event == :lost(3))
 }
 
@@ -52,16 +53,17 @@ test "a rank begins at its threshold" {
 test "the three lifetimes add up to the whole game" {
   var game = Game(2)
   play_well_until(edit game, 64)
-  works = Gardener.all.map(gardener => lifework(game, gardener))
+  works = Gardener.all.map(gardener => lifework(see(game), gardener))
   expect works.sum(it => it.earnings) == game.earnings.sum()
   expect works.sum(it => it.gifts) == game.gifts.size
   expect works.sum(it => it.stones_sown) == game.grove.seedlings_sown - 5
-  expect renown(game).harvests == game.earnings.sum() / 100
+  expect renown(see(game)).harvests == game.earnings.sum() / 100
 }
 
 test "a gardener who raised only a male found no new date" {
   var game = Game(1)
   game.play(:fell(1))
   idle_until(edit game, 6)
-  expect game.book.entry(5).variety?.nature.sex == :male and lifework(game, :noura).finest is none
+  expect game.book.entry(5).variety?.nature.sex == :male
+    and lifework(see(game), :noura).finest is none
 }

@@ -5,6 +5,7 @@ import ./grove { Plot, plot_count }
 import ./names { suggest_name }
 import ./nature { Nature, Sex }
 import ./rounds { next_in_round }
+import ./seen { see }
 import ./valley { Village }
 
 // Lets the years go by without a single climb.
@@ -21,7 +22,7 @@ pub fn idle_until(edit game: Game, year: Int) {
 }
 
 pub fn make_rounds(edit game: Game) {
-  while game.season == :spring { game.play(next_in_round(game)) }
+  while game.season == :spring { game.play(next_in_round(see(game))) }
 }
 
 // Any move at all, allowed or not, though most often one that suits the season.
@@ -29,7 +30,7 @@ pub fn careless_move(game: Game, edit luck: Rng) -> Move {
   plot: Plot = luck.below(plot_count)
   other: Plot = luck.below(plot_count)
   seeds = game.seeds()
-  if game.season == :spring and luck.below(2) == 0 { return next_in_round(game) }
+  if game.season == :spring and luck.below(2) == 0 { return next_in_round(see(game)) }
   match luck.below(20) {
     0..=1 => :sow(plot, seeds[luck.below(seeds.size)])
     2..=3 => :transplant(plot, other)

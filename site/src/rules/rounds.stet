@@ -1,49 +1,50 @@
 // The round that the gardener makes when left alone. It's sensible, but it doesn't plan ahead or
 // choose a father for the stones, so a player can do better.
-import ./game { Game, Move }
+import ./game { Move }
 import ./grove { Plot }
 import ./harvest { basket_price }
 import ./nature { Nature, Sex }
+import ./seen { SeenGame }
 
 // The blooms of one sex that haven't been climbed to, and are open or still to open.
-fn waiting(game: Game, sex: Sex) -> List<(Plot, Nature)> {
-  game.grove.palms().filter_map(((plot, palm)) => {
-    nature = (try palm.known()).nature
+fn waiting(game: SeenGame, sex: Sex) -> List<(Plot, Nature)> {
+  game.palms().filter_map(((plot, palm)) => {
+    nature = (try palm.variety).nature
     is_waiting = palm.bloom is :flowering(_) and game.week <= nature.timing.closes
     if is_waiting and nature.sex == sex { (plot, nature) } else { none }
   })
 }
 
-fn open_now(game: Game, sex: Sex) -> List<(Plot, Nature)> {
+fn open_now(game: SeenGame, sex: Sex) -> List<(Plot, Nature)> {
   waiting(game, sex).filter(it => it.1.timing.opens <= game.week)
 }
 
 // The position of the pouch with the sweetest father, among those that aren't empty.
-pub fn best_pouch(game: Game) -> Int? {
+pub fn best_pouch(game: SeenGame) -> Int? {
   filled = List.filled_by(game.pouches.size, i => Int(i)).filter(i => game.pouches[i].pinches > 0)
   filled.max_by(i => game.pouches[i].pollen.father.nature.sweetness)
 }
 
-fn gathering(game: Game) -> Move? {
+fn gathering(game: SeenGame) -> Move? {
   if game.pouches.sum(it => it.pinches) >= waiting(game, :female).size { return none }
   (plot, _) = try open_now(game, :male).max_by(it => it.1.sweetness)
   :gather(plot)
 }
 
 // Goes to the most valuable of the open females that close by this week.
-fn dusting(game: Game, closing_by: Int) -> Move? {
+fn dusting(game: SeenGame, closing_by: Int) -> Move? {
   females = open_now(game, :female).filter(it => it.1.timing.closes <= closing_by)
   (plot, _) = try females.max_by(it => it.1.bounty * basket_price(it.1.sweetness))
   :dust(plot, try best_pouch(game))
 }
 
-pub fn next_in_round(game: Game) -> Move {
-  if game.climbs_left() <= 0 { return :end_week }
+pub fn next_in_round(game: SeenGame) -> Move {
+  if game.climbs_left <= 0 { return :end_week }
   dusting(game, game.week) else gathering(game) else dusting(game, game.week + 1) else :end_week
 }
 
 // Whether there's a bloom that could be gathered or dusted this week.
-pub fn has_climb_to_make(game: Game) -> Bool {
+pub fn has_climb_to_make(game: SeenGame) -> Bool {
   can_dust = best_pouch(game) is not none and not open_now(game, :female).is_empty()
-  game.climbs_left() > 0 and (can_dust or not open_now(game, :male).is_empty())
+  game.climbs_left > 0 and (can_dust or not open_now(game, :male).is_empty())
 }

@@ -1,14 +1,16 @@
 import ./calendar { Year }
+import ./game { Game }
 import ./legacy { renown }
 import ./playing { idle_until, make_rounds, play_well_until }
+import ./seen { see }
 
 test "the round gathers once, and reaches both females" {
   var game = Game(1), moves = List<Move>()
   game.play(:begin_spring)
-  expect not has_climb_to_make(game)
+  expect not has_climb_to_make(see(game))
   while game.season == :spring {
-    moves.push(next_in_round(game))
-    game.play(next_in_round(game))
+    moves.push(next_in_round(see(game)))
+    game.play(next_in_round(see(game)))
   }
 
   expect moves
@@ -29,7 +31,7 @@ test "care and breeding are worth far more than neglect" {
     play_well_until(edit tended, 64)
     idle_until(edit neglected, 63)
     expect tended.season == :ended and tended.earnings.size == 63
-    expect renown(tended).total() > 170 and renown(neglected).total() == 0
+    expect renown(see(tended)).total() > 170 and renown(see(neglected)).total() == 0
   }
 }
 

@@ -105,3 +105,49 @@ pub fn see_plot(game: Game, plot: Plot) -> SeenPalm? {
     wanted_by: Village.all.filter(village => game.can_give(plot, village)),
   }
 }
+
+// Each palm, with the plot that it stands in.
+pub fn SeenGame.palms(self) -> List<(Plot, SeenPalm)> {
+  var palms = List<(Plot, SeenPalm)>()
+  for plot in 0..plot_count {
+    if @plots[plot] is some(palm) { palms.push((plot, palm)) }
+  }
+
+  palms
+}
+
+// The palms that flower this year, with the males first, and then in the order that they open.
+pub fn SeenGame.in_bloom(self) -> List<(Plot, SeenPalm, Nature)> {
+  flowering = @palms().filter(it => it.1.bloom != :resting)
+  blooms = flowering.filter_map(((plot, palm)) => (plot, palm, (try palm.variety).nature))
+  blooms.sorted_by(it => (it.2.sex == :female, it.2.timing.opens))
+}
+
+pub fn SeenGame.first_empty_plot(self) -> Plot? {
+  Plot.of(try @plots.find_where(plot => plot is none))
+}
+
+pub fn SeenGame.is_drought(self, year: Year) -> Bool { @droughts[year - 1] }
+
+pub fn SeenGame.is_drought_coming(self) -> Bool { @year < last_year and @is_drought(@year + 1) }
+
+// The varieties that flowered for the first time this year.
+pub fn SeenGame.newcomers(self) -> List<Int> {
+  @news().filter_map(event => if event is :flowered(variety) { variety } else { none })
+}
+
+pub fn SeenGame.news(self) -> List<Event> {
+  year = @year
+  @chronicle.filter(it => it.year == year).map(it => it.event)
+}
+
+pub fn SeenGame.gift_to(self, village: Village) -> Gift? {
+  @gifts.first_where(gift => gift.village == village)
+}
+
+// The plot of the sweetest palm that the village would take an offshoot from.
+pub fn SeenGame.best_donor(self, village: Village) -> Plot? {
+  donors = @palms().filter(it => it.1.wanted_by.has(village))
+  (plot, _) = try donors.max_by(it => it.1.variety?.nature.sweetness else 1)
+  plot
+}
