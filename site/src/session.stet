@@ -1,42 +1,18 @@
 // The game that's being played, and the only ways in which the page can change it.
-import storage
-import extra/undo
 import widgets/dialog
 import widgets/toasts
+import ./keeper { keep_game }
 import ./rules/calendar { Gardener, gardener_in, last_year }
-import ./rules/game { Game, Move }
+import ./rules/game { Move }
 import ./rules/grove { Plot }
 import ./rules/nature { bloom_weeks }
 import ./rules/rounds { best_pouch, next_in_round }
-import ./rules/seen { see }
 
-// This is the game until there's one that has been saved.
-var first_game = fresh_game()
+live keeper = keep_game(on.replace: forget_the_moment())
 
-// Earlier releases saved in `:local`, which a crash can set back. Such a garden is read from there
-// until it's played on. It isn't copied as the page opens, since a newer one may be on its way back
-// from a crash just then.
-live old_save = storage.slot(
-  "oasis",
-  @first_game,
-  on.outside_change: if not @has_new_save { forget_the_moment() },
-)
-
-live saved =
-  storage.slot("oasis", @old_save.value, area: :unsent, on.outside_change: forget_the_moment())
-
-live has_new_save: Bool = @saved.found is not none or @saved.is_unreadable
-var history = undo.History<Game>.new()
-
-pub live game = see(@saved.value)
-
-pub live is_save_unreadable = if @has_new_save {
-  @saved.is_unreadable
-} else {
-  @old_save.is_unreadable
-}
-
-pub live can_undo = @history.can_undo()
+pub live game = @keeper.seen
+pub live is_save_unreadable = @keeper.is_unreadable
+pub live can_undo = @keeper.can_undo
 
 pub var selected: Plot? = none
 
@@ -76,18 +52,6 @@ pub live next_step: Text = match @game.season {
   :autumn | :ended => if @game.year < last_year { "On to winter" } else { "Look back" }
 }
 
-fn fresh_game() -> Game { Game(Random.below(1_000_000_000)) }
-
-// The old save goes once a newer one is stored, so that it can never stand in for that.
-task retire_old_save {
-  run while @has_new_save and not @saved.has_failed
-  restart on @old_save.found, @old_save.is_unreadable
-
-  text = Storage.get(:local, "oasis") else return
-  if @old_save.is_unreadable and not Storage.set(:local, "oasis.unread", text) { return }
-  _ = Storage.set(:local, "oasis", none)
-}
-
 pub fn select(plot: Plot?) { @selected = plot }
 pub fn begin_naming(variety: Int) { @to_name = [variety] }
 pub fn finish_naming(variety: Int) { @to_name.retain(other => other != variety) }
@@ -98,18 +62,10 @@ pub fn choose_pouch(index: Int) { @chosen_pouch = index }
 // since it was drawn.
 pub fn play(move: Move) {
   if catch_up() { return }
-  (earlier, before) = (copy @saved.value, copy @game)
-  @saved.change(it => it.play(move)) catch _ {
+  before = copy @game
+  if not @keeper.play(move) {
     toasts.show("That can’t be done now.", kind: :warning)
     return
-  }
-
-  // What's been learned can't be unlearned, so there's no going back past a first flowering or a
-  // new year's forecast.
-  if @game.year != before.year or @game.newcomers() != before.newcomers() {
-    @history.clear()
-  } else {
-    @history.record(earlier)
   }
 
   if gardener_in(@game.year) != gardener_in(before.year) { @leaving = gardener_in(before.year) }
@@ -124,10 +80,7 @@ pub fn play(move: Move) {
 // A tab that was frozen may have missed another's moves. This returns true if it had, and whatever
 // the player asked for is then dropped, since it was meant for a garden that's no longer there.
 fn catch_up() -> Bool {
-  shown = copy @saved.value
-  @saved.read_again()
-  @old_save.read_again()
-  if @saved.value == shown { return false }
+  if not @keeper.catch_up() { return false }
   toasts.show("The garden has changed in another tab, so that wasn’t done.", kind: :warning)
   true
 }
@@ -135,8 +88,7 @@ fn catch_up() -> Bool {
 pub fn take_back() {
   if catch_up() { return }
   pass_year.stop()
-  var earlier = copy @saved.value
-  if @history.undo(edit earlier) { @saved.set(earlier) }
+  @keeper.take_back()
   @climbing = none
 }
 
@@ -150,14 +102,8 @@ pub action ask_to_start_over() {
     accept: "Begin again",
     is_destructive: true,
   ) {
-    start_over()
+    if not catch_up() { @keeper.start_over() }
   }
-}
-
-fn start_over() {
-  if catch_up() { return }
-  @saved.set(fresh_game())
-  forget_the_moment()
 }
 
 fn put_tools_away() {
@@ -169,7 +115,6 @@ fn put_tools_away() {
 // The game has been replaced by another, to which nothing that's held here applies.
 fn forget_the_moment() {
   pass_year.stop()
-  @history.clear()
   @to_name.clear()
   @leaving = none
   put_tools_away()

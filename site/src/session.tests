@@ -1,6 +1,7 @@
 import json
 import test_tabs { BrowserTab, becomes_true, css, open_tab, wait }
 import ./gestures { click_each, open_game, tend_by_hand, text }
+import ./rules/game { Game }
 import ./rules/playing { idle_until, play_well_until }
 import ./rules/saves { autumn_game, damaged_but_read, spring_game, winter_game }
 
