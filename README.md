@@ -4,11 +4,11 @@ A game about raising an oasis of date palms, on one small spring, through three 
 
 It's a web page of HTML and SVG, written in Stet. Stet's pages are experimental, and this one has been tried only in Chromium.
 
-    stet run --watch    # serves it at http://127.0.0.1:8080 (needs Node 22.15 or later)
-    stet test           # checks the code and runs its tests, some of them in Chromium
-    stet test --scripts # also runs those in test/, which drive Chromium from Node
-    stet prove          # proves the rules below
-    stet release        # writes the site to site/dist
+    stet run --watch     # serves it at http://127.0.0.1:8080 (needs Node 22.15 or later)
+    stet test            # checks the code and runs its tests, some of them in Chromium
+    stet test --scripts  # also runs those in test/, which drive Chromium from Node
+    stet prove           # proves the rules below
+    stet release         # writes the site to site/dist
 
 ## How to play
 
@@ -30,6 +30,7 @@ These hold for every move in every game, new or loaded. The laws are in site/src
 - **A palm gives three offshoots at most,** and has none from the age of 16. Each cut makes one palm or one gift, and every other palm that's planted is a new, hidden seedling.
 - **A seedling's nature is fixed at planting.** No move changes what a standing palm is. A stone's sweetness is within the range that's worked out for it before sowing.
 - **It stays hidden until it flowers,** which takes seven watered years. Until then its page in the book has no variety and no name, and the chronicle can record only its felling or its death. Two games that differ only in their hidden seedlings allow the same moves, and go on having the same palms, book, gifts, pollen, harvests, stones and silver until one flowers. The seedlings that are still hidden stay alike even then.
+- **The page is given nothing that depends on a hidden nature.** What it's given of a game is a `SeenGame`. That's the very same for two games that differ only in their hidden seedlings and their luck, if they've had the same droughts and have the same forecast.
 - **Fruit sets only from pollen gathered before that bloom closes.** The pollen is gathered from an open male in the garden that same spring, and a pinch of it reaches the female while she's open. Such pollen always takes, if there's a climb left. Every crop that's set is picked once, and nothing else is. The calendar never runs back.
 - Silver comes only from a harvest or a village's reward, and never goes below zero. The garden's own stones come only from its harvests, and are kept for seven winters.
 - Spring never begins with more water in use than the spring gives. Palms grow, thirst, sprout and die by the numbers in **How to play**. No move changes the luck that picks the droughts.
@@ -38,9 +39,16 @@ These hold for every move in every game, new or loaded. The laws are in site/src
 ### Where the proofs stop
 
 - They say what a `Game` holds, and not what the page draws or says of it, or which move a button makes.
-- The proof about two games leaves out the chronicle, the advice, and the reason that's given for a refusal. It wouldn't notice a new method of `Palm` or `Game` that handed a nature to the page. The tests in secrets.tests compare two such games for all of those. Of the picture they compare one seedling, by a list of attributes, so a leak through another attribute would get past them too.
+- The proof that two games stay alike, move after move, leaves out the chronicle, which the page shows. That a move writes the same lines in it whatever the seedlings are is only tested, by random games in secrets.tests. So is the reason for a refusal, which the page isn't told.
+- That a `SeenGame` is a true account of its game is only tested. The proof says just that it tells no secret, and supposes that it's worked out without a panic.
 - Undo, loading and beginning again replace the whole game. What they put there keeps the rules of a `Game`, but that it's the right one is only tested.
 - The laws take some things from the code as they are: which years are dry, which names are allowed, what each village asks and pays, the prices, and a stone's range. They suppose that the first two are worked out without a panic. All of these are only tested.
+
+### Kept by the compiler
+
+Only site/src/keeper.stet holds the game in play, and it gives the rest of the page a `SeenGame`, which has no place for a hidden nature or for the game's luck. By the `only` lines in package.stet, nothing else can use the browser's storage, and no view can call a method of a `Game`, a `Grove` or a `Palm`. So a view that asks for a hidden nature doesn't compile, whatever the method, attribute, text or plot. A new field of `SeenGame` that depended on one would fail the proof above.
+
+That rests on keeper.stet and package.stet, which nothing proves. An edit to keeper.stet could hand out the whole game or its saved text, or let Undo go back past a flowering, and then only tests would notice. test/secrets.mjs compares every element, attribute and text of pages that differ only in their hidden seedlings, in each season and with a seedling in each plot. It leaves out the data table's random ids.
 
 ### Checked as it runs
 
@@ -48,7 +56,7 @@ A save is checked as it's read, against every claim on `Game` and on its parts. 
 
 ### Only tested
 
-All that the page draws and says; the garden that Noura inherits, apart from its keeping the rules; how a stone takes after its parents; that the chronicle misses nothing; advice, renown, and how long a palm can still be copied; the gardener's own round; the keys, including one that's held, and double clicks; and saving, an earlier release's save, Undo and a second tab. test/crash.mjs kills a real Chromium two seconds after each way of saving, and opens it again. A power cut hasn't been tried. The tests play whole games, both careful and careless. They also change each value of three saves in turn, and show the page whichever are still read.
+All that the page draws and says; the garden that Noura inherits, apart from its keeping the rules; how a stone takes after its parents; that the chronicle misses nothing; advice, renown, and how long a palm can still be copied; the gardener's own round; the names that are offered; that tags and buttons keep clear of each other, at twelve window sizes from 360 pixels up; the keys, including one that's held, and double clicks; and saving, an earlier release's save, Undo and a second tab. test/crash.mjs kills a real Chromium two seconds after each way of saving, and opens it again. A power cut hasn't been tried. The tests play whole games, both careful and careless. They also change each value of three saves in turn, and show the page whichever are still read.
 
 ## Choices where the brief is silent
 
@@ -62,7 +70,6 @@ All that the page draws and says; the garden that Noura inherits, apart from its
 - A name can't read the same as another variety's, whatever its capitals or spacing. Titles such as "Seedling 9" and "No. 9" are kept for the ninth stone, even before it's sown.
 - Every male is offered a real name, however many flower in a game.
 - Choosing a row of the In bloom list selects its palm in the picture, as its tag does.
-- The page is never given the nature of a seedling that hasn't flowered.
 - From 360 pixels up, no tag, Gather or Dust is cut off or lies on another. A small picture's tags leave out the names, and a name that's wider than its plot ends in "…". The palm's card has it in full.
 - A gift casts shade from the day that it's given, and the valley's palms never die.
 - Undo goes back as far as the start of the year or a first flowering, so it can't be used to look at a seedling. It's forgotten on a reload, or when another tab makes a move.
@@ -75,11 +82,14 @@ All that the page draws and says; the garden that Noura inherits, apart from its
 
 | In site/src | |
 |-|-|
-| rules/ | The game, with no vars or views. Begin with palm.stet, then grove.stet and game.stet |
+| rules/ | The game, with no vars or views. Begin with palm.stet, then grove.stet and game.stet. seen.stet is what the page gets of it |
 | rules/laws/ | What the game is proved to keep to. They have their own copies of its numbers, so a change of balance is made in both |
-| session.stet | The game in play, with saving, Undo and the passing of a year |
+| keeper.stet | The whole game, secrets and all, with saving and Undo |
+| session.stet | What the player is doing: the selection, the naming and the passing of a year |
 | picture/ | The oasis in SVG, and the buttons that lie over it |
 | panel/, records/, dialogs/ | The season's work, the family's records, and the dialogs |
+
+The saves in test/support are in the layout that earlier releases wrote, so don't regenerate them.
 
 Since saves are checked against the laws, a change to a number such as a reward can rule out old saves. `stet check` says when it would.
 

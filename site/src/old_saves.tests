@@ -6,7 +6,7 @@ import ./rules/game { Game }
 
 with test_tabs
 
-// This was written by the last of those releases, in week 2 of the spring of year 30.
+// The code of the last of those releases wrote this, in week 2 of the spring of year 30.
 const year_30: Str = embed "../../test/support/year-30.json"
 
 fn open_old(save: Str) -> BrowserTab {
