@@ -17,6 +17,8 @@ A game lasts 63 years, and is saved in the browser as you go.
 - **In winter,** choose an empty plot to sow a stone or plant an offshoot. Click a palm's drops to leave it dry, or open its card to water, fell, name or copy it. Spend silver on water and ladders, and give offshoots to the seven villages.
 - **In spring,** gather pollen from the males and dust the females, before their blooms close. From the second year, **Pass the year** has the gardener make a sensible round for you.
 - **In autumn,** the dates are sold, and their stones are kept for sowing.
+- **Down the valley,** a village has room for three orchards, each of a different named variety that meets its wish. The first is its gift. Each of the others takes an offshoot and a well, in winter, and brings no reward. The game's first well costs 200 silver, and each next one 100 more.
+- **An old favorite can come home.** Every seven years an orchard gains a palm, and has one offshoot to spare for six winters. An empty plot can take it, for 20 silver a point of sweetness.
 
 Each grown palm of a named variety, in the garden or down the valley, adds its sweetness to your renown. The page's **How to play** (or the `?` key) has the numbers and the shortcuts.
 
@@ -68,10 +70,13 @@ All that the page draws and says; the garden that Noura inherits, apart from its
 - Stones from a harvest can be sown any number of times for seven winters. Wild stones are free, so a garden can always recover.
 - One of the two inherited seedlings is always an early female, so that the third spring brings a find.
 - A name can't read the same as another variety's, whatever its capitals or spacing. Titles such as "Seedling 9" and "No. 9" are kept for the ninth stone, even before it's sown.
-- Every male is offered a real name, however many flower in a game.
+- Every variety is offered a real name, however many flower in a game. A female is offered one for her color, for as long as any of those is free.
+- The Varieties table leaves out the lost ones, and an empty plot lists only the five most promising crosses, until the player asks for the rest.
 - Choosing a row of the In bloom list selects its palm in the picture, as its tag does.
 - From 360 pixels up, no tag, Gather or Dust is cut off or lies on another. A small picture's tags leave out the names, and a name that's wider than its plot ends in "…". The palm's card has it in full.
-- A gift casts shade from the day that it's given, and the valley's palms never die.
+- An orchard casts shade from the day that it's given or founded, and the valley's palms never die.
+- A palm that suits a village is offered for an orchard even when silver is short, with its button disabled. The advice speaks of an orchard only when the well can be paid for.
+- The valley names only winters that are still to be played. So a spare offshoot's last winter is year 63 at the latest, and once that last winter is over, the year of the next offshoot is shown.
 - Undo goes back as far as the start of the year or a first flowering, so it can't be used to look at a seedling. It's forgotten on a reload, or when another tab makes a move.
 - A tab that has slept through another's moves drops the first thing that it's asked to do, says so, and shows the garden as it now is.
 - The saved game holds each seedling's nature, so someone who reads the browser's storage can look. A save that can't be read, or whose parts disagree, gives way to a new garden, and the page says so. At the next move, its text is kept under `oasis.unread`, in the same area of the browser's storage as the save was.
