@@ -102,3 +102,32 @@ test "a tab that slept catches up with one that still has the old page" {
   expect year(tab) == "Year 30" and tab.count(css("#plot-card")) == 0
   expect tab.is_visible("The garden has changed in another tab, so that wasn’t done.")
 }
+
+// The last release without orchards wrote this, in the winter of year 50.
+const year_50: Str = embed "../../test/support/year-50.json"
+
+pub fn open_year_50() -> BrowserTab {
+  tab = open_tab("/")
+  tab.store(:unsent, "oasis", year_50)
+  tab.reload()
+  tab
+}
+
+test "a save from before orchards opens with the same palms, gifts, silver and renown" {
+  tab = open_year_50()
+  expect text(tab, "#silver, #renown") == "4,189 silver | 222 renown"
+  expect tab.texts(css(".tag")) == [
+    "Raven Thumb ♀7", "Raven Pearl ♀4", "Saffron Tear ♀4", "Raven Drop ♀7", "Raven Thumb ♀7",
+    "The Tinker ♂7", "Old Jamil ♂7", "Violet Lantern ♀7", "Midnight Bride ♀6", "Seedling 31 ?",
+    "Violet Secret ♀7", "Midnight Moon ♀6",
+  ]
+  tab.click("The valley")
+  expect tab.texts(css(".villages small")).filter(it => it.starts_with("Has ")) == [
+    "Has 7 palms of Red Finger, given in year 2",
+    "Has 6 palms of The Watchman, given in year 9",
+    "Has 5 palms of Midnight Pearl, given in year 19",
+    "Has 3 palms of Raven Drop, given in year 31",
+    "Has 2 palms of Midnight Bride, given in year 39",
+    "Has 1 palm of Raven Thumb, given in year 47",
+  ]
+}
