@@ -17,7 +17,7 @@ import ./laws/water
 import ./nature { Week, bloom_weeks }
 import ./palm { Day, Palm, Pollen, has_aged }
 import ./seeds { Cross, Seed }
-import ./valley { Gift, Village }
+import ./valley { Orchard, Village }
 import ./works { Work, Works }
 
 const first_flow = 9
@@ -68,7 +68,7 @@ pub type Game {
   pub readonly pouches: List<Pouch> = [],
   pub readonly pickings: List<Picking> = [],
   pub readonly stones: List<SavedStones> = [],
-  pub readonly gifts: List<Gift> = [],
+  pub readonly orchards: List<Orchard> = [],
   pub readonly works: Works = Works {},
   pub readonly silver: Int = 0,
   // What each year's harvest sold for.
@@ -80,7 +80,7 @@ pub type Game {
   claim records.pedigrees_fit(@book)
   claim every happening in @chronicle { records.event_fits(happening.event, @book) }
   // allow(slow-guard): A gift is compared with the earlier ones, and an eighth would be refused.
-  claim records.gifts_fit(@gifts, @book, @year)
+  claim records.orchards_fit(@orchards, @book, @year)
   claim every pouch in @pouches {
     fruit.pouch_fits(pouch, @book, @season, Day { year: @year, week: @week })
   }
@@ -94,14 +94,14 @@ pub type Game {
     records.is_true_cross(stones.cross, @book) and 1 <= stones.year <= @year
   }
   claim fruit.earnings_fit(@earnings, @year, @season)
-  claim 0 <= @silver <= @earnings.sum() + @gifts.sum(gift => gift.village.reward)
+  claim 0 <= @silver <= @earnings.sum() + @orchards.sum(orchard => orchard.village.reward)
   claim 0 <= @works.channels <= 10 and 0 <= @works.ladders <= 2
   claim 0 <= @climbs_made <= 3 + @works.ladders and if @season != :spring { @climbs_made == 0 }
   // These hold for `play`, and for any other way to change a game that's added later.
   claim every pub method { @seed == old @seed }  // So a forecast comes true.
   claim every pub method { offshoots.palms_stay_true(old self, self) }
   claim every pub method { offshoots.plantings_are_fair(old self, self) }
-  claim every pub method { offshoots.gifts_are_fair(old self, self) }
+  claim every pub method { offshoots.orchards_are_fair(old self, self) }
   claim every pub method { offshoots.one_palm_is_added_at_most(old self, self) }
   claim every pub method { secrecy.seedlings_wait(old self, self) }
   claim every pub method { records.book_is_kept(old self, self) }
@@ -114,7 +114,8 @@ pub type Game {
   claim every pub method { fruit.stones_are_picked(old self, self) }
   claim every pub method { water.is_shared_fairly(old self, self) }
 
-pub Game is Json
+// Saves keep the name from when a village had nothing but its gift.
+pub Game is Json { orchards as "gifts" }
 
 pub fn Game.new(seed: Int) -> Game {
   grove = inherited_grove(seed)
@@ -165,7 +166,7 @@ pub fn Game.seeds(self) -> List<Seed> {
 // Whether any palm of this variety is alive, here or down the valley.
 pub fn Game.has_survivor(self, variety: Int) -> Bool {
   @grove.count(palm => palm.number() == variety) > 0
-    or @gifts.any(gift => gift.variety.number == variety)
+    or @orchards.any(orchard => orchard.variety.number == variety)
 }
 
 // The palm as it'll be when an offshoot can next be taken, or none if it'll have died by then. Once
@@ -189,7 +190,7 @@ pub fn Game.can_give(self, plot: Plot, village: Village) -> Bool {
 
   palm = @grove.plots[plot] else return false
   variety = palm.known() else return false
-  is_asking = @year >= village.asks_from and @gifts.all(gift => gift.village != village)
+  is_asking = @year >= village.asks_from and @orchards.all(orchard => orchard.village != village)
   is_asking
     and palm.offshoots > 0
     and village.wants(variety.nature)
@@ -265,15 +266,16 @@ fn Game.give(edit self, plot: Plot, village: Village) {
   // The village gets the very variety that it was shown, and the parent has one offshoot fewer.
   claim if succeeds {
     old @grove.plots[plot] is some(parent)
-      and @gifts == old @gifts + [Gift { village, variety: parent.true_variety(), year: @year }]
+      and @orchards
+        == old @orchards + [Orchard { village, variety: parent.true_variety(), year: @year }]
       and @grove.plots[plot]?.offshoots_cut == parent.offshoots_cut + 1
   }
 
   if not @can_give(plot, village) { fail Refusal.not_wanted }
   variety = @grove.cut_offshoot(plot).known() else panic("an offshoot is always known")
-  @gifts.push(Gift { village, variety, year: @year })
+  @orchards.push(Orchard { village, variety, year: @year })
   prove @earnings.sum() <= 63 * 924
-  prove (old @gifts).sum(gift => gift.village.reward) <= 400 * (old @gifts).size
+  prove (old @orchards).sum(orchard => orchard.village.reward) <= 400 * (old @orchards).size
   @silver += village.reward
   @record(:gave(variety.number, village))
 }
@@ -331,7 +333,7 @@ fn Game.harvest(edit self) {
 
   @pickings = pick(@grove)
   prove @earnings.sum() <= 63 * 924
-  prove @gifts.sum(gift => gift.village.reward) <= 400 * @gifts.size
+  prove @orchards.sum(orchard => orchard.village.reward) <= 400 * @orchards.size
   prove every picking in @pickings { 0 <= picking.silver() <= 66 }
   income = @pickings.sum(picking => picking.silver())
   prove 0 <= income <= 924

@@ -12,8 +12,7 @@ pub data Standing { variety: Variety, in_garden: Int, in_valley: Int, fate: Fate
 
 pub fn standing(game: SeenGame, variety: Variety) -> Standing {
   palms = game.palms().map(it => it.1).filter(palm => palm.number == variety.number)
-  in_valley =
-    game.gifts.filter(gift => gift.variety == variety).sum(gift => gift.palms_in(game.year))
+  in_valley = game.orchards.filter(it => it.variety == variety).sum(it => it.palms_in(game.year))
   shading = palms.count(palm => palm.is_grown) + in_valley
   Standing {
     variety,
@@ -61,7 +60,7 @@ pub fn lifework(game: SeenGame, gardener: Gardener) -> Lifework {
   harvests = game.earnings.size
   Lifework {
     stones_sown: game.book.entries.count(entry => first <= entry.sown <= last),
-    gifts: game.gifts.count(gift => first <= gift.year <= last),
+    gifts: game.orchards.count(it => first <= it.year <= last),
     earnings: game.earnings[min(first - 1, harvests)..min(last, harvests)].sum(),
     finest: found.filter(it => it.nature.sex == :female).max_by(it => it.nature.sweetness),
   }

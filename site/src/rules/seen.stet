@@ -10,7 +10,7 @@ import ./harvest { Picking }
 import ./nature { Nature, Variety, Week }
 import ./palm { Bloom, end_of_youth }
 import ./seeds { Seed }
-import ./valley { Gift, Village }
+import ./valley { Orchard, Village }
 import ./works { Works }
 
 pub data SeenPalm {
@@ -48,7 +48,7 @@ pub data SeenGame {
   pouches: List<Pouch>,
   pickings: List<Picking>,
   seeds: List<Seed>,
-  gifts: List<Gift>,
+  orchards: List<Orchard>,
   works: Works,
   silver: Int,
   earnings: List<Int>,
@@ -71,7 +71,7 @@ pub fn see(game: Game) -> SeenGame {
     pouches: game.pouches,
     pickings: game.pickings,
     seeds: game.seeds(),
-    gifts: game.gifts,
+    orchards: game.orchards,
     works: game.works,
     silver: game.silver,
     earnings: game.earnings,
@@ -141,8 +141,8 @@ pub fn SeenGame.news(self) -> List<Event> {
   @chronicle.filter(it => it.year == year).map(it => it.event)
 }
 
-pub fn SeenGame.gift_to(self, village: Village) -> Gift? {
-  @gifts.first_where(gift => gift.village == village)
+pub fn SeenGame.gift_to(self, village: Village) -> Orchard? {
+  @orchards.first_where(orchard => orchard.village == village)
 }
 
 // The plot of the sweetest palm that the village would take an offshoot from.

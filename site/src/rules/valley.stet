@@ -24,10 +24,11 @@ pub fn Village.wants(self, nature: Nature) -> Bool {
   }
 }
 
-pub data Gift { village: Village, variety: Variety, year: Int }
+// The palms that a village raises from one of the garden's offshoots.
+pub data Orchard { village: Village, variety: Variety, year: Int }
 
 // The village copies its palm in turn, and has one more every seven years.
-pub fn Gift.palms_in(self, year: Int) -> Int { 1 + (year - @year) / 7 }
+pub fn Orchard.palms_in(self, year: Int) -> Int { 1 + (year - @year) / 7 }
 
 test "each village wants just what its wish says" {
   plain = Nature { sex: :female, sweetness: 3, bounty: 4, timing: :late, hue: :red }

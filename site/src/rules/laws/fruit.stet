@@ -102,7 +102,12 @@ pub spec fn silver_is_earned(before: Game, after: Game) -> Bool {
       and after.earnings == before.earnings + [income]
   }
 
-  reward = if after.gifts.get(before.gifts.size) is some(gift) { gift.village.reward } else { 0 }
+  reward = if after.orchards.get(before.orchards.size) is some(orchard) {
+    orchard.village.reward
+  } else {
+    0
+  }
+
   after.earnings == before.earnings and after.silver <= before.silver + reward
 }
 

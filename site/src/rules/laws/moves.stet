@@ -6,7 +6,7 @@ import ../game { Game, Move, Pouch }
 import ../grove { Plot, plot_count }
 import ../palm { Palm, is_climbed, is_cut, is_sluice_set }
 import ../seeds { Seed }
-import ../valley { Gift, Village }
+import ../valley { Orchard, Village }
 import ./fruit { awaits_climb }
 import ./seasons
 import ./water
@@ -53,7 +53,7 @@ pub spec fn is_wanted(game: Game, plot: Plot, village: Village) -> Bool {
     and village.wants(variety.nature)
     and game.book.entries[variety.number - 1].name is not none
     and game.year >= village.asks_from
-    and every gift in game.gifts { gift.village != village }
+    and every orchard in game.orchards { orchard.village != village }
 }
 
 // What a move that succeeds has done. The turns of the seasons are in seasons.stet.
@@ -71,7 +71,7 @@ pub spec fn is_done(move: Move, before: Game, after: Game) -> Bool {
     :water(plot, is_watered) => is_sluice_set(was[plot], now[plot], is_watered)
     :give(plot, village) => is_cut(was[plot], now[plot])
       and was[plot]?.known() is some(variety)
-      and after.gifts == before.gifts + [Gift { village, variety, year: before.year }]
+      and after.orchards == before.orchards + [Orchard { village, variety, year: before.year }]
       and after.silver == before.silver + village.reward
     :build(work) => before.works.price(work) == before.silver - after.silver
       and after.works.channels == before.works.channels + (if work == :channel { 1 } else { 0 })
@@ -114,7 +114,7 @@ pub spec fn leaves_the_rest(move: Move, before: Game, after: Game) -> Bool {
         or after.book.entries.get(index) == entry
     }
     and (move is :sow(_, _) or after.book.entries.size == before.book.entries.size)
-    and (move is :give(_, _) or after.gifts == before.gifts)
+    and (move is :give(_, _) or after.orchards == before.orchards)
     and (move is :build(_) or after.works == before.works)
     and (move is :sow(_, _) | :give(_, _) | :build(_) | :end_week or after.silver == before.silver)
     and (move is :gather(_) | :dust(_, _) | :end_week

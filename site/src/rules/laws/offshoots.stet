@@ -29,12 +29,12 @@ pub spec fn plantings_are_fair(before: Game, after: Game) -> Bool {
 }
 
 // The gifts that were made stay as they were. A new one bears today's date, and has just been cut.
-pub spec fn gifts_are_fair(before: Game, after: Game) -> Bool {
-  after.gifts == before.gifts
-    or (after.gifts.last() is some(gift)
-      and after.gifts == before.gifts + [gift]
-      and gift.year == before.year
-      and was_cut(gift.variety, before, after))
+pub spec fn orchards_are_fair(before: Game, after: Game) -> Bool {
+  after.orchards == before.orchards
+    or (after.orchards.last() is some(orchard)
+      and after.orchards == before.orchards + [orchard]
+      and orchard.year == before.year
+      and was_cut(orchard.variety, before, after))
 }
 
 // No two new palms can point to the same cut, since a move fills one plot or makes one gift at
@@ -42,7 +42,7 @@ pub spec fn gifts_are_fair(before: Game, after: Game) -> Bool {
 pub spec fn one_palm_is_added_at_most(before: Game, after: Game) -> Bool {
   every plot in 0..plot_count {
     if is_filled(plot, before, after) {
-      after.gifts == before.gifts
+      after.orchards == before.orchards
         and every other in 0..plot_count { other == plot or not is_filled(other, before, after) }
     }
   }

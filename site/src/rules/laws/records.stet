@@ -7,7 +7,7 @@ import ../game { Game }
 import ../grove { Grove, plot_count }
 import ../nature { Variety }
 import ../seeds { Cross }
-import ../valley { Gift }
+import ../valley { Orchard }
 
 // Every palm has its page, which holds its variety once that's known, and nothing until then.
 pub spec fn book_fits_grove(book: Book, grove: Grove) -> Bool {
@@ -35,12 +35,12 @@ pub spec fn pedigrees_fit(book: Book) -> Bool {
 }
 
 // A village has one gift at most, which it had asked for.
-pub spec fn gifts_fit(gifts: [Gift], book: Book, year: Year) -> Bool {
-  every index, gift in gifts {
-    is_in_book(gift.variety, book)
-      and gift.village.wants(gift.variety.nature)
-      and gift.village.asks_from <= gift.year <= year
-      and every earlier in 0..index { gifts[earlier].village != gift.village }
+pub spec fn orchards_fit(orchards: [Orchard], book: Book, year: Year) -> Bool {
+  every index, orchard in orchards {
+    is_in_book(orchard.variety, book)
+      and orchard.village.wants(orchard.variety.nature)
+      and orchard.village.asks_from <= orchard.year <= year
+      and every earlier in 0..index { orchards[earlier].village != orchard.village }
   }
 }
 

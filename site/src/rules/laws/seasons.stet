@@ -37,7 +37,7 @@ pub spec fn spring_began(before: Game, after: Game) -> Bool {
     and after.year == before.year
     and after.week == 1
     and after.works == before.works
-    and after.gifts == before.gifts
+    and after.orchards == before.orchards
     and after.silver == before.silver
     and after.earnings == before.earnings
     and after.stones == before.stones
@@ -62,7 +62,7 @@ pub spec fn week_ended(before: Game, after: Game) -> Bool {
 }
 
 pub spec fn year_ended(before: Game, after: Game) -> Bool {
-  after.gifts == before.gifts
+  after.orchards == before.orchards
     and after.book == before.book
     and after.works == before.works
     and after.silver == before.silver

@@ -26,7 +26,7 @@ pub spec fn games_look_alike(a: Game, b: Game) -> Bool {
     and a.pouches == b.pouches
     and a.pickings == b.pickings
     and a.stones == b.stones
-    and a.gifts == b.gifts
+    and a.orchards == b.orchards
     and a.works == b.works
     and a.silver == b.silver
     and a.earnings == b.earnings
