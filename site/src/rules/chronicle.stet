@@ -12,6 +12,7 @@ pub type Event =
   | felled(Int)
   | lost(Int)
   | gave(Int, Village)
+  | founded(Int, Village)
 
 pub data Happening { year: Int, event: Event }
 

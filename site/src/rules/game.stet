@@ -17,7 +17,7 @@ import ./laws/water
 import ./nature { Week, bloom_weeks }
 import ./palm { Day, Palm, Pollen, has_aged }
 import ./seeds { Cross, Seed }
-import ./valley { Orchard, Village }
+import ./valley { Orchard, Village, orchards_a_village, well_price }
 import ./works { Work, Works }
 
 const first_flow = 9
@@ -37,6 +37,7 @@ pub type Move =
   | fell(plot: Plot)
   | water(plot: Plot, is_watered: Bool)
   | give(plot: Plot, village: Village)
+  | found(plot: Plot, village: Village)
   | build(work: Work)
   | begin_spring
   | gather(plot: Plot)
@@ -79,7 +80,7 @@ pub type Game {
   claim records.book_fits_grove(@book, @grove)
   claim records.pedigrees_fit(@book)
   claim every happening in @chronicle { records.event_fits(happening.event, @book) }
-  // allow(slow-guard): A gift is compared with the earlier ones, and an eighth would be refused.
+  // allow(slow-guard): An orchard is compared with the earlier ones, and a 22nd would be refused.
   claim records.orchards_fit(@orchards, @book, @year)
   claim every pouch in @pouches {
     fruit.pouch_fits(pouch, @book, @season, Day { year: @year, week: @week })
@@ -94,7 +95,7 @@ pub type Game {
     records.is_true_cross(stones.cross, @book) and 1 <= stones.year <= @year
   }
   claim fruit.earnings_fit(@earnings, @year, @season)
-  claim 0 <= @silver <= @earnings.sum() + @orchards.sum(orchard => orchard.village.reward)
+  claim 0 <= @silver <= @earnings.sum() + @orchards.sum(orchard => orchard.reward())
   claim 0 <= @works.channels <= 10 and 0 <= @works.ladders <= 2
   claim 0 <= @climbs_made <= 3 + @works.ladders and if @season != :spring { @climbs_made == 0 }
   // These hold for `play`, and for any other way to change a game that's added later.
@@ -184,17 +185,29 @@ pub fn Game.can_copy(self, palm: Palm) -> Bool {
   @at_next_cutting(palm)?.can_be_copied() else false
 }
 
-// Whether the village would take an offshoot from this plot now. It wants one that has a name.
+// Whether this plot has an offshoot that meets the village's wish. It wants one that has a name.
+fn Game.has_offshoot_for(self, plot: Plot, village: Village) -> Bool {
+  palm = @grove.plots[plot] else return false
+  variety = palm.known() else return false
+  palm.offshoots > 0 and village.wants(variety.nature) and @book.is_named(variety.number)
+}
+
+// Whether the village would take an offshoot from this plot as its gift.
 pub fn Game.can_give(self, plot: Plot, village: Village) -> Bool {
   claim result == moves.is_wanted(self, plot, village)
 
-  palm = @grove.plots[plot] else return false
-  variety = palm.known() else return false
   is_asking = @year >= village.asks_from and @orchards.all(orchard => orchard.village != village)
-  is_asking
-    and palm.offshoots > 0
-    and village.wants(variety.nature)
-    and @book.is_named(variety.number)
+  is_asking and @has_offshoot_for(plot, village)
+}
+
+// Whether the village would take one for another orchard, if its well were paid for.
+pub fn Game.can_found(self, plot: Plot, village: Village) -> Bool {
+  claim result == moves.has_room_for(self, plot, village)
+
+  if not @has_offshoot_for(plot, village) { return false }
+  variety = @grove.plots[plot]?.known()
+  1 <= @orchards.count(orchard => orchard.village == village) < orchards_a_village
+    and not @orchards.any(orchard => orchard.village == village and orchard.variety == variety)
 }
 
 table is_in_season(move: Move, season: Season) -> Bool {
@@ -217,6 +230,7 @@ pub fn Game.play(edit self, move: Move) {
     :fell(plot) => @fell(plot)
     :water(plot, is_watered) => @grove.set_watered(plot, is_watered)
     :give(plot, village) => @give(plot, village)
+    :found(plot, village) => @found(plot, village)
     :build(work) => @build(work)
     :begin_spring => @begin_spring()
     :gather(plot) => @gather(plot)
@@ -275,9 +289,21 @@ fn Game.give(edit self, plot: Plot, village: Village) {
   variety = @grove.cut_offshoot(plot).known() else panic("an offshoot is always known")
   @orchards.push(Orchard { village, variety, year: @year })
   prove @earnings.sum() <= 63 * 924
-  prove (old @orchards).sum(orchard => orchard.village.reward) <= 400 * (old @orchards).size
+  prove (old @orchards).sum(orchard => orchard.reward()) <= 400 * (old @orchards).size
   @silver += village.reward
   @record(:gave(variety.number, village))
+}
+
+fn Game.found(edit self, plot: Plot, village: Village) {
+  proved require @season == :winter
+
+  if not @can_found(plot, village) { fail Refusal.not_wanted }
+  price = well_price(@orchards)
+  if @silver < price { fail Refusal.too_little_silver }
+  variety = @grove.cut_offshoot(plot).known() else panic("an offshoot is always known")
+  @orchards.push(Orchard { village, variety, year: @year, is_gift: false })
+  @silver -= price
+  @record(:founded(variety.number, village))
 }
 
 fn Game.build(edit self, work: Work) {
@@ -333,7 +359,7 @@ fn Game.harvest(edit self) {
 
   @pickings = pick(@grove)
   prove @earnings.sum() <= 63 * 924
-  prove @orchards.sum(orchard => orchard.village.reward) <= 400 * @orchards.size
+  prove @orchards.sum(orchard => orchard.reward()) <= 400 * @orchards.size
   prove every picking in @pickings { 0 <= picking.silver() <= 66 }
   income = @pickings.sum(picking => picking.silver())
   prove 0 <= income <= 924

@@ -196,6 +196,11 @@ pub fn with_other_luck(game: Game) -> Game {
   Game { ..game, seed }
 }
 
+// The same garden in a later winter, as if no palm had aged, with this much silver.
+pub fn in_year(game: Game, year: Year, silver: Int) -> Game {
+  Game { ..game, year, silver, earnings: List.filled(year - 1, 900) }
+}
+
 pub data Planted { plot: Plot, age: Int, nature: Nature }
 
 // A first winter with just these palms, and all the water and ladders that can be built.

@@ -3,6 +3,7 @@ import json { Tree }
 import random
 import ./game { Game, Move }
 import ./playing { careless_move, make_rounds, play_well_until }
+import ./valley { rich_garden }
 
 // The second winter, with a gift made and a stone of the garden's own sown.
 pub fn winter_game() -> Game {
@@ -70,6 +71,31 @@ test "a save is refused if its records disagree with its garden" {
     ("gifts.0.year", "3"),
     ("chronicle.0.event", `{"felled":7}`),
     ("chronicle.0.event", `{"flowered":6}`),
+  ])
+}
+
+// Two Wells has three orchards, the first, third and fourth, and Tamarisk the second and fifth.
+pub fn valley_game() -> Game {
+  var game = rich_garden()
+  for move in [Move.found(0, :two_wells), :found(5, :two_wells), :found(6, :tamarisk)] {
+    game.play(move)
+  }
+
+  game
+}
+
+test "a save is refused if a village has an orchard that it wouldn't have taken" {
+  game = valley_game()
+  its_gift = json.parse(json.encode(game)).at("gifts").item(1).at("variety").json()
+  expect read_with(game, "gifts.3.village", `"tamarisk"`) is not none
+  expect_refused(game, [
+    ("gifts.4.village", `"two_wells"`),
+    ("gifts.4.village", `"kiln_hill"`),
+    ("gifts.4.variety", its_gift),
+    ("gifts.4.is_gift", "true"),
+    ("gifts.0.is_gift", "false"),
+    ("gifts.4.year", "41"),
+    ("silver", "{game.earnings.sum() + 30 + 100 + 1}"),
   ])
 }
 

@@ -1,5 +1,9 @@
-// The seven villages down the valley, each of which hopes for an offshoot.
+// The seven villages down the valley, and the orchards that they raise from the garden's offshoots.
 import ./nature { Nature, Variety }
+
+pub const orchards_a_village = 3
+pub const first_well_price = 200
+pub const well_price_rise = 100
 
 pub table Village | title: Str       | asks_from: Int | reward: Size | wish: Str {
   two_wells       | "Two Wells"      | 2              | 30           | "any palm that fruits"
@@ -24,8 +28,22 @@ pub fn Village.wants(self, nature: Nature) -> Bool {
   }
 }
 
-// The palms that a village raises from one of the garden's offshoots.
-pub data Orchard { village: Village, variety: Variety, year: Int }
+pub data Orchard {
+  village: Village,
+  variety: Variety,
+  year: Int,
+  // A village's first orchard is its gift, which it pays for. Each of the others needs a well.
+  is_gift: Bool = true,
+}
+
+pub fn Orchard.reward(self) -> Size {
+  if @is_gift { @village.reward } else { 0 }
+}
+
+// The price of the next well, which is the same in every village.
+pub fn well_price(orchards: [Orchard]) -> Int {
+  first_well_price + well_price_rise * orchards.count(orchard => not orchard.is_gift)
+}
 
 // The village copies its palm in turn, and has one more every seven years.
 pub fn Orchard.palms_in(self, year: Int) -> Int { 1 + (year - @year) / 7 }

@@ -103,7 +103,7 @@ pub spec fn silver_is_earned(before: Game, after: Game) -> Bool {
   }
 
   reward = if after.orchards.get(before.orchards.size) is some(orchard) {
-    orchard.village.reward
+    if orchard.is_gift { orchard.village.reward } else { 0 }
   } else {
     0
   }

@@ -20,6 +20,8 @@ pub spec fn is_allowed(game: Game, move: Move) -> Bool {
     :transplant(from, to) => is_winter and plots[to] is none and has_offshoot(plots[from])
     :fell(plot) | :water(plot, _) => is_winter and plots[plot] is not none
     :give(plot, village) => is_winter and is_wanted(game, plot, village)
+    :found(plot, village) =>
+      is_winter and has_room_for(game, plot, village) and well_price(game) <= game.silver
     :build(work) => is_winter and game.works.price(work) is some(price) and price <= game.silver
     :begin_spring => is_winter and water.goes_round(game)
     :gather(plot) => can_climb and awaits_climb(plots[plot], :male, game.today())
@@ -47,14 +49,29 @@ spec fn has_stone(game: Game, seed: Seed) -> Bool {
 
 spec fn has_offshoot(plot: Palm?) -> Bool { plot is some(palm) and palm.offshoots > 0 }
 
-pub spec fn is_wanted(game: Game, plot: Plot, village: Village) -> Bool {
+spec fn meets_wish(game: Game, plot: Plot, village: Village) -> Bool {
   has_offshoot(game.grove.plots[plot])
     and game.grove.plots[plot]?.known() is some(variety)
     and village.wants(variety.nature)
     and game.book.entries[variety.number - 1].name is not none
+}
+
+pub spec fn is_wanted(game: Game, plot: Plot, village: Village) -> Bool {
+  meets_wish(game, plot, village)
     and game.year >= village.asks_from
     and every orchard in game.orchards { orchard.village != village }
 }
+
+// The village has its gift, and one other orchard at most, and this variety is new to it.
+pub spec fn has_room_for(game: Game, plot: Plot, village: Village) -> Bool {
+  meets_wish(game, plot, village)
+    and game.orchards.count(it => it.village == village) is 1 | 2
+    and every orchard in game.orchards {
+      orchard.village != village or orchard.variety != game.grove.plots[plot]?.known()
+    }
+}
+
+spec fn well_price(game: Game) -> Int { 200 + 100 * game.orchards.count(it => not it.is_gift) }
 
 // What a move that succeeds has done. The turns of the seasons are in seasons.stet.
 pub spec fn is_done(move: Move, before: Game, after: Game) -> Bool {
@@ -73,6 +90,11 @@ pub spec fn is_done(move: Move, before: Game, after: Game) -> Bool {
       and was[plot]?.known() is some(variety)
       and after.orchards == before.orchards + [Orchard { village, variety, year: before.year }]
       and after.silver == before.silver + village.reward
+    :found(plot, village) => is_cut(was[plot], now[plot])
+      and was[plot]?.known() is some(variety)
+      and after.orchards
+        == before.orchards + [Orchard { village, variety, year: before.year, is_gift: false }]
+      and after.silver == before.silver - well_price(before)
     :build(work) => before.works.price(work) == before.silver - after.silver
       and after.works.channels == before.works.channels + (if work == :channel { 1 } else { 0 })
       and after.works.ladders == before.works.ladders + (if work == :ladder { 1 } else { 0 })
@@ -114,9 +136,10 @@ pub spec fn leaves_the_rest(move: Move, before: Game, after: Game) -> Bool {
         or after.book.entries.get(index) == entry
     }
     and (move is :sow(_, _) or after.book.entries.size == before.book.entries.size)
-    and (move is :give(_, _) or after.orchards == before.orchards)
+    and (move is :give(_, _) | :found(_, _) or after.orchards == before.orchards)
     and (move is :build(_) or after.works == before.works)
-    and (move is :sow(_, _) | :give(_, _) | :build(_) | :end_week or after.silver == before.silver)
+    and (move is :sow(_, _) | :give(_, _) | :found(_, _) | :build(_) | :end_week
+      or after.silver == before.silver)
     and (move is :gather(_) | :dust(_, _) | :end_week
       or (after.pouches == before.pouches and after.climbs_made == before.climbs_made))
     and (move is :end_week | :end_year or after.stones == before.stones)
@@ -126,8 +149,8 @@ pub spec fn leaves_the_rest(move: Move, before: Game, after: Game) -> Bool {
 
 spec fn is_about(move: Move, plot: Plot) -> Bool {
   match move {
-    :sow(it, _) | :fell(it) | :water(it, _) | :give(it, _) | :gather(it) | :dust(it, _) =>
-      it == plot
+    :sow(it, _) | :fell(it) | :water(it, _) | :gather(it) | :dust(it, _) => it == plot
+    :give(it, _) | :found(it, _) => it == plot
     :transplant(from, to) => plot == from or plot == to
     :begin_spring | :end_year => true
     :build(_) | :end_week | :name(_, _) => false

@@ -28,7 +28,7 @@ pub spec fn plantings_are_fair(before: Game, after: Game) -> Bool {
   }
 }
 
-// The gifts that were made stay as they were. A new one bears today's date, and has just been cut.
+// The orchards stay as they were. A new one bears today's date, and has just been cut.
 pub spec fn orchards_are_fair(before: Game, after: Game) -> Bool {
   after.orchards == before.orchards
     or (after.orchards.last() is some(orchard)
@@ -37,7 +37,7 @@ pub spec fn orchards_are_fair(before: Game, after: Game) -> Bool {
       and was_cut(orchard.variety, before, after))
 }
 
-// No two new palms can point to the same cut, since a move fills one plot or makes one gift at
+// No two new palms can point to the same cut, since a move fills one plot or begins one orchard at
 // most.
 pub spec fn one_palm_is_added_at_most(before: Game, after: Game) -> Bool {
   every plot in 0..plot_count {

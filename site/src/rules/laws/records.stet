@@ -34,24 +34,34 @@ pub spec fn pedigrees_fit(book: Book) -> Bool {
   }
 }
 
-// A village has one gift at most, which it had asked for.
+// A village has three orchards at most, of different varieties that it had asked for. The first is
+// its gift, and no other is.
 pub spec fn orchards_fit(orchards: [Orchard], book: Book, year: Year) -> Bool {
   every index, orchard in orchards {
     is_in_book(orchard.variety, book)
       and orchard.village.wants(orchard.variety.nature)
       and orchard.village.asks_from <= orchard.year <= year
-      and every earlier in 0..index { orchards[earlier].village != orchard.village }
+      and orchards.count(it => it.village == orchard.village) <= 3
+      and orchard.is_gift
+        == (every earlier in 0..index { orchards[earlier].village != orchard.village })
+      and every earlier in 0..index {
+        orchards[earlier].village != orchard.village or orchards[earlier].variety != orchard.variety
+      }
   }
 }
 
 // Each event is about a stone that was sown, and no flowering is told before it has happened.
 pub spec fn event_fits(event: Event, book: Book) -> Bool {
   match event {
-    :flowered(number) | :gave(number, _) | :lost(number) | :sprouted(number) =>
-      1 <= number <= book.entries.size and book.entries[number - 1].variety is not none
+    :flowered(number) | :lost(number) | :sprouted(number) => has_flowered(number, book)
+    :gave(number, _) | :founded(number, _) => has_flowered(number, book)
     :fell_of_age(number) | :died_of_thirst(number) | :felled(number) =>
       1 <= number <= book.entries.size
   }
+}
+
+spec fn has_flowered(number: Int, book: Book) -> Bool {
+  1 <= number <= book.entries.size and book.entries[number - 1].variety is not none
 }
 
 // A page is never torn out or rewritten, and learns a variety only from a palm that has shown it.

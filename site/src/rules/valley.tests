@@ -1,0 +1,115 @@
+import ./calendar { Gardener }
+import ./game { Game, Move, Planted, Refusal, garden_of, in_year }
+import ./grove { Plot }
+import ./legacy { lifework, renown, standings }
+import ./playing { idle_until, make_rounds }
+import ./seen { see }
+
+const plain = Nature { sex: :female, sweetness: 4, bounty: 4, timing: :middle, hue: :plum }
+
+// These are the plots of `rich_garden`. Each palm is a variety of its own, numbered from 1.
+const dusk_tear: Plot = 0
+const first_gift: Plot = 1
+const male: Plot = 2
+const sweetness_3: Plot = 3
+const nameless: Plot = 4
+const sweetness_4: Plot = 5
+const hardy: Plot = 6
+
+// The winter of year 40, with no well dug. Two Wells and Tamarisk have had their gifts since year
+// 30, and every other palm has three offshoots.
+pub fn rich_garden(silver: Int = 1000) -> Game {
+  palms: List<(Str?, Nature)> = [
+    ("Dusk Tear", Nature { ..plain, sweetness: 7 }),
+    ("First Gift", plain),
+    ("The Uncle", Nature { ..plain, sex: :male }),
+    ("Plain Three", Nature { ..plain, sweetness: 3 }),
+    (none, Nature { ..plain, sweetness: 6 }),
+    ("Fair Four", plain),
+    ("Tough Five", Nature { ..plain, sweetness: 5, is_hardy: true }),
+  ]
+  planted = List.filled_by(palms.size, plot => Planted { plot, age: 12, nature: palms[plot].1 })
+  var game = in_year(garden_of(planted), 30, 0)
+  for plot, palm in palms {
+    if palm.0 is some(name) { game.play(:name(plot + 1, name)) }
+  }
+
+  for village in [Village.two_wells, :tamarisk] { game.play(:give(first_gift, village)) }
+  in_year(game, 40, silver)
+}
+
+fn expect_refused(game: Game, move: Move, reason: Refusal) {
+  var tried = copy game
+  refusal = refusal_of(edit tried, move)
+  expect (move, refusal) == (move, "{reason}") and tried == game
+}
+
+fn refusal_of(edit game: Game, move: Move) -> Text {
+  game.play(move) catch refusal { return "{refusal}" }
+  "none"
+}
+
+test "an orchard costs an offshoot and a well, and each well more than the last" {
+  var game = rich_garden()
+  before = renown(see(game)).total()
+  expect well_price(game.orchards) == 200
+  for (village, expected) in [
+    (Village.tamarisk, (800, 2, 7, 300)),
+    (Village.two_wells, (500, 1, 14, 400)),
+  ] {
+    game.play(:found(dusk_tear, village))
+    offshoots = game.grove.plots[dusk_tear]?.offshoots else panic("she's gone")
+    gain = renown(see(game)).total() - before
+    expect (game.silver, offshoots, gain, well_price(game.orchards)) == expected
+  }
+
+  expect Gardener.all.map(it => lifework(see(game), it).gifts) == [0, 4, 0]
+}
+
+test "an orchard grows and casts shade from its own year" {
+  var game = rich_garden()
+  for move in [Move.found(dusk_tear, :tamarisk), :fell(dusk_tear)] { game.play(move) }
+  for (year, palms, shade) in [(40, 1, 7), (46, 1, 7), (47, 2, 14), (63, 4, 28)] {
+    idle_until(edit game, year)
+    standing = standings(see(game))[0]
+    expect (standing.in_valley, standing.shade) == (palms, shade)
+  }
+}
+
+test "a village takes only a named variety that meets its wish, and is new to it" {
+  var game = rich_garden()
+  game.play(:found(dusk_tear, :tamarisk))
+  for plot in [dusk_tear, first_gift, male, sweetness_3, nameless, 13] {
+    expect_refused(game, :found(plot, :tamarisk), :not_wanted)
+  }
+
+  for plot in [7, 8, 9] { game.play(:transplant(sweetness_4, plot)) }
+  for plot in [sweetness_4, 7] { expect_refused(game, :found(plot, :tamarisk), :not_wanted) }
+}
+
+test "a well takes its whole price, and a village has no room for a fourth orchard" {
+  var game = rich_garden()
+  game.play(:found(dusk_tear, :tamarisk))
+  expect_refused(in_year(game, 40, 299), :found(sweetness_4, :tamarisk), :too_little_silver)
+  game = in_year(game, 40, 300)
+  game.play(:found(sweetness_4, :tamarisk))
+  expect game.silver == 0
+  expect_refused(in_year(game, 40, 30_000), :found(hardy, :tamarisk), :not_wanted)
+}
+
+test "a village's first orchard is its gift, which needs no well and is paid for once" {
+  var game = rich_garden()
+  game.play(:found(dusk_tear, :tamarisk))
+  expect_refused(game, :found(hardy, :kiln_hill), :not_wanted)
+  expect_refused(game, :give(hardy, :tamarisk), :not_wanted)
+  game.play(:give(hardy, :kiln_hill))
+  expect game.silver == 800 + 160 and well_price(game.orchards) == 300
+}
+
+test "nothing is founded in spring or autumn" {
+  var game = rich_garden()
+  game.play(:begin_spring)
+  expect_refused(game, :found(dusk_tear, :tamarisk), :wrong_season)
+  make_rounds(edit game)
+  expect_refused(game, :found(dusk_tear, :tamarisk), :wrong_season)
+}
