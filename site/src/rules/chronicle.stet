@@ -13,6 +13,7 @@ pub type Event =
   | lost(Int)
   | gave(Int, Village)
   | founded(Int, Village)
+  | came_home(Int, Village)
 
 pub data Happening { year: Int, event: Event }
 

@@ -38,6 +38,7 @@ pub type Move =
   | water(plot: Plot, is_watered: Bool)
   | give(plot: Plot, village: Village)
   | found(plot: Plot, village: Village)
+  | send_home(orchard: Int, plot: Plot)
   | build(work: Work)
   | begin_spring
   | gather(plot: Plot)
@@ -55,6 +56,7 @@ pub type Refusal =
   | no_pollen
   | already_built
   | not_wanted
+  | none_to_spare
 
 pub type Game {
   // All chance comes from this, so taking a move back and making it again changes nothing.
@@ -231,6 +233,7 @@ pub fn Game.play(edit self, move: Move) {
     :water(plot, is_watered) => @grove.set_watered(plot, is_watered)
     :give(plot, village) => @give(plot, village)
     :found(plot, village) => @found(plot, village)
+    :send_home(orchard, plot) => @send_home(orchard, plot)
     :build(work) => @build(work)
     :begin_spring => @begin_spring()
     :gather(plot) => @gather(plot)
@@ -304,6 +307,18 @@ fn Game.found(edit self, plot: Plot, village: Village) {
   @orchards.push(Orchard { village, variety, year: @year, is_gift: false })
   @silver -= price
   @record(:founded(variety.number, village))
+}
+
+fn Game.send_home(edit self, index: Int, plot: Plot) {
+  proved require @season == :winter
+
+  orchard = @orchards.get(index) else fail Refusal.none_to_spare
+  if not orchard.has_spare(@year) { fail Refusal.none_to_spare }
+  if @silver < orchard.spare_price() { fail Refusal.too_little_silver }
+  @grove.plant(plot, orchard.variety)
+  @orchards[index].sent_home = @year
+  @silver -= orchard.spare_price()
+  @record(:came_home(orchard.variety.number, orchard.village))
 }
 
 fn Game.build(edit self, work: Work) {

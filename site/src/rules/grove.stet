@@ -82,6 +82,16 @@ pub fn Grove.transplant(edit self, from: Plot, to: Plot) {
   @plots[to] = @cut_offshoot(from)
 }
 
+// Plants an offshoot from outside the garden, of a variety that has flowered here.
+pub fn Grove.plant(edit self, plot: Plot, variety: Variety) {
+  proved require 1 <= variety.number <= @seedlings_sown and every other in @plots {
+    if other is some(palm) and palm.number() == variety.number { palm.known() == variety }
+  }
+
+  if @plots[plot] is not none { fail GroveRefusal.plot_taken }
+  @plots[plot] = Palm.offshoot(variety)
+}
+
 pub fn Grove.cut_offshoot(edit self, plot: Plot) -> Palm {
   edit parent = @plots[plot] else fail GroveRefusal.plot_empty
   parent.cut_offshoot() else fail GroveRefusal.no_offshoot

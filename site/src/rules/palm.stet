@@ -1,5 +1,5 @@
-// The life of one palm. The three rules of the brief are kept here, and since a Palm's fields can
-// only be written in this file, nothing elsewhere can break them.
+// The life of one palm. The three rules of the brief are kept here, and a Palm's fields can only be
+// written in this file. Where a new palm may come from is in laws/offshoots.stet.
 import json { Json }
 import ./nature { Nature, Variety, Week }
 
@@ -73,6 +73,16 @@ pub fn Palm.seedling(variety: Variety) -> Palm {
   Palm { variety, is_known: false, age: 0, years_to_go: years_to_flower }
 }
 
+// An offshoot as it's planted, whether it was cut in the garden or down the valley.
+pub fn Palm.offshoot(variety: Variety) -> Palm {
+  Palm {
+    variety,
+    is_known: true,
+    age: offshoot_head_start,
+    years_to_go: years_to_flower - offshoot_head_start,
+  }
+}
+
 pub fn Palm.number(self) -> Int { @variety.number }
 
 pub fn Palm.known(self) -> Variety? {
@@ -117,12 +127,7 @@ pub fn Palm.cut_offshoot(edit self) -> Palm? {
   if @offshoots == 0 { return none }
   @offshoots -= 1
   @offshoots_cut += 1
-  Palm {
-    variety: @variety,
-    is_known: true,
-    age: offshoot_head_start,
-    years_to_go: years_to_flower - offshoot_head_start,
-  }
+  Palm.offshoot(@variety)
 }
 
 pub fn Palm.will_flower(self) -> Bool { @is_watered and @years_to_go == 0 }

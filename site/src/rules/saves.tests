@@ -87,6 +87,7 @@ pub fn valley_game() -> Game {
 test "a save is refused if a village has an orchard that it wouldn't have taken" {
   game = valley_game()
   its_gift = json.parse(json.encode(game)).at("gifts").item(1).at("variety").json()
+  expect read_with(game, "gifts.0.sent_home", "37") is not none
   expect read_with(game, "gifts.3.village", `"tamarisk"`) is not none
   expect_refused(game, [
     ("gifts.4.village", `"two_wells"`),
@@ -95,6 +96,8 @@ test "a save is refused if a village has an orchard that it wouldn't have taken"
     ("gifts.4.is_gift", "true"),
     ("gifts.0.is_gift", "false"),
     ("gifts.4.year", "41"),
+    ("gifts.0.sent_home", "36"),
+    ("gifts.0.sent_home", "41"),
     ("silver", "{game.earnings.sum() + 30 + 100 + 1}"),
   ])
 }

@@ -1,9 +1,13 @@
 // The seven villages down the valley, and the orchards that they raise from the garden's offshoots.
+import ./calendar { Year }
 import ./nature { Nature, Variety }
 
 pub const orchards_a_village = 3
 pub const first_well_price = 200
 pub const well_price_rise = 100
+pub const years_a_palm = 7
+pub const spare_winters = 6
+pub const price_a_point = 20
 
 pub table Village | title: Str       | asks_from: Int | reward: Size | wish: Str {
   two_wells       | "Two Wells"      | 2              | 30           | "any palm that fruits"
@@ -34,6 +38,8 @@ pub data Orchard {
   year: Int,
   // A village's first orchard is its gift, which it pays for. Each of the others needs a well.
   is_gift: Bool = true,
+  // The year in which it last sent an offshoot home.
+  sent_home: Int? = none,
 }
 
 pub fn Orchard.reward(self) -> Size {
@@ -46,7 +52,19 @@ pub fn well_price(orchards: [Orchard]) -> Int {
 }
 
 // The village copies its palm in turn, and has one more every seven years.
-pub fn Orchard.palms_in(self, year: Int) -> Int { 1 + (year - @year) / 7 }
+pub fn Orchard.palms_in(self, year: Int) -> Int { 1 + (year - @year) / years_a_palm }
+
+// The year in which it got the newest of the palms that it has by then.
+fn Orchard.newest_palm(self, year: Year) -> Int { year - (year - @year) % years_a_palm }
+
+// Each palm that it gains leaves it an offshoot to spare, until that's sent home or withers.
+pub fn Orchard.has_spare(self, year: Year) -> Bool {
+  since = @newest_palm(year)
+  is_taken = @sent_home is some(sent) and sent >= since
+  since > @year and year - since < spare_winters and not is_taken
+}
+
+pub fn Orchard.spare_price(self) -> Int { price_a_point * @variety.nature.sweetness }
 
 test "each village wants just what its wish says" {
   plain = Nature { sex: :female, sweetness: 3, bounty: 4, timing: :late, hue: :red }

@@ -1,6 +1,6 @@
 import ./calendar { Gardener }
 import ./game { Game, Move, Planted, Refusal, garden_of, in_year }
-import ./grove { Plot }
+import ./grove { GroveRefusal, Plot }
 import ./legacy { lifework, renown, standings }
 import ./playing { idle_until, make_rounds }
 import ./seen { see }
@@ -112,4 +112,79 @@ test "nothing is founded in spring or autumn" {
   expect_refused(game, :found(dusk_tear, :tamarisk), :wrong_season)
   make_rounds(edit game)
   expect_refused(game, :found(dusk_tear, :tamarisk), :wrong_season)
+}
+
+// Red Finger went to Two Wells in year 2, and the garden has had none of her since.
+pub fn without_red_finger(year: Year, silver: Int) -> Game {
+  var game = Game(1)
+  idle_until(edit game, 2)
+  for move in [Move.give(7, :two_wells), :fell(7)] { game.play(move) }
+  idle_until(edit game, year)
+  in_year(game, year, silver)
+}
+
+test "an orchard has one offshoot to spare for six winters of every seven, and never two" {
+  var barren = List<Int>()
+  for year in 2..=63 {
+    var game = without_red_finger(year, 200)
+    if refusal_of(edit game, :send_home(0, 4)) != "none" { barren.push(year) }
+    expect_refused(game, :send_home(0, 5), :none_to_spare)
+  }
+
+  expect barren == [2, 3, 4, 5, 6, 7, 8, 15, 22, 29, 36, 43, 50, 57]
+}
+
+test "an offshoot comes home for its price, and costs the orchard nothing" {
+  expect_refused(without_red_finger(21, 59), :send_home(0, 4), :too_little_silver)
+  for (silver, left) in [(60, 0), (200, 140)] {
+    var game = without_red_finger(21, silver)
+    before = renown(see(game))
+    game.play(:send_home(0, 4))
+    expect game.silver == left and renown(see(game)) == before
+    expect game.grove.plots[4] is some(palm)
+      and palm.age == 3
+      and palm.known() == Game(1).grove.plots[7]?.known()
+    expect standings(see(game))[2].in_valley == 3
+  }
+}
+
+test "felling an offshoot that came home doesn't bring another before its time" {
+  var game = without_red_finger(21, 200)
+  for move in [Move.send_home(0, 4), :fell(4)] { game.play(move) }
+  for year in [21, 22] {
+    idle_until(edit game, year)
+    expect_refused(game, :send_home(0, 5), :none_to_spare)
+  }
+
+  idle_until(edit game, 23)
+  game.play(:send_home(0, 5))
+  expect not game.chronicle.any(it => it.event == :lost(3))
+}
+
+test "an offshoot that came home flowers and sprouts like any other" {
+  var game = without_red_finger(21, 200)
+  game.play(:send_home(0, 4))
+  idle_until(edit game, 25)
+  expect game.grove.plots[4]?.times_flowered == 0 and game.grove.plots[4]?.offshoots == 0
+  idle_until(edit game, 26)
+  expect game.grove.plots[4]?.times_flowered == 1 and game.grove.plots[4]?.offshoots == 1
+}
+
+test "an offshoot comes home only in winter, to an empty plot, from an orchard that's there" {
+  var game = without_red_finger(20, 200)
+  for index in [-1, 1, Int.min_value()] {
+    expect_refused(game, :send_home(index, 4), :none_to_spare)
+  }
+
+  expect game.play(:send_home(0, 3)) fails GroveRefusal.plot_taken
+  expect game == without_red_finger(20, 200)
+  game.play(:begin_spring)
+  expect_refused(game, :send_home(0, 4), :wrong_season)
+}
+
+test "a variety isn't lost while it grows in a village's second orchard" {
+  var game = rich_garden()
+  for move in [Move.found(dusk_tear, :tamarisk), :fell(dusk_tear)] { game.play(move) }
+  expect standings(see(game))[0].fate == :spreading
+  expect not game.chronicle.any(it => it.event == :lost(1))
 }

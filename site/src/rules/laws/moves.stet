@@ -8,6 +8,7 @@ import ../palm { Palm, is_climbed, is_cut, is_sluice_set }
 import ../seeds { Seed }
 import ../valley { Orchard, Village }
 import ./fruit { awaits_climb }
+import ./offshoots { has_spare, is_spared }
 import ./seasons
 import ./water
 
@@ -22,6 +23,11 @@ pub spec fn is_allowed(game: Game, move: Move) -> Bool {
     :give(plot, village) => is_winter and is_wanted(game, plot, village)
     :found(plot, village) =>
       is_winter and has_room_for(game, plot, village) and well_price(game) <= game.silver
+    :send_home(index, plot) => is_winter
+      and plots[plot] is none
+      and game.orchards.get(index) is some(orchard)
+      and has_spare(orchard, game.year)
+      and 20 * orchard.variety.nature.sweetness <= game.silver
     :build(work) => is_winter and game.works.price(work) is some(price) and price <= game.silver
     :begin_spring => is_winter and water.goes_round(game)
     :gather(plot) => can_climb and awaits_climb(plots[plot], :male, game.today())
@@ -95,6 +101,15 @@ pub spec fn is_done(move: Move, before: Game, after: Game) -> Bool {
       and after.orchards
         == before.orchards + [Orchard { village, variety, year: before.year, is_gift: false }]
       and after.silver == before.silver - well_price(before)
+    :send_home(index, plot) => before.orchards.get(index) is some(orchard)
+      and now[plot] is some(child)
+      and child.is_just_cut()
+      and child.known() == orchard.variety
+      and after.silver == before.silver - 20 * orchard.variety.nature.sweetness
+      and after.orchards.size == before.orchards.size
+      and every i, it in before.orchards {
+        if i == index { is_spared(it, after.orchards[i], before) } else { after.orchards[i] == it }
+      }
     :build(work) => before.works.price(work) == before.silver - after.silver
       and after.works.channels == before.works.channels + (if work == :channel { 1 } else { 0 })
       and after.works.ladders == before.works.ladders + (if work == :ladder { 1 } else { 0 })
@@ -136,9 +151,9 @@ pub spec fn leaves_the_rest(move: Move, before: Game, after: Game) -> Bool {
         or after.book.entries.get(index) == entry
     }
     and (move is :sow(_, _) or after.book.entries.size == before.book.entries.size)
-    and (move is :give(_, _) | :found(_, _) or after.orchards == before.orchards)
+    and (move is :give(_, _) | :found(_, _) | :send_home(_, _) or after.orchards == before.orchards)
     and (move is :build(_) or after.works == before.works)
-    and (move is :sow(_, _) | :give(_, _) | :found(_, _) | :build(_) | :end_week
+    and (move is :sow(_, _) | :give(_, _) | :found(_, _) | :send_home(_, _) | :build(_) | :end_week
       or after.silver == before.silver)
     and (move is :gather(_) | :dust(_, _) | :end_week
       or (after.pouches == before.pouches and after.climbs_made == before.climbs_made))
@@ -150,7 +165,7 @@ pub spec fn leaves_the_rest(move: Move, before: Game, after: Game) -> Bool {
 spec fn is_about(move: Move, plot: Plot) -> Bool {
   match move {
     :sow(it, _) | :fell(it) | :water(it, _) | :gather(it) | :dust(it, _) => it == plot
-    :give(it, _) | :found(it, _) => it == plot
+    :give(it, _) | :found(it, _) | :send_home(_, it) => it == plot
     :transplant(from, to) => plot == from or plot == to
     :begin_spring | :end_year => true
     :build(_) | :end_week | :name(_, _) => false

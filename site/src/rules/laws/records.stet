@@ -41,6 +41,7 @@ pub spec fn orchards_fit(orchards: [Orchard], book: Book, year: Year) -> Bool {
     is_in_book(orchard.variety, book)
       and orchard.village.wants(orchard.variety.nature)
       and orchard.village.asks_from <= orchard.year <= year
+      and (if orchard.sent_home is some(sent) { orchard.year + 7 <= sent <= year })
       and orchards.count(it => it.village == orchard.village) <= 3
       and orchard.is_gift
         == (every earlier in 0..index { orchards[earlier].village != orchard.village })
@@ -54,7 +55,7 @@ pub spec fn orchards_fit(orchards: [Orchard], book: Book, year: Year) -> Bool {
 pub spec fn event_fits(event: Event, book: Book) -> Bool {
   match event {
     :flowered(number) | :lost(number) | :sprouted(number) => has_flowered(number, book)
-    :gave(number, _) | :founded(number, _) => has_flowered(number, book)
+    :gave(number, _) | :founded(number, _) | :came_home(number, _) => has_flowered(number, book)
     :fell_of_age(number) | :died_of_thirst(number) | :felled(number) =>
       1 <= number <= book.entries.size
   }
