@@ -41,7 +41,7 @@ pub view Notes() {
 fn plot_of(advice: Advice) -> Plot? {
   match advice {
     :will_die_of_thirst(plot) | :closes_too_early(plot) | :last_offshoots(plot) => plot
-    :could_be_watered(plot) | :could_give(plot, _) => plot
+    :could_be_watered(plot) | :could_give(plot, _) | :could_found(plot) => plot
     :room_to_plant => session.game.first_empty_plot()
     else => none
   }

@@ -3,6 +3,7 @@ import icons { Icon }
 import ../rules/grove { Plot }
 import ../rules/palm { deadly_thirst }
 import ../rules/seen { SeenPalm }
+import ../rules/valley { well_price }
 import ../session
 import ../traits { Emblem, Traits }
 import ../words
@@ -37,6 +38,7 @@ pub view PlotCard(plot: Plot) {
           </button>
         }
       </div>
+      if session.game.season == :winter { <Founding plot={plot} palm={palm}/> }
     } else if session.game.season == :winter {
       <Planting plot={plot}/>
     } else {
@@ -97,4 +99,28 @@ view Care(plot: Plot, palm: SeenPalm) {
     </button>
   }
   <button on.click={session.play(:fell(plot))}><Icon name={icons.axe}/>"Fell"</button>
+}
+
+view Founding(plot: Plot, palm: SeenPalm) {
+  live price = "{well_price(session.game.orchards).with_commas()} silver"
+
+  if palm.has_room_in.is_empty() { return }
+  <h3>"Found an orchard" <small>"For an offshoot and a well"</small></h3>
+  <ul class="choices founding">
+    for village in palm.has_room_in {
+      <li>
+        <button
+          class="plain choice"
+          aria-label="Found an orchard at {village.title}"
+          aria-description={@price}
+          disabled={not session.game.can_pay_for_well()}
+          on.click={session.play(:found(plot, village))}
+        >
+          <Icon name={icons.tree_palm}/>
+          <span><b>"At {village.title}"</b></span>
+          <small class="aside">{@price}</small>
+        </button>
+      </li>
+    }
+  </ul>
 }

@@ -7,7 +7,7 @@ const palm_places = [-19, 20, -28, 29, 3, -37, 38, -9, 12]
 pub view Villages(game: SeenGame) {
   for village in Village.all {
     if game.year < village.asks_from { continue }
-    palms = game.gift_to(village).map(gift => gift.palms_in(game.year)) else 0
+    palms = game.orchards_in(village).first().map(gift => gift.palms_in(game.year)) else 0
     <g
       class="village"
       data-village={village.name}

@@ -16,6 +16,7 @@ pub type Advice =
   | drought_next_year
   | could_give(Plot, Village)
   | begins_to_ask(Village)
+  | could_found(Plot)
   | room_to_plant
 
 // Whether something is lost unless the player acts this winter.
@@ -74,9 +75,13 @@ fn about_offshoots(game: SeenGame) -> List<Advice> {
   for village in Village.all {
     if game.best_donor(village) is some(plot) {
       advice.push(:could_give(plot, village))
-    } else if game.year == village.asks_from and game.gift_to(village) is none {
+    } else if game.year == village.asks_from and game.orchards_in(village).is_empty() {
       advice.push(:begins_to_ask(village))
     }
+  }
+
+  if game.can_pay_for_well() and game.founders().first() is some((plot, _)) {
+    advice.push(:could_found(plot))
   }
 
   advice

@@ -10,7 +10,7 @@ import ./harvest { Picking }
 import ./nature { Nature, Variety, Week }
 import ./palm { Bloom, end_of_youth }
 import ./seeds { Seed }
-import ./valley { Orchard, Village }
+import ./valley { Orchard, Village, well_price }
 import ./works { Works }
 
 pub data SeenPalm {
@@ -33,8 +33,9 @@ pub data SeenPalm {
   can_be_copied: Bool,
   // The winters that are left in which an offshoot could be taken.
   winters_of_youth: Int,
-  // The villages that would take one now.
+  // The villages that would take one as their gift, and those that would if it came with a well.
   wanted_by: List<Village>,
+  has_room_in: List<Village>,
 }
 
 pub data SeenGame {
@@ -103,6 +104,7 @@ pub fn see_plot(game: Game, plot: Plot) -> SeenPalm? {
     can_be_copied: game.can_copy(palm),
     winters_of_youth: game.at_next_cutting(palm).map(it => max(0, end_of_youth - it.age)) else 0,
     wanted_by: Village.all.filter(village => game.can_give(plot, village)),
+    has_room_in: Village.all.filter(village => game.can_found(plot, village)),
   }
 }
 
@@ -141,8 +143,17 @@ pub fn SeenGame.news(self) -> List<Event> {
   @chronicle.filter(it => it.year == year).map(it => it.event)
 }
 
-pub fn SeenGame.gift_to(self, village: Village) -> Orchard? {
-  @orchards.first_where(orchard => orchard.village == village)
+// The village's orchards, beginning with its gift.
+pub fn SeenGame.orchards_in(self, village: Village) -> List<Orchard> {
+  @orchards.filter(orchard => orchard.village == village)
+}
+
+pub fn SeenGame.can_pay_for_well(self) -> Bool { well_price(@orchards) <= @silver }
+
+// The palms that could found an orchard somewhere if its well were paid for, from the sweetest.
+pub fn SeenGame.founders(self) -> List<(Plot, SeenPalm)> {
+  founders = @palms().filter(it => not it.1.has_room_in.is_empty())
+  founders.sorted_by(it => -(it.1.variety?.nature.sweetness else 1))
 }
 
 // The plot of the sweetest palm that the village would take an offshoot from.
