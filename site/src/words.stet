@@ -1,10 +1,12 @@
 // How the page speaks of palms and stones.
 import ./rules/book { Book }
+import ./rules/calendar { Year }
 import ./rules/game { Season }
 import ./rules/nature { Nature, Sex, Timing }
 import ./rules/palm { lifespan }
 import ./rules/seeds { Seed }
 import ./rules/seen { SeenPalm }
+import ./rules/valley { Orchard }
 
 pub table sex_sign(sex: Sex) -> Str {
   :female => "♀"
@@ -73,6 +75,14 @@ pub fn offshoot_outlook(palm: SeenPalm, season: Season) -> Text {
     1 if season == :winter => "{palm.offshoots} ready, this is the last winter"
     1 => "{palm.offshoots} ready, next winter is the last"
     winters => "{palm.offshoots} ready, {winters} winters left"
+  }
+}
+
+pub fn spare_outlook(orchard: Orchard, year: Year, season: Season) -> Text {
+  match orchard.spare(year, season == :winter) {
+    :until(last) => "An offshoot to spare, through the winter of year {last}"
+    :next_in(next) => "Its next offshoot comes in year {next}"
+    :no_more => "No more offshoots to spare"
   }
 }
 

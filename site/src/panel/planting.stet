@@ -13,7 +13,7 @@ pub view Planting(plot: Plot) {
   <h3>
     "Copy a palm" <small>"A sure thing, in {years_to_flower - offshoot_head_start} years"</small>
   </h3>
-  if @parents.is_empty() {
+  if @parents.is_empty() and not @game.orchards.any(it => it.has_spare(@game.year)) {
     <p class="hint">"No palm has an offshoot just now. Only young ones bear them."</p>
   }
   <ul class="choices offshoots">
@@ -26,6 +26,19 @@ pub view Planting(plot: Plot) {
         aside="{parent.offshoots} left"
         nature={variety.nature}
         on.choose={session.play(:transplant(from, plot))}
+      />
+    }
+    for i, orchard in @game.orchards key i {
+      if not orchard.has_spare(@game.year) { continue }
+      title = @game.book.title(orchard.variety.number)
+      <Choice
+        label="Send {title} home from {orchard.village.title}, for {orchard.spare_price()} silver"
+        title="{title}, from {orchard.village.title}"
+        detail={words.summary(orchard.variety.nature)}
+        aside="{orchard.spare_price()} silver"
+        nature={orchard.variety.nature}
+        is_disabled={orchard.spare_price() > @game.silver}
+        on.choose={session.play(:send_home(i, plot))}
       />
     }
   </ul>

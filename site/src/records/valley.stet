@@ -7,7 +7,7 @@ import ../words
 
 pub view Valley() {
   <p class="hint">
-    "Each village pays for one offshoot of a named variety, and then has room for two more orchards. An orchard gains a palm every seven years, so an early one casts the most shade."
+    "Each village pays for one offshoot of a named variety, and then has room for two more orchards. Every seven years an orchard gains a palm, and has an offshoot to spare for an empty plot."
   </p>
   <ul class="choices villages">
     for village in Village.all { <VillageCard village={village}/> }
@@ -32,12 +32,16 @@ view OrchardRow(orchard: Orchard) {
   live game = session.game
   live palms = orchard.palms_in(@game.year).with_noun("palm", "palms")
   live began = if orchard.is_gift { "given" } else { "founded" }
+  live has_spare = orchard.spare(@game.year, @game.season == :winter) is :until(_)
 
   <div class="line orchard">
     <Emblem nature={orchard.variety.nature}/>
     <span>
       <small>
         "Has {@palms} of {@game.book.title(orchard.variety.number)}, {@began} in year {orchard.year}"
+      </small>
+      <small class.spare={@has_spare}>
+        {words.spare_outlook(orchard, @game.year, @game.season)}
       </small>
     </span>
   </div>

@@ -1,7 +1,10 @@
-import test_tabs { BrowserTab, css }
+import json
+import test_tabs { BrowserTab, css, wait }
 import ../gestures { click_each, open_game, text }
-import ../rules/game { Game }
-import ../rules/valley { rich_garden }
+import ../old_saves { open_year_50 }
+import ../rules/game { Game, in_year }
+import ../rules/playing { idle_until }
+import ../rules/valley { rich_garden, without_red_finger }
 
 with test_tabs
 
@@ -92,4 +95,121 @@ test "a double click digs one well" {
   tab.click("Dusk Tear, plot 1")
   tab.double_click(label)
   expect text(tab, "#silver") == "800 silver"
+}
+
+const send_red_finger = "Send Red Finger home from Two Wells, for 60 silver"
+const no_offshoots = "No palm has an offshoot just now. Only young ones bear them."
+
+fn outlooks(tab: BrowserTab) -> List<Text> { tab.texts(css(".orchard small:last-child")) }
+
+test "a spare offshoot is listed with its village and price, and is disabled if silver is short" {
+  silver = each(59, 60)
+  tab = open_game(without_red_finger(21, silver))
+  tab.click("Plant plot 5")
+  expect text(tab, ".offshoots b, .offshoots .aside") == "Red Finger, from Two Wells | 60 silver"
+  expect tab.is_disabled(send_red_finger) == (silver == 59) and not tab.is_visible(no_offshoots)
+}
+
+test "an offshoot that has come home is offered to no other plot, until the orchard has another" {
+  tab = open_valley(without_red_finger(21, 200))
+  renown = text(tab, "#renown")
+  click_each(tab, ["Plant plot 5", send_red_finger])
+  expect figures(tab) == "140 silver | {renown}" and tab.is_visible("Red Finger, plot 5")
+  expect tab.is_visible("3 years") and tab.is_visible("Has 3 palms of Red Finger, given in year 2")
+  expect outlooks(tab) == ["Its next offshoot comes in year 23"]
+  tab.reload()
+  click_each(tab, ["Chronicle", "Plant plot 6"])
+  expect tab.texts(css(".happenings span"))[0]
+    == "An offshoot of Red Finger came home from Two Wells."
+  expect tab.is_visible(no_offshoots) and tab.count(css(".offshoots li")) == 0
+  click_each(tab, ["Red Finger, plot 5", "Fell"])
+  for year in [21, 22, 23] {
+    tab.click("Plant plot 6")
+    expect text(tab, "#year").starts_with("Year {year} ")
+    expect tab.is_visible(send_red_finger) == (year == 23)
+    tab.click("Pass the year")
+    wait(1m)
+    if year == 21 { tab.click("Carry on as Idris") }
+  }
+}
+
+test "Undo sends an offshoot back to its orchard, and returns the silver" {
+  tab = open_game(without_red_finger(21, 200))
+  click_each(tab, ["Plant plot 5", send_red_finger, "Undo"])
+  expect text(tab, "#silver") == "200 silver" and tab.is_visible("An empty plot")
+  click_each(tab, ["Plant plot 6", send_red_finger])
+  expect text(tab, "#silver") == "140 silver" and tab.is_visible("Red Finger, plot 6")
+}
+
+test "the gifts in a save from before orchards have offshoots to spare, and no well is dug" {
+  tab = open_year_50()
+  click_each(tab, ["The valley", "Plant plot 3"])
+  expect text(tab, "{village(1)} .room").ends_with("a well for 200 silver")
+  expect outlooks(tab) == [
+    "Its next offshoot comes in year 51",
+    "Its next offshoot comes in year 51",
+    "An offshoot to spare, through the winter of year 52",
+    "An offshoot to spare, through the winter of year 50",
+    "An offshoot to spare, through the winter of year 51",
+    "Its next offshoot comes in year 54",
+  ]
+  expect tab.texts(css(".offshoots b"))[3..] == [
+    "Midnight Pearl, from Tamarisk",
+    "Raven Drop, from Long Market",
+    "Midnight Bride, from Pilgrims’ Rest",
+  ]
+  expect text(tab, ".offshoots .aside")
+    == "1 left | 1 left | 3 left | 80 silver | 140 silver | 120 silver"
+  tab.click("Send Raven Drop home from Long Market, for 140 silver")
+  expect tab.is_visible("Raven Drop, plot 3") and text(tab, "#silver") == "4,049 silver"
+  expect outlooks(tab)[3] == "Its next offshoot comes in year 52"
+}
+
+test "the valley names only winters that are still to be played" {
+  var game = rich_garden()
+  game.play(:found(0, :tamarisk))
+  for (year, in_winter, in_spring) in [
+    (46, "Its next offshoot comes in year 47", "Its next offshoot comes in year 47"),
+    (51, "through the winter of year 52", "through the winter of year 52"),
+    (52, "through the winter of year 52", "Its next offshoot comes in year 54"),
+    (61, "through the winter of year 63", "through the winter of year 63"),
+    (63, "through the winter of year 63", "No more offshoots to spare"),
+  ] {
+    idle_until(edit game, year)
+    tab = open_valley(game)
+    expect outlooks(tab)[2].ends_with(in_winter)
+    tab.click("Begin spring")
+    expect outlooks(tab)[2].ends_with(in_spring)
+    tab.close()
+  }
+}
+
+test "an offshoot that's due in year 63 is told of, and one that's due in 64 isn't" {
+  var game = in_year(rich_garden(), 56, 1000)
+  game.play(:found(0, :two_wells))
+  game = in_year(game, 57, 1000)
+  game.play(:found(5, :two_wells))
+  expect outlooks(open_valley(game))[1..3]
+    == ["Its next offshoot comes in year 63", "No more offshoots to spare"]
+}
+
+test "passing the year neither founds an orchard nor sends an offshoot home" {
+  tab = open_valley(rich_garden())
+  before = (tab.count(css(".palm")), text(tab, ".orchard"))
+  expect tab.is_visible(advice) and tab.count(css(".spare")) == 2
+  tab.click("Pass the year")
+  wait(1m)
+  expect text(tab, "#year").starts_with("Year 41 ")
+  expect (tab.count(css(".palm")), text(tab, ".orchard")) == before
+}
+
+test "two tabs that reach for one spare offshoot get one palm between them" {
+  var game = without_red_finger(21, 200)
+  tab = open_game(game)
+  tab.click("Plant plot 6")
+  game.play(:send_home(0, 4))
+  tab.store(:unsent, "oasis", json.encode(game), is_heard: false)
+  tab.click(send_red_finger)
+  expect text(tab, "#silver") == "140 silver"
+  expect tab.is_visible("Red Finger, plot 5") and tab.is_visible("Plant plot 6")
 }

@@ -1,5 +1,5 @@
 // The seven villages down the valley, and the orchards that they raise from the garden's offshoots.
-import ./calendar { Year }
+import ./calendar { Year, last_year }
 import ./nature { Nature, Variety }
 
 pub const orchards_a_village = 3
@@ -62,6 +62,17 @@ pub fn Orchard.has_spare(self, year: Year) -> Bool {
   since = @newest_palm(year)
   is_taken = @sent_home is some(sent) and sent >= since
   since > @year and year - since < spare_winters and not is_taken
+}
+
+// The last winter in which its spare offshoot can be sent home, or the year of its next.
+pub type Spare = until(Int) | next_in(Int) | no_more
+
+// This counts only the winters that are still to be played.
+pub fn Orchard.spare(self, year: Year, is_winter: Bool) -> Spare {
+  since = @newest_palm(year)
+  last = min(since + spare_winters - 1, last_year)
+  if @has_spare(year) and (is_winter or year < last) { return :until(last) }
+  if since + years_a_palm <= last_year { :next_in(since + years_a_palm) } else { :no_more }
 }
 
 pub fn Orchard.spare_price(self) -> Int { price_a_point * @variety.nature.sweetness }
