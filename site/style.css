@@ -93,6 +93,8 @@ main {
 .facts dd { margin: 0; }
 
 .choices { display: grid; gap: 0.3rem; margin: 0; padding: 0; list-style: none; }
+/* A green valley has many offshoots to spare, which would push the stones out of sight. */
+.choices.offshoots { max-height: 24rem; overflow-y: auto; }
 /* An old garden has many crosses. The list is cut partway through a row, to show that it scrolls. */
 .choices.stones { max-height: 17.6rem; overflow-y: auto; }
 .choices:empty { display: none; }
@@ -114,7 +116,7 @@ main {
 
 button.choice:hover:enabled { border-color: var(--honey); background: #fff5df; }
 .choice:disabled { background: none; opacity: 0.6; }
-.choice > span { display: grid; flex: 1; }
+.choice > span { display: grid; flex: 1; overflow-wrap: anywhere; }
 .choice b { font-size: 0.92rem; font-weight: 600; }
 .choice small { font-size: 0.8rem; color: var(--faint-ink); }
 .choice .aside { white-space: nowrap; }

@@ -4,7 +4,7 @@ import ../gestures { click_each, open_game, text }
 import ../old_saves { open_year_50 }
 import ../rules/game { Game, in_year }
 import ../rules/playing { idle_until }
-import ../rules/valley { rich_garden, without_red_finger }
+import ../rules/valley { full_valley, rich_garden, without_red_finger }
 
 with test_tabs
 
@@ -212,4 +212,32 @@ test "two tabs that reach for one spare offshoot get one palm between them" {
   tab.click(send_red_finger)
   expect text(tab, "#silver") == "140 silver"
   expect tab.is_visible("Red Finger, plot 5") and tab.is_visible("Plant plot 6")
+}
+
+test "a village on the horizon has more fields and palms with each orchard" {
+  tab = open_valley(rich_garden())
+  var looks = List<Text>()
+  for plot in ["", "Dusk Tear, plot 1", "Fair Four, plot 6"] {
+    if plot != "" { click_each(tab, [plot, "Found an orchard at Tamarisk"]) }
+    parts = [".meadow", ".fields", ".far-palm"]
+    looks.push(parts.map(part => "{tab.count(css("[data-village=tamarisk] {part}"))}").join(" "))
+  }
+
+  expect looks.join(" | ") == "0 1 2 | 1 2 3 | 1 3 4"
+  expect tab.count(css("[data-village=two_wells] .fields")) == 1
+}
+
+test "the valley and its offshoots fit a phone, with much to found or with nothing" {
+  for (game, card) in [(rich_garden(), "Dusk Tear, plot 1"), (full_valley(), "Plant plot 14")] {
+    tab = open_valley(game)
+    tab.click(card)
+    for width in [360, 600, 900] {
+      tab.resize(width, 740)
+      for part in ["html", ".villages", "#plot-card", "#plot-card :is(.offshoots, .founding)"] {
+        expect not tab.overflows_horizontally(css(part))
+      }
+    }
+
+    tab.close()
+  }
 }

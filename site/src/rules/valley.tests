@@ -188,3 +188,33 @@ test "a variety isn't lost while it grows in a village's second orchard" {
   expect standings(see(game))[0].fate == :spreading
   expect not game.chronicle.any(it => it.event == :lost(1))
 }
+
+// The winter of year 54, with three orchards in every village, each with an offshoot to spare.
+// Every name is as long as a name can be.
+pub fn full_valley() -> Game {
+  marvel = Nature { ..plain, sweetness: 7, bounty: 6, is_hardy: true }
+  planted = List.filled_by(9, plot => {
+    Planted {
+      plot,
+      age: 12,
+      nature: Nature { ..marvel, sex: if plot < 6 { :female } else { :male } },
+    }
+  })
+
+  var game = in_year(garden_of(planted), 47, 20_000)
+  for plot in 0..9 { game.play(:name(plot + 1, "Mmmmmmmmmmmmmmm{plot}")) }
+  for village in Village.all {
+    for plot in 0..9 {
+      if game.can_give(plot, village) { game.play(:give(plot, village)) }
+      if game.can_found(plot, village) { game.play(:found(plot, village)) }
+    }
+  }
+
+  in_year(game, 54, game.silver)
+}
+
+test "the valley is full with 21 orchards, whose 14 wells cost from 200 to 1,500" {
+  game = full_valley()
+  expect game.orchards.size == 21 and game.orchards.all(it => it.has_spare(54))
+  expect game.silver == 20_000 + 1270 - 14 * (200 + 1500) / 2
+}
