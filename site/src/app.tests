@@ -104,6 +104,21 @@ test "the rules can be read from the welcome, or by a key" {
   expect tab.is_visible("Back to the garden") and tab.is_visible("Winter planting")
 }
 
+test "the rules tell of orchards, offshoots that come home, hardiness and the highest ranks" {
+  tab = open_tab("/")
+  tab.click("How to play")
+  for rule in [
+    "A village has room for 3 orchards",
+    "The first well costs 200 silver, and each next one 100 more",
+    "Every 7 years an orchard gains a palm, and has one offshoot to spare, which withers after 6",
+    "for 20 silver a point of sweetness",
+    "comes only from wild stones and their descendants",
+    "“A valley green from end to end” at 450, and “The mother of oases” at 600",
+  ] {
+    expect tab.has_text(css("dialog"), rule)
+  }
+}
+
 test "the keys do what their buttons would, and no more" {
   tab = open_tab("/")
   tab.press("p")

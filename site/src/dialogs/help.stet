@@ -4,10 +4,13 @@ import widgets/shortcuts
 import ../commands
 import ../rules/game { palms_to_save_a_share }
 import ../rules/harvest { basket_price }
-import ../rules/legacy { silver_per_point }
+import ../rules/legacy { Rank, silver_per_point }
 import ../rules/nature { top_sweetness }
 import ../rules/palm {
   deadly_thirst, end_of_youth, first_offshoot_age, lifespan, offshoot_limit, old_age,
+}
+import ../rules/valley {
+  first_well_price, orchards_a_village, price_a_point, spare_winters, well_price_rise, years_a_palm,
 }
 
 pub view Welcome() {
@@ -38,7 +41,7 @@ pub view Help() {
     <h2 tabindex="-1" autofocus>"How to play"</h2>
     <div class="topics">
       <Topic title="Stones are a gamble">
-        "A seedling’s nature is fixed when it’s sown, and hidden until it flowers, after seven watered years. Half are male. It takes after both parents, so sweet fathers matter too."
+        "A seedling’s nature is fixed when it’s sown, and hidden until it flowers, after seven watered years. Half are male. It takes after both parents, so sweet fathers matter too. Hardiness, which Kiln Hill hopes for, comes only from wild stones and their descendants."
       </Topic>
       <Topic title="Offshoots are sure">
         "An offshoot is its parent over again, and flowers in four years. A palm sprouts {offshoot_limit} at most, every other year from age {first_offshoot_age}, and they wither at {end_of_youth}. Its crop halves at {old_age}, and it falls at {lifespan}."
@@ -52,8 +55,14 @@ pub view Help() {
       <Topic title="Sweetness sells">
         "From sweetness 1 to {top_sweetness}, a basket fetches {@prices} silver. In its first year in flower, a palm bears half a crop. Silver deepens the spring, builds ladders and buys stones from the caravan."
       </Topic>
+      <Topic title="Orchards spread your varieties">
+        "A village has room for {orchards_a_village} orchards, each of a different named variety that meets its wish. It pays for the first, its gift. Found the others in winter, for an offshoot and a well, with no reward. The first well costs {first_well_price} silver, and each next one {well_price_rise} more, in any village. An orchard keeps its variety from being lost."
+      </Topic>
+      <Topic title="Old favorites come home">
+        "Every {years_a_palm} years an orchard gains a palm, and has one offshoot to spare, which withers after {spare_winters} winters. In winter an empty plot can take it, for {price_a_point} silver a point of sweetness. It grows like any other offshoot, and the orchard loses no palm and no shade."
+      </Topic>
       <Topic title="Shade is remembered">
-        "Each grown palm of a named variety, here or in a village, adds its sweetness to your renown for as long as it stands. Every {silver_per_point} silver harvested adds one more."
+        "Each grown palm of a named variety, here or in a village, adds its sweetness to your renown for as long as it stands. Every {silver_per_point} silver harvested adds one more. The highest ranks are “{Rank.green.title}” at {Rank.green.from}, and “{Rank.mother.title}” at {Rank.mother.from}."
       </Topic>
     </div>
     <div class="wide-only"><shortcuts.Sheet commands={commands.commands}/></div>

@@ -1,8 +1,9 @@
 import json
 import test_tabs { css, wait }
 import ../gestures { click_each, open_game, text }
-import ../rules/game { Game }
+import ../rules/game { Game, Move, ended_with, in_year }
 import ../rules/playing { idle_until, make_rounds }
+import ../rules/valley { rich_garden }
 
 with test_tabs
 
@@ -56,4 +57,29 @@ test "the last year ends with a verdict, and nothing more can be done" {
   expect not tab.is_visible("Pass the year") and not tab.is_visible("Plant plot 1")
   click_each(tab, ["Begin a new garden", "Begin again"])
   expect text(tab, "#year") == "Year 1 of 63, in Noura’s care" and tab.is_visible("Plant plot 1")
+}
+
+test "the verdict gives the highest ranks, and names the next while there is one" {
+  (green, mother) = ("A valley green from end to end", "The mother of oases")
+  for (renown, rank, next) in [
+    (350, "An oasis that they sing about", "At 450 renown: {green}."),
+    (449, "An oasis that they sing about", "At 450 renown: {green}."),
+    (450, green, "At 600 renown: {mother}."),
+    (599, green, "At 600 renown: {mother}."),
+    (600, mother, ""),
+  ] {
+    // This garden and its gifts cast 67 shade by the end.
+    tab = open_game(ended_with(rich_garden(0), (renown - 67) * 100))
+    expect text(tab, "#renown") == "{renown} renown"
+    expect text(tab, ".rank") == rank and text(tab, "#verdict + .hint") == next
+    tab.close()
+  }
+}
+
+test "a lifetime counts each orchard as an offshoot given away, and none that came home" {
+  var game = in_year(rich_garden(), 44, 1000)
+  for move in [Move.found(0, :tamarisk), :send_home(0, 13)] { game.play(move) }
+  tab = open_game(ended_with(game, 1000))
+  expect tab.texts(css(".lifework small")).map(it => Text(it.split_text(", ").list()[1]))
+    == ["gave away 0 offshoots", "gave away 2 offshoots", "gave away 1 offshoot"]
 }

@@ -201,6 +201,12 @@ pub fn in_year(game: Game, year: Year, silver: Int) -> Game {
   Game { ..game, year, silver, earnings: List.filled(year - 1, 900) }
 }
 
+// The same garden once the game is over, with harvests that sold for this much in all.
+pub fn ended_with(game: Game, harvested: Int) -> Game {
+  earnings = List.filled_by(63, i => (harvested - i * 900).clamp(0, 900))
+  Game { ..game, year: 63, season: :ended, week: 4, earnings }
+}
+
 pub data Planted { plot: Plot, age: Int, nature: Nature }
 
 // A first winter with just these palms, and all the water and ladders that can be built.

@@ -72,6 +72,8 @@ pub table Rank | from: Int | title: Str {
   valley       | 170       | "The pride of the valley"
   caravans     | 260       | "A stop that no caravan misses"
   songs        | 350       | "An oasis that they sing about"
+  green        | 450       | "A valley green from end to end"
+  mother       | 600       | "The mother of oases"
 }
 
 pub fn rank_for(renown: Int) -> Rank { Rank.all.last_where(rank => rank.from <= renown) else :dust }

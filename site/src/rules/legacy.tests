@@ -45,9 +45,10 @@ test "a variety that was given away outlives the garden's palms, and spreads" {
 }
 
 test "a rank begins at its threshold" {
-  expect [0, 79, 80, 999].map(rank_for) == [Rank.dust, :dust, :garden, :songs]
+  expect [0, 79, 80, 999].map(rank_for) == [Rank.dust, :dust, :garden, :mother]
   expect [169, 170, 259, 260].map(rank_for) == [Rank.garden, :valley, :valley, :caravans]
   expect [349, 350].map(rank_for) == [Rank.caravans, :songs]
+  expect [449, 450, 599, 600].map(rank_for) == [Rank.songs, :green, :green, :mother]
 }
 
 test "the three lifetimes add up to the whole game" {
