@@ -11,6 +11,8 @@ test "the table says what has become of each named variety" {
   game.play(:give(7, :two_wells))
   idle_until(edit game, 16)
   tab = open_game(game)
+  expect text(tab, ".variety b") == "Red Finger | The Watchman"
+  tab.click("Show 1 lost variety")
   expect text(tab, ".variety b") == "Red Finger | The Watchman | Old Honey"
   expect text(tab, ".fate") == "Safe in the valley | No offshoots left | Lost"
   expect [4, 5, 6].map(n => text(tab, "tbody td:nth-child({n})"))

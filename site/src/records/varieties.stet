@@ -1,6 +1,6 @@
 // The table of named varieties, and what has become of each.
 import fields
-import extra/data_table { column }
+import extra/data_table { Query, column }
 import ../rules/legacy { Fate, Standing, silver_per_point, standings }
 import ../rules/seen { SeenGame }
 import ../session
@@ -41,7 +41,14 @@ pub table fate_words(fate: Fate) -> Str {
 }
 
 pub view Varieties() {
-  live lines = standings(session.game).map(it => line_for(session.game, it))
+  var shows_lost = false
+
+  // A page has room for all the varieties of an ordinary game, lost ones too.
+  var query = Query { page_size: 50 }
+  live named = standings(session.game)
+  live lost = @named.count(it => it.fate == :lost)
+  live listed = @named.filter(it => @shows_lost or it.fate != :lost)
+  live lines = @listed.map(it => line_for(session.game, it))
   live columns = [
     column("name", "Variety"),
     column("sweetness", "Sweetness", width: 104),
@@ -50,12 +57,25 @@ pub view Varieties() {
     column("in_valley", "Valley", width: 80, numeric: true),
     column("shade", "Shade", width: 80, numeric: true),
   ]
-  live table = data_table.table(@lines, line => "{line.number}", @columns, default_sort: "-shade")
+  live table = data_table.table(
+    @lines,
+    line => "{line.number}",
+    @columns,
+    @query,
+    default_sort: "-shade",
+    on.query: @query = value,
+  )
 
   <p class="hint">
     "Each grown palm of a named variety casts shade equal to its sweetness. Renown is all that shade, and a point for every {silver_per_point} silver harvested."
   </p>
-  <data_table.Table table={@table} label="Named varieties">
+  if @lost > 0 {
+    <label>
+      <input type="checkbox" role="switch" checked={edit @shows_lost}/>
+      "Show {@lost.with_noun("lost variety", "lost varieties")}"
+    </label>
+  }
+  <data_table.Table table={@table} label="Named varieties" empty="No named variety is alive.">
     view cell(line, field) {
       match field {
         "name" => <Title number={line.number}/>

@@ -221,3 +221,16 @@ pub fn garden_of(palms: [Planted]) -> Game {
   _ = book.record_first_flowerings(grove)
   Game { seed: 1, grove, book, works: Works { channels: 10, ladders: 2 } }
 }
+
+// A first winter with this many named varieties alive, and this many lost.
+pub fn with_varieties(living: Int, lost: Int) -> Game {
+  nature = Nature { sex: :female, sweetness: 3, bounty: 4, timing: :middle, hue: :red }
+  var game = garden_of(List.filled_by(living, plot => Planted { plot, age: 20, nature }))
+  for number in living + 1..=living + lost {
+    for move in [Move.sow(13, :wild), :fell(13)] { game.play(move) }
+    game.book.record_flowering(Variety { number, nature })
+  }
+
+  for number in 1..=living + lost { game.play(:name(number, "Palm {number}")) }
+  game
+}
