@@ -95,8 +95,6 @@ main {
 .choices { display: grid; gap: 0.3rem; margin: 0; padding: 0; list-style: none; }
 /* A green valley has many offshoots to spare, which would push the stones out of sight. */
 .choices.offshoots { max-height: 24rem; overflow-y: auto; }
-/* An old garden has many crosses. The list is cut partway through a row, to show that it scrolls. */
-.choices.stones { max-height: 17.6rem; overflow-y: auto; }
 .choices:empty { display: none; }
 .choices li { margin: 0; }
 

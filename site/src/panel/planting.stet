@@ -6,8 +6,12 @@ import ../session
 import ../traits { Emblem }
 import ../words
 
+const crosses_at_first = 5
+
 pub view Planting(plot: Plot) {
   live game = session.game
+  var shows_all_crosses = false
+  live other_crosses = @game.seeds.count(seed => seed is :bred(_)) - crosses_at_first
   live parents = @game.palms().filter(it => it.1.offshoots > 0)
 
   <h3>
@@ -45,6 +49,7 @@ pub view Planting(plot: Plot) {
   <h3>"Sow a stone" <small>"A gamble, in {years_to_flower} years"</small></h3>
   <ul class="choices stones">
     for i, seed in @game.seeds key i {
+      if seed is :bred(_) and i >= crosses_at_first and not @shows_all_crosses { continue }
       title = words.seed_title(@game.book, seed)
       <Choice
         label="Sow {title}"
@@ -56,6 +61,19 @@ pub view Planting(plot: Plot) {
       />
     }
   </ul>
+  if @other_crosses > 0 {
+    <button
+      class="ghost small"
+      aria-expanded={@shows_all_crosses}
+      on.click={@shows_all_crosses = not @shows_all_crosses}
+    >
+      if @shows_all_crosses {
+        "Show fewer crosses"
+      } else {
+        "Show {@other_crosses.with_noun("more cross", "more crosses")}"
+      }
+    </button>
+  }
   <p class="hint">"Half of all stones turn out male. Each harvest leaves stones of its own."</p>
 }
 

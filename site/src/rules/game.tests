@@ -234,3 +234,16 @@ pub fn with_varieties(living: Int, lost: Int) -> Game {
   for number in 1..=living + lost { game.play(:name(number, "Palm {number}")) }
   game
 }
+
+// A first winter with stones of this many crosses in store. Mother n has sweetness 1 + n % 7.
+pub fn with_crosses(count: Int) -> Game {
+  male = Nature { sex: :male, sweetness: 3, bounty: 4, timing: :middle, hue: :red }
+  game = garden_of(List.filled_by(count + 1, plot => {
+    mother = Nature { ..male, sex: :female, sweetness: 1 + (plot + 1) % 7 }
+    Planted { plot, age: 20, nature: if plot < count { mother } else { male } }
+  }))
+
+  varieties = game.book.entries.filter_map(entry => entry.variety)
+  crosses = varieties[..count].map(mother => Cross { mother, father: varieties[count] })
+  Game { ..game, stones: crosses.map(cross => SavedStones { cross, year: 1 }) }
+}
