@@ -1,6 +1,6 @@
 // Names to offer for a new variety, which suit its sex and its color.
 import ./book { Book }
-import ./nature { Hue, Nature, Variety }
+import ./nature { Hue, Nature, Sex, Variety }
 
 const male_names: List<Text> = [
   "The Sentinel", "Dustbeard", "The Uncle", "Tall Yusuf", "The Herald", "Lamplighter",
@@ -24,6 +24,11 @@ const endings: List<Text> = [
   "Drop", "Bride", "Lantern", "Pearl", "Moon", "Bell", "Thumb", "Lark", "Tear", "Queen", "Secret",
 ]
 
+// These make more like Layla’s Pearl, for a female whose color has no name left.
+const women: List<Text> = [
+  "Layla", "Amina", "Zahra", "Samira", "Farida", "Hana", "Dalia", "Maryam", "Rania", "Yasmin",
+]
+
 table beginnings(hue: Hue) -> (Str, Str) {
   :gold  => ("Saffron", "Golden")
   :amber => ("Amber", "Copper")
@@ -41,9 +46,16 @@ fn candidates(variety: Variety) -> List<Text> {
   endings.flat_map(ending => ["{one} {ending}", "{other} {ending}"])
 }
 
+fn free_names(book: Book, variety: Variety) -> List<Text> {
+  free = candidates(variety).filter(name => book.check_name(variety.number, name) is none)
+  if not free.is_empty() or variety.nature.sex == :male { return free }
+  others = women.flat_map(woman => endings.map(ending => "{woman}’s {ending}"))
+  others.filter(name => book.check_name(variety.number, name) is none)
+}
+
 // A name that's free. Each `attempt` gives another, until they come round again.
 pub fn suggest_name(book: Book, variety: Variety, attempt: Int = 0) -> Text {
-  free = candidates(variety).filter(name => book.check_name(variety.number, name) is none)
+  free = free_names(book, variety)
   if free.is_empty() { return "Palm {variety.number}" }
   free[(variety.number * 5 + attempt) % free.size]
 }
@@ -58,10 +70,11 @@ test "a suggested name is always free" (nature: Nature) {
   }
 }
 
-// No game has more males than this, since each holds one of 14 plots for seven years of the 63.
-test "every male of a game is offered a real name of his own" {
+// No game has more varieties than this, since each holds one of 14 plots for seven years of the 63.
+test "every male and every female of a game is offered a real name of its own" {
+  (sex, hue) = (each(Sex.male, Sex.female), each(Hue.all))
   var book = Book(), names = Set<Text>()
-  nature = Nature { sex: :male, sweetness: 3, bounty: 4, timing: :middle, hue: :red }
+  nature = Nature { sex, sweetness: 3, bounty: 4, timing: :middle, hue }
   for number in 1..=14 * 63 / 7 {
     variety = Variety { number, nature }
     book.record_sowing(:wild, 1)
