@@ -3,7 +3,7 @@ import test_tabs { BrowserTab, becomes_true, css, open_tab, wait }
 import ./gestures { click_each, open_game, tend_by_hand, text }
 import ./rules/game { Game }
 import ./rules/playing { idle_until, play_well_until }
-import ./rules/saves { autumn_game, damaged_but_read, spring_game, winter_game }
+import ./rules/saves { autumn_game, damaged_but_read, spring_game, valley_game, winter_game }
 
 with test_tabs
 
@@ -79,7 +79,8 @@ test "whatever is changed in a save, it's refused or the page can show it" {
     tab
   })
 
-  for game in [winter_game(), spring_game(), autumn_game()].flat_map(damaged_but_read) {
+  damaged = [winter_game(), spring_game(), autumn_game()].flat_map(game => damaged_but_read(game))
+  for game in damaged + damaged_but_read(valley_game(), within: "gifts") {
     tabs[0].store(:unsent, "oasis", json.encode(game))
     wait(1s)
     for tab in tabs {
@@ -236,6 +237,8 @@ test "no button or key of a tab that slept changes the garden that another has s
   moments: List<(Game, List<Str>)> = [
     (winter, ["Water plot 13", "Red Finger, plot 8"]),
     (winter, ["Plant plot 14"]),
+    (valley_game(), ["Dusk Tear, plot 1"]),
+    (valley_game(), ["Plant plot 13"]),
     (spring_game(), ["Next week"]),
     (autumn_game(), []),
   ]

@@ -74,10 +74,13 @@ test "a save is refused if its records disagree with its garden" {
   ])
 }
 
-// Two Wells has three orchards, the first, third and fourth, and Tamarisk the second and fifth.
+// Two Wells has three orchards, the first, third and fourth, and Tamarisk the second and fifth. The
+// second has sent an offshoot home.
 pub fn valley_game() -> Game {
   var game = rich_garden()
-  for move in [Move.found(0, :two_wells), :found(5, :two_wells), :found(6, :tamarisk)] {
+  for move in [
+    Move.found(0, :two_wells), :found(5, :two_wells), :found(6, :tamarisk), :send_home(1, 13),
+  ] {
     game.play(move)
   }
 
@@ -178,9 +181,9 @@ fn paths_in(node: json.Node) -> List<Text> {
 }
 
 // The games that are still read when any one value in the save is replaced by an odd one.
-pub fn damaged_but_read(game: Game) -> List<Game> {
+pub fn damaged_but_read(game: Game, within: Str = "") -> List<Game> {
   odd_values = ["-1", "0", "99", "{Int.max_value()}", "{Int.min_value()}", "true", "[]", "null"]
-  paths = paths_in(json.parse(json.encode(game)).root())
+  paths = paths_in(json.parse(json.encode(game)).root()).filter(path => path.starts_with(within))
   games = paths.flat_map(path => odd_values.filter_map(value => read_with(game, path, value)))
   games.filter(it => it != game)
 }

@@ -1,8 +1,10 @@
+import json
+import random
 import ./calendar { Gardener }
 import ./game { Game, Move, Planted, Refusal, garden_of, in_year }
-import ./grove { GroveRefusal, Plot }
+import ./grove { GroveRefusal, Plot, plot_count }
 import ./legacy { lifework, renown, standings }
-import ./playing { idle_until, make_rounds }
+import ./playing { idle_until, make_rounds, play_well_until }
 import ./seen { see }
 
 const plain = Nature { sex: :female, sweetness: 4, bounty: 4, timing: :middle, hue: :plum }
@@ -217,4 +219,44 @@ test "the valley is full with 21 orchards, whose 14 wells cost from 200 to 1,500
   game = full_valley()
   expect game.orchards.size == 21 and game.orchards.all(it => it.has_spare(54))
   expect game.silver == 20_000 + 1270 - 14 * (200 + 1500) / 2
+}
+
+// An orchard as the ticket tells it, followed a winter at a time.
+data Model { variety: Variety, age: Int = 0, winters_left: Int = 0 }
+
+fn Model.grow(edit self) {
+  @age += 1
+  @winters_left = if @age % 7 == 0 { 6 } else { max(0, @winters_left - 1) }
+}
+
+test "in a game that spreads its varieties, just the offshoots that a model has come home" (
+  seed: Int,
+) {
+  set_time_limit(2m)
+  var luck = random.new(seed), game = Game(seed), models = List<Model>()
+  while game.season != :ended {
+    for plot in 0..plot_count {
+      for village in Village.all {
+        game.play(:found(plot, village)) catch _ {}
+      }
+    }
+
+    for index, edit model in models {
+      if luck.below(4) > 0 { continue }
+      plot: Plot = luck.below(plot_count)
+      can_come = model.winters_left > 0
+        and game.grove.plots[plot] is none
+        and game.silver >= 20 * model.variety.nature.sweetness
+      expect (refusal_of(edit game, :send_home(index, plot)) == "none") == can_come
+      if not can_come { continue }
+      expect game.grove.plots[plot]?.known() == model.variety
+      model.winters_left = 0
+    }
+
+    play_well_until(edit game, game.year + 1)
+    for orchard in game.orchards[models.size..] { models.push(Model { variety: orchard.variety }) }
+    for edit model in models { model.grow() }
+  }
+
+  expect json.try_decode<Game>(json.encode(game)) == game
 }
