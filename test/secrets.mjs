@@ -68,6 +68,14 @@ test("no season shows what a seedling is, in a young garden or an old one", () =
     await expectAlike(browser, savedGame(30), [marvel, dud], [...records, ...restOfYear]);
   }));
 
+test("no orchard, founded or sending an offshoot home, shows what a seedling is", () =>
+  withBrowser(async (start) => {
+    await expectAlike(await start(), savedGame(50), [marvel, dud], [
+      "The valley", "Violet Lantern, plot 9", "Found an orchard at Tamarisk",
+      "Plant plot 3", "Send Raven Drop home from Long Market, for 140 silver",
+    ]);
+  }));
+
 test("no plot shows what its seedling is", () =>
   withBrowser(async (start) => {
     const browser = await start();

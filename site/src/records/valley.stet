@@ -86,7 +86,7 @@ view Room(village: Village, left: Int) {
     <i><Icon name={icons.shovel}/></i>
     <span>
       <small>
-        "Room for {left} more: {village.wish}, named and new here, with a well for {@price}"
+        "Room for {left.with_noun("more orchard", "more orchards")}: {village.wish}, named and new here, with a well for {@price}"
       </small>
     </span>
   </div>

@@ -47,14 +47,14 @@ test "an orchard is founded from the card or the valley, and Undo takes it back 
 test "a village says what it would take, and offers each palm that qualifies, until it's full" {
   tab = open_valley(rich_garden())
   expect text(tab, "{village(3)} .room")
-    == "Room for 2 more: a female of sweetness 4 or more, named and new here, with a well for 200 silver"
+    == "Room for 2 more orchards: a female of sweetness 4 or more, named and new here, with a well for 200 silver"
   expect tab.texts(css("{village(3)} button")) == [
     "Plant Dusk Tear ♀7 here From plot 1 · 200 silver",
     "Plant Tough Five ♀5 here From plot 7 · 200 silver",
     "Plant Fair Four ♀4 here From plot 6 · 200 silver",
   ]
   tab.click("Found an orchard of Fair Four at Tamarisk, from plot 6")
-  expect text(tab, "{village(3)} .room").starts_with("Room for 1 more:")
+  expect text(tab, "{village(3)} .room").starts_with("Room for 1 more orchard:")
   tab.click("Found an orchard of Tough Five at Tamarisk, from plot 7")
   expect tab.texts(css("{village(3)} .orchard small:first-child")) == [
     "Has 2 palms of First Gift, given in year 30",

@@ -1,5 +1,5 @@
 .hint { margin-bottom: 0.6rem; }
-label { margin-bottom: 0.6rem; }
+label { margin-block: 0.6rem; }
 .variety { --emblem-size: 1.8rem; display: flex; align-items: center; gap: 0.5rem; }
 .variety span { display: grid; line-height: 1.25; white-space: normal; }
 .variety small { color: var(--faint-ink); font-size: 0.78rem; font-weight: 400; }
