@@ -28,10 +28,12 @@ Each grown palm of a named variety, in the garden or down the valley, adds its s
 
 These hold for every move in every game, new or loaded. The laws are in site/src/rules/laws, and are claimed on `Game` and `Game.play`.
 
-- **An offshoot has its parent's sex and variety,** whether it's planted or given away. All palms of one variety are alike in every trait, in the garden, the valley and the book. A gift never changes once it's made.
-- **A palm gives three offshoots at most,** and has none from the age of 16. Each cut makes one palm or one gift, and every other palm that's planted is a new, hidden seedling.
+- **An offshoot has its parent's sex and variety,** whether it's planted, given away or sent home. All palms of one variety are alike in every trait, in the garden, the valley and the book. An orchard is never lost, and its village, variety and year never change.
+- **A palm gives three offshoots at most,** and has none from the age of 16. Each cut makes one palm or one orchard. Every other palm that's planted is an orchard's spare offshoot, or a new, hidden seedling.
+- **The valley makes nothing from nothing.** Every orchard that's begun takes one offshoot from a garden palm. Each spare offshoot comes home once at most, within its six winters, and is exactly the variety that its orchard was given.
+- A village has three orchards at most, of different varieties that meet its wish, and pays only for the first. A well and an offshoot that comes home cost just what **How to play** says.
 - **A seedling's nature is fixed at planting.** No move changes what a standing palm is. A stone's sweetness is within the range that's worked out for it before sowing.
-- **It stays hidden until it flowers,** which takes seven watered years. Until then its page in the book has no variety and no name, and the chronicle can record only its felling or its death. Two games that differ only in their hidden seedlings allow the same moves, and go on having the same palms, book, gifts, pollen, harvests, stones and silver until one flowers. The seedlings that are still hidden stay alike even then.
+- **It stays hidden until it flowers,** which takes seven watered years. Until then its page in the book has no variety and no name, and the chronicle can record only its felling or its death. Two games that differ only in their hidden seedlings allow the same moves, and go on having the same palms, book, orchards, pollen, harvests, stones and silver until one flowers. The seedlings that are still hidden stay alike even then.
 - **The page is given nothing that depends on a hidden nature.** What it's given of a game is a `SeenGame`. That's the very same for two games that differ only in their hidden seedlings and their luck, if they've had the same droughts and have the same forecast.
 - **Fruit sets only from pollen gathered before that bloom closes.** The pollen is gathered from an open male in the garden that same spring, and a pinch of it reaches the female while she's open. Such pollen always takes, if there's a climb left. Every crop that's set is picked once, and nothing else is. The calendar never runs back.
 - Silver comes only from a harvest or a village's reward, and never goes below zero. The garden's own stones come only from its harvests, and are kept for seven winters.
@@ -44,7 +46,7 @@ These hold for every move in every game, new or loaded. The laws are in site/src
 - The proof that two games stay alike, move after move, leaves out the chronicle, which the page shows. That a move writes the same lines in it whatever the seedlings are is only tested, by random games in secrets.tests. So is the reason for a refusal, which the page isn't told.
 - That a `SeenGame` is a true account of its game is only tested. The proof says just that it tells no secret, and supposes that it's worked out without a panic.
 - Undo, loading and beginning again replace the whole game. What they put there keeps the rules of a `Game`, but that it's the right one is only tested.
-- The laws take some things from the code as they are: which years are dry, which names are allowed, what each village asks and pays, the prices, and a stone's range. They suppose that the first two are worked out without a panic. All of these are only tested.
+- The laws take some things from the code as they are: which years are dry, which names are allowed, what each village asks and pays, the prices of works, stones and dates, and a stone's range. They suppose that the first two are worked out without a panic. All of these are only tested.
 
 ### Kept by the compiler
 
@@ -54,11 +56,11 @@ That rests on keeper.stet and package.stet, which nothing proves. An edit to kee
 
 ### Checked as it runs
 
-A save is checked as it's read, against every claim on `Game` and on its parts. So its book, gifts, pollen, harvest and stones must agree with its palms, its chronicle must be about stones that were sown, and its silver, works and climbs must be in range. Its names, and the dates in its book and chronicle, aren't checked. Nor is whether it was reached by fair play.
+A save is checked as it's read, against every claim on `Game` and on its parts. So its book, orchards, pollen, harvest and stones must agree with its palms, its chronicle must be about stones that were sown, and its silver, works and climbs must be in range. Its names, and the dates in its book and chronicle, aren't checked. Nor is whether it was reached by fair play.
 
 ### Only tested
 
-All that the page draws and says; the garden that Noura inherits, apart from its keeping the rules; how a stone takes after its parents; that the chronicle misses nothing; advice, renown, and how long a palm can still be copied; the gardener's own round; the names that are offered; that tags and buttons keep clear of each other, at twelve window sizes from 360 pixels up; the keys, including one that's held, and double clicks; and saving, an earlier release's save, Undo and a second tab. test/crash.mjs kills a real Chromium two seconds after each way of saving, and opens it again. A power cut hasn't been tried. The tests play whole games, both careful and careless. They also change each value of three saves in turn, and show the page whichever are still read.
+All that the page draws and says; the garden that Noura inherits, apart from its keeping the rules; how a stone takes after its parents; that the chronicle misses nothing; advice, ranks and renown, with the palms and shade that an orchard has; how long a palm can still be copied, and the years that The valley gives for spare offshoots; the gardener's own round; the names that are offered; that tags and buttons keep clear of each other, at twelve window sizes from 360 pixels up; the keys, including one that's held, and double clicks; and saving, that an earlier release's save opens with the same palms, gifts, silver and renown, Undo and a second tab. test/crash.mjs kills a real Chromium two seconds after each way of saving, and opens it again. A power cut hasn't been tried. The tests play whole games, both careful and careless. They follow each orchard's spare offshoots against a plain model. They also change each value of three saves in turn, and of a fourth's orchards, and show the page whichever are still read.
 
 ## Choices where the brief is silent
 
@@ -71,7 +73,7 @@ All that the page draws and says; the garden that Noura inherits, apart from its
 - One of the two inherited seedlings is always an early female, so that the third spring brings a find.
 - A name can't read the same as another variety's, whatever its capitals or spacing. Titles such as "Seedling 9" and "No. 9" are kept for the ninth stone, even before it's sown.
 - Every variety is offered a real name, however many flower in a game. A female is offered one for her color, for as long as any of those is free.
-- The Varieties table leaves out the lost ones, and an empty plot lists only the five most promising crosses, until the player asks for the rest.
+- The Varieties table leaves out the lost ones, and an empty plot lists only the five most promising crosses, until the player asks for the rest. A page of the table has 50 rows.
 - Choosing a row of the In bloom list selects its palm in the picture, as its tag does.
 - From 360 pixels up, no tag, Gather or Dust is cut off or lies on another. A small picture's tags leave out the names, and a name that's wider than its plot ends in "…". The palm's card has it in full.
 - An orchard casts shade from the day that it's given or founded, and the valley's palms never die.
@@ -82,6 +84,7 @@ All that the page draws and says; the garden that Noura inherits, apart from its
 - The saved game holds each seedling's nature, so someone who reads the browser's storage can look. A save that can't be read, or whose parts disagree, gives way to a new garden, and the page says so. At the next move, its text is kept under `oasis.unread`, in the same area of the browser's storage as the save was.
 - A killed browser keeps every move that was made two seconds or more before. The garden is saved as `oasis` in Stet's `:unsent` area, which is copied to IndexedDB. After a crash, the page may show an earlier state for an instant (about a tenth of a second, when it was measured) until that copy has been read, and a move made in that instant is dropped.
 - Earlier releases saved under `oasis` in plain local storage. Such a garden opens as it was left, and that key is removed once a newer save has been stored. A tab that still has the old page then needs a reload.
+- The release before orchards can't read a save in which one has been founded or an offshoot has come home. A tab that still has that page says so and shows another garden, so reload it. A move made there would replace the save, and keep its text under `oasis.unread`.
 
 ## The code
 
