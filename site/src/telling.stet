@@ -16,7 +16,8 @@ pub fn tell_event(book: Book, event: Event) -> Text {
     :felled(number) => "{one_palm(book, number)} was felled."
     :lost(number) => "{book.title(number)} is lost for good."
     :gave(number, village) => "An offshoot of {book.title(number)} went to {village.title}."
-    :founded(number, village) => "An orchard of {book.title(number)} was founded at {village.title}."
+    :founded(number, village) =>
+      "An orchard of {book.title(number)} was founded at {village.title}."
     :came_home(number, village) =>
       "An offshoot of {book.title(number)} came home from {village.title}."
   }

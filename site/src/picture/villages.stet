@@ -18,7 +18,12 @@ pub view Villages(game: SeenGame) {
       <title>{village.title}</title>
       orchards = game.orchards_in(village)
       if orchards.size > 1 {
-        <ellipse class="meadow" cy={orchards.size * 4} rx={orchards.size * 10 + 36} ry={orchards.size * 6}/>
+        <ellipse
+          class="meadow"
+          cy={orchards.size * 4}
+          rx={orchards.size * 10 + 36}
+          ry={orchards.size * 6}
+        />
       }
       if orchards.first() is some(gift) { <Palms palms={gift.palms_in(game.year)}/> }
       <path class="houses" d="M-14 1v-8h8v-6h8v7h2a5 5 0 0 1 10 0v7Z"/>
