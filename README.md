@@ -15,6 +15,7 @@ It's a web page of HTML and SVG, written in Stet. Stet's pages are experimental,
 A game lasts 63 years, and is saved in the browser as you go.
 
 - **In winter,** choose an empty plot to sow a stone or plant an offshoot. Click a palm's drops to leave it dry, or open its card to water, fell, name or copy it. Spend silver on water and ladders, and give offshoots to the seven villages.
+- **Share out the water,** by the gauge in winter, decides afresh for every palm. First come the palms that would die if left dry this year, then the two best males that would flower if watered, and then all the others. A male who was in the first group still counts among the two. The best is the sweetest, and a tie goes to the lower plot. Each is watered if its whole need fits in what's left, and one that doesn't fit is passed over. One Undo takes it all back, and nothing is shared out unasked.
 - **In spring,** gather pollen from the males and dust the females, before their blooms close. From the second year, **Pass the year** has the gardener make a sensible round for you.
 - **In autumn,** the dates are sold, and their stones are kept for sowing.
 - **Down the valley,** a village has room for three orchards, each of a different named variety that meets its wish. The first is its gift. Each of the others takes an offshoot and a well, in winter, and brings no reward. The game's first well costs 200 silver, and each next one 100 more.
@@ -69,6 +70,10 @@ All that the page draws and says; the garden that Noura inherits, apart from its
 - Offshoots that aren't cut wither when the palm turns 16. A planted offshoot starts at the age of three.
 - A female that flowers for the first time needs only a seedling's share of water that year, so the water can't give her away.
 - One year in each seven, after the first seven, is a drought that takes a third of the water. It's forecast a year ahead.
+- Sharing out the water goes only by what the player can see, since the order would otherwise give a hidden nature away. So a seedling that hasn't flowered comes after every known palm of its group, and is never one of the two males. A planted offshoot is known, and is judged by its sweetness from the start.
+- A palm "would die if left dry" when its thirst is 2, in the sharing as in the advice. Neither looks at whether it's about to fall of age, or whether the year is the last.
+- The advice names each dry palm that would die. Of the other dry palms that could each be watered, it names a single one, and counts several in one line.
+- An empty plot lists the garden's offshoots, and then the valley's, from the sweetest and then from the older orchard.
 - Stones from a harvest can be sown any number of times for seven winters. Wild stones are free, so a garden can always recover.
 - One of the two inherited seedlings is always an early female, so that the third spring brings a find.
 - A name can't read the same as another variety's, whatever its capitals or spacing. Titles such as "Seedling 9" and "No. 9" are kept for the ninth stone, even before it's sown.
