@@ -13,11 +13,12 @@ pub view Planting(plot: Plot) {
   var shows_all_crosses = false
   live other_crosses = @game.seeds.count(seed => seed is :bred(_)) - crosses_at_first
   live parents = @game.palms().filter(it => it.1.offshoots > 0)
+  live spares = @game.spares()
 
   <h3>
     "Copy a palm" <small>"A sure thing, in {years_to_flower - offshoot_head_start} years"</small>
   </h3>
-  if @parents.is_empty() and not @game.orchards.any(it => it.has_spare(@game.year)) {
+  if @parents.is_empty() and @spares.is_empty() {
     <p class="hint">"No palm has an offshoot just now. Only young ones bear them."</p>
   }
   <ul class="choices offshoots">
@@ -32,8 +33,7 @@ pub view Planting(plot: Plot) {
         on.choose={session.play(:transplant(from, plot))}
       />
     }
-    for i, orchard in @game.orchards key i {
-      if not orchard.has_spare(@game.year) { continue }
+    for (i, orchard) in @spares key i {
       title = @game.book.title(orchard.variety.number)
       <Choice
         label="Send {title} home from {orchard.village.title}, for {orchard.spare_price()} silver"

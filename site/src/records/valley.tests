@@ -4,7 +4,7 @@ import ../gestures { click_each, open_game, text }
 import ../old_saves { open_year_50 }
 import ../rules/game { Game, in_year }
 import ../rules/playing { idle_until }
-import ../rules/valley { full_valley, rich_garden, without_red_finger }
+import ../rules/valley { four_spares, full_valley, rich_garden, without_red_finger }
 
 with test_tabs
 
@@ -110,6 +110,20 @@ test "a spare offshoot is listed with its village and price, and is disabled if 
   expect tab.is_disabled(send_red_finger) == (silver == 59) and not tab.is_visible(no_offshoots)
 }
 
+test "the valley's offshoots follow the garden's, from the sweetest and then from the oldest" {
+  tab = open_game(four_spares())
+  tab.click("Plant plot 14")
+  expect tab.texts(css(".offshoots b")) == [
+    "Homebody",
+    "Of Year 32, from Long Market",
+    "Of Year 39, from Tamarisk",
+    "Of Year 2, from Two Wells",
+    "Of Year 9, from Salt Gate",
+  ]
+  tab.click("Send Of Year 39 home from Tamarisk, for 140 silver")
+  expect tab.is_visible("Of Year 39, plot 14")
+}
+
 test "an offshoot that has come home is offered to no other plot, until the orchard has another" {
   tab = open_valley(without_red_finger(21, 200))
   renown = text(tab, "#renown")
@@ -154,12 +168,12 @@ test "the gifts in a save from before orchards have offshoots to spare, and no w
     "Its next offshoot comes in year 54",
   ]
   expect tab.texts(css(".offshoots b"))[3..] == [
-    "Midnight Pearl, from Tamarisk",
     "Raven Drop, from Long Market",
     "Midnight Bride, from Pilgrims’ Rest",
+    "Midnight Pearl, from Tamarisk",
   ]
   expect text(tab, ".offshoots .aside")
-    == "1 left | 1 left | 3 left | 80 silver | 140 silver | 120 silver"
+    == "1 left | 1 left | 3 left | 140 silver | 120 silver | 80 silver"
   tab.click("Send Raven Drop home from Long Market, for 140 silver")
   expect tab.is_visible("Raven Drop, plot 3") and text(tab, "#silver") == "4,049 silver"
   expect outlooks(tab)[3] == "Its next offshoot comes in year 52"

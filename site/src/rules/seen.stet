@@ -148,6 +148,15 @@ pub fn SeenGame.orchards_in(self, village: Village) -> List<Orchard> {
   @orchards.filter(orchard => orchard.village == village)
 }
 
+// The orchards that have an offshoot to spare, each with its position among them all. The sweetest
+// come first, and then the older.
+pub fn SeenGame.spares(self) -> List<(Int, Orchard)> {
+  year = @year
+  orchards = List.filled_by(@orchards.size, i => (Int(i), @orchards[i]))
+  spares = orchards.filter(it => it.1.has_spare(year))
+  spares.sorted_by(it => (-it.1.variety.nature.sweetness, it.1.year))
+}
+
 pub fn SeenGame.can_pay_for_well(self) -> Bool { well_price(@orchards) <= @silver }
 
 // The palms that could found an orchard somewhere if its well were paid for, from the sweetest.

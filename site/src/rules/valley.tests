@@ -191,6 +191,27 @@ test "a variety isn't lost while it grows in a village's second orchard" {
   expect not game.chronicle.any(it => it.event == :lost(1))
 }
 
+// The winter of year 46. Four orchards have an offshoot to spare, and so has the one palm at home.
+pub fn four_spares() -> Game {
+  gifts: List<(Year, Village, Nature)> = [
+    (2, :two_wells, Nature { ..plain, sweetness: 3 }),
+    (9, :salt_gate, Nature { ..plain, sweetness: 1, sex: :male }),
+    (32, :long_market, Nature { ..plain, sweetness: 7, bounty: 5 }),
+    (39, :tamarisk, Nature { ..plain, sweetness: 7 }),
+  ]
+  natures = gifts.map(it => it.2) + [Nature { ..plain, sweetness: 2 }]
+  var game = garden_of(List.filled_by(5, plot => Planted { plot, age: 8, nature: natures[plot] }))
+  game.play(:name(5, "Homebody"))
+  for plot, (year, village, _) in gifts {
+    game = in_year(game, year, 0)
+    for move in [Move.name(plot + 1, "Of Year {year}"), :give(plot, village), :fell(plot)] {
+      game.play(move)
+    }
+  }
+
+  in_year(game, 46, 1000)
+}
+
 // The winter of year 54, with three orchards in every village, each with an offshoot to spare.
 // Every name is as long as a name can be.
 pub fn full_valley() -> Game {
