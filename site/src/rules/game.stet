@@ -17,6 +17,7 @@ import ./laws/water
 import ./nature { Week, bloom_weeks }
 import ./palm { Day, Palm, Pollen, has_aged }
 import ./seeds { Cross, Seed }
+import ./sharing { request_of, share_out }
 import ./valley { Orchard, Village, orchards_a_village, well_price }
 import ./works { Work, Works }
 
@@ -36,6 +37,7 @@ pub type Move =
   | transplant(from: Plot, to: Plot)
   | fell(plot: Plot)
   | water(plot: Plot, is_watered: Bool)
+  | share_water
   | give(plot: Plot, village: Village)
   | found(plot: Plot, village: Village)
   | send_home(orchard: Int, plot: Plot)
@@ -144,6 +146,9 @@ pub fn Game.flow(self) -> Int {
   if @is_drought(@year) { @usual_flow() * 2 / 3 } else { @usual_flow() }
 }
 
+// Whether each plot would be watered, if this year's water were shared out.
+fn Game.sharing(self) -> List<Bool> { share_out(@grove.plots.map(request_of), @flow()) }
+
 pub fn Game.climbs_a_week(self) -> Int {
   (if is_gardener_old(@year) { 2 } else { 3 }) + @works.ladders
 }
@@ -231,6 +236,7 @@ pub fn Game.play(edit self, move: Move) {
     :transplant(from, to) => @grove.transplant(from, to)
     :fell(plot) => @fell(plot)
     :water(plot, is_watered) => @grove.set_watered(plot, is_watered)
+    :share_water => @grove.set_sluices(@sharing())
     :give(plot, village) => @give(plot, village)
     :found(plot, village) => @found(plot, village)
     :send_home(orchard, plot) => @send_home(orchard, plot)

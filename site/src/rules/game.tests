@@ -222,6 +222,20 @@ pub fn garden_of(palms: [Planted]) -> Game {
   Game { seed: 1, grove, book, works: Works { channels: 10, ladders: 2 } }
 }
 
+// The same game, with another palm of a variety that it knows in this plot.
+pub fn with_palm(game: Game, plot: Plot, palm: Palm) -> Game {
+  var plots = copy game.grove.plots
+  plots[plot] = palm
+  Game { ..game, grove: grove_of(plots) }
+}
+
+// The same garden in the winter of a drought, with its spring deepened this many times.
+pub fn in_drought(game: Game, channels: Int) -> Game {
+  var year = 1
+  while not game.is_drought(year) { year += 1 }
+  Game { ..in_year(game, year, 100), works: Works { channels } }
+}
+
 // A first winter with this many named varieties alive, and this many lost.
 pub fn with_varieties(living: Int, lost: Int) -> Game {
   nature = Nature { sex: :female, sweetness: 3, bounty: 4, timing: :middle, hue: :red }

@@ -106,6 +106,12 @@ pub fn Grove.set_watered(edit self, plot: Plot, is_watered: Bool) {
   palm.set_watered(is_watered)
 }
 
+pub fn Grove.set_sluices(edit self, is_watered: [Bool]) {
+  for plot in 0..plot_count {
+    if edit @plots[plot] is some(palm) { palm.set_watered(is_watered[plot]) }
+  }
+}
+
 pub fn Grove.begin_spring(edit self, year: Int) {
   claim @seedlings_sown == old @seedlings_sown
   claim every plot in 0..plot_count { has_met_spring(old @plots[plot], @plots[plot], year) }

@@ -149,3 +149,12 @@ pub fn palm_aged(variety: Variety, age: Int) -> Palm {
   live(edit palm, age)
   palm
 }
+
+// An offshoot that has been watered every winter since it was planted.
+pub fn offshoot_aged(variety: Variety, age: Int) -> Palm {
+  var palm = Palm.offshoot(variety)
+  live(edit palm, age - offshoot_head_start)
+  palm
+}
+
+pub fn with_thirst(palm: Palm, thirst: Int) -> Palm { Palm { ..palm, thirst } }

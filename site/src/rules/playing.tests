@@ -31,7 +31,7 @@ pub fn careless_move(game: Game, edit luck: Rng) -> Move {
   other: Plot = luck.below(plot_count)
   seeds = game.seeds()
   if game.season == :spring and luck.below(2) == 0 { return next_in_round(see(game)) }
-  match luck.below(24) {
+  match luck.below(25) {
     0..=1 => :sow(plot, seeds[luck.below(seeds.size)])
     2..=3 => :transplant(plot, other)
     4 => if game.grove.water_need() > game.flow() { :fell(plot) } else { :build(:channel) }
@@ -45,6 +45,7 @@ pub fn careless_move(game: Game, edit luck: Rng) -> Move {
     17 => :end_week
     18..=19 => :found(plot, Village.all[luck.below(Village.all.size)])
     20..=21 => :send_home(luck.below(game.orchards.size + 1), plot)
+    22 => :share_water
     else => :end_year
   }
 }

@@ -20,6 +20,7 @@ pub spec fn is_allowed(game: Game, move: Move) -> Bool {
     :sow(plot, seed) => is_winter and plots[plot] is none and has_stone(game, seed)
     :transplant(from, to) => is_winter and plots[to] is none and has_offshoot(plots[from])
     :fell(plot) | :water(plot, _) => is_winter and plots[plot] is not none
+    :share_water => is_winter
     :give(plot, village) => is_winter and is_wanted(game, plot, village)
     :found(plot, village) =>
       is_winter and has_room_for(game, plot, village) and well_price(game) <= game.silver
@@ -92,6 +93,7 @@ pub spec fn is_done(move: Move, before: Game, after: Game) -> Bool {
       and child.known() == variety
     :fell(plot) => now[plot] is none
     :water(plot, is_watered) => is_sluice_set(was[plot], now[plot], is_watered)
+    :share_water => water.moves_only_sluices(before, after)
     :give(plot, village) => is_cut(was[plot], now[plot])
       and was[plot]?.known() is some(variety)
       and after.orchards == before.orchards + [Orchard { village, variety, year: before.year }]
@@ -167,7 +169,7 @@ spec fn is_about(move: Move, plot: Plot) -> Bool {
     :sow(it, _) | :fell(it) | :water(it, _) | :gather(it) | :dust(it, _) => it == plot
     :give(it, _) | :found(it, _) | :send_home(_, it) => it == plot
     :transplant(from, to) => plot == from or plot == to
-    :begin_spring | :end_year => true
+    :share_water | :begin_spring | :end_year => true
     :build(_) | :end_week | :name(_, _) => false
   }
 }

@@ -1,7 +1,7 @@
 // The spring is small, and spring never begins with more of its water promised than there is.
 import ../game { Game }
 import ../grove { plot_count }
-import ../palm { Palm }
+import ../palm { Palm, is_sluice_set }
 
 // The water is shared out in winter, and only the turn of the year makes a palm thirsty or mends
 // it.
@@ -14,6 +14,16 @@ pub spec fn is_shared_fairly(before: Game, after: Game) -> Bool {
             or (before.season == :winter and after.season == :winter))
       }
     }
+}
+
+pub spec fn moves_only_sluices(before: Game, after: Game) -> Bool {
+  after.chronicle == before.chronicle and every plot in 0..plot_count {
+    if after.grove.plots[plot] is some(now) {
+      is_sluice_set(before.grove.plots[plot], now, now.is_watered)
+    } else {
+      before.grove.plots[plot] is none
+    }
+  }
 }
 
 pub spec fn goes_round(game: Game) -> Bool {
