@@ -119,6 +119,17 @@ test "the rules tell of orchards, offshoots that come home, hardiness and the hi
   }
 }
 
+test "the rules give the order in which the water is shared out" {
+  tab = open_tab("/")
+  tab.click("How to play")
+  for rule in [
+    "First come those that would die if left dry, then the 2 best males that would flower",
+    "the sweetest goes first, hidden seedlings last, and a tie to the lower plot",
+  ] {
+    expect tab.has_text(css("dialog"), rule)
+  }
+}
+
 test "the keys do what their buttons would, and no more" {
   tab = open_tab("/")
   tab.press("p")

@@ -9,6 +9,7 @@ import ../rules/nature { top_sweetness }
 import ../rules/palm {
   deadly_thirst, end_of_youth, first_offshoot_age, lifespan, offshoot_limit, old_age,
 }
+import ../rules/sharing { males_put_first }
 import ../rules/valley {
   first_well_price, orchards_a_village, price_a_point, spare_winters, well_price_rise, years_a_palm,
 }
@@ -48,6 +49,9 @@ pub view Help() {
       </Topic>
       <Topic title="Water is short">
         "A palm drinks one share, and a grown female two, unless she’s hardy. A dry palm doesn’t grow or flower, and gains a point of thirst. It dies at {deadly_thirst}, and a watered year takes one off. Every {palms_to_save_a_share} grown palms shade the channels enough to save a share."
+      </Topic>
+      <Topic title="One click shares it out">
+        "“Share out the water” decides afresh for every palm. First come those that would die if left dry, then the {males_put_first} best males that would flower (counting any in the first group), then all the others. In each group the sweetest goes first, hidden seedlings last, and a tie to the lower plot. A palm whose whole need doesn’t fit in what’s left stays dry, and the next has its turn."
       </Topic>
       <Topic title="Pollen goes by hand">
         "A bloom is open for two weeks. Gather from an open male, and dust each female before she closes. Each takes a climb, and an old gardener has fewer. Pollen doesn’t keep past the spring."

@@ -18,6 +18,11 @@ pub view WaterGauge() {
     "{@need} of {@flow} shares of water in use."
     if @need > @flow { " Leave some palms dry, or fell one." }
   </p>
+  <div class="row">
+    <button disabled={session.game.is_water_shared} on.click={session.play(:share_water)}>
+      <Icon name={icons.droplets}/>"Share out the water"
+    </button>
+  </div>
 }
 
 table offer(work: Work) -> (Str, Str) {

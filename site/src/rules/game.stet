@@ -149,6 +149,12 @@ pub fn Game.flow(self) -> Int {
 // Whether each plot would be watered, if this year's water were shared out.
 fn Game.sharing(self) -> List<Bool> { share_out(@grove.plots.map(request_of), @flow()) }
 
+// Whether the palms are watered just as sharing would leave them.
+pub fn Game.is_water_shared(self) -> Bool {
+  sharing = @sharing()
+  @grove.palms().all(((plot, palm)) => palm.is_watered == sharing[plot])
+}
+
 pub fn Game.climbs_a_week(self) -> Int {
   (if is_gardener_old(@year) { 2 } else { 3 }) + @works.ladders
 }

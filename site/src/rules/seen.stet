@@ -56,6 +56,8 @@ pub data SeenGame {
   water_need: Int,
   flow: Int,
   usual_flow: Int,
+  // Whether sharing out the water would change nothing.
+  is_water_shared: Bool,
   // Whether each year is dry, from the first as far as next year's forecast.
   droughts: List<Bool>,
 }
@@ -79,6 +81,7 @@ pub fn see(game: Game) -> SeenGame {
     water_need: game.grove.water_need(),
     flow: game.flow(),
     usual_flow: game.usual_flow(),
+    is_water_shared: game.is_water_shared(),
     droughts: List.filled_by(min(game.year + 1, last_year), i => game.is_drought(i + 1)),
   }
 }

@@ -158,6 +158,7 @@ test "any garden is shared out as a plain model has it, and nothing else changes
     var game = copy before
     game.play(:share_water)
     expect dry_plots(game) == dry_in_model(see(before))
+    expect see(before).is_water_shared == (game == before) and see(game).is_water_shared
     expect dry_once_shared(disguised(before, hidden)) == dry_plots(game)
     for (plot, palm) in before.grove.palms() { game.play(:water(plot, palm.is_watered)) }
     expect game == before

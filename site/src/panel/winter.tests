@@ -1,0 +1,90 @@
+import json
+import test_tabs { BrowserTab, css, wait }
+import ../gestures { click_each, open_game, text }
+import ../rules/sharing { eight_palms, four_dying }
+
+with test_tabs
+
+const share = "Share out the water"
+
+fn dry_plots(tab: BrowserTab) -> List<Int> {
+  plots = List.filled_by(14, i => i + 1)
+  plots.filter(plot => tab.count(css("[data-tag='{plot}'] .sluice[aria-pressed=false]")) == 1)
+}
+
+fn in_use(tab: BrowserTab) -> Text { text(tab, "#water").cut_text(" shares").0 }
+
+test "one click shares out the water, which lets spring begin, and only winter offers it" {
+  tab = open_game(eight_palms())
+  expect in_use(tab) == "12 of 7" and tab.is_disabled("Begin spring")
+  tab.click(share)
+  for _ in 0..2 {
+    expect dry_plots(tab) == [2, 4, 8] and in_use(tab) == "7 of 7"
+    expect tab.is_disabled(share) and not tab.is_disabled("Begin spring")
+    tab.reload()
+  }
+
+  tab.click("Begin spring")
+  expect tab.is_visible("Spring bloom") and not tab.is_visible(share)
+  click_each(tab, ["Next week", "Next week", "Next week", "Harvest"])
+  expect tab.is_visible("Autumn harvest") and not tab.is_visible(share)
+}
+
+test "sharing decides afresh, and one Undo takes it all back" {
+  tab = open_game(eight_palms())
+  click_each(tab, ["Water plot 1", "Water plot 5", share])
+  expect dry_plots(tab) == [2, 4, 8]
+  tab.click("Undo")
+  expect dry_plots(tab) == [1, 5] and not tab.is_disabled(share)
+}
+
+test "a double click shares once" {
+  tab = open_game(eight_palms())
+  tab.double_click(share)
+  tab.click("Undo")
+  expect dry_plots(tab).is_empty() and tab.is_disabled("Undo")
+}
+
+test "a palm can still be changed by hand, and passing the year leaves it so" {
+  tab = open_game(eight_palms())
+  click_each(tab, [share, "Water plot 3", "Water plot 4"])
+  expect in_use(tab) == "7 of 7" and not tab.is_disabled(share)
+  tab.click("Pass the year")
+  wait(1m)
+  expect dry_plots(tab) == [2, 3, 8] and in_use(tab) == "7 of 11"
+}
+
+test "after a drought, sharing waters all that the spring allows, and mends no thirst" {
+  tab = open_game(eight_palms())
+  click_each(tab, [share, "Pass the year"])
+  wait(1m)
+  expect dry_plots(tab) == [2, 4, 8] and in_use(tab) == "7 of 11"
+  tab.click(share)
+  expect dry_plots(tab) == [2] and in_use(tab) == "11 of 11"
+  click_each(tab, ["Deepen the spring", share])
+  expect dry_plots(tab).is_empty() and in_use(tab) == "12 of 12"
+  for plot in [2, 4, 8] {
+    tab.click("No. {plot}, plot {plot}")
+    expect tab.is_visible("1, and it dies at 3")
+  }
+}
+
+test "the advice tells what the sharing couldn't save" {
+  tab = open_game(four_dying())
+  tab.click(share)
+  expect dry_plots(tab) == [1, 5]
+  expect tab.texts(css(".advice .urgent")) == [
+    "Drought! The spring gives 6 shares, and not its usual 10.",
+    "No. 1 will die if it’s left dry again.",
+    "No known male will flower this spring. Without pollen, there are no dates.",
+  ]
+}
+
+test "a tab that slept doesn't share out a garden that it hasn't shown" {
+  var game = eight_palms()
+  tab = open_game(game)
+  game.play(:water(0, false))
+  tab.store(:unsent, "oasis", json.encode(game), is_heard: false)
+  tab.click(share)
+  expect dry_plots(tab) == [1]
+}
