@@ -39,6 +39,8 @@ pub fn tell_advice(game: SeenGame, advice: Advice) -> Text {
     :drought_next_year => "The old signs say that next year will bring drought."
     :will_die_of_thirst(plot) => "{title_at(game, plot)} will die if it’s left dry again."
     :could_be_watered(plot) => "{title_at(game, plot)} is dry, and there’s water to spare."
+    :several_could_be_watered(count) =>
+      "{count} dry palms could each be watered. Try “Share out the water”, by the gauge."
     :no_male => "No known male will flower this spring. Without pollen, there are no dates."
     :closes_too_early(plot) => "{title_at(game, plot)} will close before any known male opens."
     :males_are_failing => "Every known male is old. A new one takes years to raise."

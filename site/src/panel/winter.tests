@@ -59,6 +59,8 @@ test "after a drought, sharing waters all that the spring allows, and mends no t
   click_each(tab, [share, "Pass the year"])
   wait(1m)
   expect dry_plots(tab) == [2, 4, 8] and in_use(tab) == "7 of 11"
+  expect tab.texts(css(".advice li")).filter(it => it.contains("dry"))
+    == ["3 dry palms could each be watered. Try “Share out the water”, by the gauge."]
   tab.click(share)
   expect dry_plots(tab) == [2] and in_use(tab) == "11 of 11"
   click_each(tab, ["Deepen the spring", share])

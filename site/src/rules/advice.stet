@@ -12,6 +12,7 @@ pub type Advice =
   | closes_too_early(Plot)
   | last_offshoots(Plot)
   | could_be_watered(Plot)
+  | several_could_be_watered(count: Int)
   | males_are_failing
   | drought_next_year
   | could_give(Plot, Village)
@@ -37,12 +38,19 @@ fn about_water(game: SeenGame) -> List<Advice> {
   if game.is_drought(game.year) { advice.push(:drought) }
   if game.is_drought_coming() { advice.push(:drought_next_year) }
   spare = game.flow - game.water_need
+  var could_drink = List<Plot>()
   for (plot, palm) in game.palms().filter(it => not it.1.is_watered) {
     if palm.thirst + 1 >= deadly_thirst {
       advice.push(:will_die_of_thirst(plot))
     } else if palm.water_need <= spare {
-      advice.push(:could_be_watered(plot))
+      could_drink.push(plot)
     }
+  }
+
+  match could_drink {
+    [] => {}
+    [plot] => advice.push(:could_be_watered(plot))
+    else => advice.push(:several_could_be_watered(could_drink.size))
   }
 
   advice

@@ -1,6 +1,7 @@
 import ./playing { idle_until, make_rounds }
 import ./seen { see }
 import ./game { Game }
+import ./sharing { eight_palms, thirsty }
 
 test "at the start there's only room to plant" {
   expect advise(see(Game(1))) == [Advice.room_to_plant]
@@ -10,6 +11,31 @@ test "a male left dry is missed at once" {
   var game = Game(1)
   game.play(:water(3, false))
   expect advise(see(game)) == [Advice.no_male, :could_be_watered(3)]
+}
+
+// The advice about dry palms, once those in these plots are left dry.
+fn about_dry(garden: Game, plots: [Plot]) -> List<Advice> {
+  var game = copy garden
+  for plot in plots { game.play(:water(plot, false)) }
+  advise(see(game)).filter(it => {
+    it is :will_die_of_thirst(_) | :could_be_watered(_) | :several_could_be_watered(_)
+  })
+}
+
+test "dry palms that could each be watered are counted, and a single one is named" {
+  // Plots 0, 2 and 3 need two shares each, and plots 1 and 4 need one. The garden is five short.
+  game = eight_palms()
+  expect about_dry(game, [0, 2, 3]).is_empty()
+  expect about_dry(game, [0, 2, 1, 4]) == [Advice.several_could_be_watered(2)]
+  expect about_dry(game, [0, 2, 3, 1]) == [Advice.several_could_be_watered(4)]
+  expect about_dry(eight_palms(channels: 2), [0, 2, 1]) == [Advice.could_be_watered(1)]
+}
+
+test "each dry palm that would die is named, and isn't counted with the others" {
+  game = thirsty(eight_palms(channels: 10), [1, 2])
+  dying: List<Advice> = [:will_die_of_thirst(0), :will_die_of_thirst(1)]
+  expect about_dry(game, [0, 1, 2]) == dying + [Advice.could_be_watered(2)]
+  expect about_dry(game, [0, 1, 2, 3]) == dying + [Advice.several_could_be_watered(2)]
 }
 
 test "the last winter for offshoots, and for a thirsty palm, are both pointed out" {

@@ -17,7 +17,7 @@ fn grown(natures: [Nature]) -> Game {
 
 fn palm_in(game: Game, plot: Int) -> Palm { game.grove.plots[plot - 1] else panic("it's empty") }
 
-fn thirsty(game: Game, plots: [Int], thirst: Int = 2) -> Game {
+pub fn thirsty(game: Game, plots: [Int], thirst: Int = 2) -> Game {
   var changed = copy game
   for plot in plots {
     changed = with_palm(changed, plot - 1, with_thirst(palm_in(game, plot), thirst))
