@@ -13,6 +13,7 @@ import ./laws/offshoots
 import ./laws/records
 import ./laws/seasons
 import ./laws/secrecy
+import ./laws/sluices
 import ./laws/water
 import ./nature { Week, bloom_weeks }
 import ./palm { Day, Palm, Pollen, has_aged }
@@ -147,12 +148,18 @@ pub fn Game.flow(self) -> Int {
 }
 
 // Whether each plot would be watered, if this year's water were shared out.
-fn Game.sharing(self) -> List<Bool> { share_out(@grove.plots.map(request_of), @flow()) }
+pub fn Game.sharing(self) -> List<Bool> { share_out(@grove.plots.map(request_of), @flow()) }
 
 // Whether the palms are watered just as sharing would leave them.
 pub fn Game.is_water_shared(self) -> Bool {
+  claim result == sluices.are_set_to(@grove.plots, @sharing())
+
   sharing = @sharing()
-  @grove.palms().all(((plot, palm)) => palm.is_watered == sharing[plot])
+  for plot in 0..plot_count {
+    if @grove.plots[plot] is some(palm) and palm.is_watered != sharing[plot] { return false }
+  }
+
+  true
 }
 
 pub fn Game.climbs_a_week(self) -> Int {
@@ -235,6 +242,7 @@ pub fn Game.play(edit self, move: Move) {
   claim succeeds == moves.is_allowed(old self, move)
   claim if fails { identical(self, old self) } else { moves.is_done(move, old self, self) }
   claim moves.leaves_the_rest(move, old self, self)
+  claim if succeeds and move == :share_water { sluices.are_set_to(@grove.plots, old @sharing()) }
 
   if not is_in_season(move, @season) { fail Refusal.wrong_season }
   match move {
@@ -242,7 +250,7 @@ pub fn Game.play(edit self, move: Move) {
     :transplant(from, to) => @grove.transplant(from, to)
     :fell(plot) => @fell(plot)
     :water(plot, is_watered) => @grove.set_watered(plot, is_watered)
-    :share_water => @grove.set_sluices(@sharing())
+    :share_water => @share_water()
     :give(plot, village) => @give(plot, village)
     :found(plot, village) => @found(plot, village)
     :send_home(orchard, plot) => @send_home(orchard, plot)
@@ -273,6 +281,22 @@ fn Game.fell(edit self, plot: Plot) {
   variety = @grove.fell(plot).number()
   @record(:felled(variety))
   @mourn(variety)
+}
+
+fn Game.share_water(edit self) {
+  proved require @season == :winter
+  claim sluices.is_shared_out(old self, self) and sluices.are_set_to(@grove.plots, old @sharing())
+
+  spec before = self
+  is_watered = @sharing()
+  @grove.set_sluices(is_watered)
+  prove water.shares_given(self) == water.shares_given(before)
+  proof sluices.turns_keep_the_laws(
+    @grove.plots,
+    before.grove.plots.map(request_of),
+    is_watered,
+    water.shares_given(before),
+  )
 }
 
 fn Game.record(edit self, event: Event) {

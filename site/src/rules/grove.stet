@@ -2,7 +2,7 @@
 import json { Json }
 import ./laws/water { shares_drunk }
 import ./nature { Nature, Variety }
-import ./palm { Day, Palm, Pollen, has_aged, has_met_spring }
+import ./palm { Day, Palm, Pollen, has_aged, has_met_spring, is_sluice_set }
 
 pub const plot_count = 14
 
@@ -107,6 +107,16 @@ pub fn Grove.set_watered(edit self, plot: Plot, is_watered: Bool) {
 }
 
 pub fn Grove.set_sluices(edit self, is_watered: [Bool]) {
+  proved require is_watered.size == plot_count
+  claim @seedlings_sown == old @seedlings_sown
+  claim every plot in 0..plot_count {
+    if old @plots[plot] is none {
+      @plots[plot] is none
+    } else {
+      is_sluice_set(old @plots[plot], @plots[plot], is_watered[plot])
+    }
+  }
+
   for plot in 0..plot_count {
     if edit @plots[plot] is some(palm) { palm.set_watered(is_watered[plot]) }
   }

@@ -10,6 +10,7 @@ import ../valley { Orchard, Village }
 import ./fruit { awaits_climb }
 import ./offshoots { has_spare, is_spared }
 import ./seasons
+import ./sluices
 import ./water
 
 pub spec fn is_allowed(game: Game, move: Move) -> Bool {
@@ -93,7 +94,7 @@ pub spec fn is_done(move: Move, before: Game, after: Game) -> Bool {
       and child.known() == variety
     :fell(plot) => now[plot] is none
     :water(plot, is_watered) => is_sluice_set(was[plot], now[plot], is_watered)
-    :share_water => water.moves_only_sluices(before, after)
+    :share_water => sluices.is_shared_out(before, after)
     :give(plot, village) => is_cut(was[plot], now[plot])
       and was[plot]?.known() is some(variety)
       and after.orchards == before.orchards + [Orchard { village, variety, year: before.year }]

@@ -4,8 +4,10 @@ import ../grove { Grove, Plot, plot_count }
 import ../harvest { pick }
 import ../palm { Palm, look_alike }
 import ../seen { see, see_plot }
+import ../sharing { request_of }
 import ../valley { Village }
 import ./moves
+import ./water { shares_drunk }
 
 // A seedling shows itself only by flowering, with all its waiting done.
 pub spec fn seedlings_wait(before: Game, after: Game) -> Bool {
@@ -58,9 +60,12 @@ pub proof fn nothing_seen_tells(a: Game, b: Game) {
   }
 
   prove see(a).plots == see(b).plots
-  prove a.grove.water_need() == b.grove.water_need()
+
+  needs_are_alike(a.grove, b.grove)
   prove a.usual_flow() == b.usual_flow()
   prove a.flow() == b.flow()
+
+  sharings_are_alike(a, b)
   prove a.seeds() == b.seeds()
   prove see(a).droughts == see(b).droughts
 }
@@ -77,6 +82,23 @@ proof fn plots_are_seen_alike(a: Game, b: Game, plot: Plot) {
   prove see_plot(a, plot)?.winters_of_youth == see_plot(b, plot)?.winters_of_youth
 }
 
+proof fn needs_are_alike(a: Grove, b: Grove) {
+  require groves_look_alike(a, b)
+  claim a.water_need() == b.water_need()
+
+  prove every plot in 0..plot_count { shares_drunk(a.plots[plot]) == shares_drunk(b.plots[plot]) }
+  prove a.plots.map(shares_drunk) == b.plots.map(shares_drunk)
+}
+
+// The water is shared out alike, so the palms that are left dry give nothing away.
+proof fn sharings_are_alike(a: Game, b: Game) {
+  require games_look_alike(a, b) and a.is_drought(a.year) == b.is_drought(b.year)
+  claim a.sharing() == b.sharing() and a.is_water_shared() == b.is_water_shared()
+
+  prove a.grove.plots.map(request_of) == b.grove.plots.map(request_of)
+  prove a.flow() == b.flow()
+}
+
 // A refusal gives nothing away. Luck also picks the droughts, which the player is told of.
 pub proof fn no_refusal_tells(a: Game, b: Game, move: Move) {
   require games_look_alike(a, b) and a.is_drought(a.year) == b.is_drought(b.year)
@@ -86,7 +108,9 @@ pub proof fn no_refusal_tells(a: Game, b: Game, move: Move) {
 // Games that look alike still do after any move, and so after any number, until a seedling flowers.
 // Even then, those that stay hidden stay alike. Nothing calls this, as it's here to be proved.
 pub fn no_move_tells(edit a: Game, edit b: Game, move: Move) {
-  spec were_alike = games_look_alike(old a, old b)
+  // The water that there is to share depends on the drought, which the player is told of.
+  spec has_same_water = old a.is_drought(old a.year) == old b.is_drought(old b.year)
+  spec were_alike = games_look_alike(old a, old b) and (move != :share_water or has_same_water)
   claim if succeeds and were_alike and not shows_a_seedling(old a, move) { games_look_alike(a, b) }
   claim if succeeds and were_alike {
     every plot in 0..plot_count {
@@ -99,9 +123,11 @@ pub fn no_move_tells(edit a: Game, edit b: Game, move: Move) {
   spec (was_a, was_b) = (a, b)
   a.play(move)
   b.play(move)
-  prove if games_look_alike(was_a, was_b) and not shows_a_seedling(was_a, move) {
-    groves_look_alike(a.grove, b.grove)
+  prove if were_alike and move == :share_water { was_a.sharing() == was_b.sharing() } by {
+    sharings_are_alike(was_a, was_b)
   }
+
+  prove if were_alike and not shows_a_seedling(was_a, move) { groves_look_alike(a.grove, b.grove) }
 
   prove if groves_look_alike(a.grove, b.grove) { pick(a.grove) == pick(b.grove) } by {
     harvests_are_alike(a.grove, b.grove)

@@ -1,7 +1,7 @@
 // The spring is small, and spring never begins with more of its water promised than there is.
 import ../game { Game }
 import ../grove { plot_count }
-import ../palm { Palm, is_sluice_set }
+import ../palm { Palm }
 
 // The water is shared out in winter, and only the turn of the year makes a palm thirsty or mends
 // it.
@@ -16,24 +16,16 @@ pub spec fn is_shared_fairly(before: Game, after: Game) -> Bool {
     }
 }
 
-pub spec fn moves_only_sluices(before: Game, after: Game) -> Bool {
-  after.chronicle == before.chronicle and every plot in 0..plot_count {
-    if after.grove.plots[plot] is some(now) {
-      is_sluice_set(before.grove.plots[plot], now, now.is_watered)
-    } else {
-      before.grove.plots[plot] is none
-    }
-  }
-}
-
 pub spec fn goes_round(game: Game) -> Bool {
   game.grove.plots.sum(shares_drunk) <= shares_given(game)
 }
 
 pub spec fn shares_drunk(plot: Palm?) -> Int {
-  palm = plot else return 0
+  if plot is some(palm) and palm.is_watered { shares_needed(palm) } else { 0 }
+}
+
+pub spec fn shares_needed(palm: Palm) -> Int {
   nature = palm.true_variety().nature
-  if not palm.is_watered { return 0 }
   if palm.times_flowered > 0 and nature.sex == :female and not nature.is_hardy { 2 } else { 1 }
 }
 

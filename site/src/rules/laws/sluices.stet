@@ -1,0 +1,205 @@
+// What "Share out the water" does.
+import ../game { Game }
+import ../grove { Plot, plot_count }
+import ../palm { Palm, is_sluice_set }
+import ../sharing {
+  Request, better_males, given, had_its_turn, request_of, taken, taken_before, turn,
+}
+import ./water { goes_round, shares_drunk, shares_given, shares_needed }
+
+pub spec fn is_shared_out(before: Game, after: Game) -> Bool {
+  moves_only_sluices(before, after)
+    and goes_round(after)
+    and wastes_none(after.grove.plots, shares_given(before))
+    and saves_the_dying_first(after.grove.plots, shares_given(before))
+    and follows_the_order(after.grove.plots, shares_given(before))
+}
+
+spec fn moves_only_sluices(before: Game, after: Game) -> Bool {
+  after.chronicle == before.chronicle and every plot in 0..plot_count {
+    if after.grove.plots[plot] is some(now) {
+      is_sluice_set(before.grove.plots[plot], now, now.is_watered)
+    } else {
+      before.grove.plots[plot] is none
+    }
+  }
+}
+
+// No palm is dry whose need fits in what's left over.
+spec fn wastes_none(plots: [Palm?], flow: Int) -> Bool {
+  opaque
+
+  require plots.size == plot_count
+
+  every plot in 0..plot_count {
+    if plots[plot] is some(palm) and not palm.is_watered {
+      shares_needed(palm) > flow - plots.sum(shares_drunk)
+    }
+  }
+}
+
+// No palm dies of thirst for the sake of palms that could have done without.
+spec fn saves_the_dying_first(plots: [Palm?], flow: Int) -> Bool {
+  opaque
+
+  require plots.size == plot_count
+
+  every plot in 0..plot_count {
+    if would_die(plots[plot]) and plots[plot] is some(palm) and not palm.is_watered {
+      shares_needed(palm) > flow - drunk_by_the_dying(plots)
+    }
+  }
+}
+
+// A palm is watered just when its need fits in what those before it have left.
+spec fn follows_the_order(plots: [Palm?], flow: Int) -> Bool {
+  opaque
+
+  require plots.size == plot_count
+
+  every plot in 0..plot_count {
+    if plots[plot] is some(palm) {
+      palm.is_watered == (shares_needed(palm) <= flow - drunk_before(plots, plot))
+    }
+  }
+}
+
+spec fn drunk_by_the_dying(plots: [Palm?]) -> Int {
+  require plots.size == plot_count
+
+  range_list(0, plot_count)
+    .sum(plot => if would_die(plots[plot]) { shares_drunk(plots[plot]) } else { 0 })
+}
+
+spec fn drunk_before(plots: [Palm?], plot: Plot) -> Int {
+  require plots.size == plot_count
+
+  range_list(0, plot_count)
+    .sum(other => if goes_before(plots, other, plot) { shares_drunk(plots[other]) } else { 0 })
+}
+
+spec fn goes_before(plots: [Palm?], one: Plot, other: Plot) -> Bool {
+  require plots.size == plot_count
+
+  group(plots, one) < group(plots, other)
+    or (group(plots, one) == group(plots, other) and is_better(plots, one, other))
+}
+
+spec fn group(plots: [Palm?], plot: Plot) -> Int {
+  require plots.size == plot_count
+
+  if would_die(plots[plot]) { return 1 }
+  if is_ready_male(plots[plot]) and rivals(plots, plot) < 2 { 2 } else { 3 }
+}
+
+spec fn rivals(plots: [Palm?], plot: Plot) -> Int {
+  require plots.size == plot_count
+
+  range_list(0, plot_count)
+    .count(other => is_ready_male(plots[other]) and is_better(plots, other, plot))
+}
+
+spec fn is_better(plots: [Palm?], one: Plot, other: Plot) -> Bool {
+  require plots.size == plot_count
+
+  merit(plots[one]) > merit(plots[other])
+    or (merit(plots[one]) == merit(plots[other]) and one < other)
+}
+
+// A hidden seedling has no sweetness to be judged by.
+spec fn merit(plot: Palm?) -> Int {
+  if plot is some(palm) and palm.is_known { palm.true_variety().nature.sweetness } else { 0 }
+}
+
+spec fn would_die(plot: Palm?) -> Bool { plot is some(palm) and palm.thirst + 1 >= 3 }
+
+spec fn is_ready_male(plot: Palm?) -> Bool {
+  plot is some(palm)
+    and palm.is_known
+    and palm.true_variety().nature.sex == :male
+    and palm.years_to_go == 0
+}
+
+pub spec fn are_set_to(plots: [Palm?], is_watered: [Bool]) -> Bool {
+  every plot in 0..plot_count {
+    if plots[plot] is some(palm) { palm.is_watered == is_watered[plot] }
+  }
+}
+
+// The rest shows that `share_out`, which knows the palms only by their requests, keeps these laws.
+spec fn are_requests_of(requests: [Request], plots: [Palm?]) -> Bool {
+  plots.size == requests.size == plot_count
+    and every plot in 0..plot_count { requests[plot] == request_of(plots[plot]) }
+}
+
+pub proof fn turns_keep_the_laws(
+  plots: [Palm?],
+  requests: [Request],
+  is_watered: [Bool],
+  flow: Int,
+) {
+  require are_requests_of(requests, plots)
+    and is_watered.size == plot_count
+    and are_set_to(plots, is_watered)
+  require every plot in 0..plot_count { had_its_turn(requests, is_watered, flow, plot) }
+  claim plots.sum(shares_drunk) == taken(requests, is_watered)
+  claim follows_the_order(plots, flow)
+  claim wastes_none(plots, flow)
+  claim saves_the_dying_first(plots, flow)
+
+  prove every plot in 0..plot_count {
+    given(requests, is_watered, plot) == shares_drunk(plots[plot])
+  }
+
+  prove plots.sum(shares_drunk) == range_list(0, plot_count).sum(plot => shares_drunk(plots[plot]))
+  prove every plot in 0..plot_count {
+    taken_before(requests, is_watered, plot) == drunk_before(plots, plot)
+  } by {
+    takings_agree(plots, requests, is_watered, plot)
+  }
+
+  prove every plot in 0..plot_count {
+    drunk_before(plots, plot) <= plots.sum(shares_drunk)
+      and if would_die(plots[plot]) { drunk_before(plots, plot) <= drunk_by_the_dying(plots) }
+  } by {
+    earlier_palms_drink_no_more(plots, plot)
+  }
+}
+
+proof fn earlier_palms_drink_no_more(plots: [Palm?], plot: Plot) {
+  require plots.size == plot_count
+  claim drunk_before(plots, plot)
+    <= range_list(0, plot_count).sum(other => shares_drunk(plots[other]))
+  claim if would_die(plots[plot]) { drunk_before(plots, plot) <= drunk_by_the_dying(plots) }
+}
+
+proof fn takings_agree(plots: [Palm?], requests: [Request], is_watered: [Bool], plot: Plot) {
+  require are_requests_of(requests, plots) and is_watered.size == plot_count
+  require every other in 0..plot_count {
+    given(requests, is_watered, other) == shares_drunk(plots[other])
+  }
+
+  claim taken_before(requests, is_watered, plot) == drunk_before(plots, plot)
+
+  prove every other in 0..plot_count {
+    turn(requests, other) == (group(plots, other), -merit(plots[other]), other)
+  } by {
+    turns_agree(plots, requests, other)
+  }
+
+  prove every other in 0..plot_count {
+    (turn(requests, other) < turn(requests, plot)) == goes_before(plots, other, plot)
+  }
+}
+
+proof fn turns_agree(plots: [Palm?], requests: [Request], plot: Plot) {
+  require are_requests_of(requests, plots)
+  claim turn(requests, plot) == (group(plots, plot), -merit(plots[plot]), Int(plot))
+
+  prove every other in 0..plot_count {
+    requests[other].sweetness == merit(plots[other])
+      and requests[other].would_give_pollen == is_ready_male(plots[other])
+  }
+
+  prove better_males(requests, plot) == rivals(plots, plot)
+}
