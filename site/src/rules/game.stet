@@ -262,6 +262,9 @@ pub fn Game.play(edit self, move: Move) {
     :end_year => @end_year()
     :name(variety, name) => @book.name(variety, name)
   }
+
+  // Taking this move by itself keeps the proof of the others quick.
+  prove if move is :share_water { moves.is_done(move, old self, self) }
 }
 
 fn Game.sow(edit self, plot: Plot, seed: Seed) {

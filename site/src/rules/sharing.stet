@@ -39,10 +39,6 @@ pub fn share_out(requests: [Request], flow: Int) -> List<Bool> {
     invariant every done in 0..at { had_its_turn(requests, is_watered, flow, order[done]) }
 
     spec before = is_watered
-    prove every other in 0..plot_count {
-      if before[other] { turn(requests, other) < turn(requests, plot) }
-    }
-
     if requests[plot].need <= left {
       is_watered[plot] = true
       left -= requests[plot].need
@@ -93,6 +89,7 @@ pub fn better_males(requests: [Request], plot: Plot) -> Int {
   })
 }
 
+// The rest is only for the proofs, which laws/sluices.stet goes on from.
 pub spec fn given(requests: [Request], is_watered: [Bool], plot: Int) -> Int {
   if is_watered[plot] { requests[plot].need } else { 0 }
 }
@@ -136,5 +133,4 @@ proof fn one_more_turn(requests: [Request], before: [Bool], after: [Bool], flow:
     it => given(requests, before, it),
     it => given(requests, after, it),
   )
-  prove taken_before(requests, after, plot) == taken(requests, before)
 }

@@ -87,7 +87,6 @@ proof fn needs_are_alike(a: Grove, b: Grove) {
   claim a.water_need() == b.water_need()
 
   prove every plot in 0..plot_count { shares_drunk(a.plots[plot]) == shares_drunk(b.plots[plot]) }
-  prove a.plots.map(shares_drunk) == b.plots.map(shares_drunk)
 }
 
 // The water is shared out alike, so the palms that are left dry give nothing away.

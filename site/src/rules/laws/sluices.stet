@@ -158,19 +158,12 @@ pub proof fn turns_keep_the_laws(
     takings_agree(plots, requests, is_watered, plot)
   }
 
+  // A dry palm didn't fit at its turn, and later turns only leave less. Just the dying go before
+  // a palm that would die.
   prove every plot in 0..plot_count {
     drunk_before(plots, plot) <= plots.sum(shares_drunk)
       and if would_die(plots[plot]) { drunk_before(plots, plot) <= drunk_by_the_dying(plots) }
-  } by {
-    earlier_palms_drink_no_more(plots, plot)
   }
-}
-
-proof fn earlier_palms_drink_no_more(plots: [Palm?], plot: Plot) {
-  require plots.size == plot_count
-  claim drunk_before(plots, plot)
-    <= range_list(0, plot_count).sum(other => shares_drunk(plots[other]))
-  claim if would_die(plots[plot]) { drunk_before(plots, plot) <= drunk_by_the_dying(plots) }
 }
 
 proof fn takings_agree(plots: [Palm?], requests: [Request], is_watered: [Bool], plot: Plot) {
@@ -186,20 +179,11 @@ proof fn takings_agree(plots: [Palm?], requests: [Request], is_watered: [Bool], 
   } by {
     turns_agree(plots, requests, other)
   }
-
-  prove every other in 0..plot_count {
-    (turn(requests, other) < turn(requests, plot)) == goes_before(plots, other, plot)
-  }
 }
 
 proof fn turns_agree(plots: [Palm?], requests: [Request], plot: Plot) {
   require are_requests_of(requests, plots)
   claim turn(requests, plot) == (group(plots, plot), -merit(plots[plot]), Int(plot))
-
-  prove every other in 0..plot_count {
-    requests[other].sweetness == merit(plots[other])
-      and requests[other].would_give_pollen == is_ready_male(plots[other])
-  }
 
   prove better_males(requests, plot) == rivals(plots, plot)
 }
