@@ -76,6 +76,17 @@ test("no orchard, founded or sending an offshoot home, shows what a seedling is"
     ]);
   }));
 
+test("sharing out too little water doesn't show what a seedling is", () =>
+  withBrowser(async (start) => {
+    const game = savedGame(31);
+    game.works.channels = 2;
+    // The seedling would flower this spring, so a sweet male might be taken for one of the two.
+    Object.assign(game.grove.plots.find(isHidden), { age: 7, years_to_go: 0 });
+    await expectAlike(await start(), game, [{ ...marvel, sex: "male" }, { ...dud, sex: "female" }], [
+      "Share out the water",
+    ]);
+  }));
+
 test("no plot shows what its seedling is", () =>
   withBrowser(async (start) => {
     const browser = await start();

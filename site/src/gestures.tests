@@ -13,6 +13,11 @@ pub fn open_game(game: Game) -> BrowserTab {
 
 pub fn text(tab: BrowserTab, selector: Str) -> Text { tab.texts(css(selector)).join(" | ") }
 
+pub fn dry_plots(tab: BrowserTab) -> List<Int> {
+  plots = List.filled_by(14, i => i + 1)
+  plots.filter(plot => tab.count(css("[data-tag='{plot}'] .sluice[aria-pressed=false]")) == 1)
+}
+
 pub fn click_each(tab: BrowserTab, labels: [Str]) {
   for label in labels { tab.click(label) }
 }

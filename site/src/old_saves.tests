@@ -1,7 +1,7 @@
 // Earlier releases saved in `:local`. A garden that's there opens as it was left.
 import json
 import test_tabs { BrowserTab, css, open_blank_tab, open_tab, wait }
-import ./gestures { click_each, text }
+import ./gestures { click_each, dry_plots, text }
 import ./rules/game { Game }
 
 with test_tabs
@@ -130,4 +130,20 @@ test "a save from before orchards opens with the same palms, gifts, silver and r
     "Has 2 palms of Midnight Bride, given in year 39",
     "Has 1 palm of Raven Thumb, given in year 47",
   ]
+}
+
+// The last release that couldn't share out the water wrote this, with a well dug, an offshoot come
+// home and four palms left dry.
+const year_31: Str = embed "../../test/support/year-31.json"
+
+test "a save from before sharing opens with its dry palms still dry" {
+  tab = open_tab("/")
+  tab.store(:unsent, "oasis", year_31)
+  tab.reload()
+  wait(1s)
+  expect text(tab, "#silver, #renown, #water")
+    == "218 silver | 88 renown | 10 of 16 shares of water in use."
+  expect dry_plots(tab) == [2, 3, 8, 13] and tab.stored(:unsent, "oasis") == year_31
+  tab.click("Share out the water")
+  expect text(tab, "#water") == "16 of 16 shares of water in use."
 }

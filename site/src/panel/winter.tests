@@ -1,16 +1,11 @@
 import json
 import test_tabs { BrowserTab, css, wait }
-import ../gestures { click_each, open_game, text }
+import ../gestures { click_each, dry_plots, open_game, text }
 import ../rules/sharing { eight_palms, four_dying }
 
 with test_tabs
 
 const share = "Share out the water"
-
-fn dry_plots(tab: BrowserTab) -> List<Int> {
-  plots = List.filled_by(14, i => i + 1)
-  plots.filter(plot => tab.count(css("[data-tag='{plot}'] .sluice[aria-pressed=false]")) == 1)
-}
 
 fn in_use(tab: BrowserTab) -> Text { text(tab, "#water").cut_text(" shares").0 }
 
