@@ -15,7 +15,7 @@ It's a web page of HTML and SVG, written in Stet. Stet's pages are experimental,
 A game lasts 63 years, and is saved in the browser as you go.
 
 - **In winter,** choose an empty plot to sow a stone or plant an offshoot. Click a palm's drops to leave it dry, or open its card to water, fell, name or copy it. Spend silver on water and ladders, and give offshoots to the seven villages.
-- **Share out the water,** by the gauge in winter, decides afresh for every palm. First come the palms that would die if left dry this year, then the two best males that would flower if watered, and then all the others. A male who was in the first group still counts among the two. The best is the sweetest, and a tie goes to the lower plot. Each is watered if its whole need fits in what's left, and one that doesn't fit is passed over. One Undo takes it all back, and nothing is shared out unasked.
+- **Share out the water,** by the gauge in winter, decides afresh for every palm. First come the palms that would die if left dry this year, then the two best males that would flower if watered, and then all the others. A male who was in the first group still counts among the two. Within each group, and in picking the males, the sweetest goes first, hidden seedlings go last, and a tie goes to the lower plot. Each is watered if its whole need fits in what's left, and one that doesn't fit is passed over. One Undo takes it all back, and nothing is shared out unasked.
 - **In spring,** gather pollen from the males and dust the females, before their blooms close. From the second year, **Pass the year** has the gardener make a sensible round for you.
 - **In autumn,** the dates are sold, and their stones are kept for sowing.
 - **Down the valley,** a village has room for three orchards, each of a different named variety that meets its wish. The first is its gift. Each of the others takes an offshoot and a well, in winter, and brings no reward. The game's first well costs 200 silver, and each next one 100 more.
@@ -39,12 +39,13 @@ These hold for every move in every game, new or loaded. The laws are in site/src
 - **Fruit sets only from pollen gathered before that bloom closes.** The pollen is gathered from an open male in the garden that same spring, and a pinch of it reaches the female while she's open. Such pollen always takes, if there's a climb left. Every crop that's set is picked once, and nothing else is. The calendar never runs back.
 - Silver comes only from a harvest or a village's reward, and never goes below zero. The garden's own stones come only from its harvests, and are kept for seven winters.
 - Spring never begins with more water in use than the spring gives. Palms grow, thirst, sprout and die by the numbers in **How to play**. No move changes the luck that picks the droughts.
+- **Sharing out the water** never uses more than the year gives, never leaves dry a palm whose need fits in what's left over, and changes nothing but which palms are watered. A palm is watered just when its need fits in what those before it have left, in the order given above. So a palm that would die is left dry only if others that would die have left too little. The page is told that the water is already shared just when sharing would change nothing.
 - A move is accepted just when the rules allow it, and then does what it says and touches no other plot. A refused move changes nothing, and no move panics.
 
 ### Where the proofs stop
 
 - They say what a `Game` holds, and not what the page draws or says of it, or which move a button makes.
-- The proof that two games stay alike, move after move, leaves out the chronicle, which the page shows. That a move writes the same lines in it whatever the seedlings are is only tested, by random games in secrets.tests. So is the reason for a refusal, which the page isn't told.
+- The proof that two games stay alike, move after move, leaves out the chronicle, which the page shows. For sharing out the water, it supposes that both games have the same drought this year. That a move writes the same lines in it whatever the seedlings are is only tested, by random games in secrets.tests. So is the reason for a refusal, which the page isn't told.
 - That a `SeenGame` is a true account of its game is only tested. The proof says just that it tells no secret, and supposes that it's worked out without a panic.
 - Undo, loading and beginning again replace the whole game. What they put there keeps the rules of a `Game`, but that it's the right one is only tested.
 - The laws take some things from the code as they are: which years are dry, which names are allowed, what each village asks and pays, the prices of works, stones and dates, and a stone's range. They suppose that the first two are worked out without a panic. All of these are only tested.
@@ -61,7 +62,7 @@ A save is checked as it's read, against every claim on `Game` and on its parts. 
 
 ### Only tested
 
-All that the page draws and says; the garden that Noura inherits, apart from its keeping the rules; how a stone takes after its parents; that the chronicle misses nothing; advice, ranks and renown, with the palms and shade that an orchard has; how long a palm can still be copied, and the years that The valley gives for spare offshoots; the gardener's own round; the names that are offered; that tags and buttons keep clear of each other, at twelve window sizes from 360 pixels up; the keys, including one that's held, and double clicks; and saving, that an earlier release's save opens with the same palms, gifts, silver and renown, Undo and a second tab. test/crash.mjs kills a real Chromium two seconds after each way of saving, and opens it again. A power cut hasn't been tried. The tests play whole games, both careful and careless. They follow each orchard's spare offshoots against a plain model. They also change each value of three saves in turn, and of a fourth's orchards, and show the page whichever are still read.
+All that the page draws and says; the garden that Noura inherits, apart from its keeping the rules; how a stone takes after its parents; that the chronicle misses nothing; advice, ranks and renown, with the palms and shade that an orchard has; how long a palm can still be copied, and the years that The valley gives for spare offshoots; the order of an empty plot's offshoots; the gardener's own round, and that passing the year shares out no water; the names that are offered; that tags and buttons keep clear of each other, at twelve window sizes from 360 pixels up; the keys, including one that's held, and double clicks; and saving, that an earlier release's save opens with the same palms, watering, gifts, silver and renown, Undo and a second tab. test/crash.mjs kills a real Chromium two seconds after each way of saving, and opens it again. A power cut hasn't been tried. The tests play whole games, both careful and careless. They check each orchard's spare offshoots against a plain model, and the sharing of random gardens against another. They also change each value of three saves in turn, and of a fourth's orchards, and show the page whichever are still read.
 
 ## Choices where the brief is silent
 
