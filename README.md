@@ -39,7 +39,7 @@ These hold for every move in every game, new or loaded. The laws are in site/src
 - **Fruit sets only from pollen gathered before that bloom closes.** The pollen is gathered from an open male in the garden that same spring, and a pinch of it reaches the female while she's open. Such pollen always takes, if there's a climb left. Every crop that's set is picked once, and nothing else is. The calendar never runs back.
 - Silver comes only from a harvest or a village's reward, and never goes below zero. The garden's own stones come only from its harvests, and are kept for seven winters.
 - Spring never begins with more water in use than the spring gives. Palms grow, thirst, sprout and die by the numbers in **How to play**. No move changes the luck that picks the droughts.
-- **Sharing out the water** never uses more than the year gives, never leaves dry a palm whose need fits in what's left over, and changes nothing but which palms are watered. A palm is watered just when its need fits in what those before it have left, in the order given above. So a palm that would die is left dry only if others that would die have left too little. The page is told that the water is already shared just when sharing would change nothing.
+- **Sharing out the water** never uses more than the year gives, never leaves dry a palm whose need fits in what's left over, and changes nothing but which palms are watered. A palm is watered just when its need fits in what those before it have left, in the order given above. So a palm that would die is left dry only if others that would die have left too little. A game knows just when sharing would change nothing. That the button is then disabled is only tested.
 - A move is accepted just when the rules allow it, and then does what it says and touches no other plot. A refused move changes nothing, and no move panics.
 
 ### Where the proofs stop
