@@ -32,23 +32,23 @@ These hold for every move in every game, new or loaded. The laws are in site/src
 - **An offshoot has its parent's sex and variety,** whether it's planted, given away or sent home. All palms of one variety are alike in every trait, in the garden, the valley and the book. An orchard is never lost, and its village, variety and year never change.
 - **A palm gives three offshoots at most,** and has none from the age of 16. Each cut makes one palm or one orchard. Every other palm that's planted is an orchard's spare offshoot, or a new, hidden seedling.
 - **The valley makes nothing from nothing.** Every orchard that's begun takes one offshoot from a garden palm. Each spare offshoot comes home once at most, within its six winters, and is exactly the variety that its orchard was given.
-- A village has three orchards at most, of different varieties that meet its wish, and pays only for the first. A well and an offshoot that comes home cost just what **How to play** says.
+- A village has three orchards at most, of different varieties that meet its wish, and pays only for the first. The first well costs 200 silver, and each next one 100 more. An offshoot that comes home costs 20 silver a point of sweetness.
 - **A seedling's nature is fixed at planting.** No move changes what a standing palm is. A stone's sweetness is within the range that's worked out for it before sowing.
-- **It stays hidden until it flowers,** which takes seven watered years. Until then its page in the book has no variety and no name, and the chronicle can record only its felling or its death. Two games that differ only in their hidden seedlings allow the same moves, and go on having the same palms, book, orchards, pollen, harvests, stones and silver until one flowers. The seedlings that are still hidden stay alike even then.
-- **The page is given nothing that depends on a hidden nature.** What it's given of a game is a `SeenGame`. That's the very same for two games that differ only in their hidden seedlings and their luck, if they've had the same droughts and have the same forecast.
+- **It stays hidden until it flowers,** which takes seven watered years. Until then its page in the book has no variety and no name, and the chronicle can record only its felling or its death. No move gives it away: two games that differ only in their hidden seedlings allow the same moves, and keep the same palms, book, orchards, pollen, harvests, stones and silver until a seedling flowers. One seedling's flowering changes nothing that shows on those still hidden.
+- **The page is given nothing that depends on a hidden nature.** It gets only a summary of the game, a `SeenGame`. Of the game's luck, that tells only the droughts so far and next year's.
 - **Fruit sets only from pollen gathered before that bloom closes.** The pollen is gathered from an open male in the garden that same spring, and a pinch of it reaches the female while she's open. Such pollen always takes, if there's a climb left. Every crop that's set is picked once, and nothing else is. The calendar never runs back.
 - Silver comes only from a harvest or a village's reward, and never goes below zero. The garden's own stones come only from its harvests, and are kept for seven winters.
-- Spring never begins with more water in use than the spring gives. Palms grow, thirst, sprout and die by the numbers in **How to play**. No move changes the luck that picks the droughts.
-- **Sharing out the water** never uses more than the year gives, never leaves dry a palm whose need fits in what's left over, and changes nothing but which palms are watered. A palm is watered just when its need fits in what those before it have left, in the order given above. So a palm that would die is left dry only if others that would die have left too little. A game knows just when sharing would change nothing. That the button is then disabled is only tested.
+- Spring never begins with more water in use than the spring gives. Palms grow, thirst, sprout and die by the numbers in **How to play**, except at the end of year 63, which leaves them as they are. No move changes the luck that picks the droughts.
+- **Sharing out the water** never uses more than the year gives, never leaves dry a palm whose need fits in what's left over, and changes nothing but which palms are watered. It takes the palms in the order given above, and waters each one whose need fits in what's left. So a palm with a thirst of 2 is left dry only if others with that thirst have left too little. That isn't a promise to save all that could be saved: a palm that's about to fall of age still takes its share. The check for whether sharing would change anything is proved too. That it disables the button is only tested.
 - A move is accepted just when the rules allow it, and then does what it says and touches no other plot. A refused move changes nothing, and no move panics.
 
 ### Where the proofs stop
 
-- They say what a `Game` holds, and not what the page draws or says of it, or which move a button makes.
-- The proof that two games stay alike, move after move, leaves out the chronicle, which the page shows. For sharing out the water, it supposes that both games have the same drought this year. That a move writes the same lines in it whatever the seedlings are is only tested, by random games in secrets.tests. So is the reason for a refusal, which the page isn't told.
+- They're about the game itself, and not what the page draws or says of it, or which move a button makes. They don't hide a seedling from someone who reads the browser's storage.
+- The proofs of secrecy compare games that have the same droughts. They don't cover what a move writes in the chronicle, which the page shows, or the reason for a refusal, which it isn't told. That neither gives a seedling away is only tested, by random games in secrets.tests.
 - That a `SeenGame` is a true account of its game is only tested. The proof says just that it tells no secret, and supposes that it's worked out without a panic.
 - Undo, loading and beginning again replace the whole game. What they put there keeps the rules of a `Game`, but that it's the right one is only tested.
-- The laws take some things from the code as they are: which years are dry, which names are allowed, what each village asks and pays, the prices of works, stones and dates, and a stone's range. They suppose that the first two are worked out without a panic. All of these are only tested.
+- The laws take some things from the code as they are: which years are dry, which names are allowed, what each village asks and pays, the prices of works, stones and dates, and a stone's range. All of these are only tested. The proof that no move panics also takes it on trust that picking the dry years and checking a name never do.
 
 ### Kept by the compiler
 
@@ -62,7 +62,7 @@ A save is checked as it's read, against every claim on `Game` and on its parts. 
 
 ### Only tested
 
-All that the page draws and says; the garden that Noura inherits, apart from its keeping the rules; how a stone takes after its parents; that the chronicle misses nothing; advice, ranks and renown, with the palms and shade that an orchard has; how long a palm can still be copied, and the years that The valley gives for spare offshoots; the order of an empty plot's offshoots; the gardener's own round, and that passing the year shares out no water; the names that are offered; that tags and buttons keep clear of each other, at twelve window sizes from 360 pixels up; the keys, including one that's held, and double clicks; and saving, that an earlier release's save opens with the same palms, watering, gifts, silver and renown, Undo and a second tab. test/crash.mjs kills a real Chromium two seconds after each way of saving, and opens it again. A power cut hasn't been tried. The tests play whole games, both careful and careless. They check each orchard's spare offshoots against a plain model, and the sharing of random gardens against another. They also change each value of three saves in turn, and of a fourth's orchards, and show the page whichever are still read.
+All that the page draws and says; the garden that Noura inherits, apart from its keeping the rules; how a stone takes after its parents; that the chronicle is true and misses nothing; advice, ranks and renown, with the palms and shade that an orchard has; how long a palm can still be copied, and the years that The valley gives for spare offshoots; the order of an empty plot's offshoots; the gardener's own round, and that passing the year shares out no water; the names that are offered; that tags and buttons keep clear of each other, at twelve window sizes from 360 pixels up; the keys, including one that's held, and double clicks; and saving, that an earlier release's save opens with the same palms, watering, gifts, silver and renown, Undo and a second tab. test/crash.mjs kills a real Chromium two seconds after each way of saving, and opens it again. A power cut hasn't been tried. The tests play whole games, both careful and careless. They check each orchard's spare offshoots against a plain model, and the sharing of random gardens against another. They also change each value of three saves in turn, and of a fourth's orchards, and show the page whichever are still read.
 
 ## Choices where the brief is silent
 
