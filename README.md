@@ -34,8 +34,8 @@ These hold for every move in every game, new or loaded. The laws are in site/src
 - **The valley makes nothing from nothing.** Every orchard that's begun takes one offshoot from a garden palm. Each spare offshoot comes home once at most, within its six winters, and is exactly the variety that its orchard was given.
 - A village has three orchards at most, of different varieties that meet its wish, and pays only for the first. The first well costs 200 silver, and each next one 100 more. An offshoot that comes home costs 20 silver a point of sweetness.
 - **A seedling's nature is fixed at planting.** No move changes what a standing palm is. A stone's sweetness is within the range that's worked out for it before sowing.
-- **It stays hidden until it flowers,** which takes seven watered years. Until then its page in the book has no variety and no name, and the chronicle can record only its felling or its death. No move gives it away: two games that differ only in their hidden seedlings allow the same moves, and keep the same palms, book, orchards, pollen, harvests, stones and silver until a seedling flowers. One seedling's flowering changes nothing that shows on those still hidden.
-- **The page is given nothing that depends on a hidden nature.** It gets only a summary of the game, a `SeenGame`. Of the game's luck, that tells only the droughts so far and next year's.
+- **It stays hidden until it flowers,** which takes seven watered years. Until then its page in the book has no variety and no name, and the chronicle can record only its felling or its death. No move gives it away: two games that differ only in their hidden seedlings allow the same moves, and keep the same palms, book, orchards, pollen, harvests, stones and silver until a seedling flowers. Even then, the seedlings that are still hidden look the same in both.
+- **The page is given nothing that depends on a hidden nature.** It gets only a summary of the game, a `SeenGame`. That tells nothing of the luck to come, except whether next year brings a drought.
 - **Fruit sets only from pollen gathered before that bloom closes.** The pollen is gathered from an open male in the garden that same spring, and a pinch of it reaches the female while she's open. Such pollen always takes, if there's a climb left. Every crop that's set is picked once, and nothing else is. The calendar never runs back.
 - Silver comes only from a harvest or a village's reward, and never goes below zero. The garden's own stones come only from its harvests, and are kept for seven winters.
 - Spring never begins with more water in use than the spring gives. Palms grow, thirst, sprout and die by the numbers in **How to play**, except at the end of year 63, which leaves them as they are. No move changes the luck that picks the droughts.
