@@ -1,7 +1,7 @@
 import json
 import test_tabs { BrowserTab, css, wait }
 import ../gestures { click_each, dry_plots, open_game, text }
-import ../rules/sharing { eight_palms, four_dying }
+import ../rules/sharing { eight_palms, four_dying, poor_and_thirsty, thirsty_with_an_elder }
 
 with test_tabs
 
@@ -75,6 +75,42 @@ test "the advice tells what the sharing couldn't save" {
     "No. 1 will die if it’s left dry again.",
     "No known male will flower this spring. Without pollen, there are no dates.",
   ]
+}
+
+fn warnings_of_death(tab: BrowserTab) -> List<Text> {
+  tab.texts(css(".advice li")).filter(it => it.contains("will die"))
+}
+
+test "no palm dies for water that's spent on one about to fall of age" {
+  tab = open_game(thirsty_with_an_elder(41))
+  tab.click(share)
+  expect dry_plots(tab) == [1] and in_use(tab) == "6 of 6" and warnings_of_death(tab).is_empty()
+  tab.click("Pass the year")
+  wait(1m)
+  expect tab.is_visible("Winter planting") and text(tab, ".tag .title") == "No. 2 | No. 3 | No. 4"
+}
+
+test "a palm of 40 can still be saved" {
+  tab = open_game(thirsty_with_an_elder(40))
+  tab.click(share)
+  expect dry_plots(tab) == [4]
+  expect warnings_of_death(tab) == ["No. 4 will die if it’s left dry again."]
+}
+
+test "thirst counts for nothing in the last year" {
+  tab = open_game(poor_and_thirsty(63))
+  tab.click(share)
+  expect dry_plots(tab) == [5, 6] and in_use(tab) == "10 of 11"
+  expect warnings_of_death(tab).is_empty()
+  tab.click("Pass the year")
+  wait(1m)
+  expect tab.is_visible("The last evening") and text(tab, "#silver") == "92 silver"
+}
+
+test "thirst still counts in the year before the last" {
+  tab = open_game(poor_and_thirsty(62))
+  tab.click(share)
+  expect dry_plots(tab) == [1, 2] and in_use(tab) == "10 of 11"
 }
 
 test "a tab that slept doesn't share out a garden that it hasn't shown" {

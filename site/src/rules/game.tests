@@ -236,6 +236,11 @@ pub fn in_drought(game: Game, channels: Int) -> Game {
   Game { ..in_year(game, year, 100), works: Works { channels } }
 }
 
+// The same garden in the winter of this year, with no ladders and a spring that was never deepened.
+pub fn unimproved_in(game: Game, year: Year) -> Game {
+  Game { ..in_year(game, year, 0), works: Works {} }
+}
+
 // A first winter with this many named varieties alive, and this many lost.
 pub fn with_varieties(living: Int, lost: Int) -> Game {
   nature = Nature { sex: :female, sweetness: 3, bounty: 4, timing: :middle, hue: :red }

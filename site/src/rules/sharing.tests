@@ -1,5 +1,6 @@
 import random
-import ./game { Game, Planted, Refusal, disguised, garden_of, in_drought, with_palm }
+import ./calendar { Year }
+import ./game { Game, Planted, Refusal, disguised, garden_of, in_drought, unimproved_in, with_palm }
 import ./nature { Nature, Sex }
 import ./palm { offshoot_aged, with_thirst }
 import ./playing { make_rounds }
@@ -55,6 +56,22 @@ pub fn eight_palms(channels: Int = 0) -> Game {
 pub fn four_dying() -> Game {
   natures = [3, 6, 4, 5].map(sweetness => nature_of(:female, sweetness)) + [nature_of(:male, 7)]
   thirsty(in_drought(grown(natures), 0), [1, 2, 3, 4])
+}
+
+// Four females with a thirst of 2, of whom the sweetest is this old, in a drought of 6 shares.
+pub fn thirsty_with_an_elder(age: Int) -> Game {
+  palms = List.filled_by(4, plot => {
+    Planted { plot, age: if plot == 0 { age } else { 20 }, nature: nature_of(:female, 7 - plot) }
+  })
+
+  thirsty(in_drought(garden_of(palms), 0), [1, 2, 3, 4])
+}
+
+// Two sweet females, four poor ones with a thirst of 2, and two males.
+pub fn poor_and_thirsty(year: Year) -> Game {
+  females = [7, 7, 1, 1, 1, 1].map(sweetness => nature_of(:female, sweetness))
+  garden = grown(females + [nature_of(:male, 3), nature_of(:male, 2)])
+  thirsty(unimproved_in(garden, year), [3, 4, 5, 6])
 }
 
 test "two males come first, and a palm that doesn't fit is passed over for one that does" {
