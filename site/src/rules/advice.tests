@@ -1,7 +1,8 @@
+import random
 import ./playing { idle_until, make_rounds }
 import ./seen { see }
 import ./game { Game }
-import ./sharing { eight_palms, thirsty }
+import ./sharing { eight_palms, random_garden, thirsty }
 
 test "at the start there's only room to plant" {
   expect advise(see(Game(1))) == [Advice.room_to_plant]
@@ -36,6 +37,28 @@ test "each dry palm that would die is named, and isn't counted with the others" 
   dying: List<Advice> = [:will_die_of_thirst(0), :will_die_of_thirst(1)]
   expect about_dry(game, [0, 1, 2]) == dying + [Advice.could_be_watered(2)]
   expect about_dry(game, [0, 1, 2, 3]) == dying + [Advice.several_could_be_watered(2)]
+}
+
+// Whether the palm in this plot outlasts the year, with every other palm left dry.
+fn outlasts_the_year(garden: Game, plot: Plot, is_watered: Bool) -> Bool {
+  var game = copy garden
+  for (other, _) in garden.grove.palms() { game.play(:water(other, is_watered and other == plot)) }
+  game.play(:begin_spring)
+  make_rounds(edit game)
+  game.play(:end_year)
+  game.grove.plots[plot] is not none
+}
+
+test "a dry palm is said to die just when playing the year shows that water would save it" (
+  seed: Int,
+) {
+  var luck = random.new(seed)
+  game = random_garden(edit luck)
+  advice = advise(see(game))
+  for (plot, palm) in game.grove.palms() {
+    is_at_stake = outlasts_the_year(game, plot, true) and not outlasts_the_year(game, plot, false)
+    expect advice.has(:will_die_of_thirst(plot)) == (is_at_stake and not palm.is_watered)
+  }
 }
 
 test "the last winter for offshoots, and for a thirsty palm, are both pointed out" {

@@ -296,6 +296,7 @@ fn Game.share_water(edit self) {
   prove water.shares_given(self) == water.shares_given(before)
   proof sluices.turns_keep_the_laws(
     @grove.plots,
+    @year,
     before.grove.plots.map(request_of),
     is_watered,
     water.shares_given(before),

@@ -236,6 +236,12 @@ pub spec fn has_aged(before: Palm?, after: Palm?) -> Bool {
     and now.bloom == :resting
 }
 
+// Whether the turn of a year would leave it standing if it were watered, and not if it were dry.
+pub spec fn Palm.lives_only_if_watered(self) -> Bool {
+  has_aged(Palm { ..self, is_watered: false }, none)
+    and not has_aged(Palm { ..self, is_watered: true }, none)
+}
+
 // An offshoot sprouts every other year, as the palm comes to an even age.
 fn Palm.will_sprout(self) -> Bool {
   next_age = @age + 1

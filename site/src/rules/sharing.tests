@@ -143,12 +143,18 @@ fn dry_in_model(game: SeenGame) -> List<Int> {
   dry.sorted()
 }
 
-// Palms of any age and thirst, some of them dry, and some of them planted offshoots.
-fn random_garden(edit luck: random.Rng) -> Game {
+// Palms of any age and thirst, some of them dry, and some of them planted offshoots. It's the
+// winter of a drought, or of one of the last two years.
+pub fn random_garden(edit luck: random.Rng) -> Game {
   var planted = List<Planted>()
   for plot in 0..plot_count {
     nature = nature_of(Sex.all[luck.below(2)], 1 + luck.below(7), is_hardy: luck.below(4) == 0)
-    age = if luck.below(3) == 0 { 6 + luck.below(3) } else { luck.below(42) }
+    age = match luck.below(6) {
+      0..=1 => 6 + luck.below(3)
+      2 => 40 + luck.below(2)
+      else => luck.below(42)
+    }
+
     if luck.below(5) > 0 { planted.push(Planted { plot, age, nature }) }
   }
 
@@ -162,6 +168,7 @@ fn random_garden(edit luck: random.Rng) -> Game {
     game.play(:water(plot, luck.below(2) == 0))
   }
 
+  if luck.below(3) == 0 { return unimproved_in(game, 62 + luck.below(2)) }
   in_drought(game, luck.below(11))
 }
 

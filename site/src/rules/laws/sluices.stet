@@ -11,7 +11,7 @@ pub spec fn is_shared_out(before: Game, after: Game) -> Bool {
   moves_only_sluices(before, after)
     and goes_round(after)
     and wastes_none(after.grove.plots, shares_given(before))
-    and saves_the_dying_first(after.grove.plots, shares_given(before))
+    and saves_the_dying_first(after.grove.plots, before.year, shares_given(before))
     and follows_the_order(after.grove.plots, shares_given(before))
 }
 
@@ -38,15 +38,15 @@ spec fn wastes_none(plots: [Palm?], flow: Int) -> Bool {
   }
 }
 
-// No palm dies of thirst for the sake of palms that could have done without.
-spec fn saves_the_dying_first(plots: [Palm?], flow: Int) -> Bool {
+// No palm dies of thirst for the sake of palms that could have done without, or that fall anyway.
+spec fn saves_the_dying_first(plots: [Palm?], year: Int, flow: Int) -> Bool {
   opaque
 
   require plots.size == plot_count
 
   every plot in 0..plot_count {
-    if would_die(plots[plot]) and plots[plot] is some(palm) and not palm.is_watered {
-      shares_needed(palm) > flow - drunk_by_the_dying(plots)
+    if is_at_stake(plots[plot], year) and plots[plot] is some(palm) and not palm.is_watered {
+      shares_needed(palm) > flow - drunk_by_the_dying(plots, year)
     }
   }
 }
@@ -64,11 +64,16 @@ spec fn follows_the_order(plots: [Palm?], flow: Int) -> Bool {
   }
 }
 
-spec fn drunk_by_the_dying(plots: [Palm?]) -> Int {
+// This goes by what the year's end is proved to do, which in the last year is nothing.
+spec fn is_at_stake(plot: Palm?, year: Int) -> Bool {
+  year != 63 and plot is some(palm) and palm.lives_only_if_watered()
+}
+
+spec fn drunk_by_the_dying(plots: [Palm?], year: Int) -> Int {
   require plots.size == plot_count
 
   range_list(0, plot_count)
-    .sum(plot => if would_die(plots[plot]) { shares_drunk(plots[plot]) } else { 0 })
+    .sum(plot => if is_at_stake(plots[plot], year) { shares_drunk(plots[plot]) } else { 0 })
 }
 
 spec fn drunk_before(plots: [Palm?], plot: Plot) -> Int {
@@ -134,6 +139,7 @@ spec fn are_requests_of(requests: [Request], plots: [Palm?]) -> Bool {
 
 pub proof fn turns_keep_the_laws(
   plots: [Palm?],
+  year: Int,
   requests: [Request],
   is_watered: [Bool],
   flow: Int,
@@ -145,7 +151,7 @@ pub proof fn turns_keep_the_laws(
   claim plots.sum(shares_drunk) == taken(requests, is_watered)
   claim follows_the_order(plots, flow)
   claim wastes_none(plots, flow)
-  claim saves_the_dying_first(plots, flow)
+  claim saves_the_dying_first(plots, year, flow)
 
   prove every plot in 0..plot_count {
     given(requests, is_watered, plot) == shares_drunk(plots[plot])
@@ -162,7 +168,7 @@ pub proof fn turns_keep_the_laws(
   // a palm that would die.
   prove every plot in 0..plot_count {
     drunk_before(plots, plot) <= plots.sum(shares_drunk)
-      and if would_die(plots[plot]) { drunk_before(plots, plot) <= drunk_by_the_dying(plots) }
+      and if is_at_stake(plots[plot], year) { drunk_before(plots, plot) <= drunk_by_the_dying(plots, year) }
   }
 }
 
