@@ -15,7 +15,7 @@ It's a web page of HTML and SVG, written in Stet. Stet's pages are experimental,
 A game lasts 63 years, and is saved in the browser as you go.
 
 - **In winter,** choose an empty plot to sow a stone or plant an offshoot. Click a palm's drops to leave it dry, or open its card to water, fell, name or copy it. Spend silver on water and ladders, and give offshoots to the seven villages.
-- **Share out the water,** by the gauge in winter, decides afresh for every palm. First come the palms that would die if left dry this year, then the two best males that would flower if watered, and then all the others. A male who was in the first group still counts among the two. Within each group, and in picking the males, the sweetest goes first, hidden seedlings go last, and a tie goes to the lower plot. Each is watered if its whole need fits in what's left, and one that doesn't fit is passed over. One Undo takes it all back, and nothing is shared out unasked.
+- **Share out the water,** by the gauge in winter, decides afresh for every palm. First come the palms that only water would keep alive this year, then the two best males that would flower if watered, and then all the others. A palm of 41 falls anyway, and no palm dies in year 63, so the sharing and the "will die" advice treat those as if they had no thirst. A male who was in the first group still counts among the two. Within each group, and in picking the males, the sweetest goes first, hidden seedlings go last, and a tie goes to the lower plot. Each is watered if its whole need fits in what's left, and one that doesn't fit is passed over. One Undo takes it all back, and nothing is shared out unasked.
 - **In spring,** gather pollen from the males and dust the females, before their blooms close. From the second year, **Pass the year** has the gardener make a sensible round for you.
 - **In autumn,** the dates are sold, and their stones are kept for sowing.
 - **Down the valley,** a village has room for three orchards, each of a different named variety that meets its wish. The first is its gift. Each of the others takes an offshoot and a well, in winter, and brings no reward. The game's first well costs 200 silver, and each next one 100 more.
@@ -39,7 +39,7 @@ These hold for every move in every game, new or loaded. The laws are in site/src
 - **Fruit sets only from pollen gathered before that bloom closes.** The pollen is gathered from an open male in the garden that same spring, and a pinch of it reaches the female while she's open. Such pollen always takes, if there's a climb left. Every crop that's set is picked once, and nothing else is. The calendar never runs back.
 - Silver comes only from a harvest or a village's reward, and never goes below zero. The garden's own stones come only from its harvests, and are kept for seven winters.
 - Spring never begins with more water in use than the spring gives. Palms grow, thirst, sprout and die by the numbers in **How to play**, except at the end of year 63, which leaves them as they are. No move changes the luck that picks the droughts.
-- **Sharing out the water** never uses more than the year gives, never leaves dry a palm whose need fits in what's left over, and changes nothing but which palms are watered. It takes the palms in the order given above, and waters each one whose need fits in what's left. So a palm with a thirst of 2 is left dry only if others with that thirst have left too little. That isn't a promise to save all that could be saved: a palm that's about to fall of age still takes its share. The check for whether sharing would change anything is proved too. That it disables the button is only tested.
+- **Sharing out the water** never uses more than the year gives, never leaves dry a palm whose need fits in what's left over, and changes nothing but which palms are watered. It takes the palms in the order given above, and waters each one whose need fits in what's left. A palm that would die dry and live if watered is left dry only if other such palms have left too little for it. That isn't a promise to save as many as could be saved, since the sweetest go first whatever they need. The check for whether sharing would change anything is proved too. That it disables the button is only tested.
 - A move is accepted just when the rules allow it, and then does what it says and touches no other plot. A refused move changes nothing, and no move panics.
 
 ### Where the proofs stop
@@ -72,7 +72,6 @@ All that the page draws and says; the garden that Noura inherits, apart from its
 - A female that flowers for the first time needs only a seedling's share of water that year, so the water can't give her away.
 - One year in each seven, after the first seven, is a drought that takes a third of the water. It's forecast a year ahead.
 - Sharing out the water goes only by what the player can see, since the order would otherwise give a hidden nature away. So a seedling that hasn't flowered comes after every known palm of its group, and is never one of the two males. A planted offshoot is known, and is judged by its sweetness from the start.
-- A palm "would die if left dry" when its thirst is 2, in the sharing as in the advice. Neither looks at whether it's about to fall of age, or whether the year is the last.
 - The advice names each dry palm that would die. Of the other dry palms that could each be watered, it names a single one, and counts several in one line.
 - An empty plot lists the garden's offshoots, and then the valley's, from the sweetest and then from the older orchard.
 - Stones from a harvest can be sown any number of times for seven winters. Wild stones are free, so a garden can always recover.

@@ -123,7 +123,8 @@ test "the rules give the order in which the water is shared out" {
   tab = open_tab("/")
   tab.click("How to play")
   for rule in [
-    "First come those that would die if left dry, then the 2 best males that would flower",
+    "First come those that only water would keep alive, then the 2 best males that would flower",
+    "Water can’t save a palm of 41, and none dies in year 63, so their thirst counts for nothing",
     "the sweetest goes first, hidden seedlings last, and a tie to the lower plot",
   ] {
     expect tab.has_text(css("dialog"), rule)

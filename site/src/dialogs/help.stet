@@ -2,6 +2,7 @@
 import widgets/dialog
 import widgets/shortcuts
 import ../commands
+import ../rules/calendar { last_year }
 import ../rules/game { palms_to_save_a_share }
 import ../rules/harvest { basket_price }
 import ../rules/legacy { Rank, silver_per_point }
@@ -51,7 +52,7 @@ pub view Help() {
         "A palm drinks one share, and a grown female two, unless she’s hardy. A dry palm doesn’t grow or flower, and gains a point of thirst. It dies at {deadly_thirst}, and a watered year takes one off. Every {palms_to_save_a_share} grown palms shade the channels enough to save a share."
       </Topic>
       <Topic title="One click shares it out">
-        "“Share out the water” decides afresh for every palm. First come those that would die if left dry, then the {males_put_first} best males that would flower (counting any in the first group), then all the others. In each group the sweetest goes first, hidden seedlings last, and a tie to the lower plot. A palm whose whole need doesn’t fit in what’s left stays dry, and the next has its turn."
+        "“Share out the water” decides afresh for every palm. First come those that only water would keep alive, then the {males_put_first} best males that would flower (counting any in the first group), then all the others. Water can’t save a palm of {lifespan - 1}, and none dies in year {last_year}, so their thirst counts for nothing, here or in the advice. In each group the sweetest goes first, hidden seedlings last, and a tie to the lower plot. A palm whose whole need doesn’t fit in what’s left stays dry, and the next has its turn."
       </Topic>
       <Topic title="Pollen goes by hand">
         "A bloom is open for two weeks. Gather from an open male, and dust each female before she closes. Each takes a climb, and an old gardener has fewer. Pollen doesn’t keep past the spring."

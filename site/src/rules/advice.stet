@@ -1,7 +1,7 @@
 // What a gardener would point out in winter. It goes only by what the player can see.
 import ./grove { Plot }
 import ./nature { Nature, Sex }
-import ./palm { deadly_thirst, end_of_youth }
+import ./palm { end_of_youth }
 import ./seen { SeenGame, SeenPalm }
 import ./valley { Village }
 
@@ -40,7 +40,7 @@ fn about_water(game: SeenGame) -> List<Advice> {
   spare = game.flow - game.water_need
   var could_drink = List<Plot>()
   for (plot, palm) in game.palms().filter(it => not it.1.is_watered) {
-    if palm.thirst + 1 >= deadly_thirst {
+    if palm.needs_water_to_live {
       advice.push(:will_die_of_thirst(plot))
     } else if palm.water_need <= spare {
       could_drink.push(plot)

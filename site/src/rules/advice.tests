@@ -2,7 +2,7 @@ import random
 import ./playing { idle_until, make_rounds }
 import ./seen { see }
 import ./game { Game }
-import ./sharing { eight_palms, random_garden, thirsty }
+import ./sharing { eight_palms, poor_and_thirsty, random_garden, thirsty }
 
 test "at the start there's only room to plant" {
   expect advise(see(Game(1))) == [Advice.room_to_plant]
@@ -37,6 +37,10 @@ test "each dry palm that would die is named, and isn't counted with the others" 
   dying: List<Advice> = [:will_die_of_thirst(0), :will_die_of_thirst(1)]
   expect about_dry(game, [0, 1, 2]) == dying + [Advice.could_be_watered(2)]
   expect about_dry(game, [0, 1, 2, 3]) == dying + [Advice.several_could_be_watered(2)]
+}
+
+test "a dry palm whose thirst can't kill it is counted with the others" {
+  expect about_dry(poor_and_thirsty(63), [2, 3, 4]) == [Advice.several_could_be_watered(3)]
 }
 
 // Whether the palm in this plot outlasts the year, with every other palm left dry.

@@ -18,7 +18,7 @@ import ./laws/water
 import ./nature { Week, bloom_weeks }
 import ./palm { Day, Palm, Pollen, has_aged }
 import ./seeds { Cross, Seed }
-import ./sharing { request_of, share_out }
+import ./sharing { requests_of, share_out }
 import ./valley { Orchard, Village, orchards_a_village, well_price }
 import ./works { Work, Works }
 
@@ -148,7 +148,7 @@ pub fn Game.flow(self) -> Int {
 }
 
 // Whether each plot would be watered, if this year's water were shared out.
-pub fn Game.sharing(self) -> List<Bool> { share_out(@grove.plots.map(request_of), @flow()) }
+pub fn Game.sharing(self) -> List<Bool> { share_out(requests_of(@grove.plots, @year), @flow()) }
 
 // Whether the palms are watered just as sharing would leave them.
 pub fn Game.is_water_shared(self) -> Bool {
@@ -297,7 +297,7 @@ fn Game.share_water(edit self) {
   proof sluices.turns_keep_the_laws(
     @grove.plots,
     @year,
-    before.grove.plots.map(request_of),
+    requests_of(before.grove.plots, @year),
     is_watered,
     water.shares_given(before),
   )

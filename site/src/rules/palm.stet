@@ -1,6 +1,7 @@
 // The life of one palm. The three rules of the brief are kept here, and a Palm's fields can only be
 // written in this file. Where a new palm may come from is in laws/offshoots.stet.
 import json { Json }
+import ./calendar { Year, last_year }
 import ./nature { Nature, Variety, Week }
 
 pub const years_to_flower = 7
@@ -94,6 +95,11 @@ pub fn Palm.is_old(self) -> Bool { @age >= old_age }
 pub fn Palm.is_grown(self) -> Bool { @times_flowered > 0 }
 pub fn Palm.is_dying_of_age(self) -> Bool { @age >= lifespan - 1 }
 pub fn Palm.is_dead(self) -> Bool { @age >= lifespan or @thirst >= deadly_thirst }
+
+// Whether it would die if left dry this year, and live if watered. No palm dies in the last year.
+pub fn Palm.needs_water_to_live(self, year: Year) -> Bool {
+  @thirst >= deadly_thirst - 1 and not @is_dying_of_age() and year < last_year
+}
 
 // Whether it has an offshoot this winter, or would sprout one in time if it were watered every
 // year. In other seasons, ask `Game.can_copy`.

@@ -25,6 +25,7 @@ pub data SeenPalm {
   is_watered: Bool,
   water_need: Int,
   thirst: Int,
+  needs_water_to_live: Bool,
   will_flower: Bool,
   bloom: Bloom,
   is_open: Bool,
@@ -99,6 +100,7 @@ pub fn see_plot(game: Game, plot: Plot) -> SeenPalm? {
     is_watered: palm.is_watered,
     water_need: palm.water_need(),
     thirst: palm.thirst,
+    needs_water_to_live: palm.needs_water_to_live(game.year),
     will_flower: palm.will_flower(),
     bloom: palm.bloom,
     is_open: palm.is_open(game.today()),

@@ -1,6 +1,7 @@
 // Which palms get the water, when the player asks for it to be shared out.
+import ./calendar { Year }
 import ./grove { Plot, plot_count }
-import ./palm { Palm, deadly_thirst }
+import ./palm { Palm }
 
 pub const males_put_first = 2
 
@@ -8,18 +9,22 @@ pub const males_put_first = 2
 // were left dry would give a seedling away. An empty plot asks for nothing.
 pub data Request {
   need: Size = 0,
-  would_die: Bool = false,
+  needs_water_to_live: Bool = false,
   would_give_pollen: Bool = false,
   // This is 0 for a hidden seedling, which puts it after every known palm of its group.
   sweetness: Size = 0,
 }
 
-pub fn request_of(plot: Palm?) -> Request {
+pub fn requests_of(plots: [Palm?], year: Year) -> List<Request> {
+  plots.map(plot => request_of(plot, year))
+}
+
+pub fn request_of(plot: Palm?, year: Year) -> Request {
   palm = plot else return Request {}
   nature = palm.known()?.nature
   Request {
     need: palm.water_need(),
-    would_die: palm.thirst >= deadly_thirst - 1,
+    needs_water_to_live: palm.needs_water_to_live(year),
     would_give_pollen: nature?.sex == :male and palm.years_to_go == 0,
     sweetness: nature?.sweetness else 0,
   }
@@ -72,7 +77,7 @@ pub fn turn(requests: [Request], plot: Plot) -> (Int, Int, Int) {
 fn group(requests: [Request], plot: Plot) -> Int {
   proved require requests.size == plot_count
 
-  if requests[plot].would_die { return 1 }
+  if requests[plot].needs_water_to_live { return 1 }
   if requests[plot].would_give_pollen and better_males(requests, plot) < males_put_first {
     2
   } else {

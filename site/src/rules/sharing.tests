@@ -130,7 +130,7 @@ fn dry_in_model(game: SeenGame) -> List<Int> {
   }
 
   best_first += game.palms().filter(it => it.1.variety is none)
-  dying = best_first.filter(it => it.1.thirst == 2)
+  dying = best_first.filter(it => it.1.thirst == 2 and it.1.age != 41 and game.year != 63)
   var males = best_first.filter(it => it.1.variety?.nature.sex == :male and it.1.years_to_go == 0)
   males.truncate(2)
   var left = game.flow, served = Set<Plot>(), dry = List<Int>()

@@ -4,7 +4,7 @@ import ../grove { Grove, Plot, plot_count }
 import ../harvest { pick }
 import ../palm { Palm, look_alike }
 import ../seen { see, see_plot }
-import ../sharing { request_of }
+import ../sharing { requests_of }
 import ../valley { Village }
 import ./moves
 import ./water { shares_drunk }
@@ -94,7 +94,7 @@ proof fn sharings_are_alike(a: Game, b: Game) {
   require games_look_alike(a, b) and a.is_drought(a.year) == b.is_drought(b.year)
   claim a.sharing() == b.sharing() and a.is_water_shared() == b.is_water_shared()
 
-  prove a.grove.plots.map(request_of) == b.grove.plots.map(request_of)
+  prove requests_of(a.grove.plots, a.year) == requests_of(b.grove.plots, b.year)
   prove a.flow() == b.flow()
 }
 

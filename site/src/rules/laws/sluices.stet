@@ -1,4 +1,5 @@
 // What "Share out the water" does.
+import ../calendar { Year }
 import ../game { Game }
 import ../grove { Plot, plot_count }
 import ../palm { Palm, is_sluice_set }
@@ -12,7 +13,7 @@ pub spec fn is_shared_out(before: Game, after: Game) -> Bool {
     and goes_round(after)
     and wastes_none(after.grove.plots, shares_given(before))
     and saves_the_dying_first(after.grove.plots, before.year, shares_given(before))
-    and follows_the_order(after.grove.plots, shares_given(before))
+    and follows_the_order(after.grove.plots, before.year, shares_given(before))
 }
 
 spec fn moves_only_sluices(before: Game, after: Game) -> Bool {
@@ -39,7 +40,7 @@ spec fn wastes_none(plots: [Palm?], flow: Int) -> Bool {
 }
 
 // No palm dies of thirst for the sake of palms that could have done without, or that fall anyway.
-spec fn saves_the_dying_first(plots: [Palm?], year: Int, flow: Int) -> Bool {
+spec fn saves_the_dying_first(plots: [Palm?], year: Year, flow: Int) -> Bool {
   opaque
 
   require plots.size == plot_count
@@ -52,48 +53,51 @@ spec fn saves_the_dying_first(plots: [Palm?], year: Int, flow: Int) -> Bool {
 }
 
 // A palm is watered just when its need fits in what those before it have left.
-spec fn follows_the_order(plots: [Palm?], flow: Int) -> Bool {
+spec fn follows_the_order(plots: [Palm?], year: Year, flow: Int) -> Bool {
   opaque
 
   require plots.size == plot_count
 
   every plot in 0..plot_count {
     if plots[plot] is some(palm) {
-      palm.is_watered == (shares_needed(palm) <= flow - drunk_before(plots, plot))
+      palm.is_watered == (shares_needed(palm) <= flow - drunk_before(plots, year, plot))
     }
   }
 }
 
 // This goes by what the year's end is proved to do, which in the last year is nothing.
-spec fn is_at_stake(plot: Palm?, year: Int) -> Bool {
+spec fn is_at_stake(plot: Palm?, year: Year) -> Bool {
   year != 63 and plot is some(palm) and palm.lives_only_if_watered()
 }
 
-spec fn drunk_by_the_dying(plots: [Palm?], year: Int) -> Int {
+spec fn drunk_by_the_dying(plots: [Palm?], year: Year) -> Int {
   require plots.size == plot_count
 
   range_list(0, plot_count)
     .sum(plot => if is_at_stake(plots[plot], year) { shares_drunk(plots[plot]) } else { 0 })
 }
 
-spec fn drunk_before(plots: [Palm?], plot: Plot) -> Int {
+spec fn drunk_before(plots: [Palm?], year: Year, plot: Plot) -> Int {
   require plots.size == plot_count
 
-  range_list(0, plot_count)
-    .sum(other => if goes_before(plots, other, plot) { shares_drunk(plots[other]) } else { 0 })
+  range_list(0, plot_count).sum(other => if goes_before(plots, year, other, plot) {
+    shares_drunk(plots[other])
+  } else {
+    0
+  })
 }
 
-spec fn goes_before(plots: [Palm?], one: Plot, other: Plot) -> Bool {
+spec fn goes_before(plots: [Palm?], year: Year, one: Plot, other: Plot) -> Bool {
   require plots.size == plot_count
 
-  group(plots, one) < group(plots, other)
-    or (group(plots, one) == group(plots, other) and is_better(plots, one, other))
+  group(plots, year, one) < group(plots, year, other)
+    or (group(plots, year, one) == group(plots, year, other) and is_better(plots, one, other))
 }
 
-spec fn group(plots: [Palm?], plot: Plot) -> Int {
+spec fn group(plots: [Palm?], year: Year, plot: Plot) -> Int {
   require plots.size == plot_count
 
-  if would_die(plots[plot]) { return 1 }
+  if is_at_stake(plots[plot], year) { return 1 }
   if is_ready_male(plots[plot]) and rivals(plots, plot) < 2 { 2 } else { 3 }
 }
 
@@ -116,8 +120,6 @@ spec fn merit(plot: Palm?) -> Int {
   if plot is some(palm) and palm.is_known { palm.true_variety().nature.sweetness } else { 0 }
 }
 
-spec fn would_die(plot: Palm?) -> Bool { plot is some(palm) and palm.thirst + 1 >= 3 }
-
 spec fn is_ready_male(plot: Palm?) -> Bool {
   plot is some(palm)
     and palm.is_known
@@ -132,24 +134,25 @@ pub spec fn are_set_to(plots: [Palm?], is_watered: [Bool]) -> Bool {
 }
 
 // The rest shows that `share_out`, which knows the palms only by their requests, keeps these laws.
-spec fn are_requests_of(requests: [Request], plots: [Palm?]) -> Bool {
+spec fn are_requests_of(requests: [Request], plots: [Palm?], year: Year) -> Bool {
   plots.size == requests.size == plot_count
-    and every plot in 0..plot_count { requests[plot] == request_of(plots[plot]) }
+    and every plot in 0..plot_count { plots[plot]?.is_dead() != true }
+    and every plot in 0..plot_count { requests[plot] == request_of(plots[plot], year) }
 }
 
 pub proof fn turns_keep_the_laws(
   plots: [Palm?],
-  year: Int,
+  year: Year,
   requests: [Request],
   is_watered: [Bool],
   flow: Int,
 ) {
-  require are_requests_of(requests, plots)
+  require are_requests_of(requests, plots, year)
     and is_watered.size == plot_count
     and are_set_to(plots, is_watered)
   require every plot in 0..plot_count { had_its_turn(requests, is_watered, flow, plot) }
   claim plots.sum(shares_drunk) == taken(requests, is_watered)
-  claim follows_the_order(plots, flow)
+  claim follows_the_order(plots, year, flow)
   claim wastes_none(plots, flow)
   claim saves_the_dying_first(plots, year, flow)
 
@@ -159,37 +162,45 @@ pub proof fn turns_keep_the_laws(
 
   prove plots.sum(shares_drunk) == range_list(0, plot_count).sum(plot => shares_drunk(plots[plot]))
   prove every plot in 0..plot_count {
-    taken_before(requests, is_watered, plot) == drunk_before(plots, plot)
+    taken_before(requests, is_watered, plot) == drunk_before(plots, year, plot)
   } by {
-    takings_agree(plots, requests, is_watered, plot)
+    takings_agree(plots, year, requests, is_watered, plot)
   }
 
   // A dry palm didn't fit at its turn, and later turns only leave less. Just the dying go before
   // a palm that would die.
   prove every plot in 0..plot_count {
-    drunk_before(plots, plot) <= plots.sum(shares_drunk)
-      and if is_at_stake(plots[plot], year) { drunk_before(plots, plot) <= drunk_by_the_dying(plots, year) }
+    drunk_before(plots, year, plot) <= plots.sum(shares_drunk)
+      and if is_at_stake(plots[plot], year) {
+        drunk_before(plots, year, plot) <= drunk_by_the_dying(plots, year)
+      }
   }
 }
 
-proof fn takings_agree(plots: [Palm?], requests: [Request], is_watered: [Bool], plot: Plot) {
-  require are_requests_of(requests, plots) and is_watered.size == plot_count
+proof fn takings_agree(
+  plots: [Palm?],
+  year: Year,
+  requests: [Request],
+  is_watered: [Bool],
+  plot: Plot,
+) {
+  require are_requests_of(requests, plots, year) and is_watered.size == plot_count
   require every other in 0..plot_count {
     given(requests, is_watered, other) == shares_drunk(plots[other])
   }
 
-  claim taken_before(requests, is_watered, plot) == drunk_before(plots, plot)
+  claim taken_before(requests, is_watered, plot) == drunk_before(plots, year, plot)
 
   prove every other in 0..plot_count {
-    turn(requests, other) == (group(plots, other), -merit(plots[other]), other)
+    turn(requests, other) == (group(plots, year, other), -merit(plots[other]), other)
   } by {
-    turns_agree(plots, requests, other)
+    turns_agree(plots, year, requests, other)
   }
 }
 
-proof fn turns_agree(plots: [Palm?], requests: [Request], plot: Plot) {
-  require are_requests_of(requests, plots)
-  claim turn(requests, plot) == (group(plots, plot), -merit(plots[plot]), Int(plot))
+proof fn turns_agree(plots: [Palm?], year: Year, requests: [Request], plot: Plot) {
+  require are_requests_of(requests, plots, year)
+  claim turn(requests, plot) == (group(plots, year, plot), -merit(plots[plot]), Int(plot))
 
   prove better_males(requests, plot) == rivals(plots, plot)
 }
