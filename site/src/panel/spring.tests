@@ -1,6 +1,7 @@
-import test_tabs { css, open_tab, wait }
+import test_tabs { BrowserTab, css, open_tab, wait }
 import ../gestures { click_each, open_game, tend_by_hand, text }
-import ../rules/game { Game }
+import ../rules/game { Game, Planted, garden_of, unimproved_in }
+import ../rules/nature { Nature }
 import ../rules/playing { idle_until }
 
 with test_tabs
@@ -88,6 +89,65 @@ test "the player chooses the father, and otherwise it's the sweetest" {
   // Old Honey is 36, so her crop is halved.
   expect text(tab, ".pickings .aside")
     == "4 × 4 = 16 silver | 2 × 6 = 12 silver | 4 × 3 = 12 silver"
+}
+
+const sweet_male = Nature { sex: :male, sweetness: 7, bounty: 4, timing: :middle, hue: :red }
+const poor_pouch = "No. 1 ♂1 · 2 pinches"
+
+fn grown_in_year_3(natures: [Nature]) -> Game {
+  palms = List.filled_by(natures.size, plot => Planted { plot, age: 20, nature: natures[plot] })
+  unimproved_in(garden_of(palms), 3)
+}
+
+// Week 2, with a poor pouch and then a sweet one in hand, and three females to dust.
+fn with_two_pouches() -> BrowserTab {
+  males = [Nature { ..sweet_male, sweetness: 1, bounty: 2, timing: :early }, sweet_male]
+  females = [7, 5, 3].map(sweetness => Nature { ..sweet_male, sex: :female, sweetness })
+  tab = open_game(grown_in_year_3(males + females))
+  click_each(tab, ["Begin spring", "Gather from plot 1", "Next week", "Gather from plot 2"])
+  tab
+}
+
+fn crosses_once_passed(tab: BrowserTab) -> List<Text> {
+  tab.click("Pass the year")
+  wait(1m)
+  tab.click("Plant plot 14")
+  stones = tab.texts(css(".stones span small")).filter(it => it.contains("×"))
+  stones.map(it => Text(it.cut_text(" ·").0)).sorted().reversed()
+}
+
+test "a passing year uses the pouch that was picked until it's empty, and then the sweetest" {
+  tab = with_two_pouches()
+  tab.click(poor_pouch)
+  expect crosses_once_passed(tab) == ["♀7 × ♂1", "♀5 × ♂1", "♀3 × ♂7"]
+  expect text(tab, "#silver") == "80 silver"
+}
+
+test "with no pouch picked, a passing year uses the sweetest" {
+  expect crosses_once_passed(with_two_pouches()) == ["♀7 × ♂7", "♀5 × ♂7", "♀3 × ♂7"]
+}
+
+test "a pick doesn't pass to another father when Undo takes its pouch back" {
+  males = [sweet_male, Nature { ..sweet_male, sweetness: 4 }, Nature { ..sweet_male, sweetness: 1 }]
+  tab = open_game(grown_in_year_3(males + [Nature { ..sweet_male, sex: :female }]))
+  click_each(tab, ["Begin spring", "Next week", "Gather from plot 1", "Gather from plot 2"])
+  click_each(tab, ["No. 2 ♂4 · 4 pinches", "Undo", "Gather from plot 3"])
+  expect text(tab, ".pouches [aria-pressed=true]") == "No. 1 ♂7 · 4 pinches"
+  expect crosses_once_passed(tab) == ["♀7 × ♂7"]
+}
+
+test "a pick outlasts a harvest that's taken back" {
+  tab = with_two_pouches()
+  click_each(tab, [poor_pouch, "Next week", "Next week", "Harvest", "Undo", "Undo", "Undo"])
+  expect crosses_once_passed(tab) == ["♀7 × ♂1", "♀5 × ♂1", "♀3 × ♂7"]
+}
+
+test "a pick is only for its own spring" {
+  tab = with_two_pouches()
+  tab.click(poor_pouch)
+  _ = crosses_once_passed(tab)
+  click_each(tab, ["Begin spring", "Gather from plot 1", "Next week", "Gather from plot 2"])
+  expect text(tab, ".pouches [aria-pressed=true]") == "No. 2 ♂7 · 4 pinches"
 }
 
 test "a week's climbs run out, and the next week brings more" {
