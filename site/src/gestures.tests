@@ -11,6 +11,10 @@ pub fn open_game(game: Game) -> BrowserTab {
   tab
 }
 
+pub fn saved_game(tab: BrowserTab) -> Game {
+  json.decode<Game>(tab.stored(:unsent, "oasis") else panic("nothing was saved"))
+}
+
 pub fn text(tab: BrowserTab, selector: Str) -> Text { tab.texts(css(selector)).join(" | ") }
 
 pub fn dry_plots(tab: BrowserTab) -> List<Int> {

@@ -1,6 +1,6 @@
 import json
 import test_tabs { BrowserTab, becomes_true, css, open_tab, wait }
-import ./gestures { click_each, open_game, tend_by_hand, text }
+import ./gestures { click_each, open_game, saved_game, tend_by_hand, text }
 import ./rules/game { Game }
 import ./rules/playing { idle_until, play_well_until }
 import ./rules/saves { autumn_game, damaged_but_read, spring_game, valley_game, winter_game }
@@ -111,10 +111,6 @@ test "Undo stops at a new year, and at a seedling's first flowering" {
   later = open_game(garden)
   click_each(later, ["Water plot 13", "Begin spring"])
   expect later.is_disabled("Undo")
-}
-
-fn saved_game(tab: BrowserTab) -> Game {
-  json.decode<Game>(tab.stored(:unsent, "oasis") else panic("nothing was saved"))
 }
 
 test "Undo puts back just what was there, and the same moves then give the same seedling" {

@@ -1,7 +1,8 @@
+import random
 import test_tabs { BrowserTab, css, open_tab, wait }
-import ../gestures { click_each, open_game, tend_by_hand, text }
-import ../rules/game { Game, Planted, garden_of, unimproved_in }
-import ../rules/nature { Nature }
+import ../gestures { click_each, open_game, saved_game, tend_by_hand, text }
+import ../rules/game { Game, Planted, garden_of, in_year, unimproved_in }
+import ../rules/nature { Nature, Timing }
 import ../rules/playing { idle_until }
 
 with test_tabs
@@ -148,6 +149,69 @@ test "a pick is only for its own spring" {
   _ = crosses_once_passed(tab)
   click_each(tab, ["Begin spring", "Gather from plot 1", "Next week", "Gather from plot 2"])
   expect text(tab, ".pouches [aria-pressed=true]") == "No. 2 ♂7 · 4 pinches"
+}
+
+// Three males, no two as sweet, with little pollen for their five females.
+fn with_rival_males(edit luck: random.Rng) -> Game {
+  var sweetnesses = [1, 2, 3, 4, 5, 6, 7, 7]
+  luck.shuffle(edit sweetnesses[..7])
+  natures = List.filled_by(8, plot => Nature {
+    sex: if plot < 3 { :male } else { :female },
+    sweetness: sweetnesses[plot],
+    bounty: 2 + luck.below(2),
+    timing: Timing.all[luck.below(2) + (if plot < 3 { 0 } else { 1 })],
+    hue: :red,
+  })
+
+  garden_of(List.filled_by(8, plot => Planted { plot, age: 20, nature: natures[plot] }))
+}
+
+// If this step spent a pinch, it came from the picked father, or else from the sweetest in hand.
+fn expect_right_father(before: Game, after: Game, picked: Int?) {
+  in_hand = before.pouches.filter(it => it.pinches > 0).map(it => it.pollen.father)
+  right =
+    in_hand.first_where(it => it.number == picked) else in_hand.max_by(it => it.nature.sweetness)
+  for (plot, palm) in after.grove.palms() {
+    if palm.bloom is :pollinated(pollen, _)
+        and before.grove.plots[plot]?.bloom is some(:flowering(_)) {
+      expect pollen.father == right
+    }
+  }
+}
+
+test "whoever dusts, and whatever is undone, each female gets the father that's due" {
+  set_time_limit(2m)
+  var luck = random.new(each(0..30)), picked: Int? = none
+  tab = open_game(in_year(with_rival_males(edit luck), 3, 0))
+  click_each(tab, ["Begin spring", "Next week"])
+  for _ in 0..luck.below(24) {
+    before = saved_game(tab)
+    place = luck.below(3)
+    control = match luck.below(7) {
+      0..=2 => "Gather from plot {1 + place}"
+      3 => "Dust plot {4 + luck.below(5)}"
+      4..=5 => css(".pouches button:nth-child({1 + place})")
+      else => if before.climbs_made > 0 { "Undo" } else { continue }
+    }
+
+    if not tab.is_visible(control) or tab.is_disabled(control) { continue }
+    tab.click(control)
+    after = saved_game(tab)
+    expect_right_father(before, after, picked)
+    if after == before { picked = after.pouches[place].pollen.father.number }
+    if after.pouches.all(it => it.pollen.father.number != picked) { picked = none }
+  }
+
+  var before = saved_game(tab)
+  tab.click("Pass the year")
+  while before.season == :spring {
+    after = saved_game(tab)
+    expect_right_father(before, after, picked)
+    before = after
+    wait(100ms)  // The gardener takes longer than this over each step.
+  }
+
+  expect not before.pickings.is_empty()
 }
 
 test "a week's climbs run out, and the next week brings more" {
