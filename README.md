@@ -16,7 +16,7 @@ A game lasts 63 years, and is saved in the browser as you go.
 
 - **In winter,** choose an empty plot to sow a stone or plant an offshoot. Click a palm's drops to leave it dry, or open its card to water, fell, name or copy it. Spend silver on water and ladders, and give offshoots to the seven villages.
 - **Share out the water,** by the gauge in winter, decides afresh for every palm. First come the palms that only water would keep alive this year, then the two best males that would flower if watered, and then all the others. A palm of 41 falls anyway, and no palm dies in year 63, so the sharing and the "will die" advice treat those as if they had no thirst. A male who was in the first group still counts among the two. Within each group, and in picking the males, the sweetest goes first, hidden seedlings go last, and a tie goes to the lower plot. Each is watered if its whole need fits in what's left, and one that doesn't fit is passed over. One Undo takes it all back, and nothing is shared out unasked.
-- **In spring,** gather pollen from the males and dust the females, before their blooms close. From the second year, **Pass the year** has the gardener make a sensible round for you.
+- **In spring,** gather pollen from the males and dust the females, before their blooms close. From the second year, **Pass the year** has the gardener make a sensible round for you. The gardener uses the pouch that you picked that spring until it's empty, and otherwise the sweetest.
 - **In autumn,** the dates are sold, and their stones are kept for sowing.
 - **Down the valley,** a village has room for three orchards, each of a different named variety that meets its wish. The first is its gift. Each of the others takes an offshoot and a well, in winter, and brings no reward. The game's first well costs 200 silver, and each next one 100 more.
 - **An old favorite can come home.** Every seven years an orchard gains a palm, and has one offshoot to spare for six winters. An empty plot can take it, for 20 silver a point of sweetness.
@@ -62,7 +62,7 @@ A save is checked as it's read, against every claim on `Game` and on its parts. 
 
 ### Only tested
 
-All that the page draws and says; the garden that Noura inherits, apart from its keeping the rules; how a stone takes after its parents; that the chronicle is true and misses nothing; advice, ranks and renown, with the palms and shade that an orchard has; how long a palm can still be copied, and the years that The valley gives for spare offshoots; the order of an empty plot's offshoots; the gardener's own round, and that passing the year shares out no water; the names that are offered; that tags and buttons keep clear of each other, at twelve window sizes from 360 pixels up; the keys, including one that's held, and double clicks; and saving, that an earlier release's save opens with the same palms, watering, gifts, silver and renown, Undo and a second tab. test/crash.mjs kills a real Chromium two seconds after each way of saving, and opens it again. A power cut hasn't been tried. The tests play whole games, both careful and careless. They check each orchard's spare offshoots against a plain model, and the sharing of random gardens against another. They also change each value of three saves in turn, and of a fourth's orchards, and show the page whichever are still read.
+All that the page draws and says; the garden that Noura inherits, apart from its keeping the rules; how a stone takes after its parents; that the chronicle is true and misses nothing; advice, ranks and renown, with the palms and shade that an orchard has; how long a palm can still be copied, and the years that The valley gives for spare offshoots; the order of an empty plot's offshoots; the gardener's own round, which pouch is used, and that passing the year shares out no water; the names that are offered; that tags and buttons keep clear of each other, at twelve window sizes from 360 pixels up; the keys, including one that's held, and double clicks; and saving, that an earlier release's save opens with the same palms, watering, gifts, silver and renown, Undo and a second tab. test/crash.mjs kills a real Chromium two seconds after each way of saving, and opens it again. A power cut hasn't been tried. The tests play whole games, both careful and careless. They check each orchard's spare offshoots against a plain model, and the sharing of random gardens against another. They also change each value of three saves in turn, and of a fourth's orchards, and show the page whichever are still read.
 
 ## Choices where the brief is silent
 
@@ -79,6 +79,7 @@ All that the page draws and says; the garden that Noura inherits, apart from its
 - A name can't read the same as another variety's, whatever its capitals or spacing. Titles such as "Seedling 9" and "No. 9" are kept for the ninth stone, even before it's sown.
 - Every variety is offered a real name, however many flower in a game. A female is offered one for her color, for as long as any of those is free.
 - The Varieties table leaves out the lost ones, and an empty plot lists only the five most promising crosses, until the player asks for the rest. A page of the table has 50 rows.
+- The pouch that's picked under "Choose the father" isn't saved. It's forgotten on a reload, when another tab makes a move, or when Undo takes its gathering back, and the page then marks the sweetest.
 - Choosing a row of the In bloom list selects its palm in the picture, as its tag does.
 - From 360 pixels up, no tag, Gather or Dust is cut off or lies on another. A small picture's tags leave out the names, and a name that's wider than its plot ends in "…". The palm's card has it in full.
 - An orchard casts shade from the day that it's given or founded, and the valley's palms never die.

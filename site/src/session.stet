@@ -6,7 +6,7 @@ import ./rules/calendar { Gardener, gardener_in, last_year }
 import ./rules/game { Move }
 import ./rules/grove { Plot }
 import ./rules/nature { bloom_weeks }
-import ./rules/rounds { best_pouch, next_in_round }
+import ./rules/rounds { next_in_round, next_pouch }
 
 live keeper = keep_game(on.replace: forget_the_moment())
 
@@ -31,14 +31,11 @@ pub live naming = if @to_name.first() is some(number) {
 // The gardener whose years have just ended, until the player has said goodbye.
 pub var leaving: Gardener? = none
 
+// This is kept until the next spring begins, since a harvest can be taken back.
 var chosen_pouch: Int? = none
 
-// The pollen that the next female will get. It's the player's choice for as long as that lasts.
-pub live pouch = if @chosen_pouch is some(i) and (@game.pouches.get(i)?.pinches else 0) > 0 {
-  some(i)
-} else {
-  best_pouch(@game)
-}
+// The pollen that the next female will get.
+pub live pouch = next_pouch(@game, @chosen_pouch)
 
 pub live can_go_on = match @game.season {
   :winter => @game.water_need <= @game.flow
@@ -69,7 +66,11 @@ pub fn play(move: Move) {
   }
 
   if gardener_in(@game.year) != gardener_in(before.year) { @leaving = gardener_in(before.year) }
-  if move == :begin_spring { @to_name = @game.newcomers() }
+  if move == :begin_spring {
+    @to_name = @game.newcomers()
+    @chosen_pouch = none
+  }
+
   if @game.season != before.season { put_tools_away() }
   @climbing = match move {
     :gather(plot) | :dust(plot, _) => plot
@@ -90,6 +91,9 @@ pub fn take_back() {
   pass_year.stop()
   @keeper.take_back()
   @climbing = none
+
+  // If the chosen pouch was taken back, the next to be gathered mustn't pass for it.
+  if @game.season == :spring and @chosen_pouch == @game.pouches.size { @chosen_pouch = none }
 }
 
 pub action ask_to_start_over() {
@@ -108,7 +112,6 @@ pub action ask_to_start_over() {
 
 fn put_tools_away() {
   @selected = none
-  @chosen_pouch = none
   @climbing = none
 }
 
@@ -117,6 +120,7 @@ fn forget_the_moment() {
   pass_year.stop()
   @to_name.clear()
   @leaving = none
+  @chosen_pouch = none
   put_tools_away()
 }
 
@@ -138,7 +142,7 @@ pub action pass_year() {
 
   year = @game.year
   while @game.year == year and @can_go_on and @naming is none {
-    if @game.season == :spring { play(next_in_round(@game)) } else { go_on() }
+    if @game.season == :spring { play(next_in_round(@game, @chosen_pouch)) } else { go_on() }
     if @game.year == year { await sleep(pause()) }
   }
 }

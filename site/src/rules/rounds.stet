@@ -1,5 +1,5 @@
-// The round that the gardener makes when left alone. It's sensible, but it doesn't plan ahead or
-// choose a father for the stones, so a player can do better.
+// The round that the gardener makes when left alone. It's sensible, but it doesn't plan ahead, so a
+// player can do better.
 import ./game { Move }
 import ./grove { Plot }
 import ./harvest { basket_price }
@@ -19,10 +19,11 @@ fn open_now(game: SeenGame, sex: Sex) -> List<(Plot, Nature)> {
   waiting(game, sex).filter(it => it.1.timing.opens <= game.week)
 }
 
-// The position of the pouch with the sweetest father, among those that aren't empty.
-pub fn best_pouch(game: SeenGame) -> Int? {
+// The position of the pouch that the next female gets. It's the one that the player picked, for as
+// long as that lasts, and otherwise the one with the sweetest father.
+pub fn next_pouch(game: SeenGame, picked: Int?) -> Int? {
   filled = List.filled_by(game.pouches.size, i => Int(i)).filter(i => game.pouches[i].pinches > 0)
-  filled.max_by(i => game.pouches[i].pollen.father.nature.sweetness)
+  filled.max_by(i => (i == picked, game.pouches[i].pollen.father.nature.sweetness))
 }
 
 fn gathering(game: SeenGame) -> Move? {
@@ -32,19 +33,22 @@ fn gathering(game: SeenGame) -> Move? {
 }
 
 // Goes to the most valuable of the open females that close by this week.
-fn dusting(game: SeenGame, closing_by: Int) -> Move? {
+fn dusting(game: SeenGame, picked: Int?, closing_by: Int) -> Move? {
   females = open_now(game, :female).filter(it => it.1.timing.closes <= closing_by)
   (plot, _) = try females.max_by(it => it.1.bounty * basket_price(it.1.sweetness))
-  :dust(plot, try best_pouch(game))
+  :dust(plot, try next_pouch(game, picked))
 }
 
-pub fn next_in_round(game: SeenGame) -> Move {
+pub fn next_in_round(game: SeenGame, picked: Int? = none) -> Move {
   if game.climbs_left <= 0 { return :end_week }
-  dusting(game, game.week) else gathering(game) else dusting(game, game.week + 1) else :end_week
+  dusting(game, picked, game.week)
+    else gathering(game)
+    else dusting(game, picked, game.week + 1)
+    else :end_week
 }
 
 // Whether there's a bloom that could be gathered or dusted this week.
 pub fn has_climb_to_make(game: SeenGame) -> Bool {
-  can_dust = best_pouch(game) is not none and not open_now(game, :female).is_empty()
+  can_dust = next_pouch(game, none) is not none and not open_now(game, :female).is_empty()
   game.climbs_left > 0 and (can_dust or not open_now(game, :male).is_empty())
 }
