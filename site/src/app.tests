@@ -1,6 +1,6 @@
-import test_tabs { css, open_tab, wait }
+import test_tabs { BrowserTab, css, open_tab, wait }
 import ./gestures { click_each, open_game, text }
-import ./rules/game { Game }
+import ./rules/game { Game, Move, with_lone_palm }
 import ./rules/nature { Sex }
 import ./rules/playing { idle_until, play_well_until }
 
@@ -38,6 +38,41 @@ test "once winter is over, a card doesn't count it among those that are left" {
   expect later.texts(css("#plot-card dd")).last() == "3, but it’s too late to take any"
   expect text(later, ".variety b") == "Old Honey | Red Finger | The Watchman"
   expect text(later, ".fate") == "No offshoots left | Can be copied | No offshoots left"
+}
+
+fn offshoots_on_card(tab: BrowserTab) -> Text {
+  tab.click("No. 1, plot 1")
+  tab.texts(css("#plot-card dd")).last() else panic("the card has no facts")
+}
+
+test "a card counts only the winters that are still to be played" {
+  for (year, steps, outlook) in [
+    (58, 0, "2 ready, 6 winters left"),
+    (61, 0, "2 ready, 3 winters left"),
+    (62, 1, "2 ready, next winter is the last"),
+    (63, 0, "2 ready, this is the last winter"),
+    (63, 1, "2, but it’s too late to take any"),
+    (63, 5, "2, but it’s too late to take any"),
+    (63, 6, "2, but it’s too late to take any"),
+  ] {
+    tab = open_game(with_lone_palm(10, year))
+    for _ in 0..steps { tab.press("n") }
+    expect offshoots_on_card(tab) == outlook and tab.is_visible("The last evening") == (steps == 6)
+    tab.close()
+  }
+}
+
+test "a card promises no offshoot that would come after the last winter" {
+  for (year, outlook) in [
+    (62, "None just now, more to come"),
+    (63, "None, and no more will come"),
+  ] {
+    var game = with_lone_palm(9, year)
+    for move in [Move.name(1, "No. 1"), :give(0, :two_wells)] { game.play(move) }
+    tab = open_game(game)
+    expect offshoots_on_card(tab) == outlook
+    tab.close()
+  }
 }
 
 test "a seedling that has done its waiting is said to flower only if it's watered" {

@@ -241,6 +241,12 @@ pub fn unimproved_in(game: Game, year: Year) -> Game {
   Game { ..in_year(game, year, 0), works: Works {} }
 }
 
+// The winter of this year, with nothing but a female of this age in the first plot.
+pub fn with_lone_palm(age: Int, year: Year) -> Game {
+  nature = Nature { sex: :female, sweetness: 3, bounty: 4, timing: :middle, hue: :red }
+  in_year(garden_of([Planted { plot: 0, age, nature }]), year, 0)
+}
+
 // A first winter with this many named varieties alive, and this many lost.
 pub fn with_varieties(living: Int, lost: Int) -> Game {
   nature = Nature { sex: :female, sweetness: 3, bounty: 4, timing: :middle, hue: :red }
