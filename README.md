@@ -85,6 +85,7 @@ All that the page draws and says; the garden that Noura inherits, apart from its
 - An orchard casts shade from the day that it's given or founded, and the valley's palms never die.
 - A palm that suits a village is offered for an orchard even when silver is short, with its button disabled. The advice speaks of an orchard only when the well can be paid for.
 - The valley names only winters that are still to be played. So a spare offshoot's last winter is year 63 at the latest, and once that last winter is over, the year of the next offshoot is shown.
+- A palm's card does the same, and promises no offshoot that would come after year 63. The Varieties table's fates still look past the end.
 - Undo goes back as far as the start of the year or a first flowering, so it can't be used to look at a seedling. It's forgotten on a reload, or when another tab makes a move.
 - A tab that has slept through another's moves drops the first thing that it's asked to do, says so, and shows the garden as it now is.
 - The saved game holds each seedling's nature, so someone who reads the browser's storage can look. A save that can't be read, or whose parts disagree, gives way to a new garden, and the page says so. At the next move, its text is kept under `oasis.unread`, in the same area of the browser's storage as the save was.

@@ -63,14 +63,14 @@ pub fn flowering_outlook(palm: SeenPalm) -> Text {
 
 pub fn offshoot_outlook(palm: SeenPalm, season: Season) -> Text {
   if palm.offshoots == 0 {
-    return if palm.can_be_copied {
+    return if palm.can_be_copied_in_time {
       "None just now, more to come"
     } else {
       "None, and no more will come"
     }
   }
 
-  match palm.winters_of_youth {
+  match palm.winters_to_cut {
     0 => "{palm.offshoots}, but it’s too late to take any"
     1 if season == :winter => "{palm.offshoots} ready, this is the last winter"
     1 => "{palm.offshoots} ready, next winter is the last"

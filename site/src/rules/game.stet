@@ -16,7 +16,7 @@ import ./laws/secrecy
 import ./laws/sluices
 import ./laws/water
 import ./nature { Week, bloom_weeks }
-import ./palm { Day, Palm, Pollen, has_aged }
+import ./palm { Day, Palm, Pollen, end_of_youth, has_aged }
 import ./seeds { Cross, Seed }
 import ./sharing { requests_of, share_out }
 import ./valley { Orchard, Village, orchards_a_village, well_price }
@@ -203,6 +203,20 @@ pub fn Game.at_next_cutting(self, palm: Palm) -> Palm? {
 
 pub fn Game.can_copy(self, palm: Palm) -> Bool {
   @at_next_cutting(palm)?.can_be_copied() else false
+}
+
+// The winters that are still to be played while this palm is young enough to have an offshoot.
+pub fn Game.winters_to_cut(self, palm: Palm) -> Int {
+  next = @at_next_cutting(palm) else return 0
+  winters_to_play = last_year - @year + (if @season == :winter { 1 } else { 0 })
+  (end_of_youth - next.age).clamp(0, winters_to_play)
+}
+
+// Whether it would have one in any of those winters, if it were watered every year.
+pub fn Game.can_copy_in_time(self, palm: Palm) -> Bool {
+  next = @at_next_cutting(palm) else return false
+  winters = @winters_to_cut(palm)
+  winters > 0 and next.has_offshoot_by(next.age + winters - 1)
 }
 
 // Whether this plot has an offshoot that meets the village's wish. It wants one that has a name.

@@ -103,8 +103,12 @@ pub fn Palm.needs_water_to_live(self, year: Year) -> Bool {
 
 // Whether it has an offshoot this winter, or would sprout one in time if it were watered every
 // year. In other seasons, ask `Game.can_copy`.
-pub fn Palm.can_be_copied(self) -> Bool {
-  @offshoots > 0 or (@offshoots_cut < offshoot_limit and @age < last_offshoot_age - @years_to_go)
+pub fn Palm.can_be_copied(self) -> Bool { @has_offshoot_by(last_offshoot_age) }
+
+// The same, counting only the winters up to the one in which it's this old.
+pub fn Palm.has_offshoot_by(self, age: Int) -> Bool {
+  last_sprouting = min(age - age % 2, last_offshoot_age)
+  @offshoots > 0 or (@offshoots_cut < offshoot_limit and @age < last_sprouting - @years_to_go)
 }
 
 // A grown female needs a second share to fill her fruit, unless she's hardy.

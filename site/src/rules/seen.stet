@@ -8,7 +8,7 @@ import ./game { Game, Pouch, Season }
 import ./grove { Plot, plot_count }
 import ./harvest { Picking }
 import ./nature { Nature, Variety, Week }
-import ./palm { Bloom, end_of_youth }
+import ./palm { Bloom }
 import ./seeds { Seed }
 import ./valley { Orchard, Village, well_price }
 import ./works { Works }
@@ -31,9 +31,10 @@ pub data SeenPalm {
   is_open: Bool,
   crop: Int,
   offshoots: Int,
+  // A variety's fate looks past the game's end, so this does too. The next two stop there.
   can_be_copied: Bool,
-  // The winters that are left in which an offshoot could be taken.
-  winters_of_youth: Int,
+  can_be_copied_in_time: Bool,
+  winters_to_cut: Int,
   // The villages that would take one as their gift, and those that would if it came with a well.
   wanted_by: List<Village>,
   has_room_in: List<Village>,
@@ -107,7 +108,8 @@ pub fn see_plot(game: Game, plot: Plot) -> SeenPalm? {
     crop: palm.crop(),
     offshoots: palm.offshoots,
     can_be_copied: game.can_copy(palm),
-    winters_of_youth: game.at_next_cutting(palm).map(it => max(0, end_of_youth - it.age)) else 0,
+    can_be_copied_in_time: game.can_copy_in_time(palm),
+    winters_to_cut: game.winters_to_cut(palm),
     wanted_by: Village.all.filter(village => game.can_give(plot, village)),
     has_room_in: Village.all.filter(village => game.can_found(plot, village)),
   }
