@@ -62,7 +62,7 @@ A save is checked as it's read, against every claim on `Game` and on its parts. 
 
 ### Only tested
 
-All that the page draws and says; the garden that Noura inherits, apart from its keeping the rules; how a stone takes after its parents; that the chronicle is true and misses nothing; advice, ranks and renown, with the palms and shade that an orchard has; how long a palm can still be copied, and the years that The valley gives for spare offshoots; the order of an empty plot's offshoots; the gardener's own round, which pouch is used, and that passing the year shares out no water; the names that are offered; that tags and buttons keep clear of each other, at twelve window sizes from 360 pixels up; the keys, including one that's held, and double clicks; and saving, that an earlier release's save opens with the same palms, watering, gifts, silver and renown, Undo and a second tab. test/crash.mjs kills a real Chromium two seconds after each way of saving, and opens it again. A power cut hasn't been tried. The tests play whole games, both careful and careless. They check each orchard's spare offshoots against a plain model, and the sharing of random gardens against another. They also change each value of three saves in turn, and of a fourth's orchards, and show the page whichever are still read.
+All that the page draws and says; the garden that Noura inherits, apart from its keeping the rules; how a stone takes after its parents; that the chronicle is true and misses nothing; advice, ranks and renown, with the palms and shade that an orchard has; how long a palm can still be copied, and the years that The valley gives for spare offshoots; the order of an empty plot's offshoots; the gardener's own round, which pouch is used, and that passing the year shares out no water; the names that are offered; that tags and buttons keep clear of each other, at twelve window sizes from 360 pixels up; the keys, including one that's held, and double clicks; and saving, that an earlier release's save opens with the same palms, watering, gifts, silver and renown, Undo and a second tab. test/contrast.mjs reads the page's pixels with forced colors, as Chromium emulates them, light and dark. test/crash.mjs kills a real Chromium two seconds after each way of saving, and opens it again. A power cut hasn't been tried. The tests play whole games, both careful and careless. They check each orchard's spare offshoots against a plain model, and the sharing of random gardens against another. They also change each value of three saves in turn, and of a fourth's orchards, and show the page whichever are still read.
 
 ## Choices where the brief is silent
 
@@ -82,6 +82,7 @@ All that the page draws and says; the garden that Noura inherits, apart from its
 - The pouch that's picked under "Choose the father" isn't saved. It's forgotten on a reload, when another tab makes a move, or when Undo takes its gathering back, and the page then marks the sweetest.
 - Choosing a row of the In bloom list selects its palm in the picture, as its tag does.
 - From 360 pixels up, no tag, Gather or Dust is cut off or lies on another. A small picture's tags leave out the names, and a name that's wider than its plot ends in "…". The palm's card has it in full.
+- With forced colors, a point of sweetness, a week in bloom and a year that has passed are solid, and the rest are hollow or only a line. The current week has a ring. The picture keeps its own colors.
 - An orchard casts shade from the day that it's given or founded, and the valley's palms never die.
 - A palm that suits a village is offered for an orchard even when silver is short, with its button disabled. The advice speaks of an orchard only when the well can be paid for.
 - The valley names only winters that are still to be played. So a spare offshoot's last winter is year 63 at the latest, and once that last winter is over, the year of the next offshoot is shown.

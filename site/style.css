@@ -125,3 +125,11 @@ dialog.story[open] { display: grid; gap: 0.9rem; width: min(28rem, 100vw - 1rem)
 .story hgroup { text-align: center; }
 .story h2 { font-size: 1.5rem; color: inherit; }
 .story footer { display: flex; flex-wrap: wrap; justify-content: center; gap: 0.5rem; }
+
+/* Forced colors take away backgrounds, so there a mark is hollow or solid, in the color of the text
+   around it. Nothing is forced inside a pressed button, so its parts have to take its color. */
+@media (forced-colors: active) {
+  main { --mark: CanvasText; }
+  button { --mark: ButtonText; }
+  button[aria-pressed="true"] { --mark: currentColor; }
+}

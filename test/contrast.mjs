@@ -10,11 +10,12 @@ import { readMarks, readTexts, setColors } from "./support/pixels.mjs";
 const garden = JSON.parse(readFileSync("test/support/year-5.json", "utf8"), (_, it) =>
   it?.number === 1 && it.nature ? { ...it, nature: { ...it.nature, timing: "late" } } : it);
 
+const setWidth = (browser, width) =>
+  browser.send("Emulation.setDeviceMetricsOverride", { width, height: 1400, deviceScaleFactor: 2, mobile: false });
+
 async function openIn(theme, start) {
   const browser = await start();
-  await browser.send("Emulation.setDeviceMetricsOverride", {
-    width: 1280, height: 1400, deviceScaleFactor: 2, mobile: false,
-  });
+  await setWidth(browser, 1280);
   await setColors(browser, theme);
   await browser.replaceStorage({ oasis: JSON.stringify(garden) });
   await browser.openGame();
@@ -102,5 +103,10 @@ for (const theme of ["light", "dark"]) {
         years: ["#####" + "o".repeat(16), "o".repeat(21), "o".repeat(21)],
         tag: [{ text: "♀5", isClear: true }],
       });
+
+      await setWidth(browser, 360);
+      assert.deepEqual(await readMarks(browser, "[data-tag='1'] .growth, .lifetimes .current div"), [
+        "#####" + "o".repeat(16), "####ooo",
+      ]);
     }));
 }

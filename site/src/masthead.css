@@ -15,3 +15,8 @@ i { flex: 1; height: 7px; border-radius: 2px; background: #e2d0ae; }
 .figure b { color: var(--ink); font-size: 1.2rem; font-variant-numeric: tabular-nums; }
 
 nav { display: flex; margin-inline-start: auto; }
+
+@media (forced-colors: active) {
+  i { forced-color-adjust: none; border: 1px solid var(--mark); background: none; }
+  .past, .now { background: var(--mark); opacity: 1; }
+}

@@ -10,3 +10,8 @@
 .pips { display: inline-flex; gap: 2px; vertical-align: -1px; }
 .pips i { width: 8px; height: 12px; border-radius: 50%; background: #e8dabf; rotate: 18deg; }
 .pips .full { background: var(--honey); }
+
+@media (forced-colors: active) {
+  .pips i { forced-color-adjust: none; border: 1px solid var(--mark); background: none; }
+  .pips .full { background: var(--mark); }
+}

@@ -1,5 +1,5 @@
 // Drives a real Chromium on the built site, for the little that a page test can't do: killing the
-// browser, and reading the page's whole markup.
+// browser, forcing its colors, and reading the page's whole markup.
 import { spawn } from "node:child_process";
 import { once } from "node:events";
 import { mkdtempSync, rmSync } from "node:fs";

@@ -31,3 +31,12 @@
 .weeks i { flex: 1; height: 0.8rem; border-radius: 3px; background: #efe4cd; }
 .weeks .open { background: var(--bloom); }
 .weeks .now { outline: 2px solid var(--ink); outline-offset: -1px; }
+
+@media (forced-colors: active) {
+  .blooms button[aria-pressed="true"] { background: Highlight; color: HighlightText; }
+  .blooms button :is(b, small) { color: inherit; }
+  .weeks { gap: 4px; }
+  .weeks i { forced-color-adjust: none; border: 1px solid var(--mark); background: none; }
+  .weeks .open { background: var(--mark); }
+  .weeks .now { outline-color: var(--mark); outline-offset: 1px; }
+}

@@ -93,3 +93,11 @@
   .name { grid-template-columns: minmax(2em, auto); gap: 0; min-height: 0; padding: 0.15em 0.3em; text-align: center; }
   .climb { --drop: 3cqw; padding-inline: 0.4em; }
 }
+
+@media (forced-colors: active) {
+  .plant:not([aria-pressed="true"]) { background: ButtonFace; }
+  .female, .male { color: inherit; }
+  /* On a phone these are too narrow to be hollow, so a year that's to come is only a line. */
+  .growth i { forced-color-adjust: none; height: 4px; border-bottom: 1px solid var(--mark); background: none; }
+  .growth .done { background: var(--mark); }
+}
