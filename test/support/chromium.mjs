@@ -122,6 +122,12 @@ class Browser {
     }, label);
   }
 
+  // The same, for the first button that matches this selector.
+  async pressFirst(selector) {
+    await this.until((selector) => document.querySelector(`${selector}:enabled`) !== null, selector);
+    await this.press(await this.run((selector) => document.querySelector(`${selector}:enabled`).ariaLabel, selector));
+  }
+
   async quit() {
     await this.send("Browser.close");
     await this.#exit;
