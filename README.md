@@ -62,7 +62,7 @@ A save is checked as it's read, against every claim on `Game` and on its parts. 
 
 ### Only tested
 
-All that the page draws and says; the garden that Noura inherits, apart from its keeping the rules; how a stone takes after its parents; that the chronicle is true and misses nothing; advice, ranks and renown, with the palms and shade that an orchard has; how long a palm can still be copied, and the years that The valley gives for spare offshoots; the order of an empty plot's offshoots; the gardener's own round, which pouch is used, and that passing the year shares out no water; the names that are offered; that tags and buttons keep clear of each other, at twelve window sizes from 360 pixels up; the keys, including one that's held, and double clicks; and saving, that an earlier release's save opens with the same palms, watering, gifts, silver and renown, Undo and a second tab. test/contrast.mjs reads the page's pixels with forced colors, as Chromium emulates them, light and dark. test/crash.mjs kills a real Chromium two seconds after each way of saving, and opens it again. A power cut hasn't been tried. The tests play whole games, both careful and careless. They check each orchard's spare offshoots against a plain model, and the sharing of random gardens against another. They also change each value of three saves in turn, and of a fourth's orchards, and show the page whichever are still read.
+All that the page draws and says; the garden that Noura inherits, apart from its keeping the rules; how a stone takes after its parents; that the chronicle is true and misses nothing; advice, ranks and renown, with the palms and shade that an orchard has; how long a palm can still be copied, and the years that The valley gives for spare offshoots; the order of an empty plot's offshoots; the gardener's own round, which pouch is used, and that passing the year shares out no water; the names that are offered; that tags and buttons keep clear of each other, at twelve window sizes from 360 pixels up; the keys, including one that's held, and double clicks; and saving, that an earlier release's save opens with the same palms, watering, gifts, silver and renown, Undo and a second tab. test/names.mjs measures the order of the text beside such names as Arabic ones. test/contrast.mjs reads the page's pixels with forced colors, as Chromium emulates them, light and dark. test/crash.mjs kills a real Chromium two seconds after each way of saving, and opens it again. A power cut hasn't been tried. The tests play whole games, both careful and careless. They check each orchard's spare offshoots against a plain model, and the sharing of random gardens against another. They also change each value of three saves in turn, and of a fourth's orchards, and show the page whichever are still read.
 
 ## Choices where the brief is silent
 
@@ -77,6 +77,7 @@ All that the page draws and says; the garden that Noura inherits, apart from its
 - Stones from a harvest can be sown any number of times for seven winters. Wild stones are free, so a garden can always recover.
 - One of the two inherited seedlings is always an early female, so that the third spring brings a find.
 - A name can't read the same as another variety's, whatever its capitals or spacing. Titles such as "Seedling 9" and "No. 9" are kept for the ninth stone, even before it's sown.
+- A name in a right-to-left script reads in its own direction, and the words and figures around it keep their order.
 - Every variety is offered a real name, however many flower in a game. A female is offered one for her color, for as long as any of those is free.
 - The Varieties table leaves out the lost ones, and an empty plot lists only the five most promising crosses, until the player asks for the rest. A page of the table has 50 rows.
 - The pouch that's picked under "Choose the father" isn't saved. It's forgotten on a reload, when another tab makes a move, or when Undo takes its gathering back, and the page then marks the sweetest.

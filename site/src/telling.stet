@@ -24,8 +24,8 @@ pub fn tell_event(book: Book, event: Event) -> Text {
 }
 
 fn one_palm(book: Book, number: Int) -> Text {
-  entry = book.entry(number)
-  if entry.variety is none { entry.title() } else { "A palm of {entry.title()}" }
+  title = book.title(number)
+  if book.entry(number).variety is none { title } else { "A palm of {title}" }
 }
 
 fn discovery(book: Book, number: Int) -> Text {

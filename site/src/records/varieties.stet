@@ -21,7 +21,7 @@ Line is fields.Fields
 
 fn line_for(game: SeenGame, standing: Standing) -> Line {
   Standing { variety, in_garden, in_valley, fate, shade } = standing
-  name = game.book.title(variety.number)
+  name = game.book.entry(variety.number).bare_title()
   Line {
     number: variety.number,
     name,

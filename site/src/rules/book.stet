@@ -1,6 +1,7 @@
 // The family's book of varieties, which has a page for every stone that was ever sown.
 import json { Json }
 import unicode
+import ./direction { isolated }
 import ./grove { Grove }
 import ./nature { Variety }
 import ./palm { Palm }
@@ -20,7 +21,8 @@ pub data Entry {
   name: Text? = none,
 }
 
-pub fn Entry.title(self) -> Text {
+// This is for comparing and sorting. To show a title, use `Book.title`.
+pub fn Entry.bare_title(self) -> Text {
   @name else (if @variety is none { seedling_title(@number) } else { nameless_title(@number) })
 }
 
@@ -42,7 +44,7 @@ pub Book is Json
 pub fn Book.new() -> Book { Book { entries: [] } }
 
 pub fn Book.entry(self, number: Int) -> read Entry { @entries[number - 1] }
-pub fn Book.title(self, number: Int) -> Text { @entry(number).title() }
+pub fn Book.title(self, number: Int) -> Text { isolated(@entry(number).bare_title()) }
 pub fn Book.is_named(self, number: Int) -> Bool { @entry(number).name is not none }
 
 pub fn Book.record_sowing(edit self, seed: Seed?, year: Int) {
@@ -93,7 +95,7 @@ pub fn Book.check_name(self, number: Int, name: Str) -> NameRefusal? {
   if key.is_empty() { return :blank }
   if unicode.trim(name).char_count() > longest_name { return :too_long }
   if reserved_for(key) is some(other) and other != number { return :reserved }
-  is_taken = @entries.any(entry => entry.number != number and as_read(entry.title()) == key)
+  is_taken = @entries.any(entry => entry.number != number and as_read(entry.bare_title()) == key)
   if is_taken { :taken } else { none }
 }
 

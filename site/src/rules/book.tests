@@ -34,7 +34,7 @@ fn others_titles() -> List<Text> {
   var game = Game(1), titles = Set.of([first_book().title(1), first_book().title(2)])
   for year in 1..=30 {
     play_well_until(edit game, year)
-    for entry in game.book.entries[3..] { titles.add(Entry { ..entry, name: none }.title()) }
+    for entry in game.book.entries[3..] { titles.add(Entry { ..entry, name: none }.bare_title()) }
   }
 
   titles.keys()
@@ -61,7 +61,7 @@ test "a name that reads differently is free, and is kept as it was typed" {
   for name in near_misses + ["7", "نخلة", "می\u{200c}خوش", "🌴"] {
     var book = first_book()
     book.name(3, name)
-    expect book.title(3) == name
+    expect book.entry(3).name == name
   }
 }
 
