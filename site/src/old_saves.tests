@@ -147,3 +147,12 @@ test "a save from before sharing opens with its dry palms still dry" {
   tab.click("Share out the water")
   expect text(tab, "#water") == "16 of 16 shares of water in use."
 }
+
+test "a save with names that would now be refused opens with them" {
+  save = year_50
+    .replace(`"Raven Pearl"`, "\"\u{2800}\"")
+    .replace(`"Saffron Tear"`, "\"Raven\u{2800}Drop\"")
+  tab = open_old(save)
+  expect year(tab) == "Year 50" and tab.count(css("#unread")) == 0
+  expect tab.texts(css(".tag .title"))[1..4] == ["\u{2800}", "Raven\u{2800}Drop", "Raven Drop"]
+}

@@ -32,7 +32,10 @@ test "a name that can't be given says why" {
   tab = at_first_flowering()
   for (name, reason) in [
     (" ", "Type a name, or roll for one."),
+    ("\u{2800}", "Type a name, or roll for one."),
+    ("\u{2800} \u{2800}", "Type a name, or roll for one."),
     ("old honey", "Another variety has that name."),
+    ("Old\u{2800}Honey", "Another variety has that name."),
     ("No. 9", "That’s what another palm is called until it has a name."),
     ("Seventeen letters", "A name has 16 letters at most."),
   ] {
