@@ -6,6 +6,7 @@ type Respelling =
   | capitals
   | doubled_spaces
   | no_break_spaces
+  | braille_spaces
   | loose_accents
   | zero_width_space
   | soft_hyphen
@@ -16,6 +17,7 @@ fn respell(name: Str, way: Respelling) -> Text {
     :capitals => unicode.upper(name)
     :doubled_spaces => name.replace(" ", "  ")
     :no_break_spaces => name.replace(" ", "\u{a0}")
+    :braille_spaces => "\u{2800}" + name.replace(" ", "\u{2800}")
     :loose_accents => unicode.nfd(name)
     :zero_width_space => "\u{200b}{name}"
     :soft_hyphen => "{name}\u{ad}"
@@ -63,6 +65,23 @@ test "a name that reads differently is free, and is kept as it was typed" {
     book.name(3, name)
     expect book.entry(3).name == name
   }
+}
+
+const name_parts: List<Text> = ["", "", "Old", "Honey", "No.", "9", "Sixteen-letters!"]
+
+type NamePart = Int where 0 <= it < 7
+
+test "a blank Braille cell does just what a space would, wherever it is in a name" (
+  parts: [NamePart; 4],
+) {
+  words = parts.map(part => name_parts[part])
+  var with_spaces = first_book(), with_cells = first_book()
+  (spaced, celled) = (words.join(" "), words.join("\u{2800}"))
+  expect with_cells.check_name(3, celled) == with_spaces.check_name(3, spaced)
+  if with_spaces.check_name(3, spaced) is not none { return }
+  with_spaces.name(3, spaced)
+  with_cells.name(3, celled)
+  expect with_cells == with_spaces
 }
 
 // The proofs suppose that any text can be judged without a panic.
