@@ -76,7 +76,7 @@ All that the page draws and says; the garden that Noura inherits, apart from its
 - An empty plot lists the garden's offshoots, and then the valley's, from the sweetest and then from the older orchard.
 - Stones from a harvest can be sown any number of times for seven winters. Wild stones are free, so a garden can always recover.
 - One of the two inherited seedlings is always an early female, so that the third spring brings a find.
-- A name can't read the same as another variety's, whatever its capitals or spacing. Titles such as "Seedling 9" and "No. 9" are kept for the ninth stone, even before it's sown.
+- A name can't read the same as another variety's, whatever its capitals or spacing. U+2800, the blank Braille cell, counts as a space, and is kept as one. A name in an earlier save stays as it is. Titles such as "Seedling 9" and "No. 9" are kept for the ninth stone, even before it's sown.
 - A name in a right-to-left script reads in its own direction, and the words and figures around it keep their order.
 - Every variety is offered a real name, however many flower in a game. A female is offered one for her color, for as long as any of those is free.
 - The Varieties table leaves out the lost ones, and an empty plot lists only the five most promising crosses, until the player asks for the rest. A page of the table has 50 rows.

@@ -93,17 +93,21 @@ pub fn Book.check_name(self, number: Int, name: Str) -> NameRefusal? {
   if number < 1 or @entries.get(number - 1)?.variety is none { return :not_flowered }
   key = as_read(name)
   if key.is_empty() { return :blank }
-  if unicode.trim(name).char_count() > longest_name { return :too_long }
+  if tidied(name).char_count() > longest_name { return :too_long }
   if reserved_for(key) is some(other) and other != number { return :reserved }
   is_taken = @entries.any(entry => entry.number != number and as_read(entry.bare_title()) == key)
   if is_taken { :taken } else { none }
 }
 
+// A name as it's kept. U+2800, the blank Braille cell, looks like a space, but isn't one to
+// Unicode.
+fn tidied(name: Str) -> Text { unicode.trim(name.replace("\u{2800}", " ")) }
+
 // Two names read the same if they differ only in capitals, in the width of their spaces, in how
 // their accents were typed, or in characters that don't show.
 fn as_read(name: Str) -> Text {
   var visible = ""
-  for c in name.chars {
+  for c in tidied(name).chars {
     if not unicode.is_default_ignorable(c) { visible.push_char(c) }
   }
 
@@ -122,5 +126,5 @@ fn reserved_for(key: Str) -> Int? {
 
 pub fn Book.name(edit self, number: Int, name: Str) {
   if @check_name(number, name) is some(refusal) { fail refusal }
-  @entries[number - 1].name = Text(unicode.trim(name))
+  @entries[number - 1].name = tidied(name)
 }

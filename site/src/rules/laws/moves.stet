@@ -139,7 +139,7 @@ pub spec fn is_done(move: Move, before: Game, after: Game) -> Bool {
     :end_year => seasons.year_ended(before, after)
     :name(variety, name) => after.book.entries.size == before.book.entries.size
       and after.book.entries[variety - 1]
-        == Entry { ..before.book.entries[variety - 1], name: Text(unicode.trim(name)) }
+        == Entry { ..before.book.entries[variety - 1], name: Text(unicode.trim(name.replace("\u{2800}", " "))) }
   }
 }
 
