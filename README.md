@@ -62,7 +62,7 @@ A save is checked as it's read, against every claim on `Game` and on its parts. 
 
 ### Only tested
 
-All that the page draws and says; the garden that Noura inherits, apart from its keeping the rules; how a stone takes after its parents; that the chronicle is true and misses nothing; advice, ranks and renown, with the palms and shade that an orchard has; how long a palm can still be copied, and the years that The valley gives for spare offshoots; the order of an empty plot's offshoots; the gardener's own round, which pouch is used, and that passing the year shares out no water; the names that are offered; that tags and buttons keep clear of each other, at twelve window sizes from 360 pixels up; the keys, including one that's held, and double clicks; and saving, that an earlier release's save opens with the same palms, watering, gifts, silver and renown, Undo and a second tab. test/names.mjs measures the order of the text beside such names as Arabic ones. test/contrast.mjs reads the page's pixels with forced colors, as Chromium emulates them, light and dark. test/crash.mjs kills a real Chromium two seconds after each way of saving, and opens it again. A power cut hasn't been tried. The tests play whole games, both careful and careless. They check each orchard's spare offshoots against a plain model, and the sharing of random gardens against another. They also change each value of three saves in turn, and of a fourth's orchards, and show the page whichever are still read.
+All that the page draws and says; the garden that Noura inherits, apart from its keeping the rules; how a stone takes after its parents; that the chronicle is true and misses nothing; advice, ranks and renown, with the palms and shade that an orchard has; how long a palm can still be copied, and the years that The valley gives for spare offshoots; the order of an empty plot's offshoots; the page's look with forced colors, and the order of the text around a name; the gardener's own round, which pouch is used, and that passing the year shares out no water; the names that are offered; that tags and buttons keep clear of each other, at twelve window sizes from 360 pixels up; the keys, including one that's held, and double clicks; and saving, that an earlier release's save opens with the same palms, watering, gifts, silver and renown, Undo and a second tab. test/names.mjs measures the order of the text beside such names as Arabic ones. test/contrast.mjs reads the page's pixels with forced colors, as Chromium emulates them, light and dark. test/crash.mjs kills a real Chromium two seconds after each way of saving, and opens it again. A power cut hasn't been tried. The tests play whole games, both careful and careless. They check each orchard's spare offshoots against a plain model, and the sharing of random gardens against another. They also change each value of three saves in turn, and of a fourth's orchards, and show the page whichever are still read.
 
 ## Choices where the brief is silent
 
@@ -72,7 +72,7 @@ All that the page draws and says; the garden that Noura inherits, apart from its
 - A female that flowers for the first time needs only a seedling's share of water that year, so the water can't give her away.
 - One year in each seven, after the first seven, is a drought that takes a third of the water. It's forecast a year ahead.
 - Sharing out the water goes only by what the player can see, since the order would otherwise give a hidden nature away. So a seedling that hasn't flowered comes after every known palm of its group, and is never one of the two males. A planted offshoot is known, and is judged by its sweetness from the start.
-- The advice names each dry palm that would die. Of the other dry palms that could each be watered, it names a single one, and counts several in one line.
+- The advice names each dry palm that only water would keep alive. Of the other dry palms that could each be watered, it names a single one, and counts several in one line.
 - An empty plot lists the garden's offshoots, and then the valley's, from the sweetest and then from the older orchard.
 - Stones from a harvest can be sown any number of times for seven winters. Wild stones are free, so a garden can always recover.
 - One of the two inherited seedlings is always an early female, so that the third spring brings a find.
@@ -87,13 +87,24 @@ All that the page draws and says; the garden that Noura inherits, apart from its
 - An orchard casts shade from the day that it's given or founded, and the valley's palms never die.
 - A palm that suits a village is offered for an orchard even when silver is short, with its button disabled. The advice speaks of an orchard only when the well can be paid for.
 - The valley names only winters that are still to be played. So a spare offshoot's last winter is year 63 at the latest, and once that last winter is over, the year of the next offshoot is shown.
-- A palm's card does the same, and promises no offshoot that would come after year 63. The Varieties table's fates still look past the end.
+- A palm's card also counts only winters that are still to be played, and promises no offshoot that would come after year 63. The Varieties table's fates still look past the end.
 - Undo goes back as far as the start of the year or a first flowering, so it can't be used to look at a seedling. It's forgotten on a reload, or when another tab makes a move.
 - A tab that has slept through another's moves drops the first thing that it's asked to do, says so, and shows the garden as it now is.
 - The saved game holds each seedling's nature, so someone who reads the browser's storage can look. A save that can't be read, or whose parts disagree, gives way to a new garden, and the page says so. At the next move, its text is kept under `oasis.unread`, in the same area of the browser's storage as the save was.
 - A killed browser keeps every move that was made two seconds or more before. The garden is saved as `oasis` in Stet's `:unsent` area, which is copied to IndexedDB. After a crash, the page may show an earlier state for an instant (about a tenth of a second, when it was measured) until that copy has been read, and a move made in that instant is dropped.
 - Earlier releases saved under `oasis` in plain local storage. Such a garden opens as it was left, and that key is removed once a newer save has been stored. A tab that still has the old page then needs a reload.
 - The release before orchards can't read a save in which one has been founded or an offshoot has come home. A tab that still has that page says so and shows another garden, so reload it. A move made there would replace the save, and keep its text under `oasis.unread`.
+
+## Limits
+
+The owner has settled that these stay.
+
+- When the water is shared out, hidden seedlings go last in their group, and are never among the two males. So in a crowded garden they can wait years to flower.
+- The advice's count of dry palms leaves out those that it says will die.
+- The gardener doesn't plan ahead, to save scarce pollen or to wait for a sweeter male.
+- "More to come" and "Can be copied" suppose that the palm is watered. A dry palm sprouts no offshoot.
+- A reload closes the naming dialog. The palm's card can still name it.
+- The page can't restore a garden that was set aside under `oasis.unread`.
 
 ## The code
 

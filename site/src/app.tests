@@ -133,6 +133,7 @@ test "the rules can be read from the welcome, or by a key" {
   tab.click("Read the rules")
   expect tab.has_text(css("dialog"), "a basket fetches 1, 2, 3, 4, 6, 8, 11 silver")
   expect tab.has_text(css("dialog"), "In its first year in flower, a palm bears half a crop.")
+  expect tab.has_text(css("dialog"), "A dry palm doesn’t grow or flower, sprouts no offshoot,")
   tab.click("Back to the garden")
   tab.press("?")
   tab.press("n")

@@ -49,7 +49,7 @@ pub view Help() {
         "An offshoot is its parent over again, and flowers in four years. A palm sprouts {offshoot_limit} at most, every other year from age {first_offshoot_age}, and they wither at {end_of_youth}. Its crop halves at {old_age}, and it falls at {lifespan}."
       </Topic>
       <Topic title="Water is short">
-        "A palm drinks one share, and a grown female two, unless she’s hardy. A dry palm doesn’t grow or flower, and gains a point of thirst. It dies at {deadly_thirst}, and a watered year takes one off. Every {palms_to_save_a_share} grown palms shade the channels enough to save a share."
+        "A palm drinks one share, and a grown female two, unless she’s hardy. A dry palm doesn’t grow or flower, sprouts no offshoot, and gains a point of thirst. It dies at {deadly_thirst}, and a watered year takes one off. Every {palms_to_save_a_share} grown palms shade the channels enough to save a share."
       </Topic>
       <Topic title="One click shares it out">
         "“Share out the water” decides afresh for every palm. First come those that only water would keep alive, then the {males_put_first} best males that would flower (counting any in the first group), then all the others. Water can’t save a palm of {lifespan - 1}, and none dies in year {last_year}, so their thirst counts for nothing, here or in the advice. In each group the sweetest goes first, hidden seedlings last, and a tie to the lower plot. A palm whose whole need doesn’t fit in what’s left stays dry, and the next has its turn."
