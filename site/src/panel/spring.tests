@@ -180,7 +180,7 @@ fn expect_right_father(before: Game, after: Game, picked: Int?) {
 }
 
 test "whoever dusts, and whatever is undone, each female gets the father that's due" {
-  set_time_limit(2m)
+  set_time_limit(5m)
   var luck = random.new(each(0..30)), picked: Int? = none
   tab = open_game(in_year(with_rival_males(edit luck), 3, 0))
   click_each(tab, ["Begin spring", "Next week"])

@@ -138,8 +138,10 @@ pub spec fn is_done(move: Move, before: Game, after: Game) -> Bool {
     :end_week => seasons.week_ended(before, after)
     :end_year => seasons.year_ended(before, after)
     :name(variety, name) => after.book.entries.size == before.book.entries.size
-      and after.book.entries[variety - 1]
-        == Entry { ..before.book.entries[variety - 1], name: Text(unicode.trim(name.replace("\u{2800}", " "))) }
+      and after.book.entries[variety - 1] == Entry {
+        ..before.book.entries[variety - 1],
+        name: Text(unicode.trim(name.replace("\u{2800}", " "))),
+      }
   }
 }
 
