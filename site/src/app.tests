@@ -1,6 +1,7 @@
 import test_tabs { BrowserTab, css, open_tab, wait }
 import ./gestures { click_each, open_game, text }
-import ./rules/game { Game, Move, with_lone_palm }
+import ./rules/game { Game, Move }
+import ./rules/gardens { with_lone_palm }
 import ./rules/nature { Sex }
 import ./rules/playing { idle_until, play_well_until }
 

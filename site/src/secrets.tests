@@ -5,7 +5,8 @@ import random
 import test_tabs { BrowserTab, css, open_tab, wait }
 import ./rules/advice { advise }
 import ./rules/calendar { Gardener }
-import ./rules/game { Game, Move, disguised, with_other_luck }
+import ./rules/game { Game, Move }
+import ./rules/gardens { disguised, with_other_luck }
 import ./rules/legacy { lifework, standings }
 import ./rules/nature { Nature }
 import ./rules/playing { careless_move, idle_until, make_rounds, play_well_until }

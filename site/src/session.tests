@@ -1,9 +1,10 @@
 import json
 import test_tabs { BrowserTab, becomes_true, css, open_tab, wait }
 import ./gestures { click_each, open_game, saved_game, tend_by_hand, text }
+import ./rules/damage { damaged_but_read }
 import ./rules/game { Game }
+import ./rules/gardens { autumn_game, spring_game, valley_game, winter_game }
 import ./rules/playing { idle_until, play_well_until }
-import ./rules/saves { autumn_game, damaged_but_read, spring_game, valley_game, winter_game }
 
 with test_tabs
 

@@ -1,4 +1,5 @@
-import ./rules/game { Game, with_lone_palm }
+import ./rules/game { Game }
+import ./rules/gardens { with_lone_palm }
 import ./rules/grove { Plot }
 import ./rules/legacy { Fate, standings }
 import ./rules/playing { make_rounds }

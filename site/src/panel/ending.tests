@@ -1,9 +1,9 @@
 import json
 import test_tabs { css, wait }
 import ../gestures { click_each, open_game, text }
-import ../rules/game { Game, Move, ended_with, in_year }
+import ../rules/game { Game, Move }
+import ../rules/gardens { ended_with, in_year, rich_garden }
 import ../rules/playing { idle_until, make_rounds }
-import ../rules/valley { rich_garden }
 
 with test_tabs
 

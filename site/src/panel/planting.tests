@@ -1,6 +1,6 @@
 import test_tabs { BrowserTab, css }
 import ../gestures { click_each, open_game, text }
-import ../rules/game { with_crosses }
+import ../rules/gardens { with_crosses }
 
 with test_tabs
 

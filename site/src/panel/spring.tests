@@ -1,7 +1,8 @@
 import random
 import test_tabs { BrowserTab, css, open_tab, wait }
 import ../gestures { click_each, open_game, saved_game, tend_by_hand, text }
-import ../rules/game { Game, Planted, garden_of, in_year, unimproved_in }
+import ../rules/game { Game }
+import ../rules/gardens { Planted, garden_of, in_year, unimproved_in }
 import ../rules/nature { Nature, Timing }
 import ../rules/playing { idle_until }
 

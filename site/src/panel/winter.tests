@@ -1,7 +1,7 @@
 import json
 import test_tabs { BrowserTab, css, wait }
 import ../gestures { click_each, dry_plots, open_game, text }
-import ../rules/sharing { eight_palms, four_dying, poor_and_thirsty, thirsty_with_an_elder }
+import ../rules/gardens { eight_palms, four_dying, poor_and_thirsty, thirsty_with_an_elder }
 
 with test_tabs
 

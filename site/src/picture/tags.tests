@@ -2,7 +2,8 @@ import json
 import random
 import test_tabs { BoundingBox, css, open_blank_tab }
 import ../gestures { open_game, text }
-import ../rules/game { Game, Planted, garden_of }
+import ../rules/game { Game }
+import ../rules/gardens { Planted, garden_of }
 import ../rules/grove { plot_count }
 import ../rules/nature { Nature }
 

@@ -2,9 +2,9 @@ import json
 import test_tabs { BrowserTab, css, wait }
 import ../gestures { click_each, open_game, text }
 import ../old_saves { open_year_50 }
-import ../rules/game { Game, in_year }
+import ../rules/game { Game }
+import ../rules/gardens { four_spares, full_valley, in_year, rich_garden, without_red_finger }
 import ../rules/playing { idle_until }
-import ../rules/valley { four_spares, full_valley, rich_garden, without_red_finger }
 
 with test_tabs
 

@@ -1,7 +1,6 @@
 import test_tabs { css }
 import ../gestures { click_each, open_game }
-import ../rules/game { with_varieties }
-import ../rules/valley { rich_garden }
+import ../rules/gardens { rich_garden, with_varieties }
 
 with test_tabs
 

@@ -1,8 +1,8 @@
 import random
+import ./game { Game }
+import ./gardens { eight_palms, poor_and_thirsty, random_garden, thirsty }
 import ./playing { idle_until, make_rounds }
 import ./seen { see }
-import ./game { Game }
-import ./sharing { eight_palms, poor_and_thirsty, random_garden, thirsty }
 
 test "at the start there's only room to plant" {
   expect advise(see(Game(1))) == [Advice.room_to_plant]

@@ -1,7 +1,6 @@
 import ./book { NameRefusal }
-import ./grove { GroveRefusal, disguised_grove, grove_of }
-import ./nature { Nature, Sex, Timing, Variety }
-import ./palm { palm_aged }
+import ./grove { GroveRefusal }
+import ./nature { Sex, Timing }
 import ./playing { idle_until }
 import ./seen { see }
 
@@ -183,92 +182,30 @@ test "every garden's third spring brings an early female" (seed: Int) {
     and (found.nature.sex, found.nature.timing) == (Sex.female, Timing.early)
 }
 
-// A game that the player can't tell from this one, in which every hidden seedling has this nature.
-pub fn disguised(game: Game, nature: Nature) -> Game {
-  Game { ..game, grove: disguised_grove(game.grove, nature) }
-}
-
-// The same game with other luck, which has brought the same droughts and forecasts so far.
-pub fn with_other_luck(game: Game) -> Game {
-  years = List.filled_by(game.year + 1, i => i + 1)
-  var seed = game.seed + 1
-  while years.any(year => is_drought(seed, year) != game.is_drought(year)) { seed += 1 }
-  Game { ..game, seed }
-}
-
-// The same garden in a later winter, as if no palm had aged, with this much silver.
-pub fn in_year(game: Game, year: Year, silver: Int) -> Game {
-  Game { ..game, year, silver, earnings: List.filled(year - 1, 900) }
-}
-
-// The same garden once the game is over, with harvests that sold for this much in all.
-pub fn ended_with(game: Game, harvested: Int) -> Game {
-  earnings = List.filled_by(63, i => (harvested - i * 900).clamp(0, 900))
-  Game { ..game, year: 63, season: :ended, week: 4, earnings }
-}
-
-pub data Planted { plot: Plot, age: Int, nature: Nature }
-
-// A first winter with just these palms, and all the water and ladders that can be built.
-pub fn garden_of(palms: [Planted]) -> Game {
-  var plots = List<Palm?>.filled(plot_count, none), book = Book()
-  for i, palm in palms {
-    plots[palm.plot] = palm_aged(Variety { number: i + 1, nature: palm.nature }, palm.age)
-    book.record_sowing(:wild, 1 - palm.age)
+// A Game's fields can be set only here, so gardens.tests makes its gardens through this.
+pub fn altered_game(
+  game: Game,
+  seed: Int? = none,
+  grove: Grove? = none,
+  book: Book? = none,
+  date: (Year, Season, Week)? = none,
+  stones: List<SavedStones>? = none,
+  works: Works? = none,
+  silver: Int? = none,
+  earnings: List<Int>? = none,
+) -> Game {
+  (year, season, week) = date else (game.year, game.season, game.week)
+  Game {
+    ..game,
+    seed: seed else game.seed,
+    grove: grove else game.grove,
+    book: book else game.book,
+    year,
+    season,
+    week,
+    stones: stones else game.stones,
+    works: works else game.works,
+    silver: silver else game.silver,
+    earnings: earnings else game.earnings,
   }
-
-  grove = grove_of(plots)
-  _ = book.record_first_flowerings(grove)
-  Game { seed: 1, grove, book, works: Works { channels: 10, ladders: 2 } }
-}
-
-// The same game, with another palm of a variety that it knows in this plot.
-pub fn with_palm(game: Game, plot: Plot, palm: Palm) -> Game {
-  var plots = copy game.grove.plots
-  plots[plot] = palm
-  Game { ..game, grove: grove_of(plots) }
-}
-
-// The same garden in the winter of a drought, with its spring deepened this many times.
-pub fn in_drought(game: Game, channels: Int) -> Game {
-  var year = 1
-  while not game.is_drought(year) { year += 1 }
-  Game { ..in_year(game, year, 100), works: Works { channels } }
-}
-
-// The same garden in the winter of this year, with no ladders and a spring that was never deepened.
-pub fn unimproved_in(game: Game, year: Year) -> Game {
-  Game { ..in_year(game, year, 0), works: Works {} }
-}
-
-// The winter of this year, with nothing but a female of this age in the first plot.
-pub fn with_lone_palm(age: Int, year: Year) -> Game {
-  nature = Nature { sex: :female, sweetness: 3, bounty: 4, timing: :middle, hue: :red }
-  in_year(garden_of([Planted { plot: 0, age, nature }]), year, 0)
-}
-
-// A first winter with this many named varieties alive, and this many lost.
-pub fn with_varieties(living: Int, lost: Int) -> Game {
-  nature = Nature { sex: :female, sweetness: 3, bounty: 4, timing: :middle, hue: :red }
-  var game = garden_of(List.filled_by(living, plot => Planted { plot, age: 20, nature }))
-  for number in living + 1..=living + lost {
-    for move in [Move.sow(13, :wild), :fell(13)] { game.play(move) }
-    game.book.record_flowering(Variety { number, nature })
-  }
-
-  for number in 1..=living + lost { game.play(:name(number, "Palm {number}")) }
-  game
-}
-
-// A first winter with stones of this many crosses in store. Mother n has sweetness 1 + n % 7.
-pub fn with_crosses(count: Int) -> Game {
-  male = Nature { sex: :male, sweetness: 3, bounty: 4, timing: :middle, hue: :red }
-  game = garden_of(List.filled_by(count + 1, plot => {
-    mother = Nature { ..male, sex: :female, sweetness: 1 + (plot + 1) % 7 }
-    Planted { plot, age: 20, nature: if plot < count { mother } else { male } }
-  }))
-
-  varieties = game.book.entries.filter_map(entry => entry.variety)
-  crosses = varieties[..count].map(mother => Cross { mother, father: varieties[count] })
-  Game { ..game, stones: crosses.map(cross => SavedStones { cross, year: 1 }) }
 }

@@ -1,5 +1,3 @@
-import ./palm { disguised_palm }
-
 const honey = Nature { sex: :female, sweetness: 4, bounty: 3, timing: :middle, hue: :gold }
 
 fn grown_grove(years: Int) -> Grove {
@@ -43,11 +41,7 @@ test "a palm falls in its forty-second winter" {
   expect grown_grove(42).palms().is_empty()
 }
 
-pub fn disguised_grove(grove: Grove, nature: Nature) -> Grove {
-  Grove { ..grove, plots: grove.plots.map(plot => plot.map(palm => disguised_palm(palm, nature))) }
-}
-
-// A grove of these palms, whose varieties are numbered from 1.
-pub fn grove_of(plots: [Palm?]) -> Grove {
-  Grove { plots: copy plots, seedlings_sown: plots.filter_map(it => it?.number()).max() else 0 }
+// A Grove's fields can be set only here, so gardens.tests makes its groves through this.
+pub fn grove_of(plots: [Palm?], seedlings_sown: Int) -> Grove {
+  Grove { plots: copy plots, seedlings_sown }
 }

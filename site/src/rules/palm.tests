@@ -1,15 +1,9 @@
 import ./nature { Sex, Timing }
+import ./playing { live }
 
 fn seedling(sex: Sex, timing: Timing = :middle) -> Palm {
   nature = Nature { sex, sweetness: 3, bounty: 5, timing, hue: :red }
   Palm.seedling(Variety { number: 1, nature })
-}
-
-fn live(edit palm: Palm, years: Int) {
-  for year in 0..years {
-    palm.begin_spring(year)
-    palm.end_year()
-  }
 }
 
 fn in_bloom(sex: Sex, timing: Timing, age: Int = 10) -> Palm {
@@ -138,23 +132,8 @@ test "a hardy female fruits on one share" {
   expect palm.water_need() == 1
 }
 
-// The same palm, but of another nature if that's still hidden.
-pub fn disguised_palm(palm: Palm, nature: Nature) -> Palm {
-  if palm.is_known { palm } else { Palm { ..palm, variety: Variety { ..palm.variety, nature } } }
+// A Palm's fields can be set only here, so gardens.tests makes its palms through this.
+pub fn altered_palm(palm: Palm, nature: Nature? = none, thirst: Int? = none) -> Palm {
+  variety = Variety { ..palm.variety, nature: nature else palm.variety.nature }
+  Palm { ..palm, variety, thirst: thirst else palm.thirst }
 }
-
-// A palm that has been watered every winter since it was sown, as it is in the winter of that age.
-pub fn palm_aged(variety: Variety, age: Int) -> Palm {
-  var palm = Palm.seedling(variety)
-  live(edit palm, age)
-  palm
-}
-
-// An offshoot that has been watered every winter since it was planted.
-pub fn offshoot_aged(variety: Variety, age: Int) -> Palm {
-  var palm = Palm.offshoot(variety)
-  live(edit palm, age - offshoot_head_start)
-  palm
-}
-
-pub fn with_thirst(palm: Palm, thirst: Int) -> Palm { Palm { ..palm, thirst } }

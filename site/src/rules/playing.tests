@@ -4,9 +4,18 @@ import ./game { Game, Move }
 import ./grove { Plot, plot_count }
 import ./names { suggest_name }
 import ./nature { Nature, Sex }
+import ./palm { Palm }
 import ./rounds { next_in_round }
 import ./seen { see }
 import ./valley { Village }
+
+// Takes one palm through this many years, outside any game.
+pub fn live(edit palm: Palm, years: Int) {
+  for year in 0..years {
+    palm.begin_spring(year)
+    palm.end_year()
+  }
+}
 
 // Lets the years go by without a single climb.
 pub fn idle_until(edit game: Game, year: Int) {

@@ -1,49 +1,10 @@
 // A save is read only if its parts agree with each other.
-import json { Tree }
+import json
 import random
-import ./game { Game, Move }
-import ./playing { careless_move, make_rounds, play_well_until }
-import ./valley { rich_garden }
-
-// The second winter, with a gift made and a stone of the garden's own sown.
-pub fn winter_game() -> Game {
-  var game = Game(1)
-  game.play(:begin_spring)
-  make_rounds(edit game)
-  game.play(:end_year)
-  game.play(:give(7, :two_wells))
-  game.play(:sow(0, game.seeds()[0]))
-  game
-}
-
-// The spring after, with Old Honey dusted.
-pub fn spring_game() -> Game {
-  var game = winter_game()
-  for move in [Move.begin_spring, :end_week, :gather(3), :dust(6, 0)] { game.play(move) }
-  game
-}
-
-fn replace_at(edit tree: Tree, path: [Str], value: Str) {
-  step = path.first() else {
-    tree = Tree.read_json(value) else panic("that isn't JSON")
-    return
-  }
-
-  if edit tree is :list(items) {
-    replace_at(edit items[step.to_int() else panic("a list needs a position")], path[1..], value)
-  } else {
-    var part = tree.get(step) else Tree.null
-    replace_at(edit part, path[1..], value)
-    if not tree.put(step, part) { panic("the save has no such part") }
-  }
-}
-
-// Reads a save back, once the value at a path such as "gifts.0.year" has been replaced.
-fn read_with(game: Game, path: Str, value: Str) -> Game? {
-  var save = json.parse(json.encode(game)).tree()
-  replace_at(edit save, path.split('.').list(), value)
-  json.try_decode<Game>(save.json())
-}
+import ./damage { read_with }
+import ./game { Game }
+import ./gardens { autumn_game, spring_game, valley_game }
+import ./playing { careless_move, play_well_until }
 
 fn expect_refused(game: Game, changes: [(Str, Str)]) {
   for (path, value) in changes {
@@ -72,19 +33,6 @@ test "a save is refused if its records disagree with its garden" {
     ("chronicle.0.event", `{"felled":7}`),
     ("chronicle.0.event", `{"flowered":6}`),
   ])
-}
-
-// Two Wells has three orchards, the first, third and fourth, and Tamarisk the second and fifth. The
-// second has sent an offshoot home.
-pub fn valley_game() -> Game {
-  var game = rich_garden()
-  for move in [
-    Move.found(0, :two_wells), :found(5, :two_wells), :found(6, :tamarisk), :send_home(1, 13),
-  ] {
-    game.play(move)
-  }
-
-  game
 }
 
 test "a save is refused if a village has an orchard that it wouldn't have taken" {
@@ -119,12 +67,6 @@ test "a save is refused if its pollen is stale, or comes from nowhere" {
     ("season", `"winter"`),
     ("season", `"ended"`),
   ])
-}
-
-pub fn autumn_game() -> Game {
-  var game = spring_game()
-  make_rounds(edit game)
-  game
 }
 
 test "a save is refused if its fruit or its stones never grew" {
@@ -166,24 +108,4 @@ test "a game that's played fairly is never refused, at any moment" (seed: Int) {
     game.play(careless_move(game, edit luck)) catch _ { continue }
     expect json.try_decode<Game>(json.encode(game)) == game
   }
-}
-
-// The path of every value in a save, at any depth.
-fn paths_in(node: json.Node) -> List<Text> {
-  var parts = List<(Text, List<Text>)>()
-  if node.as_list() is some(items) {
-    for item in items { parts.push(("{parts.size}", paths_in(item))) }
-  } else if node.as_object() is some(members) {
-    for member in members { parts.push((member.name, paths_in(member.value))) }
-  }
-
-  parts.flat_map(((step, below)) => [step] + below.map(path => "{step}.{path}"))
-}
-
-// The games that are still read when any one value in the save is replaced by an odd one.
-pub fn damaged_but_read(game: Game, within: Str = "") -> List<Game> {
-  odd_values = ["-1", "0", "99", "{Int.max_value()}", "{Int.min_value()}", "true", "[]", "null"]
-  paths = paths_in(json.parse(json.encode(game)).root()).filter(path => path.starts_with(within))
-  games = paths.flat_map(path => odd_values.filter_map(value => read_with(game, path, value)))
-  games.filter(it => it != game)
 }

@@ -1,13 +1,12 @@
 import json
 import random
 import ./calendar { Gardener }
-import ./game { Game, Move, Planted, Refusal, garden_of, in_year }
+import ./game { Game, Move, Refusal }
+import ./gardens { full_valley, in_year, rich_garden, without_red_finger }
 import ./grove { GroveRefusal, Plot, plot_count }
 import ./legacy { lifework, renown, standings }
 import ./playing { idle_until, make_rounds, play_well_until }
 import ./seen { see }
-
-const plain = Nature { sex: :female, sweetness: 4, bounty: 4, timing: :middle, hue: :plum }
 
 // These are the plots of `rich_garden`. Each palm is a variety of its own, numbered from 1.
 const dusk_tear: Plot = 0
@@ -17,28 +16,6 @@ const sweetness_3: Plot = 3
 const nameless: Plot = 4
 const sweetness_4: Plot = 5
 const hardy: Plot = 6
-
-// The winter of year 40, with no well dug. Two Wells and Tamarisk have had their gifts since year
-// 30, and every other palm has three offshoots.
-pub fn rich_garden(silver: Int = 1000) -> Game {
-  palms: List<(Str?, Nature)> = [
-    ("Dusk Tear", Nature { ..plain, sweetness: 7 }),
-    ("First Gift", plain),
-    ("The Uncle", Nature { ..plain, sex: :male }),
-    ("Plain Three", Nature { ..plain, sweetness: 3 }),
-    (none, Nature { ..plain, sweetness: 6 }),
-    ("Fair Four", plain),
-    ("Tough Five", Nature { ..plain, sweetness: 5, is_hardy: true }),
-  ]
-  planted = List.filled_by(palms.size, plot => Planted { plot, age: 12, nature: palms[plot].1 })
-  var game = in_year(garden_of(planted), 30, 0)
-  for plot, palm in palms {
-    if palm.0 is some(name) { game.play(:name(plot + 1, name)) }
-  }
-
-  for village in [Village.two_wells, :tamarisk] { game.play(:give(first_gift, village)) }
-  in_year(game, 40, silver)
-}
 
 fn expect_refused(game: Game, move: Move, reason: Refusal) {
   var tried = copy game
@@ -116,15 +93,6 @@ test "nothing is founded in spring or autumn" {
   expect_refused(game, :found(dusk_tear, :tamarisk), :wrong_season)
 }
 
-// Red Finger went to Two Wells in year 2, and the garden has had none of her since.
-pub fn without_red_finger(year: Year, silver: Int) -> Game {
-  var game = Game(1)
-  idle_until(edit game, 2)
-  for move in [Move.give(7, :two_wells), :fell(7)] { game.play(move) }
-  idle_until(edit game, year)
-  in_year(game, year, silver)
-}
-
 test "an orchard has one offshoot to spare for six winters of every seven, and never two" {
   var barren = List<Int>()
   for year in 2..=63 {
@@ -189,51 +157,6 @@ test "a variety isn't lost while it grows in a village's second orchard" {
   for move in [Move.found(dusk_tear, :tamarisk), :fell(dusk_tear)] { game.play(move) }
   expect standings(see(game))[0].fate == :spreading
   expect not game.chronicle.any(it => it.event == :lost(1))
-}
-
-// The winter of year 46. Four orchards have an offshoot to spare, and so has the one palm at home.
-pub fn four_spares() -> Game {
-  gifts: List<(Year, Village, Nature)> = [
-    (2, :two_wells, Nature { ..plain, sweetness: 3 }),
-    (9, :salt_gate, Nature { ..plain, sweetness: 1, sex: :male }),
-    (32, :long_market, Nature { ..plain, sweetness: 7, bounty: 5 }),
-    (39, :tamarisk, Nature { ..plain, sweetness: 7 }),
-  ]
-  natures = gifts.map(it => it.2) + [Nature { ..plain, sweetness: 2 }]
-  var game = garden_of(List.filled_by(5, plot => Planted { plot, age: 8, nature: natures[plot] }))
-  game.play(:name(5, "Homebody"))
-  for plot, (year, village, _) in gifts {
-    game = in_year(game, year, 0)
-    for move in [Move.name(plot + 1, "Of Year {year}"), :give(plot, village), :fell(plot)] {
-      game.play(move)
-    }
-  }
-
-  in_year(game, 46, 1000)
-}
-
-// The winter of year 54, with three orchards in every village, each with an offshoot to spare.
-// Every name is as long as a name can be.
-pub fn full_valley() -> Game {
-  marvel = Nature { ..plain, sweetness: 7, bounty: 6, is_hardy: true }
-  planted = List.filled_by(9, plot => {
-    Planted {
-      plot,
-      age: 12,
-      nature: Nature { ..marvel, sex: if plot < 6 { :female } else { :male } },
-    }
-  })
-
-  var game = in_year(garden_of(planted), 47, 20_000)
-  for plot in 0..9 { game.play(:name(plot + 1, "Mmmmmmmmmmmmmmm{plot}")) }
-  for village in Village.all {
-    for plot in 0..9 {
-      if game.can_give(plot, village) { game.play(:give(plot, village)) }
-      if game.can_found(plot, village) { game.play(:found(plot, village)) }
-    }
-  }
-
-  in_year(game, 54, game.silver)
 }
 
 test "the valley is full with 21 orchards, whose 14 wells cost from 200 to 1,500" {

@@ -1,0 +1,342 @@
+// Every garden that tests share, and the pieces for building others.
+import random
+import ./book { Book }
+import ./calendar { Year }
+import ./game { Game, Move, SavedStones, altered_game }
+import ./grove { Plot, grove_of, plot_count }
+import ./nature { Nature, Sex, Variety }
+import ./palm { Palm, altered_palm, offshoot_head_start }
+import ./playing { idle_until, live, make_rounds }
+import ./seeds { Cross }
+import ./valley { Village }
+import ./works { Works }
+
+// --- Natures and palms ---
+
+const plain = Nature { sex: :female, sweetness: 4, bounty: 4, timing: :middle, hue: :plum }
+
+pub fn nature_of(sex: Sex, sweetness: Int, is_hardy: Bool = false) -> Nature {
+  Nature { sex, sweetness, bounty: 4, timing: :middle, hue: :red, is_hardy }
+}
+
+// A palm that has been watered every winter since it was sown, as it is in the winter of that age.
+pub fn palm_aged(variety: Variety, age: Int) -> Palm {
+  var palm = Palm.seedling(variety)
+  live(edit palm, age)
+  palm
+}
+
+// An offshoot that has been watered every winter since it was planted.
+pub fn offshoot_aged(variety: Variety, age: Int) -> Palm {
+  var palm = Palm.offshoot(variety)
+  live(edit palm, age - offshoot_head_start)
+  palm
+}
+
+// --- Planting a garden ---
+
+pub data Planted { plot: Plot, age: Int, nature: Nature }
+
+// A first winter with just these palms, and all the water and ladders that can be built.
+pub fn garden_of(palms: [Planted]) -> Game {
+  var plots = List<Palm?>.filled(plot_count, none), book = Book()
+  for i, palm in palms {
+    plots[palm.plot] = palm_aged(Variety { number: i + 1, nature: palm.nature }, palm.age)
+    book.record_sowing(:wild, 1 - palm.age)
+  }
+
+  grove = grove_of(plots, palms.size)
+  _ = book.record_first_flowerings(grove)
+  altered_game(Game(1), grove: grove, book: book, works: Works { channels: 10, ladders: 2 })
+}
+
+pub fn grown(natures: [Nature]) -> Game {
+  garden_of(List.filled_by(natures.size, plot => Planted { plot, age: 20, nature: natures[plot] }))
+}
+
+// --- Changing a garden ---
+
+// The same garden in a later winter, as if no palm had aged, with this much silver.
+pub fn in_year(game: Game, year: Year, silver: Int) -> Game {
+  altered_game(game, date: (year, :winter, 1), silver: silver, earnings: List.filled(year - 1, 900))
+}
+
+// The same garden in the winter of a drought, with its spring deepened this many times.
+pub fn in_drought(game: Game, channels: Int) -> Game {
+  var year = 1
+  while not game.is_drought(year) { year += 1 }
+  altered_game(in_year(game, year, 100), works: Works { channels })
+}
+
+// The same garden in the winter of this year, with no ladders and a spring that was never deepened.
+pub fn unimproved_in(game: Game, year: Year) -> Game {
+  altered_game(in_year(game, year, 0), works: Works {})
+}
+
+// The same garden once the game is over, with harvests that sold for this much in all.
+pub fn ended_with(game: Game, harvested: Int) -> Game {
+  earnings = List.filled_by(63, i => (harvested - i * 900).clamp(0, 900))
+  altered_game(game, date: (63, :ended, 4), earnings: earnings)
+}
+
+// The same game, with another palm of a variety that it knows in this plot.
+pub fn with_palm(game: Game, plot: Plot, palm: Palm) -> Game {
+  var plots = copy game.grove.plots
+  plots[plot] = palm
+  altered_game(game, grove: grove_of(plots, game.grove.seedlings_sown))
+}
+
+pub fn thirsty(game: Game, plots: [Int], thirst: Int = 2) -> Game {
+  var changed = copy game
+  for plot in plots {
+    palm = game.grove.plots[plot - 1] else panic("it's empty")
+    changed = with_palm(changed, plot - 1, altered_palm(palm, thirst: thirst))
+  }
+
+  changed
+}
+
+// A game that the player can't tell from this one, in which every hidden seedling has this nature.
+pub fn disguised(game: Game, nature: Nature) -> Game {
+  var changed = copy game
+  for (plot, palm) in game.grove.palms() {
+    if not palm.is_known {
+      changed = with_palm(changed, plot, altered_palm(palm, nature: nature))
+    }
+  }
+
+  changed
+}
+
+// The same game with other luck, which has brought the same droughts and forecasts so far.
+pub fn with_other_luck(game: Game) -> Game {
+  years = List.filled_by(game.year + 1, i => i + 1)
+  var seed = 0, other = copy game
+  while other == game or years.any(year => other.is_drought(year) != game.is_drought(year)) {
+    seed += 1
+    other = altered_game(game, seed: seed)
+  }
+
+  other
+}
+
+// --- Gardens for a card or a list ---
+
+// The winter of this year, with nothing but a female of this age in the first plot.
+pub fn with_lone_palm(age: Int, year: Year) -> Game {
+  nature = Nature { sex: :female, sweetness: 3, bounty: 4, timing: :middle, hue: :red }
+  in_year(garden_of([Planted { plot: 0, age, nature }]), year, 0)
+}
+
+// A first winter with this many named varieties alive, and this many lost.
+pub fn with_varieties(living: Int, lost: Int) -> Game {
+  nature = Nature { sex: :female, sweetness: 3, bounty: 4, timing: :middle, hue: :red }
+  var game = garden_of(List.filled_by(living, plot => Planted { plot, age: 20, nature }))
+  for _ in 0..lost {
+    for move in [Move.sow(13, :wild), :fell(13)] { game.play(move) }
+  }
+
+  var book = copy game.book
+  for number in living + 1..=living + lost { book.record_flowering(Variety { number, nature }) }
+  game = altered_game(game, book: book)
+  for number in 1..=living + lost { game.play(:name(number, "Palm {number}")) }
+  game
+}
+
+// A first winter with stones of this many crosses in store. Mother n has sweetness 1 + n % 7.
+pub fn with_crosses(count: Int) -> Game {
+  male = Nature { sex: :male, sweetness: 3, bounty: 4, timing: :middle, hue: :red }
+  game = garden_of(List.filled_by(count + 1, plot => {
+    mother = Nature { ..male, sex: :female, sweetness: 1 + (plot + 1) % 7 }
+    Planted { plot, age: 20, nature: if plot < count { mother } else { male } }
+  }))
+
+  varieties = game.book.entries.filter_map(entry => entry.variety)
+  crosses = varieties[..count].map(mother => Cross { mother, father: varieties[count] })
+  altered_game(game, stones: crosses.map(cross => SavedStones { cross, year: 1 }))
+}
+
+// --- Gardens that are short of water ---
+
+// Eight grown palms that need 12 shares, in a drought that gives 7.
+pub fn eight_palms(channels: Int = 0) -> Game {
+  natures = [
+    nature_of(:female, 7),
+    nature_of(:male, 2),
+    nature_of(:female, 5),
+    nature_of(:female, 5),
+    nature_of(:male, 4),
+    nature_of(:female, 3, is_hardy: true),
+    nature_of(:male, 3),
+    nature_of(:female, 4),
+  ]
+  in_drought(grown(natures), channels)
+}
+
+// Four females that would die if left dry, and a male, in a drought that gives 6 shares.
+pub fn four_dying() -> Game {
+  natures = [3, 6, 4, 5].map(sweetness => nature_of(:female, sweetness)) + [nature_of(:male, 7)]
+  thirsty(in_drought(grown(natures), 0), [1, 2, 3, 4])
+}
+
+// Four females with a thirst of 2, of whom the sweetest is this old, in a drought of 6 shares.
+pub fn thirsty_with_an_elder(age: Int) -> Game {
+  palms = List.filled_by(4, plot => {
+    Planted { plot, age: if plot == 0 { age } else { 20 }, nature: nature_of(:female, 7 - plot) }
+  })
+
+  thirsty(in_drought(garden_of(palms), 0), [1, 2, 3, 4])
+}
+
+// Two sweet females, four poor ones with a thirst of 2, and two males.
+pub fn poor_and_thirsty(year: Year) -> Game {
+  females = [7, 7, 1, 1, 1, 1].map(sweetness => nature_of(:female, sweetness))
+  garden = grown(females + [nature_of(:male, 3), nature_of(:male, 2)])
+  thirsty(unimproved_in(garden, year), [3, 4, 5, 6])
+}
+
+// Palms of any age and thirst, some of them dry, and some of them planted offshoots. It's the
+// winter of a drought, or of one of the last two years.
+pub fn random_garden(edit luck: random.Rng) -> Game {
+  var planted = List<Planted>()
+  for plot in 0..plot_count {
+    nature = nature_of(Sex.all[luck.below(2)], 1 + luck.below(7), is_hardy: luck.below(4) == 0)
+    age = match luck.below(6) {
+      0..=1 => 6 + luck.below(3)
+      2 => 40 + luck.below(2)
+      else => luck.below(42)
+    }
+
+    if luck.below(5) > 0 { planted.push(Planted { plot, age, nature }) }
+  }
+
+  var game = garden_of(planted)
+  for (plot, palm) in game.grove.palms() {
+    if luck.below(5) == 0 and palm.known() is some(variety) {
+      game = with_palm(game, plot, offshoot_aged(variety, 3 + luck.below(6)))
+    }
+
+    game = thirsty(game, [plot + 1], thirst: luck.below(3))
+    game.play(:water(plot, luck.below(2) == 0))
+  }
+
+  if luck.below(3) == 0 { return unimproved_in(game, 62 + luck.below(2)) }
+  in_drought(game, luck.below(11))
+}
+
+// --- Gardens with orchards ---
+
+// The winter of year 40, with no well dug. Two Wells and Tamarisk have had their gifts since year
+// 30, and every other palm has three offshoots.
+pub fn rich_garden(silver: Int = 1000) -> Game {
+  palms: List<(Str?, Nature)> = [
+    ("Dusk Tear", Nature { ..plain, sweetness: 7 }),
+    ("First Gift", plain),
+    ("The Uncle", Nature { ..plain, sex: :male }),
+    ("Plain Three", Nature { ..plain, sweetness: 3 }),
+    (none, Nature { ..plain, sweetness: 6 }),
+    ("Fair Four", plain),
+    ("Tough Five", Nature { ..plain, sweetness: 5, is_hardy: true }),
+  ]
+  planted = List.filled_by(palms.size, plot => Planted { plot, age: 12, nature: palms[plot].1 })
+  var game = in_year(garden_of(planted), 30, 0)
+  for plot, palm in palms {
+    if palm.0 is some(name) { game.play(:name(plot + 1, name)) }
+  }
+
+  for village in [Village.two_wells, :tamarisk] { game.play(:give(1, village)) }
+  in_year(game, 40, silver)
+}
+
+// Red Finger went to Two Wells in year 2, and the garden has had none of her since.
+pub fn without_red_finger(year: Year, silver: Int) -> Game {
+  var game = Game(1)
+  idle_until(edit game, 2)
+  for move in [Move.give(7, :two_wells), :fell(7)] { game.play(move) }
+  idle_until(edit game, year)
+  in_year(game, year, silver)
+}
+
+// The winter of year 46. Four orchards have an offshoot to spare, and so has the one palm at home.
+pub fn four_spares() -> Game {
+  gifts: List<(Year, Village, Nature)> = [
+    (2, :two_wells, Nature { ..plain, sweetness: 3 }),
+    (9, :salt_gate, Nature { ..plain, sweetness: 1, sex: :male }),
+    (32, :long_market, Nature { ..plain, sweetness: 7, bounty: 5 }),
+    (39, :tamarisk, Nature { ..plain, sweetness: 7 }),
+  ]
+  natures = gifts.map(it => it.2) + [Nature { ..plain, sweetness: 2 }]
+  var game = garden_of(List.filled_by(5, plot => Planted { plot, age: 8, nature: natures[plot] }))
+  game.play(:name(5, "Homebody"))
+  for plot, (year, village, _) in gifts {
+    game = in_year(game, year, 0)
+    for move in [Move.name(plot + 1, "Of Year {year}"), :give(plot, village), :fell(plot)] {
+      game.play(move)
+    }
+  }
+
+  in_year(game, 46, 1000)
+}
+
+// The winter of year 54, with three orchards in every village, each with an offshoot to spare.
+// Every name is as long as a name can be.
+pub fn full_valley() -> Game {
+  marvel = Nature { ..plain, sweetness: 7, bounty: 6, is_hardy: true }
+  planted = List.filled_by(9, plot => {
+    Planted {
+      plot,
+      age: 12,
+      nature: Nature { ..marvel, sex: if plot < 6 { :female } else { :male } },
+    }
+  })
+
+  var game = in_year(garden_of(planted), 47, 20_000)
+  for plot in 0..9 { game.play(:name(plot + 1, "Mmmmmmmmmmmmmmm{plot}")) }
+  for village in Village.all {
+    for plot in 0..9 {
+      if game.can_give(plot, village) { game.play(:give(plot, village)) }
+      if game.can_found(plot, village) { game.play(:found(plot, village)) }
+    }
+  }
+
+  in_year(game, 54, game.silver)
+}
+
+// --- Games to save ---
+
+// The second winter, with a gift made and a stone of the garden's own sown.
+pub fn winter_game() -> Game {
+  var game = Game(1)
+  game.play(:begin_spring)
+  make_rounds(edit game)
+  game.play(:end_year)
+  game.play(:give(7, :two_wells))
+  game.play(:sow(0, game.seeds()[0]))
+  game
+}
+
+// The spring after, with Old Honey dusted.
+pub fn spring_game() -> Game {
+  var game = winter_game()
+  for move in [Move.begin_spring, :end_week, :gather(3), :dust(6, 0)] { game.play(move) }
+  game
+}
+
+pub fn autumn_game() -> Game {
+  var game = spring_game()
+  make_rounds(edit game)
+  game
+}
+
+// Two Wells has three orchards, the first, third and fourth, and Tamarisk the second and fifth. The
+// second has sent an offshoot home.
+pub fn valley_game() -> Game {
+  var game = rich_garden()
+  for move in [
+    Move.found(0, :two_wells), :found(5, :two_wells), :found(6, :tamarisk), :send_home(1, 13),
+  ] {
+    game.play(move)
+  }
+
+  game
+}
