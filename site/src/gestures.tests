@@ -17,7 +17,8 @@ pub fn saved_game(tab: BrowserTab) -> Game {
 
 pub fn text(tab: BrowserTab, selector: Str) -> Text { tab.texts(css(selector)).join(" | ") }
 
-pub fn dry_plots(tab: BrowserTab) -> List<Int> {
+// The plots whose tags show them dry, numbered from 1 as they are on the page.
+pub fn dry_tags(tab: BrowserTab) -> List<Int> {
   plots = List.filled_by(14, i => i + 1)
   plots.filter(plot => tab.count(css("[data-tag='{plot}'] .sluice[aria-pressed=false]")) == 1)
 }

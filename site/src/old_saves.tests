@@ -1,7 +1,7 @@
 // Earlier releases saved in `:local`. A garden that's there opens as it was left.
 import json
 import test_tabs { BrowserTab, css, open_blank_tab, open_tab, wait }
-import ./gestures { click_each, dry_plots, text }
+import ./gestures { click_each, dry_tags, text }
 import ./rules/game { Game }
 
 with test_tabs
@@ -143,7 +143,7 @@ test "a save from before sharing opens with its dry palms still dry" {
   wait(1s)
   expect text(tab, "#silver, #renown, #water")
     == "218 silver | 88 renown | 10 of 16 shares of water in use."
-  expect dry_plots(tab) == [2, 3, 8, 13] and tab.stored(:unsent, "oasis") == year_31
+  expect dry_tags(tab) == [2, 3, 8, 13] and tab.stored(:unsent, "oasis") == year_31
   tab.click("Share out the water")
   expect text(tab, "#water") == "16 of 16 shares of water in use."
 }

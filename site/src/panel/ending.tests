@@ -77,7 +77,7 @@ test "the verdict gives the highest ranks, and names the next while there is one
 }
 
 test "a lifetime counts each orchard as an offshoot given away, and none that came home" {
-  var game = in_year(rich_garden(), 44, 1000)
+  var game = in_year(rich_garden(), 44)
   for move in [Move.found(0, :tamarisk), :send_home(0, 13)] { game.play(move) }
   tab = open_game(ended_with(game, 1000))
   expect tab.texts(css(".lifework small")).map(it => Text(it.split_text(", ").list()[1]))

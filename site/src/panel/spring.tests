@@ -2,7 +2,7 @@ import random
 import test_tabs { BrowserTab, css, open_tab, wait }
 import ../gestures { click_each, open_game, saved_game, tend_by_hand, text }
 import ../rules/game { Game }
-import ../rules/gardens { Planted, garden_of, in_year, unimproved_in }
+import ../rules/gardens { Planted, garden_of, in_year, with_all_works }
 import ../rules/nature { Nature, Timing }
 import ../rules/playing { idle_until }
 
@@ -98,7 +98,7 @@ const poor_pouch = "No. 1 ♂1 · 2 pinches"
 
 fn grown_in_year_3(natures: [Nature]) -> Game {
   palms = List.filled_by(natures.size, plot => Planted { plot, age: 20, nature: natures[plot] })
-  unimproved_in(garden_of(palms), 3)
+  in_year(garden_of(palms), 3)
 }
 
 // Week 2, with a poor pouch and then a sweet one in hand, and three females to dust.
@@ -183,7 +183,7 @@ fn expect_right_father(before: Game, after: Game, picked: Int?) {
 test "whoever dusts, and whatever is undone, each female gets the father that's due" {
   set_time_limit(5m)
   var luck = random.new(each(0..30)), picked: Int? = none
-  tab = open_game(in_year(with_rival_males(edit luck), 3, 0))
+  tab = open_game(in_year(with_all_works(with_rival_males(edit luck)), 3))
   click_each(tab, ["Begin spring", "Next week"])
   for _ in 0..luck.below(24) {
     before = saved_game(tab)

@@ -3,7 +3,7 @@ import random
 import test_tabs { BoundingBox, css, open_blank_tab }
 import ../gestures { open_game, text }
 import ../rules/game { Game }
-import ../rules/gardens { Planted, garden_of }
+import ../rules/gardens { Planted, garden_of, with_all_works }
 import ../rules/grove { plot_count }
 import ../rules/nature { Nature }
 
@@ -51,7 +51,7 @@ const female = Nature { ..male, sex: :female }
 // Each plot has a palm with as long a name as can be given, if it has flowered.
 fn full_garden(nature: Nature, age_in: fn(Int) -> Int) -> Game {
   palms = List.filled_by(plot_count, plot => Planted { plot, age: age_in(plot), nature })
-  var game = garden_of(palms)
+  var game = with_all_works(garden_of(palms))
   for (_, palm) in copy game.grove.palms() {
     if palm.is_known {
       game.play(:name(palm.number(), "W".repeat(14) + palm.number().zero_pad(2)))
@@ -113,7 +113,7 @@ test "on the narrowest phone, every tag, Gather and Dust takes its own tap" {
   age = each(8, 41)
   var palms = List.filled_by(plot_count, plot => Planted { plot, age, nature: male })
   for plot in 0..plot_count by 2 { palms[plot].nature = female }
-  var game = in_week_two(garden_of(palms))
+  var game = in_week_two(with_all_works(garden_of(palms)))
   game.play(:gather(1))
   tab = open_game(game)
   tab.resize(360, 740)

@@ -199,9 +199,9 @@ test "the valley names only winters that are still to be played" {
 }
 
 test "an offshoot that's due in year 63 is told of, and one that's due in 64 isn't" {
-  var game = in_year(rich_garden(), 56, 1000)
+  var game = in_year(rich_garden(), 56)
   game.play(:found(0, :two_wells))
-  game = in_year(game, 57, 1000)
+  game = in_year(game, 57)
   game.play(:found(5, :two_wells))
   expect outlooks(open_valley(game))[1..3]
     == ["Its next offshoot comes in year 63", "No more offshoots to spare"]

@@ -1,4 +1,5 @@
-// Every garden that tests share, and the pieces for building others.
+// Every garden that tests share, and the pieces for building others. Plots are counted from 0, as
+// in the rules. Only the page counts them from 1.
 import random
 import ./book { Book }
 import ./calendar { Year }
@@ -37,7 +38,7 @@ pub fn offshoot_aged(variety: Variety, age: Int) -> Palm {
 
 pub data Planted { plot: Plot, age: Int, nature: Nature }
 
-// A first winter with just these palms, and all the water and ladders that can be built.
+// A first winter with just these palms, and no silver, channels or ladders.
 pub fn garden_of(palms: [Planted]) -> Game {
   var plots = List<Palm?>.filled(plot_count, none), book = Book()
   for i, palm in palms {
@@ -47,30 +48,46 @@ pub fn garden_of(palms: [Planted]) -> Game {
 
   grove = grove_of(plots, palms.size)
   _ = book.record_first_flowerings(grove)
-  altered_game(Game(1), grove: grove, book: book, works: Works { channels: 10, ladders: 2 })
+  altered_game(Game(1), grove: grove, book: book)
 }
 
 pub fn grown(natures: [Nature]) -> Game {
   garden_of(List.filled_by(natures.size, plot => Planted { plot, age: 20, nature: natures[plot] }))
 }
 
-// --- Changing a garden ---
+// --- Changing one thing about a garden ---
 
-// The same garden in a later winter, as if no palm had aged, with this much silver.
-pub fn in_year(game: Game, year: Year, silver: Int) -> Game {
-  altered_game(game, date: (year, :winter, 1), silver: silver, earnings: List.filled(year - 1, 900))
+// The same garden in a later winter, as if no palm had aged. The years between earn nothing.
+pub fn in_year(game: Game, year: Year) -> Game {
+  earnings = game.earnings + List.filled(year - 1 - game.earnings.size, 0)
+  altered_game(game, date: (year, :winter, 1), earnings: earnings)
 }
 
-// The same garden in the winter of a drought, with its spring deepened this many times.
-pub fn in_drought(game: Game, channels: Int) -> Game {
-  var year = 1
+pub fn in_drought(game: Game) -> Game {
+  var year = game.year
   while not game.is_drought(year) { year += 1 }
-  altered_game(in_year(game, year, 100), works: Works { channels })
+  in_year(game, year)
 }
 
-// The same garden in the winter of this year, with no ladders and a spring that was never deepened.
-pub fn unimproved_in(game: Game, year: Year) -> Game {
-  altered_game(in_year(game, year, 0), works: Works {})
+// The same garden, as if each of its harvests had sold for this much. Its silver is as it was.
+pub fn with_harvests_of(game: Game, silver: Int) -> Game {
+  altered_game(game, earnings: List.filled(game.earnings.size, silver))
+}
+
+// No garden has more silver than it has earned, so it may need `with_harvests_of` first.
+pub fn with_silver(game: Game, silver: Int) -> Game {
+  require silver <= game.earnings.sum() + game.orchards.sum(orchard => orchard.reward())
+
+  altered_game(game, silver: silver)
+}
+
+pub fn with_channels(game: Game, channels: Int) -> Game {
+  altered_game(game, works: Works { ..game.works, channels })
+}
+
+// The same garden with all the channels and ladders that can be built.
+pub fn with_all_works(game: Game) -> Game {
+  altered_game(game, works: Works { channels: 10, ladders: 2 })
 }
 
 // The same garden once the game is over, with harvests that sold for this much in all.
@@ -86,11 +103,11 @@ pub fn with_palm(game: Game, plot: Plot, palm: Palm) -> Game {
   altered_game(game, grove: grove_of(plots, game.grove.seedlings_sown))
 }
 
-pub fn thirsty(game: Game, plots: [Int], thirst: Int = 2) -> Game {
+pub fn thirsty(game: Game, plots: [Plot], thirst: Int = 2) -> Game {
   var changed = copy game
   for plot in plots {
-    palm = game.grove.plots[plot - 1] else panic("it's empty")
-    changed = with_palm(changed, plot - 1, altered_palm(palm, thirst: thirst))
+    palm = game.grove.plots[plot] else panic("it's empty")
+    changed = with_palm(changed, plot, altered_palm(palm, thirst: thirst))
   }
 
   changed
@@ -125,7 +142,7 @@ pub fn with_other_luck(game: Game) -> Game {
 // The winter of this year, with nothing but a female of this age in the first plot.
 pub fn with_lone_palm(age: Int, year: Year) -> Game {
   nature = Nature { sex: :female, sweetness: 3, bounty: 4, timing: :middle, hue: :red }
-  in_year(garden_of([Planted { plot: 0, age, nature }]), year, 0)
+  in_year(garden_of([Planted { plot: 0, age, nature }]), year)
 }
 
 // A first winter with this many named varieties alive, and this many lost.
@@ -170,13 +187,13 @@ pub fn eight_palms(channels: Int = 0) -> Game {
     nature_of(:male, 3),
     nature_of(:female, 4),
   ]
-  in_drought(grown(natures), channels)
+  in_drought(with_channels(grown(natures), channels))
 }
 
 // Four females that would die if left dry, and a male, in a drought that gives 6 shares.
 pub fn four_dying() -> Game {
   natures = [3, 6, 4, 5].map(sweetness => nature_of(:female, sweetness)) + [nature_of(:male, 7)]
-  thirsty(in_drought(grown(natures), 0), [1, 2, 3, 4])
+  thirsty(in_drought(grown(natures)), [0, 1, 2, 3])
 }
 
 // Four females with a thirst of 2, of whom the sweetest is this old, in a drought of 6 shares.
@@ -185,14 +202,14 @@ pub fn thirsty_with_an_elder(age: Int) -> Game {
     Planted { plot, age: if plot == 0 { age } else { 20 }, nature: nature_of(:female, 7 - plot) }
   })
 
-  thirsty(in_drought(garden_of(palms), 0), [1, 2, 3, 4])
+  thirsty(in_drought(garden_of(palms)), [0, 1, 2, 3])
 }
 
 // Two sweet females, four poor ones with a thirst of 2, and two males.
 pub fn poor_and_thirsty(year: Year) -> Game {
   females = [7, 7, 1, 1, 1, 1].map(sweetness => nature_of(:female, sweetness))
   garden = grown(females + [nature_of(:male, 3), nature_of(:male, 2)])
-  thirsty(unimproved_in(garden, year), [3, 4, 5, 6])
+  thirsty(in_year(garden, year), [2, 3, 4, 5])
 }
 
 // Palms of any age and thirst, some of them dry, and some of them planted offshoots. It's the
@@ -216,18 +233,18 @@ pub fn random_garden(edit luck: random.Rng) -> Game {
       game = with_palm(game, plot, offshoot_aged(variety, 3 + luck.below(6)))
     }
 
-    game = thirsty(game, [plot + 1], thirst: luck.below(3))
+    game = thirsty(game, [plot], thirst: luck.below(3))
     game.play(:water(plot, luck.below(2) == 0))
   }
 
-  if luck.below(3) == 0 { return unimproved_in(game, 62 + luck.below(2)) }
-  in_drought(game, luck.below(11))
+  if luck.below(3) == 0 { return in_year(game, 62 + luck.below(2)) }
+  in_drought(with_channels(game, luck.below(11)))
 }
 
 // --- Gardens with orchards ---
 
-// The winter of year 40, with no well dug. Two Wells and Tamarisk have had their gifts since year
-// 30, and every other palm has three offshoots.
+// The winter of year 40, with all the works built and no well dug. Two Wells and Tamarisk have had
+// their gifts since year 30, and every other palm has three offshoots.
 pub fn rich_garden(silver: Int = 1000) -> Game {
   palms: List<(Str?, Nature)> = [
     ("Dusk Tear", Nature { ..plain, sweetness: 7 }),
@@ -239,13 +256,13 @@ pub fn rich_garden(silver: Int = 1000) -> Game {
     ("Tough Five", Nature { ..plain, sweetness: 5, is_hardy: true }),
   ]
   planted = List.filled_by(palms.size, plot => Planted { plot, age: 12, nature: palms[plot].1 })
-  var game = in_year(garden_of(planted), 30, 0)
+  var game = in_year(with_all_works(garden_of(planted)), 30)
   for plot, palm in palms {
     if palm.0 is some(name) { game.play(:name(plot + 1, name)) }
   }
 
   for village in [Village.two_wells, :tamarisk] { game.play(:give(1, village)) }
-  in_year(game, 40, silver)
+  with_silver(with_harvests_of(in_year(game, 40), 900), silver)
 }
 
 // Red Finger went to Two Wells in year 2, and the garden has had none of her since.
@@ -254,7 +271,7 @@ pub fn without_red_finger(year: Year, silver: Int) -> Game {
   idle_until(edit game, 2)
   for move in [Move.give(7, :two_wells), :fell(7)] { game.play(move) }
   idle_until(edit game, year)
-  in_year(game, year, silver)
+  with_silver(with_harvests_of(game, 900), silver)
 }
 
 // The winter of year 46. Four orchards have an offshoot to spare, and so has the one palm at home.
@@ -269,13 +286,13 @@ pub fn four_spares() -> Game {
   var game = garden_of(List.filled_by(5, plot => Planted { plot, age: 8, nature: natures[plot] }))
   game.play(:name(5, "Homebody"))
   for plot, (year, village, _) in gifts {
-    game = in_year(game, year, 0)
+    game = in_year(game, year)
     for move in [Move.name(plot + 1, "Of Year {year}"), :give(plot, village), :fell(plot)] {
       game.play(move)
     }
   }
 
-  in_year(game, 46, 1000)
+  with_silver(with_harvests_of(in_year(game, 46), 900), 1000)
 }
 
 // The winter of year 54, with three orchards in every village, each with an offshoot to spare.
@@ -290,7 +307,7 @@ pub fn full_valley() -> Game {
     }
   })
 
-  var game = in_year(garden_of(planted), 47, 20_000)
+  var game = with_silver(with_harvests_of(in_year(garden_of(planted), 47), 900), 20_000)
   for plot in 0..9 { game.play(:name(plot + 1, "Mmmmmmmmmmmmmmm{plot}")) }
   for village in Village.all {
     for plot in 0..9 {
@@ -299,7 +316,7 @@ pub fn full_valley() -> Game {
     }
   }
 
-  in_year(game, 54, game.silver)
+  in_year(game, 54)
 }
 
 // --- Games to save ---

@@ -2,19 +2,17 @@ import random
 import ./game { Game, Refusal }
 import ./gardens {
   Planted, disguised, eight_palms, four_dying, garden_of, in_drought, nature_of, offshoot_aged,
-  random_garden, thirsty, with_palm,
+  random_garden, thirsty, with_channels, with_palm,
 }
 import ./nature { Nature }
 import ./playing { make_rounds }
 import ./seen { SeenGame, SeenPalm, see }
 
-// Plots are counted from 1 here, as they are on the page.
-
-fn dry_plots(game: Game) -> List<Int> {
-  game.grove.palms().filter(it => not it.1.is_watered).map(it => it.0 + 1)
+fn dry_plots(game: Game) -> List<Plot> {
+  game.grove.palms().filter(it => not it.1.is_watered).map(it => it.0)
 }
 
-fn dry_once_shared(game: Game) -> List<Int> {
+fn dry_once_shared(game: Game) -> List<Plot> {
   var shared = copy game
   shared.play(:share_water)
   dry_plots(shared)
@@ -23,39 +21,39 @@ fn dry_once_shared(game: Game) -> List<Int> {
 test "two males come first, and a palm that doesn't fit is passed over for one that does" {
   game = eight_palms()
   expect (game.flow(), game.usual_flow(), game.grove.water_need()) == (7, 11, 12)
-  expect dry_once_shared(game) == [2, 4, 8]
+  expect dry_once_shared(game) == [1, 3, 7]
 }
 
 test "a palm that would die comes before the males, and one that's only thirsty doesn't" {
-  expect dry_once_shared(thirsty(thirsty(eight_palms(), [8]), [4], thirst: 1)) == [2, 3, 4]
+  expect dry_once_shared(thirsty(thirsty(eight_palms(), [7]), [3], thirst: 1)) == [1, 2, 3]
 }
 
 test "a male that would die counts among the two only if he's one of the two best" {
-  expect dry_once_shared(thirsty(eight_palms(), [2])) == [4, 6, 8]
-  expect dry_once_shared(thirsty(eight_palms(), [5])) == [2, 4, 8]
+  expect dry_once_shared(thirsty(eight_palms(), [1])) == [3, 5, 7]
+  expect dry_once_shared(thirsty(eight_palms(), [4])) == [1, 3, 7]
 }
 
 test "a planted offshoot is one of the two males from the year that he'd first flower" {
   garden = eight_palms(channels: 1)
   male = garden.grove.plots[4]?.known() else panic("he's grown")
-  for (age, dry) in [(4, [4, 6, 8]), (6, [4, 6, 8]), (7, [2, 4, 8])] {
+  for (age, dry) in [(4, [3, 5, 7]), (6, [3, 5, 7]), (7, [1, 3, 7])] {
     game = with_palm(garden, 4, offshoot_aged(male, age))
     expect game.flow() == 7 and dry_once_shared(game) == dry
   }
 }
 
 test "when not all that would die can be saved, the sweetest are" {
-  expect four_dying().flow() == 6 and dry_once_shared(four_dying()) == [1, 5]
+  expect four_dying().flow() == 6 and dry_once_shared(four_dying()) == [0, 4]
 }
 
 test "a hidden seedling comes last in its group, whatever it is" (hidden: Nature) {
   adults = List.filled_by(3, i => Planted { plot: i + 2, age: 20, nature: nature_of(:female, 1) })
   seedlings = List.filled_by(2, plot => Planted { plot, age: 7, nature: hidden })
-  palms = seedlings + adults
-  expect dry_once_shared(in_drought(garden_of(palms), 0)) == [1, 2]
-  expect dry_once_shared(in_drought(garden_of(palms), 2)) == [2]
-  expect dry_once_shared(thirsty(in_drought(garden_of(palms), 0), [2])) == [5]
-  expect dry_once_shared(thirsty(in_drought(garden_of(palms), 0), [1, 3, 4, 5])) == [1, 2]
+  garden = in_drought(garden_of(seedlings + adults))
+  expect dry_once_shared(garden) == [0, 1]
+  expect dry_once_shared(with_channels(garden, 2)) == [1]
+  expect dry_once_shared(thirsty(garden, [1])) == [4]
+  expect dry_once_shared(thirsty(garden, [0, 2, 3, 4])) == [0, 1]
 }
 
 test "the water is shared out only in winter, even in an empty garden" {
@@ -69,7 +67,7 @@ test "the water is shared out only in winter, even in an empty garden" {
 }
 
 // The sharing as the ticket tells it, from what the page is given.
-fn dry_in_model(game: SeenGame) -> List<Int> {
+fn dry_in_model(game: SeenGame) -> List<Plot> {
   var best_first = List<(Plot, SeenPalm)>()
   for sweetness in reverse 1..=7 {
     best_first += game.palms().filter(it => it.1.variety?.nature.sweetness == sweetness)
@@ -79,11 +77,11 @@ fn dry_in_model(game: SeenGame) -> List<Int> {
   dying = best_first.filter(it => it.1.thirst == 2 and it.1.age != 41 and game.year != 63)
   var males = best_first.filter(it => it.1.variety?.nature.sex == :male and it.1.years_to_go == 0)
   males.truncate(2)
-  var left = game.flow, served = Set<Plot>(), dry = List<Int>()
+  var left = game.flow, served = Set<Plot>(), dry = List<Plot>()
   for (plot, palm) in dying + males + best_first {
     if served.has(plot) { continue }
     served.add(plot)
-    if palm.water_need <= left { left -= palm.water_need } else { dry.push(plot + 1) }
+    if palm.water_need <= left { left -= palm.water_need } else { dry.push(plot) }
   }
 
   dry.sorted()

@@ -2,7 +2,7 @@ import json
 import random
 import ./calendar { Gardener }
 import ./game { Game, Move, Refusal }
-import ./gardens { full_valley, in_year, rich_garden, without_red_finger }
+import ./gardens { full_valley, rich_garden, with_silver, without_red_finger }
 import ./grove { GroveRefusal, Plot, plot_count }
 import ./legacy { lifework, renown, standings }
 import ./playing { idle_until, make_rounds, play_well_until }
@@ -69,11 +69,11 @@ test "a village takes only a named variety that meets its wish, and is new to it
 test "a well takes its whole price, and a village has no room for a fourth orchard" {
   var game = rich_garden()
   game.play(:found(dusk_tear, :tamarisk))
-  expect_refused(in_year(game, 40, 299), :found(sweetness_4, :tamarisk), :too_little_silver)
-  game = in_year(game, 40, 300)
+  expect_refused(with_silver(game, 299), :found(sweetness_4, :tamarisk), :too_little_silver)
+  game = with_silver(game, 300)
   game.play(:found(sweetness_4, :tamarisk))
   expect game.silver == 0
-  expect_refused(in_year(game, 40, 30_000), :found(hardy, :tamarisk), :not_wanted)
+  expect_refused(with_silver(game, 30_000), :found(hardy, :tamarisk), :not_wanted)
 }
 
 test "a village's first orchard is its gift, which needs no well and is paid for once" {
