@@ -1,7 +1,7 @@
 import test_tabs { BrowserTab, css }
 import ../gestures { click_each, open_game, text }
 import ../rules/game { Game }
-import ../rules/nature { Nature }
+import ../rules/gardens { plain }
 import ../rules/playing { idle_until }
 
 with test_tabs
@@ -72,12 +72,8 @@ test "seedlings that flower together are shown one after the other" {
 
 test "a verdict compares a variety with the best of its own sex" {
   book = Game(1).book
-  like = Nature { sex: :female, sweetness: 6, bounty: 3, timing: :late, hue: :red }
-  verdicts = [
-    like,
-    Nature { ..like, sweetness: 2 },
-    Nature { ..like, sex: :male, sweetness: 3 },
-  ].map(nature => Text(verdict(book, Variety { number: 4, nature })))
+  natures = [plain(:female, 6), plain(:female, 2), plain(:male, 3)]
+  verdicts = natures.map(nature => Text(verdict(book, Variety { number: 4, nature })))
   expect verdicts
     == ["A female, and the sweetest yet", "A female, but a poor one", "A male, and the finest yet"]
 }

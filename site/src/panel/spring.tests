@@ -2,7 +2,7 @@ import random
 import test_tabs { BrowserTab, css, open_tab, wait }
 import ../gestures { click_each, open_game, saved_game, tend_by_hand, text }
 import ../rules/game { Game }
-import ../rules/gardens { Planted, garden_of, in_year, with_all_works }
+import ../rules/gardens { grown, in_year, plain, with_all_works }
 import ../rules/nature { Nature, Timing }
 import ../rules/playing { idle_until }
 
@@ -93,19 +93,13 @@ test "the player chooses the father, and otherwise it's the sweetest" {
     == "4 × 4 = 16 silver | 2 × 6 = 12 silver | 4 × 3 = 12 silver"
 }
 
-const sweet_male = Nature { sex: :male, sweetness: 7, bounty: 4, timing: :middle, hue: :red }
 const poor_pouch = "No. 1 ♂1 · 2 pinches"
-
-fn grown_in_year_3(natures: [Nature]) -> Game {
-  palms = List.filled_by(natures.size, plot => Planted { plot, age: 20, nature: natures[plot] })
-  in_year(garden_of(palms), 3)
-}
 
 // Week 2, with a poor pouch and then a sweet one in hand, and three females to dust.
 fn with_two_pouches() -> BrowserTab {
-  males = [Nature { ..sweet_male, sweetness: 1, bounty: 2, timing: :early }, sweet_male]
-  females = [7, 5, 3].map(sweetness => Nature { ..sweet_male, sex: :female, sweetness })
-  tab = open_game(grown_in_year_3(males + females))
+  males = [Nature { ..plain(:male, 1), bounty: 2, timing: :early }, plain(:male, 7)]
+  females = [7, 5, 3].map(sweetness => plain(:female, sweetness))
+  tab = open_game(in_year(grown(males + females), 3))
   click_each(tab, ["Begin spring", "Gather from plot 1", "Next week", "Gather from plot 2"])
   tab
 }
@@ -130,8 +124,8 @@ test "with no pouch picked, a passing year uses the sweetest" {
 }
 
 test "a pick doesn't pass to another father when Undo takes its pouch back" {
-  males = [sweet_male, Nature { ..sweet_male, sweetness: 4 }, Nature { ..sweet_male, sweetness: 1 }]
-  tab = open_game(grown_in_year_3(males + [Nature { ..sweet_male, sex: :female }]))
+  males = [7, 4, 1].map(sweetness => plain(:male, sweetness))
+  tab = open_game(in_year(grown(males + [plain(:female, 7)]), 3))
   click_each(tab, ["Begin spring", "Next week", "Gather from plot 1", "Gather from plot 2"])
   click_each(tab, ["No. 2 ♂4 · 4 pinches", "Undo", "Gather from plot 3"])
   expect text(tab, ".pouches [aria-pressed=true]") == "No. 1 ♂7 · 4 pinches"
@@ -164,7 +158,7 @@ fn with_rival_males(edit luck: random.Rng) -> Game {
     hue: :red,
   })
 
-  garden_of(List.filled_by(8, plot => Planted { plot, age: 20, nature: natures[plot] }))
+  in_year(with_all_works(grown(natures)), 3)
 }
 
 // If this step spent a pinch, it came from the picked father, or else from the sweetest in hand.
@@ -183,7 +177,7 @@ fn expect_right_father(before: Game, after: Game, picked: Int?) {
 test "whoever dusts, and whatever is undone, each female gets the father that's due" {
   set_time_limit(5m)
   var luck = random.new(each(0..30)), picked: Int? = none
-  tab = open_game(in_year(with_all_works(with_rival_males(edit luck)), 3))
+  tab = open_game(with_rival_males(edit luck))
   click_each(tab, ["Begin spring", "Next week"])
   for _ in 0..luck.below(24) {
     before = saved_game(tab)

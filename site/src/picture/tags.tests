@@ -3,13 +3,11 @@ import random
 import test_tabs { BoundingBox, css, open_blank_tab }
 import ../gestures { open_game, text }
 import ../rules/game { Game }
-import ../rules/gardens { Planted, garden_of, with_all_works }
+import ../rules/gardens { Planted, garden_of, grown, plain, with_all_works }
 import ../rules/grove { plot_count }
 import ../rules/nature { Nature }
 
 with test_tabs
-
-const male = Nature { sex: :male, sweetness: 3, bounty: 4, timing: :middle, hue: :red }
 
 fn in_week_two(take winter: Game) -> Game {
   var game = winter
@@ -27,9 +25,9 @@ fn is_inside(inner: BoundingBox, outer: BoundingBox) -> Bool {
 
 test "on a phone, two young males and a seedling in the bottom row can be read and tapped" {
   tab = open_game(in_week_two(garden_of([
-    Planted { plot: 12, age: 7, nature: male },
-    Planted { plot: 13, age: 7, nature: Nature { ..male, sweetness: 6 } },
-    Planted { plot: 9, age: 2, nature: male },
+    Planted { plot: 12, age: 7, nature: plain(:male) },
+    Planted { plot: 13, age: 7, nature: plain(:male, 6) },
+    Planted { plot: 9, age: 2, nature: plain(:male) },
   ])))
   tab.resize(each(360, 390), 800)
   for (plot, title, traits) in [(13, "No. 1", "♂3"), (14, "No. 2", "♂6")] {
@@ -45,8 +43,6 @@ test "on a phone, two young males and a seedling in the bottom row can be read a
   marks = tab.bounding_boxes(css("[data-tag='10'] .growth i"))
   expect marks.size == 7 and marks.all(it => is_inside(it, tab.bounding_box(css(".stage"))))
 }
-
-const female = Nature { ..male, sex: :female }
 
 // Each plot has a palm with as long a name as can be given, if it has flowered.
 fn full_garden(nature: Nature, age_in: fn(Int) -> Int) -> Game {
@@ -71,8 +67,8 @@ fn crowded_gardens() -> List<Game> {
 
   for _ in 0..5 { ages.push(List.filled_by(plot_count, _ => luck.below(42))) }
   ages.flat_map(it => [
-    full_garden(female, plot => it[plot]),
-    in_week_two(full_garden(male, plot => it[plot])),
+    full_garden(plain(:female), plot => it[plot]),
+    in_week_two(full_garden(plain(:male), plot => it[plot])),
   ])
 }
 
@@ -111,9 +107,8 @@ test "from 360 pixels up, no tag or button is cut off or lies on another, in any
 test "on the narrowest phone, every tag, Gather and Dust takes its own tap" {
   set_time_limit(2m)
   age = each(8, 41)
-  var palms = List.filled_by(plot_count, plot => Planted { plot, age, nature: male })
-  for plot in 0..plot_count by 2 { palms[plot].nature = female }
-  var game = in_week_two(with_all_works(garden_of(palms)))
+  natures = List.filled_by(plot_count, plot => plain(if plot % 2 == 0 { :female } else { :male }))
+  var game = in_week_two(with_all_works(grown(natures, age: age)))
   game.play(:gather(1))
   tab = open_game(game)
   tab.resize(360, 740)

@@ -14,10 +14,9 @@ import ./works { Works }
 
 // --- Natures and palms ---
 
-const plain = Nature { sex: :female, sweetness: 4, bounty: 4, timing: :middle, hue: :plum }
-
-pub fn nature_of(sex: Sex, sweetness: Int, is_hardy: Bool = false) -> Nature {
-  Nature { sex, sweetness, bounty: 4, timing: :middle, hue: :red, is_hardy }
+// A plain nature blooms in mid-spring with 4 baskets or 4 pinches, and isn't hardy.
+pub fn plain(sex: Sex, sweetness: Int = 3) -> Nature {
+  Nature { sex, sweetness, bounty: 4, timing: :middle, hue: :red }
 }
 
 // A palm that has been watered every winter since it was sown, as it is in the winter of that age.
@@ -51,8 +50,9 @@ pub fn garden_of(palms: [Planted]) -> Game {
   altered_game(Game(1), grove: grove, book: book)
 }
 
-pub fn grown(natures: [Nature]) -> Game {
-  garden_of(List.filled_by(natures.size, plot => Planted { plot, age: 20, nature: natures[plot] }))
+// The same, with palms of one age in the first plots. Their varieties are numbered from 1.
+pub fn grown(natures: [Nature], age: Int = 20) -> Game {
+  garden_of(List.filled_by(natures.size, plot => Planted { plot, age, nature: natures[plot] }))
 }
 
 // --- Changing one thing about a garden ---
@@ -141,14 +141,13 @@ pub fn with_other_luck(game: Game) -> Game {
 
 // The winter of this year, with nothing but a female of this age in the first plot.
 pub fn with_lone_palm(age: Int, year: Year) -> Game {
-  nature = Nature { sex: :female, sweetness: 3, bounty: 4, timing: :middle, hue: :red }
-  in_year(garden_of([Planted { plot: 0, age, nature }]), year)
+  in_year(grown([plain(:female)], age: age), year)
 }
 
 // A first winter with this many named varieties alive, and this many lost.
 pub fn with_varieties(living: Int, lost: Int) -> Game {
-  nature = Nature { sex: :female, sweetness: 3, bounty: 4, timing: :middle, hue: :red }
-  var game = garden_of(List.filled_by(living, plot => Planted { plot, age: 20, nature }))
+  nature = plain(:female)
+  var game = grown(List.filled(living, nature))
   for _ in 0..lost {
     for move in [Move.sow(13, :wild), :fell(13)] { game.play(move) }
   }
@@ -162,12 +161,8 @@ pub fn with_varieties(living: Int, lost: Int) -> Game {
 
 // A first winter with stones of this many crosses in store. Mother n has sweetness 1 + n % 7.
 pub fn with_crosses(count: Int) -> Game {
-  male = Nature { sex: :male, sweetness: 3, bounty: 4, timing: :middle, hue: :red }
-  game = garden_of(List.filled_by(count + 1, plot => {
-    mother = Nature { ..male, sex: :female, sweetness: 1 + (plot + 1) % 7 }
-    Planted { plot, age: 20, nature: if plot < count { mother } else { male } }
-  }))
-
+  mothers = List.filled_by(count, plot => plain(:female, 1 + (plot + 1) % 7))
+  game = grown(mothers + [plain(:male)])
   varieties = game.book.entries.filter_map(entry => entry.variety)
   crosses = varieties[..count].map(mother => Cross { mother, father: varieties[count] })
   altered_game(game, stones: crosses.map(cross => SavedStones { cross, year: 1 }))
@@ -178,28 +173,28 @@ pub fn with_crosses(count: Int) -> Game {
 // Eight grown palms that need 12 shares, in a drought that gives 7.
 pub fn eight_palms(channels: Int = 0) -> Game {
   natures = [
-    nature_of(:female, 7),
-    nature_of(:male, 2),
-    nature_of(:female, 5),
-    nature_of(:female, 5),
-    nature_of(:male, 4),
-    nature_of(:female, 3, is_hardy: true),
-    nature_of(:male, 3),
-    nature_of(:female, 4),
+    plain(:female, 7),
+    plain(:male, 2),
+    plain(:female, 5),
+    plain(:female, 5),
+    plain(:male, 4),
+    Nature { ..plain(:female, 3), is_hardy: true },
+    plain(:male, 3),
+    plain(:female, 4),
   ]
   in_drought(with_channels(grown(natures), channels))
 }
 
 // Four females that would die if left dry, and a male, in a drought that gives 6 shares.
 pub fn four_dying() -> Game {
-  natures = [3, 6, 4, 5].map(sweetness => nature_of(:female, sweetness)) + [nature_of(:male, 7)]
+  natures = [3, 6, 4, 5].map(sweetness => plain(:female, sweetness)) + [plain(:male, 7)]
   thirsty(in_drought(grown(natures)), [0, 1, 2, 3])
 }
 
 // Four females with a thirst of 2, of whom the sweetest is this old, in a drought of 6 shares.
 pub fn thirsty_with_an_elder(age: Int) -> Game {
   palms = List.filled_by(4, plot => {
-    Planted { plot, age: if plot == 0 { age } else { 20 }, nature: nature_of(:female, 7 - plot) }
+    Planted { plot, age: if plot == 0 { age } else { 20 }, nature: plain(:female, 7 - plot) }
   })
 
   thirsty(in_drought(garden_of(palms)), [0, 1, 2, 3])
@@ -207,8 +202,8 @@ pub fn thirsty_with_an_elder(age: Int) -> Game {
 
 // Two sweet females, four poor ones with a thirst of 2, and two males.
 pub fn poor_and_thirsty(year: Year) -> Game {
-  females = [7, 7, 1, 1, 1, 1].map(sweetness => nature_of(:female, sweetness))
-  garden = grown(females + [nature_of(:male, 3), nature_of(:male, 2)])
+  females = [7, 7, 1, 1, 1, 1].map(sweetness => plain(:female, sweetness))
+  garden = grown(females + [plain(:male, 3), plain(:male, 2)])
   thirsty(in_year(garden, year), [2, 3, 4, 5])
 }
 
@@ -217,7 +212,8 @@ pub fn poor_and_thirsty(year: Year) -> Game {
 pub fn random_garden(edit luck: random.Rng) -> Game {
   var planted = List<Planted>()
   for plot in 0..plot_count {
-    nature = nature_of(Sex.all[luck.below(2)], 1 + luck.below(7), is_hardy: luck.below(4) == 0)
+    (sex, sweetness) = (Sex.all[luck.below(2)], 1 + luck.below(7))
+    nature = Nature { ..plain(sex, sweetness), is_hardy: luck.below(4) == 0 }
     age = match luck.below(6) {
       0..=1 => 6 + luck.below(3)
       2 => 40 + luck.below(2)
@@ -247,16 +243,15 @@ pub fn random_garden(edit luck: random.Rng) -> Game {
 // their gifts since year 30, and every other palm has three offshoots.
 pub fn rich_garden(silver: Int = 1000) -> Game {
   palms: List<(Str?, Nature)> = [
-    ("Dusk Tear", Nature { ..plain, sweetness: 7 }),
-    ("First Gift", plain),
-    ("The Uncle", Nature { ..plain, sex: :male }),
-    ("Plain Three", Nature { ..plain, sweetness: 3 }),
-    (none, Nature { ..plain, sweetness: 6 }),
-    ("Fair Four", plain),
-    ("Tough Five", Nature { ..plain, sweetness: 5, is_hardy: true }),
+    ("Dusk Tear", plain(:female, 7)),
+    ("First Gift", plain(:female, 4)),
+    ("The Uncle", plain(:male, 4)),
+    ("Plain Three", plain(:female, 3)),
+    (none, plain(:female, 6)),
+    ("Fair Four", plain(:female, 4)),
+    ("Tough Five", Nature { ..plain(:female, 5), is_hardy: true }),
   ]
-  planted = List.filled_by(palms.size, plot => Planted { plot, age: 12, nature: palms[plot].1 })
-  var game = in_year(with_all_works(garden_of(planted)), 30)
+  var game = in_year(with_all_works(grown(palms.map(it => it.1), age: 12)), 30)
   for plot, palm in palms {
     if palm.0 is some(name) { game.play(:name(plot + 1, name)) }
   }
@@ -277,13 +272,12 @@ pub fn without_red_finger(year: Year, silver: Int) -> Game {
 // The winter of year 46. Four orchards have an offshoot to spare, and so has the one palm at home.
 pub fn four_spares() -> Game {
   gifts: List<(Year, Village, Nature)> = [
-    (2, :two_wells, Nature { ..plain, sweetness: 3 }),
-    (9, :salt_gate, Nature { ..plain, sweetness: 1, sex: :male }),
-    (32, :long_market, Nature { ..plain, sweetness: 7, bounty: 5 }),
-    (39, :tamarisk, Nature { ..plain, sweetness: 7 }),
+    (2, :two_wells, plain(:female, 3)),
+    (9, :salt_gate, plain(:male, 1)),
+    (32, :long_market, Nature { ..plain(:female, 7), bounty: 5 }),
+    (39, :tamarisk, plain(:female, 7)),
   ]
-  natures = gifts.map(it => it.2) + [Nature { ..plain, sweetness: 2 }]
-  var game = garden_of(List.filled_by(5, plot => Planted { plot, age: 8, nature: natures[plot] }))
+  var game = grown(gifts.map(it => it.2) + [plain(:female, 2)], age: 8)
   game.play(:name(5, "Homebody"))
   for plot, (year, village, _) in gifts {
     game = in_year(game, year)
@@ -298,16 +292,9 @@ pub fn four_spares() -> Game {
 // The winter of year 54, with three orchards in every village, each with an offshoot to spare.
 // Every name is as long as a name can be.
 pub fn full_valley() -> Game {
-  marvel = Nature { ..plain, sweetness: 7, bounty: 6, is_hardy: true }
-  planted = List.filled_by(9, plot => {
-    Planted {
-      plot,
-      age: 12,
-      nature: Nature { ..marvel, sex: if plot < 6 { :female } else { :male } },
-    }
-  })
-
-  var game = with_silver(with_harvests_of(in_year(garden_of(planted), 47), 900), 20_000)
+  marvel = Nature { ..plain(:female, 7), bounty: 6, is_hardy: true }
+  natures = List.filled(6, marvel) + List.filled(3, Nature { ..marvel, sex: :male })
+  var game = with_silver(with_harvests_of(in_year(grown(natures, age: 12), 47), 900), 20_000)
   for plot in 0..9 { game.play(:name(plot + 1, "Mmmmmmmmmmmmmmm{plot}")) }
   for village in Village.all {
     for plot in 0..9 {

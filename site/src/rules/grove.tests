@@ -1,9 +1,9 @@
-const honey = Nature { sex: :female, sweetness: 4, bounty: 3, timing: :middle, hue: :gold }
+import ./gardens { plain }
 
 fn grown_grove(years: Int) -> Grove {
   var grove = Grove()
-  grove.sow(2, honey)
-  grove.sow(5, Nature { ..honey, sex: :male })
+  grove.sow(2, plain(:female))
+  grove.sow(5, plain(:male))
   for year in 0..years {
     grove.begin_spring(year)
     grove.end_year()
@@ -14,7 +14,7 @@ fn grown_grove(years: Int) -> Grove {
 
 test "a plot holds one palm" {
   var grove = grown_grove(8)
-  expect grove.sow(2, honey) fails GroveRefusal.plot_taken
+  expect grove.sow(2, plain(:female)) fails GroveRefusal.plot_taken
   expect grove.transplant(2, 5) fails GroveRefusal.plot_taken
   expect grove.plots[2]?.offshoots == 1
   grove.fell(5)
@@ -24,7 +24,7 @@ test "a plot holds one palm" {
 test "an offshoot is known from the day that it's planted" {
   var grove = grown_grove(8)
   grove.transplant(2, 0)
-  expect grove.plots[0]?.known() == Variety { number: 1, nature: honey }
+  expect grove.plots[0]?.known() == Variety { number: 1, nature: plain(:female) }
   expect grove.transplant(2, 1) fails GroveRefusal.no_offshoot
 }
 

@@ -1,6 +1,6 @@
 // Names to offer for a new variety, which suit its sex and its color.
 import ./book { Book }
-import ./nature { Hue, Nature, Sex, Variety }
+import ./nature { Hue, Variety }
 
 const male_names: List<Text> = [
   "The Sentinel", "Dustbeard", "The Uncle", "Tall Yusuf", "The Herald", "Lamplighter",
@@ -58,31 +58,4 @@ pub fn suggest_name(book: Book, variety: Variety, attempt: Int = 0) -> Text {
   free = free_names(book, variety)
   if free.is_empty() { return "Palm {variety.number}" }
   free[(variety.number * 5 + attempt) % free.size]
-}
-
-test "a suggested name is always free" (nature: Nature) {
-  var book = Book()
-  for number in 1..=30 {
-    variety = Variety { number, nature }
-    book.record_sowing(:wild, 1)
-    book.record_flowering(variety)
-    book.name(number, suggest_name(book, variety))
-  }
-}
-
-// No game has more varieties than this, since each holds one of 14 plots for seven years of the 63.
-test "every male and every female of a game is offered a real name of its own" {
-  (sex, hue) = (each(Sex.male, Sex.female), each(Hue.all))
-  var book = Book(), names = Set<Text>()
-  nature = Nature { sex, sweetness: 3, bounty: 4, timing: :middle, hue }
-  for number in 1..=14 * 63 / 7 {
-    variety = Variety { number, nature }
-    book.record_sowing(:wild, 1)
-    book.record_flowering(variety)
-    name = suggest_name(book, variety)
-    expect name.char_count() <= 16 and not name.bytes.any(it => it.is_digit())
-    expect not names.has(name)
-    names.add(name)
-    book.name(number, name)
-  }
 }

@@ -1,8 +1,9 @@
+import ./gardens { plain }
 import ./nature { Sex, Timing }
 import ./playing { live }
 
 fn seedling(sex: Sex, timing: Timing = :middle) -> Palm {
-  nature = Nature { sex, sweetness: 3, bounty: 5, timing, hue: :red }
+  nature = Nature { ..plain(sex), bounty: 5, timing }
   Palm.seedling(Variety { number: 1, nature })
 }
 

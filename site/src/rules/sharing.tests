@@ -1,7 +1,7 @@
 import random
 import ./game { Game, Refusal }
 import ./gardens {
-  Planted, disguised, eight_palms, four_dying, garden_of, in_drought, nature_of, offshoot_aged,
+  Planted, disguised, eight_palms, four_dying, garden_of, in_drought, offshoot_aged, plain,
   random_garden, thirsty, with_channels, with_palm,
 }
 import ./nature { Nature }
@@ -47,7 +47,7 @@ test "when not all that would die can be saved, the sweetest are" {
 }
 
 test "a hidden seedling comes last in its group, whatever it is" (hidden: Nature) {
-  adults = List.filled_by(3, i => Planted { plot: i + 2, age: 20, nature: nature_of(:female, 1) })
+  adults = List.filled_by(3, i => Planted { plot: i + 2, age: 20, nature: plain(:female, 1) })
   seedlings = List.filled_by(2, plot => Planted { plot, age: 7, nature: hidden })
   garden = in_drought(garden_of(seedlings + adults))
   expect dry_once_shared(garden) == [0, 1]

@@ -76,22 +76,3 @@ pub fn Orchard.spare(self, year: Year, is_winter: Bool) -> Spare {
 }
 
 pub fn Orchard.spare_price(self) -> Int { price_a_point * @variety.nature.sweetness }
-
-test "each village wants just what its wish says" {
-  plain = Nature { sex: :female, sweetness: 3, bounty: 4, timing: :late, hue: :red }
-  for (nature, expected) in [
-    (plain, "two_wells"),
-    (Nature { ..plain, sweetness: 4, bounty: 5 }, "two_wells tamarisk long_market"),
-    (Nature { ..plain, sweetness: 5, is_hardy: true }, "two_wells tamarisk kiln_hill"),
-    (Nature { ..plain, sweetness: 6 }, "two_wells tamarisk pilgrims_rest"),
-    (Nature { ..plain, sweetness: 7 }, "two_wells tamarisk pilgrims_rest seven_domes"),
-    (Nature { ..plain, sex: :male, sweetness: 7, bounty: 6, is_hardy: true }, "salt_gate"),
-  ] {
-    expect Village.all.filter(it => it.wants(nature)).map(it => it.name).join(" ") == expected
-  }
-}
-
-test "each village asks later than the last, and pays more" {
-  expect Village.all.map(it => it.asks_from) == [2, 9, 16, 24, 31, 39, 47]
-  expect Village.all.map(it => Int(it.reward)) == [30, 60, 100, 160, 220, 300, 400]
-}

@@ -2,11 +2,29 @@ import json
 import random
 import ./calendar { Gardener }
 import ./game { Game, Move, Refusal }
-import ./gardens { full_valley, rich_garden, with_silver, without_red_finger }
+import ./gardens { full_valley, plain, rich_garden, with_silver, without_red_finger }
 import ./grove { GroveRefusal, Plot, plot_count }
 import ./legacy { lifework, renown, standings }
 import ./playing { idle_until, make_rounds, play_well_until }
 import ./seen { see }
+
+test "each village wants just what its wish says" {
+  for (nature, expected) in [
+    (plain(:female, 3), "two_wells"),
+    (Nature { ..plain(:female, 4), bounty: 5 }, "two_wells tamarisk long_market"),
+    (Nature { ..plain(:female, 5), is_hardy: true }, "two_wells tamarisk kiln_hill"),
+    (plain(:female, 6), "two_wells tamarisk pilgrims_rest"),
+    (plain(:female, 7), "two_wells tamarisk pilgrims_rest seven_domes"),
+    (Nature { ..plain(:male, 7), bounty: 6, is_hardy: true }, "salt_gate"),
+  ] {
+    expect Village.all.filter(it => it.wants(nature)).map(it => it.name).join(" ") == expected
+  }
+}
+
+test "each village asks later than the last, and pays more" {
+  expect Village.all.map(it => it.asks_from) == [2, 9, 16, 24, 31, 39, 47]
+  expect Village.all.map(it => Int(it.reward)) == [30, 60, 100, 160, 220, 300, 400]
+}
 
 // These are the plots of `rich_garden`. Each palm is a variety of its own, numbered from 1.
 const dusk_tear: Plot = 0
