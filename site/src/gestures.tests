@@ -1,19 +1,32 @@
 // What a player does, for the page's tests.
 import json
-import test_tabs { BrowserTab, css, open_tab }
+import test_tabs { BrowserTab, css, open_tab, wait }
 import ./rules/game { Game }
 
 // Opens the page on a game that's under way.
-pub fn open_game(game: Game) -> BrowserTab {
+pub fn open_game(game: Game) -> BrowserTab { open_save(json.encode(game)) }
+
+pub fn open_save(save: Str) -> BrowserTab {
   tab = open_tab("/")
-  tab.store(:unsent, "oasis", json.encode(game))
-  tab.reload()
+  reload_with(tab, save)
   tab
 }
 
-pub fn saved_game(tab: BrowserTab) -> Game {
-  json.decode<Game>(tab.stored(:unsent, "oasis") else panic("nothing was saved"))
+pub fn reload_with(tab: BrowserTab, save: Str) {
+  tab.store(:unsent, "oasis", save)
+  tab.reload()
 }
+
+// Another tab saves this game, and this one doesn't hear of it, as happens when it has been frozen.
+pub fn store_unheard(tab: BrowserTab, game: Game) {
+  tab.store(:unsent, "oasis", json.encode(game), is_heard: false)
+}
+
+pub fn saved_text(tab: BrowserTab) -> Text {
+  tab.stored(:unsent, "oasis") else panic("nothing was saved")
+}
+
+pub fn saved_game(tab: BrowserTab) -> Game { json.decode<Game>(saved_text(tab)) }
 
 pub fn text(tab: BrowserTab, selector: Str) -> Text { tab.texts(css(selector)).join(" | ") }
 
@@ -25,6 +38,12 @@ pub fn dry_tags(tab: BrowserTab) -> List<Int> {
 
 pub fn click_each(tab: BrowserTab, labels: [Str]) {
   for label in labels { tab.click(label) }
+}
+
+// Leaves the year to the gardener, and waits until it's over or has stopped.
+pub fn pass_the_year(tab: BrowserTab) {
+  tab.click("Pass the year")
+  wait(1m)
 }
 
 // From a winter early in the game, gives pollen to both of the old females, and stops at autumn.

@@ -1,13 +1,11 @@
 // Earlier releases saved in `:local`. A garden that's there opens as it was left.
 import json
 import test_tabs { BrowserTab, css, open_blank_tab, open_tab, wait }
-import ./gestures { click_each, dry_tags, text }
+import ./gestures { click_each, dry_tags, open_save, text }
 import ./rules/game { Game }
+import ./rules/gardens { year_30, year_31, year_50 }
 
 with test_tabs
-
-// The code of the last of those releases wrote this, in week 2 of the spring of year 30.
-const year_30: Str = embed "../../test/support/year-30.json"
 
 fn open_old(save: Str) -> BrowserTab {
   tab = open_blank_tab()
@@ -103,18 +101,8 @@ test "a tab that slept catches up with one that still has the old page" {
   expect tab.is_visible("The garden has changed in another tab, so that wasn’t done.")
 }
 
-// The last release without orchards wrote this, in the winter of year 50.
-const year_50: Str = embed "../../test/support/year-50.json"
-
-pub fn open_year_50() -> BrowserTab {
-  tab = open_tab("/")
-  tab.store(:unsent, "oasis", year_50)
-  tab.reload()
-  tab
-}
-
 test "a save from before orchards opens with the same palms, gifts, silver and renown" {
-  tab = open_year_50()
+  tab = open_save(year_50)
   expect text(tab, "#silver, #renown") == "4,189 silver | 222 renown"
   expect tab.texts(css(".tag")) == [
     "Raven Thumb ♀7", "Raven Pearl ♀4", "Saffron Tear ♀4", "Raven Drop ♀7", "Raven Thumb ♀7",
@@ -132,14 +120,8 @@ test "a save from before orchards opens with the same palms, gifts, silver and r
   ]
 }
 
-// The last release that couldn't share out the water wrote this, with a well dug, an offshoot come
-// home and four palms left dry.
-const year_31: Str = embed "../../test/support/year-31.json"
-
 test "a save from before sharing opens with its dry palms still dry" {
-  tab = open_tab("/")
-  tab.store(:unsent, "oasis", year_31)
-  tab.reload()
+  tab = open_save(year_31)
   wait(1s)
   expect text(tab, "#silver, #renown, #water")
     == "218 silver | 88 renown | 10 of 16 shares of water in use."

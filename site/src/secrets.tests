@@ -2,14 +2,15 @@
 // at two games that differ only in that.
 import json
 import random
-import test_tabs { BrowserTab, css, open_tab, wait }
+import test_tabs { BrowserTab, css, open_tab }
+import ./gestures { reload_with }
 import ./rules/advice { advise }
 import ./rules/calendar { Gardener }
 import ./rules/game { Game, Move }
 import ./rules/gardens { disguised, with_other_luck }
 import ./rules/legacy { lifework, standings }
 import ./rules/nature { Nature }
-import ./rules/playing { careless_move, idle_until, make_rounds, play_well_until }
+import ./rules/playing { careless_move, idle_until, make_rounds, outcome, play_well_until }
 import ./rules/rounds { has_climb_to_make, next_in_round }
 import ./rules/seen { see }
 import ./rules/valley { Village }
@@ -37,11 +38,6 @@ fn all_that_is_told(game: Game) -> List<Text> {
     "{Village.all.map(village => seen.best_donor(village))} {game.seeds()}",
     "{game.grove.water_need()} {game.flow()} {next_in_round(seen)} {has_climb_to_make(seen)}",
   ]
-}
-
-fn outcome(edit game: Game, move: Move) -> Text {
-  game.play(move) catch refusal { return "{refusal}" }
-  "done"
 }
 
 test "in a careless game, no advice, news or refusal tells of a seedling" (
@@ -87,8 +83,7 @@ fn markup(tab: BrowserTab, selector: Str) -> Text {
 
 // All the page's text, with each record and each seedling's card open, and how one is drawn.
 fn all_that_is_shown(tab: BrowserTab, game: Game) -> List<Text> {
-  tab.store(:unsent, "oasis", json.encode(game))
-  tab.reload()
+  reload_with(tab, json.encode(game))
   var shown = List<Text>()
   for record in ["The valley", "Chronicle", "Varieties"] {
     tab.click(record)

@@ -1,6 +1,9 @@
 import json
 import test_tabs { BrowserTab, becomes_true, css, open_tab, wait }
-import ./gestures { click_each, open_game, saved_game, tend_by_hand, text }
+import ./gestures {
+  click_each, open_game, pass_the_year, reload_with, saved_game, saved_text, store_unheard,
+  tend_by_hand, text,
+}
 import ./rules/damage { damaged_but_read }
 import ./rules/game { Game }
 import ./rules/gardens { autumn_game, spring_game, valley_game, winter_game }
@@ -27,20 +30,18 @@ test "every year of a game reads back as it was saved" {
 test "a save that breaks the rules isn't loaded" {
   tab = open_tab("/")
   tend_by_hand(tab)
-  stored = tab.stored(:unsent, "oasis") else panic("nothing was saved")
+  stored = saved_text(tab)
   expect stored.contains(`"offshoots":3`)
-  tab.store(:unsent, "oasis", stored.replace(`"offshoots":3`, `"offshoots":9`))
-  tab.reload()
+  reload_with(tab, stored.replace(`"offshoots":3`, `"offshoots":9`))
   expect text(tab, "#silver") == "0 silver" and tab.is_visible("Begin spring")
 }
 
 test "a save whose book has no pages gives way to a new garden, and is set aside" {
   tab = open_tab("/")
   tend_by_hand(tab)
-  var save = json.parse(tab.stored(:unsent, "oasis") else panic("nothing was saved")).tree()
+  var save = json.parse(saved_text(tab)).tree()
   expect save.put_at(["book", "entries"], :list([]))
-  tab.store(:unsent, "oasis", save.json())
-  tab.reload()
+  reload_with(tab, save.json())
   expect text(tab, "#silver") == "0 silver" and tab.count(css(".tag")) == 5
   tab.click("Begin spring")
   expect tab.stored(:unsent, "oasis.unread") == save.json()
@@ -50,8 +51,7 @@ test "the player is told that a save can't be read, until a move replaces it" {
   tab = open_tab("/")
   tend_by_hand(tab)
   expect tab.count(css("#unread")) == 0
-  tab.store(:unsent, "oasis", (tab.stored(:local, "oasis") else "").first_bytes(500))
-  tab.reload()
+  reload_with(tab, (tab.stored(:local, "oasis") else "").first_bytes(500))
   expect text(tab, "#unread")
     .starts_with("Your saved garden couldn’t be read, so another is shown.")
   tab.click("Begin spring")
@@ -157,14 +157,14 @@ test "no key takes back a flowering, whether or not the seedling is named" {
   }
 }
 
-// Another tab makes a move, of which this one hasn't heard, as happens when it has been frozen.
+// A tab with an empty plot's card open, which hasn't heard that another has made this move.
 fn after_unheard(move: Move) -> BrowserTab {
   var garden = Game(1)
   tab = open_game(garden)
   click_each(tab, ["Water plot 13", "Plant plot 3"])
   garden = saved_game(tab)
   garden.play(move)
-  tab.store(:unsent, "oasis", json.encode(garden), is_heard: false)
+  store_unheard(tab, garden)
   tab
 }
 
@@ -196,7 +196,7 @@ test "a tab that shows a seedling doesn't fell the palm that has taken its place
   tab = open_game(garden)
   tab.click("Seedling 5, plot 13")
   for move in [Move.fell(12), :transplant(7, 12)] { garden.play(move) }
-  tab.store(:unsent, "oasis", json.encode(garden), is_heard: false)
+  store_unheard(tab, garden)
   tab.click("Fell")
   expect tab.is_visible("Red Finger, plot 13") and saved_game(tab) == garden
 }
@@ -205,7 +205,7 @@ test "a tab that shows the first year doesn't throw away a garden of forty" {
   var garden = Game(1)
   tab = open_game(garden)
   play_well_until(edit garden, 40)
-  tab.store(:unsent, "oasis", json.encode(garden), is_heard: false)
+  store_unheard(tab, garden)
   click_each(tab, ["New garden", "Begin again"])
   expect text(tab, "#year").starts_with("Year 40 ") and saved_game(tab) == garden
 }
@@ -249,7 +249,7 @@ test "no button or key of a tab that slept changes the garden that another has s
     newer.play(:name(1, "Sweet Honey"))
     for control in buttons_of(tab) + ["n", "p", "ctrl+z"] {
       replay(tab, garden, labels)
-      tab.store(:unsent, "oasis", json.encode(newer), is_heard: false)
+      store_unheard(tab, newer)
       if control is "n" | "p" | "ctrl+z" { tab.press(control) } else { tab.click(control) }
       if control == "How to play" { tab.click("Back to the garden") }
       if control == "New garden" { tab.click("Begin again") }
@@ -306,8 +306,7 @@ fn in_winter(year: Int) -> BrowserTab {
 test "from the second year, the gardener can be left to pass exactly one" {
   expect not in_winter(1).is_visible("Pass the year")
   tab = in_winter(2)
-  tab.click("Pass the year")
-  wait(1m)
+  pass_the_year(tab)
   expect text(tab, "#year") == "Year 3 of 63, in Noura’s care"
     and text(tab, "#silver") == "36 silver"
   expect tab.is_visible("Begin spring")
@@ -315,8 +314,7 @@ test "from the second year, the gardener can be left to pass exactly one" {
 
 test "a passing year stops for a first flowering" {
   tab = in_winter(3)
-  tab.click("Pass the year")
-  wait(1m)
+  pass_the_year(tab)
   tab.click("Give the name")
   wait(1m)
   expect text(tab, "#climbs") == "Week 1 of 4, with 3 climbs left."

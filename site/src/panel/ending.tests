@@ -1,6 +1,6 @@
 import json
 import test_tabs { css, wait }
-import ../gestures { click_each, open_game, text }
+import ../gestures { click_each, open_game, pass_the_year, text }
 import ../rules/game { Game, Move }
 import ../rules/gardens { ended_with, in_year, rich_garden }
 import ../rules/playing { idle_until, make_rounds }
@@ -36,8 +36,7 @@ test "the garden changes hands after twenty-one years" {
 
 test "a farewell goes when another tab begins a new garden" {
   tab = open_game(brief_effort(21))
-  tab.click("Pass the year")
-  wait(1m)
+  pass_the_year(tab)
   expect tab.is_visible("Carry on as Idris")
   tab.store(:unsent, "oasis", json.encode(Game(2)))
   wait(1s)
@@ -46,8 +45,7 @@ test "a farewell goes when another tab begins a new garden" {
 
 test "the last year ends with a verdict, and nothing more can be done" {
   tab = open_game(brief_effort(63))
-  tab.click("Pass the year")
-  wait(1m)
+  pass_the_year(tab)
 
   // Two Wells has 9 palms of sweetness 3, and the garden is empty.
   expect text(tab, "#verdict dd") == "27 | 0 | 27 | 1 living, 2 lost"

@@ -1,6 +1,6 @@
 import random
 import test_tabs { BrowserTab, css, open_tab, wait }
-import ../gestures { click_each, open_game, saved_game, tend_by_hand, text }
+import ../gestures { click_each, open_game, pass_the_year, saved_game, tend_by_hand, text }
 import ../rules/game { Game }
 import ../rules/gardens { grown, in_year, plain, with_all_works }
 import ../rules/nature { Nature, Timing }
@@ -105,8 +105,7 @@ fn with_two_pouches() -> BrowserTab {
 }
 
 fn crosses_once_passed(tab: BrowserTab) -> List<Text> {
-  tab.click("Pass the year")
-  wait(1m)
+  pass_the_year(tab)
   tab.click("Plant plot 14")
   stones = tab.texts(css(".stones span small")).filter(it => it.contains("×"))
   stones.map(it => Text(it.cut_text(" ·").0)).sorted().reversed()
@@ -222,10 +221,7 @@ test "a week's climbs run out, and the next week brings more" {
 test "shade saves water, and a ladder adds a climb" {
   tab = open_game(with_two_males())
   expect text(tab, "#water") == "8 of 10 shares of water in use."
-  for _ in 0..3 {
-    tab.click("Pass the year")
-    wait(1m)
-  }
+  for _ in 0..3 { pass_the_year(tab) }
 
   click_each(tab, ["Build a ladder", "Old Honey, plot 7", "Fell", "Begin spring"])
   expect text(tab, "#climbs") == "Week 1 of 4, with 4 climbs left."

@@ -1,6 +1,5 @@
-import json
-import test_tabs { BrowserTab, css, wait }
-import ../gestures { click_each, dry_tags, open_game, text }
+import test_tabs { BrowserTab, css }
+import ../gestures { click_each, dry_tags, open_game, pass_the_year, store_unheard, text }
 import ../rules/gardens { eight_palms, four_dying, poor_and_thirsty, thirsty_with_an_elder }
 
 with test_tabs
@@ -44,15 +43,14 @@ test "a palm can still be changed by hand, and passing the year leaves it so" {
   tab = open_game(eight_palms())
   click_each(tab, [share, "Water plot 3", "Water plot 4"])
   expect in_use(tab) == "7 of 7" and not tab.is_disabled(share)
-  tab.click("Pass the year")
-  wait(1m)
+  pass_the_year(tab)
   expect dry_tags(tab) == [2, 3, 8] and in_use(tab) == "7 of 11"
 }
 
 test "after a drought, sharing waters all that the spring allows, and mends no thirst" {
   tab = open_game(eight_palms())
-  click_each(tab, [share, "Pass the year"])
-  wait(1m)
+  tab.click(share)
+  pass_the_year(tab)
   expect dry_tags(tab) == [2, 4, 8] and in_use(tab) == "7 of 11"
   expect tab.texts(css(".advice li")).filter(it => it.contains("dry"))
     == ["3 dry palms could each be watered. Try “Share out the water”, by the gauge."]
@@ -85,8 +83,7 @@ test "no palm dies for water that's spent on one about to fall of age" {
   tab = open_game(thirsty_with_an_elder(41))
   tab.click(share)
   expect dry_tags(tab) == [1] and in_use(tab) == "6 of 6" and warnings_of_death(tab).is_empty()
-  tab.click("Pass the year")
-  wait(1m)
+  pass_the_year(tab)
   expect tab.is_visible("Winter planting") and text(tab, ".tag .title") == "No. 2 | No. 3 | No. 4"
 }
 
@@ -102,8 +99,7 @@ test "thirst counts for nothing in the last year" {
   tab.click(share)
   expect dry_tags(tab) == [5, 6] and in_use(tab) == "10 of 11"
   expect warnings_of_death(tab).is_empty()
-  tab.click("Pass the year")
-  wait(1m)
+  pass_the_year(tab)
   expect tab.is_visible("The last evening") and text(tab, "#silver") == "92 silver"
 }
 
@@ -117,7 +113,7 @@ test "a tab that slept doesn't share out a garden that it hasn't shown" {
   var game = eight_palms()
   tab = open_game(game)
   game.play(:water(0, false))
-  tab.store(:unsent, "oasis", json.encode(game), is_heard: false)
+  store_unheard(tab, game)
   tab.click(share)
   expect dry_tags(tab) == [1]
 }

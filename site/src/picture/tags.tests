@@ -1,7 +1,7 @@
 import json
 import random
 import test_tabs { BoundingBox, css, open_blank_tab }
-import ../gestures { open_game, text }
+import ../gestures { open_game, reload_with, text }
 import ../rules/game { Game }
 import ../rules/gardens { Planted, garden_of, grown, plain, with_all_works }
 import ../rules/grove { plot_count }
@@ -85,8 +85,7 @@ test "from 360 pixels up, no tag or button is cut off or lies on another, in any
   tab.visit("/")
   var faults = Set<Text>()
   for game in crowded_gardens() {
-    tab.store(:unsent, "oasis", json.encode(game))
-    tab.reload()
+    reload_with(tab, json.encode(game))
     for (across, down) in windows {
       tab.resize(across, down)
       stage = tab.bounding_box(css(".stage"))

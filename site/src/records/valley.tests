@@ -1,9 +1,9 @@
-import json
-import test_tabs { BrowserTab, css, wait }
-import ../gestures { click_each, open_game, text }
-import ../old_saves { open_year_50 }
+import test_tabs { BrowserTab, css }
+import ../gestures { click_each, open_game, open_save, pass_the_year, store_unheard, text }
 import ../rules/game { Game }
-import ../rules/gardens { four_spares, full_valley, in_year, rich_garden, without_red_finger }
+import ../rules/gardens {
+  four_spares, full_valley, in_year, rich_garden, without_red_finger, year_50,
+}
 import ../rules/playing { idle_until }
 
 with test_tabs
@@ -141,8 +141,7 @@ test "an offshoot that has come home is offered to no other plot, until the orch
     tab.click("Plant plot 6")
     expect text(tab, "#year").starts_with("Year {year} ")
     expect tab.is_visible(send_red_finger) == (year == 23)
-    tab.click("Pass the year")
-    wait(1m)
+    pass_the_year(tab)
     if year == 21 { tab.click("Carry on as Idris") }
   }
 }
@@ -156,7 +155,7 @@ test "Undo sends an offshoot back to its orchard, and returns the silver" {
 }
 
 test "the gifts in a save from before orchards have offshoots to spare, and no well is dug" {
-  tab = open_year_50()
+  tab = open_save(year_50)
   click_each(tab, ["The valley", "Plant plot 3"])
   expect text(tab, "{village(1)} .room").ends_with("a well for 200 silver")
   expect outlooks(tab) == [
@@ -211,8 +210,7 @@ test "passing the year neither founds an orchard nor sends an offshoot home" {
   tab = open_valley(rich_garden())
   before = (tab.count(css(".palm")), text(tab, ".orchard"))
   expect tab.is_visible(advice) and tab.count(css(".spare")) == 2
-  tab.click("Pass the year")
-  wait(1m)
+  pass_the_year(tab)
   expect text(tab, "#year").starts_with("Year 41 ")
   expect (tab.count(css(".palm")), text(tab, ".orchard")) == before
 }
@@ -222,7 +220,7 @@ test "two tabs that reach for one spare offshoot get one palm between them" {
   tab = open_game(game)
   tab.click("Plant plot 6")
   game.play(:send_home(0, 4))
-  tab.store(:unsent, "oasis", json.encode(game), is_heard: false)
+  store_unheard(tab, game)
   tab.click(send_red_finger)
   expect text(tab, "#silver") == "140 silver"
   expect tab.is_visible("Red Finger, plot 5") and tab.is_visible("Plant plot 6")

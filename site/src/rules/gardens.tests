@@ -344,3 +344,15 @@ pub fn valley_game() -> Game {
 
   game
 }
+
+// --- Saves that earlier releases wrote ---
+
+// The last release that saved in `:local` wrote this, in week 2 of the spring of year 30.
+pub const year_30: Str = embed "../../../test/support/year-30.json"
+
+// The last release that couldn't share out the water wrote this, with a well dug, an offshoot come
+// home and four palms left dry.
+pub const year_31: Str = embed "../../../test/support/year-31.json"
+
+// The last release without orchards wrote this, in the winter of year 50.
+pub const year_50: Str = embed "../../../test/support/year-50.json"

@@ -34,6 +34,12 @@ pub fn make_rounds(edit game: Game) {
   while game.season == :spring { game.play(next_in_round(see(game))) }
 }
 
+// Tries a move, and gives the reason for its refusal, or else "done".
+pub fn outcome(edit game: Game, move: Move) -> Text {
+  game.play(move) catch refusal { return "{refusal}" }
+  "done"
+}
+
 // Any move at all, allowed or not, though most often one that suits the season.
 pub fn careless_move(game: Game, edit luck: Rng) -> Move {
   plot: Plot = luck.below(plot_count)

@@ -5,7 +5,7 @@ import ./game { Game, Move, Refusal }
 import ./gardens { full_valley, plain, rich_garden, with_silver, without_red_finger }
 import ./grove { GroveRefusal, Plot, plot_count }
 import ./legacy { lifework, renown, standings }
-import ./playing { idle_until, make_rounds, play_well_until }
+import ./playing { idle_until, make_rounds, outcome, play_well_until }
 import ./seen { see }
 
 test "each village wants just what its wish says" {
@@ -37,13 +37,8 @@ const hardy: Plot = 6
 
 fn expect_refused(game: Game, move: Move, reason: Refusal) {
   var tried = copy game
-  refusal = refusal_of(edit tried, move)
+  refusal = outcome(edit tried, move)
   expect (move, refusal) == (move, "{reason}") and tried == game
-}
-
-fn refusal_of(edit game: Game, move: Move) -> Text {
-  game.play(move) catch refusal { return "{refusal}" }
-  "none"
 }
 
 test "an orchard costs an offshoot and a well, and each well more than the last" {
@@ -115,7 +110,7 @@ test "an orchard has one offshoot to spare for six winters of every seven, and n
   var barren = List<Int>()
   for year in 2..=63 {
     var game = without_red_finger(year, 200)
-    if refusal_of(edit game, :send_home(0, 4)) != "none" { barren.push(year) }
+    if outcome(edit game, :send_home(0, 4)) != "done" { barren.push(year) }
     expect_refused(game, :send_home(0, 5), :none_to_spare)
   }
 
@@ -209,7 +204,7 @@ test "in a game that spreads its varieties, just the offshoots that a model has 
       can_come = model.winters_left > 0
         and game.grove.plots[plot] is none
         and game.silver >= 20 * model.variety.nature.sweetness
-      expect (refusal_of(edit game, :send_home(index, plot)) == "none") == can_come
+      expect (outcome(edit game, :send_home(index, plot)) == "done") == can_come
       if not can_come { continue }
       expect game.grove.plots[plot]?.known() == model.variety
       model.winters_left = 0
