@@ -51,11 +51,14 @@ test "the player is told that a save can't be read, until a move replaces it" {
   tab = open_tab("/")
   tend_by_hand(tab)
   expect tab.count(css("#unread")) == 0
-  reload_with(tab, (tab.stored(:local, "oasis") else "").first_bytes(500))
+  cut_short = Text(saved_text(tab).first_bytes(500))
+  expect cut_short.size == 500 and cut_short != saved_text(tab)
+  reload_with(tab, cut_short)
+  expect text(tab, "#year").starts_with("Year 1 ") and tab.is_visible("Winter planting")
   expect text(tab, "#unread")
     .starts_with("Your saved garden couldn’t be read, so another is shown.")
   tab.click("Begin spring")
-  expect tab.count(css("#unread")) == 0
+  expect tab.count(css("#unread")) == 0 and tab.stored(:unsent, "oasis.unread") == cut_short
 }
 
 test "wherever a save is cut or garbled, the page says so just if it can't be read" {
