@@ -1,7 +1,7 @@
 import test_tabs { BrowserTab, css }
 import ../gestures { click_each, open_game, text }
 import ../rules/game { Game }
-import ../rules/gardens { plain }
+import ../rules/gardens { Planted, garden_of, in_year, plain, with_names }
 import ../rules/playing { idle_until }
 
 with test_tabs
@@ -68,6 +68,27 @@ test "seedlings that flower together are shown one after the other" {
   expect text(tab, "dialog hgroup p") == "No. 7 · Wild stone" and tab.value("Name") != "First"
   tab.click("Leave it nameless")
   expect tab.is_visible("First, plot 1") and tab.is_visible("No. 7, plot 3")
+}
+
+test "a reload closes the dialog, and the palm's card can still name it" {
+  (sweetness, heading) =
+    each((5, "A female, as sweet as the best"), (3, "A female, but a plain one"))
+  garden = garden_of([
+    Planted { plot: 0, age: 20, nature: plain(:female, 5) },
+    Planted { plot: 1, age: 20, nature: plain(:male, 4) },
+    Planted { plot: 2, age: 7, nature: plain(:female, sweetness) },
+    Planted { plot: 3, age: 7, nature: plain(:male, 4) },
+  ])
+  tab = open_game(in_year(with_names(garden), 3))
+  tab.click("Begin spring")
+  expect text(tab, "dialog h2") == heading
+  tab.reload()
+  expect tab.count(css("dialog")) == 0 and text(tab, "#renown") == "9 renown"
+  expect text(tab, ".tag .title") == "Palm 1 | Palm 2 | No. 3 | No. 4"
+  click_each(tab, ["No. 4, plot 4", "Name it"])
+  expect text(tab, "dialog h2") == "A male, with only pollen to give"
+  tab.click("Give the name")
+  expect text(tab, "#renown") == "13 renown"
 }
 
 test "a verdict compares a variety with the best of its own sex" {

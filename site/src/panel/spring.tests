@@ -137,6 +137,14 @@ test "a pick outlasts a harvest that's taken back" {
   expect crosses_once_passed(tab) == ["♀7 × ♂1", "♀5 × ♂1", "♀3 × ♂7"]
 }
 
+test "a reload forgets the pouch that was chosen, and marks the sweetest" {
+  tab = with_two_pouches()
+  tab.click(poor_pouch)
+  expect text(tab, ".pouches [aria-pressed=true]") == poor_pouch
+  tab.reload()
+  expect text(tab, ".pouches [aria-pressed=true]") == "No. 2 ♂7 · 4 pinches"
+}
+
 test "a pick is only for its own spring" {
   tab = with_two_pouches()
   tab.click(poor_pouch)

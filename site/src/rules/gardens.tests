@@ -2,7 +2,7 @@
 // in the rules. Only the page counts them from 1.
 import random
 import ./book { Book }
-import ./calendar { Year }
+import ./calendar { Year, is_drought }
 import ./game { Game, Move, SavedStones, altered_game }
 import ./grove { Plot, grove_of, plot_count }
 import ./nature { Nature, Sex, Variety }
@@ -96,6 +96,16 @@ pub fn ended_with(game: Game, harvested: Int) -> Game {
   altered_game(game, date: (63, :ended, 4), earnings: earnings)
 }
 
+// The same game, with each nameless variety that has flowered named "Palm" and its number.
+pub fn with_names(game: Game) -> Game {
+  var named = copy game
+  for entry in game.book.entries.filter(it => it.variety is not none and it.name is none) {
+    named.play(:name(entry.number, "Palm {entry.number}"))
+  }
+
+  named
+}
+
 // The same game, with another palm of a variety that it knows in this plot.
 pub fn with_palm(game: Game, plot: Plot, palm: Palm) -> Game {
   var plots = copy game.grove.plots
@@ -137,6 +147,13 @@ pub fn with_other_luck(game: Game) -> Game {
   other
 }
 
+// The same game with luck that brings a drought in this year.
+pub fn with_drought_in(game: Game, year: Year) -> Game {
+  var seed = 1
+  while not is_drought(seed, year) { seed += 1 }
+  altered_game(game, seed: seed)
+}
+
 // --- Gardens for a card or a list ---
 
 // The winter of this year, with nothing but a female of this age in the first plot.
@@ -154,9 +171,7 @@ pub fn with_varieties(living: Int, lost: Int) -> Game {
 
   var book = copy game.book
   for number in living + 1..=living + lost { book.record_flowering(Variety { number, nature }) }
-  game = altered_game(game, book: book)
-  for number in 1..=living + lost { game.play(:name(number, "Palm {number}")) }
-  game
+  with_names(altered_game(game, book: book))
 }
 
 // A first winter with stones of this many crosses in store. Mother n has sweetness 1 + n % 7.
