@@ -11,7 +11,7 @@ import ./rules/gardens { disguised, with_other_luck }
 import ./rules/legacy { lifework, standings }
 import ./rules/nature { Nature }
 import ./rules/playing { careless_move, idle_until, make_rounds, outcome, play_well_until }
-import ./rules/rounds { has_climb_to_make, next_in_round }
+import ./rules/rounds { next_in_round }
 import ./rules/seen { see }
 import ./rules/valley { Village }
 import ./telling { tell_advice, tell_event }
@@ -36,7 +36,7 @@ fn all_that_is_told(game: Game) -> List<Text> {
     seen.news().map(event => tell_event(game.book, event)).join(" "),
     "{standings(seen)} {Gardener.all.map(gardener => lifework(seen, gardener))}",
     "{Village.all.map(village => seen.best_donor(village))} {game.seeds()}",
-    "{game.grove.water_need()} {game.flow()} {next_in_round(seen)} {has_climb_to_make(seen)}",
+    "{game.grove.water_need()} {game.flow()} {next_in_round(seen)}",
   ]
 }
 

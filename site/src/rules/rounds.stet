@@ -46,9 +46,3 @@ pub fn next_in_round(game: SeenGame, picked: Int? = none) -> Move {
     else dusting(game, picked, game.week + 1)
     else :end_week
 }
-
-// Whether there's a bloom that could be gathered or dusted this week.
-pub fn has_climb_to_make(game: SeenGame) -> Bool {
-  can_dust = next_pouch(game, none) is not none and not open_now(game, :female).is_empty()
-  game.climbs_left > 0 and (can_dust or not open_now(game, :male).is_empty())
-}

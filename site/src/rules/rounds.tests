@@ -7,7 +7,7 @@ import ./seen { see }
 test "the round gathers once, and reaches both females" {
   var game = Game(1), moves = List<Move>()
   game.play(:begin_spring)
-  expect not has_climb_to_make(see(game))
+  expect not see(game).palms().any(it => it.1.is_open)
   while game.season == :spring {
     moves.push(next_in_round(see(game)))
     game.play(next_in_round(see(game)))
