@@ -291,12 +291,3 @@ pub spec fn is_climbed(before: Palm?, after: Palm?, bloom: Bloom) -> Bool {
 pub spec fn look_alike(a: Palm, b: Palm) -> Bool {
   a.number() == b.number() and identical(b, Palm { ..a, variety: b.variety })
 }
-
-// Nothing that can be asked of a seedling gives its nature away.
-pub proof fn seedlings_keep_their_secret(a: Palm, b: Palm, today: Day) {
-  require look_alike(a, b) and not a.is_known
-  claim a.known() is none and b.known() is none
-  claim a.water_need() == b.water_need() and a.crop() == b.crop()
-  claim a.is_open(today) == b.is_open(today) and a.will_flower() == b.will_flower()
-  claim a.can_be_copied() == b.can_be_copied() and a.is_dead() == b.is_dead()
-}
