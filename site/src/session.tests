@@ -1,6 +1,9 @@
 import json
 import test_tabs { BrowserTab, becomes_true, css, open_tab, wait }
-import ./gestures { click_each, open_game, pass_the_year, reload_with, saved_game, saved_text, store_unheard, tend_by_hand, text }
+import ./gestures {
+  click_each, open_game, pass_the_year, reload_with, saved_game, saved_text, store_unheard,
+  tend_by_hand, text,
+}
 import ./rules/damage { damaged_but_read }
 import ./rules/game { Game }
 import ./rules/gardens { autumn_game, spring_game, valley_game, winter_game }

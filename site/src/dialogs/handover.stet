@@ -42,7 +42,7 @@ pub view Lifework(gardener: Gardener) {
         }
       </b>
       <small>
-        "Sowed {@work.stones_sown.with_noun("stone", "stones")}, gave away {@work.gifts.with_noun("offshoot", "offshoots")}, and harvested {@work.earnings.with_commas()} silver"
+        "Sowed {@work.stones_sown.with_noun("stone", "stones")}, gave away {@work.orchards_begun.with_noun("offshoot", "offshoots")}, and harvested {@work.earnings.with_commas()} silver"
       </small>
     </span>
   </div>

@@ -111,18 +111,18 @@ fn crosses_once_passed(tab: BrowserTab) -> List<Text> {
   stones.map(it => Text(it.cut_text(" ·").0)).sorted().reversed()
 }
 
-test "a passing year uses the pouch that was picked until it's empty, and then the sweetest" {
+test "a passing year uses the pouch that was chosen until it's empty, and then the sweetest" {
   tab = with_two_pouches()
   tab.click(poor_pouch)
   expect crosses_once_passed(tab) == ["♀7 × ♂1", "♀5 × ♂1", "♀3 × ♂7"]
   expect text(tab, "#silver") == "80 silver"
 }
 
-test "with no pouch picked, a passing year uses the sweetest" {
+test "with no pouch chosen, a passing year uses the sweetest" {
   expect crosses_once_passed(with_two_pouches()) == ["♀7 × ♂7", "♀5 × ♂7", "♀3 × ♂7"]
 }
 
-test "a pick doesn't pass to another father when Undo takes its pouch back" {
+test "a choice of pouch doesn't pass to another father when Undo takes its pouch back" {
   males = [7, 4, 1].map(sweetness => plain(:male, sweetness))
   tab = open_game(in_year(grown(males + [plain(:female, 7)]), 3))
   click_each(tab, ["Begin spring", "Next week", "Gather from plot 1", "Gather from plot 2"])
@@ -131,7 +131,7 @@ test "a pick doesn't pass to another father when Undo takes its pouch back" {
   expect crosses_once_passed(tab) == ["♀7 × ♂7"]
 }
 
-test "a pick outlasts a harvest that's taken back" {
+test "a choice of pouch outlasts a harvest that's taken back" {
   tab = with_two_pouches()
   click_each(tab, [poor_pouch, "Next week", "Next week", "Harvest", "Undo", "Undo", "Undo"])
   expect crosses_once_passed(tab) == ["♀7 × ♂1", "♀5 × ♂1", "♀3 × ♂7"]
@@ -145,7 +145,7 @@ test "a reload forgets the pouch that was chosen, and marks the sweetest" {
   expect text(tab, ".pouches [aria-pressed=true]") == "No. 2 ♂7 · 4 pinches"
 }
 
-test "a pick is only for its own spring" {
+test "a choice of pouch is only for its own spring" {
   tab = with_two_pouches()
   tab.click(poor_pouch)
   _ = crosses_once_passed(tab)
@@ -168,11 +168,11 @@ fn with_rival_males(edit luck: random.Rng) -> Game {
   in_year(with_all_works(grown(natures)), 3)
 }
 
-// If this step spent a pinch, it came from the picked father, or else from the sweetest in hand.
-fn expect_right_father(before: Game, after: Game, picked: Int?) {
+// If this step spent a pinch, it came from the chosen father, or else from the sweetest in hand.
+fn expect_right_father(before: Game, after: Game, chosen: Int?) {
   in_hand = before.pouches.filter(it => it.pinches > 0).map(it => it.pollen.father)
   right =
-    in_hand.first_where(it => it.number == picked) else in_hand.max_by(it => it.nature.sweetness)
+    in_hand.first_where(it => it.number == chosen) else in_hand.max_by(it => it.nature.sweetness)
   for (plot, palm) in after.grove.palms() {
     if palm.bloom is :pollinated(pollen, _)
         and before.grove.plots[plot]?.bloom is some(:flowering(_)) {
@@ -183,7 +183,7 @@ fn expect_right_father(before: Game, after: Game, picked: Int?) {
 
 test "whoever dusts, and whatever is undone, each female gets the father that's due" {
   set_time_limit(5m)
-  var luck = random.new(each(0..30)), picked: Int? = none
+  var luck = random.new(each(0..30)), chosen: Int? = none
   tab = open_game(with_rival_males(edit luck))
   click_each(tab, ["Begin spring", "Next week"])
   for _ in 0..luck.below(24) {
@@ -199,16 +199,16 @@ test "whoever dusts, and whatever is undone, each female gets the father that's 
     if not tab.is_visible(control) or tab.is_disabled(control) { continue }
     tab.click(control)
     after = saved_game(tab)
-    expect_right_father(before, after, picked)
-    if after == before { picked = after.pouches[place].pollen.father.number }
-    if after.pouches.all(it => it.pollen.father.number != picked) { picked = none }
+    expect_right_father(before, after, chosen)
+    if after == before { chosen = after.pouches[place].pollen.father.number }
+    if after.pouches.all(it => it.pollen.father.number != chosen) { chosen = none }
   }
 
   var before = saved_game(tab)
   tab.click("Pass the year")
   while before.season == :spring {
     after = saved_game(tab)
-    expect_right_father(before, after, picked)
+    expect_right_father(before, after, chosen)
     before = after
     wait(100ms)  // The gardener takes longer than this over each step.
   }

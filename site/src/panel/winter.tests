@@ -1,6 +1,6 @@
 import test_tabs { BrowserTab, css }
 import ../gestures { click_each, dry_tags, open_game, pass_the_year, store_unheard, text }
-import ../rules/gardens { eight_palms, four_dying, poor_and_thirsty, thirsty_with_an_elder }
+import ../rules/gardens { eight_palms, four_at_stake, poor_and_thirsty, thirsty_with_an_elder }
 
 with test_tabs
 
@@ -65,7 +65,7 @@ test "after a drought, sharing waters all that the spring allows, and mends no t
 }
 
 test "the advice tells what the sharing couldn't save" {
-  tab = open_game(four_dying())
+  tab = open_game(four_at_stake())
   tab.click(share)
   expect dry_tags(tab) == [1, 5]
   expect tab.texts(css(".advice .urgent")) == [

@@ -34,9 +34,9 @@ test "dry palms that could each be watered are counted, and a single one is name
 
 test "each dry palm that would die is named, and isn't counted with the others" {
   game = thirsty(eight_palms(channels: 10), [0, 1])
-  dying: List<Advice> = [:will_die_of_thirst(0), :will_die_of_thirst(1)]
-  expect about_dry(game, [0, 1, 2]) == dying + [Advice.could_be_watered(2)]
-  expect about_dry(game, [0, 1, 2, 3]) == dying + [Advice.several_could_be_watered(2)]
+  warnings: List<Advice> = [:will_die_of_thirst(0), :will_die_of_thirst(1)]
+  expect about_dry(game, [0, 1, 2]) == warnings + [Advice.could_be_watered(2)]
+  expect about_dry(game, [0, 1, 2, 3]) == warnings + [Advice.several_could_be_watered(2)]
 }
 
 test "a dry palm whose thirst can't kill it is counted with the others" {

@@ -118,7 +118,7 @@ pub type Game {
   claim every pub method { fruit.climbs_are_final(old self, self) }
   claim every pub method { fruit.silver_is_earned(old self, self) }
   claim every pub method { fruit.stones_are_picked(old self, self) }
-  claim every pub method { water.is_shared_fairly(old self, self) }
+  claim every pub method { water.is_settled_in_winter(old self, self) }
 
 // Saves keep the name from when a village had nothing but its gift.
 pub Game is Json { orchards as "gifts" }
@@ -244,7 +244,7 @@ pub fn Game.can_found(self, plot: Plot, village: Village) -> Bool {
     and not @orchards.any(orchard => orchard.village == village and orchard.variety == variety)
 }
 
-table is_in_season(move: Move, season: Season) -> Bool {
+table suits_season(move: Move, season: Season) -> Bool {
   :name(_, _)                            | _ => season != :ended
   :gather(_) or :dust(_, _) or :end_week | _ => season == :spring
   :end_year                              | _ => season == :autumn
@@ -258,7 +258,7 @@ pub fn Game.play(edit self, move: Move) {
   claim moves.leaves_the_rest(move, old self, self)
   claim if succeeds and move == :share_water { sluices.are_set_to(@grove.plots, old @sharing()) }
 
-  if not is_in_season(move, @season) { fail Refusal.wrong_season }
+  if not suits_season(move, @season) { fail Refusal.wrong_season }
   match move {
     :sow(plot, seed) => @sow(plot, seed)
     :transplant(from, to) => @grove.transplant(from, to)

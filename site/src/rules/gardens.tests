@@ -201,7 +201,7 @@ pub fn eight_palms(channels: Int = 0) -> Game {
 }
 
 // Four females that would die if left dry, and a male, in a drought that gives 6 shares.
-pub fn four_dying() -> Game {
+pub fn four_at_stake() -> Game {
   natures = [3, 6, 4, 5].map(sweetness => plain(:female, sweetness)) + [plain(:male, 7)]
   thirsty(in_drought(grown(natures)), [0, 1, 2, 3])
 }

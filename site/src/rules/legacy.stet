@@ -47,8 +47,9 @@ pub fn renown(game: SeenGame) -> Renown {
   }
 }
 
-// What one gardener did. `finest` is the sweetest female that first flowered in those years.
-pub data Lifework { stones_sown: Int, gifts: Int, earnings: Int, finest: Variety? }
+// What one gardener did. `orchards_begun` counts both the given and the founded, and `finest` is
+// the sweetest female that first flowered in those years.
+pub data Lifework { stones_sown: Int, orchards_begun: Int, earnings: Int, finest: Variety? }
 
 pub fn lifework(game: SeenGame, gardener: Gardener) -> Lifework {
   (first, last) = (gardener.first_year(), gardener.last_year())
@@ -60,7 +61,7 @@ pub fn lifework(game: SeenGame, gardener: Gardener) -> Lifework {
   harvests = game.earnings.size
   Lifework {
     stones_sown: game.book.entries.count(entry => first <= entry.sown <= last),
-    gifts: game.orchards.count(it => first <= it.year <= last),
+    orchards_begun: game.orchards.count(it => first <= it.year <= last),
     earnings: game.earnings[min(first - 1, harvests)..min(last, harvests)].sum(),
     finest: found.filter(it => it.nature.sex == :female).max_by(it => it.nature.sweetness),
   }

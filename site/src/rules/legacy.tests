@@ -56,7 +56,7 @@ test "the three lifetimes add up to the whole game" {
   play_well_until(edit game, 64)
   works = Gardener.all.map(gardener => lifework(see(game), gardener))
   expect works.sum(it => it.earnings) == game.earnings.sum()
-  expect works.sum(it => it.gifts) == game.orchards.size
+  expect works.sum(it => it.orchards_begun) == game.orchards.size
   expect works.sum(it => it.stones_sown) == game.grove.seedlings_sown - 5
   expect renown(see(game)).harvests == game.earnings.sum() / 100
 }

@@ -1,4 +1,4 @@
-// The life of one palm. The three rules of the brief are kept here, and a Palm's fields can only be
+// The life of one palm. The three rules of SPEC.md are kept here, and a Palm's fields can only be
 // written in this file. Where a new palm may come from is in laws/offshoots.stet.
 import json { Json }
 import ./calendar { Year, last_year }
@@ -21,7 +21,7 @@ pub data Day { year: Int, week: Week }
 // Other files can't build this, so all pollen has been gathered from a male in bloom.
 pub type Pollen { pub readonly father: Variety, pub readonly gathered: Day }
   claim @father.nature.sex == :male
-  claim is_in_season(@father.nature, @gathered.week)
+  claim is_bloom_week(@father.nature, @gathered.week)
 
 // A bloom is `pollinated` once pollen has been carried to it, and `spent` once a male's is
 // gathered.
@@ -54,13 +54,13 @@ pub type Palm {
     @variety.nature.sex == :female
       and pollen.gathered.year == dusted.year
       and pollen.gathered.week <= dusted.week
-      and is_in_season(@variety.nature, dusted.week)
+      and is_bloom_week(@variety.nature, dusted.week)
   }
 
 pub Palm is Json
 pub Pollen is Json
 
-pub fn is_in_season(nature: Nature, week: Week) -> Bool {
+pub fn is_bloom_week(nature: Nature, week: Week) -> Bool {
   nature.timing.opens <= week <= nature.timing.closes
 }
 
@@ -169,7 +169,7 @@ pub spec fn has_met_spring(before: Palm?, after: Palm?, year: Int) -> Bool {
 
 // Whether the bloom is open on this day, and nobody has climbed to it yet.
 pub fn Palm.is_open(self, today: Day) -> Bool {
-  @bloom == :flowering(today.year) and is_in_season(@variety.nature, today.week)
+  @bloom == :flowering(today.year) and is_bloom_week(@variety.nature, today.week)
 }
 
 pub fn Palm.gather(edit self, today: Day) -> Pollen? {

@@ -19,11 +19,11 @@ fn open_now(game: SeenGame, sex: Sex) -> List<(Plot, Nature)> {
   waiting(game, sex).filter(it => it.1.timing.opens <= game.week)
 }
 
-// The position of the pouch that the next female gets. It's the one that the player picked, for as
+// The position of the pouch that the next female gets. It's the one that the player chose, for as
 // long as that lasts, and otherwise the one with the sweetest father.
-pub fn next_pouch(game: SeenGame, picked: Int?) -> Int? {
+pub fn next_pouch(game: SeenGame, chosen_pouch: Int?) -> Int? {
   filled = List.filled_by(game.pouches.size, i => Int(i)).filter(i => game.pouches[i].pinches > 0)
-  filled.max_by(i => (i == picked, game.pouches[i].pollen.father.nature.sweetness))
+  filled.max_by(i => (i == chosen_pouch, game.pouches[i].pollen.father.nature.sweetness))
 }
 
 fn gathering(game: SeenGame) -> Move? {
@@ -33,16 +33,16 @@ fn gathering(game: SeenGame) -> Move? {
 }
 
 // Goes to the most valuable of the open females that close by this week.
-fn dusting(game: SeenGame, picked: Int?, closing_by: Int) -> Move? {
+fn dusting(game: SeenGame, chosen_pouch: Int?, closing_by: Int) -> Move? {
   females = open_now(game, :female).filter(it => it.1.timing.closes <= closing_by)
   (plot, _) = try females.max_by(it => it.1.bounty * basket_price(it.1.sweetness))
-  :dust(plot, try next_pouch(game, picked))
+  :dust(plot, try next_pouch(game, chosen_pouch))
 }
 
-pub fn next_in_round(game: SeenGame, picked: Int? = none) -> Move {
+pub fn next_in_round(game: SeenGame, chosen_pouch: Int? = none) -> Move {
   if game.climbs_left <= 0 { return :end_week }
-  dusting(game, picked, game.week)
+  dusting(game, chosen_pouch, game.week)
     else gathering(game)
-    else dusting(game, picked, game.week + 1)
+    else dusting(game, chosen_pouch, game.week + 1)
     else :end_week
 }

@@ -15,6 +15,13 @@ pub data Request {
   sweetness: Size = 0,
 }
 
+// The groups take their turns in this order. A palm is at stake if it needs water to live.
+table Group  | place: Int {
+  at_stake   | 1
+  best_males | 2
+  the_rest   | 3
+}
+
 pub fn requests_of(plots: [Palm?], year: Year) -> List<Request> {
   plots.map(plot => request_of(plot, year))
 }
@@ -71,17 +78,17 @@ fn in_turn(requests: [Request]) -> List<Plot> {
 pub fn turn(requests: [Request], plot: Plot) -> (Int, Int, Int) {
   proved require requests.size == plot_count
 
-  (group(requests, plot), -requests[plot].sweetness, plot)
+  (group(requests, plot).place, -requests[plot].sweetness, plot)
 }
 
-fn group(requests: [Request], plot: Plot) -> Int {
+fn group(requests: [Request], plot: Plot) -> Group {
   proved require requests.size == plot_count
 
-  if requests[plot].needs_water_to_live { return 1 }
+  if requests[plot].needs_water_to_live { return :at_stake }
   if requests[plot].would_give_pollen and better_males(requests, plot) < males_put_first {
-    2
+    :best_males
   } else {
-    3
+    :the_rest
   }
 }
 

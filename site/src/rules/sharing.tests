@@ -1,7 +1,7 @@
 import random
 import ./game { Game, Refusal }
 import ./gardens {
-  Planted, disguised, eight_palms, four_dying, garden_of, in_drought, offshoot_aged, plain,
+  Planted, disguised, eight_palms, four_at_stake, garden_of, in_drought, offshoot_aged, plain,
   random_garden, thirsty, with_channels, with_palm,
 }
 import ./nature { Nature }
@@ -43,7 +43,7 @@ test "a planted offshoot is one of the two males from the year that he'd first f
 }
 
 test "when not all that would die can be saved, the sweetest are" {
-  expect four_dying().flow() == 6 and dry_once_shared(four_dying()) == [0, 4]
+  expect four_at_stake().flow() == 6 and dry_once_shared(four_at_stake()) == [0, 4]
 }
 
 test "a hidden seedling comes last in its group, whatever it is" (hidden: Nature) {
@@ -66,7 +66,7 @@ test "the water is shared out only in winter, even in an empty garden" {
   expect game.play(:share_water) fails Refusal.wrong_season
 }
 
-// The sharing as the ticket tells it, from what the page is given.
+// The sharing as README.md tells it, from what the page is given.
 fn dry_in_model(game: SeenGame) -> List<Plot> {
   var best_first = List<(Plot, SeenPalm)>()
   for sweetness in reverse 1..=7 {
@@ -74,11 +74,11 @@ fn dry_in_model(game: SeenGame) -> List<Plot> {
   }
 
   best_first += game.palms().filter(it => it.1.variety is none)
-  dying = best_first.filter(it => it.1.thirst == 2 and it.1.age != 41 and game.year != 63)
+  at_stake = best_first.filter(it => it.1.thirst == 2 and it.1.age != 41 and game.year != 63)
   var males = best_first.filter(it => it.1.variety?.nature.sex == :male and it.1.years_to_go == 0)
   males.truncate(2)
   var left = game.flow, served = Set<Plot>(), dry = List<Plot>()
-  for (plot, palm) in dying + males + best_first {
+  for (plot, palm) in at_stake + males + best_first {
     if served.has(plot) { continue }
     served.add(plot)
     if palm.water_need <= left { left -= palm.water_need } else { dry.push(plot) }

@@ -55,7 +55,7 @@ test "an orchard costs an offshoot and a well, and each well more than the last"
     expect (game.silver, offshoots, gain, well_price(game.orchards)) == expected
   }
 
-  expect Gardener.all.map(it => lifework(see(game), it).gifts) == [0, 4, 0]
+  expect Gardener.all.map(it => lifework(see(game), it).orchards_begun) == [0, 4, 0]
 }
 
 test "an orchard grows and casts shade from its own year" {
@@ -178,7 +178,7 @@ test "the valley is full with 21 orchards, whose 14 wells cost from 200 to 1,500
   expect game.silver == 20_000 + 1270 - 14 * (200 + 1500) / 2
 }
 
-// An orchard as the ticket tells it, followed a winter at a time.
+// An orchard as README.md tells it, followed a winter at a time.
 data Model { variety: Variety, age: Int = 0, winters_left: Int = 0 }
 
 fn Model.grow(edit self) {

@@ -12,7 +12,7 @@ pub spec fn is_shared_out(before: Game, after: Game) -> Bool {
   moves_only_sluices(before, after)
     and goes_round(after)
     and wastes_none(after.grove.plots, shares_given(before))
-    and saves_the_dying_first(after.grove.plots, before.year, shares_given(before))
+    and puts_those_at_stake_first(after.grove.plots, before.year, shares_given(before))
     and follows_the_order(after.grove.plots, before.year, shares_given(before))
 }
 
@@ -40,14 +40,14 @@ spec fn wastes_none(plots: [Palm?], flow: Int) -> Bool {
 }
 
 // No palm dies of thirst for the sake of palms that could have done without, or that fall anyway.
-spec fn saves_the_dying_first(plots: [Palm?], year: Year, flow: Int) -> Bool {
+spec fn puts_those_at_stake_first(plots: [Palm?], year: Year, flow: Int) -> Bool {
   opaque
 
   require plots.size == plot_count
 
   every plot in 0..plot_count {
     if is_at_stake(plots[plot], year) and plots[plot] is some(palm) and not palm.is_watered {
-      shares_needed(palm) > flow - drunk_by_the_dying(plots, year)
+      shares_needed(palm) > flow - drunk_by_those_at_stake(plots, year)
     }
   }
 }
@@ -65,12 +65,13 @@ spec fn follows_the_order(plots: [Palm?], year: Year, flow: Int) -> Bool {
   }
 }
 
-// This goes by what the year's end is proved to do, which in the last year is nothing.
+// A palm is at stake if only water would keep it alive. This goes by what the year's end is proved
+// to do, which in the last year is nothing.
 spec fn is_at_stake(plot: Palm?, year: Year) -> Bool {
   year != 63 and plot is some(palm) and palm.lives_only_if_watered()
 }
 
-spec fn drunk_by_the_dying(plots: [Palm?], year: Year) -> Int {
+spec fn drunk_by_those_at_stake(plots: [Palm?], year: Year) -> Int {
   require plots.size == plot_count
 
   range_list(0, plot_count)
@@ -154,7 +155,7 @@ pub proof fn turns_keep_the_laws(
   claim plots.sum(shares_drunk) == taken(requests, is_watered)
   claim follows_the_order(plots, year, flow)
   claim wastes_none(plots, flow)
-  claim saves_the_dying_first(plots, year, flow)
+  claim puts_those_at_stake_first(plots, year, flow)
 
   prove every plot in 0..plot_count {
     given(requests, is_watered, plot) == shares_drunk(plots[plot])
@@ -167,12 +168,12 @@ pub proof fn turns_keep_the_laws(
     takings_agree(plots, year, requests, is_watered, plot)
   }
 
-  // A dry palm didn't fit at its turn, and later turns only leave less. Just the dying go before
-  // a palm that would die.
+  // A dry palm didn't fit at its turn, and later turns only leave less. Only palms at stake go
+  // before one that is.
   prove every plot in 0..plot_count {
     drunk_before(plots, year, plot) <= plots.sum(shares_drunk)
       and if is_at_stake(plots[plot], year) {
-        drunk_before(plots, year, plot) <= drunk_by_the_dying(plots, year)
+        drunk_before(plots, year, plot) <= drunk_by_those_at_stake(plots, year)
       }
   }
 }

@@ -3,9 +3,9 @@ import ../game { Game }
 import ../grove { plot_count }
 import ../palm { Palm }
 
-// The water is shared out in winter, and only the turn of the year makes a palm thirsty or mends
-// it.
-pub spec fn is_shared_fairly(before: Game, after: Game) -> Bool {
+// Which palms are watered changes only in winter, and spring waits until there's enough for them.
+// Only the turn of the year makes a palm thirsty or mends it.
+pub spec fn is_settled_in_winter(before: Game, after: Game) -> Bool {
   (if before.season == :winter and after.season != :winter { goes_round(before) })
     and every plot in 0..plot_count {
       if before.grove.plots[plot] is some(was) and after.grove.plots[plot] is some(now) {
