@@ -62,19 +62,13 @@ pub fn flowering_outlook(palm: SeenPalm) -> Text {
 }
 
 pub fn offshoot_outlook(palm: SeenPalm, season: Season) -> Text {
-  if palm.offshoots == 0 {
-    return if palm.can_be_copied_in_time {
-      "None just now, more to come"
-    } else {
-      "None, and no more will come"
-    }
-  }
-
-  match palm.winters_to_cut {
-    0 => "{palm.offshoots}, but it’s too late to take any"
-    1 if season == :winter => "{palm.offshoots} ready, this is the last winter"
-    1 => "{palm.offshoots} ready, next winter is the last"
-    winters => "{palm.offshoots} ready, {winters} winters left"
+  match palm.copying_by_the_end {
+    :ready(1) if season == :winter => "{palm.offshoots} ready, this is the last winter"
+    :ready(1) => "{palm.offshoots} ready, next winter is the last"
+    :ready(winters) => "{palm.offshoots} ready, {winters} winters left"
+    :to_come => "None just now, more to come"
+    :no_more if palm.offshoots > 0 => "{palm.offshoots}, but it’s too late to take any"
+    :no_more => "None, and no more will come"
   }
 }
 

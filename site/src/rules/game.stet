@@ -17,7 +17,7 @@ import ./laws/secrecy
 import ./laws/sluices
 import ./laws/water
 import ./nature { Week, bloom_weeks }
-import ./palm { Day, Palm, Pollen, end_of_youth, has_aged }
+import ./palm { Day, Palm, Pollen, end_of_youth, has_aged, last_offshoot_age }
 import ./seeds { Cross, Seed }
 import ./sharing { requests_of, share_out }
 import ./valley { Orchard, Village, orchards_a_village, well_price }

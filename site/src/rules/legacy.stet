@@ -18,12 +18,12 @@ pub fn standing(game: SeenGame, variety: Variety) -> Standing {
     variety,
     in_garden: palms.size,
     in_valley,
-    fate: fate(in_valley > 0, palms.any(palm => palm.can_be_copied), palms.size > 0),
+    fate: fate(in_valley > 0, palms.any(palm => palm.can_ever_be_copied), palms.size > 0),
     shade: if game.book.is_named(variety.number) { shading * variety.nature.sweetness } else { 0 },
   }
 }
 
-table fate(is_in_valley: Bool, can_be_copied: Bool, is_in_garden: Bool) -> Fate {
+table fate(is_in_valley: Bool, can_ever_be_copied: Bool, is_in_garden: Bool) -> Fate {
   true | _    | _    => :spreading
   _    | true | _    => :thriving
   _    | _    | true => :fading

@@ -101,14 +101,17 @@ pub fn Palm.needs_water_to_live(self, year: Year) -> Bool {
   @thirst >= deadly_thirst - 1 and not @is_dying_of_age() and year < last_year
 }
 
-// Whether it has an offshoot this winter, or would sprout one in time if it were watered every
-// year. In other seasons, ask `Game.can_copy`.
-pub fn Palm.can_be_copied(self) -> Bool { @has_offshoot_by(last_offshoot_age) }
-
-// The same, counting only the winters up to the one in which it's this old.
+// Whether it has an offshoot this winter, or would have one by the winter in which it's this old,
+// if it were watered every year. The page's questions about this are in game/copying.stet.
 pub fn Palm.has_offshoot_by(self, age: Int) -> Bool {
+  if @offshoots > 0 { return true }
+
+  // It sprouts as it comes to an even age (see `will_sprout`), so this is its last chance by then.
   last_sprouting = min(age - age % 2, last_offshoot_age)
-  @offshoots > 0 or (@offshoots_cut < offshoot_limit and @age < last_sprouting - @years_to_go)
+
+  // That chance must be still to come, and the palm must have flowered before it, which takes
+  // `years_to_go` more years. No palm flowers before it's seven, so it won't be too young by then.
+  @offshoots_cut < offshoot_limit and @age < last_sprouting - @years_to_go
 }
 
 // A grown female needs a second share to fill her fruit, unless she's hardy.

@@ -71,7 +71,7 @@ test "a palm can be copied just when watering it would give an offshoot" (is_wat
       sprouted = sprouted or future.offshoots > 0
     }
 
-    expect palm.can_be_copied() == sprouted
+    expect palm.has_offshoot_by(last_offshoot_age) == sprouted
   }
 }
 

@@ -4,7 +4,7 @@
 import ./book { Book }
 import ./calendar { Year, last_year }
 import ./chronicle { Event, Happening }
-import ./game { Game, Pouch, Season }
+import ./game { Copying, Game, Pouch, Season }
 import ./grove { Plot, plot_count }
 import ./harvest { Picking }
 import ./nature { Nature, Variety, Week }
@@ -31,10 +31,10 @@ pub data SeenPalm {
   is_open: Bool,
   crop: Int,
   offshoots: Int,
-  // A variety's fate looks past the game's end, so this does too. The next two stop there.
-  can_be_copied: Bool,
-  can_be_copied_in_time: Bool,
-  winters_to_cut: Int,
+  // The first is for the palm's card, and the second for its variety's fate (see
+  // game/copying.stet).
+  copying_by_the_end: Copying,
+  can_ever_be_copied: Bool,
   // The villages that would take one as their gift, and those that would if it came with a well.
   wanted_by: List<Village>,
   has_room_in: List<Village>,
@@ -107,9 +107,8 @@ pub fn see_plot(game: Game, plot: Plot) -> SeenPalm? {
     is_open: palm.is_open(game.today()),
     crop: palm.crop(),
     offshoots: palm.offshoots,
-    can_be_copied: game.can_copy(palm),
-    can_be_copied_in_time: game.can_copy_in_time(palm),
-    winters_to_cut: game.winters_to_cut(palm),
+    copying_by_the_end: game.copying_by_the_end(palm),
+    can_ever_be_copied: game.can_ever_be_copied(palm),
     wanted_by: Village.all.filter(village => game.can_give(plot, village)),
     has_room_in: Village.all.filter(village => game.can_found(plot, village)),
   }

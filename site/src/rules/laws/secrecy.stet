@@ -78,8 +78,8 @@ proof fn plots_are_seen_alike(a: Game, b: Game, plot: Plot) {
   prove see_plot(a, plot)?.wanted_by == see_plot(b, plot)?.wanted_by
   prove every village in Village.all { a.can_found(plot, village) == b.can_found(plot, village) }
   prove see_plot(a, plot)?.has_room_in == see_plot(b, plot)?.has_room_in
-  prove see_plot(a, plot)?.can_be_copied == see_plot(b, plot)?.can_be_copied
-  prove see_plot(a, plot)?.winters_to_cut == see_plot(b, plot)?.winters_to_cut
+  prove see_plot(a, plot)?.can_ever_be_copied == see_plot(b, plot)?.can_ever_be_copied
+  prove see_plot(a, plot)?.copying_by_the_end == see_plot(b, plot)?.copying_by_the_end
 }
 
 proof fn needs_are_alike(a: Grove, b: Grove) {
