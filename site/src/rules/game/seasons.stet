@@ -56,12 +56,13 @@ fn Game.harvest(edit self) {
   claim @pickings == pick(@grove)
   claim never panics
 
+  proof fruit.silver_has_room(self)
   @pickings = pick(@grove)
-  prove @earnings.sum() <= 63 * 924
-  prove @orchards.sum(orchard => orchard.reward()) <= 400 * @orchards.size
-  prove every picking in @pickings { 0 <= picking.silver() <= 66 }
+
+  // Each of a Game's earnings has to be within what a garden can bear (see `fruit.earnings_fit`).
+  prove every picking in @pickings { 0 <= picking.silver() <= fruit.best_crop }
   income = @pickings.sum(picking => picking.silver())
-  prove 0 <= income <= 924
+  prove 0 <= income <= fruit.best_harvest
   @silver += income
   @earnings.push(income)
   @stones = with_stones_of(@pickings, @stones, @year)

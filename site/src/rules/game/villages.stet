@@ -38,12 +38,9 @@ fn Game.give(edit self, plot: Plot, village: Village) {
   }
 
   if not @can_give(plot, village) { fail Refusal.not_wanted }
-  variety = @grove.cut_offshoot(plot).known() else panic("an offshoot is always known")
-  @orchards.push(Orchard { village, variety, year: @year })
-  prove @earnings.sum() <= 63 * 924
-  prove (old @orchards).sum(orchard => orchard.reward()) <= 400 * (old @orchards).size
+  proof fruit.silver_has_room(self)
+  @begin_orchard(plot, village, is_gift: true)
   @silver += village.reward
-  @record(:gave(variety.number, village))
 }
 
 fn Game.found(edit self, plot: Plot, village: Village) {
@@ -52,10 +49,17 @@ fn Game.found(edit self, plot: Plot, village: Village) {
   if not @can_found(plot, village) { fail Refusal.not_wanted }
   price = well_price(@orchards)
   if @silver < price { fail Refusal.too_little_silver }
-  variety = @grove.cut_offshoot(plot).known() else panic("an offshoot is always known")
-  @orchards.push(Orchard { village, variety, year: @year, is_gift: false })
+  @begin_orchard(plot, village, is_gift: false)
   @silver -= price
-  @record(:founded(variety.number, village))
+}
+
+fn Game.begin_orchard(edit self, plot: Plot, village: Village, is_gift: Bool) {
+  proved require @season == :winter
+  proved require if is_gift { @can_give(plot, village) } else { @can_found(plot, village) }
+
+  variety = @grove.cut_offshoot(plot).known() else panic("an offshoot is always known")
+  @orchards.push(Orchard { village, variety, year: @year, is_gift })
+  @record(if is_gift { :gave(variety.number, village) } else { :founded(variety.number, village) })
 }
 
 fn Game.send_home(edit self, index: Int, plot: Plot) {

@@ -87,10 +87,23 @@ pub spec fn climbs_are_final(before: Game, after: Game) -> Bool {
   }
 }
 
-// There's a figure for each harvest, and no garden can earn more than 14 × 6 baskets at 11 silver.
+// The most silver that anything brings. A palm fills 6 baskets at most, at 11 silver each, a garden
+// has 14 palms, and no village pays more than Seven Domes.
+pub const best_crop = 6 * 11
+pub const best_harvest = 14 * best_crop
+const best_reward = 400
+
+// There's a figure for each harvest, and none is more than a garden can earn.
 pub spec fn earnings_fit(earnings: [Int], year: Int, season: Season) -> Bool {
   earnings.size == (if season is :autumn | :ended { year } else { year - 1 })
-    and every income in earnings { 0 <= income <= 14 * 6 * 11 }
+    and every income in earnings { 0 <= income <= best_harvest }
+}
+
+// No move may panic, so those that add silver have to show that the sum can't overflow. A Game has
+// no more silver than its harvests and gifts have brought, and this bounds both of those.
+pub proof fn silver_has_room(game: Game) {
+  claim game.earnings.sum() <= 63 * best_harvest
+  claim game.orchards.sum(orchard => orchard.reward()) <= best_reward * game.orchards.size
 }
 
 // The harvest is sold once, as spring ends. Nothing else brings silver but a village's reward.
