@@ -1,10 +1,10 @@
 // What can be planted in an empty plot.
 import ../rules/grove { Plot }
-import ../rules/nature { Nature }
 import ../rules/palm { offshoot_head_start, years_to_flower }
 import ../session
 import ../traits { Emblem }
 import ../words
+import ./choice { Choice }
 
 const crosses_at_first = 5
 
@@ -29,9 +29,10 @@ pub view Planting(plot: Plot) {
         title={@game.book.title(variety.number)}
         detail={words.summary(variety.nature)}
         aside="{parent.offshoots} left"
-        nature={variety.nature}
         on.choose={session.play(:transplant(from, plot))}
-      />
+      >
+        <Emblem nature={variety.nature}/>
+      </Choice>
     }
     for (i, orchard) in @spares key i {
       title = @game.book.title(orchard.variety.number)
@@ -40,10 +41,11 @@ pub view Planting(plot: Plot) {
         title="{title}, from {orchard.village.title}"
         detail={words.summary(orchard.variety.nature)}
         aside="{orchard.spare_price()} silver"
-        nature={orchard.variety.nature}
         is_disabled={orchard.spare_price() > @game.silver}
         on.choose={session.play(:send_home(i, plot))}
-      />
+      >
+        <Emblem nature={orchard.variety.nature}/>
+      </Choice>
     }
   </ul>
   <h3>"Sow a stone" <small>"A gamble, in {years_to_flower} years"</small></h3>
@@ -58,7 +60,9 @@ pub view Planting(plot: Plot) {
         aside={if seed.price() > 0 { "{seed.price()} silver" } else { "" }}
         is_disabled={seed.price() > @game.silver}
         on.choose={session.play(:sow(plot, seed))}
-      />
+      >
+        <Emblem nature={none}/>
+      </Choice>
     }
   </ul>
   if @other_crosses > 0 {
@@ -75,28 +79,4 @@ pub view Planting(plot: Plot) {
     </button>
   }
   <p class="hint">"Half of all stones turn out male. Each harvest leaves stones of its own."</p>
-}
-
-view Choice(
-  label: Str,
-  title: Str,
-  detail: Str,
-  aside: Str,
-  nature: Nature? = none,
-  is_disabled: Bool = false,
-  on.choose,
-) {
-  <li>
-    <button
-      class="plain choice"
-      aria-label={label}
-      aria-description={detail}
-      disabled={is_disabled}
-      on.click={on.choose()}
-    >
-      <Emblem nature={nature}/>
-      <span><b>{title}</b><small>{detail}</small></span>
-      <small class="aside">{aside}</small>
-    </button>
-  </li>
 }

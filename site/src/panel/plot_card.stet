@@ -7,6 +7,7 @@ import ../rules/valley { well_price }
 import ../session
 import ../traits { Emblem, Traits }
 import ../words
+import ./choice { Choice }
 import ./planting { Planting }
 
 pub view PlotCard(plot: Plot) {
@@ -108,19 +109,16 @@ view Founding(plot: Plot, palm: SeenPalm) {
   <h3>"Found an orchard" <small>"For an offshoot and a well"</small></h3>
   <ul class="choices founding">
     for village in palm.has_room_in {
-      <li>
-        <button
-          class="plain choice"
-          aria-label="Found an orchard at {village.title}"
-          aria-description={@price}
-          disabled={not session.game.can_pay_for_well()}
-          on.click={session.play(:found(plot, village))}
-        >
-          <Icon name={icons.tree_palm}/>
-          <span><b>"At {village.title}"</b></span>
-          <small class="aside">{@price}</small>
-        </button>
-      </li>
+      <Choice
+        label="Found an orchard at {village.title}"
+        title="At {village.title}"
+        description={@price}
+        aside={@price}
+        is_disabled={not session.game.can_pay_for_well()}
+        on.choose={session.play(:found(plot, village))}
+      >
+        <Icon name={icons.tree_palm}/>
+      </Choice>
     }
   </ul>
 }

@@ -2,6 +2,7 @@
 import icons { Icon }
 import ../rules/works { Work }
 import ../session
+import ./choice { Choice }
 
 pub view WaterGauge() {
   live need = session.game.water_need
@@ -35,19 +36,17 @@ pub view Improvements() {
     for work in Work.all {
       price = session.game.works.price(work) else continue
       (title, detail) = offer(work)
-      <li>
-        <button
-          class="plain choice"
-          aria-label={title}
-          aria-description="{detail}. {price} silver"
-          disabled={price > session.game.silver}
-          on.click={session.play(:build(work))}
-        >
-          <Icon name={if work == :channel { icons.shovel } else { icons.waves_ladder }}/>
-          <span><b>{title}</b><small>{detail}</small></span>
-          <small class="aside">"{price} silver"</small>
-        </button>
-      </li>
+      <Choice
+        label={title}
+        title={title}
+        detail={detail}
+        description="{detail}. {price} silver"
+        aside="{price} silver"
+        is_disabled={price > session.game.silver}
+        on.choose={session.play(:build(work))}
+      >
+        <Icon name={if work == :channel { icons.shovel } else { icons.waves_ladder }}/>
+      </Choice>
     }
   </ul>
 }
