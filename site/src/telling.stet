@@ -4,7 +4,7 @@ import ./rules/book { Book }
 import ./rules/chronicle { Event }
 import ./rules/grove { Plot }
 import ./rules/seen { SeenGame }
-import ./rules/valley { well_price }
+import ./words
 
 pub fn tell_event(book: Book, event: Event) -> Text {
   match event {
@@ -49,7 +49,7 @@ pub fn tell_advice(game: SeenGame, advice: Advice) -> Text {
     :could_give(plot, village) => "{village.title} would give {village.reward} silver for an offshoot of {title_at(game, plot)}."
     :begins_to_ask(village) =>
       "Word comes from {village.title}, which hopes for an offshoot of {village.wish}."
-    :could_found(plot) => "An offshoot of {title_at(game, plot)} could found an orchard, with a well for {well_price(game.orchards).with_commas()} silver."
+    :could_found(plot) => "An offshoot of {title_at(game, plot)} could found an orchard, with a well for {words.well_price_words(game.orchards)}."
     :room_to_plant => "There’s water to spare. Choose an empty plot, and plant it."
   }
 }

@@ -6,12 +6,15 @@ import ./rules/nature { Nature, Sex, Timing }
 import ./rules/palm { lifespan }
 import ./rules/seeds { Seed }
 import ./rules/seen { SeenPalm }
-import ./rules/valley { Orchard }
+import ./rules/valley { Orchard, well_price }
 
-pub table sex_sign(sex: Sex) -> Str {
+table sex_sign(sex: Sex) -> Str {
   :female => "♀"
   :male   => "♂"
 }
+
+// The short label for a variety, such as "♀5".
+pub fn sex_and_sweetness(nature: Nature) -> Text { "{sex_sign(nature.sex)}{nature.sweetness}" }
 
 pub table timing_word(timing: Timing) -> Str {
   :early  => "Early"
@@ -45,7 +48,7 @@ pub fn origin(book: Book, number: Int) -> Text {
 pub fn seed_promise(seed: Seed) -> Text {
   (least, most) = seed.sweetness_range()
   parents = if seed is :bred(cross) {
-    "♀{cross.mother.nature.sweetness} × ♂{cross.father.nature.sweetness} · "
+    "{sex_and_sweetness(cross.mother.nature)} × {sex_and_sweetness(cross.father.nature)} · "
   } else {
     ""
   }
@@ -78,6 +81,10 @@ pub fn spare_outlook(orchard: Orchard, year: Year, season: Season) -> Text {
     :next_in(next) => "Its next offshoot comes in year {next}"
     :no_more => "No more offshoots to spare"
   }
+}
+
+pub fn well_price_words(orchards: [Orchard]) -> Text {
+  "{well_price(orchards).with_commas()} silver"
 }
 
 pub fn age_words(palm: SeenPalm) -> Text {

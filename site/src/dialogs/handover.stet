@@ -4,6 +4,7 @@ import ../rules/calendar { Gardener }
 import ../rules/legacy { lifework }
 import ../session
 import ../traits { Emblem }
+import ../words
 
 pub view Handover(leaving: Gardener) {
   live heir = Gardener.all[Int(leaving) + 1]
@@ -36,7 +37,7 @@ pub view Lifework(gardener: Gardener) {
     <span>
       <b>
         if @work.finest is some(finest) {
-          "{gardener.title} found {session.game.book.title(finest.number)} ♀{finest.nature.sweetness}"
+          "{gardener.title} found {session.game.book.title(finest.number)} {words.sex_and_sweetness(finest.nature)}"
         } else {
           "{gardener.title} found no new date"
         }

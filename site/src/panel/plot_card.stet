@@ -3,7 +3,6 @@ import icons { Icon }
 import ../rules/grove { Plot }
 import ../rules/palm { deadly_thirst }
 import ../rules/seen { SeenPalm }
-import ../rules/valley { well_price }
 import ../session
 import ../traits { Emblem, Traits }
 import ../words
@@ -103,7 +102,7 @@ view Care(plot: Plot, palm: SeenPalm) {
 }
 
 view Founding(plot: Plot, palm: SeenPalm) {
-  live price = "{well_price(session.game.orchards).with_commas()} silver"
+  live price = words.well_price_words(session.game.orchards)
 
   if palm.has_room_in.is_empty() { return }
   <h3>"Found an orchard" <small>"For an offshoot and a well"</small></h3>

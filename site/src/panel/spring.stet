@@ -46,7 +46,7 @@ view Pouches() {
         disabled={pouch.pinches == 0}
         on.click={session.choose_pouch(i)}
       >
-        "{session.game.book.title(father.number)} ♂{father.nature.sweetness} · {pouch.pinches.with_noun("pinch", "pinches")}"
+        "{session.game.book.title(father.number)} {words.sex_and_sweetness(father.nature)} · {pouch.pinches.with_noun("pinch", "pinches")}"
       </button>
     }
   </div>
@@ -58,7 +58,7 @@ view BloomRow(plot: Plot, palm: SeenPalm, nature: Nature) {
   <li class={nature.sex.name} class.done={palm.bloom is not :flowering(_)}>
     <button class="plain" aria-pressed={session.selected == plot} on.click={session.select(plot)}>
       <span class="who">
-        <b>"{words.sex_sign(nature.sex)}{nature.sweetness} "</b>
+        <b>"{words.sex_and_sweetness(nature)} "</b>
         {session.game.book.title(palm.number)}
       </span>
       <span

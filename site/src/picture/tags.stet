@@ -71,9 +71,7 @@ view PalmTag(plot: Plot, palm: SeenPalm) {
     >
       <span class="title">{@title}</span>
       if palm.variety is some(variety) {
-        <b class={variety.nature.sex.name}>
-          "{words.sex_sign(variety.nature.sex)}{variety.nature.sweetness}"
-        </b>
+        <b class={variety.nature.sex.name}>{words.sex_and_sweetness(variety.nature)}</b>
       } else {
         <b>"?"</b>
       }

@@ -1,6 +1,6 @@
 // The seven villages: what each hopes for, and the orchards that it has.
 import icons { Icon }
-import ../rules/valley { Orchard, Village, orchards_a_village, well_price }
+import ../rules/valley { Orchard, Village, orchards_a_village }
 import ../session
 import ../traits { Emblem }
 import ../words
@@ -79,7 +79,7 @@ view Wish(village: Village) {
 
 view Room(village: Village, left: Int) {
   live game = session.game
-  live price = "{well_price(@game.orchards).with_commas()} silver"
+  live price = words.well_price_words(@game.orchards)
   live founders = @game.founders().filter(it => it.1.has_room_in.has(village))
 
   <div class="line room">
@@ -102,7 +102,7 @@ view Room(village: Village, left: Int) {
         disabled={not @game.can_pay_for_well()}
         on.click={session.play(:found(plot, village))}
       >
-        "Plant {title} {words.sex_sign(variety.nature.sex)}{variety.nature.sweetness} here"
+        "Plant {title} {words.sex_and_sweetness(variety.nature)} here"
         <small>"From plot {plot + 1} · {@price}"</small>
       </button>
     }
