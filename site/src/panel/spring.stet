@@ -24,8 +24,8 @@ pub view Blooms() {
     <h3>"In bloom" <small>"Weeks 1 to {bloom_weeks}"</small></h3>
     if @blooms.is_empty() { <p class="hint">"Nothing flowers this spring."</p> }
     <ul class="blooms">
-      for (plot, palm, nature) in @blooms key plot {
-        <BloomRow plot={plot} palm={palm} nature={nature}/>
+      for it in @blooms key it.plot {
+        <BloomRow plot={it.plot} palm={it.palm} nature={it.nature}/>
       }
     </ul>
   </section>

@@ -2,7 +2,7 @@
 import icons { Icon }
 import ../rules/grove { Plot, plot_count }
 import ../rules/palm { years_to_flower }
-import ../rules/seen { SeenPalm }
+import ../rules/seen { KnownPalm, SeenPalm }
 import ../session
 import ../words
 import ./layout { Spot, crown_of, height, spot_of, width }
@@ -37,7 +37,7 @@ pub view ClimbButtons() {
   live game = session.game
 
   if @game.season != :spring { return }
-  for (plot, palm, nature) in @game.in_bloom() key plot {
+  for KnownPalm { plot, palm, nature } in @game.in_bloom() key plot {
     if not palm.is_open { continue }
     is_male = nature.sex == :male
     crown = crown_of(plot, palm)

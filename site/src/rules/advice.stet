@@ -1,8 +1,7 @@
 // What a gardener would point out in winter. It goes only by what the player can see.
 import ./grove { Plot }
-import ./nature { Nature, Sex }
 import ./palm { end_of_youth }
-import ./seen { SeenGame, SeenPalm }
+import ./seen { SeenGame }
 import ./valley { Village }
 
 pub type Advice =
@@ -56,21 +55,15 @@ fn about_water(game: SeenGame) -> List<Advice> {
   advice
 }
 
-fn known(game: SeenGame, sex: Sex) -> List<(Plot, SeenPalm, Nature)> {
-  palms = game.palms().filter_map(((plot, palm)) => (plot, palm, (try palm.variety).nature))
-  palms.filter(it => it.2.sex == sex)
-}
-
 fn about_pollen(game: SeenGame) -> List<Advice> {
-  males = known(game, :male)
-  females = known(game, :female).filter(it => it.1.will_flower)
-  first_pollen = males.filter(it => it.1.will_flower).map(it => it.2.timing.opens).min() else {
-    return if females.is_empty() { [] } else { [:no_male] }
-  }
-
-  var advice =
-    females.filter(it => it.2.timing.closes < first_pollen).map(it => Advice.closes_too_early(it.0))
-  if males.all(it => it.1.is_old) { advice.push(:males_are_failing) }
+  known = game.known_palms()
+  males = known.filter(it => it.nature.sex == :male)
+  females = known.filter(it => it.nature.sex == :female and it.palm.will_flower)
+  openings = males.filter(it => it.palm.will_flower).map(it => it.nature.timing.opens)
+  first_pollen = openings.min() else return if females.is_empty() { [] } else { [:no_male] }
+  too_early = females.filter(it => it.nature.timing.closes < first_pollen)
+  var advice = too_early.map(it => Advice.closes_too_early(it.plot))
+  if males.all(it => it.palm.is_old) { advice.push(:males_are_failing) }
   advice
 }
 

@@ -124,11 +124,24 @@ pub fn SeenGame.palms(self) -> List<(Plot, SeenPalm)> {
   palms
 }
 
+pub data KnownPalm { plot: Plot, palm: SeenPalm, nature: Nature }
+
+// Every palm but the hidden seedlings.
+pub fn SeenGame.known_palms(self) -> List<KnownPalm> {
+  var known = List<KnownPalm>()
+  for plot in 0..plot_count {
+    if @plots[plot] is some(palm) and palm.variety is some(variety) {
+      known.push(KnownPalm { plot, palm, nature: variety.nature })
+    }
+  }
+
+  known
+}
+
 // The palms that flower this year, with the males first, and then in the order that they open.
-pub fn SeenGame.in_bloom(self) -> List<(Plot, SeenPalm, Nature)> {
-  flowering = @palms().filter(it => it.1.bloom != :resting)
-  blooms = flowering.filter_map(((plot, palm)) => (plot, palm, (try palm.variety).nature))
-  blooms.sorted_by(it => (it.2.sex == :female, it.2.timing.opens))
+pub fn SeenGame.in_bloom(self) -> List<KnownPalm> {
+  blooms = @known_palms().filter(it => it.palm.bloom != :resting)
+  blooms.sorted_by(it => (it.nature.sex == :female, it.nature.timing.opens))
 }
 
 pub fn SeenGame.first_empty_plot(self) -> Plot? {
