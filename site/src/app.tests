@@ -14,6 +14,23 @@ test "the inherited garden is drawn, with the offshoots that its palms have" {
   expect ["2", "13"].map(plot => tab.count(css("[data-tag='{plot}'] .done"))) == [5, 3]
 }
 
+test "a first year goes as README.md shows it" {
+  plot = each(1, 3, 5, 6, 9, 10, 11, 12, 14)
+  tab = open_tab("/")
+  expect text(tab, ".tag .title")
+    == "Seedling 4 | The Watchman | Old Honey | Red Finger | Seedling 5"
+  expect text(tab, "#water") == "7 of 9 shares of water in use."
+  click_each(tab, ["Plant plot {plot}", "Sow Wild stone"])
+  expect tab.is_visible("Seedling 6, plot {plot}") and text(tab, "#water").starts_with("8 of 9 ")
+  tab.click("Begin spring")
+  expect tab.count(css(".climb")) == 0
+  click_each(tab, ["Next week", "Gather from plot 4", "Dust plot 7"])
+  click_each(tab, ["Next week", "Dust plot 8", "Next week", "Harvest"])
+  expect text(tab, "#harvest") == "8 baskets sold for 36 silver."
+  click_each(tab, ["On to winter", "Plant plot {if plot == 1 { 3 } else { 1 }}"])
+  expect tab.texts(css(".stones b"))[0] == "Old Honey × The Watchman"
+}
+
 test "a palm's card tells what it is, and a seedling's tells nothing" {
   tab = open_tab("/")
   tab.click("Red Finger, plot 8")

@@ -106,7 +106,7 @@ pub fn with_names(game: Game) -> Game {
   named
 }
 
-// The same game, with another palm of a variety that it knows in this plot.
+// The same game, with this palm in this plot. Its variety has to be one that the game has sown.
 pub fn with_palm(game: Game, plot: Plot, palm: Palm) -> Game {
   var plots = copy game.grove.plots
   plots[plot] = palm
