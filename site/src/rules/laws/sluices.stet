@@ -157,6 +157,7 @@ pub proof fn turns_keep_the_laws(
   claim wastes_none(plots, flow)
   claim puts_those_at_stake_first(plots, year, flow)
 
+  // What the sharing gave to each plot is what its palm now drinks.
   prove every plot in 0..plot_count {
     given(requests, is_watered, plot) == shares_drunk(plots[plot])
   }
